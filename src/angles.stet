@@ -1,0 +1,127 @@
+// Integer trigonometry by shift-and-add rotations (CORDIC), so that a plan is the same to the last
+// bit on every machine. Angles are in hundredths of a degree, and lengths are in millimetres.
+
+pub const degree = 100
+pub const quarter_turn = 90 * degree
+pub const half_turn = 180 * degree
+pub const full_turn = 360 * degree
+
+// The sine of a quarter turn, and the length of a unit vector.
+pub const unit = 1 << 20
+
+// The longest offset along an axis that fits the 32-bit rotations.
+pub const max_offset = 2_000_000
+
+pub type Offset = i32 where -max_offset <= it <= max_offset
+
+// A direction from a lamp. The bearing is anticlockwise from east, and the tilt is up from straight
+// down. Straight down has no bearing, so there it means nothing.
+pub data Aim { bearing: i32, tilt: i32 }
+
+const rotations = 20
+
+// The rotations keep this many extra bits of each angle and length, to absorb their rounding.
+const angle_bits = 12
+const length_bits = 8
+
+// Rotation i turns by atan(2^-i).
+const arctangents: [i32; rotations] = [
+  18432000, 10881045, 5749245, 2918407, 1464867, 733147, 366663, 183343, 91673, 45837, 22918, 11459,
+  5730, 2865, 1432, 716, 358, 179, 90, 45,
+]
+
+// Each rotation also stretches the vector, by 1.64676 in all. This multiplies by 0.607253.
+inline fn without_gain(n: i32) -> i32 {
+  (n >> 1) +% (n >> 3) -% (n >> 6) -% (n >> 9) -% (n >> 12) +% (n >> 14) +% (n >> 16) -% (n >> 20)
+}
+
+// The functions that rotate use wrapping operators, since an overflow guard would stop them from
+// being vectorized. Nothing wraps: the longest vector is 2e6 * sqrt(3) * 2^8 * 1.647, or 1.5e9.
+
+// Negates n if the mask is all ones, and leaves it if the mask is zero.
+inline fn negated_if(mask: i32, n: i32) -> i32 { (n ^ mask) -% mask }
+
+// Rotates each lane's vector onto the positive x axis. That leaves its stretched length in x, and
+// its angle, from -180 to 180 degrees, in `angle`.
+inline fn to_polar<n>(edit x: [i32; n], edit y: [i32; n], edit angle: [i32; n]) {
+  half = i32(half_turn << angle_bits)
+  for k in 0..n {
+    is_left = x[k] >> 31
+    angle[k] = is_left & negated_if(y[k] >> 31, half)
+    x[k] = negated_if(is_left, x[k])
+    y[k] = negated_if(is_left, y[k])
+  }
+
+  for i in 0..rotations {
+    for k in 0..n {
+      is_below = y[k] >> 31
+      turned_x = x[k] +% negated_if(is_below, y[k] >> i)
+      y[k] = y[k] -% negated_if(is_below, x[k] >> i)
+      x[k] = turned_x
+      angle[k] = angle[k] +% negated_if(is_below, arctangents[i])
+    }
+  }
+}
+
+inline fn rounded(angle: i32) -> i32 { (angle +% (1 << (angle_bits - 1))) >> angle_bits }
+
+inline fn aim_lanes<n>(east: [Offset; n], north: [Offset; n], down: Offset) -> [Aim; n] {
+  var x = [i32(0); n], y = [i32(0); n], bearing = [i32(0); n], tilt = [i32(0); n]
+  for k in 0..n {
+    x[k] = i32(east[k]) <<% length_bits
+    y[k] = i32(north[k]) <<% length_bits
+  }
+
+  to_polar(edit x, edit y, edit bearing)
+  for k in 0..n {
+    y[k] = without_gain(x[k])
+    x[k] = i32(down) <<% length_bits
+  }
+
+  to_polar(edit x, edit y, edit tilt)
+  var aims = [Aim { bearing: 0, tilt: 0 }; n]
+  for k in 0..n {
+    aims[k] = Aim { bearing: rounded(bearing[k]), tilt: rounded(tilt[k]) }
+  }
+
+  aims
+}
+
+// Returns the direction of a point that's at these offsets from a lamp.
+pub fn aim(east: Offset, north: Offset, down: Offset) -> Aim { aim_lanes([east], [north], down)[0] }
+
+pub const batch_size = 32
+
+// Does the same as `aim`, for many points side by side.
+pub simd fn aim_batch(
+  east: [Offset; batch_size],
+  north: [Offset; batch_size],
+  down: Offset,
+) -> [Aim; batch_size] {
+  aim_lanes(east, north, down)
+}
+
+// Rotates a unit vector up from the x axis, and returns its height.
+fn sine_by_rotation(angle: Int) -> i32 {
+  var x = without_gain(unit << length_bits), y = i32(0), left = i32(angle << angle_bits)
+  for i in 0..rotations {
+    is_past = left >> 31
+    (x, y) = (x - negated_if(is_past, y >> i), y + negated_if(is_past, x >> i))
+    left -= negated_if(is_past, arctangents[i])
+  }
+
+  (y + (1 << (length_bits - 1))) >> length_bits
+}
+
+// Zero is exact, so that turning any angle by half a turn exactly negates its sine.
+const sines: List<i32> =
+  List.filled_by(quarter_turn + 1, angle => if angle == 0 { 0 } else { sine_by_rotation(angle) })
+
+pub fn sine(angle: Int) -> Int {
+  in_turn = angle.floor_mod(full_turn)
+  in_half = in_turn % half_turn
+  height = Int(sines[min(in_half, half_turn - in_half)])
+  if in_turn < half_turn { height } else { -height }
+}
+
+pub fn cosine(angle: Int) -> Int { sine(angle + quarter_turn) }
