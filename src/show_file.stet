@@ -1,0 +1,182 @@
+// Reads a show file. README.md describes the format.
+import ./angles { degree, full_turn, half_turn }
+import ./clock { Rate, Time }
+import ./show { Area, Axis, Lamp, Point, Route, Show, Waypoint, step_for }
+
+pub data Mistake { line: Int?, message: Text }
+
+pub Mistake is Shown {
+  fn text(self) -> Text {
+    if @line is some(number) { "line {number}: {@message}" } else { @message }
+  }
+}
+
+const default_rate = 25
+
+type Metres = Decimal(3)
+type Degrees = Decimal(2)
+
+// The words of a line, and how many have been read.
+type Line { number: Int, words: List<Str>, used: Size = 0 }
+
+fn Line.mistake(self, message: Str) -> Mistake { Mistake { line: @number, message } }
+
+fn Line.is_done(self) -> Bool { @used == @words.size }
+
+fn Line.word(edit self, what: Str) -> Text {
+  word = @words.get(@used) else fail @mistake("expected {what}, but the line ends")
+  @used += 1
+  word
+}
+
+// Reads a keyword and returns the word after it.
+fn Line.field(edit self, keyword: Str) -> Text {
+  found = @word("'{keyword}'")
+  if found != keyword { fail @mistake("expected '{keyword}', but found '{found}'") }
+  @word("a value for '{keyword}'")
+}
+
+fn Line.finish(self) {
+  if @words.get(@used) is some(extra) { fail @mistake("didn't expect '{extra}'") }
+}
+
+// Reads a decimal in a range, and returns it as a count of its last place.
+fn Line.number_in<D: Decimal>(self, text: Str, what: Str, low: Int, high: Int) -> Int {
+  if D.read(text) is some(number) and low <= number.units <= high { return number.units }
+  (from, to) = (D.units(low).text(), D.units(high).text())
+  range = "from {from.without_trailing_zeros()} to {to.without_trailing_zeros()}"
+  fail @mistake("{what} must be {range}, with at most {D.places} decimal places, but is '{text}'")
+}
+
+fn Line.point(self, text: Str) -> Point {
+  (x, some(y)) =
+    text.cut(',') else fail @mistake("expected a point such as 3,-4, but found '{text}'")
+  Point {
+    x: @number_in<Metres>(x, "x", -1_000_000, 1_000_000),
+    y: @number_in<Metres>(y, "y", -1_000_000, 1_000_000),
+  }
+}
+
+fn Line.height(edit self) -> Int { @number_in<Metres>(@field("height"), "height", 0, 200_000) }
+
+// Reads a motor, as in "pan -270..270 speed 90".
+fn Line.axis(edit self, name: Str, limit: Int, rate: Rate) -> Axis {
+  range = @field(name)
+  (from, some(to)) =
+    range.cut_text("..") else fail @mistake("expected a range such as -90..90, but found '{range}'")
+  low = @number_in<Degrees>(from, name, -limit, limit)
+  high = @number_in<Degrees>(to, name, -limit, limit)
+  if low >= high { fail @mistake("the {name} range must go from low to high") }
+  speed = @number_in<Degrees>(@field("speed"), "speed", degree, 1000 * degree)
+  Axis { low, high, step: step_for(speed, rate) }
+}
+
+// Names appear in reports and CSV, so they have no punctuation that could confuse either.
+fn Line.name(edit self, edit taken: Set<Text>) -> Text {
+  name = @word("a name")
+  is_plain = name.chars.all(c => {
+    c is 'a'..='z' | 'A'..='Z' | '0'..='9' | '-' | '_'
+      or (Int(c) > 127 and not c.is_unsafe_to_print())
+  })
+
+  if not is_plain {
+    fail @mistake("a name may only have letters, digits, '-' and '_'")
+  }
+
+  if taken.has(name) { fail @mistake("the name '{name}' is already taken") }
+  taken.add(name)
+  name
+}
+
+fn Line.rate(edit self) -> Rate {
+  text = @word("a rate")
+  if text.to_int() is some(number) and Rate.of(number) is some(rate) { return rate }
+  fail @mistake("the rate must be a whole number from 1 to 100, but is '{text}'")
+}
+
+fn Line.lamp(edit self, name: Str, rate: Rate) -> Lamp {
+  at = @point(@field("at"))
+  height = @height()
+  facing = @number_in<Degrees>(@field("facing"), "facing", -full_turn, full_turn)
+  pan = @axis("pan", 2 * full_turn, rate)
+  tilt = @axis("tilt", half_turn, rate)
+  beam = @number_in<Degrees>(@field("beam"), "beam", 1, half_turn - 1)
+  reach: Int? = if @is_done() {
+    none
+  } else {
+    @number_in<Metres>(@field("reach"), "reach", 1, 3_000_000)
+  }
+
+  Lamp { name, at, height, facing, pan, tilt, beam, reach }
+}
+
+fn Line.area(edit self, name: Str) -> Area {
+  height = @height()
+  var corners: List<Point> = [@point(@field("corners"))]
+  while not @is_done() { corners.push(@point(@word("a corner"))) }
+  if corners.size < 3 { fail @mistake("a dark area needs at least three corners") }
+  Area { name, height, corners }
+}
+
+fn Line.is_waypoint(self) -> Bool { @words[0][0].is_digit() }
+
+fn Line.waypoint(edit self, rate: Rate) -> Waypoint {
+  text = @word("a time")
+  time = Time.read(text) else fail @mistake("'{text}' {Time.misfit}")
+  Waypoint { tick: time.tick(rate), at: @point(@word("a point")) }
+}
+
+// Reads the rest of a route's line, and then the waypoints below it.
+fn Line.route(edit self, name: Str, rate: Rate, edit below: Deque<Line>) -> Route {
+  height = @height()
+  var waypoints = List<Waypoint>()
+  while below.first() is some(next) and next.is_waypoint() {
+    var line = below.pop_front() else panic("there's a first line")
+    waypoint = line.waypoint(rate)
+    line.finish()
+    if waypoints.last() is some(previous) and waypoint.tick <= previous.tick {
+      fail line.mistake("a waypoint must be at least a frame later than the one before")
+    }
+
+    waypoints.push(waypoint)
+  }
+
+  if waypoints.size < 2 { fail @mistake("a route needs at least two waypoints") }
+  Route { name, height, waypoints }
+}
+
+pub fn parse(text: Str) -> Show fails Mistake {
+  var lines = Deque<Line>()
+  for index, line in text.trim_prefix("\u{feff}").lines() {
+    words = line.cut('#').0.words().list()
+    if not words.is_empty() { lines.push_back(Line { number: index + 1, words }) }
+  }
+
+  var show = Show { rate: default_rate, lamps: [], areas: [], routes: [] }
+  var names = Set<Text>(), is_first = true
+  while lines.pop_front() is some(next) {
+    var line = copy next
+    keyword = line.word("a keyword")
+    match keyword {
+      "rate" if is_first => show.rate = line.rate()
+      "rate" => fail line.mistake("the rate must come before everything else")
+      "lamp" => show.lamps.push(line.lamp(line.name(edit names), show.rate))
+      "dark" => show.areas.push(line.area(line.name(edit names)))
+      "route" => show.routes.push(line.route(line.name(edit names), show.rate, edit lines))
+      else => fail line.mistake("expected rate, lamp, dark or route, but found '{keyword}'")
+    }
+
+    line.finish()
+    is_first = false
+  }
+
+  if show.lamps.is_empty() {
+    fail Mistake { line: none, message: "the show has no lamps" }
+  }
+
+  if show.routes.is_empty() {
+    fail Mistake { line: none, message: "the show has no routes" }
+  }
+
+  show
+}

@@ -1,0 +1,96 @@
+const sample = """
+  rate 30  # frames a second
+
+  lamp Tower at 0,-2.5 height 8 facing 90 pan -270..270 speed 100 tilt 0..110 speed 60 beam 6 reach 40
+  dark Café height 9 corners 10,10 20,10 20,20.125
+  route Dragon height 1.5
+    0:00:01   -30,0
+    0:01:00.5 30,0
+  """
+
+fn mistake_with(right: Str, wrong: Str) -> Text {
+  _ = parse(sample.replace(right, wrong)) catch e { return "{e}" }
+  "no mistake"
+}
+
+test "every part of a show is read" {
+  expect parse(sample) == Show {
+    rate: 30,
+    lamps: [
+      Lamp {
+        name: "Tower",
+        at: Point { x: 0, y: -2500 },
+        height: 8000,
+        facing: 9000,
+        pan: Axis { low: -27000, high: 27000, step: 333 },
+        tilt: Axis { low: 0, high: 11000, step: 200 },
+        beam: 600,
+        reach: 40_000,
+      },
+    ],
+    areas: [
+      Area {
+        name: "Café",
+        height: 9000,
+        corners: [
+          Point { x: 10_000, y: 10_000 },
+          Point { x: 20_000, y: 10_000 },
+          Point { x: 20_000, y: 20_125 },
+        ],
+      },
+    ],
+    routes: [
+      Route {
+        name: "Dragon",
+        height: 1500,
+        waypoints: [
+          Waypoint { tick: 30, at: Point { x: -30_000, y: 0 } },
+          Waypoint { tick: 1815, at: Point { x: 30_000, y: 0 } },
+        ],
+      },
+    ],
+  }
+}
+
+test "the rate and the reach are optional" {
+  show = parse(sample.replace("rate 30", "").replace("reach 40", ""))
+  expect show.rate == 25 and show.lamps[0].reach is none
+}
+
+test "a mistake is named, with its line" {
+  expect mistake_with("rate 30", "rate 0")
+    == "line 1: the rate must be a whole number from 1 to 100, but is '0'"
+  expect mistake_with("dark", "rate 5\ndark") == "line 4: the rate must come before everything else"
+  expect mistake_with("facing", "face") == "line 3: expected 'facing', but found 'face'"
+  expect mistake_with("0..110", "110..0") == "line 3: the tilt range must go from low to high"
+  expect mistake_with("0..110", "110")
+    == "line 3: expected a range such as -90..90, but found '110'"
+  expect mistake_with("speed 60", "speed 0")
+    == "line 3: speed must be from 1 to 1000, with at most 2 decimal places, but is '0'"
+  expect mistake_with("reach 40", "reach")
+    == "line 3: expected a value for 'reach', but the line ends"
+  expect mistake_with("reach 40", "reach 40 m") == "line 3: didn't expect 'm'"
+  expect mistake_with(" 20,20.125", "") == "line 4: a dark area needs at least three corners"
+  expect mistake_with("dark", "drak")
+    == "line 4: expected rate, lamp, dark or route, but found 'drak'"
+  expect mistake_with("Dragon", "Tower") == "line 5: the name 'Tower' is already taken"
+  expect mistake_with("Dragon", "a,b")
+    == "line 5: a name may only have letters, digits, '-' and '_'"
+  expect mistake_with("0:01:00.5 30,0", "") == "line 5: a route needs at least two waypoints"
+  expect mistake_with("-30,0", "-1000.001,0")
+    == "line 6: x must be from -1000 to 1000, with at most 3 decimal places, but is '-1000.001'"
+  expect mistake_with("0:01:00.5", "0:00:01.01")
+    == "line 7: a waypoint must be at least a frame later than the one before"
+  expect mistake_with("0:01:00.5", "60")
+    == "line 7: '60' must be a time from 0:00:00 to 47:59:59.999"
+  expect mistake_with("lamp", "# lamp") == "the show has no lamps"
+  expect parse(sample.cut_text("route").0) fails Mistake { line: none, .. }
+}
+
+test "a damaged file is read or refused, and never crashes" (position: u16, inserted: Text) {
+  var bytes = copy sample.bytes[..Int(position) % sample.size]
+  rest = sample.bytes[bytes.size + 1..]
+  bytes.extend(inserted)
+  bytes.extend(rest)
+  _ = parse(bytes.utf8_lossy()) catch _ { return }
+}
