@@ -1,0 +1,176 @@
+// How far a lamp's beam is from the protected areas.
+//
+// A fence is a plane through the lamp that has a whole area on its inner side. A beam that's wholly
+// outside any one of an area's fences can't touch that area, so each test is a dot product.
+import ./angles { cosine, sine, unit }
+import ./poses { Pose }
+import ./show { Area, Lamp }
+
+data Vector { x: Int, y: Int, z: Int }
+
+fn Vector.dot(self, other: Vector) -> Int { @x * other.x + @y * other.y + @z * other.z }
+
+fn Vector.cross(self, other: Vector) -> Vector {
+  Vector {
+    x: @y * other.z - @z * other.y,
+    y: @z * other.x - @x * other.z,
+    z: @x * other.y - @y * other.x,
+  }
+}
+
+fn Vector.negated(self) -> Vector { Vector { x: -@x, y: -@y, z: -@z } }
+
+fn Vector.longest_side(self) -> Int { max(@x.abs(), max(@y.abs(), @z.abs())) }
+
+fn sum(vectors: [Vector]) -> Vector {
+  Vector { x: vectors.sum(v => v.x), y: vectors.sum(v => v.y), z: vectors.sum(v => v.z) }
+}
+
+// A fence is kept as its outward normal, with a length of 2^30.
+const normal_bits = 30
+
+fn Vector.normalized(self) -> Vector? {
+  if @longest_side() == 0 { return none }
+  excess = u64(@longest_side()).bit_width() - normal_bits
+  scaled = if excess > 0 {
+    Vector { x: @x >> excess, y: @y >> excess, z: @z >> excess }
+  } else {
+    Vector { x: @x << -excess, y: @y << -excess, z: @z << -excess }
+  }
+
+  length = scaled.dot(scaled).isqrt()
+  Vector {
+    x: (scaled.x << normal_bits) / length,
+    y: (scaled.y << normal_bits) / length,
+    z: (scaled.z << normal_bits) / length,
+  }
+}
+
+// Returns none unless every corner is on the plane's inner side, which is tested before rounding.
+fn fence_for(outward: Vector, corners: [Vector]) -> Vector? {
+  if corners.all(corner => outward.dot(corner) <= 0) { outward.normalized() } else { none }
+}
+
+// Normals that nearly cancel leave a sum that's mostly their rounding errors.
+const shortest_bevel = 1 << (normal_bits - 12)
+
+// An area that surrounds the lamp has no fences.
+fn fences_around(lamp: Lamp, area: Area) -> List<Vector> {
+  var corners = List<Vector>()
+  for at in area.corners {
+    for z in [0, area.height] {
+      corners.push_unique(Vector { x: at.x - lamp.at.x, y: at.y - lamp.at.y, z: z - lamp.height })
+    }
+  }
+
+  // One behind the lamp settles a beam that points well away, so it comes first.
+  var fences = List<Vector>()
+  if sum(corners.filter_map(corner => corner.normalized())).negated().normalized() is some(back)
+      and fence_for(back, corners) is some(fence) {
+    fences.push(fence)
+  }
+
+  // One on each edge of the area's outline, as the lamp sees it.
+  var touching = List.filled(corners.size, List<Vector>())
+  for i, from in corners {
+    for j, to in corners {
+      fence = fence_for(from.cross(to), corners) else continue
+      fences.push_unique(fence)
+      touching[i].push_unique(fence)
+      touching[j].push_unique(fence)
+    }
+  }
+
+  // One across each corner of the outline, or a sharp one would cast a long spike of darkness.
+  for meeting in touching {
+    bevel = sum(meeting)
+    if bevel.longest_side() >= shortest_bevel and bevel.normalized() is some(fence) {
+      fences.push_unique(fence)
+    }
+  }
+
+  fences
+}
+
+// A radian in hundredths of a degree, rounded down.
+const radian = 5729
+
+// Covers the rounding of the sines and the normals, which comes to less than half of it.
+const slack = 1
+
+// The protected areas, as one lamp sees them.
+pub type Darkness {
+  areas: List<List<Vector>>,
+  facing: Int,
+  beam_edge: Int,  // The sine of half the beam, on the scale of a normal times a direction.
+  far: Int,        // A beam that's this far out, on that scale, can't get to an area in one frame.
+}
+
+pub fn Darkness.new(lamp: Lamp, areas: [Area]) -> Darkness {
+  beam_edge = sine(lamp.beam.ceil_div(2)) << normal_bits
+  longest_step = lamp.pan.step + lamp.tilt.step
+  Darkness {
+    areas: areas.map(area => fences_around(lamp, area)),
+    facing: lamp.facing,
+    beam_edge,
+    far: beam_edge + (((longest_step + slack) * unit).ceil_div(radian) << normal_bits),
+  }
+}
+
+fn Darkness.direction(self, pose: Pose) -> Vector {
+  bearing = pose.pan + @facing
+  outward = sine(pose.tilt)
+  Vector {
+    x: outward * cosine(bearing) / unit,
+    y: outward * sine(bearing) / unit,
+    z: -cosine(pose.tilt),
+  }
+}
+
+// An angle that the beam can turn by, in any direction, without touching an area. It's never too
+// large, since the difference of two sines is at most that of their angles. `area` is the position
+// of the nearest one in the show's list, if any is within a frame's turn.
+pub data Clearance { angle: Int, area: Size? }
+
+pub fn Darkness.clearance(self, pose: Pose) -> Clearance {
+  direction = @direction(pose)
+  var nearest = @far, area: Size? = none
+  for index, fences in @areas {
+    var outside = -(unit << normal_bits)
+    for fence in fences {
+      outside = max(outside, fence.dot(direction))
+      if outside >= nearest { break }
+    }
+
+    if outside < nearest { (nearest, area) = (outside, index) }
+  }
+
+  Clearance { angle: ((nearest - @beam_edge) >> normal_bits) * radian / unit - slack, area }
+}
+
+// A pose, with the clearance of its beam.
+pub data Beam { pose: Pose, clearance: Int }
+
+pub fn Darkness.beam(self, pose: Pose) -> Beam { Beam { pose, clearance: @clearance(pose).angle } }
+
+// Whether a lit lamp can go from one beam to the other, however its motors share the move.
+pub fn is_clear_between(from: Beam, to: Beam) -> Bool {
+  // Each pose on the way is within the clearance of one end or the other.
+  claim if result {
+    every pan: Int, tilt: Int {
+      if is_between(from.pose.pan, pan, to.pose.pan)
+          and is_between(from.pose.tilt, tilt, to.pose.tilt) {
+        is_covered(from, pan, tilt) or is_covered(to, pan, tilt)
+      }
+    }
+  }
+
+  turned = (to.pose.pan - from.pose.pan).abs() + (to.pose.tilt - from.pose.tilt).abs()
+  from.clearance > 0 and to.clearance > 0 and turned < from.clearance + to.clearance
+}
+
+spec fn is_between(one: Int, n: Int, other: Int) -> Bool { one <= n <= other or other <= n <= one }
+
+spec fn is_covered(beam: Beam, pan: Int, tilt: Int) -> Bool {
+  (pan - beam.pose.pan).abs() + (tilt - beam.pose.tilt).abs() < beam.clearance
+}
