@@ -4,7 +4,7 @@
 // outside any one of an area's fences can't touch that area, so each test is a dot product.
 import ./angles { cosine, sine, unit }
 import ./poses { Pose }
-import ./show { Area, Lamp }
+import ./show { Area, Lamp, Show }
 
 data Vector { x: Int, y: Int, z: Int }
 
@@ -115,6 +115,10 @@ pub fn Darkness.new(lamp: Lamp, areas: [Area]) -> Darkness {
     beam_edge,
     far: beam_edge + (((longest_step + slack) * unit).ceil_div(radian) << normal_bits),
   }
+}
+
+pub fn darkness_by_lamp(show: Show) -> List<Darkness> {
+  show.lamps.map(lamp => Darkness(lamp, show.areas))
 }
 
 fn Darkness.direction(self, pose: Pose) -> Vector {

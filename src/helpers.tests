@@ -1,4 +1,6 @@
 // What the tests share. The geometry here is in floating point, and calls none of the program's.
+import random
+import ./clock { time_text }
 import ./poses { Pose }
 import ./show { Lamp, Show }
 import ./show_file
@@ -23,4 +25,44 @@ pub fn degrees_off_beam(lamp: Lamp, pose: Pose, x: F64, y: F64, z: F64) -> F64 {
   along = tilt.sin() * (east * bearing.cos() + north * bearing.sin()) - tilt.cos() * up
   across = max(east * east + north * north + up * up - along * along, 0.0).sqrt()
   across.atan2(along).to_degrees()
+}
+
+fn pick(edit rng: random.Rng, choices: [Str]) -> Text { choices[rng.below(choices.size)] }
+
+// Points are on a coarse grid, so that routes often pass straight below a lamp, or stand still.
+fn random_point(edit rng: random.Rng) -> Text { "{rng.below(7) * 4 - 12},{rng.below(7) * 4 - 12}" }
+
+// A small and crowded show, with awkward lamps, that lasts under a minute.
+pub fn random_show(seed: u64) -> Show {
+  var rng = random.new(seed)
+  var text = "rate {pick(edit rng, ["1", "4", "10"])}\n"
+  for lamp in 0..1 + rng.below(4) {
+    text += "lamp L{lamp} at {random_point(edit rng)} height {2 + rng.below(9)} facing {rng.below(24) * 15}"
+    text += " pan {pick(edit rng, ["-270..270", "0..360", "-60..100"])} speed {15 + rng.below(150)}"
+    text += " tilt {pick(edit rng, ["-110..110", "0..90", "-40..135"])} speed {15 + rng.below(90)}"
+    text += " beam {1 + rng.below(12)} {pick(edit rng, ["", "reach 16"])}\n"
+  }
+
+  for area in 0..rng.below(3) {
+    (x, y) = (rng.below(30) - 15, rng.below(30) - 15)
+    text += "dark D{area} height {rng.below(3) * 2} corners {x},{y} {x + 3},{y} {x + 1},{y + 1 + rng.below(3)}\n"
+  }
+
+  for route in 0..1 + rng.below(3) {
+    text += "route R{route} height {rng.below(3)}\n"
+    var second = rng.below(10), at = random_point(edit rng)
+    for _ in 0..2 + rng.below(5) {
+      text += "{time_text(second, 1)} {at}\n"
+      second += 1 + rng.below(8)
+      if rng.below(6) > 0 { at = random_point(edit rng) }
+    }
+  }
+
+  show_of(text)
+}
+
+// The waypoints of a walker who goes anticlockwise around the origin, 10 m out, in 20 s a lap.
+pub fn laps(count: Int) -> Text {
+  corners = ["10,0", "0,10", "-10,0", "0,-10"]
+  List.filled_by(4 * count + 1, i => "{time_text(5 * i, 1)} {corners[i % 4]}").join("\n")
 }

@@ -57,15 +57,27 @@ pub fn Route.span(self) -> Span {
 }
 
 // Walkers go in a straight line, at a steady pace, from each waypoint to the next.
-pub fn Route.position(self, tick: Int) -> Point {
-  require @span().has(tick)
-
-  next = max(@waypoints.partition_point(waypoint => waypoint.tick < tick), 1)
-  (from, to) = (@waypoints[next - 1], @waypoints[next])
+fn between(from: Waypoint, to: Waypoint, tick: Int) -> Point {
   (done, whole) = (tick - from.tick, to.tick - from.tick)
   Point {
     x: from.at.x + (to.at.x - from.at.x) * done / whole,
     y: from.at.y + (to.at.y - from.at.y) * done / whole,
+  }
+}
+
+pub fn Route.position(self, tick: Int) -> Point {
+  require @span().has(tick)
+
+  next = max(@waypoints.partition_point(waypoint => waypoint.tick < tick), 1)
+  between(@waypoints[next - 1], @waypoints[next], tick)
+}
+
+// Visits each tick of the route in order, with the position then.
+pub inline fn Route.walk(self, visit: fn(Int, Point)) {
+  visit(@waypoints[0].tick, @waypoints[0].at)
+  for next in 1..@waypoints.size {
+    (from, to) = (@waypoints[next - 1], @waypoints[next])
+    for tick in from.tick + 1..=to.tick { visit(tick, between(from, to, tick)) }
   }
 }
 
@@ -97,4 +109,8 @@ test "a walker keeps a steady pace on each leg" {
   expect route.position(14) == Point { x: 400, y: -800 }
   expect route.position(15) == Point { x: 400, y: -400 }
   expect route.position(16) == Point { x: 400, y: 0 }
+
+  var walked = List<(Int, Point)>()
+  route.walk((tick, at) => walked.push((tick, at)))
+  expect walked == List.filled_by(7, i => (10 + i, route.position(10 + i)))
 }

@@ -1,0 +1,72 @@
+import ./darkness { darkness_by_lamp }
+import ./helpers { head, laps, random_show, show_of }
+
+fn spans_of(text: Str) -> List<(Int, Int)> {
+  show = show_of(text)
+  find_runs(show, darkness_by_lamp(show))[0].map(run => (run.span.first, run.span.last)).sorted()
+}
+
+const no_flip = "height 8 facing 0 pan -270..270 speed 90 tilt 0..90 speed 60 beam 6"
+
+test "a run ends a degree short of the end stop, and another turn overlaps it" {
+  // The walker is at a bearing of 270 degrees at tick 375, and of 90 at tick 125.
+  expect spans_of("lamp A at 0,0 {no_flip}\nroute R height 0\n{laps(1)}") == [(0, 372), (128, 500)]
+}
+
+test "a run breaks at a protected area" {
+  expect spans_of("""
+    lamp A at 0,0 {no_flip}
+    dark D height 0 corners 19,-1 21,-1 21,1 19,1
+    route R height 0
+    0:00:00 20,-10
+    0:00:10 20,10
+    """)
+    == [(0, 98), (152, 250)]
+}
+
+test "a run breaks where the pan can't keep up, but not straight below a lamp that can flip" {
+  expect spans_of("lamp A at 0,0 {no_flip}\nroute R height 0\n0:00:00 0.1,-5\n0:00:10 0.1,5")
+    == [(0, 119), (131, 250)]
+  expect spans_of("lamp A at 0,0 {head}\nroute R height 0\n0:00:00 -5,0\n0:00:10 5,0")
+    == [(0, 250), (0, 250), (0, 250)]
+}
+
+// Starts from every turn at every tick, and follows it one aim at a time for as long as it can.
+fn plain_runs(show: Show, lamp: Lamp, route: Route) -> List<List<(Int, Pose)>> {
+  darkness = Darkness(lamp, show.areas)
+  var found = List<List<(Int, Pose)>>(), seen = Set<(Int, Pose)>()
+  for start in route.span().first..=route.span().last {
+    if not is_in_reach(lamp, route.position(start), route.height) { continue }
+    each_turn(lamp, aim_at(lamp, route.position(start), route.height), first => {
+      if seen.has((start, first)) { return }
+      var steps: List<(Int, Pose)> = [(start, first)], pose = first
+      for tick in start + 1..=route.span().last {
+        next = follow(lamp, pose, aim_at(lamp, route.position(tick), route.height))
+        if not is_in_reach(lamp, route.position(tick), route.height) { break }
+        if not is_off_the_stops(lamp, next) or not is_one_step(lamp, pose, next) { break }
+        if not is_clear_between(darkness.beam(pose), darkness.beam(next)) { break }
+        pose = next
+        steps.push((tick, pose))
+      }
+
+      seen.extend(steps)
+      if 2 * (steps.size - 1) >= show.rate { found.push(steps) }
+    })
+  }
+
+  found
+}
+
+test "the runs and their poses match a plain version's" (seed: u64) {
+  show = random_show(seed)
+  runs = find_runs(show, darkness_by_lamp(show))[0].filter(run => run.lamp == 0)
+  found = runs.map(run => {
+    List.filled_by(
+      run.span.length() + 1,
+      i => (run.span.first + i, run.pose(show, run.span.first + i)),
+    )
+  })
+
+  expected = plain_runs(show, show.lamps[0], show.routes[0])
+  expect found.size == expected.size and expected.all(steps => found.has(steps))
+}
