@@ -77,7 +77,7 @@ pub fn Diary.book(edit self, stints: [Stint]) {
 }
 
 pub fn Diary.cancel(edit self, stints: [Stint]) {
-  for stint in reverse stints {
+  for stint in stints {
     booked = @by_lamp[stint.lamp].remove(@after(stint.lamp, stint.span.first) - 1)
     if booked != stint { panic("only a stint that was booked is canceled") }
   }

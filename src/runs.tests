@@ -1,12 +1,10 @@
 import ./darkness { darkness_by_lamp }
-import ./helpers { head, laps, random_show, show_of }
+import ./helpers { head, laps, no_flip, random_show, show_of }
 
 fn spans_of(text: Str) -> List<(Int, Int)> {
   show = show_of(text)
   find_runs(show, darkness_by_lamp(show))[0].map(run => (run.span.first, run.span.last)).sorted()
 }
-
-const no_flip = "height 8 facing 0 pan -270..270 speed 90 tilt 0..90 speed 60 beam 6"
 
 test "a run ends a degree short of the end stop, and another turn overlaps it" {
   // The walker is at a bearing of 270 degrees at tick 375, and of 90 at tick 125.

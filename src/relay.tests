@@ -1,0 +1,132 @@
+import ./darkness { darkness_by_lamp }
+import ./helpers { head, laps, no_flip, random_show, show_of }
+import ./poses { travel }
+import ./runs { find_runs }
+
+fn relay_of(show: Show) -> Relay {
+  plan_relay(show, 0, find_runs(show, darkness_by_lamp(show))[0], Diary(show))
+}
+
+test "a lamp starts in the turn that lasts the whole route" {
+  // The walker goes from a bearing of 180 to one of 450, so the lamp must start at -180.
+  relay = relay_of(show_of("""
+    lamp A at 0,0 {no_flip}
+    route R height 0
+    0:00:00 -10,0
+    0:00:05 0,-10
+    0:00:10 10,0
+    0:00:15 0,10
+    """))
+  expect relay.unlit == 0
+  expect relay.stints.map(stint => (stint.first.pan, stint.last.pan)) == [(-18_000, 9000)]
+}
+
+test "a lone lamp goes dark to unwind" {
+  show = show_of("lamp A at 0,0 {no_flip}\nroute R height 0\n{laps(1)}")
+  relay = relay_of(show)
+  [before, after] = relay.stints else panic("expected two stints")
+  expect relay.unlit == after.span.first - before.span.last
+  expect relay.unlit == travel(show.lamps[0], before.last, after.first)
+}
+
+test "two lamps cover for each other, lap after lap" {
+  relay = relay_of(
+    show_of("lamp A at 0,0 {no_flip}\nlamp B at 1,1 {no_flip}\nroute R height 0\n{laps(20)}")
+  )
+
+  // Both lamps have their end stops to the south, which the walker passes 20 times.
+  expect relay.unlit == 0 and relay.stints.size == 21
+}
+
+test "a lamp unwinds early, while a lamp with a short reach can cover for it" {
+  // B only reaches the north-west of the lap, and A's end stop is due south.
+  relay = relay_of(show_of("""
+    lamp A at 0,0 {no_flip}
+    lamp B at -9,9 {head} reach 12
+    route R height 0
+    {laps(1)}
+    """))
+  expect relay.unlit == 0 and relay.stints.map(stint => stint.lamp) == [0, 1, 0]
+}
+
+test "of two lamps that would do, the nearer is used" {
+  relay = relay_of(show_of("""
+    lamp Far at 0,30 {head}
+    lamp Near at 0,5 {head}
+    route R height 0
+    0:00:00 -5,0
+    0:00:10 5,0
+    """))
+  expect relay.stints.map(stint => stint.lamp) == [1]
+}
+
+// Tries every handover at every tick, for two lamps. Returns the fewest stints that leave no gap.
+fn fewest_stints(show: Show, runs: [Run]) -> Int? {
+  route = show.routes[0].span()
+
+  // Each state is a run, the tick that it was joined, and the run that was left then.
+  var states = List<(Size, Int, Size?)>(), seen = Set<(Size, Int, Size?)>()
+  for index, run in runs {
+    if run.span.first == route.first { states.push((index, route.first, none)) }
+  }
+
+  poses =
+    runs.map(run => List.filled_by(run.span.length() + 1, i => run.pose(show, run.span.first + i)))
+  var count = 1
+  while not states.is_empty() {
+    var next = List<(Size, Int, Size?)>()
+    for (index, joined, left) in states {
+      if runs[index].span.last == route.last { return count }
+      for other, run in runs {
+        if run.lamp == runs[index].lamp { continue }
+        for tick in max(joined + 1, run.span.first)..=min(
+          runs[index].span.last,
+          run.span.last - 1,
+        ) {
+          if seen.has((other, tick, index)) { continue }
+          if left is some(before) {
+            from = poses[before][joined - runs[before].span.first]
+            to = poses[other][tick - run.span.first]
+            if travel(show.lamps[run.lamp], from, to) > tick - joined { continue }
+          }
+
+          seen.add((other, tick, index))
+          next.push((other, tick, index))
+        }
+      }
+    }
+
+    states = next
+    count += 1
+  }
+
+  none
+}
+
+test "two lamps leave no gap if that's possible, and hand over as seldom as possible" (seed: u64) {
+  var show = random_show(seed)
+  show.lamps.truncate(2)
+  show.routes.truncate(1)
+  relay = relay_of(show)
+  expected = fewest_stints(show, find_runs(show, darkness_by_lamp(show))[0])
+  expect (if relay.unlit == 0 { relay.stints.size } else { none }) == expected
+}
+
+test "a relay's stints are in order, leave time to travel, and add up" (seed: u64) {
+  show = random_show(seed)
+  relay = relay_of(show)
+  expect relay.unlit + relay.stints.sum(stint => stint.span.length())
+    == show.routes[0].span().length()
+  for index, stint in relay.stints {
+    expect stint.span.length() > 0
+    for earlier in relay.stints[..index] {
+      needed = if earlier.lamp == stint.lamp {
+        travel(show.lamps[stint.lamp], earlier.last, stint.first)
+      } else {
+        0
+      }
+
+      expect earlier.span.last + needed <= stint.span.first
+    }
+  }
+}
