@@ -1,0 +1,56 @@
+import ./helpers { head, show_of }
+import ./poses { travel }
+
+// The wall's foot is at a tilt of 68.2 degrees, to the east.
+fn head_at(pan: Int, tilt: Int) -> Head {
+  show = show_of("""
+    lamp A at 0,0 {head}
+    dark Wall height 9 corners 20,-5 21,-5 21,5 20,5
+    route R height 0
+    0:00:00 0,0
+    0:00:01 0,0
+    """)
+  Head(show.lamps[0], Darkness(show.lamps[0], show.areas), Pose { pan, tilt })
+}
+
+fn Head.obey(edit self, pan: Int, tilt: Int, subject: Size?) -> (Int, Int, Size?) {
+  @step(Order { goal: Pose { pan, tilt }, subject })
+  (@pose.pan, @pose.tilt, @subject)
+}
+
+test "it arrives, opens, follows, closes and only then moves on" {
+  var lamp = head_at(0, 0)
+  expect lamp.obey(500, 100, 7) == (360, 100, none)
+  expect lamp.obey(500, 100, 7) == (500, 100, none)
+  expect lamp.obey(500, 100, 7) == (500, 100, 7)
+  expect lamp.obey(860, 340, 7) == (860, 340, 7)
+  expect lamp.obey(0, 0, none) == (860, 340, none)
+  expect lamp.obey(0, 0, none) == (500, 100, none)
+}
+
+test "an order that's too fast, for another route or into a protected area closes the shutter" {
+  (pan, tilt, subject) = each((361, 6400, 0), (0, 6159, 0), (0, 6400, 1), (0, 6600, 0))
+  var lamp = head_at(0, 6400)
+  expect lamp.obey(0, 6400, 0) == (0, 6400, 0)
+  expect lamp.obey(pan, tilt, subject) == (0, 6400, none)
+}
+
+test "it doesn't open in a protected area or at an end stop, and doesn't pass the stop" {
+  var at_wall = head_at(0, 8000), at_stop = head_at(26_901, 0)
+  expect at_wall.obey(0, 8000, 0) == (0, 8000, none)
+  expect at_stop.obey(26_901, 0, 0) == (26_901, 0, none)
+  expect at_stop.obey(30_000, 0, 0) == (27_000, 0, none)
+}
+
+type Pan = Int where -26_900 <= it <= 26_900
+type Tilt = Int where -6000 <= it <= 6000
+
+test "it takes exactly as long as the planner allows for" (from: (Pan, Tilt), to: (Pan, Tilt)) {
+  var lamp = head_at(from.0, from.1)
+  expect lamp.obey(from.0, from.1, 0).2 == 0
+  for _ in 1..travel(lamp.lamp, lamp.pose, Pose { pan: to.0, tilt: to.1 }) {
+    expect lamp.obey(to.0, to.1, 1).2 is none
+  }
+
+  expect lamp.obey(to.0, to.1, 1) == (to.0, to.1, 1)
+}
