@@ -1,0 +1,66 @@
+import ./darkness { darkness_by_lamp }
+import ./helpers { head, laps, no_flip, random_show, show_of }
+import ./plan { plan }
+import ./rig { perform }
+
+// The summary and the cues.
+fn texts(show: Show) -> (Text, Text) {
+  darkness = darkness_by_lamp(show)
+  performance = perform(show, darkness, plan(show, darkness))
+  (summary(show, darkness, performance), cues_csv(show, performance.spells))
+}
+
+test "a gap is given with its times, its place and its cause" {
+  (report, cues) = texts(show_of("lamp A at 0,0 {no_flip}\nroute R height 0\n{laps(1)}"))
+  expect report == """
+    1 lamp and 1 route, from 0:00:00.000 to 0:00:20.000
+    R: 2 cues, unlit for 3.400 s
+      unlit 0:00:14.880 to 0:00:18.280 (3.400 s), around 3.1,-6.9
+        A: repositioning, or not free for long enough
+
+    """
+  expect cues == "on,off,lamp,route\n0:00:00.000,0:00:14.880,A,R\n0:00:18.280,0:00:20.000,A,R\n"
+}
+
+test "each lamp's obstacle is named" {
+  show = show_of("""
+    lamp Far at 90,0 {head} reach 20
+    lamp Farther at 99,0 {head} reach 20
+    lamp Stiff at 0,9 height 8 facing 90 pan -20..20 speed 90 tilt 0..90 speed 60 beam 6
+    lamp Slow at 0,-9 height 8 facing 90 pan -30..30 speed 1 tilt 0..90 speed 60 beam 6
+    lamp Blocked at -20,0 {head} reach 25
+    lamp Busy at 20,0 {head}
+    dark Homes height 9 corners -12,-5 -10,-5 -10,5 -12,5
+    route First height 0
+    0:00:00 40,0
+    0:00:02 40,0
+    route Second height 0
+    0:00:00 -1,0
+    0:00:02 1,0
+    """)
+  expect texts(show).0 == """
+    6 lamps and 2 routes, from 0:00:00.000 to 0:00:02.000
+    First: 1 cue, lit throughout
+    Second: 0 cues, unlit for 2.000 s
+      unlit 0:00:00.000 to 0:00:02.000 (2.000 s), around 0.0,0.0
+        Far, Farther: out of reach
+        Stiff: outside the turning range
+        Slow: too fast to follow
+        Blocked: would light Homes
+        Busy: lighting First
+
+    """
+}
+
+test "every gap of any show is printed" (seed: u64) {
+  show = random_show(seed)
+  darkness = darkness_by_lamp(show)
+  performance = perform(show, darkness, plan(show, darkness))
+  printed = summary(show, darkness, performance)
+    .lines()
+    .filter(line => line.starts_with("  unlit"))
+    .map(line => "{line.cut('(').0}")
+  expect printed == performance.gaps
+    .flat_map(gaps => gaps)
+    .map(gap => "  unlit {time_text(gap.first, show.rate)} to {time_text(gap.last, show.rate)} ")
+}
