@@ -1,11 +1,13 @@
-// The text that a committee reads: the unlit moments and their causes, and the cues.
+// The text that a committee reads: the unlit moments and their causes,, the cues and the frames.
 import ./clock { duration_text, time_text }
 import ./darkness { Darkness, is_clear_between }
+import ./frames { Header, Setting }
 import ./poses { Pose, aim_at, each_turn, follow, is_in_reach, is_off_the_stops, is_one_step }
 import ./rig { Performance, Spell }
 import ./show { Lamp, Route, Show, Span }
 
 type Metres = Decimal(1)
+type Degrees = Decimal(2)
 
 // Why a lamp didn't light a route from one frame to the next.
 type Obstacle = out_of_reach | out_of_range | protected(Size) | too_fast | busy(Size) | no_time
@@ -107,4 +109,17 @@ pub fn cues_csv(show: Show, spells: [Spell]) -> Text {
   }
 
   text
+}
+
+pub fn frames_heading(header: Header) -> Text {
+  "time{header.lamps.map(name => ",{name} pan,{name} tilt,{name} open").join("")}\n"
+}
+
+pub fn frame_row(header: Header, tick: Int, frame: [Setting]) -> Text {
+  var row = time_text(tick, header.rate)
+  for setting in frame {
+    row += ",{Degrees.units(setting.pan)},{Degrees.units(setting.tilt)},{Int(setting.is_open)}"
+  }
+
+  row + "\n"
 }
