@@ -2,12 +2,15 @@
 import cli
 import io
 import system
+import ./clock { Time }
 import ./darkness { darkness_by_lamp }
 import ./frames { Damage, Reader }
 import ./plan { plan }
 import ./report
 import ./rig { perform }
+import ./show { Show }
 import ./show_file { Mistake }
+import ./storyboard { default_moments, storyboard }
 
 // Plans moving spotlights that follow a procession.
 type Command =
@@ -15,13 +18,14 @@ type Command =
   | frames(file: cli.File)      // print a control frames file as CSV
 
 data Plan {
-  out: cli.File?,  // save the frames, the report and the cues in this folder
-}
+  out: cli.File?,  // save the frames, the report, the cues and the previews in this folder
+  at: List<Time>,  // draw this moment in the storyboard, in place of the usual twelve
+} where at.is_empty() or out is not none, "--at needs --out"
 
 Command is cli.Cli
-Plan is cli.Cli { out as "-o --out DIR" }
+Plan is cli.Cli { out as "-o --out DIR", at as "--at TIME" }
 
-type WouldOverwrite { name: Text }
+type Misuse = would_overwrite(Text) | outside_show(Time)
 
 const frames_name = "frames.bin"
 
@@ -30,7 +34,7 @@ const frames_name = "frames.bin"
 fn save_outputs(show_path: Path, folder: Path, frames: [u8], texts: [(Text, Text)]) {
   io.make_folders(folder)
   for name in texts.map(text => text.0) + [frames_name] {
-    if io.is_same_file(show_path, "{folder}/{name}") { fail WouldOverwrite { name } }
+    if io.is_same_file(show_path, "{folder}/{name}") { fail Misuse.would_overwrite(name) }
   }
 
   _lock = io.lock("{folder}/")
@@ -39,8 +43,18 @@ fn save_outputs(show_path: Path, folder: Path, frames: [u8], texts: [(Text, Text
   io.save("{folder}/{frames_name}", frames)
 }
 
+fn moments_to_draw(show: Show, times: [Time]) -> List<Int> {
+  if times.is_empty() { return default_moments(show) }
+  if times.first_where(time => not show.span().has(time.tick(show.rate))) is some(time) {
+    fail Misuse.outside_show(time)
+  }
+
+  times.map(time => time.tick(show.rate))
+}
+
 fn plan_show(show_path: Path, options: Plan) {
   show = show_file.parse(io.read_text(show_path))
+  moments = moments_to_draw(show, options.at)
   darkness = darkness_by_lamp(show)
   performance = perform(show, darkness, plan(show, darkness))
   summary = report.summary(show, darkness, performance)
@@ -48,6 +62,7 @@ fn plan_show(show_path: Path, options: Plan) {
     texts: List<(Text, Text)> = [
       ("report.txt", summary),
       ("cues.csv", report.cues_csv(show, performance.spells)),
+      ("storyboard.svg", storyboard(show, performance, moments)),
     ]
 
     save_outputs(show_path, folder.path(), performance.frames, texts)
@@ -82,7 +97,8 @@ fn main() -> u8 {
     return match failure {
       Mistake(mistake) => stop(1, "{mistake}")
       Damage(damage) => stop(1, "{damage.message}")
-      WouldOverwrite(output) => stop(2, "the output {output.name} would overwrite the show file")
+      Misuse(:would_overwrite(name)) => stop(2, "the output {name} would overwrite the show file")
+      Misuse(:outside_show(time)) => stop(2, "--at {time} is outside the show")
       io.Error(error) => stop(2, "{error}")
     }
   }

@@ -49,6 +49,19 @@ test "a show is planned, saved and read back" with scenarios {
   })
 }
 
+test "the storyboard shows the moments that are asked for" with scenarios {
+  with_tool(() => {
+    expect run_command("plan tiny.show -o plan --at 20:00:02 --at 20:00:00.5").exit_code == 0
+    svg = read_file("plan/storyboard.svg") else panic("it was saved")
+    expect svg.count("<g ") == 2
+      and svg.contains(">20:00:00.500<")
+      and svg.contains(">20:00:02.000<")
+    expect run_command("plan tiny.show -o plan --at 20:00:03")
+      == refusal(2, "--at 20:00:03.000 is outside the show")
+    expect run_command("plan tiny.show --at 20:00:01").stderr.contains("--at needs --out")
+  })
+}
+
 test "each refusal has its message and its exit code" with scenarios {
   with_tool(() => {
     write_file("bad.show", "lamp")

@@ -1,0 +1,48 @@
+import ./darkness { darkness_by_lamp }
+import ./helpers { head, lamp_of, random_show, show_of }
+import ./plan { plan }
+import ./rig { perform }
+
+fn drawn(show: Show, moments: [Int]) -> Text {
+  darkness = darkness_by_lamp(show)
+  storyboard(show, perform(show, darkness, plan(show, darkness)), moments)
+}
+
+const two_walks = """
+  lamp A at 0,0 {head} reach 15
+  route Near height 0
+  0:00:00 5,0
+  0:00:03 5,5
+  route Far height 0
+  0:01:00 30,0
+  0:01:09 30,5
+  """
+
+test "the default moments skip the time when nobody is walking" {
+  moments = default_moments(show_of(two_walks))
+  expect moments.size == 12 and moments[..4] == [12, 37, 62, 1512]
+}
+
+test "a still has the open beams, and names who is unlit" {
+  lit = drawn(show_of(two_walks), [25])
+  expect lit.contains(">0:00:01.000<") and lit.contains(">Near<") and not lit.contains("Far")
+  expect lit.count("<polygon") == 2
+
+  unlit = drawn(show_of(two_walks), [1600])
+  expect unlit.contains(">Far (unlit)<") and unlit.count("<polygon") == 0
+}
+
+test "a pool of light is where the beam meets the ground" {
+  // A pixel is 100 mm. From 8 m up, tilts of 42 and 48 degrees land 7.2 m and 8.9 m away.
+  view = View { west: 0.0, north: 10_000.0, scale: 0.01, height: 300.0 }
+  lamp = Lamp { ..lamp_of("at 0,0 {head}"), facing: 9000 }
+  pool = pool_of_light(view, lamp, Setting { pan: 0, tilt: 4500, is_open: true })
+  expect points([pool[0], pool[12]]) == "34.0,45.2 34.0,62.0"
+}
+
+test "any show can be drawn" (seed: u64) {
+  show = random_show(seed)
+  moments = default_moments(show)
+  svg = drawn(show, moments)
+  expect svg.count("<g ") == moments.size and not svg.contains("NaN") and not svg.contains("inf")
+}
