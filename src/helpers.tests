@@ -1,7 +1,10 @@
-// What the tests share. The geometry here is in floating point, and calls none of the program's.
+// What the tests share. The geometry is in floating point, and calls none of the program's.
 import random
 import ./clock { time_text }
+import ./darkness { darkness_by_lamp }
+import ./plan { plan }
 import ./poses { Pose }
+import ./rig { Performance, perform }
 import ./show { Lamp, Show }
 import ./show_file
 
@@ -13,6 +16,11 @@ pub const no_flip = "height 8 facing 0 pan -270..270 speed 90 tilt 0..90 speed 6
 
 pub fn show_of(text: Str) -> Show {
   show_file.parse(text) catch e { panic("{e}") }
+}
+
+pub fn performed(show: Show) -> Performance {
+  darkness = darkness_by_lamp(show)
+  perform(show, darkness, plan(show, darkness))
 }
 
 // Reads one lamp from all that follows its name.

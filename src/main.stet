@@ -11,6 +11,7 @@ import ./rig { perform }
 import ./show { Show }
 import ./show_file { Mistake }
 import ./storyboard { default_moments, storyboard }
+import ./timeline { timeline }
 
 // Plans moving spotlights that follow a procession.
 type Command =
@@ -63,6 +64,7 @@ fn plan_show(show_path: Path, options: Plan) {
       ("report.txt", summary),
       ("cues.csv", report.cues_csv(show, performance.spells)),
       ("storyboard.svg", storyboard(show, performance, moments)),
+      ("timeline.svg", timeline(show, performance)),
     ]
 
     save_outputs(show_path, folder.path(), performance.frames, texts)

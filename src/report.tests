@@ -1,12 +1,10 @@
 import ./darkness { darkness_by_lamp }
-import ./helpers { head, laps, no_flip, random_show, show_of }
-import ./plan { plan }
-import ./rig { perform }
+import ./helpers { head, laps, no_flip, performed, random_show, show_of }
 
 // The summary and the cues.
 fn texts(show: Show) -> (Text, Text) {
   darkness = darkness_by_lamp(show)
-  performance = perform(show, darkness, plan(show, darkness))
+  performance = performed(show)
   (summary(show, darkness, performance), cues_csv(show, performance.spells))
 }
 
@@ -55,7 +53,7 @@ test "each lamp's obstacle is named" {
 test "every gap of any show is printed" (seed: u64) {
   show = random_show(seed)
   darkness = darkness_by_lamp(show)
-  performance = perform(show, darkness, plan(show, darkness))
+  performance = performed(show)
   printed = summary(show, darkness, performance)
     .lines()
     .filter(line => line.starts_with("  unlit"))

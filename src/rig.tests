@@ -1,14 +1,9 @@
 // These read the frames back from the file, and judge them by floating point.
 import ./darkness { darkness_by_lamp }
 import ./frames { Reader }
-import ./helpers { degrees_off_beam, laps, no_flip, random_show, show_of }
+import ./helpers { degrees_off_beam, laps, no_flip, performed, random_show, show_of }
 import ./plan { plan }
 import ./show { Route }
-
-fn performed(show: Show) -> Performance {
-  darkness = darkness_by_lamp(show)
-  perform(show, darkness, plan(show, darkness))
-}
 
 fn pose_of(setting: Setting) -> Pose { Pose { pan: setting.pan, tilt: setting.tilt } }
 

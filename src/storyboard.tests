@@ -1,12 +1,6 @@
-import ./darkness { darkness_by_lamp }
-import ./helpers { head, lamp_of, random_show, show_of }
-import ./plan { plan }
-import ./rig { perform }
+import ./helpers { head, lamp_of, performed, random_show, show_of }
 
-fn drawn(show: Show, moments: [Int]) -> Text {
-  darkness = darkness_by_lamp(show)
-  storyboard(show, perform(show, darkness, plan(show, darkness)), moments)
-}
+fn drawn(show: Show, moments: [Int]) -> Text { storyboard(show, performed(show), moments) }
 
 const two_walks = """
   lamp A at 0,0 {head} reach 15

@@ -21,6 +21,8 @@ expect_text() {
 expect_exit 0 "$PROGRAM" plan "$(dirname "$0")/../examples/square.show" --out plan
 expect_text out '6 lamps and 3 routes'
 diff out plan/report.txt
+expect_text plan/storyboard.svg '>Dragon<'
+expect_text plan/timeline.svg '>Fountain<'
 
 # 184 seconds at 25 frames each, the frame at the start, a closed one at each end, and the heading.
 expect_exit 0 "$PROGRAM" frames plan/frames.bin
