@@ -83,15 +83,17 @@ pub fn Diary.cancel(edit self, stints: [Stint]) {
   }
 }
 
-// Returns the openings in order of their starts.
-pub fn Diary.openings(self, show: Show, runs: [Run]) -> List<Opening> {
+// Returns the openings in a span, in order of their starts.
+pub fn Diary.openings(self, show: Show, runs: [Run], within: Span) -> List<Opening> {
   var found = List<Opening>()
   for index, run in runs {
+    wanted = run.span.shared_with(within)
+    if wanted.length() <= 0 { continue }
     stints = @by_lamp[run.lamp]
 
     // Try the free time before each of these stints.
-    for next in @after(run.lamp, run.span.first)..=@after(run.lamp, run.span.last) {
-      var span = run.span
+    for next in @after(run.lamp, wanted.first)..=@after(run.lamp, wanted.last) {
+      var span = wanted
       if stints.get(next - 1) is some(before) {
         span.first = earliest_start(show, run, span, before.span.last, before.last)
       }

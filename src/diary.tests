@@ -17,11 +17,12 @@ test "a booking leaves openings on either side, less the time to turn" {
   booking = [stint_of(show, runs[0], 0, Span { first: 200, last: 300 })]
   var diary = Diary(show)
   diary.book(booking)
-  expect diary.openings(show, runs[1]).map(opening => opening.span)
+  expect diary.openings(show, runs[1], show.span()).map(opening => opening.span)
     == [Span { first: 0, last: 173 }, Span { first: 327, last: 500 }]
 
   diary.cancel(booking)
-  expect diary.openings(show, runs[1]) == [Opening { run: 0, span: Span { first: 0, last: 500 } }]
+  expect diary.openings(show, runs[1], show.span())
+    == [Opening { run: 0, span: Span { first: 0, last: 500 } }]
 }
 
 test "the openings are the ticks that a plain version finds free" (seed: u64, choice: u8) {
@@ -36,7 +37,7 @@ test "the openings are the ticks that a plain version finds free" (seed: u64, ch
   diary.book([booked])
 
   others = runs[runs.size - 1]
-  openings = diary.openings(show, others)
+  openings = diary.openings(show, others, show.span())
   for index, run in others {
     lamp = show.lamps[run.lamp]
     var before = List<Int>(), after = List<Int>()

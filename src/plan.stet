@@ -8,41 +8,71 @@ import ./show { Show, Span }
 
 type Planner { show: read Show, runs: List<List<Run>>, diary: Diary, relays: List<Relay> = [] }
 
-fn Planner.relay_for(self, route: Size) -> Relay { plan_relay(@show, route, @runs[route], @diary) }
+// The stints of a route that touch some span, which start at `position` in its relay, and the span
+// widened to hold them.
+data Part { route: Size, position: Size, span: Span, relay: Relay }
 
-fn overlap(one: Span, other: Span) -> Bool { one.first < other.last and other.first < one.last }
+fn Planner.part(self, route: Size, around: Span) -> Part {
+  all = @relays[route].stints
+  position = all.partition_point(stint => stint.span.last <= around.first)
+  stints = all[position..all.partition_point(stint => stint.span.first < around.last)]
+  span = Span {
+    first: min(around.first, stints.first()?.span.first else around.first),
+    last: max(around.last, stints.last()?.span.last else around.last),
+  }
 
-// Lets a route choose before an earlier one, if that lights it more and the earlier one no less.
+  unlit = span.length() - stints.sum(stint => stint.span.length())
+  Part { route, position, span, relay: Relay { stints: copy stints, unlit } }
+}
+
+fn Planner.replan(self, part: Part) -> Relay {
+  plan_relay(@show, @runs[part.route], part.span, @diary)
+}
+
+fn Planner.replace_part(edit self, part: Part, new: Relay) {
+  edit relay = @relays[part.route]
+  after = relay.stints[part.position + part.relay.stints.size..]
+  relay.stints = relay.stints[..part.position] + new.stints + after
+  relay.unlit += new.unlit - part.relay.unlit
+  @diary.book(new.stints)
+}
+
+// Lets a route choose before an earlier one for the time that they share, if that lights it more
+// and the earlier one no less.
 fn Planner.try_going_first(edit self, route: Size, earlier: Size) {
-  @diary.cancel(@relays[route].stints)
-  @diary.cancel(@relays[earlier].stints)
-  wanted = @relay_for(route)
-  if wanted.unlit < @relays[route].unlit {
+  shared = @show.routes[route].span().shared_with(@show.routes[earlier].span())
+  if shared.length() <= 0 { return }
+  (ours, theirs) = (@part(route, shared), @part(earlier, shared))
+  if ours.relay.unlit == 0 { return }
+
+  @diary.cancel(ours.relay.stints)
+  @diary.cancel(theirs.relay.stints)
+  wanted = @replan(ours)
+  if wanted.unlit < ours.relay.unlit {
     @diary.book(wanted.stints)
-    moved = @relay_for(earlier)
+    moved = @replan(theirs)
     @diary.cancel(wanted.stints)
-    if moved.unlit <= @relays[earlier].unlit {
-      @relays[route] = wanted
-      @relays[earlier] = moved
+    if moved.unlit <= theirs.relay.unlit {
+      @replace_part(ours, wanted)
+      @replace_part(theirs, moved)
+      return
     }
   }
 
-  @diary.book(@relays[earlier].stints)
-  @diary.book(@relays[route].stints)
+  @diary.book(ours.relay.stints)
+  @diary.book(theirs.relay.stints)
 }
 
 fn Planner.add_route(edit self, route: Size) {
-  @relays.push(@relay_for(route))
+  span = @show.routes[route].span()
+  @relays.push(plan_relay(@show, @runs[route], span, @diary))
   @diary.book(@relays[route].stints)
   if @relays[route].unlit == 0 { return }
 
   // No room that's made can do better than having every lamp free.
-  unavoidable = plan_relay(@show, route, @runs[route], Diary(@show)).unlit
+  unavoidable = plan_relay(@show, @runs[route], span, Diary(@show)).unlit
   for earlier in reverse 0..route {
-    if @relays[route].unlit <= unavoidable { return }
-    if overlap(@show.routes[earlier].span(), @show.routes[route].span()) {
-      @try_going_first(route, earlier)
-    }
+    if @relays[route].unlit > unavoidable { @try_going_first(route, earlier) }
   }
 }
 

@@ -22,12 +22,13 @@ data Leg { opening: Size, start: Int, cost: Cost, from: Handover? }
 type Search {
   show: read Show,
   runs: [Run],
+  span: Span,
   openings: [Opening],
   rest: Int,  // After this many dark frames, any lamp can be anywhere.
   legs: List<Leg> = [],
   unbeaten: List<List<Size>>,           // The legs that each opening has kept.
   waiting: Heap<(Int, Size)> = Heap(),  // The starts and positions of legs to extend.
-  best: Cost,                           // The cost of the best way found to the end of the route.
+  best: Cost,                           // The cost of the best way found to the end of the span.
 }
 
 fn Search.run(self, opening: Size) -> read Run { @runs[@openings[opening].run] }
@@ -70,7 +71,7 @@ fn Search.last_lit(self, latest: Handover?, lamp: Size, tick: Int) -> (Int, Pose
 fn Search.joining(self, previous: Size?, opening: Size, start: Int) -> Leg {
   run = @run(opening)
   position = previous else {
-    unlit = start - @show.routes[run.route].span().first
+    unlit = start - @span.first
     return Leg { opening, start, cost: Cost { unlit, stints: 1, throw: run.throw }, from: none }
   }
 
@@ -130,8 +131,8 @@ fn Search.horizon(self, lit_until: Int) -> Size {
 }
 
 // Returns the position of the last leg of the best way, or none if the route can't be lit at all.
-fn Search.solve(edit self, route: Span) -> Size? {
-  for opening in 0..@horizon(route.first) { @try_joining(none, opening, route.first) }
+fn Search.solve(edit self) -> Size? {
+  for opening in 0..@horizon(@span.first) { @try_joining(none, opening, @span.first) }
 
   // `current` has those of the first `begun` openings that haven't ended.
   var current = List<Size>(), begun = 0, last_leg: Size? = none
@@ -143,7 +144,7 @@ fn Search.solve(edit self, route: Span) -> Size? {
     }
 
     lit_until = @openings[leg.opening].span.last
-    to_the_end = Cost { ..leg.cost, unlit: leg.cost.unlit + route.last - lit_until }
+    to_the_end = Cost { ..leg.cost, unlit: leg.cost.unlit + @span.last - lit_until }
     if to_the_end < @best { (@best, last_leg) = (to_the_end, position) }
 
     while @openings.get(begun) is some(opening) and opening.span.first <= now {
@@ -162,20 +163,20 @@ fn Search.solve(edit self, route: Span) -> Size? {
 // A route's stints in order. Each starts as the one before it ends, or later.
 pub data Relay { stints: List<Stint>, unlit: Int }
 
-// Plans a route around the diary's bookings. `runs` are the route's.
-pub fn plan_relay(show: Show, route: Size, runs: [Run], diary: Diary) -> Relay {
-  span = show.routes[route].span()
-  openings = diary.openings(show, runs)
+// Plans a span of a route around the diary's bookings. `runs` are the route's.
+pub fn plan_relay(show: Show, runs: [Run], span: Span, diary: Diary) -> Relay {
+  openings = diary.openings(show, runs, span)
   var search = Search {
     show,
     runs,
+    span,
     openings,
     rest: show.lamps.map(longest_travel).max() else panic("a show has a lamp"),
     unbeaten: List.filled(openings.size, List<Size>()),
     best: Cost { unlit: span.length(), stints: 0, throw: 0 },
   }
 
-  last_leg = search.solve(span) else return Relay { stints: [], unlit: span.length() }
+  last_leg = search.solve() else return Relay { stints: [], unlit: span.length() }
   var leg = search.legs[last_leg], stints = List<Stint>()
   var end = openings[leg.opening].span.last
   loop {

@@ -4,7 +4,7 @@ import ./poses { travel }
 import ./runs { find_runs }
 
 fn relay_of(show: Show) -> Relay {
-  plan_relay(show, 0, find_runs(show, darkness_by_lamp(show))[0], Diary(show))
+  plan_relay(show, find_runs(show, darkness_by_lamp(show))[0], show.routes[0].span(), Diary(show))
 }
 
 test "a lamp starts in the turn that lasts the whole route" {

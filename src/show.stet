@@ -45,6 +45,11 @@ pub fn Span.length(self) -> Int { @last - @first }
 
 pub fn Span.has(self, tick: Int) -> Bool { @first <= tick <= @last }
 
+// Its length isn't positive if the two have no time in common.
+pub fn Span.shared_with(self, other: Span) -> Span {
+  Span { first: max(@first, other.first), last: min(@last, other.last) }
+}
+
 pub fn step_for(speed: Speed, rate: Rate) -> Step {
   // A second of full steps never beats the motor's speed, and a larger step would.
   claim result * rate <= speed < (result + 1) * rate
