@@ -14,7 +14,8 @@ data Cost { unlit: Int, stints: Int, throw: Int }
 Cost is Ordered
 
 // The leg before another, with the opening and the lamp that it used, and the tick that it ended.
-data Handover { leg: Size, opening: Size, lamp: Size, ended: Int }
+// By `rested`, every lamp that has been put out so far can be anywhere.
+data Handover { leg: Size, opening: Size, lamp: Size, ended: Int, rested: Int }
 
 // The cost counts the unlit time before `start`.
 data Leg { opening: Size, start: Int, cost: Cost, from: Handover? }
@@ -24,7 +25,8 @@ type Search {
   runs: [Run],
   span: Span,
   openings: [Opening],
-  rest: Int,  // After this many dark frames, any lamp can be anywhere.
+  rests: List<Int>,  // For each lamp, the dark frames after which it can be anywhere.
+  longest_rest: Int,
   legs: List<Leg> = [],
   unbeaten: List<List<Size>>,           // The legs that each opening has kept.
   waiting: Heap<(Int, Size)> = Heap(),  // The starts and positions of legs to extend.
@@ -48,7 +50,7 @@ fn Search.is_beaten(self, leg: Leg, own_position: Size?) -> Bool {
     rival = @legs[position]
     if position == own_position or not is_no_worse(rival, leg) { continue }
     came = rival.from else return true
-    if rival.start + @rest <= leg.start or came.opening == leg.from?.opening { return true }
+    if came.rested <= leg.start or came.opening == leg.from?.opening { return true }
     if rival_lamp is some(lamp) and lamp != came.lamp { return true }
     rival_lamp = came.lamp
   }
@@ -61,7 +63,7 @@ fn Search.last_lit(self, latest: Handover?, lamp: Size, tick: Int) -> (Int, Pose
   var handover = try latest
   while handover.lamp != lamp {
     handover = try @legs[handover.leg].from
-    if handover.ended + @rest <= tick { return none }
+    if handover.rested <= tick { return none }
   }
 
   (handover.ended, @run(handover.opening).pose(@show, handover.ended))
@@ -76,7 +78,8 @@ fn Search.joining(self, previous: Size?, opening: Size, start: Int) -> Leg {
   }
 
   leg = @legs[position]
-  ended = min(start, @openings[leg.opening].span.last)
+  (lamp, ended) = (@run(leg.opening).lamp, min(start, @openings[leg.opening].span.last))
+  rested = max(ended + @rests[lamp], leg.from?.rested else ended)
   Leg {
     opening,
     start,
@@ -85,7 +88,7 @@ fn Search.joining(self, previous: Size?, opening: Size, start: Int) -> Leg {
       stints: leg.cost.stints + 1,
       throw: leg.cost.throw + run.throw,
     },
-    from: Handover { leg: position, opening: leg.opening, lamp: @run(leg.opening).lamp, ended },
+    from: Handover { leg: position, opening: leg.opening, lamp, ended, rested },
   }
 }
 
@@ -122,17 +125,26 @@ fn Search.try_joining(edit self, previous: Size?, opening: Size, soonest: Int) {
   @legs.push(leg)
 }
 
-// Returns where the openings end that are worth trying for a route that's lit until this tick. A
-// rested lamp can fill part of any longer wait, and still be in time for what follows.
-fn Search.horizon(self, lit_until: Int) -> Size {
-  rested = @openings.partition_point(opening => opening.span.first < lit_until + @rest)
-  filler = @openings.get(rested) else return @openings.size
-  @openings.partition_point(opening => opening.span.first <= filler.span.first + @rest)
+// Tries the openings from position `next` on, for a route that's lit until this tick. A long wait
+// isn't tried if a rested lamp could fill part of it and still leave time for what follows.
+fn Search.try_later_openings(edit self, previous: Size?, next: Size, lit_until: Int) {
+  var filler: Int? = none  // The first start that's sure to have a rested lamp.
+  for opening in next..@openings.size {
+    (start, rest) = (@openings[opening].span.first, @rests[@run(opening).lamp])
+    if filler is some(filled) {
+      if start > filled + @longest_rest { return }
+      if start > filled + rest { continue }
+    } else if start >= lit_until + rest {
+      filler = start
+    }
+
+    @try_joining(previous, opening, start)
+  }
 }
 
 // Returns the position of the last leg of the best way, or none if the route can't be lit at all.
 fn Search.solve(edit self) -> Size? {
-  for opening in 0..@horizon(@span.first) { @try_joining(none, opening, @span.first) }
+  @try_later_openings(none, 0, @span.first)
 
   // `current` has those of the first `begun` openings that haven't ended.
   var current = List<Size>(), begun = 0, last_leg: Size? = none
@@ -154,7 +166,7 @@ fn Search.solve(edit self) -> Size? {
 
     current.retain(opening => @openings[opening].span.last > now)
     for opening in current { @try_joining(position, opening, now + 1) }
-    for opening in begun..@horizon(lit_until) { @try_joining(position, opening, now + 1) }
+    @try_later_openings(position, begun, lit_until)
   }
 
   last_leg
@@ -166,12 +178,14 @@ pub data Relay { stints: List<Stint>, unlit: Int }
 // Plans a span of a route around the diary's bookings. `runs` are the route's.
 pub fn plan_relay(show: Show, runs: [Run], span: Span, diary: Diary) -> Relay {
   openings = diary.openings(show, runs, span)
+  rests = show.lamps.map(longest_travel)
   var search = Search {
     show,
     runs,
     span,
     openings,
-    rest: show.lamps.map(longest_travel).max() else panic("a show has a lamp"),
+    rests,
+    longest_rest: rests.max() else panic("a show has a lamp"),
     unbeaten: List.filled(openings.size, List<Size>()),
     best: Cost { unlit: span.length(), stints: 0, throw: 0 },
   }
