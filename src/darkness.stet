@@ -149,7 +149,45 @@ pub fn Darkness.clearance(self, pose: Pose) -> Clearance {
     if outside < nearest { (nearest, area) = (outside, index) }
   }
 
-  Clearance { angle: ((nearest - @beam_edge) >> normal_bits) * radian / unit - slack, area }
+  Clearance { angle: angle_of(nearest - @beam_edge), area }
+}
+
+fn angle_of(dot_product: Int) -> Int { (dot_product >> normal_bits) * radian / unit - slack }
+
+// Gives the same clearances as a Darkness, but faster for a beam that moves a little at a time. An
+// area isn't looked at again until the beam has turned far enough to come near it.
+pub type Lookout {
+  darkness: read Darkness,
+  pose: Pose = Pose { pan: 0, tilt: 0 },
+  turned: Int = 0,  // The sum of all the moves so far.
+  due: List<Int>,   // For each area, the value of `turned` up to which it's surely far.
+  first_due: Int = -1,
+}
+
+pub fn Lookout.new(darkness: Darkness) -> Lookout {
+  Lookout { darkness, due: List.filled(darkness.areas.size, -1) }
+}
+
+pub fn Lookout.clearance(edit self, pose: Pose) -> Int {
+  @turned += (pose.pan - @pose.pan).abs() + (pose.tilt - @pose.tilt).abs()
+  @pose = pose
+  var nearest = @darkness.far
+  if @turned > @first_due {
+    direction = @darkness.direction(pose)
+    @first_due = Int.max_value()
+    for index, edit due in @due {
+      if @turned > due {
+        var outside = -(unit << normal_bits)
+        for fence in @darkness.areas[index] { outside = max(outside, fence.dot(direction)) }
+        nearest = min(nearest, outside)
+        due = @turned + angle_of(outside - @darkness.far)
+      }
+
+      @first_due = min(@first_due, due)
+    }
+  }
+
+  angle_of(nearest - @darkness.beam_edge)
 }
 
 // A pose, with the clearance of its beam.

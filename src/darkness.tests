@@ -1,5 +1,5 @@
 import random
-import ./helpers { degrees_off_beam, head, lamp_of }
+import ./helpers { degrees_off_beam, head, lamp_of, random_show }
 import ./poses { aim_at, follow }
 import ./show { Height, Point }
 
@@ -111,5 +111,18 @@ test "near a house, the clearance is neither too large nor much too small" (seed
 
     // The planner works out one clearance for all of a direction's turns.
     expect darkness.beam(Pose { pan: pose.pan + 18_000, tilt: -pose.tilt }).clearance == angle
+  }
+}
+
+test "a lookout gives the same clearances, wherever the beam wanders" (seed: u64) {
+  show = random_show(seed)
+  darkness = Darkness(Lamp { ..lamp_of("at 0,0 {head}"), beam: show.lamps[0].beam }, show.areas)
+  var lookout = Lookout(darkness), rng = random.new(seed), pose = Pose { pan: 0, tilt: 0 }
+  for _ in 0..10 {
+    (pan, tilt) = (rng.below(401) - 200, rng.below(201) - 100)
+    for _ in 0..100 {
+      pose = Pose { pan: pose.pan + pan, tilt: pose.tilt + tilt }
+      expect lookout.clearance(pose) == darkness.beam(pose).clearance
+    }
   }
 }

@@ -3,7 +3,7 @@
 // or a move that's too fast. The planner then only has to choose among runs.
 import parallel
 import ./angles { Aim, Offset, aim_batch, batch_size }
-import ./darkness { Beam, Darkness, is_clear_between }
+import ./darkness { Beam, Darkness, Lookout, is_clear_between }
 import ./poses { Pose, aim_at, distance_squared, each_turn, follow }
 import ./poses { is_in_reach, is_off_the_stops, is_one_step }
 import ./show { Lamp, Route, Show, Span }
@@ -37,7 +37,7 @@ data Growing { pose: Pose, marks: List<Mark> }
 // Follows one route with one lamp, in all of its turns at once.
 type Tracker {
   lamp: Lamp,
-  darkness: read Darkness,
+  lookout: Lookout,
   shortest: Int,
   tick: Int,           // The latest that was added.
   clearance: Int = 0,  // The beam's, at that tick. It's the same in every turn.
@@ -52,7 +52,7 @@ fn Tracker.finish(edit self, index: Size) {
 }
 
 fn Tracker.add(edit self, tick: Int, aim: Aim) {
-  clearance = @darkness.beam(follow(@lamp, Pose { pan: 0, tilt: 0 }, aim)).clearance
+  clearance = @lookout.clearance(follow(@lamp, Pose { pan: 0, tilt: 0 }, aim))
   for index in reverse 0..@growing.size {
     from = Beam { pose: @growing[index].pose, clearance: @clearance }
     pose = follow(@lamp, from.pose, aim)
@@ -111,7 +111,13 @@ fn typical_throw(lamp: Lamp, route: Route, span: Span) -> Int {
 
 fn runs_of(show: Show, darkness: Darkness, lamp_index: Size, route_index: Size) -> List<Run> {
   (lamp, route) = (show.lamps[lamp_index], show.routes[route_index])
-  var tracker = Tracker { lamp, darkness, shortest: shortest_run(show), tick: route.span().first }
+  var tracker = Tracker {
+    lamp,
+    lookout: Lookout(darkness),
+    shortest: shortest_run(show),
+    tick: route.span().first,
+  }
+
   each_aim(lamp, route, (tick, aim) => tracker.add(tick, aim))
   for index in reverse 0..tracker.growing.size { tracker.finish(index) }
   tracker.finished.map(((span, marks)) => {
