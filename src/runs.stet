@@ -104,6 +104,14 @@ inline fn each_aim(lamp: Lamp, route: Route, visit: fn(Int, Aim)) {
   })
 }
 
+// Returns the first waypoint after this tick that isn't straight below the lamp, by its tick and
+// its bearing. If there's none, any bearing will do.
+fn departure(lamp: Lamp, route: Route, tick: Int) -> (Int, i32) {
+  later = route.waypoints[route.waypoints.partition_point(waypoint => waypoint.tick <= tick)..]
+  next = later.first_where(waypoint => waypoint.at != lamp.at) else return (Int.max_value(), 0)
+  (next.tick, aim_at(lamp, next.at, route.height).bearing)
+}
+
 fn typical_throw(lamp: Lamp, route: Route, span: Span) -> Int {
   ticks = [span.first, (span.first + span.last) / 2, span.last]
   ticks.sum(tick => distance_squared(lamp, route.position(tick), route.height).isqrt()) / 3
@@ -118,7 +126,16 @@ fn runs_of(show: Show, darkness: Darkness, lamp_index: Size, route_index: Size) 
     tick: route.span().first,
   }
 
-  each_aim(lamp, route, (tick, aim) => tracker.add(tick, aim))
+  // A run that starts straight below the lamp should already face the way that the walker will go.
+  var leaves_by = 0, leaves_toward = i32(0)
+  each_aim(lamp, route, (tick, aim) => {
+    if aim.tilt == 0 and tick >= leaves_by {
+      (leaves_by, leaves_toward) = departure(lamp, route, tick)
+    }
+
+    tracker.add(tick, if aim.tilt == 0 { Aim { bearing: leaves_toward, tilt: 0 } } else { aim })
+  })
+
   for index in reverse 0..tracker.growing.size { tracker.finish(index) }
   tracker.finished.map(((span, marks)) => {
     Run {

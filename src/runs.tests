@@ -29,13 +29,25 @@ test "a run breaks where the pan can't keep up, but not straight below a lamp th
     == [(0, 250), (0, 250), (0, 250)]
 }
 
+test "a walker who waits straight below a lamp and then leaves is followed without a break" {
+  route = "route R height 0\n0:00:00 0,0\n0:00:02 0,0\n0:00:04 0,0\n0:00:10 3,-5"
+  expect spans_of("lamp A at 0,0 {head}\n{route}") == [(0, 250), (0, 250), (0, 250)]
+}
+
 // Starts from every turn at every tick, and follows it one aim at a time for as long as it can.
 fn plain_runs(show: Show, lamp: Lamp, route: Route) -> List<List<(Int, Pose)>> {
   darkness = Darkness(lamp, show.areas)
   var found = List<List<(Int, Pose)>>(), seen = Set<(Int, Pose)>()
   for start in route.span().first..=route.span().last {
     if not is_in_reach(lamp, route.position(start), route.height) { continue }
-    each_turn(lamp, aim_at(lamp, route.position(start), route.height), first => {
+    var aim = aim_at(lamp, route.position(start), route.height)
+    if aim.tilt == 0 {
+      next =
+        route.waypoints.first_where(waypoint => waypoint.tick > start and waypoint.at != lamp.at)
+      aim.bearing = next.map(waypoint => aim_at(lamp, waypoint.at, route.height).bearing) else 0
+    }
+
+    each_turn(lamp, aim, first => {
       if seen.has((start, first)) { return }
       var steps: List<(Int, Pose)> = [(start, first)], pose = first
       for tick in start + 1..=route.span().last {
