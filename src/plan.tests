@@ -1,6 +1,6 @@
-import ./darkness { darkness_by_lamp }
+import ./darkness { darkness_by_lamp, is_clear_between }
 import ./helpers { head, random_show, show_of }
-import ./poses { travel }
+import ./poses { aim_at, follow, is_in_reach, is_off_the_stops, is_one_step, travel }
 
 // For each lamp, the route and the first and last ticks of each stint.
 fn bookings(text: Str) -> List<List<(Size, Int, Int)>> {
@@ -69,4 +69,31 @@ fn lit_frames(show: Show, route: Size) -> Int {
 test "the first route is lit no less for the routes below it" (seed: u64) {
   show = random_show(seed)
   expect lit_frames(show, 0) >= lit_frames(Show { ..show, routes: [show.routes[0]] }, 0)
+}
+
+test "a lamp goes out before the next is on only if it can't stay another frame" (seed: u64) {
+  show = random_show(seed)
+  darkness = darkness_by_lamp(show)
+  diary = plan(show, darkness)
+  everything = diary.by_lamp.flat_map(stints => stints)
+  for index, stints in diary.by_lamp {
+    lamp = show.lamps[index]
+    for position, stint in stints {
+      (route, end) = (show.routes[stint.route], stint.span.last)
+      is_relieved = everything.any(
+        other => other.route == stint.route and other.span.first <= end < other.span.last
+      )
+      if is_relieved or end == route.span().last { continue }
+
+      at = route.position(end + 1)
+      pose = follow(lamp, stint.last, aim_at(lamp, at, route.height))
+      could_follow = is_in_reach(lamp, at, route.height)
+        and is_off_the_stops(lamp, pose)
+        and is_one_step(lamp, stint.last, pose)
+        and is_clear_between(darkness[index].beam(stint.last), darkness[index].beam(pose))
+      is_needed = stints.get(position + 1) is some(next)
+        and end + 1 + travel(lamp, pose, next.first) > next.span.first
+      expect not could_follow or is_needed
+    }
+  }
 }
