@@ -110,11 +110,21 @@ fn Line.lamp(edit self, name: Str, rate: Rate) -> Lamp {
   Lamp { name, at, height, facing, pan, tilt, beam, reach }
 }
 
+fn are_in_a_line(points: [Point]) -> Bool {
+  start = points[0]
+  other = points.first_where(point => point != start) else return true
+  points.all(at => (at.x - start.x) * (other.y - start.y) == (at.y - start.y) * (other.x - start.x))
+}
+
 fn Line.area(edit self, name: Str) -> Area {
   height = @height()
   var corners: List<Point> = [@point(@field("corners"))]
   while not @is_done() { corners.push(@point(@word("a corner"))) }
   if corners.size < 3 { fail @mistake("a dark area needs at least three corners") }
+  if are_in_a_line(corners) {
+    fail @mistake("a dark area's corners can't all be in one line")
+  }
+
   Area { name, height, corners }
 }
 

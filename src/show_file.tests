@@ -71,6 +71,8 @@ test "a mistake is named, with its line" {
     == "line 3: expected a value for 'reach', but the line ends"
   expect mistake_with("reach 40", "reach 40 m") == "line 3: didn't expect 'm'"
   expect mistake_with(" 20,20.125", "") == "line 4: a dark area needs at least three corners"
+  expect mistake_with("20,10 20,20.125", each("10,10 10,10", "11,12 12,14"))
+    == "line 4: a dark area's corners can't all be in one line"
   expect mistake_with("dark", "drak")
     == "line 4: expected rate, lamp, dark or route, but found 'drak'"
   expect mistake_with("Dragon", "Tower") == "line 5: the name 'Tower' is already taken"
