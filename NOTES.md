@@ -15,3 +15,21 @@
 5. In a handover the old lamp stays on until the new one is on. Every moment that a performer is
    unlit is reported, and no other.
 6. The frames file holds exactly the frames that were run, and a damaged one is refused.
+
+## Other rules
+- A dark area is protected from the whole cone of a beam, including the light that goes on past the
+  performer and past the lamp's reach. A beam may pass over an area that's low enough. A lamp may
+  hang on an area's wall, but one that's inside an area is never lit.
+- The test for a dark area errs toward darkness, most of all near a corner or in a fast move.
+- A shutter is taken to open or close within one frame.
+- An old lamp stays on for half a second after the new one is on, if it can.
+- A handover has no gap only if both lamps are on in the same frame.
+- A lamp isn't used where it could follow for less than half a second, so a route that's shorter
+  than that is reported as unlit.
+- A lamp lights one route at a time. Light that happens to fall on another walker doesn't count.
+- Waypoints are rounded to the nearest frame, and two on a route can't share one. A speed is rounded
+  down to a whole number of hundredths of a degree a frame.
+- Lamps, areas and routes all have different names, of letters, digits, '-' and '_'.
+- A dark area has at least three corners, which aren't all in one line.
+- A lamp that's never needed stays in the middle of its range. The last frame closes every shutter.
+- frames.bin is removed first and saved last, so it's never beside another plan's report.
