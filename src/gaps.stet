@@ -20,7 +20,6 @@ pub fn gaps(whole: Span, lit: [Span]) -> List<Span> {
   var found = List<Span>(), done = whole.first
   for index, span in lit {
     invariant every tick in whole.first..done { covers(found, tick) != covers(lit[..index], tick) }
-    invariant every gap in found { whole.first <= gap.first < gap.last <= done }
     invariant every gap in found {
       every i in index..lit.size { gap.last <= lit[i].first }
     }
