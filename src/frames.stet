@@ -22,7 +22,7 @@ import leb128
 import ./clock { Rate, max_hours }
 import ./show { Angle }
 
-// No file can crash the reader.
+// The reader takes outside bytes, so every index and sum in this file has to be proved safe.
 must only panic explicitly
 
 const magic = "SPOT\u{1}"
