@@ -1,0 +1,16 @@
+#!/bin/sh
+# Plans three crowded evenings on all cores, which the other tests can't use. The checksums are of
+# what the program saved before it was tuned, when it worked out every frame in order.
+set -eu
+
+expect_plan() {
+  awk -v lamps="$1" -v floats="$2" -v performers="$3" -f "$(dirname "$0")/../bench/evening.awk" > evening.show
+  "$PROGRAM" plan evening.show --out plan > report
+  cmp report plan/report.txt
+  sum=$(cd plan && cat report.txt cues.csv storyboard.svg timeline.svg frames.bin | cksum)
+  [ "$sum" = "$4" ] || { echo "the plan for $1 lamps has changed: $sum"; exit 1; }
+}
+
+expect_plan 24 600 4 '2979751132 12599672'
+expect_plan 16 750 5 '587511971 14526791'
+expect_plan 12 900 6 '2873640153 16011699'
