@@ -1,5 +1,6 @@
 // Integer trigonometry by shift-and-add rotations (CORDIC), so that a plan is the same to the last
 // bit on every machine. Angles are in hundredths of a degree, and lengths are in millimetres.
+import cpu/simd
 
 pub const degree = 100
 pub const quarter_turn = 90 * degree
@@ -30,6 +31,9 @@ const arctangents: [i32; rotations] = [
   5730, 2865, 1432, 716, 358, 179, 90, 45,
 ]
 
+// An angle starts as if every rotation went one way, and is corrected for those that don't.
+const all_arctangents = i32(arctangents.sum())
+
 // Each rotation also stretches the vector, by 1.64676 in all. This multiplies by 0.607253.
 inline fn without_gain(n: i32) -> i32 {
   (n >> 1) +% (n >> 3) -% (n >> 6) -% (n >> 9) -% (n >> 12) +% (n >> 14) +% (n >> 16) -% (n >> 20)
@@ -41,31 +45,41 @@ inline fn without_gain(n: i32) -> i32 {
 // Negates n if the mask is all ones, and leaves it if the mask is zero.
 inline fn negated_if(mask: i32, n: i32) -> i32 { (n ^ mask) -% mask }
 
+pub inline fn magnitude(n: i32) -> i32 {
+  if n < 0 { 0 -% n } else { n }
+}
+
 // Rotates each lane's vector onto the positive x axis. That leaves its stretched length in x, and
 // its angle, from -180 to 180 degrees, in `angle`.
 inline fn to_polar<n>(edit x: [i32; n], edit y: [i32; n], edit angle: [i32; n]) {
   half = i32(half_turn << angle_bits)
   for k in 0..n {
     is_left = x[k] >> 31
-    angle[k] = is_left & negated_if(y[k] >> 31, half)
+    angle[k] = (is_left & negated_if(y[k] >> 31, half)) +% all_arctangents
     x[k] = negated_if(is_left, x[k])
     y[k] = negated_if(is_left, y[k])
   }
 
   for i in 0..rotations {
     for k in 0..n {
-      is_below = y[k] >> 31
-      turned_x = x[k] +% negated_if(is_below, y[k] >> i)
-      y[k] = y[k] -% negated_if(is_below, x[k] >> i)
-      x[k] = turned_x
-      angle[k] = angle[k] +% negated_if(is_below, arctangents[i])
+      (x_step, y_step, is_below) = (y[k] >> i, x[k] >> i, y[k] < 0)
+      x[k] = x[k] +% magnitude(x_step)
+      y[k] = if is_below { y[k] +% y_step } else { y[k] -% y_step }
+      angle[k] = if is_below { angle[k] -% 2 *% arctangents[i] } else { angle[k] }
     }
   }
 }
 
 inline fn rounded(angle: i32) -> i32 { (angle +% (1 << (angle_bits - 1))) >> angle_bits }
 
-inline fn aim_lanes<n>(east: [Offset; n], north: [Offset; n], down: Offset) -> [Aim; n] {
+pub data Aims<n> { bearing: [i32; n], tilt: [i32; n] }
+
+pub inline fn Aims.at<n>(self, lane: Int) -> Aim {
+  Aim { bearing: @bearing[lane], tilt: @tilt[lane] }
+}
+
+// Does the same as `aim`, for many points side by side.
+pub inline fn aim_batch<n>(east: [Offset; n], north: [Offset; n], down: Offset) -> Aims<n> {
   var x = [i32(0); n], y = [i32(0); n], bearing = [i32(0); n], tilt = [i32(0); n]
   for k in 0..n {
     x[k] = i32(east[k]) <<% length_bits
@@ -79,26 +93,31 @@ inline fn aim_lanes<n>(east: [Offset; n], north: [Offset; n], down: Offset) -> [
   }
 
   to_polar(edit x, edit y, edit tilt)
-  var aims = [Aim { bearing: 0, tilt: 0 }; n]
   for k in 0..n {
-    aims[k] = Aim { bearing: rounded(bearing[k]), tilt: rounded(tilt[k]) }
+    (bearing[k], tilt[k]) = (rounded(bearing[k]), rounded(tilt[k]))
   }
 
-  aims
+  Aims { bearing, tilt }
 }
 
 // Returns the direction of a point that's at these offsets from a lamp.
-pub fn aim(east: Offset, north: Offset, down: Offset) -> Aim { aim_lanes([east], [north], down)[0] }
+pub fn aim(east: Offset, north: Offset, down: Offset) -> Aim {
+  aim_batch([east], [north], down).at(0)
+}
 
+// A batch is this many ticks in a row, one in each lane. The first is the last of the batch before,
+// so that every move from one tick to the next is inside a batch.
 pub const batch_size = 32
+pub const batch_moves = batch_size - 1
 
-// Does the same as `aim`, for many points side by side.
-pub simd fn aim_batch(
-  east: [Offset; batch_size],
-  north: [Offset; batch_size],
-  down: Offset,
-) -> [Aim; batch_size] {
-  aim_lanes(east, north, down)
+pub type Row = [i32; batch_size]
+
+// How much each lane has changed since the one before.
+pub inline fn changes(row: Row) -> Row {
+  var before: Row = [0; batch_size], changed: Row = [0; batch_size]
+  for k in 0..batch_size { before[k] = row[max(k - 1, 0)] }
+  for k in 0..batch_size { changed[k] = row[k] - before[k] }
+  changed
 }
 
 // Rotates a unit vector up from the x axis, and returns its height.
@@ -125,3 +144,19 @@ pub fn sine(angle: Int) -> Int {
 }
 
 pub fn cosine(angle: Int) -> Int { sine(angle + quarter_turn) }
+
+// The sine of each lane's angle plus `extra`.
+pub inline fn sine_batch(angles: Row, extra: i32) -> Row {
+  simd.enable_gathers()
+  var folded: Row = [0; batch_size], found: Row = [0; batch_size]
+  for k in 0..batch_size {
+    angle = angles[k] + extra
+    turns = (F32(angle - quarter_turn) * (1.0 / F32(full_turn))).round_half_even()
+    from_top = turns.mul_add(-F32(full_turn), F32(angle - quarter_turn)).abs()
+    folded[k] = i32((F32(quarter_turn) - from_top).to_int_clamped(-quarter_turn, quarter_turn))
+  }
+
+  for k in 0..batch_size { found[k] = sines[Int(folded[k].abs())] }
+  for k in 0..batch_size { found[k] = negated_if(folded[k] >> 31, found[k]) }
+  found
+}

@@ -42,7 +42,8 @@ test "a batch gives the same answers as single aims" (
   north: [Offset; batch_size],
   down: Offset,
 ) {
-  for k, found in aim_batch(east, north, down) { expect found == aim(east[k], north[k], down) }
+  aims = aim_batch(east, north, down)
+  for k in 0..batch_size { expect aims.at(k) == aim(east[k], north[k], down) }
 }
 
 test "every sine is within four millionths, and half a turn negates it" {
@@ -52,4 +53,12 @@ test "every sine is within four millionths, and half a turn negates it" {
   }
 
   expect cosine(60 * degree) == sine(30 * degree)
+}
+
+test "a batch gives the same sines, for every pan and facing" {
+  for first in -3 * full_turn..=3 * full_turn + quarter_turn by batch_size {
+    var angles: Row = [0; batch_size]
+    for k in 0..batch_size { angles[k] = i32(k) }
+    for k, found in sine_batch(angles, i32(first)) { expect found == sine(first + k) }
+  }
 }

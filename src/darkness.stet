@@ -2,7 +2,8 @@
 //
 // A fence is a plane through the lamp that has a whole area on its inner side. A beam that's wholly
 // outside any one of an area's fences can't touch that area, so each test is a dot product.
-import ./angles { cosine, sine, unit }
+import masks
+import ./angles { Row, batch_size, cosine, quarter_turn, sine, sine_batch, unit }
 import ./poses { Pose }
 import ./show { Area, Lamp, Show }
 
@@ -154,40 +155,60 @@ pub fn Darkness.clearance(self, pose: Pose) -> Clearance {
 
 fn angle_of(dot_product: Int) -> Int { (dot_product >> normal_bits) * radian / unit - slack }
 
-// Gives the same clearances as a Darkness, but faster for a beam that moves a little at a time. An
-// area isn't looked at again until the beam has turned far enough to come near it.
-pub type Lookout {
-  darkness: read Darkness,
-  pose: Pose = Pose { pan: 0, tilt: 0 },
-  turned: Int = 0,  // The sum of all the moves so far.
-  due: List<Int>,   // For each area, the value of `turned` up to which it's surely far.
-  first_due: Int = -1,
-}
+// The areas that a beam may be near. Bit k stands for areas k, k + 16, k + 32 and so on.
+pub type Suspects = u16
 
-pub fn Lookout.new(darkness: Darkness) -> Lookout {
-  Lookout { darkness, due: List.filled(darkness.areas.size, -1) }
-}
+pub const suspect_bits = 16
+pub const all_suspects: Suspects = 0xFFFF
 
-pub fn Lookout.clearance(edit self, pose: Pose) -> Int {
-  @turned += (pose.pan - @pose.pan).abs() + (pose.tilt - @pose.tilt).abs()
-  @pose = pose
-  var nearest = @darkness.far
-  if @turned > @first_due {
-    direction = @darkness.direction(pose)
-    @first_due = Int.max_value()
-    for index, edit due in @due {
-      if @turned > due {
-        var outside = -(unit << normal_bits)
-        for fence in @darkness.areas[index] { outside = max(outside, fence.dot(direction)) }
-        nearest = min(nearest, outside)
-        due = @turned + angle_of(outside - @darkness.far)
-      }
-
-      @first_due = min(@first_due, due)
+inline fn Darkness.each_suspect(self, suspects: Suspects, visit: fn(Int)) {
+  for group in 0..@areas.size by suspect_bits {
+    var left = u64(suspects)
+    while left != 0 and group + masks.first_set_bit(left) < @areas.size {
+      visit(group + masks.first_set_bit(left))
+      left = masks.clear_first_set_bit(left)
     }
   }
+}
 
-  angle_of(nearest - @darkness.beam_edge)
+// Gives the angle that `clearance` would for each lane, if the suspects were the only areas. The
+// floats are exact, since they hold whole numbers below 2^52.
+pub inline fn Darkness.clearances(self, bearings: Row, tilts: Row, suspects: Suspects) -> Row {
+  var angles = [i32(angle_of(@far - @beam_edge)); batch_size]
+  if suspects != 0 { @measure(bearings, tilts, suspects, edit angles) }
+  angles
+}
+
+simd fn Darkness.measure(self, bearings: Row, tilts: Row, suspects: Suspects, edit angles: Row) {
+  (east, north) = (sine_batch(bearings, quarter_turn), sine_batch(bearings, 0))
+  (down, outward) = (sine_batch(tilts, quarter_turn), sine_batch(tilts, 0))
+  var x = [0.0; batch_size], y = [0.0; batch_size], z = [0.0; batch_size]
+  for k in 0..batch_size {
+    x[k] = (F64(outward[k]) * (1.0 / F64(unit)) * F64(east[k])).trunc()
+    y[k] = (F64(outward[k]) * (1.0 / F64(unit)) * F64(north[k])).trunc()
+    z[k] = -F64(down[k])
+  }
+
+  var nearest = [F64(@far); batch_size]
+  @each_suspect(suspects, area => {
+    var outside = [-F64(unit << normal_bits); batch_size]
+    for fence in @areas[area] {
+      (fence_x, fence_y, fence_z) = (F64(fence.x), F64(fence.y), F64(fence.z))
+      for k in 0..batch_size {
+        dot = x[k].mul_add(fence_x, y[k].mul_add(fence_y, z[k] * fence_z))
+        outside[k] = if outside[k] > dot { outside[k] } else { dot }
+      }
+    }
+
+    for k in 0..batch_size {
+      nearest[k] = if nearest[k] < outside[k] { nearest[k] } else { outside[k] }
+    }
+  })
+
+  for k in 0..batch_size {
+    margin = ((nearest[k] - F64(@beam_edge)) * (1.0 / F64(1 << normal_bits))).floor()
+    angles[k] = i32((margin * (F64(radian) / F64(unit))).to_int_clamped(-unit, unit)) - slack
+  }
 }
 
 // A pose, with the clearance of its beam.

@@ -1,3 +1,4 @@
+import arrays
 import random
 import ./helpers { degrees_off_beam, head, lamp_of, random_show }
 import ./poses { aim_at, follow }
@@ -114,15 +115,19 @@ test "near a house, the clearance is neither too large nor much too small" (seed
   }
 }
 
-test "a lookout gives the same clearances, wherever the beam wanders" (seed: u64) {
+test "a batch has the same clearances" (
+  seed: u64,
+  pans: [i16; batch_size],
+  tilts: [i16; batch_size],
+) {
   show = random_show(seed)
-  darkness = Darkness(Lamp { ..lamp_of("at 0,0 {head}"), beam: show.lamps[0].beam }, show.areas)
-  var lookout = Lookout(darkness), rng = random.new(seed), pose = Pose { pan: 0, tilt: 0 }
-  for _ in 0..10 {
-    (pan, tilt) = (rng.below(401) - 200, rng.below(201) - 100)
-    for _ in 0..100 {
-      pose = Pose { pan: pose.pan + pan, tilt: pose.tilt + tilt }
-      expect lookout.clearance(pose) == darkness.beam(pose).clearance
-    }
+  darkness = Darkness(show.lamps[0], show.areas)
+  bearings = arrays.map(pans, pan => i32(Int(pan) + darkness.facing))
+  for k, angle in darkness.clearances(
+    bearings,
+    arrays.map(tilts, tilt => i32(tilt)),
+    all_suspects,
+  ) {
+    expect angle == darkness.beam(Pose { pan: pans[k], tilt: tilts[k] }).clearance
   }
 }

@@ -5,7 +5,7 @@ import ./darkness { darkness_by_lamp }
 import ./plan { plan }
 import ./poses { Pose }
 import ./rig { Performance, perform }
-import ./show { Lamp, Show }
+import ./show { Area, Lamp, Point, Route, Show, Waypoint }
 import ./show_file
 
 // An ordinary moving head, 8 m up, to follow a lamp's name and place in a show file.
@@ -70,6 +70,54 @@ pub fn random_show(seed: u64) -> Show {
   }
 
   show_of(text)
+}
+
+fn any_point(edit rng: random.Rng, size: Int, grid: Int) -> Point {
+  Point {
+    x: (rng.below(2 * grid + 1) - grid) * size / grid,
+    y: (rng.below(2 * grid + 1) - grid) * size / grid,
+  }
+}
+
+// A show for comparing the fast code with the plain. Its square may be tiny or huge, its lamps have
+// extreme limits, and it may have more areas or legs than a vector has lanes.
+pub fn odd_show(seed: u64) -> Show {
+  var rng = random.new(seed)
+  var text =
+    "rate {pick(edit rng, ["1", "10", "44"])}\nroute R height 0\n0:00:00 0,0\n0:00:01 0,0\n"
+  for lamp in 0..1 + rng.below(5) {
+    text += "lamp L{lamp} at 0,0 height {pick(edit rng, ["1", "2", "8", "10", "12"])} facing {rng.below(48) * 15 - 360}"
+    text += " pan {pick(edit rng, ["-270..270", "-720..720", "0..360", "-91..91"])} speed {pick(edit rng, ["10", "120", "1000"])}"
+    text += " tilt {pick(edit rng, ["-125..125", "-180..180", "-1..70", "20..95"])} speed {pick(edit rng, ["9", "90", "1000"])}"
+    text += " beam {pick(edit rng, ["0.01", "3", "6", "40"])} {pick(edit rng, ["", "reach 16", "reach 45"])}\n"
+  }
+
+  var show = Show { ..show_of(text), routes: [] }
+  (size, grid) = ([30, 3000, 20_000, 40_000, 900_000][rng.below(5)], [2, 1000, 1000][rng.below(3)])
+  for edit lamp in show.lamps { lamp.at = any_point(edit rng, size, grid) }
+  for area in 0..[0, 1, 4, 18][rng.below(4)] {
+    at = any_point(edit rng, size, 1000)
+    corners: List<Point> = [
+      at,
+      Point { ..at, x: at.x + size / 10 },
+      Point { ..at, y: at.y + size / 10 },
+    ]
+    show.areas.push(Area { name: "D{area}", height: rng.below(3) * 2000, corners })
+  }
+
+  for route in 0..1 + rng.below(6) {
+    var waypoints = List<Waypoint>(), tick = rng.below(300), at = any_point(edit rng, size, grid)
+    count = [2, 3, 6, 20][rng.below(4)]
+    for _ in 0..count {
+      waypoints.push(Waypoint { tick, at })
+      tick += 1 + rng.below(1500 / count)
+      if rng.below(6) > 0 { at = any_point(edit rng, size, grid) }
+    }
+
+    show.routes.push(Route { name: "R{route}", height: rng.below(3) * 1000, waypoints })
+  }
+
+  show
 }
 
 // The waypoints of a walker who goes anticlockwise around the origin, 10 m out, in 20 s a lap.

@@ -37,6 +37,17 @@ pub fn follow(lamp: Lamp, from: Pose, aim: Aim) -> Pose {
   turn(lamp, aim, (from.pan - turn(lamp, aim, 0).pan + quarter_turn).floor_div(half_turn))
 }
 
+// A pan from which `follow` finds this pose again. It's the same for a whole half turn of pan,
+// counted from the low stop, so it seldom changes as a lamp follows a walker.
+pub fn anchor_of(lamp: Lamp, pose: Pose) -> Int {
+  if pose.tilt == 0 { return pose.pan }
+  pose.pan - (pose.pan - lamp.pan.low - stop_margin).floor_mod(half_turn) + quarter_turn - 1
+}
+
+pub fn anchored(lamp: Lamp, anchor: Int, aim: Aim) -> Pose {
+  follow(lamp, Pose { pan: anchor, tilt: 0 }, aim)
+}
+
 // Visits each turn in which the lamp may be lit.
 pub inline fn each_turn(lamp: Lamp, aim: Aim, visit: fn(Pose)) {
   base = turn(lamp, aim, 0).pan

@@ -1,5 +1,7 @@
-import ./darkness { darkness_by_lamp }
-import ./helpers { head, laps, no_flip, random_show, show_of }
+import ./darkness { darkness_by_lamp, is_clear_between }
+import ./helpers { head, laps, no_flip, odd_show, random_show, show_of }
+import ./plain_runs { PlainRun, runs_by_tick }
+import ./poses { each_turn, follow, is_in_reach, is_off_the_stops, is_one_step }
 
 fn spans_of(text: Str) -> List<(Int, Int)> {
   show = show_of(text)
@@ -79,4 +81,19 @@ test "the runs and their poses match a plain version's" (seed: u64) {
 
   expected = plain_runs(show, show.lamps[0], show.routes[0])
   expect found.size == expected.size and expected.all(steps => found.has(steps))
+}
+
+test "skipping the uneventful ticks changes no run, nor their order" (seed: u64) {
+  var show = odd_show(seed)
+  show.routes.truncate(1)
+  darkness = darkness_by_lamp(show)
+  runs = find_runs(show, darkness)[0]
+  for index, lamp in show.lamps {
+    found = runs.filter(run => run.lamp == index).map(run => {
+      poses = List.filled_by(run.span.length() + 1, i => run.pose(show, run.span.first + i))
+      PlainRun { span: run.span, poses }
+    })
+
+    expect found == runs_by_tick(lamp, darkness[index], show.routes[0], shortest_run(show))
+  }
 }

@@ -1,6 +1,6 @@
 // What a committee asks for: its lamps, the areas to leave dark, and the routes to follow.
 // Lengths are in millimetres and angles in hundredths of a degree. x runs east and y north.
-import ./angles { degree, full_turn }
+import ./angles { Offset, batch_size, degree, full_turn, max_offset }
 import ./clock { Rate }
 
 // Any two points are within `angles.max_offset` of each other along each axis.
@@ -77,12 +77,44 @@ pub fn Route.position(self, tick: Int) -> Point {
   between(@waypoints[next - 1], @waypoints[next], tick)
 }
 
-// Visits each tick of the route in order, with the position then.
-pub inline fn Route.walk(self, visit: fn(Int, Point)) {
-  visit(@waypoints[0].tick, @waypoints[0].at)
-  for next in 1..@waypoints.size {
+// Where a walker is from a lamp, at each tick of a batch.
+pub data Offsets { east: [Offset; batch_size], north: [Offset; batch_size] }
+
+// Gives the same places as `position`. Lanes after the route's end mean nothing. `leg` is the
+// position of any waypoint but the last that isn't after the tick `first`.
+pub inline fn Route.offsets(self, origin: Point, leg: Size, first: Int) -> Offsets {
+  var east: [Offset; batch_size] = [0; batch_size], north: [Offset; batch_size] = [0; batch_size]
+  for next in leg + 1..@waypoints.size {
     (from, to) = (@waypoints[next - 1], @waypoints[next])
-    for tick in from.tick + 1..=to.tick { visit(tick, between(from, to, tick)) }
+    (done, whole) = (first - from.tick, to.tick - from.tick)
+    pace_out(edit east, from.at.x - origin.x, to.at.x - from.at.x, done, whole)
+    pace_out(edit north, from.at.y - origin.y, to.at.y - from.at.y, done, whole)
+    if to.tick >= first + batch_size - 1 { break }
+  }
+
+  Offsets { east, north }
+}
+
+// Sets the lanes that have begun a leg to `start + length * done / whole`. Half a unit is added to
+// the dividend, which keeps the quotient 2^-26 from a whole number, and its error is under 2^-29.
+inline fn pace_out(
+  edit offsets: [Offset; batch_size],
+  start: Int,
+  length: Int,
+  done: Int,
+  whole: Int,
+) {
+  inverse = 1.0 / F64(whole)
+  (pace, nudge) = (F64(length) * inverse, F64(length.sign()) * 0.5 * inverse)
+  var placed: [Offset; batch_size] = [0; batch_size]
+  for k in 0..batch_size {
+    walked = (F64(done) + F64(k)).mul_add(pace, nudge).trunc()
+    placed[k] = i32((F64(start) + walked).to_int_clamped(-max_offset, max_offset))
+  }
+
+  first_lane = i32(-done)
+  for k in 0..batch_size {
+    offsets[k] = if i32(k) >= first_lane { placed[k] } else { offsets[k] }
   }
 }
 
@@ -115,7 +147,19 @@ test "a walker keeps a steady pace on each leg" {
   expect route.position(15) == Point { x: 400, y: -400 }
   expect route.position(16) == Point { x: 400, y: 0 }
 
-  var walked = List<(Int, Point)>()
-  route.walk((tick, at) => walked.push((tick, at)))
-  expect walked == List.filled_by(7, i => (10 + i, route.position(10 + i)))
+  offsets = route.offsets(Point { x: 0, y: 0 }, 0, 10)
+  for k in 0..=6 {
+    expect Point { x: offsets.east[k], y: offsets.north[k] } == route.position(10 + k)
+  }
+}
+
+type Ticks = Int where 1 <= it <= 48 * 3600 * 100
+
+test "a batch has the same places, on any leg" (from: Point, to: Point, whole: Ticks, tick: Ticks) {
+  waypoints: List<Waypoint> = [Waypoint { tick: 0, at: from }, Waypoint { tick: whole, at: to }]
+  (route, first) = (Route { name: "Ann", height: 0, waypoints }, tick % whole)
+  offsets = route.offsets(Point { x: 0, y: 0 }, 0, first)
+  for k in 0..min(batch_size, whole - first + 1) {
+    expect Point { x: offsets.east[k], y: offsets.north[k] } == route.position(first + k)
+  }
 }
