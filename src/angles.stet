@@ -1,5 +1,6 @@
 // Integer trigonometry by shift-and-add rotations (CORDIC), so that a plan is the same to the last
 // bit on every machine. Angles are in hundredths of a degree, and lengths are in millimetres.
+import masks
 import cpu/simd
 
 pub const degree = 100
@@ -111,6 +112,15 @@ pub const batch_size = 32
 pub const batch_moves = batch_size - 1
 
 pub type Row = [i32; batch_size]
+
+// Visits the lanes whose bits are set, in order.
+pub inline fn each_lane(mask: u64, visit: fn(Int)) {
+  var left = mask
+  while left != 0 {
+    visit(masks.first_set_bit(left))
+    left = masks.clear_first_set_bit(left)
+  }
+}
 
 // How much each lane has changed since the one before.
 pub inline fn changes(row: Row) -> Row {

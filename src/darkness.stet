@@ -2,8 +2,7 @@
 //
 // A fence is a plane through the lamp that has a whole area on its inner side. A beam that's wholly
 // outside any one of an area's fences can't touch that area, so each test is a dot product.
-import masks
-import ./angles { Row, batch_size, cosine, quarter_turn, sine, sine_batch, unit }
+import ./angles { Row, batch_size, cosine, each_lane, quarter_turn, sine, sine_batch, unit }
 import ./poses { Pose }
 import ./show { Area, Lamp, Show }
 
@@ -99,9 +98,18 @@ const radian = 5729
 // Covers the rounding of the sines and the normals, which comes to less than half of it.
 const slack = 1
 
+// A fence with a length of 1, for estimates.
+pub data Normal { x: F32, y: F32, z: F32 }
+
+fn Vector.rough(self) -> Normal {
+  scale = F32(1 << normal_bits)
+  Normal { x: F32(@x) / scale, y: F32(@y) / scale, z: F32(@z) / scale }
+}
+
 // The protected areas, as one lamp sees them.
 pub type Darkness {
   areas: List<List<Vector>>,
+  pub readonly normals: List<List<Normal>>,
   facing: Int,
   beam_edge: Int,  // The sine of half the beam, on the scale of a normal times a direction.
   far: Int,        // A beam that's this far out, on that scale, can't get to an area in one frame.
@@ -110,8 +118,10 @@ pub type Darkness {
 pub fn Darkness.new(lamp: Lamp, areas: [Area]) -> Darkness {
   beam_edge = sine(lamp.beam.ceil_div(2)) << normal_bits
   longest_step = lamp.pan.step + lamp.tilt.step
+  fenced = areas.map(area => fences_around(lamp, area))
   Darkness {
-    areas: areas.map(area => fences_around(lamp, area)),
+    normals: fenced.map(fences => fences.map(fence => fence.rough())),
+    areas: fenced,
     facing: lamp.facing,
     beam_edge,
     far: beam_edge + (((longest_step + slack) * unit).ceil_div(radian) << normal_bits),
@@ -161,13 +171,9 @@ pub type Suspects = u16
 pub const suspect_bits = 16
 pub const all_suspects: Suspects = 0xFFFF
 
-inline fn Darkness.each_suspect(self, suspects: Suspects, visit: fn(Int)) {
+pub inline fn Darkness.each_suspect(self, suspects: Suspects, visit: fn(Int)) {
   for group in 0..@areas.size by suspect_bits {
-    var left = u64(suspects)
-    while left != 0 and group + masks.first_set_bit(left) < @areas.size {
-      visit(group + masks.first_set_bit(left))
-      left = masks.clear_first_set_bit(left)
-    }
+    each_lane(suspects, bit => if group + bit < @areas.size { visit(group + bit) })
   }
 }
 

@@ -5,6 +5,7 @@ import parallel
 import ./darkness { Darkness }
 import ./poses { Pose, aim_at, anchored, distance_squared }
 import ./show { Lamp, Route, Show, Span }
+import ./survey { Stretches, legs_of }
 import ./tracker { Mark, each_run }
 
 pub type Run {
@@ -31,10 +32,16 @@ fn typical_throw(lamp: Lamp, route: Route, span: Span) -> Int {
   ticks.sum(tick => distance_squared(lamp, route.position(tick), route.height).isqrt()) / 3
 }
 
-fn runs_of(show: Show, darkness: Darkness, lamp_index: Size, route_index: Size) -> List<Run> {
+fn runs_of(
+  show: Show,
+  darkness: Darkness,
+  legs: [Stretches],
+  lamp_index: Size,
+  route_index: Size,
+) -> List<Run> {
   (lamp, route) = (show.lamps[lamp_index], show.routes[route_index])
   var found = List<Run>()
-  each_run(lamp, darkness, route, (run, last) => {
+  each_run(lamp, darkness, route, legs, (run, last) => {
     span = Span { first: run.start.tick, last }
     if span.length() < shortest_run(show) { return }
     throw = typical_throw(lamp, route, span)
@@ -53,8 +60,9 @@ fn runs_of(show: Show, darkness: Darkness, lamp_index: Size, route_index: Size) 
 // Returns the runs of each route. `darkness` has an item for each lamp.
 pub fn find_runs(show: Show, darkness: [Darkness]) -> List<List<Run>> {
   parallel.filled_by(show.routes.size, route => {
+    legs = legs_of(show.routes[route])
     by_lamp =
-      parallel.filled_by(show.lamps.size, lamp => runs_of(show, darkness[lamp], lamp, route))
+      parallel.filled_by(show.lamps.size, lamp => runs_of(show, darkness[lamp], legs, lamp, route))
     by_lamp.flat_map(runs => runs)
   })
 }

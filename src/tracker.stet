@@ -1,11 +1,11 @@
 // Follows one route with one lamp, in all of its turns at once.
-import masks
-import ./angles { Aim, batch_moves }
+import ./angles { Aim, each_lane }
 import ./darkness { Beam, Darkness, Suspects, all_suspects, is_clear_between }
 import ./poses { aim_at, anchor_of, anchored, each_turn, follow, is_in_reach }
 import ./poses { is_off_the_stops, is_one_step }
 import ./show { Lamp, Route, Span }
 import ./sighting { Sighting, sight }
+import ./survey { Doubt, Stretches, each_doubt }
 
 // A run doesn't store a pose for each tick. It stores an anchor, and a mark wherever that changes.
 pub data Mark { tick: i32, anchor: i32 }
@@ -83,28 +83,24 @@ inline fn Tracker.extend_runs(
   }
 }
 
-// Takes the runs through a span that fits in a batch. They have already got to its first tick.
-inline fn Tracker.add(
-  edit self,
-  leg: Size,
-  span: Span,
-  suspects: Suspects,
-  finish: fn(Growing, Int),
-) {
-  sighting = sight(@lamp, @darkness, @route, leg, span.first, suspects)
-  var events = u64(sighting.eventful) & ((u64(2) << span.length()) - 2)
-  while events != 0 {
-    lane = masks.first_set_bit(events)
-    events = masks.clear_first_set_bit(events)
-    @extend_runs(sighting, lane, span.first + lane, finish)
-    if ((sighting.usable >> lane) & 1) != 0 {
-      @start_runs(span.first + lane, sighting.aims.at(lane))
-    }
-  }
+// Takes the runs through a doubt. They have already got to its first tick.
+inline fn Tracker.settle(edit self, doubt: Doubt, finish: fn(Growing, Int)) {
+  sighting = sight(@lamp, @darkness, @route, doubt.leg, doubt.span.first, doubt.suspects)
+  each_lane(u64(sighting.eventful) & ((u64(2) << doubt.span.length()) - 2), lane => {
+    tick = doubt.span.first + lane
+    @extend_runs(sighting, lane, tick, finish)
+    if ((sighting.usable >> lane) & 1) != 0 { @start_runs(tick, sighting.aims.at(lane)) }
+  })
 }
 
 // Visits each run as it ends, with its last tick. One that has only a single tick may be left out.
-pub inline fn each_run(lamp: Lamp, darkness: Darkness, route: Route, finish: fn(Growing, Int)) {
+pub inline fn each_run(
+  lamp: Lamp,
+  darkness: Darkness,
+  route: Route,
+  legs: [Stretches],
+  finish: fn(Growing, Int),
+) {
   var tracker = Tracker { lamp, darkness, route }
   start = route.waypoints[0]
   if is_in_reach(lamp, start.at, route.height) {
@@ -112,12 +108,6 @@ pub inline fn each_run(lamp: Lamp, darkness: Darkness, route: Route, finish: fn(
     if darkness.clearance(anchored(lamp, 0, aim)).angle > 0 { tracker.start_runs(start.tick, aim) }
   }
 
-  for leg in 0..route.waypoints.size - 1 {
-    end = route.waypoints[leg + 1].tick
-    for first in route.waypoints[leg].tick..end by batch_moves {
-      tracker.add(leg, Span { first, last: min(first + batch_moves, end) }, all_suspects, finish)
-    }
-  }
-
+  each_doubt(lamp, darkness, route, legs, doubt => tracker.settle(doubt, finish))
   for run in reverse tracker.growing { finish(run, route.span().last) }
 }
