@@ -2,6 +2,7 @@
 //
 // A fence is a plane through the lamp that has a whole area on its inner side. A beam that's wholly
 // outside any one of an area's fences can't touch that area, so each test is a dot product.
+import masks
 import ./angles { Row, batch_size, cosine, each_lane, quarter_turn, sine, sine_batch, unit }
 import ./poses { Pose }
 import ./show { Area, Lamp, Show }
@@ -106,10 +107,33 @@ fn Vector.rough(self) -> Normal {
   Normal { x: F32(@x) / scale, y: F32(@y) / scale, z: F32(@z) / scale }
 }
 
+// A fence from each of sixteen areas. Those that have run out get zero, which clears no beam.
+data Rank { x: [F32; suspect_bits], y: [F32; suspect_bits], z: [F32; suspect_bits] }
+
+fn ranks_of(areas: [List<Vector>]) -> List<Rank> {
+  var ranks = List<Rank>()
+  for lane, fences in areas {
+    ranks.grow_to(fences.size, Rank {
+      x: [0.0; suspect_bits],
+      y: [0.0; suspect_bits],
+      z: [0.0; suspect_bits],
+    })
+
+    for index, fence in fences {
+      normal = fence.rough()
+      (ranks[index].x[lane], ranks[index].y[lane], ranks[index].z[lane]) =
+        (normal.x, normal.y, normal.z)
+    }
+  }
+
+  ranks
+}
+
 // The protected areas, as one lamp sees them.
 pub type Darkness {
   areas: List<List<Vector>>,
   pub readonly normals: List<List<Normal>>,
+  ranks: List<List<Rank>>,
   facing: Int,
   beam_edge: Int,  // The sine of half the beam, on the scale of a normal times a direction.
   far: Int,        // A beam that's this far out, on that scale, can't get to an area in one frame.
@@ -121,6 +145,7 @@ pub fn Darkness.new(lamp: Lamp, areas: [Area]) -> Darkness {
   fenced = areas.map(area => fences_around(lamp, area))
   Darkness {
     normals: fenced.map(fences => fences.map(fence => fence.rough())),
+    ranks: fenced.chunks(suspect_bits).map(ranks_of),
     areas: fenced,
     facing: lamp.facing,
     beam_edge,
@@ -150,15 +175,11 @@ pub data Clearance { angle: Int, area: Size? }
 pub fn Darkness.clearance(self, pose: Pose) -> Clearance {
   direction = @direction(pose)
   var nearest = @far, area: Size? = none
-  for index, fences in @areas {
+  @each_suspect(@suspects(pose, angle_of(@far - @beam_edge)), index => {
     var outside = -(unit << normal_bits)
-    for fence in fences {
-      outside = max(outside, fence.dot(direction))
-      if outside >= nearest { break }
-    }
-
+    for fence in @areas[index] { outside = max(outside, fence.dot(direction)) }
     if outside < nearest { (nearest, area) = (outside, index) }
-  }
+  })
 
   Clearance { angle: angle_of(nearest - @beam_edge), area }
 }
@@ -170,6 +191,28 @@ pub type Suspects = u16
 
 pub const suspect_bits = 16
 pub const all_suspects: Suspects = 0xFFFF
+
+// Includes every area whose clearance from this pose is up to `angle`, with a margin for rounding.
+pub simd fn Darkness.suspects(self, pose: Pose, angle: Int) -> Suspects {
+  direction = @direction(pose)
+  (x, y, z) = (F32(direction.x), F32(direction.y), F32(direction.z))
+  limit = F32((@beam_edge >> normal_bits) + (angle + slack + 4) * unit.ceil_div(radian))
+  var found: Suspects = 0
+  for group, ranks in @ranks {
+    var outside = [F32(0); suspect_bits]
+    for rank in ranks {
+      for k in 0..suspect_bits {
+        dot = rank.x[k].mul_add(x, rank.y[k].mul_add(y, rank.z[k] * z))
+        outside[k] = if outside[k] > dot { outside[k] } else { dot }
+      }
+    }
+
+    present = u16((1 << min(@areas.size - group * suspect_bits, suspect_bits)) - 1)
+    found |= present & masks.bitmask_x16(k => outside[k] < limit)
+  }
+
+  found
+}
 
 pub inline fn Darkness.each_suspect(self, suspects: Suspects, visit: fn(Int)) {
   for group in 0..@areas.size by suspect_bits {

@@ -1,6 +1,6 @@
 import arrays
 import random
-import ./helpers { degrees_off_beam, head, lamp_of, random_show }
+import ./helpers { degrees_off_beam, head, lamp_of, odd_show, random_show }
 import ./poses { aim_at, follow }
 import ./show { Height, Point }
 
@@ -129,5 +129,34 @@ test "a batch has the same clearances" (
     all_suspects,
   ) {
     expect angle == darkness.beam(Pose { pan: pans[k], tilt: tilts[k] }).clearance
+  }
+}
+
+fn Darkness.plain_clearance(self, pose: Pose) -> Clearance {
+  direction = @direction(pose)
+  var nearest = @far, area: Size? = none
+  for index, fences in @areas {
+    var outside = -(unit << normal_bits)
+    for fence in fences {
+      outside = max(outside, fence.dot(direction))
+      if outside >= nearest { break }
+    }
+
+    if outside < nearest { (nearest, area) = (outside, index) }
+  }
+
+  Clearance { angle: angle_of(nearest - @beam_edge), area }
+}
+
+test "measuring only the suspects changes no clearance" (seed: u64) {
+  show = odd_show(seed)
+  darkness = Darkness(show.lamps[0], show.areas)
+  var rng = random.new(seed), pose = Pose { pan: 0, tilt: 0 }
+  for _ in 0..10 {
+    (pan, tilt) = (rng.below(401) - 200, rng.below(201) - 100)
+    for _ in 0..100 {
+      pose = Pose { pan: pose.pan + pan, tilt: pose.tilt + tilt }
+      expect darkness.clearance(pose) == darkness.plain_clearance(pose)
+    }
   }
 }

@@ -26,11 +26,11 @@ import ./show { Angle }
 must only panic explicitly
 
 const magic = "SPOT\u{1}"
-const small = 7
-const code_closed: u8 = 0xF0
-const code_open: u8 = 0xF1
-const code_skip: u8 = 0xF2
-const longest_short_skip = 13
+pub const small = 7
+pub const code_closed: u8 = 0xF0
+pub const code_open: u8 = 0xF1
+pub const code_skip: u8 = 0xF2
+pub const longest_short_skip = 13
 
 // A show has a closed frame on each side of it.
 const last_tick = max_hours * 3600 * 100 + 1
@@ -41,17 +41,19 @@ pub data Setting { pan: Angle, tilt: Angle, is_open: Bool }
 pub data Header { rate: Rate, first: Tick, last: Tick, lamps: List<Text> } where first <= last
 
 // A lamp's last two settings.
-data History { latest: Setting, before: Setting }
+pub data History { latest: Setting, before: Setting }
 
 const at_rest = Setting { pan: 0, tilt: 0, is_open: false }
 
-fn History.new() -> History { History { latest: at_rest, before: at_rest } }
+pub fn History.new() -> History { History { latest: at_rest, before: at_rest } }
 
-fn History.after(self, setting: Setting) -> History { History { latest: setting, before: @latest } }
+pub fn History.after(self, setting: Setting) -> History {
+  History { latest: setting, before: @latest }
+}
 
-data Surprise { pan: Int, tilt: Int, is_open: Bool }
+pub data Surprise { pan: Int, tilt: Int, is_open: Bool }
 
-fn History.surprise(self, setting: Setting) -> Surprise {
+pub fn History.surprise(self, setting: Setting) -> Surprise {
   claim @setting(result) == setting
 
   Surprise {
@@ -68,61 +70,14 @@ fn History.setting(self, surprise: Surprise) -> Setting? {
   Setting { pan: try Angle.of(pan), tilt: try Angle.of(tilt), is_open: surprise.is_open }
 }
 
-pub type Writer { out: List<u8>, lamps: List<History>, skipped: u64 = 0 }
-
-pub fn Writer.new(header: Header) -> Writer {
+pub fn Header.encoded(self) -> List<u8> {
   var out = copy magic.bytes
-  out.push(u8(header.rate))
-  leb128.put_zigzag(edit out, header.first)
-  leb128.put(edit out, u64(header.last - header.first + 1))
-  leb128.put(edit out, u64(header.lamps.size))
-  for name in header.lamps { cursor.put_length_prefixed(edit out, name) }
-  Writer { out, lamps: List.filled(header.lamps.size, History()) }
-}
-
-fn Writer.end_skip(edit self) {
-  if @skipped > longest_short_skip {
-    @out.push(code_skip)
-    leb128.put(edit @out, @skipped)
-  } else if @skipped > 0 {
-    @out.push(code_skip + u8(@skipped))
-  }
-
-  @skipped = 0
-}
-
-fn Writer.put(edit self, surprise: Surprise, was_open: Bool) {
-  is_small = surprise.is_open == was_open
-    and -small <= surprise.pan <= small
-    and -small <= surprise.tilt <= small
-  if is_small and surprise.pan == 0 and surprise.tilt == 0 {
-    @skipped += 1
-    return
-  }
-
-  @end_skip()
-  if is_small {
-    @out.push(u8((surprise.pan + small) * 16 + surprise.tilt + small))
-  } else {
-    @out.push(if surprise.is_open { code_open } else { code_closed })
-    leb128.put_zigzag(edit @out, surprise.pan)
-    leb128.put_zigzag(edit @out, surprise.tilt)
-  }
-}
-
-// Adds a frame, which has a setting for each lamp.
-pub fn Writer.add(edit self, frame: [Setting]) {
-  for lamp, setting in frame {
-    history = @lamps.get(lamp) else panic("the header names every lamp")
-    @lamps[lamp] = history.after(setting)
-    @put(history.surprise(setting), history.latest.is_open)
-  }
-}
-
-pub fn Writer.finish(take self) -> List<u8> {
-  @end_skip()
-  @out.put_le32(crc.crc32(0, @out))
-  @out
+  out.push(u8(@rate))
+  leb128.put_zigzag(edit out, @first)
+  leb128.put(edit out, u64(@last - @first + 1))
+  leb128.put(edit out, u64(@lamps.size))
+  for name in @lamps { cursor.put_length_prefixed(edit out, name) }
+  out
 }
 
 pub table Damage | message: LogLine {

@@ -1,7 +1,25 @@
+import ./pages { Page, Writer }
+import ./plain_rig { PlainWriter }
+
+// Writes pages of 100 frames, and expects the bytes that the plain writer gives.
 fn encode(lamps: List<Text>, frames: [List<Setting>]) -> List<u8> {
-  var writer = Writer(Header { rate: 25, first: -1, last: frames.size - 2, lamps })
-  for frame in frames { writer.add(frame) }
-  writer.finish()
+  header = Header { rate: 25, first: -1, last: frames.size - 2, lamps }
+  var writer = Writer(header), plain = PlainWriter(header), file = List<u8>()
+  var histories = List.filled(lamps.size, History())
+  for part in frames.chunks(100) {
+    var page = Page(histories, part.size)
+    for index, frame in part {
+      plain.add(frame)
+      for lamp, setting in frame { page.set(lamp, index, setting) }
+    }
+
+    histories = page.lamps
+    writer.add(page.pack(), bytes => file.extend(bytes))
+  }
+
+  writer.finish(bytes => file.extend(bytes))
+  expect file == plain.finish()
+  file
 }
 
 fn decode(file: [u8]) -> List<List<Setting>> {

@@ -1,33 +1,32 @@
-// One lamp's motors and shutter. Every frame comes from `Head.step`, which obeys the plan only as
-// far as that's safe, so a mistake in the planner can cost light but can't break a rule.
+// One lamp's motors and shutter. Every move comes from `Head.step` or `Head.glide`, which obey the
+// plan only as far as that's safe, so a mistake in the planner can cost light but can't break a
+// rule.
+import masks { bitmask_x32, first_set_bit }
+import ./angles { Row, batch_size, changes, magnitude }
 import ./darkness { Beam, Darkness, is_clear_between }
-import ./poses { Pose, is_off_the_stops, is_one_step }
+import ./poses { Pose, is_off_the_stops, is_one_step, stop_margin }
 import ./show { Axis, Lamp }
 
 // Either to be lit on a route at this pose, or to make for it in the dark.
 pub data Order { goal: Pose, subject: Size? }
 
 pub type Head {
-  pub readonly lamp: Lamp,
-  pub readonly darkness: Darkness,
+  pub readonly lamp: read Lamp,
+  pub readonly darkness: read Darkness,
   pub readonly pose: Pose,
   // The route that it lights. With none, the shutter is closed.
   pub readonly subject: Size? = none,
-  clearance: Int = 0,
 }
   // It's never past an end stop, and while it's lit, never within a degree of one.
   claim is_inside(@lamp, @pose, 0)
   claim if @subject is not none { is_inside(@lamp, @pose, 100) }
-  claim if @subject is not none {
-    @clearance == @darkness.beam(@pose).clearance and @clearance > 0
-  }
 
 spec fn is_inside(lamp: Lamp, pose: Pose, margin: Int) -> Bool {
   lamp.pan.low + margin <= pose.pan <= lamp.pan.high - margin
     and lamp.tilt.low + margin <= pose.tilt <= lamp.tilt.high - margin
 }
 
-pub fn Head.new(take lamp: Lamp, take darkness: Darkness, pose: Pose) -> Head {
+pub fn Head.new(lamp: Lamp, darkness: Darkness, pose: Pose) -> Head {
   require lamp.pan.low <= pose.pan <= lamp.pan.high, lamp.tilt.low <= pose.tilt <= lamp.tilt.high
   claim result.subject is none
 
@@ -40,19 +39,16 @@ fn turned(axis: Axis, angle: Int, goal: Int) -> Int {
   angle + (reachable - angle).clamp(-axis.step, axis.step)
 }
 
-// Returns the beam at the order's goal, if the shutter may be open there in the next frame.
-fn Head.permitted_beam(self, order: Order) -> Beam? {
-  if order.subject is none or not is_off_the_stops(@lamp, order.goal) { return none }
-  beam = @darkness.beam(order.goal)
-  is_permitted = if @subject is none {
-    order.goal == @pose and beam.clearance > 0
-  } else {
-    order.subject == @subject
-      and is_one_step(@lamp, @pose, order.goal)
-      and is_clear_between(Beam { pose: @pose, clearance: @clearance }, beam)
+// Whether the shutter may be open at the order's goal in the next frame.
+fn Head.may_light(self, order: Order) -> Bool {
+  if order.subject is none or not is_off_the_stops(@lamp, order.goal) { return false }
+  if @subject is none {
+    return order.goal == @pose and @darkness.beam(@pose).clearance > 0
   }
 
-  if is_permitted { beam } else { none }
+  order.subject == @subject
+    and is_one_step(@lamp, @pose, order.goal)
+    and is_clear_between(@darkness.beam(@pose), @darkness.beam(order.goal))
 }
 
 // Runs the lamp for one frame.
@@ -71,13 +67,14 @@ pub fn Head.step(edit self, order: Order) {
     @pose == old @pose and (@subject is none or old @subject is none)
   }
 
-  // A move with the shutter open stays clear of the protected areas all the way.
+  // An open beam is clear of the protected areas, and stays so all through a move.
+  claim if @subject is not none { @darkness.beam(@pose).clearance > 0 }
   claim if @subject is not none and old @subject is not none {
     is_clear_between(@darkness.beam(old @pose), @darkness.beam(@pose))
   }
 
-  if @permitted_beam(order) is some(beam) {
-    (@pose, @subject, @clearance) = (order.goal, order.subject, beam.clearance)
+  if @may_light(order) {
+    (@pose, @subject) = (order.goal, order.subject)
   } else if @subject is not none {
     @subject = none
   } else {
@@ -86,4 +83,61 @@ pub fn Head.step(edit self, order: Order) {
       tilt: turned(@lamp.tilt, @pose.tilt, order.goal.tilt),
     }
   }
+}
+
+// A pose for each tick of a batch.
+pub data Sweep { pans: Row, tilts: Row }
+
+pub inline fn Sweep.pose(self, lane: Int) -> Pose { Pose { pan: @pans[lane], tilt: @tilts[lane] } }
+
+// The lanes that are off the stops, and within a step of the one before.
+inline fn within_limits(axis: Axis, angles: Row) -> u32 {
+  (low, high, step) = (i32(axis.low + stop_margin), i32(axis.high - stop_margin), i32(axis.step))
+  moves = changes(angles)
+  bitmask_x32(
+    k => (low <= angles[k]) & (angles[k] <= high) & (-step <= moves[k]) & (moves[k] <= step)
+  )
+}
+
+// The lanes, of those up to `count`, that a lit lamp can move to from the one before.
+inline fn clear_moves(lamp: Lamp, darkness: Darkness, sweep: Sweep, count: Int) -> u32 {
+  (panned, tilted) = (changes(sweep.pans), changes(sweep.tilts))
+  (pan, tilt, lanes) = (sweep.pans[count / 2], sweep.tilts[count / 2], i32(count))
+  var moves: Row = [0; batch_size], bearings: Row = [0; batch_size], spread = i32(0)
+  for k in 0..batch_size { moves[k] = magnitude(panned[k]) + magnitude(tilted[k]) }
+  for k in 0..batch_size {
+    away = magnitude(sweep.pans[k] - pan) + magnitude(sweep.tilts[k] - tilt) + moves[k]
+    spread = max(spread, if i32(k) <= lanes { away } else { 0 })
+  }
+
+  suspects = darkness.suspects(Pose { pan, tilt }, spread)
+  if suspects == 0 { return u32.max_value() }
+  facing = i32(lamp.facing)
+  for k in 0..batch_size { bearings[k] = sweep.pans[k] + facing }
+  clearances = darkness.clearances(bearings, sweep.tilts, suspects)
+  cleared = changes(clearances)
+  bitmask_x32(k => (clearances[k] > 0) & (moves[k] + cleared[k] < clearances[k] + clearances[k]))
+}
+
+// Runs a lit lamp through up to `count` frames, at the lanes from 1 on. It stops short of any at
+// which `step` would close the shutter, and returns how many it ran.
+pub inline fn Head.glide(edit self, sweep: Sweep, count: Int) -> Int {
+  require @subject is not none, sweep.pose(0) == @pose, 0 <= count < batch_size
+  tested claim @subject == old @subject and 0 <= result <= count and @pose == sweep.pose(result)
+  tested claim every k in 1..=result { is_inside(@lamp, sweep.pose(k), 100) }
+  tested claim every k in 1..=result {
+    (sweep.pose(k).pan - sweep.pose(k - 1).pan).abs() <= @lamp.pan.step
+      and (sweep.pose(k).tilt - sweep.pose(k - 1).tilt).abs() <= @lamp.tilt.step
+  }
+
+  tested claim every k in 1..=result {
+    is_clear_between(@darkness.beam(sweep.pose(k - 1)), @darkness.beam(sweep.pose(k)))
+  }
+
+  safe = within_limits(@lamp.pan, sweep.pans)
+    & within_limits(@lamp.tilt, sweep.tilts)
+    & clear_moves(@lamp, @darkness, sweep, count)
+  done = min(first_set_bit(~u64(safe | 1)) - 1, count)
+  @pose = sweep.pose(done)
+  done
 }

@@ -2,16 +2,16 @@ import ./helpers { head, show_of }
 import ./poses { travel }
 
 // The wall's foot is at a tilt of 68.2 degrees, to the east.
-fn head_at(pan: Int, tilt: Int) -> Head {
-  show = show_of("""
-    lamp A at 0,0 {head}
-    dark Wall height 9 corners 20,-5 21,-5 21,5 20,5
-    route R height 0
-    0:00:00 0,0
-    0:00:01 0,0
-    """)
-  Head(show.lamps[0], Darkness(show.lamps[0], show.areas), Pose { pan, tilt })
-}
+const walled = show_of("""
+  lamp A at 0,0 {head}
+  dark Wall height 9 corners 20,-5 21,-5 21,5 20,5
+  route R height 0
+  0:00:00 0,0
+  0:00:01 0,0
+  """)
+const wall = Darkness(walled.lamps[0], walled.areas)
+
+fn head_at(pan: Int, tilt: Int) -> Head { Head(walled.lamps[0], wall, Pose { pan, tilt }) }
 
 fn Head.obey(edit self, pan: Int, tilt: Int, subject: Size?) -> (Int, Int, Size?) {
   @step(Order { goal: Pose { pan, tilt }, subject })
@@ -53,4 +53,28 @@ test "it takes exactly as long as the planner allows for" (from: (Pan, Tilt), to
   }
 
   expect lamp.obey(to.0, to.1, 1) == (to.0, to.1, 1)
+}
+
+type Pace = Int where -370 <= it <= 370
+
+test "a glide goes exactly as far as single steps do" (
+  start: (Pan, Tilt),
+  pan: Pace,
+  tilt: Pace,
+  frames: u8,
+) {
+  var sweep = Sweep { pans: [0; batch_size], tilts: [0; batch_size] }
+  for k in 0..batch_size {
+    (sweep.pans[k], sweep.tilts[k]) = (i32(start.0 + k * pan), i32(start.1 + k * tilt))
+  }
+
+  count = Int(frames) % batch_size
+  var gliding = head_at(start.0, start.1), stepping = head_at(start.0, start.1)
+  _ = gliding.obey(start.0, start.1, 0)
+  done = gliding.glide(sweep, count)
+  for k in 0..=min(done + 1, count) {
+    expect (stepping.obey(sweep.pans[k], sweep.tilts[k], 0).2 == 0) == (k <= done)
+  }
+
+  expect gliding.pose == stepping.pose
 }

@@ -2,9 +2,11 @@
 // loses light to a later one, though it may be moved to other lamps to make room.
 import ./darkness { Darkness }
 import ./diary { Diary, Stint, latest_end, stint_of }
+import ./poses { anchor_of }
 import ./relay { Relay, plan_relay }
 import ./runs { Run, find_runs }
 import ./show { Show, Span }
+import ./tracker { Mark }
 
 type Planner { show: read Show, runs: List<List<Run>>, diary: Diary, relays: List<Relay> = [] }
 
@@ -97,10 +99,32 @@ fn Planner.linger(edit self, route: Size) {
   }
 }
 
+// Each lamp's stints, in order of time. With its marks, they give its pose at any tick.
+pub data Schedule { by_lamp: List<List<Stint>>, marks: List<List<Mark>> }
+
+fn Planner.marks(self, stints: [Stint]) -> List<Mark> {
+  var marks = List<Mark>()
+  for stint in stints {
+    marks.push(Mark {
+      tick: i32(stint.span.first),
+      anchor: i32(anchor_of(@show.lamps[stint.lamp], stint.first)),
+    })
+
+    for mark in @runs[stint.route][stint.run].marks {
+      if stint.span.has(mark.tick) { marks.push(mark) }
+    }
+  }
+
+  marks
+}
+
 // `darkness` has an item for each lamp.
-pub fn plan(show: Show, darkness: [Darkness]) -> Diary {
+pub fn plan(show: Show, darkness: [Darkness]) -> Schedule {
   var planner = Planner { show, runs: find_runs(show, darkness), diary: Diary(show) }
   for route in 0..show.routes.size { planner.add_route(route) }
   for route in 0..show.routes.size { planner.linger(route) }
-  planner.diary
+  Schedule {
+    marks: planner.diary.by_lamp.map(stints => planner.marks(stints)),
+    by_lamp: planner.diary.by_lamp,
+  }
 }

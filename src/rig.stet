@@ -1,12 +1,16 @@
-// Runs the walkers, motors and shutters together, a frame at a time, and records what happened. All
-// that the program writes comes from this record, and not from the plan.
+// Runs the walkers, motors and shutters together, and records what happened. All that the program
+// writes comes from this record, and not from the plan.
+//
+// The pages of frames are run side by side, each from the state that the plan expects. A page is
+// run again if the one before it really ended in another state.
+import parallel
 import ./darkness { Darkness }
-import ./diary { Diary, Stint }
-import ./frames { Header, Setting, Writer }
+import ./frames { Header, History }
 import ./gaps { gaps }
-import ./head { Head, Order }
-import ./poses { Pose, aim_at, follow }
-import ./show { Lamp, Show, Span }
+import ./operator { Operator, State, expected_state }
+import ./pages { Packed, Page, Writer }
+import ./plan { Schedule }
+import ./show { Show, Span }
 
 // The frames in which a lamp's shutter was open on a route.
 pub data Spell { lamp: Size, route: Size, span: Span }
@@ -17,44 +21,45 @@ pub data Performance {
   gaps: List<List<Span>>,  // For each route.
 }
 
-// A lamp, and how far it has got through its stints.
-type Operator { head: Head, stints: [Stint], done: Size = 0, spell: Size? = none }
-
-// A lamp starts where it's first needed, or else in the middle of its range.
-fn Operator.new(lamp: Lamp, darkness: Darkness, stints: [Stint]) -> Operator {
-  from stints
-
-  middle = Pose {
-    pan: (lamp.pan.low + lamp.pan.high) / 2,
-    tilt: (lamp.tilt.low + lamp.tilt.high) / 2,
-  }
-
-  Operator { head: Head(lamp, darkness, stints.first()?.first else middle), stints }
+// A page that has been run. The lists have an item for each lamp.
+data Take {
+  entry: List<State>,
+  exit: List<State>,
+  switches: List<List<(Int, Size?)>>,
+  codes: Packed,
 }
 
-// An unlit lamp makes for its next stint at once, and waits there.
-fn Operator.order(edit self, show: Show, tick: Int) -> Order {
-  while @stints.get(@done) is some(stint) and stint.span.last < tick { @done += 1 }
-  stint = @stints.get(@done) else return Order { goal: @head.pose, subject: none }
-  if tick < stint.span.first { return Order { goal: stint.first, subject: none } }
+fn run_page(
+  show: Show,
+  darkness: [Darkness],
+  schedule: Schedule,
+  span: Span,
+  states: [State],
+) -> Take {
+  var page = Page(states.map(state => state.history), span.length() + 1)
+  var entry = List<State>(), exit = List<State>(), switches = List<List<(Int, Size?)>>()
+  for lamp, state in states {
+    var operator = Operator(show, darkness, lamp, state, span)
+    entry.push(operator.state(page))
+    operator.run(show, schedule.by_lamp[lamp], edit page)
+    exit.push(operator.state(page))
+    switches.push(operator.switches)
+  }
 
-  route = show.routes[stint.route]
-  aim = aim_at(@head.lamp, route.position(tick), route.height)
-  Order { goal: follow(@head.lamp, @head.pose, aim), subject: stint.route }
+  Take { entry, exit, switches, codes: page.pack() }
 }
 
-fn Operator.record(edit self, lamp: Size, tick: Int, edit spells: List<Spell>) {
-  route = @head.subject else {
-    @spell = none
-    return
+fn spells_of(switches: [List<(Int, Size?)>]) -> List<Spell> {
+  var spells = List<Spell>()
+  for lamp, switched in switches {
+    for index, (first, subject) in switched {
+      route = subject else continue
+      spells.push(Spell { lamp, route, span: Span { first, last: switched[index + 1].0 - 1 } })
+    }
   }
 
-  if @spell is some(current) {
-    spells[current].span.last = tick
-  } else {
-    @spell = spells.size
-    spells.push(Spell { lamp, route, span: Span { first: tick, last: tick } })
-  }
+  spells.sort_by_int(spell => spell.span.first)
+  spells
 }
 
 fn gaps_by_route(show: Show, spells: [Spell]) -> List<List<Span>> {
@@ -66,33 +71,41 @@ fn gaps_by_route(show: Show, spells: [Spell]) -> List<List<Span>> {
   List.filled_by(show.routes.size, route => gaps(show.routes[route].span(), lit[route]))
 }
 
-// `darkness` has an item for each lamp.
-pub fn perform(show: Show, darkness: [Darkness], diary: Diary) -> Performance {
-  var operators = List.filled_by(show.lamps.size, lamp => {
-    Operator(show.lamps[lamp], darkness[lamp], diary.by_lamp[lamp])
-  })
-
+// `darkness` has an item for each lamp. A page has about `page_size` settings.
+pub fn perform(
+  show: Show,
+  darkness: [Darkness],
+  schedule: Schedule,
+  page_size: Int = 100_000,
+) -> Performance {
   // The show begins and ends with a frame in which every shutter is closed.
   (first, last) = (show.span().first - 1, show.span().last + 1)
+  length = page_size.ceil_div(show.lamps.size)
+  spans = List.filled_by((last - first) / length + 1, page => {
+    Span { first: first + page * length, last: min(first + (page + 1) * length - 1, last) }
+  })
+
+  var takes = parallel.map(spans, span => {
+    expected =
+      List.filled_by(show.lamps.size, lamp => expected_state(show, schedule, lamp, span.first))
+    run_page(show, darkness, schedule, span, expected)
+  })
+
   var writer =
     Writer(Header { rate: show.rate, first, last, lamps: show.lamps.map(lamp => lamp.name) })
-  var frame = List<Setting>(), spells = List<Spell>()
-  for tick in first..=last {
-    frame.clear()
-    for lamp, edit operator in operators {
-      order = operator.order(show, tick)
-      operator.head.step(order)
-      operator.record(lamp, tick, edit spells)
-      pose = operator.head.pose
-      frame.push(Setting {
-        pan: pose.pan,
-        tilt: pose.tilt,
-        is_open: operator.head.subject is not none,
-      })
+  var frames = List<u8>(), switches = List.filled(show.lamps.size, List<(Int, Size?)>())
+  var states = takes[0].entry.map(state => State { ..state, history: History() })
+  for page, edit run in takes {
+    if run.entry != states {
+      run = run_page(show, darkness, schedule, spans[page], states)
     }
 
-    writer.add(frame)
+    writer.add(run.codes, bytes => frames.extend(bytes))
+    for lamp, switched in run.switches { switches[lamp].extend(switched) }
+    states = run.exit
   }
 
-  Performance { frames: writer.finish(), gaps: gaps_by_route(show, spells), spells }
+  writer.finish(bytes => frames.extend(bytes))
+  spells = spells_of(switches)
+  Performance { frames, gaps: gaps_by_route(show, spells), spells }
 }

@@ -1,9 +1,11 @@
 // These read the frames back from the file, and judge them by floating point.
 import ./darkness { darkness_by_lamp }
-import ./frames { Reader }
-import ./helpers { degrees_off_beam, laps, no_flip, performed, random_show, show_of }
+import ./frames { Reader, Setting }
+import ./helpers { degrees_off_beam, laps, no_flip, odd_show, performed, random_show, show_of }
+import ./plain_rig { perform_by_frame }
 import ./plan { plan }
-import ./show { Route }
+import ./poses { Pose }
+import ./show { Lamp, Route }
 
 fn pose_of(setting: Setting) -> Pose { Pose { pan: setting.pan, tilt: setting.tilt } }
 
@@ -114,4 +116,17 @@ test "a plan that was made without a protected area still can't light it" {
   performance = perform(show, darkness_by_lamp(show), plan(careless, darkness_by_lamp(careless)))
   expect performance.gaps[0][0].first == 98
   expect_rules_kept(show, performance)
+}
+
+test "pages of any size give the plain rig's frames, even for an unsafe plan" (
+  seed: u64,
+  size: u8,
+  is_careless: Bool,
+) {
+  show = odd_show(seed)
+  known = if is_careless { Show { ..show, areas: [] } } else { show }
+  (schedule, darkness) = (plan(known, darkness_by_lamp(known)), darkness_by_lamp(show))
+  performance = perform(show, darkness, schedule, 1 + 8 * Int(size))
+  expect (performance.frames, performance.spells)
+    == perform_by_frame(show, darkness, schedule.by_lamp)
 }

@@ -13,7 +13,7 @@ pub type Run {
   pub route: Size,
   pub span: Span,
   pub throw: Int,  // A typical distance from the lamp to the performer.
-  marks: List<Mark>,
+  pub readonly marks: List<Mark>,
 }
 
 pub fn Run.pose(self, show: Show, tick: Int) -> Pose {

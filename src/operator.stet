@@ -1,0 +1,169 @@
+// Takes one lamp through a page of frames, as its stints say.
+import masks { bitmask_x32, first_set_bit }
+import ./angles { aim_batch, batch_moves, batch_size, changes, full_turn, half_turn, quarter_turn }
+import ./darkness { Darkness }
+import ./diary { Stint }
+import ./frames { History, Setting }
+import ./head { Head, Order, Sweep }
+import ./pages { Page }
+import ./plan { Schedule }
+import ./poses { Pose, aim_at, anchored, follow }
+import ./show { Axis, Lamp, Route, Show, Span }
+
+// All that a lamp carries from one page to the next.
+pub data State { pose: Pose, subject: Size?, history: History }
+
+fn setting_of(pose: Pose, subject: Size?) -> Setting {
+  Setting { pan: pose.pan, tilt: pose.tilt, is_open: subject is not none }
+}
+
+fn toward(axis: Axis, from: Int, goal: Int, frames: Int) -> Int {
+  from + (goal - from).clamp(-frames * axis.step, frames * axis.step)
+}
+
+// Where a lamp is at a tick, and whom it lights, if it has done all that it was told. It starts
+// where it's first needed, or else in the middle of its range.
+fn as_planned(show: Show, schedule: Schedule, index: Size, tick: Int) -> (Pose, Size?) {
+  (lamp, stints, marks) = (show.lamps[index], schedule.by_lamp[index], schedule.marks[index])
+  begun = stints.partition_point(stint => stint.span.first <= tick)
+  stint = stints.get(begun - 1) else {
+    middle = Pose {
+      pan: (lamp.pan.low + lamp.pan.high) / 2,
+      tilt: (lamp.tilt.low + lamp.tilt.high) / 2,
+    }
+
+    return (stints.first()?.first else middle, none)
+  }
+
+  if tick <= stint.span.last {
+    (route, mark) =
+      (show.routes[stint.route], marks[marks.partition_point(mark => mark.tick <= tick) - 1])
+    return (
+      anchored(lamp, mark.anchor, aim_at(lamp, route.position(tick), route.height)),
+      stint.route,
+    )
+  }
+
+  (goal, frames) = (stints.get(begun)?.first else stint.last, tick - stint.span.last - 1)
+  pan = toward(lamp.pan, stint.last.pan, goal.pan, frames)
+  (Pose { pan, tilt: toward(lamp.tilt, stint.last.tilt, goal.tilt, frames) }, none)
+}
+
+// The state that the schedule expects a lamp to be in just before this tick.
+pub fn expected_state(show: Show, schedule: Schedule, lamp: Size, tick: Int) -> State {
+  (pose, subject) = as_planned(show, schedule, lamp, tick - 1)
+  before = as_planned(show, schedule, lamp, tick - 2)
+  State {
+    pose,
+    subject,
+    history: History { latest: setting_of(pose, subject), before: setting_of(before.0, before.1) },
+  }
+}
+
+pub type Operator {
+  lamp: Size,
+  head: Head,
+  span: Span,                                      // The page's ticks.
+  tick: Int,                                       // The next to run.
+  pub readonly switches: List<(Int, Size?)> = [],  // Each tick at which the subject changed.
+}
+
+// The head decides for itself whether it may be lit in this state.
+pub fn Operator.new(
+  show: Show,
+  darkness: [Darkness],
+  lamp: Size,
+  state: State,
+  span: Span,
+) -> Operator {
+  var head = Head(show.lamps[lamp], darkness[lamp], state.pose)
+  head.step(Order { goal: state.pose, subject: state.subject })
+  Operator { lamp, head, span, tick: span.first }
+}
+
+pub fn Operator.state(self, page: Page) -> State {
+  State { pose: @head.pose, subject: @head.subject, history: page.lamps[@lamp] }
+}
+
+inline fn Operator.step(edit self, order: Order, edit page: Page) {
+  subject = @head.subject
+  @head.step(order)
+  page.set(@lamp, @tick - @span.first, setting_of(@head.pose, @head.subject))
+  if @head.subject != subject { @switches.push((@tick, @head.subject)) }
+  @tick += 1
+}
+
+// An unlit lamp makes for its goal at once, and waits there until the tick `last`.
+fn Operator.wait_at(edit self, goal: Pose, last: Int, edit page: Page) {
+  waiting = setting_of(goal, none)
+  while @tick <= last {
+    @step(Order { goal, subject: none }, edit page)
+    if page.lamps[@lamp] == History { latest: waiting, before: waiting } { @tick = last + 1 }
+  }
+}
+
+// Returns the poses that follow a route on from a pose at this tick, and how many of the moves are
+// right. Those past straight below the lamp aren't.
+inline fn sweep_from(lamp: Lamp, route: Route, leg: Size, tick: Int, from: Pose) -> (Sweep, Int) {
+  offsets = route.offsets(lamp.at, leg, tick)
+  aims = aim_batch(offsets.east, offsets.north, i32(lamp.height - route.height))
+  (pan, bearing, lean) = (i32(from.pan), aims.bearing[0], i32(from.tilt))
+  var sweep = Sweep { pans: [0; batch_size], tilts: [0; batch_size] }
+  for k in 0..batch_size {
+    turned = aims.bearing[k] - bearing
+    lap: i32 = if turned > half_turn {
+      -full_turn
+    } else if turned < -half_turn {
+      full_turn
+    } else {
+      0
+    }
+
+    sweep.pans[k] = pan + turned + lap
+    sweep.tilts[k] = if lean < 0 { -aims.tilt[k] } else { aims.tilt[k] }
+  }
+
+  panned = changes(sweep.pans)
+  simple = bitmask_x32(k => (aims.tilt[k] > 0) & (panned[k].abs() < quarter_turn))
+  (sweep, first_set_bit(~u64(simple)) - 1)
+}
+
+// Keeps a lit lamp on its route, a batch at a time, until the tick `last` or until it can't.
+simd fn Operator.glide(edit self, route: Route, last: Int, edit page: Page) {
+  var leg = route.waypoints.partition_point(waypoint => waypoint.tick < @tick) - 1
+  while @tick <= last {
+    while route.waypoints[leg + 1].tick < @tick { leg += 1 }
+    (sweep, moves) = sweep_from(@head.lamp, route, leg, @tick - 1, @head.pose)
+    if moves <= 0 { return }
+    count = @head.glide(sweep, min(moves, last - @tick + 1))
+    if count == 0 { return }
+    page.set_moves(@lamp, @tick - @span.first, sweep.pans, sweep.tilts, count)
+    if count < batch_moves {
+      @tick += count
+      return
+    }
+
+    // Adding a constant lets the processor start on the next batch before this one is checked.
+    @tick += batch_moves
+  }
+}
+
+fn Operator.light(edit self, show: Show, subject: Size, last: Int, edit page: Page) {
+  route = show.routes[subject]
+  while @tick <= last {
+    aim = aim_at(@head.lamp, route.position(@tick), route.height)
+    @step(Order { goal: follow(@head.lamp, @head.pose, aim), subject }, edit page)
+    if @head.subject is not none and aim.tilt > 0 { @glide(route, last, edit page) }
+  }
+}
+
+// Fills in the lamp's part of the page. `stints` are all of the lamp's.
+pub fn Operator.run(edit self, show: Show, stints: [Stint], edit page: Page) {
+  for stint in stints[stints.partition_point(stint => stint.span.last < @tick)..] {
+    if @tick > @span.last { return }
+    @wait_at(stint.first, min(stint.span.first - 1, @span.last), edit page)
+    @light(show, stint.route, min(stint.span.last, @span.last), edit page)
+  }
+
+  @wait_at(@head.pose, @span.last, edit page)
+}

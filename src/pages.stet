@@ -1,0 +1,202 @@
+// Writes the frames file that src/frames.stet describes, from pages that can be filled in any
+// order.
+import arrays
+import crc
+import leb128
+import masks { bitmask_x32, bitmask_x64 }
+import ./angles { Row, batch_size, changes, each_lane }
+import ./frames { Header, History, Setting, Surprise }
+import ./frames { code_closed, code_open, code_skip, longest_short_skip, small }
+
+const as_predicted: u8 = small * 16 + small
+
+// Some frames in a row, with a byte for each setting. It's `code_closed` for one that needs more.
+pub type Page {
+  pub readonly lamps: List<History>,
+  size: Size,
+  codes: List<u8>,  // Padded to a multiple of 64.
+  large: List<(Size, Surprise)> = [],
+}
+
+// Each lamp's settings are then given in order, apart from any for which it stays still.
+pub fn Page.new(take lamps: List<History>, frames: Size) -> Page {
+  size = lamps.size * frames
+  Page { lamps, size, codes: List.filled(size.round_up(64), as_predicted) }
+}
+
+pub inline fn Page.set(edit self, lamp: Size, frame: Size, setting: Setting) {
+  (history, at) = (@lamps[lamp], frame * @lamps.size + lamp)
+  surprise = history.surprise(setting)
+  @lamps[lamp] = history.after(setting)
+  if setting.is_open == history.latest.is_open
+      and -small <= surprise.pan <= small
+      and -small <= surprise.tilt <= small {
+    @codes[at] = u8((surprise.pan + small) * 16 + surprise.tilt + small)
+  } else {
+    @codes[at] = code_closed
+    @large.push((at, surprise))
+  }
+}
+
+inline fn surprises(angles: Row, last_change: i32) -> Row {
+  var changed = changes(angles)
+  for k in 0..batch_size {
+    changed[k] = if k == 0 { last_change } else { changed[k] }
+  }
+
+  changes(changed)
+}
+
+// Sets `count` frames from `frame` on, to the lanes from 1 on. Lane 0 has the lamp's latest
+// setting, and its shutter stays open.
+pub inline fn Page.set_moves(
+  edit self,
+  lamp: Size,
+  frame: Size,
+  pans: Row,
+  tilts: Row,
+  count: Int,
+) {
+  require 0 < count < batch_size
+
+  (history, stride) = (@lamps[lamp], @lamps.size)
+  pan = surprises(pans, i32(history.latest.pan - history.before.pan))
+  tilt = surprises(tilts, i32(history.latest.tilt - history.before.tilt))
+  var codes = [u8(0); batch_size]
+
+  // A code that wraps is for a large surprise, and is replaced below.
+  for k in 0..batch_size {
+    codes[k] = u8.wrap((pan[k] <<% 4) +% tilt[k] +% i32(as_predicted))
+  }
+
+  start = frame * stride + lamp
+  var at = start
+  for code in codes[1..count + 1] {
+    @codes[at] = code
+    at += stride
+  }
+
+  is_large = bitmask_x32(k => max(pan[k].abs(), tilt[k].abs()) > small)
+  each_lane(u64(is_large) & ((u64(2) << count) - 2), k => {
+    @codes[start + (k - 1) * stride] = code_closed
+    @large.push((start + (k - 1) * stride, Surprise { pan: pan[k], tilt: tilt[k], is_open: true }))
+  })
+
+  @lamps[lamp] = History {
+    latest: Setting { pan: pans[count], tilt: tilts[count], is_open: true },
+    before: Setting { pan: pans[count - 1], tilt: tilts[count - 1], is_open: true },
+  }
+}
+
+fn put_skip(edit out: List<u8>, count: Int) {
+  if count > longest_short_skip {
+    out.push(code_skip)
+    leb128.put(edit out, u64(count))
+  } else if count > 0 {
+    out.push(code_skip + u8(count))
+  }
+}
+
+// The skips that take up to two bytes.
+data Skip { bytes: u16, size: u8 }
+
+const skips: [Skip; 128] = arrays.filled_by(count => {
+  var out = List<u8>()
+  put_skip(edit out, count)
+  Skip { bytes: u16(out.load_le64_padded()), size: u8(out.size) }
+})
+
+// A page's codes, without the skips at its two ends, which join those of its neighbors.
+pub data Packed { leading: Int, bytes: List<u8>, trailing: Int }
+
+// The most that 64 settings take: a skip of any length, and then a code and two numbers for each.
+const block_room = 11 + 64 * 7
+
+// Packs the settings of a block whose bits are set, none of which is large or follows a long skip.
+// `done` is how far into the block the codes have got, and the result is the size of the output.
+inline fn pack_small(block: [u8], surprised: u64, done: Int, edit out: [u8]) -> Size {
+  require block.size == 64, out.size == block_room
+
+  var size = 0, next = done
+  each_lane(surprised, k => {
+    skip = skips[k - next]
+    out.store_le16(size, skip.bytes)
+    size += Int(skip.size) + 1
+    out[size - 1] = block[k]
+    next = k + 1
+  })
+
+  size
+}
+
+pub simd fn Page.pack(take self) -> Packed {
+  @large.sort_by(item => item.0)
+  leading = @codes.find_where(code => code != as_predicted) else @size
+  var bytes = List<u8>(), buffer = [u8(0); 4096], buffered = 0, done = leading, large_done = 0
+  for start in 0..@codes.size by 64 {
+    block = @codes[start..start + 64]
+    surprised = bitmask_x64(k => block[k] != as_predicted)
+    if surprised == 0 { continue }
+    is_small = start - done <= 64 and bitmask_x64(k => block[k] == code_closed) == 0
+    if not is_small or buffered + block_room > buffer.size {
+      bytes.extend(buffer[..buffered])
+      buffered = 0
+    }
+
+    if is_small {
+      buffered += pack_small(
+        block,
+        surprised,
+        done - start,
+        edit buffer[buffered..buffered + block_room],
+      )
+      done = start + surprised.bit_width()
+      continue
+    }
+
+    each_lane(surprised, k => {
+      put_skip(edit bytes, start + k - done)
+      done = start + k + 1
+      if block[k] == code_closed {
+        put_large(edit bytes, @large[large_done].1)
+        large_done += 1
+      } else {
+        bytes.push(block[k])
+      }
+    })
+  }
+
+  bytes.extend(buffer[..buffered])
+  Packed { leading, bytes, trailing: @size - done }
+}
+
+fn put_large(edit out: List<u8>, surprise: Surprise) {
+  out.push(if surprise.is_open { code_open } else { code_closed })
+  leb128.put_zigzag(edit out, surprise.pan)
+  leb128.put_zigzag(edit out, surprise.tilt)
+}
+
+// Joins pages into a file, and passes its bytes on as it goes.
+pub type Writer { unsent: List<u8>, checksum: u32 = 0, skipped: Int = 0 }
+
+pub fn Writer.new(header: Header) -> Writer { Writer { unsent: header.encoded() } }
+
+fn Writer.send<E>(edit self, bytes: [u8], write: fn([u8]) fails E) fails E {
+  put_skip(edit @unsent, @skipped)
+  @checksum = crc.crc32(crc.crc32(@checksum, @unsent), bytes)
+  write(@unsent)
+  write(bytes)
+  @unsent.clear()
+}
+
+pub fn Writer.add<E>(edit self, page: Packed, write: fn([u8]) fails E) fails E {
+  @skipped += page.leading
+  if page.bytes.is_empty() { return }
+  @send(page.bytes, write)
+  @skipped = page.trailing
+}
+
+pub fn Writer.finish<E>(take self, write: fn([u8]) fails E) fails E {
+  @send([], write)
+  write(@checksum.le_bytes())
+}
