@@ -120,6 +120,26 @@ pub fn odd_show(seed: u64) -> Show {
   show
 }
 
+// Floats cross a square one after another, and then performers roam it, with too few lamps for all.
+pub fn procession(seed: u64) -> Show {
+  var rng = random.new(seed)
+  var text = "rate 2\ndark Homes height 9 corners -9,16 9,16 0,20\n"
+  for lamp in 0..3 + rng.below(4) {
+    text += "lamp L{lamp} at {random_point(edit rng)} {pick(edit rng, [head, no_flip])} reach 17\n"
+  }
+
+  floats = 4 + rng.below(20)
+  for route in 0..floats + 2 {
+    (start, legs) = if route < floats { (route * 20, 4) } else { (0, 2 * floats) }
+    text += "route R{route} height 1\n"
+    for leg in 0..=legs {
+      text += "{time_text(start + 10 * leg, 1)} {random_point(edit rng)}\n"
+    }
+  }
+
+  show_of(text)
+}
+
 // The waypoints of a walker who goes anticlockwise around the origin, 10 m out, in 20 s a lap.
 pub fn laps(count: Int) -> Text {
   corners = ["10,0", "0,10", "-10,0", "0,-10"]

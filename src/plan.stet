@@ -3,7 +3,7 @@
 import ./darkness { Darkness }
 import ./diary { Diary, Stint, latest_end, stint_of }
 import ./poses { anchor_of }
-import ./relay { Relay, plan_relay }
+import ./relay { Relay, plan_relay, plan_relay_within }
 import ./runs { Run, find_runs }
 import ./show { Show, Span }
 import ./tracker { Mark }
@@ -27,8 +27,8 @@ fn Planner.part(self, route: Size, around: Span) -> Part {
   Part { route, position, span, relay: Relay { stints: copy stints, unlit } }
 }
 
-fn Planner.replan(self, part: Part) -> Relay {
-  plan_relay(@show, @runs[part.route], part.span, @diary)
+fn Planner.replan(self, part: Part, most_unlit: Int) -> Relay? {
+  plan_relay_within(@show, @runs[part.route], part.span, @diary, most_unlit)
 }
 
 fn Planner.replace_part(edit self, part: Part, new: Relay) {
@@ -49,12 +49,11 @@ fn Planner.try_going_first(edit self, route: Size, earlier: Size) {
 
   @diary.cancel(ours.relay.stints)
   @diary.cancel(theirs.relay.stints)
-  wanted = @replan(ours)
-  if wanted.unlit < ours.relay.unlit {
+  if @replan(ours, ours.relay.unlit - 1) is some(wanted) {
     @diary.book(wanted.stints)
-    moved = @replan(theirs)
+    attempt = @replan(theirs, theirs.relay.unlit)
     @diary.cancel(wanted.stints)
-    if moved.unlit <= theirs.relay.unlit {
+    if attempt is some(moved) {
       @replace_part(ours, wanted)
       @replace_part(theirs, moved)
       return

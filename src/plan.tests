@@ -1,5 +1,6 @@
 import ./darkness { darkness_by_lamp, is_clear_between }
-import ./helpers { head, random_show, show_of }
+import ./helpers { head, odd_show, procession, random_show, show_of }
+import ./plain_plan { plain_plan }
 import ./poses { aim_at, follow, is_in_reach, is_off_the_stops, is_one_step, travel }
 
 // For each lamp, the route and the first and last ticks of each stint.
@@ -97,3 +98,16 @@ test "a lamp goes out before the next is on only if it can't stay another frame"
     }
   }
 }
+
+fn expect_plain_plan(show: Show) {
+  darkness = darkness_by_lamp(show)
+  expect plan(show, darkness).by_lamp == plain_plan(show, find_runs(show, darkness))
+}
+
+const square: [u8] = embed "../examples/square.show"
+
+test "the example has the plain planner's plan" { expect_plain_plan(show_of(square.utf8_lossy())) }
+
+test "an odd show has the plain planner's plan" (seed: u64) { expect_plain_plan(odd_show(seed)) }
+
+test "a procession has the plain planner's plan" (seed: u64) { expect_plain_plan(procession(seed)) }

@@ -3,206 +3,355 @@
 // A leg is a way of lighting the route up to some tick, and of joining an opening there. Legs are
 // extended in order of time. A handover happens as early as the new lamp can make it, which leaves
 // the old one the most time to unwind. Each opening keeps only the legs that no others beat.
+//
+// A search has a budget, and drops each leg whose rank and outlook add up to more. That changes
+// nothing for the other legs, since they can neither come from such a leg nor be beaten by one.
 import ./diary { Diary, Opening, Stint, earliest_start, stint_of }
-import ./poses { Pose, longest_travel }
+import ./outlook { Outlook, one_stint, unlit_tick }
+import ./poses { longest_travel }
 import ./runs { Run, shortest_run }
 import ./show { Show, Span }
 
-// Less unlit time is better, then fewer handovers, and then nearer lamps.
-data Cost { unlit: Int, stints: Int, throw: Int }
+// A lower rank is better, and then nearer lamps.
+data Cost { rank: Int, throw: Int }
 
 Cost is Ordered
 
+// Stands for no leg, opening or tick. It's below any real one.
+const nothing: i32 = -1
+
 // The leg before another, with the opening and the lamp that it used, and the tick that it ended.
 // By `rested`, every lamp that has been put out so far can be anywhere.
-data Handover { leg: Size, opening: Size, lamp: Size, ended: Int, rested: Int }
+data Handover { leg: i32, opening: i32, lamp: i32, ended: i32, rested: i32 }
 
-// The cost counts the unlit time before `start`.
-data Leg { opening: Size, start: Int, cost: Cost, from: Handover? }
+const no_handover = Handover {
+  leg: nothing,
+  opening: nothing,
+  lamp: nothing,
+  ended: nothing,
+  rested: nothing,
+}
+
+// The cost counts the unlit time before `start`. `rival` is the next leg that its opening has kept.
+data Leg { cost: Cost, opening: i32, start: i32, from: Handover, rival: i32 = nothing }
+
+// An opening, and what the search has learned of it.
+data Slot {
+  first: i32,
+  last: i32,
+  lamp: i32,
+  rest: i32,  // The dark frames after which the lamp can be anywhere.
+  run: i32,
+  throw: i32,
+  unbeaten: i32 = nothing,  // The latest leg that it has kept.
+  offered: i32 = nothing,   // The latest of its legs that tried all the later openings.
+  held_up: i32 = nothing,   // The last of those openings whose lamp that leg had left unrested.
+  first_bar: Cost,          // A leg that costs this much is no use at its first tick.
+  later_bar: Int,           // Nor is one of this rank at any tick that's still to come.
+}
 
 type Search {
   show: read Show,
   runs: [Run],
   span: Span,
-  openings: [Opening],
-  rests: List<Int>,  // For each lamp, the dark frames after which it can be anywhere.
+  shortest: Int,
   longest_rest: Int,
+  slots: List<Slot>,
   legs: List<Leg> = [],
-  unbeaten: List<List<Size>>,           // The legs that each opening has kept.
-  waiting: Heap<(Int, Size)> = Heap(),  // The starts and positions of legs to extend.
-  best: Cost,                           // The cost of the best way found to the end of the span.
+  waiting: Heap<Int> = Heap(),  // The legs to extend, each as its start and then its position.
+  best: Cost,                   // The cost of the best way found to the end of the span.
+  last_leg: i32 = nothing,      // That way's.
 }
 
-fn Search.run(self, opening: Size) -> read Run { @runs[@openings[opening].run] }
+inline fn is_no_worse(leg: Leg, start: Int, cost: Cost) -> Bool {
+  is_sooner = Int(leg.start) < start
+  wins_tie = is_sooner | (leg.cost.throw <= cost.throw)
+  (Int(leg.start) <= start) & (leg.cost.rank < cost.rank + Int(wins_tie))
+}
 
-fn is_no_worse(leg: Leg, than: Leg) -> Bool {
-  if leg.start == than.start { return leg.cost <= than.cost }
-  leg.start < than.start
-    and (leg.cost.unlit, leg.cost.stints) <= (than.cost.unlit, than.cost.stints)
+// Notes that any leg is beaten if it's no sooner and no cheaper than this.
+inline fn Slot.bar(edit self, start: Int, cost: Cost, now: Int) {
+  // Legs that start from now on may yet be dropped, but not before their opening has begun.
+  if start < now {
+    @later_bar = min(@later_bar, cost.rank)
+  } else if start == @first and cost < @first_bar {
+    @first_bar = cost
+  }
 }
 
 // A leg that's no sooner and no cheaper than another may still have left a lamp better placed. So
 // it's only beaten by one whose lamps have all rested since, by one that came the same way, or by
 // two that came from different lamps, of which at least one has left the next lamp alone.
-fn Search.is_beaten(self, leg: Leg, own_position: Size?) -> Bool {
-  var rival_lamp: Size? = none
-  for position in @unbeaten[leg.opening] {
-    rival = @legs[position]
-    if position == own_position or not is_no_worse(rival, leg) { continue }
-    came = rival.from else return true
-    if came.rested <= leg.start or came.opening == leg.from?.opening { return true }
-    if rival_lamp is some(lamp) and lamp != came.lamp { return true }
-    rival_lamp = came.lamp
+inline fn Search.is_beaten(edit self, leg: Leg, own_position: Int, now: Int) -> Bool {
+  edit slot = @slots[leg.opening]
+  var next = slot.unbeaten, found = nothing
+  while next != nothing {
+    (position, rival) = (next, @legs[next])
+    next = rival.rival
+    if position == own_position or not is_no_worse(rival, leg.start, leg.cost) { continue }
+    if rival.from.rested <= leg.start {
+      slot.bar(max(rival.start, rival.from.rested), rival.cost, now)
+      return true
+    }
+
+    if @legs.get(found) is some(other) and other.from.lamp != rival.from.lamp {
+      slot.bar(max(rival.start, other.start), max(rival.cost, other.cost), now)
+      return true
+    }
+
+    if rival.from.opening == leg.from.opening { return true }
+    found = position
   }
 
   false
 }
 
-// Returns when and where a lamp was last lit, unless it has surely rested by this tick.
-fn Search.last_lit(self, latest: Handover?, lamp: Size, tick: Int) -> (Int, Pose)? {
-  var handover = try latest
-  while handover.lamp != lamp {
-    handover = try @legs[handover.leg].from
-    if handover.rested <= tick { return none }
-  }
-
-  (handover.ended, @run(handover.opening).pose(@show, handover.ended))
-}
+// A leg that's being extended. The search starts from one that has lit nothing.
+data Source { cost: Cost, now: Int, lit_until: i32, rest: i32, handover: Handover }
 
 // The leg that joins an opening at `start`. The leg before it stays lit for as long as it's needed.
-fn Search.joining(self, previous: Size?, opening: Size, start: Int) -> Leg {
-  run = @run(opening)
-  position = previous else {
-    unlit = start - @span.first
-    return Leg { opening, start, cost: Cost { unlit, stints: 1, throw: run.throw }, from: none }
+inline fn Source.joining(self, opening: Size, slot: Slot, start: Int) -> Leg {
+  ended = min(i32(start), @lit_until)
+  cost = Cost {
+    rank: @cost.rank + (start - Int(ended)) * unlit_tick + one_stint,
+    throw: @cost.throw + Int(slot.throw),
   }
 
-  leg = @legs[position]
-  (lamp, ended) = (@run(leg.opening).lamp, min(start, @openings[leg.opening].span.last))
-  rested = max(ended + @rests[lamp], leg.from?.rested else ended)
+  from = Handover { ..@handover, ended, rested: max(ended + @rest, @handover.rested) }
   Leg {
-    opening,
-    start,
-    cost: Cost {
-      unlit: leg.cost.unlit + start - ended,
-      stints: leg.cost.stints + 1,
-      throw: leg.cost.throw + run.throw,
-    },
-    from: Handover { leg: position, opening: leg.opening, lamp, ended, rested },
+    cost,
+    opening: i32(opening),
+    start: i32(start),
+    from: if from.leg == nothing { no_handover } else { from },
   }
 }
 
-fn Search.is_hopeless(self, leg: Leg) -> Bool { leg.cost >= @best or @is_beaten(leg, none) }
+// Returns the handover at which a lamp went out, unless it has surely rested by this tick.
+inline fn Search.last_lit(self, source: Source, lamp: i32, tick: Int) -> Handover? {
+  // A lamp that relieves itself has to go dark, so it puts that off to the end of its opening.
+  var handover = Handover { ..source.handover, ended: source.lit_until }
+  while handover.lamp != lamp {
+    if handover.rested <= tick { return none }
+    handover = @legs[handover.leg].from
+  }
+
+  handover
+}
 
 // Adds a leg that joins the opening as soon as it can, from `soonest` on, if that's worth keeping.
-fn Search.try_joining(edit self, previous: Size?, opening: Size, soonest: Int) {
-  span = @openings[opening].span
-  within = Span { first: max(span.first, soonest), last: span.last - 1 }
-  if within.first > within.last { return }
+fn Search.try_joining(edit self, source: Source, opening: Size, soonest: Int) {
+  (last, lamp) = (Int(@slots[opening].last), @slots[opening].lamp)
+  if lamp == source.handover.lamp and last - Int(source.lit_until) <= @shortest { return }
 
   // Most legs can be dismissed before the cost of working out any pose.
-  var leg = @joining(previous, opening, within.first)
-  if @is_hopeless(leg) { return }
+  var leg = source.joining(opening, @slots[opening], soonest)
+  if leg.cost >= @best or @is_beaten(leg, nothing, source.now) { return }
 
-  run = @run(opening)
-  var latest = copy leg.from
-  if edit latest is some(handover) and handover.lamp == run.lamp {
-    // A lamp that relieves itself has to go dark, so it puts that off to the end of its opening.
-    handover.ended = @openings[handover.opening].span.last
+  if @last_lit(source, lamp, soonest) is some(left)
+      and left.ended + @slots[opening].rest > soonest {
+    start = @earliest_start(left, opening, soonest)
+    if start > soonest {
+      if lamp != source.handover.lamp {
+        edit held_up = @slots[source.handover.opening].held_up
+        held_up = max(held_up, i32(opening))
+      }
+
+      if start >= last { return }
+      leg = source.joining(opening, @slots[opening], start)
+      if leg.cost >= @best or leg.cost.rank >= @slots[opening].later_bar { return }
+      if @is_beaten(leg, nothing, source.now) { return }
+    }
   }
 
-  if @last_lit(latest, run.lamp, within.first) is some((left_at, left)) {
-    start = earliest_start(@show, run, within, left_at, left)
-    if start > within.last { return }
-    leg = @joining(previous, opening, start)
-    if @is_hopeless(leg) { return }
-  }
-
-  is_flash = leg.from?.ended != leg.start and span.last - leg.start < shortest_run(@show)
+  is_flash = leg.from.ended != leg.start and last - Int(leg.start) < @shortest
   if is_flash { return }
-  @unbeaten[opening].push(@legs.size)
-  @waiting.push((leg.start, @legs.size), (a, b) => a < b)
+  leg.rival = replace(edit @slots[opening].unbeaten, i32(@legs.size))
+  @waiting.push((Int(leg.start) << 32) + @legs.size, (a, b) => a < b)
   @legs.push(leg)
 }
 
-// Tries the openings from position `next` on, for a route that's lit until this tick. A long wait
-// isn't tried if a rested lamp could fill part of it and still leave time for what follows.
-fn Search.try_later_openings(edit self, previous: Size?, next: Size, lit_until: Int) {
+fn Search.earliest_start(self, left: Handover, opening: Size, soonest: Int) -> Int {
+  slot = @slots[opening]
+  pose = @runs[@slots[left.opening].run].pose(@show, left.ended)
+  earliest_start(
+    @show,
+    @runs[slot.run],
+    Span { first: soonest, last: slot.last - 1 },
+    left.ended,
+    pose,
+  )
+}
+
+// Tries the openings that have begun, and forgets those that are too near their ends to join.
+inline fn Search.try_current_openings(edit self, source: Source, edit current: List<i32>) {
+  (start, rank) = (source.now + 1, source.cost.rank + one_stint)
+  var kept = 0
+  for index in 0..current.size {
+    opening = current[index]
+    is_open = Int(@slots[opening].last) > start
+    current[kept] = opening
+    kept += Int(is_open)
+    if is_open & (rank < @slots[opening].later_bar) { @try_joining(source, opening, start) }
+  }
+
+  current.truncate(kept)
+}
+
+// Tries the openings in `next..end`. A long wait isn't tried if a rested lamp could fill part of it
+// and still leave time for what follows.
+fn Search.try_later_openings(edit self, source: Source, next: Size, end: Int) {
   var filler: Int? = none  // The first start that's sure to have a rested lamp.
-  for opening in next..@openings.size {
-    (start, rest) = (@openings[opening].span.first, @rests[@run(opening).lamp])
+  for opening in next..end {
+    slot = @slots[opening]
+    (start, rest) = (Int(slot.first), Int(slot.rest))
     if filler is some(filled) {
       if start > filled + @longest_rest { return }
       if start > filled + rest { continue }
-    } else if start >= lit_until + rest {
+    } else if start >= Int(source.lit_until) + rest {
       filler = start
     }
 
-    @try_joining(previous, opening, start)
+    if source.joining(opening, slot, start).cost < slot.first_bar {
+      @try_joining(source, opening, start)
+    }
   }
 }
 
-// Returns the position of the last leg of the best way, or none if the route can't be lit at all.
-fn Search.solve(edit self) -> Size? {
-  @try_later_openings(none, 0, @span.first)
+// `current` has those of the first `begun` openings that haven't ended.
+inline fn Search.extend(edit self, position: i32, begun: Size, edit current: List<i32>) {
+  leg = @legs[position]
+  (opening, cost, slot) = (leg.opening, leg.cost, @slots[leg.opening])
+  handover = Handover { ..leg.from, leg: position, opening, lamp: slot.lamp }
+  source = Source { cost, now: leg.start, lit_until: slot.last, rest: slot.rest, handover }
+  to_the_end = Cost { ..cost, rank: cost.rank + (@span.last - Int(slot.last)) * unlit_tick }
+  if to_the_end < @best { (@best, @last_leg) = (to_the_end, position) }
 
-  // `current` has those of the first `begun` openings that haven't ended.
-  var current = List<Size>(), begun = 0, last_leg: Size? = none
-  while @waiting.pop((a, b) => a < b) is some((now, position)) {
+  // A leg that's no cheaper than an earlier one can only do better where that one was held up.
+  is_repeat = @legs.get(slot.offered) is some(earlier) and earlier.cost <= cost
+  end = if is_repeat { Int(slot.held_up) + 1 } else { @slots.size }
+  if not is_repeat { @slots[opening].offered = position }
+  @try_current_openings(source, edit current)
+  @try_later_openings(source, begun, end)
+}
+
+fn Search.drop_leg(edit self, position: i32) {
+  (opening, rival) = (@legs[position].opening, @legs[position].rival)
+  var later = @slots[opening].unbeaten
+  if later == position {
+    @slots[opening].unbeaten = rival
+    return
+  }
+
+  while @legs[later].rival != position { later = @legs[later].rival }
+  @legs[later].rival = rival
+}
+
+fn Search.solve(edit self) {
+  start = Source {
+    cost: Cost { rank: 0, throw: 0 },
+    now: nothing,
+    lit_until: i32(@span.first),
+    rest: 0,
+    handover: no_handover,
+  }
+
+  @try_later_openings(start, 0, @slots.size)
+
+  var current = List<i32>(), begun = 0
+  while @waiting.pop((a, b) => a < b) is some(key) {
+    (now, position) = (key >> 32, i32.wrap(key))
     leg = @legs[position]
-    if leg.cost >= @best or @is_beaten(leg, position) {
-      @unbeaten[leg.opening].retain(kept => kept != position)
+    if leg.cost >= @best or @is_beaten(leg, position, now) {
+      @drop_leg(position)
       continue
     }
 
-    lit_until = @openings[leg.opening].span.last
-    to_the_end = Cost { ..leg.cost, unlit: leg.cost.unlit + @span.last - lit_until }
-    if to_the_end < @best { (@best, last_leg) = (to_the_end, position) }
-
-    while @openings.get(begun) is some(opening) and opening.span.first <= now {
-      current.push(begun)
+    while @slots.get(begun) is some(slot) and slot.first <= now {
+      current.push(i32(begun))
       begun += 1
     }
 
-    current.retain(opening => @openings[opening].span.last > now)
-    for opening in current { @try_joining(position, opening, now + 1) }
-    @try_later_openings(position, begun, lit_until)
+    @extend(position, begun, edit current)
   }
-
-  last_leg
 }
 
 // A route's stints in order. Each starts as the one before it ends, or later.
 pub data Relay { stints: List<Stint>, unlit: Int }
 
-// Plans a span of a route around the diary's bookings. `runs` are the route's.
-pub fn plan_relay(show: Show, runs: [Run], span: Span, diary: Diary) -> Relay {
-  openings = diary.openings(show, runs, span)
+fn Search.relay(self) -> Relay {
+  var stints = List<Stint>(), position = @last_leg, end = @span.last
+  while @legs.get(position) is some(leg) {
+    slot = @slots[leg.opening]
+    stints.push(stint_of(@show, @runs, slot.run, Span {
+      first: leg.start,
+      last: min(end, Int(slot.last)),
+    }))
+
+    (position, end) = (leg.from.leg, leg.from.ended)
+  }
+
+  stints.reverse()
+  Relay { stints, unlit: @best.rank / unlit_tick }
+}
+
+// Returns none if the best way has a rank that's over the budget.
+fn search_within(
+  show: Show,
+  runs: [Run],
+  span: Span,
+  openings: [Opening],
+  outlook: Outlook,
+  budget: Int,
+) -> Relay? {
   rests = show.lamps.map(longest_travel)
+  slots = List.filled_by(openings.size, index => {
+    (opening, bar) = (openings[index], budget - outlook.after[index] + 1)
+    run = runs[opening.run]
+    Slot {
+      first: i32(opening.span.first),
+      last: i32(opening.span.last),
+      lamp: i32(run.lamp),
+      rest: i32(rests[run.lamp]),
+      run: i32(opening.run),
+      throw: i32(run.throw),
+      first_bar: Cost { rank: bar, throw: 0 },
+      later_bar: bar,
+    }
+  })
+
   var search = Search {
     show,
     runs,
     span,
-    openings,
-    rests,
+    shortest: shortest_run(show),
     longest_rest: rests.max() else panic("a show has a lamp"),
-    unbeaten: List.filled(openings.size, List<Size>()),
-    best: Cost { unlit: span.length(), stints: 0, throw: 0 },
+    slots,
+    best: Cost { rank: span.length() * unlit_tick, throw: 0 },
   }
 
-  last_leg = search.solve() else return Relay { stints: [], unlit: span.length() }
-  var leg = search.legs[last_leg], stints = List<Stint>()
-  var end = openings[leg.opening].span.last
-  loop {
-    stints.push(stint_of(show, runs, openings[leg.opening].run, Span {
-      first: leg.start,
-      last: end,
-    }))
+  search.solve()
+  if search.best.rank <= budget { search.relay() } else { none }
+}
 
-    handover = leg.from else break
-    (leg, end) = (search.legs[handover.leg], handover.ended)
-  }
+// Plans a span of a route around the diary's bookings, unless that leaves more than `most_unlit`
+// ticks unlit. `runs` are the route's.
+pub fn plan_relay_within(
+  show: Show,
+  runs: [Run],
+  span: Span,
+  diary: Diary,
+  most_unlit: Int,
+) -> Relay? {
+  openings = diary.openings(show, runs, span)
+  outlook = Outlook(openings, span)
+  budget = (most_unlit + 1) * unlit_tick - 1
+  if outlook.whole > budget { return none }
 
-  stints.reverse()
-  Relay { stints, unlit: search.best.unlit }
+  // The outlook can often be met, and a search for just that has few legs to try.
+  search_within(show, runs, span, openings, outlook, outlook.whole)
+    else search_within(show, runs, span, openings, outlook, budget)
+}
+
+pub fn plan_relay(show: Show, runs: [Run], span: Span, diary: Diary) -> Relay {
+  plan_relay_within(show, runs, span, diary, span.length()) else panic("a route can be left unlit")
 }
