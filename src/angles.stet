@@ -80,7 +80,7 @@ pub inline fn Aims.at<n>(self, lane: Int) -> Aim {
 }
 
 // Does the same as `aim`, for many points side by side.
-pub inline fn aim_batch<n>(east: [Offset; n], north: [Offset; n], down: Offset) -> Aims<n> {
+pub inline fn aim_batch<n>(east: [Offset; n], north: [Offset; n], down: [Offset; n]) -> Aims<n> {
   var x = [i32(0); n], y = [i32(0); n], bearing = [i32(0); n], tilt = [i32(0); n]
   for k in 0..n {
     x[k] = i32(east[k]) <<% length_bits
@@ -90,7 +90,7 @@ pub inline fn aim_batch<n>(east: [Offset; n], north: [Offset; n], down: Offset) 
   to_polar(edit x, edit y, edit bearing)
   for k in 0..n {
     y[k] = without_gain(x[k])
-    x[k] = i32(down) <<% length_bits
+    x[k] = i32(down[k]) <<% length_bits
   }
 
   to_polar(edit x, edit y, edit tilt)
@@ -103,7 +103,7 @@ pub inline fn aim_batch<n>(east: [Offset; n], north: [Offset; n], down: Offset) 
 
 // Returns the direction of a point that's at these offsets from a lamp.
 pub fn aim(east: Offset, north: Offset, down: Offset) -> Aim {
-  aim_batch([east], [north], down).at(0)
+  aim_batch([east], [north], [down]).at(0)
 }
 
 // A batch is this many ticks in a row, one in each lane. The first is the last of the batch before,

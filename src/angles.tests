@@ -42,7 +42,7 @@ test "a batch gives the same answers as single aims" (
   north: [Offset; batch_size],
   down: Offset,
 ) {
-  aims = aim_batch(east, north, down)
+  aims = aim_batch(east, north, [down; batch_size])
   for k in 0..batch_size { expect aims.at(k) == aim(east[k], north[k], down) }
 }
 

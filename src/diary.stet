@@ -1,15 +1,46 @@
 // What each lamp has been booked for, and what it still has time to do.
-import ./poses { Pose, longest_travel, travel }
-import ./runs { Run, shortest_run }
-import ./show { Show, Span }
+import ./angles { Offset, aim_batch }
+import ./poses { Pose, anchored, longest_travel, shutter_frames, travel }
+import ./runs { Runs, shortest_run }
+import ./show { Lamp, Show, Span }
 
 // A part of a run for which its lamp is lit. `run` is a position in the route's runs.
 pub data Stint { lamp: Size, route: Size, run: Size, span: Span, first: Pose, last: Pose }
 
-pub fn stint_of(show: Show, runs: [Run], index: Size, span: Span) -> Stint {
-  run = runs[index]
-  (first, last) = (run.pose(show, span.first), run.pose(show, span.last))
-  Stint { lamp: run.lamp, route: run.route, run: index, span, first, last }
+// A part of a run that its lamp is free for, with time to get there and to get away.
+pub data Opening { run: Size, span: Span }
+
+// Works out the poses at both ends of eight stints at a time.
+pub simd fn stints_of(show: Show, runs: Runs, parts: [Opening]) -> List<Stint> {
+  var stints = List<Stint>()
+  var east: [Offset; 16] = [0; 16]
+  var north: [Offset; 16] = [0; 16]
+  var down: [Offset; 16] = [0; 16]
+  stints.reserve(parts.size)
+  for group in parts.chunks(8) {
+    for index, part in group {
+      lamp = show.lamps[runs.all[part.run].lamp]
+      for end, tick in [part.span.first, part.span.last] {
+        (lane, at) = (2 * index + end, runs.position(show, tick))
+        (east[lane], north[lane]) = (i32(at.x - lamp.at.x), i32(at.y - lamp.at.y))
+        down[lane] = i32(lamp.height - show.routes[runs.route].height)
+      }
+    }
+
+    aims = aim_batch(east, north, down)
+    for index, part in group {
+      (run, span, lamp) = (part.run, part.span, runs.all[part.run].lamp)
+      first = anchored(show.lamps[lamp], runs.anchor(run, span.first), aims.at(2 * index))
+      last = anchored(show.lamps[lamp], runs.anchor(run, span.last), aims.at(2 * index + 1))
+      stints.push(Stint { lamp, route: runs.route, run, span, first, last })
+    }
+  }
+
+  stints
+}
+
+pub fn stint_of(show: Show, runs: Runs, run: Size, span: Span) -> Stint {
+  stints_of(show, runs, [Opening { run, span }])[0]
 }
 
 // Returns the first number in low..high that passes, or high. None after it may fail.
@@ -29,32 +60,36 @@ inline fn first_passing(low: Int, high: Int, passes: fn(Int) -> Bool) -> Int {
 
 // Returns the first tick of `within` at which a lamp can be lit on the run, if it was last lit at
 // this tick and pose. It's past the end of `within` if there's none.
-pub fn earliest_start(show: Show, run: Run, within: Span, left_at: Int, left: Pose) -> Int {
-  lamp = show.lamps[run.lamp]
+pub fn earliest_start(
+  show: Show,
+  runs: Runs,
+  run: Size,
+  within: Span,
+  left_at: Int,
+  left: Pose,
+) -> Int {
+  lamp = show.lamps[runs.all[run].lamp]
   surely = max(within.first, left_at + longest_travel(lamp))
   first_passing(max(within.first, left_at), min(surely, within.last + 1), tick => {
-    tick - left_at >= travel(lamp, left, run.pose(show, tick))
+    tick - left_at >= travel(lamp, left, runs.pose(show, run, tick))
   })
 }
 
 // Returns the last tick of `within` at which a lamp can leave the run and be in time for `next`.
 // It's before the start of `within` if there's none.
-pub fn latest_end(show: Show, run: Run, within: Span, next: Stint) -> Int {
-  lamp = show.lamps[run.lamp]
+pub fn latest_end(show: Show, runs: Runs, run: Size, within: Span, next: Stint) -> Int {
+  lamp = show.lamps[runs.all[run].lamp]
   surely = min(within.last, next.span.first - longest_travel(lamp))
   too_late = first_passing(
     max(within.first, surely + 1),
     min(within.last, next.span.first) + 1,
     tick => {
-      next.span.first - tick < travel(lamp, run.pose(show, tick), next.first)
+      next.span.first - tick < travel(lamp, runs.pose(show, run, tick), next.first)
     },
   )
 
   min(too_late - 1, within.last)
 }
-
-// A part of a run that its lamp is free for, with time to get there and to get away.
-pub data Opening { run: Size, span: Span }
 
 // Each lamp's stints, in order of time.
 pub type Diary { pub readonly by_lamp: List<List<Stint>> }
@@ -83,23 +118,67 @@ pub fn Diary.cancel(edit self, stints: [Stint]) {
   }
 }
 
-// Returns the openings in a span, in order of their starts.
-pub fn Diary.openings(self, show: Show, runs: [Run], within: Span) -> List<Opening> {
-  var found = List<Opening>()
-  for index, run in runs {
-    wanted = run.span.shared_with(within)
-    if wanted.length() <= 0 { continue }
-    stints = @by_lamp[run.lamp]
+// Whether a lamp could light anything between two stints. That would stop it twice more for its
+// shutter, and its motors are no faster while it's lit.
+inline fn has_room(lamp: Lamp, before: Stint, after: Stint) -> Bool {
+  frames = after.span.first - before.span.last - 2 * shutter_frames
+  ((after.first.pan - before.last.pan).abs() <= frames * lamp.pan.step)
+    & ((after.first.tilt - before.last.tilt).abs() <= frames * lamp.tilt.step)
+}
 
-    // Try the free time before each of these stints.
-    for next in @after(run.lamp, wanted.first)..=@after(run.lamp, wanted.last) {
-      var span = wanted
-      if stints.get(next - 1) is some(before) {
-        span.first = earliest_start(show, run, span, before.span.last, before.last)
+// The time that a lamp may have free before its stint at position `next`.
+data Break { next: Size, span: Span }
+
+inline fn Diary.find_breaks(self, show: Show, lamp: Size, within: Span, edit breaks: List<Break>) {
+  stints = @by_lamp[lamp]
+  breaks.clear()
+  for next in @after(lamp, within.first)..=stints.size {
+    var span = within
+    if next > 0 {
+      span.first = max(span.first, stints[next - 1].span.last + shutter_frames)
+    }
+
+    if span.first >= within.last { return }
+    if next < stints.size {
+      span.last = min(span.last, stints[next].span.first - shutter_frames)
+    }
+
+    is_full =
+      0 < next < stints.size and not has_room(show.lamps[lamp], stints[next - 1], stints[next])
+    if (span.length() >= shortest_run(show)) & (not is_full) { breaks.push(Break { next, span }) }
+  }
+}
+
+inline fn opening_in(show: Show, runs: Runs, run: Size, stints: [Stint], free: Break) -> Opening? {
+  var span = runs.all[run].span().shared_with(free.span)
+  if span.length() < shortest_run(show) { return none }
+  if stints.get(free.next - 1) is some(before) {
+    span.first = earliest_start(show, runs, run, span, before.span.last, before.last)
+    if span.length() < shortest_run(show) { return none }
+  }
+
+  if stints.get(free.next) is some(after) { span.last = latest_end(show, runs, run, span, after) }
+  if span.length() < shortest_run(show) { none } else { Opening { run, span } }
+}
+
+// Returns the openings in a span, in order of their starts and then of their runs.
+pub fn Diary.openings(self, show: Show, runs: Runs, within: Span) -> List<Opening> {
+  var found = List<Opening>(), breaks = List<Break>()
+  for lamp, shelf in runs.by_lamp {
+    @find_breaks(show, lamp, within, edit breaks)
+    if breaks.is_empty() { continue }
+    over = runs.all[shelf.start..shelf.end].partition_point(run => run.last <= breaks[0].span.first)
+    var begun = 0
+    for run in Int(shelf.start) + over..shelf.end {
+      span = runs.all[run].span()
+      if span.last - Int(shelf.longest) >= within.last { break }
+      while breaks.get(begun) is some(free) and free.span.first < span.last { begun += 1 }
+      for free in reverse breaks[..begun] {
+        if free.span.last <= span.first { break }
+        if opening_in(show, runs, run, @by_lamp[lamp], free) is some(opening) {
+          found.push(opening)
+        }
       }
-
-      if stints.get(next) is some(after) { span.last = latest_end(show, run, span, after) }
-      if span.length() >= shortest_run(show) { found.push(Opening { run: index, span }) }
     }
   }
 

@@ -1,5 +1,6 @@
 import ./darkness { darkness_by_lamp }
 import ./helpers { random_show, show_of }
+import ./plain_runs { spelled_out }
 import ./runs { find_runs }
 
 test "a booking leaves openings on either side, less the time to turn" {
@@ -28,9 +29,9 @@ test "a booking leaves openings on either side, less the time to turn" {
 test "the openings are the ticks that a plain version finds free" (seed: u64, choice: u8) {
   show = random_show(seed)
   runs = find_runs(show, darkness_by_lamp(show))
-  if runs[0].is_empty() { return }
-  chosen = Int(choice) % runs[0].size
-  whole = runs[0][chosen].span
+  if runs[0].all.is_empty() { return }
+  chosen = Int(choice) % runs[0].all.size
+  whole = runs[0].all[chosen].span()
   booked =
     stint_of(show, runs[0], chosen, Span { ..whole, last: (whole.first + whole.last + 1) / 2 })
   var diary = Diary(show)
@@ -38,11 +39,11 @@ test "the openings are the ticks that a plain version finds free" (seed: u64, ch
 
   others = runs[runs.size - 1]
   openings = diary.openings(show, others, show.span())
-  for index, run in others {
+  for index, run in spelled_out(show, others) {
     lamp = show.lamps[run.lamp]
     var before = List<Int>(), after = List<Int>()
     for tick in run.span.first..=run.span.last {
-      pose = run.pose(show, tick)
+      pose = run.pose(tick)
       if run.lamp != booked.lamp or tick + travel(lamp, pose, booked.first) <= booked.span.first {
         before.push(tick)
       } else if tick - travel(lamp, booked.last, pose) >= booked.span.last {

@@ -1,6 +1,8 @@
 // Takes one lamp through a page of frames, as its stints say.
 import masks { bitmask_x32, first_set_bit }
-import ./angles { aim_batch, batch_moves, batch_size, changes, full_turn, half_turn, quarter_turn }
+import ./angles {
+  Offset, aim_batch, batch_moves, batch_size, changes, full_turn, half_turn, quarter_turn,
+}
 import ./darkness { Darkness }
 import ./diary { Stint }
 import ./frames { History, Setting }
@@ -106,7 +108,7 @@ fn Operator.wait_at(edit self, goal: Pose, last: Int, edit page: Page) {
 // right. Those past straight below the lamp aren't.
 inline fn sweep_from(lamp: Lamp, route: Route, leg: Size, tick: Int, from: Pose) -> (Sweep, Int) {
   offsets = route.offsets(lamp.at, leg, tick)
-  aims = aim_batch(offsets.east, offsets.north, i32(lamp.height - route.height))
+  aims = aim_batch(offsets.east, offsets.north, [Offset(lamp.height - route.height); batch_size])
   (pan, bearing, lean) = (i32(from.pan), aims.bearing[0], i32(from.tilt))
   var sweep = Sweep { pans: [0; batch_size], tilts: [0; batch_size] }
   for k in 0..batch_size {

@@ -1,13 +1,14 @@
 // The planner as it was before it was tuned. It tries every leg, works out every pose exactly, and
 // does one thing at a time. The fast one has to book the same stints.
 import ./diary { Stint }
+import ./plain_runs { Run, plain_runs_of }
 import ./poses { Pose, longest_travel, travel }
-import ./runs { Run, shortest_run }
+import ./runs { shortest_run }
 import ./show { Show, Span }
 
 fn stint_of(show: Show, runs: [Run], index: Size, span: Span) -> Stint {
   run = runs[index]
-  (first, last) = (run.pose(show, span.first), run.pose(show, span.last))
+  (first, last) = (run.pose(span.first), run.pose(span.last))
   Stint { lamp: run.lamp, route: run.route, run: index, span, first, last }
 }
 
@@ -32,7 +33,7 @@ fn earliest_start(show: Show, run: Run, within: Span, left_at: Int, left: Pose) 
   lamp = show.lamps[run.lamp]
   surely = max(within.first, left_at + longest_travel(lamp))
   first_passing(max(within.first, left_at), min(surely, within.last + 1), tick => {
-    tick - left_at >= travel(lamp, left, run.pose(show, tick))
+    tick - left_at >= travel(lamp, left, run.pose(tick))
   })
 }
 
@@ -45,7 +46,7 @@ fn latest_end(show: Show, run: Run, within: Span, next: Stint) -> Int {
     max(within.first, surely + 1),
     min(within.last, next.span.first) + 1,
     tick => {
-      next.span.first - tick < travel(lamp, run.pose(show, tick), next.first)
+      next.span.first - tick < travel(lamp, run.pose(tick), next.first)
     },
   )
 
@@ -164,7 +165,7 @@ fn Search.last_lit(self, latest: Handover?, lamp: Size, tick: Int) -> (Int, Pose
     if handover.rested <= tick { return none }
   }
 
-  (handover.ended, @run(handover.opening).pose(@show, handover.ended))
+  (handover.ended, @run(handover.opening).pose(handover.ended))
 }
 
 // The leg that joins an opening at `start`. The leg before it stays lit for as long as it's needed.
@@ -396,8 +397,9 @@ fn Planner.linger(edit self, route: Size) {
   }
 }
 
-// Returns each lamp's stints. `runs` has an item for each route.
-pub fn plain_plan(show: Show, take runs: List<List<Run>>) -> List<List<Stint>> {
+// Returns each lamp's stints.
+pub fn plain_plan(show: Show) -> List<List<Stint>> {
+  runs = List.filled_by(show.routes.size, route => plain_runs_of(show, route))
   var planner = Planner { show, runs, diary: Diary(show) }
   for route in 0..show.routes.size { planner.add_route(route) }
   for route in 0..show.routes.size { planner.linger(route) }

@@ -4,11 +4,11 @@ import ./darkness { Darkness }
 import ./diary { Diary, Stint, latest_end, stint_of }
 import ./poses { anchor_of }
 import ./relay { Relay, plan_relay, plan_relay_within }
-import ./runs { Run, find_runs }
+import ./runs { Runs, find_runs }
 import ./show { Show, Span }
 import ./tracker { Mark }
 
-type Planner { show: read Show, runs: List<List<Run>>, diary: Diary, relays: List<Relay> = [] }
+type Planner { show: read Show, runs: List<Runs>, diary: Diary, relays: List<Relay> = [] }
 
 // The stints of a route that touch some span, which start at `position` in its relay, and the span
 // widened to hold them.
@@ -82,14 +82,14 @@ fn Planner.add_route(edit self, route: Size) {
 fn Planner.linger(edit self, route: Size) {
   stints = copy @relays[route].stints
   for index, stint in stints {
-    run = @runs[route][stint.run]
-    var last = run.span.last
+    var last = @runs[route].all[stint.run].span().last
     if stints.get(index + 1) is some(next) {
       last = min(last, next.span.first + @show.rate.ceil_div(2))
     }
 
     if @diary.next_after(stint) is some(booked) {
-      last = latest_end(@show, run, Span { first: stint.span.last, last }, booked)
+      last =
+        latest_end(@show, @runs[route], stint.run, Span { first: stint.span.last, last }, booked)
     }
 
     longer = stint_of(@show, @runs[route], stint.run, Span { ..stint.span, last })
@@ -109,7 +109,7 @@ fn Planner.marks(self, stints: [Stint]) -> List<Mark> {
       anchor: i32(anchor_of(@show.lamps[stint.lamp], stint.first)),
     })
 
-    for mark in @runs[stint.route][stint.run].marks {
+    for mark in @runs[stint.route].marks_of(stint.run) {
       if stint.span.has(mark.tick) { marks.push(mark) }
     }
   }

@@ -100,8 +100,7 @@ test "a lamp goes out before the next is on only if it can't stay another frame"
 }
 
 fn expect_plain_plan(show: Show) {
-  darkness = darkness_by_lamp(show)
-  expect plan(show, darkness).by_lamp == plain_plan(show, find_runs(show, darkness))
+  expect plan(show, darkness_by_lamp(show)).by_lamp == plain_plan(show)
 }
 
 const square: [u8] = embed "../examples/square.show"

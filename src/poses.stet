@@ -70,7 +70,7 @@ pub fn is_one_step(lamp: Lamp, from: Pose, to: Pose) -> Bool {
 fn frames_to_turn(axis: Axis, angle: Int) -> Int { angle.abs().ceil_div(axis.step) }
 
 // A lamp stands still for a frame while its shutter closes, and for another while it opens.
-const shutter_frames = 2
+pub const shutter_frames = 2
 
 // The frames from the last one that's lit at `from` to the first that can be lit at `to`.
 pub fn travel(lamp: Lamp, from: Pose, to: Pose) -> Int {

@@ -6,10 +6,10 @@
 //
 // A search has a budget, and drops each leg whose rank and outlook add up to more. That changes
 // nothing for the other legs, since they can neither come from such a leg nor be beaten by one.
-import ./diary { Diary, Opening, Stint, earliest_start, stint_of }
+import ./diary { Diary, Opening, Stint, earliest_start, stints_of }
 import ./outlook { Outlook, one_stint, unlit_tick }
 import ./poses { longest_travel }
-import ./runs { Run, shortest_run }
+import ./runs { Runs, shortest_run }
 import ./show { Show, Span }
 
 // A lower rank is better, and then nearer lamps.
@@ -52,7 +52,7 @@ data Slot {
 
 type Search {
   show: read Show,
-  runs: [Run],
+  runs: read Runs,
   span: Span,
   shortest: Int,
   longest_rest: Int,
@@ -172,10 +172,11 @@ fn Search.try_joining(edit self, source: Source, opening: Size, soonest: Int) {
 
 fn Search.earliest_start(self, left: Handover, opening: Size, soonest: Int) -> Int {
   slot = @slots[opening]
-  pose = @runs[@slots[left.opening].run].pose(@show, left.ended)
+  pose = @runs.pose(@show, @slots[left.opening].run, left.ended)
   earliest_start(
     @show,
-    @runs[slot.run],
+    @runs,
+    slot.run,
     Span { first: soonest, last: slot.last - 1 },
     left.ended,
     pose,
@@ -279,25 +280,25 @@ fn Search.solve(edit self) {
 pub data Relay { stints: List<Stint>, unlit: Int }
 
 fn Search.relay(self) -> Relay {
-  var stints = List<Stint>(), position = @last_leg, end = @span.last
+  var parts = List<Opening>(), position = @last_leg, end = @span.last
   while @legs.get(position) is some(leg) {
     slot = @slots[leg.opening]
-    stints.push(stint_of(@show, @runs, slot.run, Span {
-      first: leg.start,
-      last: min(end, Int(slot.last)),
-    }))
+    parts.push(Opening {
+      run: slot.run,
+      span: Span { first: leg.start, last: min(end, Int(slot.last)) },
+    })
 
     (position, end) = (leg.from.leg, leg.from.ended)
   }
 
-  stints.reverse()
-  Relay { stints, unlit: @best.rank / unlit_tick }
+  parts.reverse()
+  Relay { stints: stints_of(@show, @runs, parts), unlit: @best.rank / unlit_tick }
 }
 
 // Returns none if the best way has a rank that's over the budget.
 fn search_within(
   show: Show,
-  runs: [Run],
+  runs: Runs,
   span: Span,
   openings: [Opening],
   outlook: Outlook,
@@ -306,14 +307,14 @@ fn search_within(
   rests = show.lamps.map(longest_travel)
   slots = List.filled_by(openings.size, index => {
     (opening, bar) = (openings[index], budget - outlook.after[index] + 1)
-    run = runs[opening.run]
+    run = runs.all[opening.run]
     Slot {
       first: i32(opening.span.first),
       last: i32(opening.span.last),
       lamp: i32(run.lamp),
       rest: i32(rests[run.lamp]),
       run: i32(opening.run),
-      throw: i32(run.throw),
+      throw: run.throw,
       first_bar: Cost { rank: bar, throw: 0 },
       later_bar: bar,
     }
@@ -337,7 +338,7 @@ fn search_within(
 // ticks unlit. `runs` are the route's.
 pub fn plan_relay_within(
   show: Show,
-  runs: [Run],
+  runs: Runs,
   span: Span,
   diary: Diary,
   most_unlit: Int,
@@ -352,6 +353,6 @@ pub fn plan_relay_within(
     else search_within(show, runs, span, openings, outlook, budget)
 }
 
-pub fn plan_relay(show: Show, runs: [Run], span: Span, diary: Diary) -> Relay {
+pub fn plan_relay(show: Show, runs: Runs, span: Span, diary: Diary) -> Relay {
   plan_relay_within(show, runs, span, diary, span.length()) else panic("a route can be left unlit")
 }

@@ -1,5 +1,6 @@
 import ./darkness { darkness_by_lamp }
 import ./helpers { head, laps, no_flip, random_show, show_of }
+import ./plain_runs { Run, spelled_out }
 import ./poses { travel }
 import ./runs { find_runs }
 
@@ -70,8 +71,7 @@ fn fewest_stints(show: Show, runs: [Run]) -> Int? {
     if run.span.first == route.first { states.push((index, route.first, none)) }
   }
 
-  poses =
-    runs.map(run => List.filled_by(run.span.length() + 1, i => run.pose(show, run.span.first + i)))
+  poses = runs.map(run => run.poses)
   var count = 1
   while not states.is_empty() {
     var next = List<(Size, Int, Size?)>()
@@ -108,7 +108,7 @@ test "two lamps leave no gap if that's possible, and hand over as seldom as poss
   show.lamps.truncate(2)
   show.routes.truncate(1)
   relay = relay_of(show)
-  expected = fewest_stints(show, find_runs(show, darkness_by_lamp(show))[0])
+  expected = fewest_stints(show, spelled_out(show, find_runs(show, darkness_by_lamp(show))[0]))
   expect (if relay.unlit == 0 { relay.stints.size } else { none }) == expected
 }
 

@@ -4,65 +4,122 @@
 import parallel
 import ./darkness { Darkness }
 import ./poses { Pose, aim_at, anchored, distance_squared }
-import ./show { Lamp, Route, Show, Span }
+import ./show { LegIndex, Point, Show, Span }
 import ./survey { Stretches, legs_of }
 import ./tracker { Mark, each_run }
 
-pub type Run {
-  pub lamp: Size,
-  pub route: Size,
-  pub span: Span,
-  pub throw: Int,  // A typical distance from the lamp to the performer.
-  pub readonly marks: List<Mark>,
+// An evening has over a hundred thousand of these, so the fields are narrow.
+pub data Run {
+  lamp: u32,
+  first: i32,
+  last: i32,
+  throw: i32,      // A typical distance from the lamp to the performer.
+  anchor: i32,     // Until its first mark.
+  marks_end: u32,  // Its marks follow those of the run before, up to this position.
 }
 
-pub fn Run.pose(self, show: Show, tick: Int) -> Pose {
-  require @span.has(tick)
+pub fn Run.span(self) -> Span { Span { first: @first, last: @last } }
 
-  (lamp, route) = (show.lamps[@lamp], show.routes[@route])
-  mark = @marks[@marks.partition_point(mark => mark.tick <= tick) - 1]
-  anchored(lamp, mark.anchor, aim_at(lamp, route.position(tick), route.height))
+// The positions of one lamp's runs, and the length of the longest.
+pub data Shelf { start: u32, end: u32, longest: i32 }
+
+// A route's runs, in order of their lamps and then of their ends.
+pub type Runs {
+  pub readonly route: Size,
+  pub readonly legs: LegIndex,
+  pub readonly all: List<Run> = [],
+  pub readonly by_lamp: List<Shelf> = [],
+  marks: List<Mark> = [],
+}
+
+pub inline fn Runs.marks_of(self, index: Size) -> [Mark] {
+  @marks[(@all.get(index - 1)?.marks_end else 0)..@all[index].marks_end]
+}
+
+pub inline fn Runs.anchor(self, index: Size, tick: Int) -> Int {
+  require @all[index].span().has(tick)
+
+  marks = @marks_of(index)
+  marks.get(marks.partition_point(mark => mark.tick <= tick) - 1)?.anchor else @all[index].anchor
+}
+
+pub fn Runs.position(self, show: Show, tick: Int) -> Point {
+  route = show.routes[@route]
+  route.position_on(@legs.find(route, tick), tick)
+}
+
+pub fn Runs.pose(self, show: Show, index: Size, tick: Int) -> Pose {
+  lamp = show.lamps[@all[index].lamp]
+  anchored(
+    lamp,
+    @anchor(index, tick),
+    aim_at(lamp, @position(show, tick), show.routes[@route].height),
+  )
 }
 
 // Anything shorter than half a second would only be a flash.
 pub fn shortest_run(show: Show) -> Int { show.rate.ceil_div(2) }
 
-fn typical_throw(lamp: Lamp, route: Route, span: Span) -> Int {
+fn Runs.typical_throw(self, show: Show, lamp: Size, span: Span) -> Int {
+  height = show.routes[@route].height
   ticks = [span.first, (span.first + span.last) / 2, span.last]
-  ticks.sum(tick => distance_squared(lamp, route.position(tick), route.height).isqrt()) / 3
+  ticks.sum(tick => distance_squared(show.lamps[lamp], @position(show, tick), height).isqrt()) / 3
 }
 
-fn runs_of(
+fn Runs.find(
+  self,
   show: Show,
   darkness: Darkness,
   legs: [Stretches],
-  lamp_index: Size,
-  route_index: Size,
-) -> List<Run> {
-  (lamp, route) = (show.lamps[lamp_index], show.routes[route_index])
-  var found = List<Run>()
-  each_run(lamp, darkness, route, legs, (run, last) => {
+  lamp: Size,
+) -> (List<Run>, List<Mark>) {
+  var found = List<Run>(), marks = List<Mark>()
+  each_run(show.lamps[lamp], darkness, show.routes[@route], legs, (run, last) => {
     span = Span { first: run.start.tick, last }
     if span.length() < shortest_run(show) { return }
-    throw = typical_throw(lamp, route, span)
+
+    // A lamp's turns mostly start and end together.
+    throw = if found.last() is some(twin) and twin.span() == span {
+      twin.throw
+    } else {
+      i32(@typical_throw(show, lamp, span))
+    }
+
+    marks.extend(run.marks)
     found.push(Run {
-      lamp: lamp_index,
-      route: route_index,
-      span,
+      lamp: u32(lamp),
+      first: run.start.tick,
+      last: i32(last),
       throw,
-      marks: [run.start] + run.marks,
+      anchor: run.start.anchor,
+      marks_end: u32(marks.size),
     })
   })
 
-  found
+  (found, marks)
+}
+
+fn Runs.add_lamp(edit self, runs: [Run], marks: [Mark]) {
+  var longest = i32(0)
+  for run in runs {
+    longest = max(longest, run.last - run.first)
+    @all.push(Run { ..run, marks_end: run.marks_end + u32(@marks.size) })
+  }
+
+  @marks.extend(marks)
+  @by_lamp.push(Shelf { start: u32(@all.size - runs.size), end: u32(@all.size), longest })
 }
 
 // Returns the runs of each route. `darkness` has an item for each lamp.
-pub fn find_runs(show: Show, darkness: [Darkness]) -> List<List<Run>> {
+pub fn find_runs(show: Show, darkness: [Darkness]) -> List<Runs> {
   parallel.filled_by(show.routes.size, route => {
+    var runs = Runs { route, legs: LegIndex(show.routes[route]) }
     legs = legs_of(show.routes[route])
     by_lamp =
-      parallel.filled_by(show.lamps.size, lamp => runs_of(show, darkness[lamp], legs, lamp, route))
-    by_lamp.flat_map(runs => runs)
+      parallel.filled_by(show.lamps.size, lamp => runs.find(show, darkness[lamp], legs, lamp))
+    runs.all.reserve(by_lamp.sum(found => found.0.size))
+    runs.by_lamp.reserve(by_lamp.size)
+    for (found, marks) in by_lamp { runs.add_lamp(found, marks) }
+    runs
   })
 }

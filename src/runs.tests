@@ -1,11 +1,14 @@
 import ./darkness { darkness_by_lamp, is_clear_between }
 import ./helpers { head, laps, no_flip, odd_show, random_show, show_of }
-import ./plain_runs { PlainRun, runs_by_tick }
+import ./plain_runs { plain_runs_of, spelled_out }
 import ./poses { each_turn, follow, is_in_reach, is_off_the_stops, is_one_step }
+import ./show { Lamp, Route }
 
 fn spans_of(text: Str) -> List<(Int, Int)> {
   show = show_of(text)
-  find_runs(show, darkness_by_lamp(show))[0].map(run => (run.span.first, run.span.last)).sorted()
+  find_runs(show, darkness_by_lamp(show))[0].all
+    .map(run => (Int(run.first), Int(run.last)))
+    .sorted()
 }
 
 test "a run ends a degree short of the end stop, and another turn overlaps it" {
@@ -71,12 +74,9 @@ fn plain_runs(show: Show, lamp: Lamp, route: Route) -> List<List<(Int, Pose)>> {
 
 test "the runs and their poses match a plain version's" (seed: u64) {
   show = random_show(seed)
-  runs = find_runs(show, darkness_by_lamp(show))[0].filter(run => run.lamp == 0)
+  runs = spelled_out(show, find_runs(show, darkness_by_lamp(show))[0]).filter(run => run.lamp == 0)
   found = runs.map(run => {
-    List.filled_by(
-      run.span.length() + 1,
-      i => (run.span.first + i, run.pose(show, run.span.first + i)),
-    )
+    List.filled_by(run.span.length() + 1, i => (run.span.first + i, run.pose(run.span.first + i)))
   })
 
   expected = plain_runs(show, show.lamps[0], show.routes[0])
@@ -86,14 +86,5 @@ test "the runs and their poses match a plain version's" (seed: u64) {
 test "skipping the uneventful ticks changes no run, nor their order" (seed: u64) {
   var show = odd_show(seed)
   show.routes.truncate(1)
-  darkness = darkness_by_lamp(show)
-  runs = find_runs(show, darkness)[0]
-  for index, lamp in show.lamps {
-    found = runs.filter(run => run.lamp == index).map(run => {
-      poses = List.filled_by(run.span.length() + 1, i => run.pose(show, run.span.first + i))
-      PlainRun { span: run.span, poses }
-    })
-
-    expect found == runs_by_tick(lamp, darkness[index], show.routes[0], shortest_run(show))
-  }
+  expect spelled_out(show, find_runs(show, darkness_by_lamp(show))[0]) == plain_runs_of(show, 0)
 }

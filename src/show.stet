@@ -62,7 +62,8 @@ pub fn Route.span(self) -> Span {
 }
 
 // Walkers go in a straight line, at a steady pace, from each waypoint to the next.
-fn between(from: Waypoint, to: Waypoint, tick: Int) -> Point {
+pub fn Route.position_on(self, leg: Size, tick: Int) -> Point {
+  (from, to) = (@waypoints[leg], @waypoints[leg + 1])
   (done, whole) = (tick - from.tick, to.tick - from.tick)
   Point {
     x: from.at.x + (to.at.x - from.at.x) * done / whole,
@@ -70,11 +71,30 @@ fn between(from: Waypoint, to: Waypoint, tick: Int) -> Point {
   }
 }
 
-pub fn Route.position(self, tick: Int) -> Point {
+// A leg has the position of the waypoint that it starts from.
+fn Route.leg_at(self, tick: Int) -> Size {
   require @span().has(tick)
 
-  next = max(@waypoints.partition_point(waypoint => waypoint.tick < tick), 1)
-  between(@waypoints[next - 1], @waypoints[next], tick)
+  max(@waypoints.partition_point(waypoint => waypoint.tick < tick), 1) - 1
+}
+
+pub fn Route.position(self, tick: Int) -> Point { @position_on(@leg_at(tick), tick) }
+
+// A route's leg at every 2^shift ticks, which mostly saves a search.
+pub type LegIndex { first: Int, shift: Int, legs: List<u32> }
+
+pub fn LegIndex.new(route: Route) -> LegIndex {
+  span = route.span()
+  shift = u64(span.length() / route.waypoints.size / 2).bit_width()
+  legs =
+    List.filled_by((span.length() >> shift) + 1, i => u32(route.leg_at(span.first + (i << shift))))
+  LegIndex { first: span.first, shift, legs }
+}
+
+pub inline fn LegIndex.find(self, route: Route, tick: Int) -> Size {
+  near = Int(@legs[(tick - @first) >> @shift])
+  leg = near + Int(route.waypoints[near + 1].tick < tick)
+  if tick <= route.waypoints[leg + 1].tick { leg } else { route.leg_at(tick) }
 }
 
 // Where a walker is from a lamp, at each tick of a batch.

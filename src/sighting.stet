@@ -1,6 +1,8 @@
 // Looks at a batch of a route's ticks from one lamp, and picks out the few where a run may change.
 import masks { bitmask_x32 }
-import ./angles { Aims, Row, aim_batch, batch_size, changes, half_turn, magnitude, quarter_turn }
+import ./angles {
+  Aims, Offset, Row, aim_batch, batch_size, changes, half_turn, magnitude, quarter_turn,
+}
 import ./darkness { Darkness, Suspects }
 import ./poses { stop_margin }
 import ./show { Lamp, Offsets, Route }
@@ -57,7 +59,7 @@ pub simd fn sight(
 ) -> Sighting {
   offsets = route.offsets(lamp.at, leg, first)
   down = lamp.height - route.height
-  aims = aim_batch(offsets.east, offsets.north, i32(down))
+  aims = aim_batch(offsets.east, offsets.north, [Offset(down); batch_size])
   clearances = darkness.clearances(aims.bearing, aims.tilt, suspects)
   (panned, tilted) = (changes(aims.bearing), changes(aims.tilt))
   (cleared, crossed) = (changes(clearances), changes(zones(lamp, aims)))
