@@ -3,6 +3,7 @@ import ./angles { Offset, aim_batch }
 import ./poses { Pose, anchored, longest_travel, shutter_frames, travel }
 import ./runs { Runs, shortest_run }
 import ./show { Lamp, Show, Span }
+import ./timing { earliest_start, latest_end }
 
 // A part of a run for which its lamp is lit. `run` is a position in the route's runs.
 pub data Stint { lamp: Size, route: Size, run: Size, span: Span, first: Pose, last: Pose }
@@ -41,54 +42,6 @@ pub simd fn stints_of(show: Show, runs: Runs, parts: [Opening]) -> List<Stint> {
 
 pub fn stint_of(show: Show, runs: Runs, run: Size, span: Span) -> Stint {
   stints_of(show, runs, [Opening { run, span }])[0]
-}
-
-// Returns the first number in low..high that passes, or high. None after it may fail.
-inline fn first_passing(low: Int, high: Int, passes: fn(Int) -> Bool) -> Int {
-  var from = low, to = high
-  while from < to {
-    middle = from + (to - from) / 2
-    if passes(middle) { to = middle } else { from = middle + 1 }
-  }
-
-  from
-}
-
-// Along a run the pose moves by at most a step in each frame. So a lamp that can join a run at one
-// tick can join it at any later one, and likewise for leaving it earlier. That allows a search by
-// halves, and means that any part of an opening is free too.
-
-// Returns the first tick of `within` at which a lamp can be lit on the run, if it was last lit at
-// this tick and pose. It's past the end of `within` if there's none.
-pub fn earliest_start(
-  show: Show,
-  runs: Runs,
-  run: Size,
-  within: Span,
-  left_at: Int,
-  left: Pose,
-) -> Int {
-  lamp = show.lamps[runs.all[run].lamp]
-  surely = max(within.first, left_at + longest_travel(lamp))
-  first_passing(max(within.first, left_at), min(surely, within.last + 1), tick => {
-    tick - left_at >= travel(lamp, left, runs.pose(show, run, tick))
-  })
-}
-
-// Returns the last tick of `within` at which a lamp can leave the run and be in time for `next`.
-// It's before the start of `within` if there's none.
-pub fn latest_end(show: Show, runs: Runs, run: Size, within: Span, next: Stint) -> Int {
-  lamp = show.lamps[runs.all[run].lamp]
-  surely = min(within.last, next.span.first - longest_travel(lamp))
-  too_late = first_passing(
-    max(within.first, surely + 1),
-    min(within.last, next.span.first) + 1,
-    tick => {
-      next.span.first - tick < travel(lamp, runs.pose(show, run, tick), next.first)
-    },
-  )
-
-  min(too_late - 1, within.last)
 }
 
 // Each lamp's stints, in order of time.
@@ -157,7 +110,10 @@ inline fn opening_in(show: Show, runs: Runs, run: Size, stints: [Stint], free: B
     if span.length() < shortest_run(show) { return none }
   }
 
-  if stints.get(free.next) is some(after) { span.last = latest_end(show, runs, run, span, after) }
+  if stints.get(free.next) is some(after) {
+    span.last = latest_end(show, runs, run, span, after.span.first, after.first)
+  }
+
   if span.length() < shortest_run(show) { none } else { Opening { run, span } }
 }
 

@@ -1,6 +1,7 @@
 import ./darkness { darkness_by_lamp }
 import ./helpers { random_show, show_of }
 import ./plain_runs { spelled_out }
+import ./poses { travel }
 import ./runs { find_runs }
 
 test "a booking leaves openings on either side, less the time to turn" {

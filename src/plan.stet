@@ -1,11 +1,12 @@
 // Shares the lamps among the routes. They're planned in the show's order, so an earlier route never
 // loses light to a later one, though it may be moved to other lamps to make room.
 import ./darkness { Darkness }
-import ./diary { Diary, Stint, latest_end, stint_of }
+import ./diary { Diary, Stint, stint_of }
 import ./poses { anchor_of }
 import ./relay { Relay, plan_relay, plan_relay_within }
 import ./runs { Runs, find_runs }
 import ./show { Show, Span }
+import ./timing { latest_end }
 import ./tracker { Mark }
 
 type Planner { show: read Show, runs: List<Runs>, diary: Diary, relays: List<Relay> = [] }
@@ -88,8 +89,8 @@ fn Planner.linger(edit self, route: Size) {
     }
 
     if @diary.next_after(stint) is some(booked) {
-      last =
-        latest_end(@show, @runs[route], stint.run, Span { first: stint.span.last, last }, booked)
+      within = Span { first: stint.span.last, last }
+      last = latest_end(@show, @runs[route], stint.run, within, booked.span.first, booked.first)
     }
 
     longer = stint_of(@show, @runs[route], stint.run, Span { ..stint.span, last })

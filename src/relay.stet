@@ -6,11 +6,12 @@
 //
 // A search has a budget, and drops each leg whose rank and outlook add up to more. That changes
 // nothing for the other legs, since they can neither come from such a leg nor be beaten by one.
-import ./diary { Diary, Opening, Stint, earliest_start, stints_of }
+import ./diary { Diary, Opening, Stint, stints_of }
 import ./outlook { Outlook, one_stint, unlit_tick }
 import ./poses { longest_travel }
 import ./runs { Runs, shortest_run }
 import ./show { Show, Span }
+import ./timing { earliest_return }
 
 // A lower rank is better, and then nearer lamps.
 data Cost { rank: Int, throw: Int }
@@ -172,15 +173,8 @@ fn Search.try_joining(edit self, source: Source, opening: Size, soonest: Int) {
 
 fn Search.earliest_start(self, left: Handover, opening: Size, soonest: Int) -> Int {
   slot = @slots[opening]
-  pose = @runs.pose(@show, @slots[left.opening].run, left.ended)
-  earliest_start(
-    @show,
-    @runs,
-    slot.run,
-    Span { first: soonest, last: slot.last - 1 },
-    left.ended,
-    pose,
-  )
+  within = Span { first: soonest, last: slot.last - 1 }
+  earliest_return(@show, @runs, slot.run, within, left.ended, @slots[left.opening].run)
 }
 
 // Tries the openings that have begun, and forgets those that are too near their ends to join.
