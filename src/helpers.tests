@@ -4,7 +4,7 @@ import ./clock { time_text }
 import ./darkness { darkness_by_lamp }
 import ./plan { plan }
 import ./poses { Pose }
-import ./rig { Performance, perform }
+import ./rig { Performance, Rig }
 import ./show { Area, Lamp, Point, Route, Show, Waypoint }
 import ./show_file
 
@@ -18,9 +18,15 @@ pub fn show_of(text: Str) -> Show {
   show_file.parse(text) catch e { panic("{e}") }
 }
 
+pub fn every_tick(show: Show) -> List<Int> {
+  span = show.span()
+  List.filled_by(span.length() + 1, i => span.first + i)
+}
+
 pub fn performed(show: Show) -> Performance {
-  darkness = darkness_by_lamp(show)
-  perform(show, darkness, plan(show, darkness))
+  (darkness, watched) = (darkness_by_lamp(show), every_tick(show))
+  schedule = plan(show, darkness)
+  Rig { show, darkness, schedule, watched }.perform(_ => {})
 }
 
 // Reads one lamp from all that follows its name.

@@ -1,5 +1,7 @@
 // The command line and the files. Everything else is computed without a port.
 import cli
+import cores
+import file_changes
 import io
 import system
 import ./clock { Time }
@@ -7,11 +9,11 @@ import ./darkness { darkness_by_lamp }
 import ./frames { Damage, Reader }
 import ./plan { plan }
 import ./report
-import ./rig { perform }
+import ./rig { Rig }
 import ./show { Show }
 import ./show_file { Mistake }
 import ./storyboard { default_moments, storyboard }
-import ./timeline { timeline }
+import ./timeline { curve_ticks, timeline }
 
 // Plans moving spotlights that follow a procession.
 type Command =
@@ -30,18 +32,38 @@ type Misuse = would_overwrite(Text) | outside_show(Time)
 
 const frames_name = "frames.bin"
 
-// The old frames go first and the new ones come last, so that frames are never found beside the
-// report of another plan, even after a crash.
-fn save_outputs(show_path: Path, folder: Path, frames: [u8], texts: [(Text, Text)]) {
+table Document | file: Str {
+  report       | "report.txt"
+  cues         | "cues.csv"
+  storyboard   | "storyboard.svg"
+  timeline     | "timeline.svg"
+}
+
+// Runs the rig, and returns its summary. The old frames go first and the new ones are put in place
+// last, so that frames are never found beside the report of another plan, even after a crash.
+fn save_outputs(show_path: Path, folder: Path, rig: Rig, moments: [Int]) -> Text {
   io.make_folders(folder)
-  for name in texts.map(text => text.0) + [frames_name] {
+  for name in Document.all.map(document => document.file) + [frames_name] {
     if io.is_same_file(show_path, "{folder}/{name}") { fail Misuse.would_overwrite(name) }
   }
 
   _lock = io.lock("{folder}/")
   io.remove("{folder}/{frames_name}")
-  for (name, text) in texts { io.save("{folder}/{name}", text) }
-  io.save("{folder}/{frames_name}", frames)
+  var summary = ""
+  file_changes.save_by_writer("{folder}/{frames_name}", (edit frames) => {
+    performance = rig.perform(bytes => frames.add(bytes))
+    summary = report.summary(rig.show, rig.darkness, performance)
+    _ = cores.map(Document.all, document => {
+      io.save("{folder}/{document.file}", match document {
+        :report => summary
+        :cues => report.cues_csv(rig.show, performance.spells)
+        :storyboard => storyboard(rig.show, performance, moments)
+        :timeline => timeline(rig.show, performance)
+      })
+    })
+  })
+
+  summary
 }
 
 fn moments_to_draw(show: Show, times: [Time]) -> List<Int> {
@@ -57,17 +79,14 @@ fn plan_show(show_path: Path, options: Plan) {
   show = show_file.parse(io.read_text(show_path))
   moments = moments_to_draw(show, options.at)
   darkness = darkness_by_lamp(show)
-  performance = perform(show, darkness, plan(show, darkness))
-  summary = report.summary(show, darkness, performance)
-  if options.out is some(folder) {
-    texts: List<(Text, Text)> = [
-      ("report.txt", summary),
-      ("cues.csv", report.cues_csv(show, performance.spells)),
-      ("storyboard.svg", storyboard(show, performance, moments)),
-      ("timeline.svg", timeline(show, performance)),
-    ]
-
-    save_outputs(show_path, folder.path(), performance.frames, texts)
+  schedule = plan(show, darkness)
+  var watched = (curve_ticks(show) + moments).sorted()
+  watched.dedup()
+  rig = Rig { show, darkness, schedule, watched }
+  summary = if options.out is some(folder) {
+    save_outputs(show_path, folder.path(), rig, moments)
+  } else {
+    report.summary(show, darkness, rig.perform(_ => {}))
   }
 
   io.with_stdout(add => add(summary))

@@ -62,12 +62,24 @@ pub fn expected_state(show: Show, schedule: Schedule, lamp: Size, tick: Int) -> 
   }
 }
 
+// A lamp's setting at one tick.
+pub data Sample { tick: i32, pan: i32, tilt: i32, is_open: Bool }
+
+pub fn Sample.setting(self) -> Setting { Setting { pan: @pan, tilt: @tilt, is_open: @is_open } }
+
+// What's kept of a lamp's frames.
+pub data Trace {
+  samples: List<Sample> = [],  // At each tick that's watched, and each change of the shutter.
+  subjects: List<Size> = [],   // The route for each time that the shutter opened.
+}
+
 pub type Operator {
   lamp: Size,
   head: Head,
-  span: Span,                                      // The page's ticks.
-  tick: Int,                                       // The next to run.
-  pub readonly switches: List<(Int, Size?)> = [],  // Each tick at which the subject changed.
+  span: Span,      // The page's ticks.
+  tick: Int,       // The next to run.
+  watched: [Int],  // From that tick on, in order.
+  pub readonly trace: Trace = Trace {},
 }
 
 // The head decides for itself whether it may be lit in this state.
@@ -77,22 +89,40 @@ pub fn Operator.new(
   lamp: Size,
   state: State,
   span: Span,
+  watched: [Int],
 ) -> Operator {
   var head = Head(show.lamps[lamp], darkness[lamp], state.pose)
   head.step(Order { goal: state.pose, subject: state.subject })
-  Operator { lamp, head, span, tick: span.first }
+  Operator { lamp, head, span, tick: span.first, watched }
 }
 
 pub fn Operator.state(self, page: Page) -> State {
   State { pose: @head.pose, subject: @head.subject, history: page.lamps[@lamp] }
 }
 
+fn Operator.sample(edit self, tick: Int, pose: Pose) {
+  is_open = @head.subject is not none
+  @trace.samples.push(Sample { tick: i32(tick), pan: i32(pose.pan), tilt: i32(pose.tilt), is_open })
+  if @watched.first() == tick { @watched = @watched[1..] }
+}
+
+// Moves on to the tick `next`, and samples those that are watched on the way.
+inline fn Operator.advance(edit self, next: Int, pose_at: fn(Int) -> Pose) {
+  while @watched.first() is some(tick) and tick < next { @sample(tick, pose_at(tick)) }
+  @tick = next
+}
+
 inline fn Operator.step(edit self, order: Order, edit page: Page) {
-  subject = @head.subject
+  before = @head.subject
   @head.step(order)
-  page.set(@lamp, @tick - @span.first, setting_of(@head.pose, @head.subject))
-  if @head.subject != subject { @switches.push((@tick, @head.subject)) }
-  @tick += 1
+  pose = @head.pose
+  page.set(@lamp, @tick - @span.first, setting_of(pose, @head.subject))
+  if @head.subject != before {
+    @sample(@tick, pose)
+    if @head.subject is some(route) { @trace.subjects.push(route) }
+  }
+
+  @advance(@tick + 1, _ => pose)
 }
 
 // An unlit lamp makes for its goal at once, and waits there until the tick `last`.
@@ -100,7 +130,9 @@ fn Operator.wait_at(edit self, goal: Pose, last: Int, edit page: Page) {
   waiting = setting_of(goal, none)
   while @tick <= last {
     @step(Order { goal, subject: none }, edit page)
-    if page.lamps[@lamp] == History { latest: waiting, before: waiting } { @tick = last + 1 }
+    if page.lamps[@lamp] == History { latest: waiting, before: waiting } {
+      @advance(last + 1, _ => goal)
+    }
   }
 }
 
@@ -140,13 +172,14 @@ simd fn Operator.glide(edit self, route: Route, last: Int, edit page: Page) {
     count = @head.glide(sweep, min(moves, last - @tick + 1))
     if count == 0 { return }
     page.set_moves(@lamp, @tick - @span.first, sweep.pans, sweep.tilts, count)
+    start = @tick - 1
     if count < batch_moves {
-      @tick += count
+      @advance(@tick + count, tick => sweep.pose(tick - start))
       return
     }
 
     // Adding a constant lets the processor start on the next batch before this one is checked.
-    @tick += batch_moves
+    @advance(@tick + batch_moves, tick => sweep.pose(tick - start))
   }
 }
 

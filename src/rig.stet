@@ -7,7 +7,7 @@ import parallel
 import ./darkness { Darkness }
 import ./frames { Header, History }
 import ./gaps { gaps }
-import ./operator { Operator, State, expected_state }
+import ./operator { Operator, Sample, State, Trace, expected_state }
 import ./pages { Packed, Page, Writer }
 import ./plan { Schedule }
 import ./show { Show, Span }
@@ -16,45 +16,74 @@ import ./show { Show, Span }
 pub data Spell { lamp: Size, route: Size, span: Span }
 
 pub data Performance {
-  frames: List<u8>,        // The control frames file.
-  spells: List<Spell>,     // In order of their starts.
-  gaps: List<List<Span>>,  // For each route.
+  samples: List<List<Sample>>,  // For each lamp, at each watched tick and change of its shutter.
+  spells: List<Spell>,          // In order of their starts.
+  gaps: List<List<Span>>,       // For each route.
 }
 
 // A page that has been run. The lists have an item for each lamp.
-data Take {
-  entry: List<State>,
-  exit: List<State>,
-  switches: List<List<(Int, Size?)>>,
-  codes: Packed,
+data Take { span: Span, entry: List<State>, exit: List<State>, traces: List<Trace>, codes: Packed }
+
+pub data Rig {
+  show: read Show,
+  darkness: [Darkness],  // For each lamp.
+  schedule: read Schedule,
+  watched: [Int],            // The ticks to keep samples of, in order.
+  page_size: Int = 100_000,  // In settings.
 }
 
-fn run_page(
-  show: Show,
-  darkness: [Darkness],
-  schedule: Schedule,
-  span: Span,
-  states: [State],
-) -> Take {
+fn Rig.run_page(self, span: Span, states: [State]) -> Take {
+  watched = @watched[@watched.partition_point(tick => tick < span.first)..]
   var page = Page(states.map(state => state.history), span.length() + 1)
-  var entry = List<State>(), exit = List<State>(), switches = List<List<(Int, Size?)>>()
+  var entry = List<State>(), exit = List<State>(), traces = List<Trace>()
   for lamp, state in states {
-    var operator = Operator(show, darkness, lamp, state, span)
+    var operator = Operator(@show, @darkness, lamp, state, span, watched)
     entry.push(operator.state(page))
-    operator.run(show, schedule.by_lamp[lamp], edit page)
+    operator.run(@show, @schedule.by_lamp[lamp], edit page)
     exit.push(operator.state(page))
-    switches.push(operator.switches)
+    traces.push(operator.trace)
   }
 
-  Take { entry, exit, switches, codes: page.pack() }
+  Take { span, entry, exit, traces, codes: page.pack() }
 }
 
-fn spells_of(switches: [List<(Int, Size?)>]) -> List<Spell> {
+fn Rig.expected_states(self, tick: Int) -> List<State> {
+  List.filled_by(@show.lamps.size, lamp => expected_state(@show, @schedule, lamp, tick))
+}
+
+// Joins the pages in order.
+type Recorder { writer: Writer, states: List<State>, traces: List<Trace> }
+
+fn Recorder.add<E>(edit self, rig: Rig, take takes: List<Take>, write: nonblocking fn([u8]) fails E)
+    fails E {
+  for edit page in takes {
+    if page.entry != @states { page = rig.run_page(page.span, @states) }
+    @writer.add(page.codes, write)
+    @states = page.exit
+    for lamp, trace in page.traces {
+      @traces[lamp].samples.extend(trace.samples)
+      @traces[lamp].subjects.extend(trace.subjects)
+    }
+  }
+}
+
+fn spells_of(traces: [Trace]) -> List<Spell> {
   var spells = List<Spell>()
-  for lamp, switched in switches {
-    for index, (first, subject) in switched {
-      route = subject else continue
-      spells.push(Spell { lamp, route, span: Span { first, last: switched[index + 1].0 - 1 } })
+  spells.reserve(traces.sum(trace => trace.subjects.size))
+  for lamp, trace in traces {
+    var opened: Int? = none, count = 0
+    for sample in trace.samples {
+      if sample.is_open {
+        opened = opened else sample.tick
+      } else if opened.take() is some(first) {
+        spells.push(Spell {
+          lamp,
+          route: trace.subjects[count],
+          span: Span { first, last: sample.tick - 1 },
+        })
+
+        count += 1
+      }
     }
   }
 
@@ -71,41 +100,42 @@ fn gaps_by_route(show: Show, spells: [Spell]) -> List<List<Span>> {
   List.filled_by(show.routes.size, route => gaps(show.routes[route].span(), lit[route]))
 }
 
-// `darkness` has an item for each lamp. A page has about `page_size` settings.
-pub fn perform(
-  show: Show,
-  darkness: [Darkness],
-  schedule: Schedule,
-  page_size: Int = 100_000,
-) -> Performance {
+const pages_at_once = 16
+
+// Passes the control frames file to `write`, a piece at a time.
+pub fn Rig.perform<E>(self, write: nonblocking fn([u8]) fails E) -> Performance fails E {
   // The show begins and ends with a frame in which every shutter is closed.
-  (first, last) = (show.span().first - 1, show.span().last + 1)
-  length = page_size.ceil_div(show.lamps.size)
+  (first, last) = (@show.span().first - 1, @show.span().last + 1)
+  length = @page_size.ceil_div(@show.lamps.size)
   spans = List.filled_by((last - first) / length + 1, page => {
     Span { first: first + page * length, last: min(first + (page + 1) * length - 1, last) }
   })
 
-  var takes = parallel.map(spans, span => {
-    expected =
-      List.filled_by(show.lamps.size, lamp => expected_state(show, schedule, lamp, span.first))
-    run_page(show, darkness, schedule, span, expected)
-  })
-
-  var writer =
-    Writer(Header { rate: show.rate, first, last, lamps: show.lamps.map(lamp => lamp.name) })
-  var frames = List<u8>(), switches = List.filled(show.lamps.size, List<(Int, Size?)>())
-  var states = takes[0].entry.map(state => State { ..state, history: History() })
-  for page, edit run in takes {
-    if run.entry != states {
-      run = run_page(show, darkness, schedule, spans[page], states)
-    }
-
-    writer.add(run.codes, bytes => frames.extend(bytes))
-    for lamp, switched in run.switches { switches[lamp].extend(switched) }
-    states = run.exit
+  var recorder = Recorder {
+    writer: Writer(Header {
+      rate: @show.rate,
+      first,
+      last,
+      lamps: @show.lamps.map(lamp => lamp.name),
+    }),
+    states: @expected_states(first).map(state => State { ..state, history: History() }),
+    traces: List.filled(@show.lamps.size, Trace {}),
   }
 
-  writer.finish(bytes => frames.extend(bytes))
-  spells = spells_of(switches)
-  Performance { frames, gaps: gaps_by_route(show, spells), spells }
+  // Each group of pages is written while the next is run.
+  var ready = List<Take>()
+  for group in spans.chunks(pages_at_once) {
+    (_, ready) = parallel.both_complete(
+      () => recorder.add(self, replace(edit ready, []), write),
+      () => parallel.map(group, span => @run_page(span, @expected_states(span.first))),
+    )
+  }
+
+  recorder.add(self, ready, write)
+  Recorder { writer, traces, .. } = take recorder
+  writer.finish(write)
+  spells = spells_of(traces)
+  var samples = List<List<Sample>>()
+  for trace in take traces { samples.push(trace.samples) }
+  Performance { samples, gaps: gaps_by_route(@show, spells), spells }
 }

@@ -1,7 +1,9 @@
 // These read the frames back from the file, and judge them by floating point.
 import ./darkness { darkness_by_lamp }
 import ./frames { Reader, Setting }
-import ./helpers { degrees_off_beam, laps, no_flip, odd_show, performed, random_show, show_of }
+import ./helpers {
+  degrees_off_beam, every_tick, laps, no_flip, odd_show, performed, random_show, show_of,
+}
 import ./plain_rig { perform_by_frame }
 import ./plan { plan }
 import ./poses { Pose }
@@ -57,9 +59,19 @@ fn expect_safe_move(show: Show, lamp: Lamp, before: Setting, now: Setting) {
   }
 }
 
-fn expect_rules_kept(show: Show, performance: Performance) {
+// Returns the frames file too.
+fn Rig.recorded(self) -> (List<u8>, Performance) {
+  var frames = List<u8>()
+  performance = @perform(bytes => frames.extend(bytes))
+  (frames, performance)
+}
+
+// Runs a show by the plan for `known`, and expects it to keep every rule.
+fn checked_performance(show: Show, known: Show) -> Performance {
+  (darkness, schedule) = (darkness_by_lamp(show), plan(known, darkness_by_lamp(known)))
+  (frames, performance) = Rig { show, darkness, schedule, watched: [] }.recorded()
   var played = List<(Int, List<Setting>)>()
-  Reader(performance.frames).play((tick, frame) => played.push((tick, copy frame)))
+  Reader(frames).play((tick, frame) => played.push((tick, copy frame)))
   expect not played[0].1.any(setting => setting.is_open)
   expect not played[played.size - 1].1.any(setting => setting.is_open)
   for i in 1..played.size {
@@ -83,11 +95,13 @@ fn expect_rules_kept(show: Show, performance: Performance) {
       expect reports == Int(is_walking and not lit.has(index))
     }
   }
+
+  performance
 }
 
 test "the frames of any show keep every rule" (seed: u64) {
   show = random_show(seed)
-  expect_rules_kept(show, performed(show))
+  _ = checked_performance(show, show)
 }
 
 test "the lamps do all that was planned" (seed: u64) {
@@ -104,18 +118,14 @@ test "a lone lamp's unwinding is reported, and a second lamp removes it" {
   expect performed(alone).gaps == [[Span { first: 372, last: 457 }]]
 
   pair = show_of("lamp A at 0,0 {no_flip}\nlamp B at 1,1 {no_flip}\nroute R height 0\n{laps(2)}")
-  performance = performed(pair)
-  expect performance.gaps == [[]]
-  expect_rules_kept(pair, performance)
+  expect checked_performance(pair, pair).gaps == [[]]
 }
 
 test "a plan that was made without a protected area still can't light it" {
   text = "lamp A at 0,0 {no_flip}\nroute R height 0\n0:00:00 20,-10\n0:00:10 20,10"
   careless = show_of(text)
   show = show_of("{text}\ndark D height 0 corners 19,-1 21,-1 21,1 19,1")
-  performance = perform(show, darkness_by_lamp(show), plan(careless, darkness_by_lamp(careless)))
-  expect performance.gaps[0][0].first == 98
-  expect_rules_kept(show, performance)
+  expect checked_performance(show, careless).gaps[0][0].first == 98
 }
 
 test "pages of any size give the plain rig's frames, even for an unsafe plan" (
@@ -126,7 +136,19 @@ test "pages of any size give the plain rig's frames, even for an unsafe plan" (
   show = odd_show(seed)
   known = if is_careless { Show { ..show, areas: [] } } else { show }
   (schedule, darkness) = (plan(known, darkness_by_lamp(known)), darkness_by_lamp(show))
-  performance = perform(show, darkness, schedule, 1 + 8 * Int(size))
-  expect (performance.frames, performance.spells)
-    == perform_by_frame(show, darkness, schedule.by_lamp)
+  watched = every_tick(show).filter(tick => tick % 7 == 0)
+  (frames, performance) =
+    Rig { show, darkness, schedule, watched, page_size: 1 + 8 * Int(size) }.recorded()
+  expect (frames, performance.spells) == perform_by_frame(show, darkness, schedule.by_lamp)
+
+  var samples = List.filled(show.lamps.size, List<(Int, Setting)>())
+  Reader(frames).play((tick, frame) => {
+    for lamp, setting in frame {
+      has_changed = setting.is_open != (samples[lamp].last()?.1.is_open else false)
+      if has_changed or watched.has(tick) { samples[lamp].push((tick, setting)) }
+    }
+  })
+
+  expect performance.samples.map(kept => kept.map(sample => (Int(sample.tick), sample.setting())))
+    == samples
 }

@@ -1,9 +1,9 @@
-// Draws the square from above at chosen moments. The beams come from the frames file.
+// Draws the square from above at chosen moments. The beams come from the frames that were run.
 import markup
 import ./clock { time_text }
 import ./drawing { Pixel, alarm, document, faint, ink, label, lamp_color, number, panel, points }
 import ./drawing { polyline, rectangle }
-import ./frames { Reader, Setting }
+import ./frames { Setting }
 import ./rig { Performance, Spell }
 import ./show { Area, Lamp, Point, Show, Span }
 
@@ -142,18 +142,19 @@ fn still(show: Show, view: View, spells: [Spell], tick: Int, frame: [Setting]) -
   parts
 }
 
-// Draws a still for each of the moments, in order of time. They must be ticks of the show.
+// Draws a still for each of the moments, in order of time. They must have been watched.
 pub fn storyboard(show: Show, performance: Performance, moments: [Int]) -> Text {
   view = View(show)
-  wanted = Set.of(moments)
   var stills = List<Html>()
-  Reader(performance.frames).play((tick, frame) => {
-    if not wanted.has(tick) { return }
+  for tick in Set.of(moments.sorted()) {
+    frame = performance.samples.map(
+      samples => samples[samples.partition_point(sample => sample.tick < tick)].setting()
+    )
     x = gutter + F64(stills.size % columns) * (still_width + gutter)
     y = gutter + F64(stills.size / columns) * (view.height + gutter)
     parts = still(show, view, performance.spells, tick, frame)
     stills.push("<g transform='translate({number(x)},{number(y)})'>\n{parts}</g>\n")
-  })
+  }
 
   width = gutter + F64(min(stills.size, columns)) * (still_width + gutter)
   document(width, gutter + F64(stills.size.ceil_div(columns)) * (view.height + gutter), stills)

@@ -4,7 +4,7 @@ import ./clock { time_text }
 import ./drawing {
   Pixel, alarm, document, faint, ink, label, lamp_color, panel, polyline, rectangle,
 }
-import ./frames { Reader }
+import ./operator { Sample }
 import ./rig { Performance }
 import ./show { Show, Span }
 
@@ -63,35 +63,45 @@ fn route_rows(show: Show, performance: Performance) -> List<Html> {
 // A part of a pan curve in which the shutter doesn't change.
 data Stroke { is_open: Bool, pixels: List<Pixel> }
 
-// Returns each lamp's curve, with a point for about every pixel and every change of the shutter.
-fn pan_curves(show: Show, frames: [u8], first_row: F64) -> List<List<Stroke>> {
+// A curve has a point for about every pixel.
+fn stride_of(whole: Span) -> Int { whole.length().ceil_div(2400) }
+
+// The ticks that the timeline needs samples of, in no order.
+pub fn curve_ticks(show: Show) -> List<Int> {
   whole = show.span()
-  stride = whole.length().ceil_div(2400)
+  stride = stride_of(whole)
+  var ticks: List<Int> = [whole.first]
+  for point in whole.first.ceil_div(stride)..=whole.last / stride { ticks.push(point * stride) }
+  ticks + [whole.last]
+}
+
+// Returns each lamp's curve, which also has a point for every change of the shutter.
+fn pan_curves(show: Show, samples: [List<Sample>], first_row: F64) -> List<List<Stroke>> {
+  whole = show.span()
   var curves = List.filled(show.lamps.size, List<Stroke>())
-  Reader(frames).play((tick, frame) => {
-    if not whole.has(tick) { return }
-    is_sampled = tick % stride == 0 or tick == whole.last
-    for index, setting in frame {
-      edit strokes = curves[index]
-      has_changed = strokes.last()?.is_open != setting.is_open
-      if not has_changed and not is_sampled { continue }
+  for index, edit strokes in curves {
+    for sample in samples[index] {
+      tick = Int(sample.tick)
+      is_point = tick % stride_of(whole) == 0 or tick == whole.last
+      has_changed = strokes.last()?.is_open != sample.is_open
+      if not whole.has(tick) or not (has_changed or is_point) { continue }
 
       pan = show.lamps[index].pan
-      depth = F64(pan.high - setting.pan) / F64(pan.high - pan.low) * (lamp_row - gutter)
+      depth = F64(pan.high - Int(sample.pan)) / F64(pan.high - pan.low) * (lamp_row - gutter)
       pixel = Pixel { x: x_at(whole, tick), y: first_row + F64(index) * lamp_row + depth }
       if not strokes.is_empty() { strokes[strokes.size - 1].pixels.push(pixel) }
       if has_changed {
-        strokes.push(Stroke { is_open: setting.is_open, pixels: [pixel] })
+        strokes.push(Stroke { is_open: sample.is_open, pixels: [pixel] })
       }
     }
-  })
+  }
 
   curves
 }
 
-fn lamp_rows(show: Show, frames: [u8], first_row: F64) -> List<Html> {
+fn lamp_rows(show: Show, samples: [List<Sample>], first_row: F64) -> List<Html> {
   var parts = List<Html>()
-  for index, strokes in pan_curves(show, frames, first_row) {
+  for index, strokes in pan_curves(show, samples, first_row) {
     (lamp, color) = (show.lamps[index], lamp_color(index))
     (y, x) = (first_row + F64(index) * lamp_row, left + chart_width + 6.0)
     parts.push(rectangle(Pixel { x: left, y }, chart_width, lamp_row - gutter, panel))
@@ -121,7 +131,7 @@ pub fn timeline(show: Show, performance: Performance) -> Text {
   parts = [label(Pixel { x: left, y: 16.0 }, key, ink, "start")]
     + time_marks(show)
     + route_rows(show, performance)
-    + lamp_rows(show, performance.frames, first_lamp_row)
+    + lamp_rows(show, performance.samples, first_lamp_row)
   document(
     left + chart_width + right_margin,
     first_lamp_row + F64(show.lamps.size) * lamp_row + gutter,

@@ -3,7 +3,7 @@ import ./helpers { laps, no_flip, performed, random_show, show_of }
 test "an unwinding is a red bar, and a grey stroke between two lit ones" {
   show = show_of("lamp A at 0,0 {no_flip}\nroute R height 0\n{laps(1)}")
   performance = performed(show)
-  strokes = pan_curves(show, performance.frames, 0.0)[0]
+  strokes = pan_curves(show, performance.samples, 0.0)[0]
   expect strokes.map(stroke => stroke.is_open) == [true, false, true]
 
   // A pan of 0 is halfway down the row. The gap is ticks 372 to 457, at 2.4 pixels each.
