@@ -40,22 +40,41 @@ pub simd fn stints_of(show: Show, runs: Runs, parts: [Opening]) -> List<Stint> {
   stints
 }
 
-pub fn stint_of(show: Show, runs: Runs, run: Size, span: Span) -> Stint {
-  stints_of(show, runs, [Opening { run, span }])[0]
+// Each lamp's stints, in order of time.
+pub type Diary {
+  pub readonly by_lamp: List<List<Stint>>,
+  pub readonly rests: List<Int>,  // For each lamp, the dark frames after which it can be anywhere.
 }
 
-// Each lamp's stints, in order of time.
-pub type Diary { pub readonly by_lamp: List<List<Stint>> }
+pub fn Diary.new(show: Show) -> Diary {
+  Diary { by_lamp: show.lamps.map(_ => List<Stint>()), rests: show.lamps.map(longest_travel) }
+}
 
-pub fn Diary.new(show: Show) -> Diary { Diary { by_lamp: show.lamps.map(_ => List<Stint>()) } }
+pub fn Diary.longest_rest(self) -> Int { @rests.max() else panic("a show has a lamp") }
+
+// The lamp's stints that have time in common with the span.
+pub fn Diary.during(self, lamp: Size, span: Span) -> [Stint] {
+  stints = @by_lamp[lamp]
+  stints[
+    stints.partition_point(stint => stint.span.last <= span.first)..@after(lamp, span.last - 1)
+  ]
+}
+
+// Copies the stints that could affect the openings in a span, and that pass a test.
+pub inline fn Diary.excerpt(self, span: Span, keep: fn(Stint) -> Bool) -> Diary {
+  by_lamp = List.filled_by(@by_lamp.size, lamp => {
+    var stints =
+      copy @during(lamp, Span { first: span.first - @rests[lamp], last: span.last + @rests[lamp] })
+    stints.retain(keep)
+    stints
+  })
+
+  Diary { by_lamp, rests: @rests }
+}
 
 // The position of the lamp's first stint that starts after this tick.
 fn Diary.after(self, lamp: Size, tick: Int) -> Size {
   @by_lamp[lamp].partition_point(stint => stint.span.first <= tick)
-}
-
-pub fn Diary.next_after(self, stint: Stint) -> Stint? {
-  @by_lamp[stint.lamp].get(@after(stint.lamp, stint.span.first))
 }
 
 pub fn Diary.book(edit self, stints: [Stint]) {

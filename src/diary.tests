@@ -4,6 +4,10 @@ import ./plain_runs { spelled_out }
 import ./poses { travel }
 import ./runs { find_runs }
 
+fn stint_of(show: Show, runs: Runs, run: Size, span: Span) -> Stint {
+  stints_of(show, runs, [Opening { run, span }])[0]
+}
+
 test "a booking leaves openings on either side, less the time to turn" {
   // The two stand a quarter turn apart, which is 25 frames of pan and 2 for the shutter.
   show = show_of("""

@@ -294,11 +294,11 @@ fn search_within(
   show: Show,
   runs: Runs,
   span: Span,
+  diary: Diary,
   openings: [Opening],
   outlook: Outlook,
   budget: Int,
 ) -> Relay? {
-  rests = show.lamps.map(longest_travel)
   slots = List.filled_by(openings.size, index => {
     (opening, bar) = (openings[index], budget - outlook.after[index] + 1)
     run = runs.all[opening.run]
@@ -306,7 +306,7 @@ fn search_within(
       first: i32(opening.span.first),
       last: i32(opening.span.last),
       lamp: i32(run.lamp),
-      rest: i32(rests[run.lamp]),
+      rest: i32(diary.rests[run.lamp]),
       run: i32(opening.run),
       throw: run.throw,
       first_bar: Cost { rank: bar, throw: 0 },
@@ -319,7 +319,7 @@ fn search_within(
     runs,
     span,
     shortest: shortest_run(show),
-    longest_rest: rests.max() else panic("a show has a lamp"),
+    longest_rest: diary.longest_rest(),
     slots,
     best: Cost { rank: span.length() * unlit_tick, throw: 0 },
   }
@@ -343,8 +343,8 @@ pub fn plan_relay_within(
   if outlook.whole > budget { return none }
 
   // The outlook can often be met, and a search for just that has few legs to try.
-  search_within(show, runs, span, openings, outlook, outlook.whole)
-    else search_within(show, runs, span, openings, outlook, budget)
+  search_within(show, runs, span, diary, openings, outlook, outlook.whole)
+    else search_within(show, runs, span, diary, openings, outlook, budget)
 }
 
 pub fn plan_relay(show: Show, runs: Runs, span: Span, diary: Diary) -> Relay {

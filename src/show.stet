@@ -50,6 +50,11 @@ pub fn Span.shared_with(self, other: Span) -> Span {
   Span { first: max(@first, other.first), last: min(@last, other.last) }
 }
 
+// The shortest span that holds both.
+pub fn Span.joined_with(self, other: Span) -> Span {
+  Span { first: min(@first, other.first), last: max(@last, other.last) }
+}
+
 pub fn step_for(speed: Speed, rate: Rate) -> Step {
   // A second of full steps never beats the motor's speed, and a larger step would.
   claim result * rate <= speed < (result + 1) * rate
