@@ -1,9 +1,10 @@
 // What each lamp has been booked for, and what it still has time to do.
+import parallel
 import ./angles { Offset, aim_batch }
 import ./poses { Pose, anchored, longest_travel, shutter_frames, travel }
 import ./runs { Runs, shortest_run }
 import ./show { Lamp, Show, Span }
-import ./timing { earliest_start, latest_end }
+import ./timing { Move, time_moves }
 
 // A part of a run for which its lamp is lit. `run` is a position in the route's runs.
 pub data Stint { lamp: Size, route: Size, run: Size, span: Span, first: Pose, last: Pose }
@@ -121,40 +122,87 @@ inline fn Diary.find_breaks(self, show: Show, lamp: Size, within: Span, edit bre
   }
 }
 
-inline fn opening_in(show: Show, runs: Runs, run: Size, stints: [Stint], free: Break) -> Opening? {
-  var span = runs.all[run].span().shared_with(free.span)
-  if span.length() < shortest_run(show) { return none }
-  if stints.get(free.next - 1) is some(before) {
-    span.first = earliest_start(show, runs, run, span, before.span.last, before.last)
-    if span.length() < shortest_run(show) { return none }
+// Visits each part of a run that's in a break of its lamp, with the position of the stint after it.
+inline fn Diary.each_candidate(
+  self,
+  show: Show,
+  runs: Runs,
+  lamp: Size,
+  breaks: [Break],
+  visit: fn(Opening, Size),
+) {
+  shelf = runs.by_lamp[lamp]
+  (first, last) = (breaks[0].span.first, breaks[breaks.size - 1].span.last)
+  over = runs.all[shelf.start..shelf.end].partition_point(run => run.last <= first)
+  var begun = 0
+  for run in Int(shelf.start) + over..shelf.end {
+    whole = runs.all[run].span()
+    if whole.last - Int(shelf.longest) >= last { break }
+    while breaks.get(begun) is some(free) and free.span.first < whole.last { begun += 1 }
+    for free in reverse breaks[..begun] {
+      if free.span.last <= whole.first { break }
+      span = whole.shared_with(free.span)
+      if span.length() >= shortest_run(show) { visit(Opening { run, span }, free.next) }
+    }
   }
-
-  if stints.get(free.next) is some(after) {
-    span.last = latest_end(show, runs, run, span, after.span.first, after.first)
-  }
-
-  if span.length() < shortest_run(show) { none } else { Opening { run, span } }
 }
+
+// Returns the openings of the lamps in `from..to`, in order of their runs.
+fn Diary.openings_of(
+  self,
+  show: Show,
+  runs: Runs,
+  within: Span,
+  from: Size,
+  to: Size,
+) -> List<Opening> {
+  // Each move shortens the opening whose position is its owner.
+  var found = List<Opening>(), moves = List<Move>(), owners = List<Size>(), breaks = List<Break>()
+  found.reserve(128)
+  moves.reserve(128)
+  owners.reserve(128)
+  for lamp in from..to {
+    @find_breaks(show, lamp, within, edit breaks)
+    if breaks.is_empty() { continue }
+    (stints, rest) = (@by_lamp[lamp][..], @rests[lamp])
+    @each_candidate(show, runs, lamp, breaks, (opening, next) => {
+      (run, span) = (opening.run, opening.span)
+      if stints.get(next - 1) is some(before) and before.span.last + rest > span.first {
+        moves.push(Move.joining(run, span, before.span.last, before.last, rest))
+        owners.push(found.size)
+      }
+
+      if stints.get(next) is some(after) and span.last + rest > after.span.first {
+        moves.push(Move.leaving(run, span, after.span.first, after.first, rest))
+        owners.push(found.size)
+      }
+
+      found.push(opening)
+    })
+  }
+
+  time_moves(show, runs, edit moves)
+  for index, move in moves {
+    edit span = found[owners[index]].span
+    if move.is_joining() { span.first = move.tick_on_run() } else { span.last = move.tick_on_run() }
+  }
+
+  found.retain(opening => opening.span.length() >= shortest_run(show))
+  found
+}
+
+// A span with fewer runs than this isn't worth sharing among the cores.
+const many_runs = 1000
 
 // Returns the openings in a span, in order of their starts and then of their runs.
 pub fn Diary.openings(self, show: Show, runs: Runs, within: Span) -> List<Opening> {
-  var found = List<Opening>(), breaks = List<Break>()
-  for lamp, shelf in runs.by_lamp {
-    @find_breaks(show, lamp, within, edit breaks)
-    if breaks.is_empty() { continue }
-    over = runs.all[shelf.start..shelf.end].partition_point(run => run.last <= breaks[0].span.first)
-    var begun = 0
-    for run in Int(shelf.start) + over..shelf.end {
-      span = runs.all[run].span()
-      if span.last - Int(shelf.longest) >= within.last { break }
-      while breaks.get(begun) is some(free) and free.span.first < span.last { begun += 1 }
-      for free in reverse breaks[..begun] {
-        if free.span.last <= span.first { break }
-        if opening_in(show, runs, run, @by_lamp[lamp], free) is some(opening) {
-          found.push(opening)
-        }
-      }
-    }
+  is_long = runs.all.size * within.length() > many_runs * show.routes[runs.route].span().length()
+  var found = if is_long {
+    parallel
+      .filled_by(show.lamps.size, lamp => @openings_of(show, runs, within, lamp, lamp + 1))
+      .flatten()
+  } else {
+    @openings_of(show, runs, within, 0, show.lamps.size)
   }
 
   found.sort_by_int(opening => opening.span.first)

@@ -3,7 +3,7 @@
 import parallel
 import ./darkness { Darkness }
 import ./diary { Diary, Opening, Stint, stints_of }
-import ./poses { anchor_of }
+import ./poses { anchor_of, longest_travel }
 import ./relay { plan_relay }
 import ./room { Newcomer, Rival }
 import ./runs { Runs, find_runs }
@@ -54,7 +54,15 @@ fn linger(show: Show, runs: [Runs], starts: [List<Int>], edit stints: [Stint]) {
 
     if stints.get(index + 1) is some(booked) {
       within = Span { first: span.last, last }
-      last = latest_end(show, runs[route], run, within, booked.span.first, booked.first)
+      last = latest_end(
+        show,
+        runs[route],
+        run,
+        within,
+        booked.span.first,
+        booked.first,
+        longest_travel(show.lamps[booked.lamp]),
+      )
     }
 
     if last != span.last {

@@ -173,8 +173,8 @@ fn Search.try_joining(edit self, source: Source, opening: Size, soonest: Int) {
 
 fn Search.earliest_start(self, left: Handover, opening: Size, soonest: Int) -> Int {
   slot = @slots[opening]
-  within = Span { first: soonest, last: slot.last - 1 }
-  earliest_return(@show, @runs, slot.run, within, left.ended, @slots[left.opening].run)
+  within = Span { first: max(soonest, Int(left.ended)), last: slot.last - 1 }
+  earliest_return(@show, @runs, slot.run, within, left.ended, @slots[left.opening].run, slot.rest)
 }
 
 // Tries the openings that have begun, and forgets those that are too near their ends to join.

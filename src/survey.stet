@@ -6,6 +6,7 @@ import masks { bitmask_x16 }
 import ./angles { batch_moves, cosine, each_lane, quarter_turn, sine, unit }
 import ./darkness { Darkness, Suspects, all_suspects, suspect_bits }
 import ./poses { stop_margin }
+import ./rows { floats, greater, lesser }
 import ./show { Lamp, Route, Span }
 
 const lanes = 16
@@ -18,20 +19,6 @@ const blur: F32 = 3.0
 
 // A hundredth of a degree, in radians. Rounding an angle changes it by about half of that.
 const hundredth: F32 = 0.000174533
-
-inline fn floats(value: fn(Int) -> F32) -> Floats {
-  var row: Floats = [0.0; lanes]
-  for k in 0..lanes { row[k] = value(k) }
-  row
-}
-
-inline fn lesser(a: F32, b: F32) -> F32 {
-  if a < b { a } else { b }
-}
-
-inline fn greater(a: F32, b: F32) -> F32 {
-  if a > b { a } else { b }
-}
 
 data Places { x: Floats, y: Floats }
 
@@ -66,16 +53,16 @@ pub fn legs_of(route: Route) -> List<Stretches> {
 inline fn Stretches.batches(self, lane: Int, done: Int, whole: Int) -> Stretches {
   (x, y) = (@from.x[lane], @from.y[lane])
   (east, north) = ((@to.x[lane] - x) / F32(whole), (@to.y[lane] - y) / F32(whole))
-  starts = floats(k => F32(done) + F32(k * batch_moves))
-  ends = floats(k => starts[k] + F32(batch_moves))
+  starts = floats<lanes>(k => F32(done) + F32(k * batch_moves))
+  ends = floats<lanes>(k => starts[k] + F32(batch_moves))
   Stretches {
     from: Places {
-      x: floats(k => starts[k].mul_add(east, x)),
-      y: floats(k => starts[k].mul_add(north, y)),
+      x: floats<lanes>(k => starts[k].mul_add(east, x)),
+      y: floats<lanes>(k => starts[k].mul_add(north, y)),
     },
     to: Places {
-      x: floats(k => ends[k].mul_add(east, x)),
-      y: floats(k => ends[k].mul_add(north, y)),
+      x: floats<lanes>(k => ends[k].mul_add(east, x)),
+      y: floats<lanes>(k => ends[k].mul_add(north, y)),
     },
     pace: [@pace[lane]; lanes],
     count: min((whole - done).ceil_div(batch_moves), lanes),
@@ -91,8 +78,8 @@ fn Stop.new(angle: Int) -> Stop {
 
 // The lanes whose two points are on one side of the line, with a margin to spare.
 inline fn Stop.missed_by(self, from: Places, to: Places, margin: Floats) -> u16 {
-  one = floats(k => from.y[k] * @cosine - from.x[k] * @sine)
-  other = floats(k => to.y[k] * @cosine - to.x[k] * @sine)
+  one = floats<lanes>(k => from.y[k] * @cosine - from.x[k] * @sine)
+  other = floats<lanes>(k => to.y[k] * @cosine - to.x[k] * @sine)
   bitmask_x16(k => greater(lesser(one[k], other[k]), -greater(one[k], other[k])) > margin[k])
 }
 
@@ -138,12 +125,13 @@ fn Surveyor.new(lamp: Lamp, down: Int) -> Surveyor {
 data Rays { x: Floats, y: Floats, z: Floats }
 
 inline fn Surveyor.rays(self, to: Places) -> Rays {
-  scale =
-    floats(k => 1.0 / greater(to.x[k] * to.x[k] + to.y[k] * to.y[k] + @down * @down, 0.001).sqrt())
+  scale = floats<lanes>(
+    k => 1.0 / greater(to.x[k] * to.x[k] + to.y[k] * to.y[k] + @down * @down, 0.001).sqrt()
+  )
   Rays {
-    x: floats(k => to.x[k] * scale[k]),
-    y: floats(k => to.y[k] * scale[k]),
-    z: floats(k => -@down * scale[k]),
+    x: floats<lanes>(k => to.x[k] * scale[k]),
+    y: floats<lanes>(k => to.y[k] * scale[k]),
+    z: floats<lanes>(k => -@down * scale[k]),
   }
 }
 
@@ -162,13 +150,13 @@ inline fn Surveyor.shade(
   suspects: Suspects,
 ) -> Shade {
   // A fence is nearest at an end of the arc. It may be farthest in the middle, by the arc's secant.
-  dark_below = floats(k => {
+  dark_below = floats<lanes>(k => {
     edge = @beam_edge - wobble[k]
     lesser(edge, edge * (from.x[k] * to.x[k] + from.y[k] * to.y[k] + from.z[k] * to.z[k]))
   })
 
   // A clearance loses under four hundredths to its slack and to rounding.
-  edge = floats(k => @beam_edge + wobble[k] + 4.0 * hundredth)
+  edge = floats<lanes>(k => @beam_edge + wobble[k] + 4.0 * hundredth)
   var nearest: Floats = [F32.infinity(); lanes]
   var deepest: Floats = [F32.infinity(); lanes]
   var near = [u32(0); lanes]
@@ -199,7 +187,7 @@ inline fn Surveyor.shade(
 
 // How near each stretch may come to the origin. It's never quite 0, so it can be divided by.
 inline fn least_distances(from: Places, to: Places) -> Floats {
-  floats(k => {
+  floats<lanes>(k => {
     (east, north) = (to.x[k] - from.x[k], to.y[k] - from.y[k])
     along = -(from.x[k] * east + from.y[k] * north) / greater(east * east + north * north, 0.001)
     part = lesser(greater(along, 0.0), 1.0)
@@ -216,30 +204,34 @@ inline fn Surveyor.doubts(
   suspects: Suspects,
 ) -> (u16, [u32; lanes]) {
   from = Places {
-    x: floats(k => stretches.from.x[k] - @x),
-    y: floats(k => stretches.from.y[k] - @y),
+    x: floats<lanes>(k => stretches.from.x[k] - @x),
+    y: floats<lanes>(k => stretches.from.y[k] - @y),
   }
 
-  to = Places { x: floats(k => stretches.to.x[k] - @x), y: floats(k => stretches.to.y[k] - @y) }
+  to = Places {
+    x: floats<lanes>(k => stretches.to.x[k] - @x),
+    y: floats<lanes>(k => stretches.to.y[k] - @y),
+  }
+
   near = least_distances(from, to)
   live = u16((1 << stretches.count) - 1) & bitmask_x16(k => near[k] <= @reach)
   if live == 0 { return (0, [0; lanes]) }
 
-  far = floats(
+  far = floats<lanes>(
     k => greater(
       from.x[k] * from.x[k] + from.y[k] * from.y[k],
       to.x[k] * to.x[k] + to.y[k] * to.y[k],
     ).sqrt() + blur
   )
-  closeness = floats(k => 1.0 / (near[k] * near[k] + @down * @down).sqrt())
-  pan = floats(k => (stretches.pace[k] + 2.0 * blur) / near[k] + 1.1 * hundredth)
-  tilt = floats(k => (stretches.pace[k] + 2.0 * blur) * closeness[k] + 1.1 * hundredth)
+  closeness = floats<lanes>(k => 1.0 / (near[k] * near[k] + @down * @down).sqrt())
+  pan = floats<lanes>(k => (stretches.pace[k] + 2.0 * blur) / near[k] + 1.1 * hundredth)
+  tilt = floats<lanes>(k => (stretches.pace[k] + 2.0 * blur) * closeness[k] + 1.1 * hundredth)
   var calm = bitmask_x16(k => {
     is_slanted = near[k] > @down.abs() * hundredth
     (far[k] < @reach) & is_slanted & (pan[k] < @pan_step) & (tilt[k] < @tilt_step)
   })
 
-  margin = floats(k => blur + (far[k] + @down.abs()) * hundredth)
+  margin = floats<lanes>(k => blur + (far[k] + @down.abs()) * hundredth)
   for stop in @pan_stops { calm &= stop.missed_by(from, to, margin) }
   for stop in @tilt_stops {
     calm &= stop.missed_by(
@@ -250,7 +242,7 @@ inline fn Surveyor.doubts(
   }
 
   if suspects == 0 { return (live & ~calm, [0; lanes]) }
-  (wobble, move) = (floats(k => blur * closeness[k]), floats(k => pan[k] + tilt[k]))
+  (wobble, move) = (floats<lanes>(k => blur * closeness[k]), floats<lanes>(k => pan[k] + tilt[k]))
   shade = @shade(darkness, @rays(from), @rays(to), wobble, move, suspects)
   (live & ~shade.dark & ~(calm & shade.clear), shade.suspects)
 }
