@@ -48,3 +48,25 @@ pub fn Outlook.new(openings: [Opening], span: Span) -> Outlook {
 
   Outlook { whole: least_rank(frontier, 0, span.first, span.last), after }
 }
+
+// Keeps only the openings that a way of the least rank could use.
+pub fn Outlook.narrowed(self, openings: [Opening], span: Span) -> (List<Opening>, Outlook) {
+  var kept = List<Opening>(), after = List<Int>()
+  kept.reserve(32)
+  after.reserve(32)
+
+  // `rank` is the least for the time up to `until`, and one more stint can get to `farthest`.
+  var rank = 0, until = span.first, farthest = span.first
+  for index, opening in openings {
+    first = opening.span.first
+    if first > until and farthest > until { (rank, until) = (rank + one_stint, farthest) }
+    if first > until { (rank, until) = (rank + (first - until) * unlit_tick, first) }
+    farthest = max(farthest, opening.span.last)
+    if rank + one_stint + @after[index] <= @whole {
+      kept.push(opening)
+      after.push(@after[index])
+    }
+  }
+
+  (kept, Outlook { whole: @whole, after })
+}

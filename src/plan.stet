@@ -11,24 +11,45 @@ import ./show { Show, Span }
 import ./timing { latest_end }
 import ./tracker { Mark }
 
-// Books the last of the routes that `runs` and `spans` have items for.
-fn add_route(show: Show, runs: [Runs], spans: [Span], edit diary: Diary) {
-  route = spans.size - 1
-  relay = plan_relay(show, runs[route], spans[route], diary)
-  diary.book(relay.stints)
+type Planner {
+  show: read Show,
+  runs: [Runs],
+  spans: List<Span>,
+  diary: Diary,
+  unavoidable: Map<Size, Int> = Map(),
+}
+
+const routes_ahead = 16
+
+// The ticks that a route is unlit even with every lamp free. If one route needs to know, those that
+// follow it mostly do too, so theirs are found at the same time.
+fn Planner.unavoidable_gaps(edit self, route: Size) -> Int {
+  if @unavoidable.get(route) is some(ticks) { return ticks }
+  (show, free) = (@show, Diary(@show))
+  found = parallel.map(
+    @runs[route..].first_items(routes_ahead),
+    runs => plan_relay(show, runs, show.routes[runs.route].span(), free).unlit,
+  )
+  for ahead, ticks in found { @unavoidable[route + ahead] = ticks }
+  found[0]
+}
+
+fn Planner.add_route(edit self, route: Size) {
+  relay = plan_relay(@show, @runs[route], @spans[route], @diary)
+  @diary.book(relay.stints)
   if relay.unlit == 0 { return }
 
   var rivals = List<Rival>()
-  for earlier, span in reverse spans[..route] {
-    shared = span.shared_with(spans[route])
+  for earlier, span in reverse @spans[..route] {
+    shared = span.shared_with(@spans[route])
     if shared.length() > 0 { rivals.push(Rival { route: earlier, shared }) }
   }
 
   if rivals.is_empty() { return }
 
   // No room that's made can do better than having every lamp free.
-  unavoidable = plan_relay(show, runs[route], spans[route], Diary(show)).unlit
-  Newcomer { show, runs, route }.make_room(edit diary, rivals, relay.unlit - unavoidable)
+  shortfall = relay.unlit - @unavoidable_gaps(route)
+  Newcomer { show: @show, runs: @runs, route }.make_room(edit @diary, rivals, shortfall)
 }
 
 // For each route, the first ticks of its stints, in order.
@@ -90,11 +111,11 @@ fn marks_of(show: Show, runs: [Runs], stints: [Stint]) -> List<Mark> {
 // `darkness` has an item for each lamp.
 pub fn plan(show: Show, darkness: [Darkness]) -> Schedule {
   (runs, spans) = (find_runs(show, darkness), show.routes.map(route => route.span()))
-  var diary = Diary(show)
-  for count in 1..=spans.size { add_route(show, runs[..count], spans[..count], edit diary) }
+  var planner = Planner { show, runs, spans, diary: Diary(show) }
+  for route in 0..show.routes.size { planner.add_route(route) }
 
-  starts = starts_by_route(show, diary)
-  var by_lamp = diary.by_lamp
+  starts = starts_by_route(show, planner.diary)
+  var by_lamp = planner.diary.by_lamp
   by_lamp.parallel_each((_, edit stints) => linger(show, runs, starts, edit stints))
   Schedule { marks: parallel.map(by_lamp, stints => marks_of(show, runs, stints)), by_lamp }
 }

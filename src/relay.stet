@@ -342,8 +342,10 @@ pub fn plan_relay_within(
   budget = (most_unlit + 1) * unlit_tick - 1
   if outlook.whole > budget { return none }
 
-  // The outlook can often be met, and a search for just that has few legs to try.
-  search_within(show, runs, span, diary, openings, outlook, outlook.whole)
+  // The outlook can often be met, and a search for just that has few legs to try. Such a way never
+  // waits while an opening starts, so it doesn't miss the others as fillers.
+  (useful, narrow) = outlook.narrowed(openings, span)
+  search_within(show, runs, span, diary, useful, narrow, outlook.whole)
     else search_within(show, runs, span, diary, openings, outlook, budget)
 }
 
