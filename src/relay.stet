@@ -1,335 +1,92 @@
-// Chooses the lamps and turns that pass one route along, by dynamic programming over its openings.
+// Plans one route around a diary's bookings.
 //
-// A leg is a way of lighting the route up to some tick, and of joining an opening there. Legs are
-// extended in order of time. A handover happens as early as the new lamp can make it, which leaves
-// the old one the most time to unwind. Each opening keeps only the legs that no others beat.
-//
-// A search has a budget, and drops each leg whose rank and outlook add up to more. That changes
-// nothing for the other legs, since they can neither come from such a leg nor be beaten by one.
+// A long route is searched in a few sections at once. Each starts early, and has mostly forgotten
+// how it began by the time that it's needed. It's only used if its state then is exactly that of
+// the search before it, which otherwise carries on.
+import parallel
 import ./diary { Diary, Opening, Stint, stints_of }
-import ./outlook { Outlook, one_stint, unlit_tick }
-import ./poses { longest_travel }
-import ./runs { Runs, shortest_run }
+import ./outlook { Outlook, unlit_tick }
+import ./runs { Runs }
+import ./search { Checkpoint, Problem, Search }
 import ./show { Show, Span }
-import ./timing { earliest_return }
 
-// A lower rank is better, and then nearer lamps.
-data Cost { rank: Int, throw: Int }
-
-Cost is Ordered
-
-// Stands for no leg, opening or tick. It's below any real one.
-const nothing: i32 = -1
-
-// The leg before another, with the opening and the lamp that it used, and the tick that it ended.
-// By `rested`, every lamp that has been put out so far can be anywhere.
-data Handover { leg: i32, opening: i32, lamp: i32, ended: i32, rested: i32 }
-
-const no_handover = Handover {
-  leg: nothing,
-  opening: nothing,
-  lamp: nothing,
-  ended: nothing,
-  rested: nothing,
+// Returns the parts of the best way, last first, unless that's over the budget.
+fn solve(problem: Problem) -> List<Opening>? {
+  var search = Search(problem)
+  search.run_until(problem.span.last)
+  if not search.is_within_budget() { return none }
+  var way = search.best_way()
+  search.trace_back(edit way, 0)
+  way.parts
 }
 
-// The cost counts the unlit time before `start`. `rival` is the next leg that its opening has kept.
-data Leg { cost: Cost, opening: i32, start: i32, from: Handover, rival: i32 = nothing }
+// A search that has been run through a span.
+type Section { span: Span, search: Search, entry: Checkpoint, exit: Checkpoint }
 
-// An opening, and what the search has learned of it.
-data Slot {
-  first: i32,
-  last: i32,
-  lamp: i32,
-  rest: i32,  // The dark frames after which the lamp can be anywhere.
-  run: i32,
-  throw: i32,
-  unbeaten: i32 = nothing,  // The latest leg that it has kept.
-  offered: i32 = nothing,   // The latest of its legs that tried all the later openings.
-  held_up: i32 = nothing,   // The last of those openings whose lamp that leg had left unrested.
-  first_bar: Cost,          // A leg that costs this much is no use at its first tick.
-  later_bar: Int,           // Nor is one of this rank at any tick that's still to come.
-}
+const sections = 4
 
-type Search {
-  show: read Show,
-  runs: read Runs,
-  span: Span,
-  shortest: Int,
-  longest_rest: Int,
-  slots: List<Slot>,
-  legs: List<Leg> = [],
-  waiting: Heap<Int> = Heap(),  // The legs to extend, each as its start and then its position.
-  best: Cost,                   // The cost of the best way found to the end of the span.
-  last_leg: i32 = nothing,      // That way's.
-}
+// A section doesn't know what the way has cost before it, so it can't keep to a budget.
+const no_budget = 1 << 62
 
-inline fn is_no_worse(leg: Leg, start: Int, cost: Cost) -> Bool {
-  is_sooner = Int(leg.start) < start
-  wins_tie = is_sooner | (leg.cost.throw <= cost.throw)
-  (Int(leg.start) <= start) & (leg.cost.rank < cost.rank + Int(wins_tie))
-}
-
-// Notes that any leg is beaten if it's no sooner and no cheaper than this.
-inline fn Slot.bar(edit self, start: Int, cost: Cost, now: Int) {
-  // Legs that start from now on may yet be dropped, but not before their opening has begun.
-  if start < now {
-    @later_bar = min(@later_bar, cost.rank)
-  } else if start == @first and cost < @first_bar {
-    @first_bar = cost
-  }
-}
-
-// A leg that's no sooner and no cheaper than another may still have left a lamp better placed. So
-// it's only beaten by one whose lamps have all rested since, by one that came the same way, or by
-// two that came from different lamps, of which at least one has left the next lamp alone.
-inline fn Search.is_beaten(edit self, leg: Leg, own_position: Int, now: Int) -> Bool {
-  edit slot = @slots[leg.opening]
-  var next = slot.unbeaten, found = nothing
-  while next != nothing {
-    (position, rival) = (next, @legs[next])
-    next = rival.rival
-    if position == own_position or not is_no_worse(rival, leg.start, leg.cost) { continue }
-    if rival.from.rested <= leg.start {
-      slot.bar(max(rival.start, rival.from.rested), rival.cost, now)
-      return true
-    }
-
-    if @legs.get(found) is some(other) and other.from.lamp != rival.from.lamp {
-      slot.bar(max(rival.start, other.start), max(rival.cost, other.cost), now)
-      return true
-    }
-
-    if rival.from.opening == leg.from.opening { return true }
-    found = position
+fn Section.new(problem: Problem, index: Size) -> Section {
+  size = problem.openings.size / sections
+  from = max(index * size - size / 4, 0)
+  span = Span {
+    first: problem.openings[index * size].span.first,
+    last: if index + 1 < sections {
+      problem.openings[(index + 1) * size].span.first
+    } else {
+      problem.span.last
+    },
   }
 
-  false
+  var search = Search(Problem {
+    ..problem,
+    openings: problem.openings[from..],
+    after: problem.after[from..],
+    budget: no_budget,
+  })
+
+  search.run_until(span.first)
+  entry = search.checkpoint(span.first)
+  search.run_until(span.last)
+  Section { span, entry, exit: search.checkpoint(span.last), search }
 }
 
-// A leg that's being extended. The search starts from one that has lit nothing.
-data Source { cost: Cost, now: Int, lit_until: i32, rest: i32, handover: Handover }
-
-// The leg that joins an opening at `start`. The leg before it stays lit for as long as it's needed.
-inline fn Source.joining(self, opening: Size, slot: Slot, start: Int) -> Leg {
-  ended = min(i32(start), @lit_until)
-  cost = Cost {
-    rank: @cost.rank + (start - Int(ended)) * unlit_tick + one_stint,
-    throw: @cost.throw + Int(slot.throw),
-  }
-
-  from = Handover { ..@handover, ended, rested: max(ended + @rest, @handover.rested) }
-  Leg {
-    cost,
-    opening: i32(opening),
-    start: i32(start),
-    from: if from.leg == nothing { no_handover } else { from },
-  }
-}
-
-// Returns the handover at which a lamp went out, unless it has surely rested by this tick.
-inline fn Search.last_lit(self, source: Source, lamp: i32, tick: Int) -> Handover? {
-  // A lamp that relieves itself has to go dark, so it puts that off to the end of its opening.
-  var handover = Handover { ..source.handover, ended: source.lit_until }
-  while handover.lamp != lamp {
-    if handover.rested <= tick { return none }
-    handover = @legs[handover.leg].from
-  }
-
-  handover
-}
-
-// Adds a leg that joins the opening as soon as it can, from `soonest` on, if that's worth keeping.
-fn Search.try_joining(edit self, source: Source, opening: Size, soonest: Int) {
-  (last, lamp) = (Int(@slots[opening].last), @slots[opening].lamp)
-  if lamp == source.handover.lamp and last - Int(source.lit_until) <= @shortest { return }
-
-  // Most legs can be dismissed before the cost of working out any pose.
-  var leg = source.joining(opening, @slots[opening], soonest)
-  if leg.cost >= @best or @is_beaten(leg, nothing, source.now) { return }
-
-  if @last_lit(source, lamp, soonest) is some(left)
-      and left.ended + @slots[opening].rest > soonest {
-    start = @earliest_start(left, opening, soonest)
-    if start > soonest {
-      if lamp != source.handover.lamp {
-        edit held_up = @slots[source.handover.opening].held_up
-        held_up = max(held_up, i32(opening))
-      }
-
-      if start >= last { return }
-      leg = source.joining(opening, @slots[opening], start)
-      if leg.cost >= @best or leg.cost.rank >= @slots[opening].later_bar { return }
-      if @is_beaten(leg, nothing, source.now) { return }
+// Gives what `solve` would with no budget.
+fn solve_in_sections(problem: Problem) -> List<Opening> {
+  var joined = List<Section>()
+  for section in take parallel.filled_by(sections, index => Section(problem, index)) {
+    if edit joined.last() is some(before) and before.exit.state != section.entry.state {
+      before.search.run_until(section.span.last)
+      before.exit = before.search.checkpoint(section.span.last)
+    } else {
+      joined.push(section)
     }
   }
 
-  is_flash = leg.from.ended != leg.start and last - Int(leg.start) < @shortest
-  if is_flash { return }
-  leg.rival = replace(edit @slots[opening].unbeaten, i32(@legs.size))
-  @waiting.push((Int(leg.start) << 32) + @legs.size, (a, b) => a < b)
-  @legs.push(leg)
-}
-
-fn Search.earliest_start(self, left: Handover, opening: Size, soonest: Int) -> Int {
-  slot = @slots[opening]
-  within = Span { first: max(soonest, Int(left.ended)), last: slot.last - 1 }
-  earliest_return(@show, @runs, slot.run, within, left.ended, @slots[left.opening].run, slot.rest)
-}
-
-// Tries the openings that have begun, and forgets those that are too near their ends to join.
-inline fn Search.try_current_openings(edit self, source: Source, edit current: List<i32>) {
-  (start, rank) = (source.now + 1, source.cost.rank + one_stint)
-  var kept = 0
-  for index in 0..current.size {
-    opening = current[index]
-    is_open = Int(@slots[opening].last) > start
-    current[kept] = opening
-    kept += Int(is_open)
-    if is_open & (rank < @slots[opening].later_bar) { @try_joining(source, opening, start) }
+  last =
+    joined.find_last_where(section => section.search.best_way().leg >= section.entry.legs) else 0
+  var way = joined[last].search.best_way()
+  for index in reverse 1..=last {
+    entry = joined[index].entry
+    joined[index].search.trace_back(edit way, entry.legs)
+    shared =
+      entry.positions.find(way.leg) else panic("a leg that's still to be extended is in the state")
+    way.leg = joined[index - 1].exit.positions[shared]
   }
 
-  current.truncate(kept)
-}
-
-// Tries the openings in `next..end`. A long wait isn't tried if a rested lamp could fill part of it
-// and still leave time for what follows.
-fn Search.try_later_openings(edit self, source: Source, next: Size, end: Int) {
-  var filler: Int? = none  // The first start that's sure to have a rested lamp.
-  for opening in next..end {
-    slot = @slots[opening]
-    (start, rest) = (Int(slot.first), Int(slot.rest))
-    if filler is some(filled) {
-      if start > filled + @longest_rest { return }
-      if start > filled + rest { continue }
-    } else if start >= Int(source.lit_until) + rest {
-      filler = start
-    }
-
-    if source.joining(opening, slot, start).cost < slot.first_bar {
-      @try_joining(source, opening, start)
-    }
-  }
-}
-
-// `current` has those of the first `begun` openings that haven't ended.
-inline fn Search.extend(edit self, position: i32, begun: Size, edit current: List<i32>) {
-  leg = @legs[position]
-  (opening, cost, slot) = (leg.opening, leg.cost, @slots[leg.opening])
-  handover = Handover { ..leg.from, leg: position, opening, lamp: slot.lamp }
-  source = Source { cost, now: leg.start, lit_until: slot.last, rest: slot.rest, handover }
-  to_the_end = Cost { ..cost, rank: cost.rank + (@span.last - Int(slot.last)) * unlit_tick }
-  if to_the_end < @best { (@best, @last_leg) = (to_the_end, position) }
-
-  // A leg that's no cheaper than an earlier one can only do better where that one was held up.
-  is_repeat = @legs.get(slot.offered) is some(earlier) and earlier.cost <= cost
-  end = if is_repeat { Int(slot.held_up) + 1 } else { @slots.size }
-  if not is_repeat { @slots[opening].offered = position }
-  @try_current_openings(source, edit current)
-  @try_later_openings(source, begun, end)
-}
-
-fn Search.drop_leg(edit self, position: i32) {
-  (opening, rival) = (@legs[position].opening, @legs[position].rival)
-  var later = @slots[opening].unbeaten
-  if later == position {
-    @slots[opening].unbeaten = rival
-    return
-  }
-
-  while @legs[later].rival != position { later = @legs[later].rival }
-  @legs[later].rival = rival
-}
-
-fn Search.solve(edit self) {
-  start = Source {
-    cost: Cost { rank: 0, throw: 0 },
-    now: nothing,
-    lit_until: i32(@span.first),
-    rest: 0,
-    handover: no_handover,
-  }
-
-  @try_later_openings(start, 0, @slots.size)
-
-  var current = List<i32>(), begun = 0
-  while @waiting.pop((a, b) => a < b) is some(key) {
-    (now, position) = (key >> 32, i32.wrap(key))
-    leg = @legs[position]
-    if leg.cost >= @best or @is_beaten(leg, position, now) {
-      @drop_leg(position)
-      continue
-    }
-
-    while @slots.get(begun) is some(slot) and slot.first <= now {
-      current.push(i32(begun))
-      begun += 1
-    }
-
-    @extend(position, begun, edit current)
-  }
+  joined[0].search.trace_back(edit way, 0)
+  way.parts
 }
 
 // A route's stints in order. Each starts as the one before it ends, or later.
 pub data Relay { stints: List<Stint>, unlit: Int }
 
-fn Search.relay(self) -> Relay {
-  var parts = List<Opening>(), position = @last_leg, end = @span.last
-  while @legs.get(position) is some(leg) {
-    slot = @slots[leg.opening]
-    parts.push(Opening {
-      run: slot.run,
-      span: Span { first: leg.start, last: min(end, Int(slot.last)) },
-    })
+// A span with fewer openings than this isn't worth cutting into sections.
+const many_openings = 1000
 
-    (position, end) = (leg.from.leg, leg.from.ended)
-  }
-
-  parts.reverse()
-  Relay { stints: stints_of(@show, @runs, parts), unlit: @best.rank / unlit_tick }
-}
-
-// Returns none if the best way has a rank that's over the budget.
-fn search_within(
-  show: Show,
-  runs: Runs,
-  span: Span,
-  diary: Diary,
-  openings: [Opening],
-  outlook: Outlook,
-  budget: Int,
-) -> Relay? {
-  slots = List.filled_by(openings.size, index => {
-    (opening, bar) = (openings[index], budget - outlook.after[index] + 1)
-    run = runs.all[opening.run]
-    Slot {
-      first: i32(opening.span.first),
-      last: i32(opening.span.last),
-      lamp: i32(run.lamp),
-      rest: i32(diary.rests[run.lamp]),
-      run: i32(opening.run),
-      throw: run.throw,
-      first_bar: Cost { rank: bar, throw: 0 },
-      later_bar: bar,
-    }
-  })
-
-  var search = Search {
-    show,
-    runs,
-    span,
-    shortest: shortest_run(show),
-    longest_rest: diary.longest_rest(),
-    slots,
-    best: Cost { rank: span.length() * unlit_tick, throw: 0 },
-  }
-
-  search.solve()
-  if search.best.rank <= budget { search.relay() } else { none }
-}
-
-// Plans a span of a route around the diary's bookings, unless that leaves more than `most_unlit`
-// ticks unlit. `runs` are the route's.
+// Plans a span of a route, unless that leaves more than `most_unlit` ticks unlit.
 pub fn plan_relay_within(
   show: Show,
   runs: Runs,
@@ -344,9 +101,13 @@ pub fn plan_relay_within(
 
   // The outlook can often be met, and a search for just that has few legs to try. Such a way never
   // waits while an opening starts, so it doesn't miss the others as fillers.
+  full = Problem { show, runs, diary, span, openings, after: outlook.after, budget }
   (useful, narrow) = outlook.narrowed(openings, span)
-  search_within(show, runs, span, diary, useful, narrow, outlook.whole)
-    else search_within(show, runs, span, diary, openings, outlook, budget)
+  var parts = solve(Problem { ..full, openings: useful, after: narrow.after, budget: narrow.whole })
+    else (if openings.size < many_openings { try solve(full) } else { solve_in_sections(full) })
+  parts.reverse()
+  unlit = span.length() - parts.sum(part => part.span.length())
+  if unlit > most_unlit { none } else { Relay { stints: stints_of(show, runs, parts), unlit } }
 }
 
 pub fn plan_relay(show: Show, runs: Runs, span: Span, diary: Diary) -> Relay {

@@ -1,8 +1,9 @@
 import ./darkness { darkness_by_lamp }
-import ./helpers { head, laps, no_flip, random_show, show_of }
+import ./helpers { head, laps, no_flip, procession, random_show, show_of }
 import ./plain_runs { Run, spelled_out }
 import ./poses { travel }
 import ./runs { find_runs }
+import ./show { Waypoint }
 
 fn relay_of(show: Show) -> Relay {
   plan_relay(show, find_runs(show, darkness_by_lamp(show))[0], show.routes[0].span(), Diary(show))
@@ -129,4 +130,23 @@ test "a relay's stints are in order, leave time to travel, and add up" (seed: u6
       expect earlier.span.last + needed <= stint.span.first
     }
   }
+}
+
+test "a search in sections finds the same way as a whole one" (seed: u64, repeats: u8) {
+  var show = procession(seed)
+  var route = show.routes[show.routes.size - 1]
+  (lap, length) = (copy route.waypoints[1..], route.span().length())
+  for count in 1..=Int(repeats) % 8 {
+    for waypoint in lap {
+      route.waypoints.push(Waypoint { ..waypoint, tick: waypoint.tick + count * length })
+    }
+  }
+
+  show.routes = [route]
+  (runs, diary, span) = (find_runs(show, darkness_by_lamp(show))[0], Diary(show), route.span())
+  openings = diary.openings(show, runs, span)
+  if openings.is_empty() { return }
+  after = Outlook(openings, span).after
+  problem = Problem { show, runs, diary, span, openings, after, budget: no_budget }
+  expect solve_in_sections(problem) == solve(problem)
 }

@@ -1,0 +1,384 @@
+// Chooses the lamps and turns that pass one route along, by dynamic programming over its openings.
+//
+// A leg is a way of lighting the route up to some tick, and of joining an opening there. Legs are
+// extended in order of time. A handover happens as early as the new lamp can make it, which leaves
+// the old one the most time to unwind. Each opening keeps only the legs that no others beat.
+//
+// A search has a budget, and drops each leg whose rank and outlook add up to more. That changes
+// nothing for the other legs, since they can neither come from such a leg nor be beaten by one.
+import ./diary { Diary, Opening }
+import ./outlook { one_stint, unlit_tick }
+import ./runs { Runs, shortest_run }
+import ./show { Show, Span }
+import ./timing { earliest_return }
+
+// A lower rank is better, and then nearer lamps.
+data Cost { rank: Int, throw: Int }
+
+Cost is Ordered
+
+// Stands for no leg, opening or tick. It's below any real one.
+const nothing: i32 = -1
+
+// The leg before another, with the opening and the lamp that it used, and the tick that it ended.
+// By `rested`, every lamp that has been put out so far can be anywhere.
+data Handover { leg: i32, opening: i32, lamp: i32, ended: i32, rested: i32 }
+
+const no_handover = Handover {
+  leg: nothing,
+  opening: nothing,
+  lamp: nothing,
+  ended: nothing,
+  rested: nothing,
+}
+
+// The cost counts the unlit time before `start`. `rival` is the next leg that its opening has kept.
+data Leg { cost: Cost, opening: i32, start: i32, from: Handover, rival: i32 = nothing }
+
+// An opening, and what the search has learned of it.
+data Slot {
+  first: i32,
+  last: i32,
+  lamp: i32,
+  rest: i32,  // The dark frames after which the lamp can be anywhere.
+  run: i32,
+  throw: i32,
+  unbeaten: i32 = nothing,  // The latest leg that it has kept.
+  offered: i32 = nothing,   // The latest of its legs that tried all the later openings.
+  held_up: i32 = nothing,   // The last of those openings whose lamp that leg had left unrested.
+  first_bar: Cost,          // A leg that costs this much is no use at its first tick.
+  later_bar: Int,           // Nor is one of this rank at any tick that's still to come.
+}
+
+// `after` has each opening's outlook. The openings are in order of their starts.
+pub data Problem {
+  show: read Show,
+  runs: read Runs,
+  diary: read Diary,
+  span: Span,
+  openings: [Opening],
+  after: [Int],
+  budget: Int,
+}
+
+pub type Search {
+  problem: Problem,
+  shortest: Int,
+  longest_rest: Int,
+  slots: List<Slot> = [],  // For the openings that it has looked at so far.
+  begun: Size = 0,
+  current: List<i32> = [],  // Those of the first `begun` openings that haven't ended.
+  legs: List<Leg> = [],
+  waiting: Heap<Int> = Heap(),  // The legs to extend, each as its start and then its position.
+  best: Cost,                   // The cost of the best way found to the end of the span.
+  last_leg: i32 = nothing,      // That way's.
+}
+
+inline fn is_no_worse(leg: Leg, start: Int, cost: Cost) -> Bool {
+  is_sooner = Int(leg.start) < start
+  wins_tie = is_sooner | (leg.cost.throw <= cost.throw)
+  (Int(leg.start) <= start) & (leg.cost.rank < cost.rank + Int(wins_tie))
+}
+
+// Notes that any leg is beaten if it's no sooner and no cheaper than this.
+inline fn Slot.bar(edit self, start: Int, cost: Cost, now: Int) {
+  // Legs that start from now on may yet be dropped, but not before their opening has begun.
+  if start < now {
+    @later_bar = min(@later_bar, cost.rank)
+  } else if start == @first and cost < @first_bar {
+    @first_bar = cost
+  }
+}
+
+// A leg that's no sooner and no cheaper than another may still have left a lamp better placed. So
+// it's only beaten by one whose lamps have all rested since, by one that came the same way, or by
+// two that came from different lamps, of which at least one has left the next lamp alone.
+inline fn Search.is_beaten(edit self, leg: Leg, own_position: Int, now: Int) -> Bool {
+  edit slot = @slots[leg.opening]
+  var next = slot.unbeaten, found = nothing
+  while next != nothing {
+    (position, rival) = (next, @legs[next])
+    next = rival.rival
+    if position == own_position or not is_no_worse(rival, leg.start, leg.cost) { continue }
+    if rival.from.rested <= leg.start {
+      slot.bar(max(rival.start, rival.from.rested), rival.cost, now)
+      return true
+    }
+
+    if @legs.get(found) is some(other) and other.from.lamp != rival.from.lamp {
+      slot.bar(max(rival.start, other.start), max(rival.cost, other.cost), now)
+      return true
+    }
+
+    if rival.from.opening == leg.from.opening { return true }
+    found = position
+  }
+
+  false
+}
+
+// A leg that's being extended. The search starts from one that has lit nothing.
+data Source { cost: Cost, now: Int, lit_until: i32, rest: i32, handover: Handover }
+
+// The leg that joins an opening at `start`. The leg before it stays lit for as long as it's needed.
+inline fn Source.joining(self, opening: Size, slot: Slot, start: Int) -> Leg {
+  ended = min(i32(start), @lit_until)
+  cost = Cost {
+    rank: @cost.rank + (start - Int(ended)) * unlit_tick + one_stint,
+    throw: @cost.throw + Int(slot.throw),
+  }
+
+  from = Handover { ..@handover, ended, rested: max(ended + @rest, @handover.rested) }
+  Leg {
+    cost,
+    opening: i32(opening),
+    start: i32(start),
+    from: if from.leg == nothing { no_handover } else { from },
+  }
+}
+
+// Returns the handover at which a lamp went out, unless it has surely rested by this tick.
+inline fn Search.last_lit(self, source: Source, lamp: i32, tick: Int) -> Handover? {
+  // A lamp that relieves itself has to go dark, so it puts that off to the end of its opening.
+  var handover = Handover { ..source.handover, ended: source.lit_until }
+  while handover.lamp != lamp {
+    if handover.rested <= tick { return none }
+    handover = @legs[handover.leg].from
+  }
+
+  handover
+}
+
+// Adds a leg that joins the opening as soon as it can, from `soonest` on, if that's worth keeping.
+fn Search.try_joining(edit self, source: Source, opening: Size, soonest: Int) {
+  (last, lamp) = (Int(@slots[opening].last), @slots[opening].lamp)
+  if lamp == source.handover.lamp and last - Int(source.lit_until) <= @shortest { return }
+
+  // Most legs can be dismissed before the cost of working out any pose.
+  var leg = source.joining(opening, @slots[opening], soonest)
+  if leg.cost >= @best or @is_beaten(leg, nothing, source.now) { return }
+
+  if @last_lit(source, lamp, soonest) is some(left)
+      and left.ended + @slots[opening].rest > soonest {
+    start = @earliest_start(left, opening, soonest)
+    if start > soonest {
+      if lamp != source.handover.lamp {
+        edit held_up = @slots[source.handover.opening].held_up
+        held_up = max(held_up, i32(opening))
+      }
+
+      if start >= last { return }
+      leg = source.joining(opening, @slots[opening], start)
+      if leg.cost >= @best or leg.cost.rank >= @slots[opening].later_bar { return }
+      if @is_beaten(leg, nothing, source.now) { return }
+    }
+  }
+
+  is_flash = leg.from.ended != leg.start and last - Int(leg.start) < @shortest
+  if is_flash { return }
+  leg.rival = replace(edit @slots[opening].unbeaten, i32(@legs.size))
+  @waiting.push((Int(leg.start) << 32) + @legs.size, (a, b) => a < b)
+  @legs.push(leg)
+}
+
+fn Search.earliest_start(self, left: Handover, opening: Size, soonest: Int) -> Int {
+  slot = @slots[opening]
+  within = Span { first: max(soonest, Int(left.ended)), last: slot.last - 1 }
+  earliest_return(
+    @problem.show,
+    @problem.runs,
+    slot.run,
+    within,
+    left.ended,
+    @slots[left.opening].run,
+    slot.rest,
+  )
+}
+
+// Tries the openings that have begun, and forgets those that are too near their ends to join.
+inline fn Search.try_current_openings(edit self, source: Source) {
+  (start, rank) = (source.now + 1, source.cost.rank + one_stint)
+  var kept = 0
+  for index in 0..@current.size {
+    opening = @current[index]
+    is_open = Int(@slots[opening].last) > start
+    @current[kept] = opening
+    kept += Int(is_open)
+    if is_open & (rank < @slots[opening].later_bar) { @try_joining(source, opening, start) }
+  }
+
+  @current.truncate(kept)
+}
+
+fn Search.add_slots(edit self) {
+  end = min(@slots.size + 128, @problem.openings.size)
+  @slots.reserve(end - @slots.size)
+  for index in @slots.size..end {
+    (opening, bar) = (@problem.openings[index], @problem.budget - @problem.after[index] + 1)
+    run = @problem.runs.all[opening.run]
+    @slots.push(Slot {
+      first: i32(opening.span.first),
+      last: i32(opening.span.last),
+      lamp: i32(run.lamp),
+      rest: i32(@problem.diary.rests[run.lamp]),
+      run: i32(opening.run),
+      throw: run.throw,
+      first_bar: Cost { rank: bar, throw: 0 },
+      later_bar: bar,
+    })
+  }
+}
+
+// Tries the openings in `next..end`. A long wait isn't tried if a rested lamp could fill part of it
+// and still leave time for what follows.
+fn Search.try_later_openings(edit self, source: Source, next: Size, end: Int) {
+  var filler: Int? = none  // The first start that's sure to have a rested lamp.
+  for opening in next..end {
+    if opening == @slots.size { @add_slots() }
+    slot = @slots[opening]
+    (start, rest) = (Int(slot.first), Int(slot.rest))
+    if filler is some(filled) {
+      if start > filled + @longest_rest { return }
+      if start > filled + rest { continue }
+    } else if start >= Int(source.lit_until) + rest {
+      filler = start
+    }
+
+    if source.joining(opening, slot, start).cost < slot.first_bar {
+      @try_joining(source, opening, start)
+    }
+  }
+}
+
+inline fn Search.extend(edit self, position: i32) {
+  leg = @legs[position]
+  (opening, cost, slot) = (leg.opening, leg.cost, @slots[leg.opening])
+  handover = Handover { ..leg.from, leg: position, opening, lamp: slot.lamp }
+  source = Source { cost, now: leg.start, lit_until: slot.last, rest: slot.rest, handover }
+  to_the_end = Cost { ..cost, rank: cost.rank + (@problem.span.last - Int(slot.last)) * unlit_tick }
+  if to_the_end < @best { (@best, @last_leg) = (to_the_end, position) }
+
+  // A leg that's no cheaper than an earlier one can only do better where that one was held up.
+  is_repeat = @legs.get(slot.offered) is some(earlier) and earlier.cost <= cost
+  end = if is_repeat { Int(slot.held_up) + 1 } else { @problem.openings.size }
+  if not is_repeat { @slots[opening].offered = position }
+  @try_current_openings(source)
+  @try_later_openings(source, @begun, end)
+}
+
+fn Search.drop_leg(edit self, position: i32) {
+  (opening, rival) = (@legs[position].opening, @legs[position].rival)
+  var later = @slots[opening].unbeaten
+  if later == position {
+    @slots[opening].unbeaten = rival
+    return
+  }
+
+  while @legs[later].rival != position { later = @legs[later].rival }
+  @legs[later].rival = rival
+}
+
+pub fn Search.new(problem: Problem) -> Search {
+  var search = Search {
+    problem,
+    shortest: shortest_run(problem.show),
+    longest_rest: problem.diary.longest_rest(),
+    best: Cost { rank: problem.span.length() * unlit_tick, throw: 0 },
+  }
+
+  search.legs.reserve(min(4 * problem.openings.size, 256))
+  search.current.reserve(32)
+  start = Source {
+    cost: Cost { rank: 0, throw: 0 },
+    now: nothing,
+    lit_until: i32(problem.span.first),
+    rest: 0,
+    handover: no_handover,
+  }
+
+  search.try_later_openings(start, 0, problem.openings.size)
+  search
+}
+
+// Extends each leg that starts before the tick.
+pub fn Search.run_until(edit self, tick: Int) {
+  while @waiting.peek() is some(key) and (key >> 32) < tick {
+    (now, position) = (key >> 32, i32.wrap(key))
+    _ = @waiting.pop((a, b) => a < b)
+    leg = @legs[position]
+    if leg.cost >= @best or @is_beaten(leg, position, now) {
+      @drop_leg(position)
+      continue
+    }
+
+    while @slots.get(@begun) is some(slot) and slot.first <= now {
+      @current.push(i32(@begun))
+      @begun += 1
+    }
+
+    @extend(position)
+  }
+}
+
+pub fn Search.is_within_budget(self) -> Bool { @best.rank <= @problem.budget }
+
+// A way that's being traced back from its end. `leg` is the next to add, which is lit until `end`.
+pub data Way { parts: List<Opening> = [], leg: i32, end: Int }
+
+pub fn Search.best_way(self) -> Way { Way { leg: @last_leg, end: @problem.span.last } }
+
+// Stops at a leg whose position is before `oldest`.
+pub fn Search.trace_back(self, edit way: Way, oldest: Size) {
+  while way.leg >= oldest {
+    leg = @legs[way.leg]
+    slot = @slots[leg.opening]
+    way.parts.push(Opening {
+      run: slot.run,
+      span: Span { first: leg.start, last: min(way.end, Int(slot.last)) },
+    })
+
+    (way.leg, way.end) = (leg.from.leg, leg.from.ended)
+  }
+}
+
+// All that the rest of a search depends on. Costs are counted from the best so far, openings from
+// the last, and legs only by their order, so two searches that began apart can have the same state.
+pub data State { openings: List<i32> = [], legs: List<(Leg, List<Handover>)> = [] }
+
+pub data Checkpoint {
+  state: State,
+  positions: List<i32>,  // Of the state's legs.
+  legs: Size,            // How many there had been in all.
+}
+
+// The search has been run until this tick.
+pub fn Search.checkpoint(self, tick: Int) -> Checkpoint {
+  count = i32(@problem.openings.size)
+  var state = State {}, positions = List<i32>()
+  for opening in @current + List.filled_by(@slots.size - @begun, i => i32(@begun + i)) {
+    slot = @slots[opening]
+    if slot.last <= tick { continue }
+    if slot.first <= tick { state.openings.push(opening - count) }
+    var position = slot.unbeaten
+    while position != nothing {
+      positions.push(position)
+      position = @legs[position].rival
+    }
+  }
+
+  positions.sort()
+  for position in positions {
+    leg = @legs[position]
+    var handovers = List<Handover>(), handover = leg.from
+    while handover.rested > tick {
+      handovers.push(Handover { ..handover, leg: nothing, opening: handover.opening - count })
+      handover = @legs[handover.leg].from
+    }
+
+    cost = Cost { rank: leg.cost.rank - @best.rank, throw: leg.cost.throw - @best.throw }
+    from = Handover { ..no_handover, opening: leg.from.opening - count }
+    state.legs.push((Leg { cost, opening: leg.opening - count, start: leg.start, from }, handovers))
+  }
+
+  Checkpoint { state, positions, legs: @legs.size }
+}
