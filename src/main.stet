@@ -54,11 +54,11 @@ fn save_outputs(show_path: Path, folder: Path, rig: Rig, moments: [Int]) -> Text
     performance = rig.perform(bytes => frames.add(bytes))
     summary = report.summary(rig.show, rig.darkness, performance)
     _ = cores.map(Document.all, document => {
-      io.save("{folder}/{document.file}", match document {
-        :report => summary
-        :cues => report.cues_csv(rig.show, performance.spells)
-        :storyboard => storyboard(rig.show, performance, moments)
-        :timeline => timeline(rig.show, performance)
+      io.save_with("{folder}/{document.file}", add => match document {
+        :report => add(summary)
+        :cues => add(report.cues_csv(rig.show, performance.spells))
+        :storyboard => storyboard(rig.show, performance, moments, add)
+        :timeline => timeline(rig.show, performance, add)
       })
     })
   })

@@ -1,11 +1,9 @@
 // Draws the square from above at chosen moments. The beams come from the frames that were run.
-import markup
 import ./clock { time_text }
-import ./drawing { Pixel, alarm, document, faint, ink, label, lamp_color, number, panel, points }
-import ./drawing { polyline, rectangle }
+import ./drawing { Pixel, Svg, alarm, faint, ink, lamp_color, panel }
 import ./frames { Setting }
 import ./rig { Performance, Spell }
-import ./show { Area, Lamp, Point, Show, Span }
+import ./show { Area, Lamp, Point, Route, Show, Span }
 
 const columns = 3
 const still_width = 480.0
@@ -40,15 +38,25 @@ pub fn default_moments(show: Show) -> List<Int> {
 // Maps millimetres in the square to pixels in a still.
 data View { west: F64, north: F64, scale: F64, height: F64 }
 
-fn View.new(show: Show) -> View {
-  places = show.lamps.map(lamp => lamp.at)
-    + show.areas.flat_map(area => area.corners)
-    + show.routes.flat_map(route => route.waypoints.map(waypoint => waypoint.at))
-  var west = places[0].x, east = places[0].x, south = places[0].y, north = places[0].y
-  for at in places {
-    (west, east) = (min(west, at.x), max(east, at.x))
-    (south, north) = (min(south, at.y), max(north, at.y))
+inline fn each_place(show: Show, visit: fn(Point)) {
+  for lamp in show.lamps { visit(lamp.at) }
+  for area in show.areas {
+    for corner in area.corners { visit(corner) }
   }
+
+  for route in show.routes {
+    for waypoint in route.waypoints { visit(waypoint.at) }
+  }
+}
+
+fn View.new(show: Show) -> View {
+  var low = show.lamps[0].at, high = show.lamps[0].at
+  each_place(show, at => {
+    low = Point { x: min(low.x, at.x), y: min(low.y, at.y) }
+    high = Point { x: max(high.x, at.x), y: max(high.y, at.y) }
+  })
+
+  (west, east, south, north) = (low.x, high.x, low.y, high.y)
 
   // Even a tiny show gets 10 m of ground, and a tall one is centered.
   across = F64(max(max(east - west, north - south), 10_000))
@@ -91,71 +99,104 @@ fn pool_of_light(view: View, lamp: Lamp, setting: Setting) -> List<Pixel> {
   })
 }
 
-fn beam(view: View, lamp: Lamp, setting: Setting, color: Str) -> Html {
-  pool = pool_of_light(view, lamp, setting)
-  shaft = [view.at(lamp.at), pool[6], pool[18]]
-  """
-    <polygon points='{points(shaft)}' fill='{color}' fill-opacity='0.22'/>
-    <polygon points='{points(pool)}' fill='{color}' fill-opacity='0.6'/>
-
-    """
+fn draw_polygon(edit svg: Svg, corners: [Pixel], style: Str) {
+  svg.add("<polygon points='")
+  svg.points(corners)
+  svg.add("' {style}/>\n")
 }
 
-fn dark_area(view: View, area: Area) -> Html {
+fn draw_beam(edit svg: Svg, view: View, lamp: Lamp, setting: Setting, color: Str) {
+  pool = pool_of_light(view, lamp, setting)
+  draw_polygon(
+    edit svg,
+    [view.at(lamp.at), pool[6], pool[18]],
+    "fill='{color}' fill-opacity='0.22'",
+  )
+  draw_polygon(edit svg, pool, "fill='{color}' fill-opacity='0.6'")
+}
+
+fn draw_area(edit svg: Svg, view: View, area: Area) {
   corners = area.corners.map(corner => view.at(corner))
   count = F64(corners.size)
   middle = Pixel { x: corners.sum(at => at.x) / count, y: corners.sum(at => at.y) / count + 4.0 }
-  "<polygon points='{points(corners)}' fill='#47202b' stroke='#8a3545'/>\n{label(middle, area.name, "#d98a96")}"
+  draw_polygon(edit svg, corners, "fill='#47202b' stroke='#8a3545'")
+  svg.label(middle, area.name, "#d98a96")
 }
 
-fn marker(at: Pixel, fill: Str, color: Str, name: Str, label_offset: F64) -> Html {
-  caption = label(Pixel { ..at, y: at.y + label_offset }, name, color)
-  "<circle cx='{number(at.x)}' cy='{number(at.y)}' r='3.5' fill='{fill}' stroke='{color}'/>\n{caption}"
+fn draw_marker(edit svg: Svg, at: Pixel, fill: Str, color: Str, name: Str, label_offset: F64) {
+  svg.add("<circle")
+  svg.attribute("cx", at.x)
+  svg.attribute("cy", at.y)
+  svg.add(" r='3.5' fill='{fill}' stroke='{color}'/>\n")
+  svg.label(Pixel { ..at, y: at.y + label_offset }, name, color)
 }
 
-fn still(show: Show, view: View, spells: [Spell], tick: Int, frame: [Setting]) -> List<Html> {
-  var parts: List<Html> = [rectangle(Pixel { x: 0.0, y: 0.0 }, still_width, view.height, panel)]
-  for area in show.areas { parts.push(dark_area(view, area)) }
-  for route in show.routes {
+fn path_of(view: View, route: Route) -> List<u8> {
+  var path = Svg()
+  path.polyline(route.waypoints.map(waypoint => view.at(waypoint.at)), faint, "1")
+  path.bytes
+}
+
+// `paths` keeps the line that's drawn for each route, since a long one is in every still.
+fn draw_still(
+  edit svg: Svg,
+  show: Show,
+  view: View,
+  performance: Performance,
+  tick: Int,
+  edit paths: Map<Size, List<u8>>,
+) {
+  svg.rectangle(Pixel { x: 0.0, y: 0.0 }, still_width, view.height, panel)
+  for area in show.areas { draw_area(edit svg, view, area) }
+  for index, route in show.routes {
     if route.span().has(tick) {
-      parts.push(polyline(route.waypoints.map(waypoint => view.at(waypoint.at)), faint, 1.0))
+      svg.add(paths.get_or_insert_by(index, () => path_of(view, route)))
     }
   }
 
   for index, lamp in show.lamps {
-    (setting, color) = (frame[index], lamp_color(index))
-    if setting.is_open { parts.push(beam(view, lamp, setting, color)) }
-    parts.push(
-      marker(view.at(lamp.at), if setting.is_open { color } else { panel }, color, lamp.name, -7.0)
+    (samples, color) = (performance.samples[index][..], lamp_color(index))
+    setting = samples[samples.partition_point(sample => sample.tick < tick)].setting()
+    if setting.is_open { draw_beam(edit svg, view, lamp, setting, color) }
+    draw_marker(
+      edit svg,
+      view.at(lamp.at),
+      if setting.is_open { color } else { panel },
+      color,
+      lamp.name,
+      -7.0,
     )
   }
 
+  lit = performance.spells.filter(spell => spell.span.has(tick))
   for index, route in show.routes {
     if not route.span().has(tick) { continue }
-    is_unlit = not spells.any(spell => spell.route == index and spell.span.has(tick))
+    is_unlit = not lit.any(spell => spell.route == index)
     color = if is_unlit { alarm } else { "#ffffff" }
     name = if is_unlit { "{route.name} (unlit)" } else { route.name }
-    parts.push(marker(view.at(route.position(tick)), color, color, name, 16.0))
+    draw_marker(edit svg, view.at(route.position(tick)), color, color, name, 16.0)
   }
 
-  parts.push(label(Pixel { x: 8.0, y: 16.0 }, time_text(tick, show.rate), ink, "start"))
-  parts
+  svg.label(Pixel { x: 8.0, y: 16.0 }, time_text(tick, show.rate), ink, "start")
 }
 
 // Draws a still for each of the moments, in order of time. They must have been watched.
-pub fn storyboard(show: Show, performance: Performance, moments: [Int]) -> Text {
-  view = View(show)
-  var stills = List<Html>()
-  for tick in Set.of(moments.sorted()) {
-    frame = performance.samples.map(
-      samples => samples[samples.partition_point(sample => sample.tick < tick)].setting()
-    )
-    x = gutter + F64(stills.size % columns) * (still_width + gutter)
-    y = gutter + F64(stills.size / columns) * (view.height + gutter)
-    parts = still(show, view, performance.spells, tick, frame)
-    stills.push("<g transform='translate({number(x)},{number(y)})'>\n{parts}</g>\n")
+pub fn storyboard<E>(show: Show, performance: Performance, moments: [Int], write: fn([u8]) fails E)
+    fails E {
+  (view, ticks) = (View(show), Set.of(moments.sorted()).keys())
+  width = gutter + F64(min(ticks.size, columns)) * (still_width + gutter)
+  var svg = Svg.document(width, gutter + F64(ticks.size.ceil_div(columns)) * (view.height + gutter))
+  var paths = Map<Size, List<u8>>()
+  for index, tick in ticks {
+    x = gutter + F64(index % columns) * (still_width + gutter)
+    y = gutter + F64(index / columns) * (view.height + gutter)
+    svg.add("<g transform='translate(")
+    svg.point(Pixel { x, y })
+    svg.add(")'>\n")
+    draw_still(edit svg, show, view, performance, tick, edit paths)
+    svg.add("</g>\n")
+    svg.spill(write)
   }
 
-  width = gutter + F64(min(stills.size, columns)) * (still_width + gutter)
-  document(width, gutter + F64(stills.size.ceil_div(columns)) * (view.height + gutter), stills)
+  svg.finish(write)
 }

@@ -1,6 +1,10 @@
 import ./helpers { head, lamp_of, performed, random_show, show_of }
 
-fn drawn(show: Show, moments: [Int]) -> Text { storyboard(show, performed(show), moments) }
+fn drawn(show: Show, moments: [Int]) -> Text {
+  var bytes = List<u8>()
+  storyboard(show, performed(show), moments, piece => bytes.extend(piece))
+  bytes.utf8_lossy()
+}
 
 const two_walks = """
   lamp A at 0,0 {head} reach 15
@@ -31,7 +35,9 @@ test "a pool of light is where the beam meets the ground" {
   view = View { west: 0.0, north: 10_000.0, scale: 0.01, height: 300.0 }
   lamp = Lamp { ..lamp_of("at 0,0 {head}"), facing: 9000 }
   pool = pool_of_light(view, lamp, Setting { pan: 0, tilt: 4500, is_open: true })
-  expect points([pool[0], pool[12]]) == "34.0,45.2 34.0,62.0"
+  var svg = Svg()
+  svg.points([pool[0], pool[12]])
+  expect svg.bytes.utf8() == "34.0,45.2 34.0,62.0"
 }
 
 test "any show can be drawn" (seed: u64) {

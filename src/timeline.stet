@@ -1,12 +1,9 @@
 // Draws the show against time: which lamp lights each route, and each lamp's pan between its stops.
-import markup
 import ./clock { time_text }
-import ./drawing {
-  Pixel, alarm, document, faint, ink, label, lamp_color, panel, polyline, rectangle,
-}
+import ./drawing { Pixel, Svg, alarm, faint, ink, lamp_color, panel }
 import ./operator { Sample }
 import ./rig { Performance }
-import ./show { Show, Span }
+import ./show { Axis, Lamp, Show, Span }
 
 const left = 130.0
 const chart_width = 1200.0
@@ -21,47 +18,44 @@ fn x_at(whole: Span, tick: Int) -> F64 {
 }
 
 // Even a single frame is a pixel wide, so that no gap is hidden.
-fn bar(whole: Span, span: Span, y: F64, height: F64, color: Str) -> Html {
+fn draw_bar(edit svg: Svg, whole: Span, span: Span, y: F64, height: F64, color: Str) {
   x = x_at(whole, span.first)
-  rectangle(Pixel { x, y }, max(x_at(whole, span.last) - x, 1.0), height, color)
+  svg.rectangle(Pixel { x, y }, max(x_at(whole, span.last) - x, 1.0), height, color)
 }
 
 // Marks round times, no more than twelve of them.
-fn time_marks(show: Show) -> List<Html> {
+fn draw_time_marks(edit svg: Svg, show: Show) {
   whole = show.span()
   seconds = [1, 2, 5, 10, 20, 30, 60, 120, 300, 600, 1200, 1800, 3600, 7200].first_where(
     n => whole.length() < 12 * n * show.rate
   ) else (6 * 3600)
   step = seconds * show.rate
-  var parts = List<Html>()
   for mark in whole.first.ceil_div(step)..=whole.last / step {
     x = x_at(whole, mark * step)
-    parts.push(label(Pixel { x, y: top - 12.0 }, time_text(mark * step, show.rate).cut('.').0, ink))
-    parts.push(rectangle(Pixel { x, y: top - 8.0 }, 1.0, 6.0, faint))
+    svg.label(Pixel { x, y: top - 12.0 }, time_text(mark * step, show.rate).cut('.').0, ink)
+    svg.rectangle(Pixel { x, y: top - 8.0 }, 1.0, 6.0, faint)
   }
-
-  parts
 }
 
-fn route_rows(show: Show, performance: Performance) -> List<Html> {
+fn draw_route_rows<E>(edit svg: Svg, show: Show, performance: Performance, write: fn([u8]) fails E)
+    fails E {
   whole = show.span()
-  var parts = List<Html>()
   for spell in performance.spells {
     y = top + F64(spell.route) * route_row
-    parts.push(bar(whole, spell.span, y + 3.0, route_row - gutter - 6.0, lamp_color(spell.lamp)))
+    draw_bar(edit svg, whole, spell.span, y + 3.0, route_row - gutter - 6.0, lamp_color(spell.lamp))
+    svg.spill(write)
   }
 
   for index, route in show.routes {
     y = top + F64(index) * route_row
-    parts.push(label(Pixel { x: left - 8.0, y: y + 12.0 }, route.name, ink, "end"))
-    for gap in performance.gaps[index] { parts.push(bar(whole, gap, y, route_row - gutter, alarm)) }
+    svg.label(Pixel { x: left - 8.0, y: y + 12.0 }, route.name, ink, "end")
+    for gap in performance.gaps[index] {
+      draw_bar(edit svg, whole, gap, y, route_row - gutter, alarm)
+    }
+
+    svg.spill(write)
   }
-
-  parts
 }
-
-// A part of a pan curve in which the shutter doesn't change.
-data Stroke { is_open: Bool, pixels: List<Pixel> }
 
 // A curve has a point for about every pixel.
 fn stride_of(whole: Span) -> Int { whole.length().ceil_div(2400) }
@@ -75,66 +69,60 @@ pub fn curve_ticks(show: Show) -> List<Int> {
   ticks + [whole.last]
 }
 
-// Returns each lamp's curve, which also has a point for every change of the shutter.
-fn pan_curves(show: Show, samples: [List<Sample>], first_row: F64) -> List<List<Stroke>> {
-  whole = show.span()
-  var curves = List.filled(show.lamps.size, List<Stroke>())
-  for index, edit strokes in curves {
-    for sample in samples[index] {
-      tick = Int(sample.tick)
-      is_point = tick % stride_of(whole) == 0 or tick == whole.last
-      has_changed = strokes.last()?.is_open != sample.is_open
-      if not whole.has(tick) or not (has_changed or is_point) { continue }
-
-      pan = show.lamps[index].pan
-      depth = F64(pan.high - Int(sample.pan)) / F64(pan.high - pan.low) * (lamp_row - gutter)
-      pixel = Pixel { x: x_at(whole, tick), y: first_row + F64(index) * lamp_row + depth }
-      if not strokes.is_empty() { strokes[strokes.size - 1].pixels.push(pixel) }
-      if has_changed {
-        strokes.push(Stroke { is_open: sample.is_open, pixels: [pixel] })
-      }
+// Visits each part of a pan curve in which the shutter stays open or closed. Each change is a
+// point.
+inline fn each_stroke(whole: Span, pan: Axis, samples: [Sample], y: F64, visit: fn(Bool, [Pixel])) {
+  stride = stride_of(whole)
+  var pixels = List<Pixel>(), was_open: Bool? = none
+  for sample in samples {
+    tick = Int(sample.tick)
+    has_changed = was_open != sample.is_open
+    if not whole.has(tick) or not (has_changed or tick % stride == 0 or tick == whole.last) {
+      continue
     }
+
+    depth = F64(pan.high - Int(sample.pan)) / F64(pan.high - pan.low) * (lamp_row - gutter)
+    pixel = Pixel { x: x_at(whole, tick), y: y + depth }
+    if has_changed and was_open is some(is_open) {
+      pixels.push(pixel)
+      visit(is_open, pixels)
+      pixels.clear()
+    }
+
+    pixels.push(pixel)
+    was_open = sample.is_open
   }
 
-  curves
+  if was_open is some(is_open) { visit(is_open, pixels) }
 }
 
-fn lamp_rows(show: Show, samples: [List<Sample>], first_row: F64) -> List<Html> {
-  var parts = List<Html>()
-  for index, strokes in pan_curves(show, samples, first_row) {
-    (lamp, color) = (show.lamps[index], lamp_color(index))
-    (y, x) = (first_row + F64(index) * lamp_row, left + chart_width + 6.0)
-    parts.push(rectangle(Pixel { x: left, y }, chart_width, lamp_row - gutter, panel))
-    parts.push(label(Pixel { x: left - 8.0, y: y + lamp_row / 2.0 }, lamp.name, color, "end"))
-    parts.push(label(Pixel { x, y: y + 9.0 }, "{lamp.pan.high / 100}°", faint, "start"))
-    parts.push(
-      label(Pixel { x, y: y + lamp_row - gutter }, "{lamp.pan.low / 100}°", faint, "start")
-    )
-    for stroke in strokes {
-      parts.push(
-        if stroke.is_open {
-          polyline(stroke.pixels, color, 2.0)
-        } else {
-          polyline(stroke.pixels, faint, 1.0)
-        }
-      )
-    }
-  }
-
-  parts
+fn draw_lamp_row(edit svg: Svg, whole: Span, lamp: Lamp, color: Str, samples: [Sample], y: F64) {
+  x = left + chart_width + 6.0
+  svg.rectangle(Pixel { x: left, y }, chart_width, lamp_row - gutter, panel)
+  svg.label(Pixel { x: left - 8.0, y: y + lamp_row / 2.0 }, lamp.name, color, "end")
+  svg.label(Pixel { x, y: y + 9.0 }, "{lamp.pan.high / 100}°", faint, "start")
+  svg.label(Pixel { x, y: y + lamp_row - gutter }, "{lamp.pan.low / 100}°", faint, "start")
+  each_stroke(whole, lamp.pan, samples, y, (is_open, pixels) => {
+    if is_open { svg.polyline(pixels, color, "2") } else { svg.polyline(pixels, faint, "1") }
+  })
 }
 
 const key = "Each route has its lamp's color, or red where it's unlit. Below is each lamp's pan, which is grey while its shutter is closed."
 
-pub fn timeline(show: Show, performance: Performance) -> Text {
-  first_lamp_row = top + F64(show.routes.size) * route_row + gutter
-  parts = [label(Pixel { x: left, y: 16.0 }, key, ink, "start")]
-    + time_marks(show)
-    + route_rows(show, performance)
-    + lamp_rows(show, performance.samples, first_lamp_row)
-  document(
+pub fn timeline<E>(show: Show, performance: Performance, write: fn([u8]) fails E) fails E {
+  (whole, first_lamp_row) = (show.span(), top + F64(show.routes.size) * route_row + gutter)
+  var svg = Svg.document(
     left + chart_width + right_margin,
     first_lamp_row + F64(show.lamps.size) * lamp_row + gutter,
-    parts,
   )
+  svg.label(Pixel { x: left, y: 16.0 }, key, ink, "start")
+  draw_time_marks(edit svg, show)
+  draw_route_rows(edit svg, show, performance, write)
+  for index, lamp in show.lamps {
+    y = first_lamp_row + F64(index) * lamp_row
+    draw_lamp_row(edit svg, whole, lamp, lamp_color(index), performance.samples[index], y)
+    svg.spill(write)
+  }
+
+  svg.finish(write)
 }
