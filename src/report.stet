@@ -1,6 +1,8 @@
-// The text that a committee reads: the unlit moments and their causes,, the cues and the frames.
+// The text that a committee reads: the unlit moments and their causes, the cues and the frames.
+import parallel
+import ./angles { Aim, Offset, aim_batch }
 import ./clock { duration_text, time_text }
-import ./darkness { Darkness, is_clear_between }
+import ./darkness { Beam, Darkness, is_clear_between }
 import ./frames { Header, Setting }
 import ./poses { Pose, aim_at, each_turn, follow, is_in_reach, is_off_the_stops, is_one_step }
 import ./rig { Performance, Spell }
@@ -23,24 +25,64 @@ fn Obstacle.text(self, show: Show) -> Text {
   }
 }
 
-// Returns what would stop the lamp even if it had nothing else to do.
-fn fixed_obstacle(lamp: Lamp, darkness: Darkness, route: Route, tick: Int) -> Obstacle? {
-  (here, next) = (route.position(tick), route.position(tick + 1))
-  if not [here, next].all(at => is_in_reach(lamp, at, route.height)) { return :out_of_reach }
-
+// Returns what would stop a lamp from turning between two aims, if it had nothing else to do.
+fn obstacle_between(lamp: Lamp, darkness: Darkness, here: Aim, next: Aim) -> Obstacle? {
   // All turns in range make the same move, so any will do.
   var move: (Pose, Pose)? = none
-  each_turn(lamp, aim_at(lamp, here, route.height), from => {
-    to = follow(lamp, from, aim_at(lamp, next, route.height))
+  each_turn(lamp, here, from => {
+    to = follow(lamp, from, next)
     if is_off_the_stops(lamp, to) { move = (from, to) }
   })
 
   (from, to) = move else return :out_of_range
   if not is_one_step(lamp, from, to) { return :too_fast }
-  if is_clear_between(darkness.beam(from), darkness.beam(to)) { return none }
+  if darkness.suspects(from, (to.pan - from.pan).abs() + (to.tilt - from.tilt).abs()) == 0 {
+    return none
+  }
+
   (one, other) = (darkness.clearance(from), darkness.clearance(to))
+  if is_clear_between(
+    Beam { pose: from, clearance: one.angle },
+    Beam { pose: to, clearance: other.angle },
+  ) {
+    return none
+  }
+
   nearer = if one.angle <= other.angle { one } else { other }
   :protected(nearer.area else panic("a beam that isn't clear has an area near it"))
+}
+
+// Returns each lamp's obstacle from this tick to the next. It aims eight lamps at a time.
+simd fn fixed_obstacles(
+  show: Show,
+  darkness: [Darkness],
+  route: Route,
+  tick: Int,
+) -> List<Obstacle?> {
+  places = [route.position(tick), route.position(tick + 1)]
+  var found = List<Obstacle?>.filled(show.lamps.size, :out_of_reach)
+  var reaching = List.filled_by(show.lamps.size, index => index)
+  reaching.retain(index => places.all(at => is_in_reach(show.lamps[index], at, route.height)))
+  var east: [Offset; 16] = [0; 16], north: [Offset; 16] = [0; 16], down: [Offset; 16] = [0; 16]
+  for group in reaching.chunks(8) {
+    for lane in 0..2 * group.size {
+      (lamp, at) = (show.lamps[group[lane / 2]], places[lane % 2])
+      (east[lane], north[lane]) = (i32(at.x - lamp.at.x), i32(at.y - lamp.at.y))
+      down[lane] = i32(lamp.height - route.height)
+    }
+
+    aims = aim_batch(east, north, down)
+    for pair, index in group {
+      found[index] = obstacle_between(
+        show.lamps[index],
+        darkness[index],
+        aims.at(2 * pair),
+        aims.at(2 * pair + 1),
+      )
+    }
+  }
+
+  found
 }
 
 // `spells` are one lamp's.
@@ -52,29 +94,34 @@ fn booking_at(spells: [Spell], tick: Int) -> Obstacle {
 fn metres(millimetres: Int) -> Metres { Metres.units((millimetres + 50).floor_div(100)) }
 
 // Gives the place and each lamp's obstacle in the middle of the gap.
-fn gap_text(
+fn describe_gap(
+  edit text: Text,
   show: Show,
   darkness: [Darkness],
   spells_by_lamp: [List<Spell>],
   route: Route,
   gap: Span,
-) -> Text {
+) {
   middle = (gap.first + gap.last) / 2
-  var lamps_by_obstacle = Map<Obstacle, List<Text>>()
-  for index, lamp in show.lamps {
-    obstacle = fixed_obstacle(lamp, darkness[index], route, middle)
-      else booking_at(spells_by_lamp[index], middle)
-    lamps_by_obstacle.get_or_insert(obstacle, []).push(lamp.name)
+  var obstacles = fixed_obstacles(show, darkness, route, middle)
+  for index, edit obstacle in obstacles {
+    obstacle = obstacle else booking_at(spells_by_lamp[index], middle)
   }
 
   at = route.position(middle)
-  var text = "  unlit {time_text(gap.first, show.rate)} to {time_text(gap.last, show.rate)}"
+  text += "  unlit {time_text(gap.first, show.rate)} to {time_text(gap.last, show.rate)}"
   text += " ({duration_text(gap.length(), show.rate)}), around {metres(at.x)},{metres(at.y)}\n"
-  for obstacle, names in lamps_by_obstacle {
-    text += "    {names.join(", ")}: {obstacle.text(show)}\n"
-  }
+  for first in 0..obstacles.size {
+    obstacle = obstacles[first] else continue
+    text += "    {show.lamps[first].name}"
+    for other in first + 1..obstacles.size {
+      if obstacles[other] != obstacle { continue }
+      text += ", {show.lamps[other].name}"
+      obstacles[other] = none
+    }
 
-  text
+    text += ": {obstacle.text(show)}\n"
+  }
 }
 
 // `darkness` has an item for each lamp.
@@ -86,15 +133,31 @@ pub fn summary(show: Show, darkness: [Darkness], performance: Performance) -> Te
     cue_counts[spell.route] += 1
   }
 
+  by_route = parallel.filled_by(show.routes.size, index => {
+    (route, gaps) = (show.routes[index], performance.gaps[index][..])
+    unlit = duration_text(gaps.sum(gap => gap.length()), show.rate)
+    verdict = if gaps.is_empty() { "lit throughout" } else { "unlit for {unlit}" }
+    var pieces: List<Text> = [
+      "{route.name}: {cue_counts[index].with_noun("cue", "cues")}, {verdict}\n",
+    ]
+    pieces.append(parallel.map(gaps.chunks(32).list(), group => {
+      var piece = ""
+      for gap in group {
+        describe_gap(edit piece, show, darkness, spells_by_lamp, route, gap)
+      }
+
+      piece
+    }))
+
+    pieces
+  })
+
   span = show.span()
   var text = "{show.lamps.size.with_noun("lamp", "lamps")} and {show.routes.size.with_noun("route", "routes")}"
   text += ", from {time_text(span.first, show.rate)} to {time_text(span.last, show.rate)}\n"
-  for index, route in show.routes {
-    gaps = performance.gaps[index]
-    unlit = duration_text(gaps.sum(gap => gap.length()), show.rate)
-    verdict = if gaps.is_empty() { "lit throughout" } else { "unlit for {unlit}" }
-    text += "{route.name}: {cue_counts[index].with_noun("cue", "cues")}, {verdict}\n"
-    for gap in gaps { text += gap_text(show, darkness, spells_by_lamp, route, gap) }
+  text.reserve(by_route.sum(pieces => pieces.sum(piece => piece.size)))
+  for pieces in by_route {
+    for piece in pieces { text += piece }
   }
 
   text

@@ -1,5 +1,6 @@
 import ./darkness { darkness_by_lamp }
-import ./helpers { head, laps, no_flip, performed, random_show, show_of }
+import ./helpers { head, laps, no_flip, odd_show, performed, random_show, show_of }
+import ./poses { aim_at }
 
 // The summary and the cues.
 fn texts(show: Show) -> (Text, Text) {
@@ -61,4 +62,35 @@ test "every gap of any show is printed" (seed: u64) {
   expect printed == performance.gaps
     .flat_map(gaps => gaps)
     .map(gap => "  unlit {time_text(gap.first, show.rate)} to {time_text(gap.last, show.rate)} ")
+}
+
+// Returns what would stop the lamp even if it had nothing else to do.
+fn plain_obstacle(lamp: Lamp, darkness: Darkness, route: Route, tick: Int) -> Obstacle? {
+  (here, next) = (route.position(tick), route.position(tick + 1))
+  if not [here, next].all(at => is_in_reach(lamp, at, route.height)) { return :out_of_reach }
+
+  // All turns in range make the same move, so any will do.
+  var move: (Pose, Pose)? = none
+  each_turn(lamp, aim_at(lamp, here, route.height), from => {
+    to = follow(lamp, from, aim_at(lamp, next, route.height))
+    if is_off_the_stops(lamp, to) { move = (from, to) }
+  })
+
+  (from, to) = move else return :out_of_range
+  if not is_one_step(lamp, from, to) { return :too_fast }
+  if is_clear_between(darkness.beam(from), darkness.beam(to)) { return none }
+  (one, other) = (darkness.clearance(from), darkness.clearance(to))
+  nearer = if one.angle <= other.angle { one } else { other }
+  :protected(nearer.area else panic("a beam that isn't clear has an area near it"))
+}
+
+test "the obstacles are those that a plain version finds" (seed: u64) {
+  show = odd_show(seed)
+  (darkness, route) = (darkness_by_lamp(show), show.routes[0])
+  for tick in route.span().first..route.span().last by 5 {
+    expect fixed_obstacles(show, darkness, route, tick) == List.filled_by(
+      show.lamps.size,
+      lamp => plain_obstacle(show.lamps[lamp], darkness[lamp], route, tick),
+    )
+  }
 }
