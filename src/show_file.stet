@@ -2,6 +2,7 @@
 import ./angles { degree, full_turn, half_turn }
 import ./clock { Rate, Time }
 import ./show { Area, Axis, Lamp, Point, Route, Show, Waypoint, step_for }
+import ./waypoint_line { usual_waypoint }
 
 pub data Mistake { line: Int?, message: Text }
 
@@ -136,16 +137,44 @@ fn Line.waypoint(edit self, rate: Rate) -> Waypoint {
   Waypoint { tick: time.tick(rate), at: @point(@word("a point")) }
 }
 
-// Reads the rest of a route's line, and then the waypoints below it.
-fn Line.route(edit self, name: Str, rate: Rate, edit below: Deque<Line>) -> Route {
-  height = @height()
-  var waypoints = List<Waypoint>()
-  while below.first() is some(next) and next.is_waypoint() {
-    var line = below.pop_front() else panic("there's a first line")
+// A file's lines, and how many have been read.
+type Lines { all: [Str], used: Size = 0 }
+
+// Returns none for a line with no words.
+fn line_of(text: Str, number: Int) -> Line? {
+  words = text.cut('#').0.words().list()
+  if words.is_empty() { none } else { Line { number, words } }
+}
+
+// Returns none at a line that isn't a waypoint, and leaves that unread.
+fn Lines.waypoint(edit self, rate: Rate) -> Waypoint? {
+  while @all.get(@used) is some(text) {
+    @used += 1
+    if usual_waypoint(text, rate) is some(waypoint) { return waypoint }
+    var line = line_of(text, @used) else continue
+    if not line.is_waypoint() {
+      @used -= 1
+      break
+    }
+
     waypoint = line.waypoint(rate)
     line.finish()
+    return waypoint
+  }
+
+  none
+}
+
+// Reads the rest of a route's line, and then the waypoints below it.
+fn Line.route(edit self, name: Str, rate: Rate, edit below: Lines) -> Route {
+  height = @height()
+  var waypoints = List<Waypoint>()
+  while below.waypoint(rate) is some(waypoint) {
     if waypoints.last() is some(previous) and waypoint.tick <= previous.tick {
-      fail line.mistake("a waypoint must be at least a frame later than the one before")
+      fail Mistake {
+        line: below.used,
+        message: "a waypoint must be at least a frame later than the one before",
+      }
     }
 
     waypoints.push(waypoint)
@@ -156,16 +185,13 @@ fn Line.route(edit self, name: Str, rate: Rate, edit below: Deque<Line>) -> Rout
 }
 
 pub fn parse(text: Str) -> Show fails Mistake {
-  var lines = Deque<Line>()
-  for index, line in text.trim_prefix("\u{feff}").lines() {
-    words = line.cut('#').0.words().list()
-    if not words.is_empty() { lines.push_back(Line { number: index + 1, words }) }
-  }
-
+  all = text.trim_prefix("\u{feff}").lines()
+  var lines = Lines { all }
   var show = Show { rate: default_rate, lamps: [], areas: [], routes: [] }
   var names = Set<Text>(), is_first = true
-  while lines.pop_front() is some(next) {
-    var line = copy next
+  while all.get(lines.used) is some(next) {
+    lines.used += 1
+    var line = line_of(next, lines.used) else continue
     keyword = line.word("a keyword")
     match keyword {
       "rate" if is_first => show.rate = line.rate()

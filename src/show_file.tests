@@ -96,3 +96,21 @@ test "a damaged file is read or refused, and never crashes" (position: u16, inse
   bytes.extend(rest)
   _ = parse(bytes.utf8_lossy()) catch _ { return }
 }
+
+test "the quick reader of waypoints agrees with the full one, with any byte changed or added" {
+  for usual in ["  47:59:59.999 -1000,999.125", "0:00:01   3.5,-0.25"] {
+    expect usual_waypoint(usual, 44) is not none
+    for at in 0..=usual.size {
+      for put in ["", "0", "6", "9", " ", ":", ".", ",", "-", "+", "e", "#"] {
+        for text in [
+          "{usual[..at]}{put}{usual[at..]}",
+          "{usual[..max(at - 1, 0)]}{put}{usual[at..]}",
+        ] {
+          quick = usual_waypoint(text, 44) else continue
+          var line = line_of(text, 1) else panic("a waypoint has words")
+          expect line.is_waypoint() and line.waypoint(44) == quick and line.is_done()
+        }
+      }
+    }
+  }
+}
