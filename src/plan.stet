@@ -13,7 +13,7 @@ import ./tracker { Mark }
 
 type Planner {
   show: read Show,
-  runs: [Runs],
+  runs: List<Runs>,
   spans: List<Span>,
   diary: Diary,
   unavoidable: Map<Size, Int> = Map(),
@@ -108,14 +108,34 @@ fn marks_of(show: Show, runs: [Runs], stints: [Stint]) -> List<Mark> {
   marks
 }
 
+const routes_at_once = 64
+
 // `darkness` has an item for each lamp.
 pub fn plan(show: Show, darkness: [Darkness]) -> Schedule {
-  (runs, spans) = (find_runs(show, darkness), show.routes.map(route => route.span()))
-  var planner = Planner { show, runs, spans, diary: Diary(show) }
-  for route in 0..show.routes.size { planner.add_route(route) }
+  spans = show.routes.map(route => route.span())
+  var planner = Planner {
+    show,
+    runs: find_runs(show, darkness, 0, routes_at_once),
+    spans,
+    diary: Diary(show),
+  }
 
-  starts = starts_by_route(show, planner.diary)
-  var by_lamp = planner.diary.by_lamp
+  // Planning leaves cores idle, so they find the runs of the routes that come next.
+  for first in 0..show.routes.size by routes_at_once {
+    end = planner.runs.size
+    (_, next) = parallel.both_complete(
+      () => {
+        for route in first..end { planner.add_route(route) }
+      },
+      () => find_runs(show, darkness, end, routes_at_once),
+    )
+
+    planner.runs.append(next)
+  }
+
+  Planner { runs, diary, .. } = take planner
+  starts = starts_by_route(show, diary)
+  var by_lamp = diary.by_lamp
   by_lamp.parallel_each((_, edit stints) => linger(show, runs, starts, edit stints))
   Schedule { marks: parallel.map(by_lamp, stints => marks_of(show, runs, stints)), by_lamp }
 }

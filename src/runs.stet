@@ -110,9 +110,15 @@ fn Runs.add_lamp(edit self, runs: [Run], marks: [Mark]) {
   @by_lamp.push(Shelf { start: u32(@all.size - runs.size), end: u32(@all.size), longest })
 }
 
-// Returns the runs of each route. `darkness` has an item for each lamp.
-pub fn find_runs(show: Show, darkness: [Darkness]) -> List<Runs> {
-  parallel.filled_by(show.routes.size, route => {
+// Returns the runs of up to `count` routes, from `first` on. `darkness` has an item for each lamp.
+pub fn find_runs(
+  show: Show,
+  darkness: [Darkness],
+  first: Size = 0,
+  count: Int = Int.max_value(),
+) -> List<Runs> {
+  parallel.filled_by(min(count, show.routes.size - first), index => {
+    route = first + index
     var runs = Runs { route, legs: LegIndex(show.routes[route]) }
     legs = legs_of(show.routes[route])
     by_lamp =
