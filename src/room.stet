@@ -93,10 +93,9 @@ fn Newcomer.rehearse(self, diary: Diary, rivals: [Rival], wanted: Int) -> List<A
   attempts
 }
 
-const groups = 4
-
 // Returns the positions at which the groups start and end. Each has about as much time to plan.
 fn group_bounds(rivals: [Rival]) -> List<Int> {
+  groups = (rivals.size / 50).clamp(4, 16)
   total = rivals.sum(rival => rival.shared.length())
   var bounds: List<Int> = [0], passed = 0
   for index, rival in rivals {
@@ -121,7 +120,9 @@ fn Changes.affect(self, attempt: Attempt) -> Bool {
 // Makes at least one of the attempts, and returns how many. It stops at a rehearsal that's of no
 // use.
 fn Newcomer.make_attempts(self, edit diary: Diary, rivals: [Rival], edit wanted: Int) -> Int {
-  bounds = group_bounds(rivals)
+  // A swap over a long time would spoil the rehearsals of many short ones, so those wait for it.
+  far_shorter = rivals.find_where(rival => 32 * rival.shared.length() < rivals[0].shared.length())
+  bounds = group_bounds(rivals[..(far_shorter else rivals.size)])
   rehearsals = parallel.filled_by(
     bounds.size - 1,
     group => @rehearse(diary, rivals[bounds[group]..bounds[group + 1]], wanted),

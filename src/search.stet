@@ -8,6 +8,7 @@
 // nothing for the other legs, since they can neither come from such a leg nor be beaten by one.
 import ./diary { Diary, Opening }
 import ./outlook { one_stint, unlit_tick }
+import ./poses { shutter_frames }
 import ./runs { Runs, shortest_run }
 import ./show { Show, Span }
 import ./timing { earliest_return }
@@ -46,6 +47,8 @@ data Slot {
   unbeaten: i32 = nothing,  // The latest leg that it has kept.
   offered: i32 = nothing,   // The latest of its legs that tried all the later openings.
   held_up: i32 = nothing,   // The last of those openings whose lamp that leg had left unrested.
+  relieved: i32 = nothing,  // The latest opening of its own lamp that it was timed from,
+  relief: i32 = nothing,    // and the first tick at which it can follow that.
   first_bar: Cost,          // A leg that costs this much is no use at its first tick.
   later_bar: Int,           // Nor is one of this rank at any tick that's still to come.
 }
@@ -149,29 +152,38 @@ inline fn Search.last_lit(self, source: Source, lamp: i32, tick: Int) -> Handove
   handover
 }
 
+inline fn Search.is_hopeless(edit self, leg: Leg, now: Int) -> Bool {
+  leg.cost >= @best
+    or leg.cost.rank >= @slots[leg.opening].later_bar
+    or @is_beaten(leg, nothing, now)
+}
+
 // Adds a leg that joins the opening as soon as it can, from `soonest` on, if that's worth keeping.
 fn Search.try_joining(edit self, source: Source, opening: Size, soonest: Int) {
-  (last, lamp) = (Int(@slots[opening].last), @slots[opening].lamp)
-  if lamp == source.handover.lamp and last - Int(source.lit_until) <= @shortest { return }
+  slot = @slots[opening]
+  (last, rest, lamp) = (Int(slot.last), slot.rest, slot.lamp)
+  is_same_lamp = lamp == source.handover.lamp
+  is_timed = is_same_lamp and slot.relieved == source.handover.opening
+  ready = if is_timed { Int(slot.relief) } else { Int(source.lit_until) + shutter_frames }
+  hoped = if is_same_lamp { max(soonest, ready) } else { soonest }
+  if is_same_lamp and last - hoped < @shortest { return }
 
   // Most legs can be dismissed before the cost of working out any pose.
-  var leg = source.joining(opening, @slots[opening], soonest)
-  if leg.cost >= @best or @is_beaten(leg, nothing, source.now) { return }
+  var leg = source.joining(opening, slot, hoped)
+  if @is_hopeless(leg, source.now) { return }
 
-  if @last_lit(source, lamp, soonest) is some(left)
-      and left.ended + @slots[opening].rest > soonest {
-    start = @earliest_start(left, opening, soonest)
-    if start > soonest {
-      if lamp != source.handover.lamp {
-        edit held_up = @slots[source.handover.opening].held_up
-        held_up = max(held_up, i32(opening))
-      }
-
-      if start >= last { return }
-      leg = source.joining(opening, @slots[opening], start)
-      if leg.cost >= @best or leg.cost.rank >= @slots[opening].later_bar { return }
-      if @is_beaten(leg, nothing, source.now) { return }
+  if not is_timed and @last_lit(source, lamp, hoped) is some(left) and left.ended + rest > hoped {
+    start = @earliest_start(left, opening, hoped)
+    if is_same_lamp {
+      (@slots[opening].relieved, @slots[opening].relief) = (left.opening, i32(start))
+    } else if start > hoped {
+      edit held_up = @slots[source.handover.opening].held_up
+      held_up = max(held_up, i32(opening))
     }
+
+    if start >= last { return }
+    leg = source.joining(opening, @slots[opening], start)
+    if start > hoped and @is_hopeless(leg, source.now) { return }
   }
 
   is_flash = leg.from.ended != leg.start and last - Int(leg.start) < @shortest
@@ -183,7 +195,7 @@ fn Search.try_joining(edit self, source: Source, opening: Size, soonest: Int) {
 
 fn Search.earliest_start(self, left: Handover, opening: Size, soonest: Int) -> Int {
   slot = @slots[opening]
-  within = Span { first: max(soonest, Int(left.ended)), last: slot.last - 1 }
+  within = Span { first: soonest, last: slot.last - 1 }
   earliest_return(
     @problem.show,
     @problem.runs,
