@@ -83,8 +83,10 @@ fn solve_in_sections(problem: Problem) -> List<Opening> {
 // A route's stints in order. Each starts as the one before it ends, or later.
 pub data Relay { stints: List<Stint>, unlit: Int }
 
-// A span with fewer openings than this isn't worth cutting into sections.
-const many_openings = 1000
+// A section can't forget how it began until the lamps have had a few rests.
+fn is_worth_cutting(problem: Problem) -> Bool {
+  problem.openings.size >= 1000 and problem.span.length() > 64 * problem.diary.longest_rest()
+}
 
 // Plans a span of a route, unless that leaves more than `most_unlit` ticks unlit.
 pub fn plan_relay_within(
@@ -104,7 +106,7 @@ pub fn plan_relay_within(
   full = Problem { show, runs, diary, span, openings, after: outlook.after, budget }
   (useful, narrow) = outlook.narrowed(openings, span)
   var parts = solve(Problem { ..full, openings: useful, after: narrow.after, budget: narrow.whole })
-    else (if openings.size < many_openings { try solve(full) } else { solve_in_sections(full) })
+    else (if is_worth_cutting(full) { solve_in_sections(full) } else { try solve(full) })
   parts.reverse()
   unlit = span.length() - parts.sum(part => part.span.length())
   if unlit > most_unlit { none } else { Relay { stints: stints_of(show, runs, parts), unlit } }

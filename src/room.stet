@@ -75,6 +75,7 @@ fn Newcomer.attempt(self, diary: Diary, rival: Rival) -> Attempt {
 
 // Makes the attempts in order on a copy of the diary, until they have gained what's wanted.
 fn Newcomer.rehearse(self, diary: Diary, rivals: [Rival], wanted: Int) -> List<Attempt> {
+  if rivals is [only] { return [@attempt(diary, only)] }
   var shared = rivals[0].shared
   for rival in rivals { shared = shared.joined_with(rival.shared) }
   var reach = shared

@@ -123,8 +123,9 @@ pub fn find_runs(
     legs = legs_of(show.routes[route])
     by_lamp =
       parallel.filled_by(show.lamps.size, lamp => runs.find(show, darkness[lamp], legs, lamp))
-    runs.all.reserve(by_lamp.sum(found => found.0.size))
-    runs.by_lamp.reserve(by_lamp.size)
+    runs.all.reserve_exact(by_lamp.sum(found => found.0.size))
+    runs.marks.reserve_exact(by_lamp.sum(found => found.1.size))
+    runs.by_lamp.reserve_exact(by_lamp.size)
     for (found, marks) in by_lamp { runs.add_lamp(found, marks) }
     runs
   })

@@ -64,6 +64,9 @@ pub data Problem {
   budget: Int,
 }
 
+// A search drops the legs that it has no more use for whenever it has made about this many.
+const sweep_after = 1000
+
 pub type Search {
   problem: Problem,
   shortest: Int,
@@ -72,6 +75,8 @@ pub type Search {
   begun: Size = 0,
   current: List<i32> = [],  // Those of the first `begun` openings that haven't ended.
   legs: List<Leg> = [],
+  pinned: Size = 0,  // How many legs have to keep their positions.
+  sweep_at: Size = sweep_after,
   waiting: Heap<Int> = Heap(),  // The legs to extend, each as its start and then its position.
   best: Cost,                   // The cost of the best way found to the end of the span.
   last_leg: i32 = nothing,      // That way's.
@@ -152,6 +157,10 @@ inline fn Search.last_lit(self, source: Source, lamp: i32, tick: Int) -> Handove
   handover
 }
 
+inline fn Search.queue(edit self, position: Int) {
+  @waiting.push((Int(@legs[position].start) << 32) + position, (a, b) => a < b)
+}
+
 inline fn Search.is_hopeless(edit self, leg: Leg, now: Int) -> Bool {
   leg.cost >= @best
     or leg.cost.rank >= @slots[leg.opening].later_bar
@@ -189,8 +198,8 @@ fn Search.try_joining(edit self, source: Source, opening: Size, soonest: Int) {
   is_flash = leg.from.ended != leg.start and last - Int(leg.start) < @shortest
   if is_flash { return }
   leg.rival = replace(edit @slots[opening].unbeaten, i32(@legs.size))
-  @waiting.push((Int(leg.start) << 32) + @legs.size, (a, b) => a < b)
   @legs.push(leg)
+  @queue(@legs.size - 1)
 }
 
 fn Search.earliest_start(self, left: Handover, opening: Size, soonest: Int) -> Int {
@@ -207,16 +216,16 @@ fn Search.earliest_start(self, left: Handover, opening: Size, soonest: Int) -> I
   )
 }
 
-// Tries the openings that have begun, and forgets those that are too near their ends to join.
+// Tries the openings that have begun, and forgets those that have ended.
 inline fn Search.try_current_openings(edit self, source: Source) {
   (start, rank) = (source.now + 1, source.cost.rank + one_stint)
   var kept = 0
   for index in 0..@current.size {
     opening = @current[index]
-    is_open = Int(@slots[opening].last) > start
+    last = Int(@slots[opening].last)
     @current[kept] = opening
-    kept += Int(is_open)
-    if is_open & (rank < @slots[opening].later_bar) { @try_joining(source, opening, start) }
+    kept += Int(last > source.now)
+    if (last > start) & (rank < @slots[opening].later_bar) { @try_joining(source, opening, start) }
   }
 
   @current.truncate(kept)
@@ -312,6 +321,62 @@ pub fn Search.new(problem: Problem) -> Search {
   search
 }
 
+// Those that it has looked at, and that go on after the tick.
+fn Search.live_openings(self, tick: Int) -> List<i32> {
+  var openings = @current + List.filled_by(@slots.size - @begun, i => i32(@begun + i))
+  openings.retain(opening => @slots[opening].last > tick)
+  openings
+}
+
+fn Search.unbeaten_legs(self, openings: [i32]) -> List<i32> {
+  var positions = List<i32>()
+  for opening in openings {
+    var position = @slots[opening].unbeaten
+    while position != nothing {
+      positions.push(position)
+      position = @legs[position].rival
+    }
+  }
+
+  positions
+}
+
+// Keeps only the legs that lead to a live opening or to the best way, in the same order.
+fn Search.sweep(edit self, now: Int) {
+  // These two lists start with an item for `nothing`.
+  var is_kept = List.filled(@legs.size + 1, false), moved = List.filled(@legs.size + 1, nothing)
+  live = @live_openings(now)
+  is_kept[..@pinned + 1].fill(true)
+  for position in @unbeaten_legs(live) + [@last_leg] { is_kept[position + 1] = true }
+  for position, leg in reverse @legs {
+    if is_kept[position + 1] { is_kept[leg.from.leg + 1] = true }
+  }
+
+  var count = 0
+  for position in 0..@legs.size {
+    if not is_kept[position + 1] { continue }
+    leg = @legs[position]
+    @legs[count] = Leg {
+      ..leg,
+      from: Handover { ..leg.from, leg: moved[leg.from.leg + 1] },
+      rival: moved[leg.rival + 1],
+    }
+
+    moved[position + 1] = i32(count)
+    count += 1
+  }
+
+  @legs.truncate(count)
+  (@last_leg, @sweep_at) = (moved[@last_leg + 1], 2 * count + sweep_after)
+  for opening in live {
+    edit slot = @slots[opening]
+    (slot.unbeaten, slot.offered) = (moved[slot.unbeaten + 1], moved[slot.offered + 1])
+  }
+
+  waiting = replace(edit @waiting, Heap())
+  for key in waiting.unordered() { @queue(moved[i32.wrap(key) + 1]) }
+}
+
 // Extends each leg that starts before the tick.
 pub fn Search.run_until(edit self, tick: Int) {
   while @waiting.peek() is some(key) and (key >> 32) < tick {
@@ -329,6 +394,7 @@ pub fn Search.run_until(edit self, tick: Int) {
     }
 
     @extend(position)
+    if @legs.size >= @sweep_at { @sweep(now) }
   }
 }
 
@@ -363,27 +429,22 @@ pub data Checkpoint {
   legs: Size,            // How many there had been in all.
 }
 
-// The search has been run until this tick.
-pub fn Search.checkpoint(self, tick: Int) -> Checkpoint {
-  count = i32(@problem.openings.size)
-  var state = State {}, positions = List<i32>()
-  for opening in @current + List.filled_by(@slots.size - @begun, i => i32(@begun + i)) {
-    slot = @slots[opening]
-    if slot.last <= tick { continue }
-    if slot.first <= tick { state.openings.push(opening - count) }
-    var position = slot.unbeaten
-    while position != nothing {
-      positions.push(position)
-      position = @legs[position].rival
-    }
-  }
-
-  positions.sort()
+// The search has been run until this tick. Its legs so far keep their positions from now on.
+pub fn Search.checkpoint(edit self, tick: Int) -> Checkpoint {
+  @sweep(tick)
+  @pinned = @legs.size
+  (count, live) = (i32(@problem.openings.size), @live_openings(tick))
+  begun = live.filter(opening => @slots[opening].first <= tick)
+  var state = State { openings: begun.map(opening => opening - count) }
+  positions = @unbeaten_legs(live).sorted()
   for position in positions {
     leg = @legs[position]
     var handovers = List<Handover>(), handover = leg.from
     while handover.rested > tick {
-      handovers.push(Handover { ..handover, leg: nothing, opening: handover.opening - count })
+      if not handovers.any(later => later.lamp == handover.lamp) {
+        handovers.push(Handover { ..handover, leg: nothing, opening: handover.opening - count })
+      }
+
       handover = @legs[handover.leg].from
     }
 

@@ -181,6 +181,7 @@ fn Line.route(edit self, name: Str, rate: Rate, edit below: Lines) -> Route {
   }
 
   if waypoints.size < 2 { fail @mistake("a route needs at least two waypoints") }
+  waypoints.shrink_to_fit()
   Route { name, height, waypoints }
 }
 
