@@ -6,8 +6,19 @@ import ./runs { Runs, shortest_run }
 import ./show { Lamp, Show, Span }
 import ./timing { Move, time_moves }
 
+// Where a lamp is as a stint starts or ends. Stints are copied often, so their fields are narrow.
+pub data End { tick: i32, pan: i32, tilt: i32 }
+
+pub fn End.new(tick: Int, pose: Pose) -> End {
+  End { tick: i32(tick), pan: i32(pose.pan), tilt: i32(pose.tilt) }
+}
+
+pub fn End.pose(self) -> Pose { Pose { pan: @pan, tilt: @tilt } }
+
 // A part of a run for which its lamp is lit. `run` is a position in the route's runs.
-pub data Stint { lamp: Size, route: Size, run: Size, span: Span, first: Pose, last: Pose }
+pub data Stint { lamp: u32, route: u32, run: u32, first: End, last: End }
+
+pub fn Stint.span(self) -> Span { Span { first: @first.tick, last: @last.tick } }
 
 // A part of a run that its lamp is free for, with time to get there and to get away.
 pub data Opening { run: Size, span: Span }
@@ -34,7 +45,13 @@ pub simd fn stints_of(show: Show, runs: Runs, parts: [Opening]) -> List<Stint> {
       (run, span, lamp) = (part.run, part.span, runs.all[part.run].lamp)
       first = anchored(show.lamps[lamp], runs.anchor(run, span.first), aims.at(2 * index))
       last = anchored(show.lamps[lamp], runs.anchor(run, span.last), aims.at(2 * index + 1))
-      stints.push(Stint { lamp, route: runs.route, run, span, first, last })
+      stints.push(Stint {
+        lamp,
+        route: u32(runs.route),
+        run: u32(run),
+        first: End(span.first, first),
+        last: End(span.last, last),
+      })
     }
   }
 
@@ -57,7 +74,7 @@ pub fn Diary.longest_rest(self) -> Int { @rests.max() else panic("a show has a l
 pub fn Diary.during(self, lamp: Size, span: Span) -> [Stint] {
   stints = @by_lamp[lamp]
   stints[
-    stints.partition_point(stint => stint.span.last <= span.first)..@after(lamp, span.last - 1)
+    stints.partition_point(stint => stint.span().last <= span.first)..@after(lamp, span.last - 1)
   ]
 }
 
@@ -75,18 +92,18 @@ pub inline fn Diary.excerpt(self, span: Span, keep: fn(Stint) -> Bool) -> Diary 
 
 // The position of the lamp's first stint that starts after this tick.
 fn Diary.after(self, lamp: Size, tick: Int) -> Size {
-  @by_lamp[lamp].partition_point(stint => stint.span.first <= tick)
+  @by_lamp[lamp].partition_point(stint => stint.span().first <= tick)
 }
 
 pub fn Diary.book(edit self, stints: [Stint]) {
   for stint in stints {
-    @by_lamp[stint.lamp].insert(@after(stint.lamp, stint.span.first), stint)
+    @by_lamp[stint.lamp].insert(@after(stint.lamp, stint.span().first), stint)
   }
 }
 
 pub fn Diary.cancel(edit self, stints: [Stint]) {
   for stint in stints {
-    booked = @by_lamp[stint.lamp].remove(@after(stint.lamp, stint.span.first) - 1)
+    booked = @by_lamp[stint.lamp].remove(@after(stint.lamp, stint.span().first) - 1)
     if booked != stint { panic("only a stint that was booked is canceled") }
   }
 }
@@ -94,9 +111,9 @@ pub fn Diary.cancel(edit self, stints: [Stint]) {
 // Whether a lamp could light anything between two stints. That would stop it twice more for its
 // shutter, and its motors are no faster while it's lit.
 inline fn has_room(lamp: Lamp, before: Stint, after: Stint) -> Bool {
-  frames = after.span.first - before.span.last - 2 * shutter_frames
-  ((after.first.pan - before.last.pan).abs() <= frames * lamp.pan.step)
-    & ((after.first.tilt - before.last.tilt).abs() <= frames * lamp.tilt.step)
+  frames = after.span().first - before.span().last - 2 * shutter_frames
+  ((after.first.pose().pan - before.last.pose().pan).abs() <= frames * lamp.pan.step)
+    & ((after.first.pose().tilt - before.last.pose().tilt).abs() <= frames * lamp.tilt.step)
 }
 
 // The time that a lamp may have free before its stint at position `next`.
@@ -108,12 +125,12 @@ inline fn Diary.find_breaks(self, show: Show, lamp: Size, within: Span, edit bre
   for next in @after(lamp, within.first)..=stints.size {
     var span = within
     if next > 0 {
-      span.first = max(span.first, stints[next - 1].span.last + shutter_frames)
+      span.first = max(span.first, stints[next - 1].span().last + shutter_frames)
     }
 
     if span.first >= within.last { return }
     if next < stints.size {
-      span.last = min(span.last, stints[next].span.first - shutter_frames)
+      span.last = min(span.last, stints[next].span().first - shutter_frames)
     }
 
     is_full =
@@ -167,13 +184,13 @@ fn Diary.openings_of(
     (stints, rest) = (@by_lamp[lamp][..], @rests[lamp])
     @each_candidate(show, runs, lamp, breaks, (opening, next) => {
       (run, span) = (opening.run, opening.span)
-      if stints.get(next - 1) is some(before) and before.span.last + rest > span.first {
-        moves.push(Move.joining(run, span, before.span.last, before.last, rest))
+      if stints.get(next - 1) is some(before) and before.span().last + rest > span.first {
+        moves.push(Move.joining(run, span, before.span().last, before.last.pose(), rest))
         owners.push(found.size)
       }
 
-      if stints.get(next) is some(after) and span.last + rest > after.span.first {
-        moves.push(Move.leaving(run, span, after.span.first, after.first, rest))
+      if stints.get(next) is some(after) and span.last + rest > after.span().first {
+        moves.push(Move.leaving(run, span, after.span().first, after.first.pose(), rest))
         owners.push(found.size)
       }
 

@@ -49,9 +49,10 @@ test "the openings are the ticks that a plain version finds free" (seed: u64, ch
     var before = List<Int>(), after = List<Int>()
     for tick in run.span.first..=run.span.last {
       pose = run.pose(tick)
-      if run.lamp != booked.lamp or tick + travel(lamp, pose, booked.first) <= booked.span.first {
+      if run.lamp != booked.lamp
+          or tick + travel(lamp, pose, booked.first.pose()) <= booked.span().first {
         before.push(tick)
-      } else if tick - travel(lamp, booked.last, pose) >= booked.span.last {
+      } else if tick - travel(lamp, booked.last.pose(), pose) >= booked.span().last {
         after.push(tick)
       }
     }

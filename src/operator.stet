@@ -27,17 +27,17 @@ fn toward(axis: Axis, from: Int, goal: Int, frames: Int) -> Int {
 // where it's first needed, or else in the middle of its range.
 fn as_planned(show: Show, schedule: Schedule, index: Size, tick: Int) -> (Pose, Size?) {
   (lamp, stints, marks) = (show.lamps[index], schedule.by_lamp[index], schedule.marks[index])
-  begun = stints.partition_point(stint => stint.span.first <= tick)
+  begun = stints.partition_point(stint => stint.span().first <= tick)
   stint = stints.get(begun - 1) else {
     middle = Pose {
       pan: (lamp.pan.low + lamp.pan.high) / 2,
       tilt: (lamp.tilt.low + lamp.tilt.high) / 2,
     }
 
-    return (stints.first()?.first else middle, none)
+    return (stints.first()?.first.pose() else middle, none)
   }
 
-  if tick <= stint.span.last {
+  if tick <= stint.span().last {
     (route, mark) =
       (show.routes[stint.route], marks[marks.partition_point(mark => mark.tick <= tick) - 1])
     return (
@@ -46,9 +46,10 @@ fn as_planned(show: Show, schedule: Schedule, index: Size, tick: Int) -> (Pose, 
     )
   }
 
-  (goal, frames) = (stints.get(begun)?.first else stint.last, tick - stint.span.last - 1)
-  pan = toward(lamp.pan, stint.last.pan, goal.pan, frames)
-  (Pose { pan, tilt: toward(lamp.tilt, stint.last.tilt, goal.tilt, frames) }, none)
+  (goal, frames) =
+    (stints.get(begun)?.first.pose() else stint.last.pose(), tick - stint.span().last - 1)
+  pan = toward(lamp.pan, stint.last.pose().pan, goal.pan, frames)
+  (Pose { pan, tilt: toward(lamp.tilt, stint.last.pose().tilt, goal.tilt, frames) }, none)
 }
 
 // The state that the schedule expects a lamp to be in just before this tick.
@@ -194,10 +195,10 @@ fn Operator.light(edit self, show: Show, subject: Size, last: Int, edit page: Pa
 
 // Fills in the lamp's part of the page. `stints` are all of the lamp's.
 pub fn Operator.run(edit self, show: Show, stints: [Stint], edit page: Page) {
-  for stint in stints[stints.partition_point(stint => stint.span.last < @tick)..] {
+  for stint in stints[stints.partition_point(stint => stint.span().last < @tick)..] {
     if @tick > @span.last { return }
-    @wait_at(stint.first, min(stint.span.first - 1, @span.last), edit page)
-    @light(show, stint.route, min(stint.span.last, @span.last), edit page)
+    @wait_at(stint.first.pose(), min(stint.span().first - 1, @span.last), edit page)
+    @light(show, stint.route, min(stint.span().last, @span.last), edit page)
   }
 
   @wait_at(@head.pose, @span.last, edit page)

@@ -1,10 +1,11 @@
 // The planner as it was before it was tuned. It tries every leg, works out every pose exactly, and
 // does one thing at a time. The fast one has to book the same stints.
-import ./diary { Stint }
 import ./plain_runs { Run, plain_runs_of }
 import ./poses { Pose, longest_travel, travel }
 import ./runs { shortest_run }
 import ./show { Show, Span }
+
+pub data Stint { lamp: Size, route: Size, run: Size, span: Span, first: Pose, last: Pose }
 
 fn stint_of(show: Show, runs: [Run], index: Size, span: Span) -> Stint {
   run = runs[index]

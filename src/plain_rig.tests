@@ -78,14 +78,14 @@ fn Operator.new(lamp: Lamp, darkness: Darkness, stints: [Stint]) -> Operator {
     tilt: (lamp.tilt.low + lamp.tilt.high) / 2,
   }
 
-  Operator { head: Head(lamp, darkness, stints.first()?.first else middle), stints }
+  Operator { head: Head(lamp, darkness, stints.first()?.first.pose() else middle), stints }
 }
 
 // An unlit lamp makes for its next stint at once, and waits there.
 fn Operator.order(edit self, show: Show, tick: Int) -> Order {
-  while @stints.get(@done) is some(stint) and stint.span.last < tick { @done += 1 }
+  while @stints.get(@done) is some(stint) and stint.span().last < tick { @done += 1 }
   stint = @stints.get(@done) else return Order { goal: @head.pose, subject: none }
-  if tick < stint.span.first { return Order { goal: stint.first, subject: none } }
+  if tick < stint.span().first { return Order { goal: stint.first.pose(), subject: none } }
 
   route = show.routes[stint.route]
   aim = aim_at(@head.lamp, route.position(tick), route.height)

@@ -2,7 +2,7 @@
 // loses light to a later one, though it may be moved to other lamps to make room.
 import parallel
 import ./darkness { Darkness }
-import ./diary { Diary, Opening, Stint, stints_of }
+import ./diary { Diary, End, Opening, Stint, stints_of }
 import ./poses { anchor_of, longest_travel }
 import ./relay { plan_relay }
 import ./room { Newcomer, Rival }
@@ -56,7 +56,7 @@ fn Planner.add_route(edit self, route: Size) {
 fn starts_by_route(show: Show, diary: Diary) -> List<List<Int>> {
   var starts = List.filled(show.routes.size, List<Int>())
   for stints in diary.by_lamp {
-    for stint in stints { starts[stint.route].push(stint.span.first) }
+    for stint in stints { starts[stint.route].push(stint.span().first) }
   }
 
   for edit ticks in starts { ticks.sort() }
@@ -67,7 +67,7 @@ fn starts_by_route(show: Show, diary: Diary) -> List<List<Int>> {
 // allow, so that a handover is a blend and not a cut.
 fn linger(show: Show, runs: [Runs], starts: [List<Int>], edit stints: [Stint]) {
   for index in 0..stints.size {
-    (route, run, span) = (stints[index].route, stints[index].run, stints[index].span)
+    (route, run, span) = (stints[index].route, stints[index].run, stints[index].span())
     var last = runs[route].all[run].span().last
     if starts[route].get(starts[route].partition_point(tick => tick <= span.first)) is some(next) {
       last = min(last, next + show.rate.ceil_div(2))
@@ -80,14 +80,14 @@ fn linger(show: Show, runs: [Runs], starts: [List<Int>], edit stints: [Stint]) {
         runs[route],
         run,
         within,
-        booked.span.first,
-        booked.first,
+        booked.span().first,
+        booked.first.pose(),
         longest_travel(show.lamps[booked.lamp]),
       )
     }
 
     if last != span.last {
-      (stints[index].span.last, stints[index].last) = (last, runs[route].pose(show, run, last))
+      stints[index].last = End(last, runs[route].pose(show, run, last))
     }
   }
 }
@@ -98,11 +98,11 @@ pub data Schedule { by_lamp: List<List<Stint>>, marks: List<List<Mark>> }
 fn marks_of(show: Show, runs: [Runs], stints: [Stint]) -> List<Mark> {
   var marks = List<Mark>()
   for stint in stints {
-    anchor = anchor_of(show.lamps[stint.lamp], stint.first)
-    marks.push(Mark { tick: i32(stint.span.first), anchor: i32(anchor) })
+    anchor = anchor_of(show.lamps[stint.lamp], stint.first.pose())
+    marks.push(Mark { tick: i32(stint.span().first), anchor: i32(anchor) })
     later = runs[stint.route].marks_of(stint.run)
-    from = later.partition_point(mark => mark.tick <= stint.span.first)
-    marks.extend(later[from..later.partition_point(mark => mark.tick <= stint.span.last)])
+    from = later.partition_point(mark => mark.tick <= stint.span().first)
+    marks.extend(later[from..later.partition_point(mark => mark.tick <= stint.span().last)])
   }
 
   marks

@@ -1,13 +1,13 @@
 import ./darkness { darkness_by_lamp, is_clear_between }
 import ./helpers { head, odd_show, procession, random_show, show_of }
-import ./plain_plan { plain_plan }
+import ./plain_plan as plain
 import ./poses { aim_at, follow, is_in_reach, is_off_the_stops, is_one_step, travel }
 
 // For each lamp, the route and the first and last ticks of each stint.
 fn bookings(text: Str) -> List<List<(Size, Int, Int)>> {
   show = show_of(text)
   plan(show, darkness_by_lamp(show)).by_lamp
-    .map(stints => stints.map(stint => (stint.route, stint.span.first, stint.span.last)))
+    .map(stints => stints.map(stint => (Size(stint.route), stint.span().first, stint.span().last)))
 }
 
 test "the old lamp stays on for half a second after the new one is on" {
@@ -53,8 +53,8 @@ test "a lamp always has time to get from one stint to the next" (seed: u64) {
   show = random_show(seed)
   for lamp, stints in plan(show, darkness_by_lamp(show)).by_lamp {
     for i in 1..stints.size {
-      needed = travel(show.lamps[lamp], stints[i - 1].last, stints[i].first)
-      expect stints[i - 1].span.last + needed <= stints[i].span.first
+      needed = travel(show.lamps[lamp], stints[i - 1].last.pose(), stints[i].first.pose())
+      expect stints[i - 1].span().last + needed <= stints[i].span().first
     }
   }
 }
@@ -63,7 +63,7 @@ fn lit_frames(show: Show, route: Size) -> Int {
   stints = plan(show, darkness_by_lamp(show)).by_lamp.flat_map(booked => booked)
   span = show.routes[route].span()
   List.filled_by(span.length(), i => span.first + i).count(tick => {
-    stints.any(stint => stint.route == route and stint.span.first <= tick < stint.span.last)
+    stints.any(stint => stint.route == route and stint.span().first <= tick < stint.span().last)
   })
 }
 
@@ -80,27 +80,40 @@ test "a lamp goes out before the next is on only if it can't stay another frame"
   for index, stints in diary.by_lamp {
     lamp = show.lamps[index]
     for position, stint in stints {
-      (route, end) = (show.routes[stint.route], stint.span.last)
+      (route, end) = (show.routes[stint.route], stint.span().last)
       is_relieved = everything.any(
-        other => other.route == stint.route and other.span.first <= end < other.span.last
+        other => other.route == stint.route and other.span().first <= end < other.span().last
       )
       if is_relieved or end == route.span().last { continue }
 
       at = route.position(end + 1)
-      pose = follow(lamp, stint.last, aim_at(lamp, at, route.height))
+      pose = follow(lamp, stint.last.pose(), aim_at(lamp, at, route.height))
       could_follow = is_in_reach(lamp, at, route.height)
         and is_off_the_stops(lamp, pose)
-        and is_one_step(lamp, stint.last, pose)
-        and is_clear_between(darkness[index].beam(stint.last), darkness[index].beam(pose))
+        and is_one_step(lamp, stint.last.pose(), pose)
+        and is_clear_between(darkness[index].beam(stint.last.pose()), darkness[index].beam(pose))
       is_needed = stints.get(position + 1) is some(next)
-        and end + 1 + travel(lamp, pose, next.first) > next.span.first
+        and end + 1 + travel(lamp, pose, next.first.pose()) > next.span().first
       expect not could_follow or is_needed
     }
   }
 }
 
 fn expect_plain_plan(show: Show) {
-  expect plan(show, darkness_by_lamp(show)).by_lamp == plain_plan(show)
+  expected = plain.plain_plan(show)
+  for lamp, stints in plan(show, darkness_by_lamp(show)).by_lamp {
+    expect expected[lamp] == stints.map(stint => {
+      (first, last) = (stint.first.pose(), stint.last.pose())
+      plain.Stint {
+        lamp: stint.lamp,
+        route: stint.route,
+        run: stint.run,
+        span: stint.span(),
+        first,
+        last,
+      }
+    })
+  }
 }
 
 const square: [u8] = embed "../examples/square.show"

@@ -20,15 +20,16 @@ test "a lamp starts in the turn that lasts the whole route" {
     0:00:15 0,10
     """))
   expect relay.unlit == 0
-  expect relay.stints.map(stint => (stint.first.pan, stint.last.pan)) == [(-18_000, 9000)]
+  expect relay.stints.map(stint => (stint.first.pose().pan, stint.last.pose().pan))
+    == [(-18_000, 9000)]
 }
 
 test "a lone lamp goes dark to unwind" {
   show = show_of("lamp A at 0,0 {no_flip}\nroute R height 0\n{laps(1)}")
   relay = relay_of(show)
   [before, after] = relay.stints else panic("expected two stints")
-  expect relay.unlit == after.span.first - before.span.last
-  expect relay.unlit == travel(show.lamps[0], before.last, after.first)
+  expect relay.unlit == after.span().first - before.span().last
+  expect relay.unlit == travel(show.lamps[0], before.last.pose(), after.first.pose())
 }
 
 test "two lamps cover for each other, lap after lap" {
@@ -116,18 +117,18 @@ test "two lamps leave no gap if that's possible, and hand over as seldom as poss
 test "a relay's stints are in order, leave time to travel, and add up" (seed: u64) {
   show = random_show(seed)
   relay = relay_of(show)
-  expect relay.unlit + relay.stints.sum(stint => stint.span.length())
+  expect relay.unlit + relay.stints.sum(stint => stint.span().length())
     == show.routes[0].span().length()
   for index, stint in relay.stints {
-    expect stint.span.length() > 0
+    expect stint.span().length() > 0
     for earlier in relay.stints[..index] {
       needed = if earlier.lamp == stint.lamp {
-        travel(show.lamps[stint.lamp], earlier.last, stint.first)
+        travel(show.lamps[stint.lamp], earlier.last.pose(), stint.first.pose())
       } else {
         0
       }
 
-      expect earlier.span.last + needed <= stint.span.first
+      expect earlier.span().last + needed <= stint.span().first
     }
   }
 }

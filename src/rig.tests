@@ -108,7 +108,7 @@ test "the lamps do all that was planned" (seed: u64) {
   show = random_show(seed)
   planned = plan(show, darkness_by_lamp(show)).by_lamp.flat_map(stints => stints)
   expect performed(show).spells.sorted_by(spell => spell.lamp)
-    == planned.map(stint => Spell { lamp: stint.lamp, route: stint.route, span: stint.span })
+    == planned.map(stint => Spell { lamp: stint.lamp, route: stint.route, span: stint.span() })
 }
 
 test "a lone lamp's unwinding is reported, and a second lamp removes it" {

@@ -19,15 +19,15 @@ pub data Rival { route: Size, shared: Span }
 data Part { route: Size, span: Span, stints: List<Stint> = [] }
 
 fn Part.add(edit self, stint: Stint) {
-  @span = @span.joined_with(stint.span)
+  @span = @span.joined_with(stint.span())
   @stints.push(stint)
 }
 
 fn Part.has(self, stint: Stint) -> Bool {
-  stint.route == @route and stint.span.shared_with(@span).length() > 0
+  stint.route == @route and stint.span().shared_with(@span).length() > 0
 }
 
-fn Part.unlit(self) -> Int { @span.length() - @stints.sum(stint => stint.span.length()) }
+fn Part.unlit(self) -> Int { @span.length() - @stints.sum(stint => stint.span().length()) }
 
 // It lights the newcomer for `gain` more ticks.
 data Swap { gain: Int, canceled: List<Stint>, booked: List<Stint> }
@@ -80,7 +80,7 @@ fn Newcomer.rehearse(self, diary: Diary, rivals: [Rival], wanted: Int) -> List<A
   for rival in rivals { shared = shared.joined_with(rival.shared) }
   var reach = shared
   for lamp in 0..@show.lamps.size {
-    for stint in diary.during(lamp, shared) { reach = reach.joined_with(stint.span) }
+    for stint in diary.during(lamp, shared) { reach = reach.joined_with(stint.span()) }
   }
 
   var draft = diary.excerpt(reach, _ => true), attempts = List<Attempt>(), gained = 0
