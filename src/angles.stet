@@ -46,8 +46,8 @@ inline fn without_gain(n: i32) -> i32 {
 // Negates n if the mask is all ones, and leaves it if the mask is zero.
 inline fn negated_if(mask: i32, n: i32) -> i32 { (n ^ mask) -% mask }
 
-pub inline fn magnitude(n: i32) -> i32 {
-  if n < 0 { 0 -% n } else { n }
+pub inline fn magnitude(n: Change) -> Change {
+  if n < 0 { -n } else { n }
 }
 
 // Rotates each lane's vector onto the positive x axis. That leaves its stretched length in x, and
@@ -64,7 +64,7 @@ inline fn to_polar<n>(edit x: [i32; n], edit y: [i32; n], edit angle: [i32; n]) 
   for i in 0..rotations {
     for k in 0..n {
       (x_step, y_step, is_below) = (y[k] >> i, x[k] >> i, y[k] < 0)
-      x[k] = x[k] +% magnitude(x_step)
+      x[k] = x[k] +% (if x_step < 0 { 0 -% x_step } else { x_step })
       y[k] = if is_below { y[k] +% y_step } else { y[k] -% y_step }
       angle[k] = if is_below { angle[k] -% 2 *% arctangents[i] } else { angle[k] }
     }
@@ -73,7 +73,11 @@ inline fn to_polar<n>(edit x: [i32; n], edit y: [i32; n], edit angle: [i32; n]) 
 
 inline fn rounded(angle: i32) -> i32 { (angle +% (1 << (angle_bits - 1))) >> angle_bits }
 
-pub data Aims<n> { bearing: [i32; n], tilt: [i32; n] }
+// These ranges hold any angle or clearance, and let a few be added with no overflow guard.
+pub type Lane = i32 where -(1 << 22) <= it <= 1 << 22
+pub type Change = i32 where -(1 << 23) <= it <= 1 << 23
+
+pub data Aims<n> { bearing: [Lane; n], tilt: [Lane; n] }
 
 pub inline fn Aims.at<n>(self, lane: Int) -> Aim {
   Aim { bearing: @bearing[lane], tilt: @tilt[lane] }
@@ -94,11 +98,12 @@ pub inline fn aim_batch<n>(east: [Offset; n], north: [Offset; n], down: [Offset;
   }
 
   to_polar(edit x, edit y, edit tilt)
+  var aims = Aims { bearing: [0; n], tilt: [0; n] }
   for k in 0..n {
-    (bearing[k], tilt[k]) = (rounded(bearing[k]), rounded(tilt[k]))
+    (aims.bearing[k], aims.tilt[k]) = (rounded(bearing[k]), rounded(tilt[k]))
   }
 
-  Aims { bearing, tilt }
+  aims
 }
 
 // Returns the direction of a point that's at these offsets from a lamp.
@@ -111,7 +116,7 @@ pub fn aim(east: Offset, north: Offset, down: Offset) -> Aim {
 pub const batch_size = 32
 pub const batch_moves = batch_size - 1
 
-pub type Row = [i32; batch_size]
+pub type Row = [Lane; batch_size]
 
 // Visits the lanes whose bits are set, in order.
 pub inline fn each_lane(mask: u64, visit: fn(Int)) {
@@ -123,8 +128,8 @@ pub inline fn each_lane(mask: u64, visit: fn(Int)) {
 }
 
 // How much each lane has changed since the one before.
-pub inline fn changes(row: Row) -> Row {
-  var before: Row = [0; batch_size], changed: Row = [0; batch_size]
+pub inline fn changes(row: Row) -> [Change; batch_size] {
+  var before: Row = [0; batch_size], changed: [Change; batch_size] = [0; batch_size]
   for k in 0..batch_size { before[k] = row[max(k - 1, 0)] }
   for k in 0..batch_size { changed[k] = row[k] - before[k] }
   changed
@@ -156,9 +161,9 @@ pub fn sine(angle: Int) -> Int {
 pub fn cosine(angle: Int) -> Int { sine(angle + quarter_turn) }
 
 // The sine of each lane's angle plus `extra`.
-pub inline fn sine_batch(angles: Row, extra: i32) -> Row {
+pub inline fn sine_batch(angles: Row, extra: Lane) -> [i32; batch_size] {
   simd.enable_gathers()
-  var folded: Row = [0; batch_size], found: Row = [0; batch_size]
+  var folded: Row = [0; batch_size], found = [i32(0); batch_size]
   for k in 0..batch_size {
     angle = angles[k] + extra
     turns = (F32(angle - quarter_turn) * (1.0 / F32(full_turn))).round_half_even()

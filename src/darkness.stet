@@ -3,8 +3,11 @@
 // A fence is a plane through the lamp that has a whole area on its inner side. A beam that's wholly
 // outside any one of an area's fences can't touch that area, so each test is a dot product.
 import masks
-import ./angles { Row, batch_size, cosine, each_lane, quarter_turn, sine, sine_batch, unit }
+import ./angles {
+  Lane, Row, batch_size, cosine, each_lane, full_turn, quarter_turn, sine, sine_batch, unit,
+}
 import ./poses { Pose }
+import ./rows { floats, greater, lesser }
 import ./show { Area, Lamp, Show }
 
 data Vector { x: Int, y: Int, z: Int }
@@ -192,26 +195,43 @@ pub type Suspects = u16
 pub const suspect_bits = 16
 pub const all_suspects: Suspects = 0xFFFF
 
-// Includes every area whose clearance from this pose is up to `angle`, with a margin for rounding.
-pub simd fn Darkness.suspects(self, pose: Pose, angle: Int) -> Suspects {
+// For each bit of Suspects, a bound that its areas' clearances are surely above.
+inline fn Darkness.bounds(self, pose: Pose) -> [F32; suspect_bits] {
   direction = @direction(pose)
   (x, y, z) = (F32(direction.x), F32(direction.y), F32(direction.z))
-  limit = F32((@beam_edge >> normal_bits) + (angle + slack + 4) * unit.ceil_div(radian))
-  var found: Suspects = 0
+  var least = [F32.infinity(); suspect_bits]
   for group, ranks in @ranks {
-    var outside = [F32(0); suspect_bits]
+    present = F32(@areas.size - group * suspect_bits)
+    var outside = floats<suspect_bits>(k => if F32(k) < present { 0.0 } else { F32.infinity() })
     for rank in ranks {
       for k in 0..suspect_bits {
-        dot = rank.x[k].mul_add(x, rank.y[k].mul_add(y, rank.z[k] * z))
-        outside[k] = if outside[k] > dot { outside[k] } else { dot }
+        outside[k] = greater(outside[k], rank.x[k].mul_add(x, rank.y[k].mul_add(y, rank.z[k] * z)))
       }
     }
 
-    present = u16((1 << min(@areas.size - group * suspect_bits, suspect_bits)) - 1)
-    found |= present & masks.bitmask_x16(k => outside[k] < limit)
+    least = floats<suspect_bits>(k => lesser(least[k], outside[k]))
   }
 
-  found
+  // Rounding takes under four hundredths of a degree off a clearance.
+  edge = F32(@beam_edge >> normal_bits)
+  floats<suspect_bits>(k => (least[k] - edge) * (F32(radian) / F32(unit)) - F32(slack + 4))
+}
+
+// Includes every area whose clearance from this pose is up to `angle`.
+pub simd fn Darkness.suspects(self, pose: Pose, angle: Int) -> Suspects {
+  bounds = @bounds(pose)
+  masks.bitmask_x16(k => bounds[k] < F32(angle))
+}
+
+// An angle within which there's no suspect.
+pub simd fn Darkness.leeway(self, pose: Pose) -> i32 {
+  bounds = @bounds(pose)
+  var least = i32(full_turn)
+  for k in 0..suspect_bits {
+    least = min(least, i32(bounds[k].floor().to_int_clamped(-1, full_turn)))
+  }
+
+  least
 }
 
 pub inline fn Darkness.each_suspect(self, suspects: Suspects, visit: fn(Int)) {
@@ -223,7 +243,7 @@ pub inline fn Darkness.each_suspect(self, suspects: Suspects, visit: fn(Int)) {
 // Gives the angle that `clearance` would for each lane, if the suspects were the only areas. The
 // floats are exact, since they hold whole numbers below 2^52.
 pub inline fn Darkness.clearances(self, bearings: Row, tilts: Row, suspects: Suspects) -> Row {
-  var angles = [i32(angle_of(@far - @beam_edge)); batch_size]
+  var angles = [Lane(angle_of(@far - @beam_edge)); batch_size]
   if suspects != 0 { @measure(bearings, tilts, suspects, edit angles) }
   angles
 }

@@ -122,10 +122,10 @@ test "a batch has the same clearances" (
 ) {
   show = random_show(seed)
   darkness = Darkness(show.lamps[0], show.areas)
-  bearings = arrays.map(pans, pan => i32(Int(pan) + darkness.facing))
+  bearings = arrays.map(pans, pan => Lane(Int(pan) + darkness.facing))
   for k, angle in darkness.clearances(
     bearings,
-    arrays.map(tilts, tilt => i32(tilt)),
+    arrays.map(tilts, tilt => Lane(tilt)),
     all_suspects,
   ) {
     expect angle == darkness.beam(Pose { pan: pans[k], tilt: tilts[k] }).clearance

@@ -2,7 +2,7 @@
 // plan only as far as that's safe, so a mistake in the planner can cost light but can't break a
 // rule.
 import masks { bitmask_x32, first_set_bit }
-import ./angles { Row, batch_size, changes, magnitude }
+import ./angles { Lane, Row, batch_size, changes, magnitude }
 import ./darkness { Beam, Darkness, is_clear_between }
 import ./poses { Pose, is_off_the_stops, is_one_step, stop_margin }
 import ./show { Axis, Lamp }
@@ -10,12 +10,16 @@ import ./show { Axis, Lamp }
 // Either to be lit on a route at this pose, or to make for it in the dark.
 pub data Order { goal: Pose, subject: Size? }
 
+// Poses around one that was measured, all of which are far from every area.
+data Clearing { pan: Lane, tilt: Lane, leeway: i32 }
+
 pub type Head {
   pub readonly lamp: read Lamp,
   pub readonly darkness: read Darkness,
   pub readonly pose: Pose,
   // The route that it lights. With none, the shutter is closed.
   pub readonly subject: Size? = none,
+  clearing: Clearing = Clearing { pan: 0, tilt: 0, leeway: -1 },
 }
   // It's never past an end stop, and while it's lit, never within a degree of one.
   claim is_inside(@lamp, @pose, 0)
@@ -99,24 +103,49 @@ inline fn within_limits(axis: Axis, angles: Row) -> u32 {
   )
 }
 
-// The lanes, of those up to `count`, that a lit lamp can move to from the one before.
-inline fn clear_moves(lamp: Lamp, darkness: Darkness, sweep: Sweep, count: Int) -> u32 {
-  (panned, tilted) = (changes(sweep.pans), changes(sweep.tilts))
-  (pan, tilt, lanes) = (sweep.pans[count / 2], sweep.tilts[count / 2], i32(count))
-  var moves: Row = [0; batch_size], bearings: Row = [0; batch_size], spread = i32(0)
-  for k in 0..batch_size { moves[k] = magnitude(panned[k]) + magnitude(tilted[k]) }
+// How far the moves up to lane `count` could take a beam from the middle of a clearing.
+inline fn Clearing.spread(self, sweep: Sweep, count: Int) -> i32 {
+  (panned, tilted, lanes) = (changes(sweep.pans), changes(sweep.tilts), i32(count))
+  var spread = i32(0)
   for k in 0..batch_size {
-    away = magnitude(sweep.pans[k] - pan) + magnitude(sweep.tilts[k] - tilt) + moves[k]
-    spread = max(spread, if i32(k) <= lanes { away } else { 0 })
+    away = magnitude(sweep.pans[k] - @pan) + magnitude(sweep.tilts[k] - @tilt)
+    spread = max(
+      spread,
+      if i32(k) <= lanes { away + magnitude(panned[k]) + magnitude(tilted[k]) } else { 0 },
+    )
   }
 
-  suspects = darkness.suspects(Pose { pan, tilt }, spread)
-  if suspects == 0 { return u32.max_value() }
-  facing = i32(lamp.facing)
-  for k in 0..batch_size { bearings[k] = sweep.pans[k] + facing }
-  clearances = darkness.clearances(bearings, sweep.tilts, suspects)
-  cleared = changes(clearances)
-  bitmask_x32(k => (clearances[k] > 0) & (moves[k] + cleared[k] < clearances[k] + clearances[k]))
+  spread
+}
+
+// The lanes, of those up to `count`, that a lit lamp can move to from the one before. The clearing
+// moves on once the beam leaves it.
+inline fn Clearing.clear_moves(
+  edit self,
+  lamp: Lamp,
+  darkness: Darkness,
+  sweep: Sweep,
+  count: Int,
+) -> u32 {
+  if @spread(sweep, count) <= @leeway { return u32.max_value() }
+  middle = sweep.pose(count / 2)
+  self = Clearing {
+    pan: sweep.pans[count / 2],
+    tilt: sweep.tilts[count / 2],
+    leeway: darkness.leeway(middle),
+  }
+
+  spread = @spread(sweep, count)
+  if spread <= @leeway { return u32.max_value() }
+
+  var bearings: Row = [0; batch_size]
+  for k in 0..batch_size { bearings[k] = sweep.pans[k] + i32(lamp.facing) }
+  clearances = darkness.clearances(bearings, sweep.tilts, darkness.suspects(middle, spread))
+  (panned, tilted, cleared) = (changes(sweep.pans), changes(sweep.tilts), changes(clearances))
+  bitmask_x32(k => {
+    turned = magnitude(panned[k]) + magnitude(tilted[k])
+    (clearances[k] > 0) & (turned + cleared[k] < clearances[k] + clearances[k])
+  })
 }
 
 // Runs a lit lamp through up to `count` frames, at the lanes from 1 on. It stops short of any at
@@ -136,7 +165,7 @@ pub inline fn Head.glide(edit self, sweep: Sweep, count: Int) -> Int {
 
   safe = within_limits(@lamp.pan, sweep.pans)
     & within_limits(@lamp.tilt, sweep.tilts)
-    & clear_moves(@lamp, @darkness, sweep, count)
+    & @clearing.clear_moves(@lamp, @darkness, sweep, count)
   done = min(first_set_bit(~u64(safe | 1)) - 1, count)
   @pose = sweep.pose(done)
   done

@@ -10,7 +10,7 @@ import ./head { Head, Order, Sweep }
 import ./pages { Page }
 import ./plan { Schedule }
 import ./poses { Pose, aim_at, anchored, follow }
-import ./show { Axis, Lamp, Route, Show, Span }
+import ./show { Angle, Axis, Lamp, Route, Show, Span }
 
 // All that a lamp carries from one page to the next.
 pub data State { pose: Pose, subject: Size?, history: History }
@@ -142,7 +142,7 @@ fn Operator.wait_at(edit self, goal: Pose, last: Int, edit page: Page) {
 inline fn sweep_from(lamp: Lamp, route: Route, leg: Size, tick: Int, from: Pose) -> (Sweep, Int) {
   offsets = route.offsets(lamp.at, leg, tick)
   aims = aim_batch(offsets.east, offsets.north, [Offset(lamp.height - route.height); batch_size])
-  (pan, bearing, lean) = (i32(from.pan), aims.bearing[0], i32(from.tilt))
+  (pan, bearing, lean) = (i32(Angle(from.pan)), aims.bearing[0], i32(from.tilt))
   var sweep = Sweep { pans: [0; batch_size], tilts: [0; batch_size] }
   for k in 0..batch_size {
     turned = aims.bearing[k] - bearing

@@ -4,7 +4,7 @@ import arrays
 import crc
 import leb128
 import masks { bitmask_x32, bitmask_x64 }
-import ./angles { Row, batch_size, changes, each_lane }
+import ./angles { Change, Row, batch_size, changes, each_lane }
 import ./frames { Header, History, Setting, Surprise }
 import ./frames { code_closed, code_open, code_skip, longest_short_skip, small }
 
@@ -38,13 +38,15 @@ pub inline fn Page.set(edit self, lamp: Size, frame: Size, setting: Setting) {
   }
 }
 
-inline fn surprises(angles: Row, last_change: i32) -> Row {
-  var changed = changes(angles)
+inline fn surprises(angles: Row, last_change: Change) -> [i32; batch_size] {
+  changed = changes(angles)
+  var before: [Change; batch_size] = [0; batch_size], found = [i32(0); batch_size]
+  for k in 0..batch_size { before[k] = changed[max(k - 1, 0)] }
   for k in 0..batch_size {
-    changed[k] = if k == 0 { last_change } else { changed[k] }
+    found[k] = changed[k] - (if k == 1 { last_change } else { before[k] })
   }
 
-  changes(changed)
+  found
 }
 
 // Sets `count` frames from `frame` on, to the lanes from 1 on. Lane 0 has the lamp's latest
