@@ -164,6 +164,24 @@ inline fn Diary.each_candidate(
   }
 }
 
+// A quick lower bound on the unlit ticks of any relay. It cuts the span into fewer than 64 cells,
+// and counts those that no opening could touch.
+pub fn Diary.surely_unlit(self, show: Show, runs: Runs, within: Span) -> Int {
+  shift = u64(within.length() / 63).bit_width()
+  var untouched = (u64(1) << (within.length() >> shift)) - 1, breaks = List<Break>()
+  for lamp in 0..show.lamps.size {
+    @find_breaks(show, lamp, within, edit breaks)
+    if breaks.is_empty() { continue }
+    @each_candidate(show, runs, lamp, breaks, (opening, _) => {
+      (first, last) =
+        ((opening.span.first - within.first) >> shift, (opening.span.last - within.first) >> shift)
+      untouched &= ~((u64(2) << last) - (u64(1) << first))
+    })
+  }
+
+  untouched.count_ones() << shift
+}
+
 // Returns the openings of the lamps in `from..to`, in order of their runs.
 fn Diary.openings_of(
   self,

@@ -52,6 +52,7 @@ fn Newcomer.swap(self, diary: Diary, ours: Part, theirs: Part) -> Swap? {
   )
   wanted = try plan_relay_within(@show, @runs[ours.route], ours.span, others, ours.unlit() - 1)
   others.book(wanted.stints)
+  if others.surely_unlit(@show, @runs[theirs.route], theirs.span) > theirs.unlit() { return none }
   moved = try plan_relay_within(@show, @runs[theirs.route], theirs.span, others, theirs.unlit())
   Swap {
     gain: ours.unlit() - wanted.unlit,
