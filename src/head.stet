@@ -24,6 +24,8 @@ pub type Head {
   // It's never past an end stop, and while it's lit, never within a degree of one.
   claim is_inside(@lamp, @pose, 0)
   claim if @subject is not none { is_inside(@lamp, @pose, 100) }
+  claim @clearing.leeway == -1
+    or @clearing.leeway == @darkness.leeway(Pose { pan: @clearing.pan, tilt: @clearing.tilt })
 
 spec fn is_inside(lamp: Lamp, pose: Pose, margin: Int) -> Bool {
   lamp.pan.low + margin <= pose.pan <= lamp.pan.high - margin
@@ -152,9 +154,10 @@ inline fn Clearing.clear_moves(
 // which `step` would close the shutter, and returns how many it ran.
 pub inline fn Head.glide(edit self, sweep: Sweep, count: Int) -> Int {
   require @subject is not none, sweep.pose(0) == @pose, 0 <= count < batch_size
-  tested claim @subject == old @subject and 0 <= result <= count and @pose == sweep.pose(result)
-  tested claim every k in 1..=result { is_inside(@lamp, sweep.pose(k), 100) }
-  tested claim every k in 1..=result {
+  claim @lamp == old @lamp and identical(@darkness, old @darkness)
+  claim @subject == old @subject and 0 <= result <= count and @pose == sweep.pose(result)
+  claim every k in 1..=result { is_inside(@lamp, sweep.pose(k), 100) }
+  claim every k in 1..=result {
     (sweep.pose(k).pan - sweep.pose(k - 1).pan).abs() <= @lamp.pan.step
       and (sweep.pose(k).tilt - sweep.pose(k - 1).tilt).abs() <= @lamp.tilt.step
   }
