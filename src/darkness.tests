@@ -1,4 +1,3 @@
-import arrays
 import random
 import ./helpers { degrees_off_beam, head, lamp_of, odd_show, random_show }
 import ./poses { aim_at, follow }
@@ -122,12 +121,12 @@ test "a batch has the same clearances" (
 ) {
   show = random_show(seed)
   darkness = Darkness(show.lamps[0], show.areas)
-  bearings = arrays.map(pans, pan => Lane(Int(pan) + darkness.facing))
-  for k, angle in darkness.clearances(
-    bearings,
-    arrays.map(tilts, tilt => Lane(tilt)),
-    all_suspects,
-  ) {
+  var bearings: Row = [0; batch_size], leans: Row = [0; batch_size]
+  for k in 0..batch_size {
+    (bearings[k], leans[k]) = (i32(Int(pans[k]) + darkness.facing), i32(tilts[k]))
+  }
+
+  for k, angle in darkness.clearances(bearings, leans, all_suspects) {
     expect angle == darkness.beam(Pose { pan: pans[k], tilt: tilts[k] }).clearance
   }
 }

@@ -1,7 +1,5 @@
 // What the two previews share.
 
-import arrays
-
 pub const night = "#10141f"
 pub const panel = "#1a2030"
 pub const faint = "#4a5470"
@@ -25,7 +23,8 @@ inline fn tenths(n: F64) -> Int? {
 }
 
 // The ASCII digits of each number below 1,000, with the first in the lowest byte.
-const three_digits: [u32; 1000] = arrays.filled_by(n => u32(n.zero_pad(3).bytes.load_le64_padded()))
+const three_digits: List<u32> =
+  List.filled_by(1000, n => u32(n.zero_pad(3).bytes.load_le64_padded()))
 
 pub type Svg { pub readonly bytes: List<u8> }
 

@@ -1,6 +1,5 @@
 // Writes the frames file that src/frames.stet describes, from pages that can be filled in any
 // order.
-import arrays
 import crc
 import leb128
 import masks { bitmask_x32, bitmask_x64 }
@@ -102,7 +101,7 @@ fn put_skip(edit out: List<u8>, count: Int) {
 // The skips that take up to two bytes.
 data Skip { bytes: u16, size: u8 }
 
-const skips: [Skip; 128] = arrays.filled_by(count => {
+const skips: List<Skip> = List.filled_by(128, count => {
   var out = List<u8>()
   put_skip(edit out, count)
   Skip { bytes: u16(out.load_le64_padded()), size: u8(out.size) }
