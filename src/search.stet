@@ -44,7 +44,7 @@ data Slot {
   rest: i32,  // The dark frames after which the lamp can be anywhere.
   run: i32,
   throw: i32,
-  unbeaten: i32 = nothing,  // The latest leg that it has kept.
+  unbeaten: i32 = nothing,  // The first leg that it has kept, in order of their starts.
   offered: i32 = nothing,   // The latest of its legs that tried all the later openings.
   held_up: i32 = nothing,   // The last of those openings whose lamp that leg had left unrested.
   relieved: i32 = nothing,  // The latest opening of its own lamp that it was timed from,
@@ -82,10 +82,11 @@ pub type Search {
   last_leg: i32 = nothing,      // That way's.
 }
 
+// The leg starts no later than `start`.
 inline fn is_no_worse(leg: Leg, start: Int, cost: Cost) -> Bool {
   is_sooner = Int(leg.start) < start
   wins_tie = is_sooner | (leg.cost.throw <= cost.throw)
-  (Int(leg.start) <= start) & (leg.cost.rank < cost.rank + Int(wins_tie))
+  leg.cost.rank < cost.rank + Int(wins_tie)
 }
 
 // Notes that any leg is beaten if it's no sooner and no cheaper than this.
@@ -106,6 +107,7 @@ inline fn Search.is_beaten(edit self, leg: Leg, own_position: Int, now: Int) -> 
   var next = slot.unbeaten, found = nothing
   while next != nothing {
     (position, rival) = (next, @legs[next])
+    if rival.start > leg.start { break }
     next = rival.rival
     if position == own_position or not is_no_worse(rival, leg.start, leg.cost) { continue }
     if rival.from.rested <= leg.start {
@@ -161,6 +163,23 @@ inline fn Search.queue(edit self, position: Int) {
   @waiting.push((Int(@legs[position].start) << 32) + position, (a, b) => a < b)
 }
 
+inline fn Search.keep(edit self, leg: Leg) {
+  position = i32(@legs.size)
+  var sooner = nothing, rival = @slots[leg.opening].unbeaten
+  while rival != nothing and @legs[rival].start < leg.start {
+    (sooner, rival) = (rival, @legs[rival].rival)
+  }
+
+  if sooner == nothing {
+    @slots[leg.opening].unbeaten = position
+  } else {
+    @legs[sooner].rival = position
+  }
+
+  @legs.push(Leg { ..leg, rival })
+  @queue(position)
+}
+
 inline fn Search.is_hopeless(edit self, leg: Leg, now: Int) -> Bool {
   leg.cost >= @best
     or leg.cost.rank >= @slots[leg.opening].later_bar
@@ -196,10 +215,7 @@ fn Search.try_joining(edit self, source: Source, opening: Size, soonest: Int) {
   }
 
   is_flash = leg.from.ended != leg.start and last - Int(leg.start) < @shortest
-  if is_flash { return }
-  leg.rival = replace(edit @slots[opening].unbeaten, i32(@legs.size))
-  @legs.push(leg)
-  @queue(@legs.size - 1)
+  if not is_flash { @keep(leg) }
 }
 
 fn Search.earliest_start(self, left: Handover, opening: Size, soonest: Int) -> Int {
@@ -289,14 +305,14 @@ inline fn Search.extend(edit self, position: i32) {
 
 fn Search.drop_leg(edit self, position: i32) {
   (opening, rival) = (@legs[position].opening, @legs[position].rival)
-  var later = @slots[opening].unbeaten
-  if later == position {
+  var sooner = @slots[opening].unbeaten
+  if sooner == position {
     @slots[opening].unbeaten = rival
     return
   }
 
-  while @legs[later].rival != position { later = @legs[later].rival }
-  @legs[later].rival = rival
+  while @legs[sooner].rival != position { sooner = @legs[sooner].rival }
+  @legs[sooner].rival = rival
 }
 
 pub fn Search.new(problem: Problem) -> Search {
@@ -355,18 +371,16 @@ fn Search.sweep(edit self, now: Int) {
   var count = 0
   for position in 0..@legs.size {
     if not is_kept[position + 1] { continue }
-    leg = @legs[position]
-    @legs[count] = Leg {
-      ..leg,
-      from: Handover { ..leg.from, leg: moved[leg.from.leg + 1] },
-      rival: moved[leg.rival + 1],
-    }
-
+    @legs[count] = @legs[position]
     moved[position + 1] = i32(count)
     count += 1
   }
 
   @legs.truncate(count)
+  for edit leg in @legs {
+    (leg.from.leg, leg.rival) = (moved[leg.from.leg + 1], moved[leg.rival + 1])
+  }
+
   (@last_leg, @sweep_at) = (moved[@last_leg + 1], 2 * count + sweep_after)
   for opening in live {
     edit slot = @slots[opening]
