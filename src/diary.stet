@@ -21,7 +21,13 @@ pub data Stint { lamp: u32, route: u32, run: u32, first: End, last: End }
 pub fn Stint.span(self) -> Span { Span { first: @first.tick, last: @last.tick } }
 
 // A part of a run that its lamp is free for, with time to get there and to get away.
-pub data Opening { run: Size, span: Span }
+pub data Opening { run: u32, first: i32, last: i32 }
+
+pub fn Opening.new(run: Size, span: Span) -> Opening {
+  Opening { run: u32(run), first: i32(span.first), last: i32(span.last) }
+}
+
+pub fn Opening.span(self) -> Span { Span { first: @first, last: @last } }
 
 // Works out the poses at both ends of eight stints at a time.
 pub simd fn stints_of(show: Show, runs: Runs, parts: [Opening]) -> List<Stint> {
@@ -33,7 +39,7 @@ pub simd fn stints_of(show: Show, runs: Runs, parts: [Opening]) -> List<Stint> {
   for group in parts.chunks(8) {
     for index, part in group {
       lamp = show.lamps[runs.all[part.run].lamp]
-      for end, tick in [part.span.first, part.span.last] {
+      for end, tick in [part.span().first, part.span().last] {
         (lane, at) = (2 * index + end, runs.position(show, tick))
         (east[lane], north[lane]) = (i32(at.x - lamp.at.x), i32(at.y - lamp.at.y))
         down[lane] = i32(lamp.height - show.routes[runs.route].height)
@@ -42,7 +48,7 @@ pub simd fn stints_of(show: Show, runs: Runs, parts: [Opening]) -> List<Stint> {
 
     aims = aim_batch(east, north, down)
     for index, part in group {
-      (run, span, lamp) = (part.run, part.span, runs.all[part.run].lamp)
+      (run, span, lamp) = (part.run, part.span(), runs.all[part.run].lamp)
       first = anchored(show.lamps[lamp], runs.anchor(run, span.first), aims.at(2 * index))
       last = anchored(show.lamps[lamp], runs.anchor(run, span.last), aims.at(2 * index + 1))
       stints.push(Stint {
@@ -159,7 +165,7 @@ inline fn Diary.each_candidate(
     for free in reverse breaks[..begun] {
       if free.span.last <= whole.first { break }
       span = whole.shared_with(free.span)
-      if span.length() >= shortest_run(show) { visit(Opening { run, span }, free.next) }
+      if span.length() >= shortest_run(show) { visit(Opening(run, span), free.next) }
     }
   }
 }
@@ -173,8 +179,10 @@ pub fn Diary.surely_unlit(self, show: Show, runs: Runs, within: Span) -> Int {
     @find_breaks(show, lamp, within, edit breaks)
     if breaks.is_empty() { continue }
     @each_candidate(show, runs, lamp, breaks, (opening, _) => {
-      (first, last) =
-        ((opening.span.first - within.first) >> shift, (opening.span.last - within.first) >> shift)
+      (first, last) = (
+        (opening.span().first - within.first) >> shift,
+        (opening.span().last - within.first) >> shift,
+      )
       untouched &= ~((u64(2) << last) - (u64(1) << first))
     })
   }
@@ -201,7 +209,7 @@ fn Diary.openings_of(
     if breaks.is_empty() { continue }
     (stints, rest) = (@by_lamp[lamp][..], @rests[lamp])
     @each_candidate(show, runs, lamp, breaks, (opening, next) => {
-      (run, span) = (opening.run, opening.span)
+      (run, span) = (opening.run, opening.span())
       if stints.get(next - 1) is some(before) and before.span().last + rest > span.first {
         moves.push(Move.joining(run, span, before.span().last, before.last.pose(), rest))
         owners.push(found.size)
@@ -218,11 +226,12 @@ fn Diary.openings_of(
 
   time_moves(show, runs, edit moves)
   for index, move in moves {
-    edit span = found[owners[index]].span
-    if move.is_joining() { span.first = move.tick_on_run() } else { span.last = move.tick_on_run() }
+    edit opening = found[owners[index]]
+    tick = i32(move.tick_on_run())
+    if move.is_joining() { opening.first = tick } else { opening.last = tick }
   }
 
-  found.retain(opening => opening.span.length() >= shortest_run(show))
+  found.retain(opening => opening.span().length() >= shortest_run(show))
   found
 }
 
@@ -240,6 +249,6 @@ pub fn Diary.openings(self, show: Show, runs: Runs, within: Span) -> List<Openin
     @openings_of(show, runs, within, 0, show.lamps.size)
   }
 
-  found.sort_by_int(opening => opening.span.first)
+  found.sort_by_int(opening => opening.span().first)
   found
 }

@@ -5,7 +5,7 @@ import ./poses { travel }
 import ./runs { find_runs }
 
 fn stint_of(show: Show, runs: Runs, run: Size, span: Span) -> Stint {
-  stints_of(show, runs, [Opening { run, span }])[0]
+  stints_of(show, runs, [Opening(run, span)])[0]
 }
 
 test "a booking leaves openings on either side, less the time to turn" {
@@ -23,12 +23,11 @@ test "a booking leaves openings on either side, less the time to turn" {
   booking = [stint_of(show, runs[0], 0, Span { first: 200, last: 300 })]
   var diary = Diary(show)
   diary.book(booking)
-  expect diary.openings(show, runs[1], show.span()).map(opening => opening.span)
+  expect diary.openings(show, runs[1], show.span()).map(opening => opening.span())
     == [Span { first: 0, last: 173 }, Span { first: 327, last: 500 }]
 
   diary.cancel(booking)
-  expect diary.openings(show, runs[1], show.span())
-    == [Opening { run: 0, span: Span { first: 0, last: 500 } }]
+  expect diary.openings(show, runs[1], show.span()) == [Opening(0, Span { first: 0, last: 500 })]
 }
 
 test "the openings are the ticks that a plain version finds free" (seed: u64, choice: u8) {
@@ -59,7 +58,7 @@ test "the openings are the ticks that a plain version finds free" (seed: u64, ch
 
     found = openings
       .filter(opening => opening.run == index)
-      .map(opening => List.filled_by(opening.span.length() + 1, i => opening.span.first + i))
+      .map(opening => List.filled_by(opening.span().length() + 1, i => opening.span().first + i))
     expect found == [before, after].filter(ticks => 2 * (ticks.size - 1) >= show.rate)
   }
 }

@@ -30,10 +30,10 @@ inline fn least_rank(frontier: [Frontier], from: Size, tick: Int, end: Int) -> I
 pub fn Outlook.new(openings: [Opening], span: Span) -> Outlook {
   var frontier = List<Frontier>(), reached = span.first
   for opening in openings {
-    if opening.span.last <= reached { continue }
-    if frontier.last()?.first == opening.span.first { _ = frontier.pop() }
-    frontier.push(Frontier { first: opening.span.first, last: opening.span.last })
-    reached = opening.span.last
+    if opening.span().last <= reached { continue }
+    if frontier.last()?.first == opening.span().first { _ = frontier.pop() }
+    frontier.push(Frontier { first: opening.span().first, last: opening.span().last })
+    reached = opening.span().last
   }
 
   for index in reverse 0..frontier.size {
@@ -42,8 +42,8 @@ pub fn Outlook.new(openings: [Opening], span: Span) -> Outlook {
 
   var begun = 0
   after = openings.map(opening => {
-    while frontier.get(begun) is some(next) and next.first <= opening.span.first { begun += 1 }
-    least_rank(frontier, begun, opening.span.last, span.last)
+    while frontier.get(begun) is some(next) and next.first <= opening.span().first { begun += 1 }
+    least_rank(frontier, begun, opening.span().last, span.last)
   })
 
   Outlook { whole: least_rank(frontier, 0, span.first, span.last), after }
@@ -58,10 +58,10 @@ pub fn Outlook.narrowed(self, openings: [Opening], span: Span) -> (List<Opening>
   // `rank` is the least for the time up to `until`, and one more stint can get to `farthest`.
   var rank = 0, until = span.first, farthest = span.first
   for index, opening in openings {
-    first = opening.span.first
+    first = opening.span().first
     if first > until and farthest > until { (rank, until) = (rank + one_stint, farthest) }
     if first > until { (rank, until) = (rank + (first - until) * unlit_tick, first) }
-    farthest = max(farthest, opening.span.last)
+    farthest = max(farthest, opening.span().last)
     if rank + one_stint + @after[index] <= @whole {
       kept.push(opening)
       after.push(@after[index])

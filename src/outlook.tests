@@ -2,7 +2,7 @@ type Tick = Int where 0 <= it < 12
 
 const whole = Span { first: 0, last: 24 }
 
-fn opening(first: Int, last: Int) -> Opening { Opening { run: 0, span: Span { first, last } } }
+fn opening(first: Int, last: Int) -> Opening { Opening(0, Span { first, last }) }
 
 test "after a gap, the longest of the openings that start together is used" {
   outlook = Outlook([opening(4, 9), opening(4, 24)], whole)
@@ -15,12 +15,12 @@ test "the outlook is the least that any choice of openings costs" (spans: List<(
   for tick in reverse 0..whole.last {
     least[tick] = unlit_tick + least[tick + 1]
     for found in openings {
-      if found.span.first <= tick < found.span.last {
-        least[tick] = min(least[tick], one_stint + least[found.span.last])
+      if found.span().first <= tick < found.span().last {
+        least[tick] = min(least[tick], one_stint + least[found.span().last])
       }
     }
   }
 
   expect Outlook(openings, whole)
-    == Outlook { whole: least[0], after: openings.map(found => least[found.span.last]) }
+    == Outlook { whole: least[0], after: openings.map(found => least[found.span().last]) }
 }

@@ -32,9 +32,9 @@ fn Section.new(problem: Problem, index: Size) -> Section {
   size = problem.openings.size / sections
   from = max(index * size - size / 4, 0)
   span = Span {
-    first: problem.openings[index * size].span.first,
+    first: problem.openings[index * size].span().first,
     last: if index + 1 < sections {
-      problem.openings[(index + 1) * size].span.first
+      problem.openings[(index + 1) * size].span().first
     } else {
       problem.span.last
     },
@@ -108,7 +108,7 @@ pub fn plan_relay_within(
   var parts = solve(Problem { ..full, openings: useful, after: narrow.after, budget: narrow.whole })
     else (if is_worth_cutting(full) { solve_in_sections(full) } else { try solve(full) })
   parts.reverse()
-  unlit = span.length() - parts.sum(part => part.span.length())
+  unlit = span.length() - parts.sum(part => part.span().length())
   if unlit > most_unlit { none } else { Relay { stints: stints_of(show, runs, parts), unlit } }
 }
 

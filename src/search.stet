@@ -254,8 +254,8 @@ fn Search.add_slots(edit self) {
     (opening, bar) = (@problem.openings[index], @problem.budget - @problem.after[index] + 1)
     run = @problem.runs.all[opening.run]
     @slots.push(Slot {
-      first: i32(opening.span.first),
-      last: i32(opening.span.last),
+      first: opening.first,
+      last: opening.last,
       lamp: i32(run.lamp),
       rest: i32(@problem.diary.rests[run.lamp]),
       run: i32(opening.run),
@@ -424,10 +424,7 @@ pub fn Search.trace_back(self, edit way: Way, oldest: Size) {
   while way.leg >= oldest {
     leg = @legs[way.leg]
     slot = @slots[leg.opening]
-    way.parts.push(Opening {
-      run: slot.run,
-      span: Span { first: leg.start, last: min(way.end, Int(slot.last)) },
-    })
+    way.parts.push(Opening(slot.run, Span { first: leg.start, last: min(way.end, Int(slot.last)) }))
 
     (way.leg, way.end) = (leg.from.leg, leg.from.ended)
   }
