@@ -3,7 +3,7 @@
 // rule.
 import masks { bitmask_x32, first_set_bit }
 import ./angles { Lane, Row, batch_size, changes, magnitude }
-import ./darkness { Beam, Darkness, is_clear_between }
+import ./darkness { Darkness, is_clear_between }
 import ./poses { Pose, is_off_the_stops, is_one_step, stop_margin }
 import ./show { Axis, Lamp }
 

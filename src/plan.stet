@@ -2,7 +2,7 @@
 // loses light to a later one, though it may be moved to other lamps to make room.
 import parallel
 import ./darkness { Darkness }
-import ./diary { Diary, End, Opening, Stint, stints_of }
+import ./diary { Diary, End, Stint }
 import ./poses { anchor_of, longest_travel }
 import ./relay { plan_relay }
 import ./room { Newcomer, Rival }

@@ -2,7 +2,7 @@
 import ./clock { time_text }
 import ./drawing { Pixel, Svg, alarm, faint, ink, lamp_color, panel }
 import ./frames { Setting }
-import ./rig { Performance, Spell }
+import ./rig { Performance }
 import ./show { Area, Lamp, Point, Route, Show, Span }
 
 const columns = 3

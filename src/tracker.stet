@@ -1,9 +1,9 @@
 // Follows one route with one lamp, in all of its turns at once.
 import ./angles { Aim, each_lane }
-import ./darkness { Beam, Darkness, Suspects, all_suspects, is_clear_between }
+import ./darkness { Beam, Darkness, is_clear_between }
 import ./poses { aim_at, anchor_of, anchored, each_turn, follow, is_in_reach }
 import ./poses { is_off_the_stops, is_one_step }
-import ./show { Lamp, Route, Span }
+import ./show { Lamp, Route }
 import ./sighting { Sighting, sight }
 import ./survey { Doubt, Stretches, each_doubt }
 
