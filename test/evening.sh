@@ -24,7 +24,7 @@ BEGIN {
   }
 }' > evening.show
 
-# This takes about a second. The limit leaves room for a slow and busy machine.
+# This takes well under a second. The limit leaves room for a slow and busy machine.
 timeout 60 "$PROGRAM" plan evening.show --out plan > report
 [ "$(grep -c 'lit throughout' report)" -eq 296 ] || { grep -v throughout report; exit 1; }
 
