@@ -105,16 +105,16 @@ inline fn within_limits(axis: Axis, angles: Row) -> u32 {
   )
 }
 
-// How far the moves up to lane `count` could take a beam from the middle of a clearing.
+// How far an area has to be from the middle of a clearing, to be farther from both ends of each
+// move up to lane `count` than that move is long. A move may start a whole move farther out than it
+// ends.
 inline fn Clearing.spread(self, sweep: Sweep, count: Int) -> i32 {
   (panned, tilted, lanes) = (changes(sweep.pans), changes(sweep.tilts), i32(count))
   var spread = i32(0)
   for k in 0..batch_size {
     away = magnitude(sweep.pans[k] - @pan) + magnitude(sweep.tilts[k] - @tilt)
-    spread = max(
-      spread,
-      if i32(k) <= lanes { away + magnitude(panned[k]) + magnitude(tilted[k]) } else { 0 },
-    )
+    turned = magnitude(panned[k]) + magnitude(tilted[k])
+    spread = max(spread, if i32(k) <= lanes { away + 2 * turned } else { 0 })
   }
 
   spread

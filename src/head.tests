@@ -1,4 +1,5 @@
-import ./helpers { head, show_of }
+import random
+import ./helpers { head, odd_show, show_of }
 import ./poses { travel }
 
 // The wall's foot is at a tilt of 68.2 degrees, to the east.
@@ -77,4 +78,77 @@ test "a glide goes exactly as far as single steps do" (
   }
 
   expect gliding.pose == stepping.pose
+}
+
+// Glides a lamp that's lit at the first pose through the others, and returns how many it ran.
+fn Head.glide_through(edit self, poses: [Pose]) -> Int {
+  var sweep = Sweep { pans: [0; batch_size], tilts: [0; batch_size] }
+  for k, pose in poses {
+    (sweep.pans[k], sweep.tilts[k]) = (i32(pose.pan), i32(pose.tilt))
+  }
+
+  @glide(sweep, poses.size - 1)
+}
+
+test "a glide refuses a move that starts near one area and ends near another, as a step does" {
+  // The far edge of the pond is at a tilt of 59.7 degrees.
+  pond = show_of("""
+    lamp A at 0,0 {head}
+    dark Pond height 0 corners 10,-5 13.69,-5 13.69,5 10,5
+    route R height 0
+    0:00:00 0,0
+    0:00:01 0,0
+    """)
+  darkness = Darkness(pond.lamps[0], walled.areas + pond.areas)
+  (from, to) = (Pose { pan: 0, tilt: 6490 }, Pose { pan: 0, tilt: 6290 })
+  var lamp = Head(pond.lamps[0], darkness, from)
+  expect lamp.obey(from.pan, from.tilt, 0).2 == 0
+  expect lamp.glide_through([from, to, to]) == 0
+  expect lamp.obey(to.pan, to.tilt, 0).2 is none
+}
+
+// Poses that wander on from one, at a pace that's mostly within the lamp's, and sometimes changes.
+fn wander(edit rng: random.Rng, lamp: Lamp, from: Pose) -> List<Pose> {
+  var poses: List<Pose> = [from], pan = 0, tilt = 0
+  slowness = [1, 4, 40][rng.below(3)]
+  for k in 1..1 + rng.below(batch_size) {
+    if k == 1 or rng.below(8) == 0 {
+      pan = (rng.below(2 * lamp.pan.step + 3) - lamp.pan.step - 1) / slowness
+      tilt = (rng.below(2 * lamp.tilt.step + 3) - lamp.tilt.step - 1) / slowness
+    }
+
+    poses.push(Pose { pan: poses[k - 1].pan + pan, tilt: poses[k - 1].tilt + tilt })
+  }
+
+  poses
+}
+
+test "one head's glides among many areas each go exactly as far as single steps do" (seed: u64) {
+  show = odd_show(seed)
+  (lamp, darkness) = (show.lamps[0], Darkness(show.lamps[0], show.areas))
+  start = Pose { pan: lamp.pan.low, tilt: lamp.tilt.low }
+  var rng = random.new(seed), gliding = Head(lamp, darkness, start)
+  for _ in 0..60 {
+    // It keeps its clearing while it's dark, and may light up again inside that or far from it.
+    if gliding.subject is none or rng.below(8) == 0 {
+      goal = Pose {
+        pan: lamp.pan.low + rng.below(lamp.pan.high - lamp.pan.low),
+        tilt: lamp.tilt.low + rng.below(lamp.tilt.high - lamp.tilt.low),
+      }
+
+      for _ in 0..1 + rng.below(30) { gliding.step(Order { goal, subject: none }) }
+      gliding.step(Order { goal: gliding.pose, subject: 0 })
+      if gliding.subject is none { continue }
+    }
+
+    poses = wander(edit rng, lamp, gliding.pose)
+    var stepping = Head(lamp, darkness, gliding.pose)
+    done = gliding.glide_through(poses)
+    for k, goal in poses.first_items(done + 2) {
+      stepping.step(Order { goal, subject: 0 })
+      expect (stepping.subject == 0) == (k <= done)
+    }
+
+    expect gliding.pose == stepping.pose
+  }
 }
