@@ -147,31 +147,40 @@ fn sine_by_rotation(angle: Int) -> i32 {
   (y + (1 << (length_bits - 1))) >> length_bits
 }
 
+pub type Sine = i32 where -unit <= it <= unit
+
+// The farthest that the tip of a unit vector moves in a hundredth of a degree. That would be 183.01
+// with no rounding.
+pub const steepest = 188
+
 // Zero is exact, so that turning any angle by half a turn exactly negates its sine.
-const sines: List<i32> =
+const sines: List<Sine> =
   List.filled_by(quarter_turn + 1, angle => if angle == 0 { 0 } else { sine_by_rotation(angle) })
 
-pub fn sine(angle: Int) -> Int {
+pub fn sine(angle: Int) -> Sine {
   in_turn = angle.floor_mod(full_turn)
   in_half = in_turn % half_turn
-  height = Int(sines[min(in_half, half_turn - in_half)])
+  height = sines[min(in_half, half_turn - in_half)]
   if in_turn < half_turn { height } else { -height }
 }
 
-pub fn cosine(angle: Int) -> Int { sine(angle + quarter_turn) }
+pub fn cosine(angle: Int) -> Sine { sine(angle + quarter_turn) }
 
 // The sine of each lane's angle plus `extra`.
-pub inline fn sine_batch(angles: Row, extra: Lane) -> [i32; batch_size] {
+pub inline fn sine_batch(angles: Row, extra: Lane) -> [Sine; batch_size] {
   simd.enable_gathers()
-  var folded: Row = [0; batch_size], found = [i32(0); batch_size]
+  var folded: Row = [0; batch_size], found: [Sine; batch_size] = [0; batch_size]
+  for k in 0..batch_size { folded[k] = fold(angles[k] + extra) }
+  for k in 0..batch_size { found[k] = sines[Int(folded[k].abs())] }
   for k in 0..batch_size {
-    angle = angles[k] + extra
-    turns = (F32(angle - quarter_turn) * (1.0 / F32(full_turn))).round_half_even()
-    from_top = turns.mul_add(-F32(full_turn), F32(angle - quarter_turn)).abs()
-    folded[k] = i32((F32(quarter_turn) - from_top).to_int_clamped(-quarter_turn, quarter_turn))
+    found[k] = if folded[k] < 0 { -found[k] } else { found[k] }
   }
 
-  for k in 0..batch_size { found[k] = sines[Int(folded[k].abs())] }
-  for k in 0..batch_size { found[k] = negated_if(folded[k] >> 31, found[k]) }
   found
+}
+
+// The angle within a quarter turn of 0 that has the same sine.
+inline fn fold(angle: Change) -> Lane {
+  from_bottom = i32(u32(angle + (256 * full_turn + quarter_turn)) % full_turn)
+  quarter_turn - magnitude(from_bottom - half_turn)
 }

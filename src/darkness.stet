@@ -4,11 +4,11 @@
 // outside any one of an area's fences can't touch that area, so each test is a dot product.
 import masks
 import ./angles {
-  Lane, Row, batch_size, cosine, each_lane, full_turn, quarter_turn, sine, sine_batch, unit,
+  Lane, Row, Sine, batch_size, cosine, each_lane, full_turn, quarter_turn, sine, sine_batch,
+  steepest, unit,
 }
 import ./poses { Pose }
-import ./rows { floats, greater, lesser }
-import ./show { Area, Lamp, Show }
+import ./show { Angle, Area, Lamp, Show }
 
 data Vector { x: Int, y: Int, z: Int }
 
@@ -102,57 +102,87 @@ const radian = 5729
 // Covers the rounding of the sines and the normals, which comes to less than half of it.
 const slack = 1
 
+// Rounding can leave a normal a little longer than 2^30.
+const longest_normal = (1 << normal_bits) + 4
+
+type Component = i32 where -longest_normal <= it <= longest_normal
+
+data Fence { x: Component, y: Component, z: Component }
+  where Int(x) * Int(x) + Int(y) * Int(y) + Int(z) * Int(z) <= longest_normal * longest_normal
+
+fn Fence.new(normal: Vector) -> Fence {
+  Fence { x: i32(normal.x), y: i32(normal.y), z: i32(normal.z) }
+}
+
+// Where a beam points, with a length of about `unit`.
+data Direction { x: Sine, y: Sine, z: Sine }
+
+// The sine of an angle outside a fence, on the scale of a normal times a direction.
+type Margin = Int where -(1 << 56) <= it <= 1 << 56
+
+const least_margin = -(unit << normal_bits)
+
+inline fn Fence.dot(self, direction: Direction) -> Margin {
+  Int(@x) * Int(direction.x) + Int(@y) * Int(direction.y) + Int(@z) * Int(direction.z)
+}
+
 // A fence with a length of 1, for estimates.
 pub data Normal { x: F32, y: F32, z: F32 }
 
-fn Vector.rough(self) -> Normal {
+fn Fence.rough(self) -> Normal {
   scale = F32(1 << normal_bits)
   Normal { x: F32(@x) / scale, y: F32(@y) / scale, z: F32(@z) / scale }
 }
 
+// The quick bounds drop this many bits from each normal and direction, to fit 32-bit products.
+const normal_cut = 16
+const direction_cut = 5
+
+type Coarse = i32 where -(1 << 14) - 1 <= it <= 1 << 14
+
 // A fence from each of sixteen areas. Those that have run out get zero, which clears no beam.
-data Rank { x: [F32; suspect_bits], y: [F32; suspect_bits], z: [F32; suspect_bits] }
+data Rank { x: [Coarse; suspect_bits], y: [Coarse; suspect_bits], z: [Coarse; suspect_bits] }
 
-fn ranks_of(areas: [List<Vector>]) -> List<Rank> {
-  var ranks = List<Rank>()
-  for lane, fences in areas {
-    ranks.grow_to(fences.size, Rank {
-      x: [0.0; suspect_bits],
-      y: [0.0; suspect_bits],
-      z: [0.0; suspect_bits],
-    })
-
-    for index, fence in fences {
-      normal = fence.rough()
-      (ranks[index].x[lane], ranks[index].y[lane], ranks[index].z[lane]) =
-        (normal.x, normal.y, normal.z)
-    }
+fn rank_of(areas: [List<Fence>], first: Size, index: Size) -> Rank {
+  var rank = Rank { x: [0; suspect_bits], y: [0; suspect_bits], z: [0; suspect_bits] }
+  for k in 0..suspect_bits {
+    fence = areas.get(first + k)?.get(index) else continue
+    (rank.x[k], rank.y[k], rank.z[k]) =
+      (fence.x >> normal_cut, fence.y >> normal_cut, fence.z >> normal_cut)
   }
 
-  ranks
+  rank
+}
+
+fn ranks_of(areas: [List<Fence>], first: Size) -> List<Rank> {
+  most = areas[first..].first_items(suspect_bits).map(fences => fences.size).max() else 0
+  List.filled_by(most, index => rank_of(areas, first, index))
 }
 
 // The protected areas, as one lamp sees them.
 pub type Darkness {
-  areas: List<List<Vector>>,
+  areas: List<List<Fence>>,
   pub readonly normals: List<List<Normal>>,
   ranks: List<List<Rank>>,
-  facing: Int,
-  beam_edge: Int,  // The sine of half the beam, on the scale of a normal times a direction.
-  far: Int,        // A beam that's this far out, on that scale, can't get to an area in one frame.
+  facing: Angle,
+  beam_edge: Sine,  // Of half the beam.
+  far: Margin,      // A beam that's this far out can't get to an area in one frame.
 }
 
 pub fn Darkness.new(lamp: Lamp, areas: [Area]) -> Darkness {
-  beam_edge = sine(lamp.beam.ceil_div(2)) << normal_bits
+  beam_edge = sine(lamp.beam.ceil_div(2))
   longest_step = lamp.pan.step + lamp.tilt.step
-  fenced = areas.map(area => fences_around(lamp, area))
+  fenced = areas.map(area => fences_around(lamp, area).map(Fence.new))
   Darkness {
     normals: fenced.map(fences => fences.map(fence => fence.rough())),
-    ranks: fenced.chunks(suspect_bits).map(ranks_of),
+    ranks: List.filled_by(
+      fenced.size.ceil_div(suspect_bits),
+      group => ranks_of(fenced, group * suspect_bits),
+    ),
     areas: fenced,
     facing: lamp.facing,
     beam_edge,
-    far: beam_edge + (((longest_step + slack) * unit).ceil_div(radian) << normal_bits),
+    far: (Int(beam_edge) + ((longest_step + slack) * unit).ceil_div(radian)) << normal_bits,
   }
 }
 
@@ -160,12 +190,14 @@ pub fn darkness_by_lamp(show: Show) -> List<Darkness> {
   show.lamps.map(lamp => Darkness(lamp, show.areas))
 }
 
-fn Darkness.direction(self, pose: Pose) -> Vector {
+inline fn share(outward: Sine, part: Sine) -> Sine { i32(Int(outward) * Int(part) / unit) }
+
+fn Darkness.direction(self, pose: Pose) -> Direction {
   bearing = pose.pan + @facing
   outward = sine(pose.tilt)
-  Vector {
-    x: outward * cosine(bearing) / unit,
-    y: outward * sine(bearing) / unit,
+  Direction {
+    x: share(outward, cosine(bearing)),
+    y: share(outward, sine(bearing)),
     z: -cosine(pose.tilt),
   }
 }
@@ -178,16 +210,21 @@ pub data Clearance { angle: Int, area: Size? }
 pub fn Darkness.clearance(self, pose: Pose) -> Clearance {
   direction = @direction(pose)
   var nearest = @far, area: Size? = none
-  @each_suspect(@suspects(pose, angle_of(@far - @beam_edge)), index => {
-    var outside = -(unit << normal_bits)
-    for fence in @areas[index] { outside = max(outside, fence.dot(direction)) }
+  suspects = @suspects(pose, @angle_of(@far))
+  for index, fences in @areas {
+    if not is_suspect(suspects, index) { continue }
+    var outside: Margin = least_margin
+    for fence in fences { outside = max(outside, fence.dot(direction)) }
     if outside < nearest { (nearest, area) = (outside, index) }
-  })
+  }
 
-  Clearance { angle: angle_of(nearest - @beam_edge), area }
+  Clearance { angle: @angle_of(nearest), area }
 }
 
-fn angle_of(dot_product: Int) -> Int { (dot_product >> normal_bits) * radian / unit - slack }
+// The clearance of a beam whose middle is this far outside a fence.
+inline fn Darkness.angle_of(self, margin: Margin) -> Lane {
+  i32(((margin >> normal_bits) - Int(@beam_edge)) * radian / unit - slack)
+}
 
 // The areas that a beam may be near. Bit k stands for areas k, k + 16, k + 32 and so on.
 pub type Suspects = u16
@@ -195,43 +232,56 @@ pub type Suspects = u16
 pub const suspect_bits = 16
 pub const all_suspects: Suspects = 0xFFFF
 
-// For each bit of Suspects, a bound that its areas' clearances are surely above.
-inline fn Darkness.bounds(self, pose: Pose) -> [F32; suspect_bits] {
+inline fn is_suspect(suspects: Suspects, area: Size) -> Bool {
+  (suspects >> (area % suspect_bits)) & 1 == 1
+}
+
+// Covers the bits that the quick bounds drop, and what a clearance loses to slack and rounding.
+const blur = 700
+
+// For each bit of Suspects, a sine that the beam's edge is surely outside its areas by. One that's
+// negative says nothing.
+inline fn Darkness.bounds(self, pose: Pose) -> [i32; suspect_bits] {
   direction = @direction(pose)
-  (x, y, z) = (F32(direction.x), F32(direction.y), F32(direction.z))
-  var least = [F32.infinity(); suspect_bits]
+  (x, y, z) =
+    (direction.x >> direction_cut, direction.y >> direction_cut, direction.z >> direction_cut)
+  var least = [i32.max_value(); suspect_bits]
   for group, ranks in @ranks {
-    present = F32(@areas.size - group * suspect_bits)
-    var outside = floats<suspect_bits>(k => if F32(k) < present { 0.0 } else { F32.infinity() })
+    present = i32(min(@areas.size - group * suspect_bits, suspect_bits))
+    var outside = [i32(0); suspect_bits]
+    for k in 0..suspect_bits {
+      outside[k] = if i32(k) < present { 0 } else { i32.max_value() }
+    }
+
     for rank in ranks {
       for k in 0..suspect_bits {
-        outside[k] = greater(outside[k], rank.x[k].mul_add(x, rank.y[k].mul_add(y, rank.z[k] * z)))
+        outside[k] = max(outside[k], rank.x[k] * x + rank.y[k] * y + rank.z[k] * z)
       }
     }
 
-    least = floats<suspect_bits>(k => lesser(least[k], outside[k]))
+    for k in 0..suspect_bits { least[k] = min(least[k], outside[k]) }
   }
 
-  // Rounding takes under four hundredths of a degree off a clearance.
-  edge = F32(@beam_edge >> normal_bits)
-  floats<suspect_bits>(k => (least[k] - edge) * (F32(radian) / F32(unit)) - F32(slack + 4))
+  for k in 0..suspect_bits {
+    least[k] = (least[k] >> (normal_bits - normal_cut - direction_cut)) - @beam_edge - blur
+  }
+
+  least
 }
 
 // Includes every area whose clearance from this pose is up to `angle`.
 pub simd fn Darkness.suspects(self, pose: Pose, angle: Int) -> Suspects {
   bounds = @bounds(pose)
-  masks.bitmask_x16(k => bounds[k] < F32(angle))
+  limit = i32(angle.clamp(0, full_turn) * steepest)
+  masks.bitmask_x16(k => bounds[k] < limit)
 }
 
 // An angle within which there's no suspect.
 pub simd fn Darkness.leeway(self, pose: Pose) -> i32 {
   bounds = @bounds(pose)
-  var least = i32(full_turn)
-  for k in 0..suspect_bits {
-    least = min(least, i32(bounds[k].floor().to_int_clamped(-1, full_turn)))
-  }
-
-  least
+  var least = i32.max_value()
+  for k in 0..suspect_bits { least = min(least, bounds[k]) }
+  if least < 0 { -1 } else { least / steepest }
 }
 
 pub inline fn Darkness.each_suspect(self, suspects: Suspects, visit: fn(Int)) {
@@ -240,10 +290,9 @@ pub inline fn Darkness.each_suspect(self, suspects: Suspects, visit: fn(Int)) {
   }
 }
 
-// Gives the angle that `clearance` would for each lane, if the suspects were the only areas. The
-// floats are exact, since they hold whole numbers below 2^52.
+// Gives the angle that `clearance` would for each lane, if the suspects were the only areas.
 pub inline fn Darkness.clearances(self, bearings: Row, tilts: Row, suspects: Suspects) -> Row {
-  var angles = [Lane(angle_of(@far - @beam_edge)); batch_size]
+  var angles = [@angle_of(@far); batch_size]
   if suspects != 0 { @measure(bearings, tilts, suspects, edit angles) }
   angles
 }
@@ -251,33 +300,26 @@ pub inline fn Darkness.clearances(self, bearings: Row, tilts: Row, suspects: Sus
 simd fn Darkness.measure(self, bearings: Row, tilts: Row, suspects: Suspects, edit angles: Row) {
   (east, north) = (sine_batch(bearings, quarter_turn), sine_batch(bearings, 0))
   (down, outward) = (sine_batch(tilts, quarter_turn), sine_batch(tilts, 0))
-  var x = [0.0; batch_size], y = [0.0; batch_size], z = [0.0; batch_size]
+  var x: [Sine; batch_size] = [0; batch_size], y: [Sine; batch_size] = [0; batch_size]
   for k in 0..batch_size {
-    x[k] = (F64(outward[k]) * (1.0 / F64(unit)) * F64(east[k])).trunc()
-    y[k] = (F64(outward[k]) * (1.0 / F64(unit)) * F64(north[k])).trunc()
-    z[k] = -F64(down[k])
+    x[k] = share(outward[k], east[k])
+    y[k] = share(outward[k], north[k])
   }
 
-  var nearest = [F64(@far); batch_size]
-  @each_suspect(suspects, area => {
-    var outside = [-F64(unit << normal_bits); batch_size]
-    for fence in @areas[area] {
-      (fence_x, fence_y, fence_z) = (F64(fence.x), F64(fence.y), F64(fence.z))
+  var nearest = [@far; batch_size]
+  for index, fences in @areas {
+    if not is_suspect(suspects, index) { continue }
+    var outside = [Margin(least_margin); batch_size]
+    for fence in fences {
       for k in 0..batch_size {
-        dot = x[k].mul_add(fence_x, y[k].mul_add(fence_y, z[k] * fence_z))
-        outside[k] = if outside[k] > dot { outside[k] } else { dot }
+        outside[k] = max(outside[k], fence.dot(Direction { x: x[k], y: y[k], z: -down[k] }))
       }
     }
 
-    for k in 0..batch_size {
-      nearest[k] = if nearest[k] < outside[k] { nearest[k] } else { outside[k] }
-    }
-  })
-
-  for k in 0..batch_size {
-    margin = ((nearest[k] - F64(@beam_edge)) * (1.0 / F64(1 << normal_bits))).floor()
-    angles[k] = i32((margin * (F64(radian) / F64(unit))).to_int_clamped(-unit, unit)) - slack
+    for k in 0..batch_size { nearest[k] = min(nearest[k], outside[k]) }
   }
+
+  for k in 0..batch_size { angles[k] = @angle_of(nearest[k]) }
 }
 
 // A pose, with the clearance of its beam.

@@ -144,7 +144,7 @@ fn Darkness.plain_clearance(self, pose: Pose) -> Clearance {
     if outside < nearest { (nearest, area) = (outside, index) }
   }
 
-  Clearance { angle: angle_of(nearest - @beam_edge), area }
+  Clearance { angle: @angle_of(nearest), area }
 }
 
 test "measuring only the suspects changes no clearance" (seed: u64) {
