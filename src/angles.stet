@@ -1,5 +1,7 @@
 // Integer trigonometry by shift-and-add rotations (CORDIC), so that a plan is the same to the last
 // bit on every machine. Angles are in hundredths of a degree, and lengths are in millimetres.
+part proofs/angles
+
 import masks
 import cpu/simd
 
@@ -151,13 +153,28 @@ pub type Sine = i32 where -unit <= it <= unit
 
 // The farthest that the tip of a unit vector moves in a hundredth of a degree. That would be 183.01
 // with no rounding.
-pub const steepest = 188
+pub const steepest = 187
 
 // Zero is exact, so that turning any angle by half a turn exactly negates its sine.
 const sines: List<Sine> =
   List.filled_by(quarter_turn + 1, angle => if angle == 0 { 0 } else { sine_by_rotation(angle) })
 
+// The table's sine of any angle, for proofs.
+pub spec fn sine_of(angle: Int) -> Int {
+  opaque
+  claim -unit <= result <= unit
+
+  in_turn = angle.floor_mod(full_turn)
+  if in_turn <= quarter_turn { return sines[in_turn] }
+  if in_turn < half_turn { return sines[half_turn - in_turn] }
+  if in_turn <= 3 * quarter_turn { -sines[in_turn - half_turn] } else { -sines[full_turn - in_turn] }
+}
+
+pub spec fn cosine_of(angle: Int) -> Int { sine_of(angle + quarter_turn) }
+
 pub fn sine(angle: Int) -> Sine {
+  claim result == sine_of(angle)
+
   in_turn = angle.floor_mod(full_turn)
   in_half = in_turn % half_turn
   height = sines[min(in_half, half_turn - in_half)]
@@ -168,6 +185,8 @@ pub fn cosine(angle: Int) -> Sine { sine(angle + quarter_turn) }
 
 // The sine of each lane's angle plus `extra`.
 pub inline fn sine_batch(angles: Row, extra: Lane) -> [Sine; batch_size] {
+  claim every k in 0..batch_size { result[k] == sine_of(angles[k] + extra) }
+
   simd.enable_gathers()
   var folded: Row = [0; batch_size], found: [Sine; batch_size] = [0; batch_size]
   for k in 0..batch_size { folded[k] = fold(angles[k] + extra) }
@@ -181,6 +200,9 @@ pub inline fn sine_batch(angles: Row, extra: Lane) -> [Sine; batch_size] {
 
 // The angle within a quarter turn of 0 that has the same sine.
 inline fn fold(angle: Change) -> Lane {
+  claim -quarter_turn <= result <= quarter_turn
+  claim sine_of(angle) == if result < 0 { -sines[-result] } else { sines[result] }
+
   from_bottom = i32(u32(angle + (256 * full_turn + quarter_turn)) % full_turn)
   quarter_turn - magnitude(from_bottom - half_turn)
 }
