@@ -162,12 +162,17 @@ const sines: List<Sine> =
 // The table's sine of any angle, for proofs.
 pub spec fn sine_of(angle: Int) -> Int {
   opaque
+
   claim -unit <= result <= unit
 
   in_turn = angle.floor_mod(full_turn)
   if in_turn <= quarter_turn { return sines[in_turn] }
   if in_turn < half_turn { return sines[half_turn - in_turn] }
-  if in_turn <= 3 * quarter_turn { -sines[in_turn - half_turn] } else { -sines[full_turn - in_turn] }
+  if in_turn <= 3 * quarter_turn {
+    -sines[in_turn - half_turn]
+  } else {
+    -sines[full_turn - in_turn]
+  }
 }
 
 pub spec fn cosine_of(angle: Int) -> Int { sine_of(angle + quarter_turn) }

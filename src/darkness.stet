@@ -2,11 +2,14 @@
 //
 // A fence is a plane through the lamp that has a whole area on its inner side. A beam that's wholly
 // outside any one of an area's fences can't touch that area, so each test is a dot product.
+part proofs/darkness
+
 import masks
 import ./angles {
   Lane, Row, Sine, batch_size, cosine, each_lane, full_turn, quarter_turn, sine, sine_batch,
   steepest, unit,
 }
+import ./angles { along, along_changes_slowly, along_is_bounded, cosine_of, longest_unit, sine_of }
 import ./poses { Pose }
 import ./show { Angle, Area, Lamp, Show }
 
@@ -144,8 +147,12 @@ type Coarse = i32 where -(1 << 14) - 1 <= it <= 1 << 14
 data Rank { x: [Coarse; suspect_bits], y: [Coarse; suspect_bits], z: [Coarse; suspect_bits] }
 
 fn rank_of(areas: [List<Fence>], first: Size, index: Size) -> Rank {
+  claim is_rank_of(result, areas, first)
+
   var rank = Rank { x: [0; suspect_bits], y: [0; suspect_bits], z: [0; suspect_bits] }
   for k in 0..suspect_bits {
+    invariant is_rank_of(rank, areas, first)
+
     fence = areas.get(first + k)?.get(index) else continue
     (rank.x[k], rank.y[k], rank.z[k]) =
       (fence.x >> normal_cut, fence.y >> normal_cut, fence.z >> normal_cut)
@@ -155,6 +162,8 @@ fn rank_of(areas: [List<Fence>], first: Size, index: Size) -> Rank {
 }
 
 fn ranks_of(areas: [List<Fence>], first: Size) -> List<Rank> {
+  claim every rank in result { is_rank_of(rank, areas, first) }
+
   most = areas[first..].first_items(suspect_bits).map(fences => fences.size).max() else 0
   List.filled_by(most, index => rank_of(areas, first, index))
 }
@@ -164,12 +173,85 @@ pub type Darkness {
   areas: List<List<Fence>>,
   pub readonly normals: List<List<Normal>>,
   ranks: List<List<Rank>>,
-  facing: Angle,
-  beam_edge: Sine,  // Of half the beam.
-  far: Margin,      // A beam that's this far out can't get to an area in one frame.
+  pub readonly facing: Angle,
+  pub readonly longest_step: Int,  // Of both motors together.
+  beam_edge: Sine,                 // Of half the beam.
+  far: Margin,                     // A beam that's this far out can't get to an area in one frame.
+} where beam_edge >= 0
+  claim angle_for(@far, @beam_edge) >= @longest_step
+  claim @far >= least_margin
+  claim @areas.size <= @ranks.size * suspect_bits < @areas.size + suspect_bits
+  claim every group, ranks in @ranks {
+    every rank in ranks { is_rank_of(rank, @areas, group * suspect_bits) }
+  }
+
+// Whether it was made for a lamp that faces and turns as this one does.
+pub fn Darkness.suits(self, lamp: Lamp) -> Bool {
+  @facing == lamp.facing and @longest_step == lamp.pan.step + lamp.tilt.step
+}
+
+// What a clearance means. These try every fence of every area, and take no shortcut.
+
+spec fn heading(bearing: Int, tilt: Int) -> Direction {
+  opaque
+
+  Direction {
+    x: i32(sine_of(tilt) * cosine_of(bearing) / unit),
+    y: i32(sine_of(tilt) * sine_of(bearing) / unit),
+    z: i32(-cosine_of(tilt)),
+  }
+}
+
+// A beam is as far from an area as it's outside the best of that area's fences.
+spec fn outside_of(fences: [Fence], direction: Direction) -> Margin {
+  claim result >= least_margin and every fence in fences { fence.dot(direction) <= result }
+  claim result == least_margin or any fence in fences { fence.dot(direction) == result }
+
+  last = fences.last() else return least_margin
+  max(outside_of(fences[..fences.size - 1], direction), last.dot(direction))
+}
+
+// The least of those over the suspects among the first `count` areas, or `far` if that's less.
+spec fn Darkness.nearest(self, suspects: Suspects, direction: Direction, count: Int) -> Margin {
+  decreases count
+
+  if count <= 0 or count > @areas.size { return @far }
+  others = @nearest(suspects, direction, count - 1)
+  if is_suspect(suspects, count - 1) {
+    min(others, outside_of(@areas[count - 1], direction))
+  } else {
+    others
+  }
+}
+
+spec fn angle_for(margin: Int, beam_edge: Int) -> Int {
+  ((margin >> normal_bits) - beam_edge) * radian / unit - slack
+}
+
+pub spec fn Darkness.clearance_among(self, suspects: Suspects, bearing: Int, tilt: Int) -> Int {
+  angle_for(@nearest(suspects, heading(bearing, tilt), @areas.size), @beam_edge)
+}
+
+pub spec fn Darkness.clearance_at(self, pose: Pose) -> Int {
+  opaque
+
+  @clearance_among(all_suspects, pose.pan + @facing, pose.tilt)
+}
+
+// Whether the clearances at the two ends of a move cover all of it.
+pub spec fn Darkness.is_clear_move(self, from: Pose, to: Pose) -> Bool {
+  @clearance_at(from) > 0
+    and @clearance_at(to) > 0
+    and distance(from, to) < @clearance_at(from) + @clearance_at(to)
+}
+
+pub spec fn distance(from: Pose, to: Pose) -> Int {
+  (to.pan - from.pan).abs() + (to.tilt - from.tilt).abs()
 }
 
 pub fn Darkness.new(lamp: Lamp, areas: [Area]) -> Darkness {
+  claim result.suits(lamp)
+
   beam_edge = sine(lamp.beam.ceil_div(2))
   longest_step = lamp.pan.step + lamp.tilt.step
   fenced = areas.map(area => fences_around(lamp, area).map(Fence.new))
@@ -181,6 +263,7 @@ pub fn Darkness.new(lamp: Lamp, areas: [Area]) -> Darkness {
     ),
     areas: fenced,
     facing: lamp.facing,
+    longest_step,
     beam_edge,
     far: (Int(beam_edge) + ((longest_step + slack) * unit).ceil_div(radian)) << normal_bits,
   }
@@ -193,6 +276,8 @@ pub fn darkness_by_lamp(show: Show) -> List<Darkness> {
 inline fn share(outward: Sine, part: Sine) -> Sine { i32(Int(outward) * Int(part) / unit) }
 
 fn Darkness.direction(self, pose: Pose) -> Direction {
+  claim result == heading(pose.pan + @facing, pose.tilt)
+
   bearing = pose.pan + @facing
   outward = sine(pose.tilt)
   Direction {
@@ -208,13 +293,29 @@ fn Darkness.direction(self, pose: Pose) -> Direction {
 pub data Clearance { angle: Int, area: Size? }
 
 pub fn Darkness.clearance(self, pose: Pose) -> Clearance {
+  claim result.angle == @clearance_at(pose)
+
   direction = @direction(pose)
   var nearest = @far, area: Size? = none
   suspects = @suspects(pose, @angle_of(@far))
   for index, fences in @areas {
+    invariant nearest == @nearest(all_suspects, direction, index) and nearest <= @far
+
+    proof all_are_suspects(index)
+    proof far_is_clear(
+      outside_of(fences, direction),
+      @beam_edge,
+      max(angle_for(@far, @beam_edge), 0),
+    )
+    proof angle_grows(outside_of(fences, direction), @far, @beam_edge)
     if not is_suspect(suspects, index) { continue }
     var outside: Margin = least_margin
-    for fence in fences { outside = max(outside, fence.dot(direction)) }
+    for done, fence in fences {
+      invariant outside == outside_of(fences[..done], direction)
+
+      outside = max(outside, fence.dot(direction))
+    }
+
     if outside < nearest { (nearest, area) = (outside, index) }
   }
 
@@ -223,6 +324,8 @@ pub fn Darkness.clearance(self, pose: Pose) -> Clearance {
 
 // The clearance of a beam whose middle is this far outside a fence.
 inline fn Darkness.angle_of(self, margin: Margin) -> Lane {
+  claim result == angle_for(margin, @beam_edge)
+
   i32(((margin >> normal_bits) - Int(@beam_edge)) * radian / unit - slack)
 }
 
@@ -236,17 +339,33 @@ inline fn is_suspect(suspects: Suspects, area: Size) -> Bool {
   (suspects >> (area % suspect_bits)) & 1 == 1
 }
 
+// The most that a margin's sine changes in a hundredth of a degree.
+const per_angle = steepest + 1
+
 // Covers the bits that the quick bounds drop, and what a clearance loses to slack and rounding.
 const blur = 700
 
 // For each bit of Suspects, a sine that the beam's edge is surely outside its areas by. One that's
 // negative says nothing.
 inline fn Darkness.bounds(self, pose: Pose) -> [i32; suspect_bits] {
+  claim every k in 0..suspect_bits { result[k] < full_turn * per_angle }
+  claim every area, fences in @areas {
+    bound = Int(result[area % suspect_bits])
+    bound < 0 or is_outside_by(fences, heading(pose.pan + @facing, pose.tilt), bound + @beam_edge)
+  }
+
   direction = @direction(pose)
   (x, y, z) =
     (direction.x >> direction_cut, direction.y >> direction_cut, direction.z >> direction_cut)
   var least = [i32.max_value(); suspect_bits]
   for group, ranks in @ranks {
+    invariant every k in 0..suspect_bits { least[k] >= 0 }
+    invariant every area, fences in @areas {
+      if area < group * suspect_bits {
+        is_coarse_bound(least[area % suspect_bits], fences, direction)
+      }
+    }
+
     present = i32(min(@areas.size - group * suspect_bits, suspect_bits))
     var outside = [i32(0); suspect_bits]
     for k in 0..suspect_bits {
@@ -254,6 +373,17 @@ inline fn Darkness.bounds(self, pose: Pose) -> [i32; suspect_bits] {
     }
 
     for rank in ranks {
+      invariant every k in 0..suspect_bits { outside[k] >= 0 }
+      invariant every k in 0..present {
+        is_coarse_bound(outside[k], @areas[group * suspect_bits + k], direction)
+      }
+
+      prove every k in 0..present {
+        is_coarse_bound(coarse_dot(rank, k, direction), @areas[group * suspect_bits + k], direction)
+      } by {
+        rank_is_bound(rank, @areas, group * suspect_bits, k, direction)
+      }
+
       for k in 0..suspect_bits {
         outside[k] = max(outside[k], rank.x[k] * x + rank.y[k] * y + rank.z[k] * z)
       }
@@ -269,19 +399,35 @@ inline fn Darkness.bounds(self, pose: Pose) -> [i32; suspect_bits] {
   least
 }
 
+// Whether every area that's not a suspect is surely more than `angle` from the beam.
+pub spec fn Darkness.are_others_far(self, suspects: Suspects, pose: Pose, angle: Int) -> Bool {
+  every area, fences in @areas {
+    is_suspect(suspects, area)
+      or is_outside_by(
+        fences,
+        heading(pose.pan + @facing, pose.tilt),
+        angle * per_angle + @beam_edge,
+      )
+  }
+}
+
 // Includes every area whose clearance from this pose is up to `angle`.
 pub simd fn Darkness.suspects(self, pose: Pose, angle: Int) -> Suspects {
+  claim @are_others_far(result, pose, max(angle, 0))
+
   bounds = @bounds(pose)
-  limit = i32(angle.clamp(0, full_turn) * steepest)
+  limit = i32(angle.clamp(0, full_turn) * per_angle)
   masks.bitmask_x16(k => bounds[k] < limit)
 }
 
 // An angle within which there's no suspect.
 pub simd fn Darkness.leeway(self, pose: Pose) -> i32 {
+  claim result < 0 or @are_others_far(0, pose, result)
+
   bounds = @bounds(pose)
   var least = i32.max_value()
   for k in 0..suspect_bits { least = min(least, bounds[k]) }
-  if least < 0 { -1 } else { least / steepest }
+  if least < 0 { -1 } else { least / per_angle }
 }
 
 pub inline fn Darkness.each_suspect(self, suspects: Suspects, visit: fn(Int)) {
@@ -292,12 +438,26 @@ pub inline fn Darkness.each_suspect(self, suspects: Suspects, visit: fn(Int)) {
 
 // Gives the angle that `clearance` would for each lane, if the suspects were the only areas.
 pub inline fn Darkness.clearances(self, bearings: Row, tilts: Row, suspects: Suspects) -> Row {
+  claim every k in 0..batch_size {
+    result[k] == @clearance_among(suspects, bearings[k], tilts[k])
+  }
+
+  prove every k in 0..batch_size {
+    @nearest(0, heading(bearings[k], tilts[k]), @areas.size) == @far
+  } by {
+    none_is_near(self, heading(bearings[k], tilts[k]), @areas.size)
+  }
+
   var angles = [@angle_of(@far); batch_size]
   if suspects != 0 { @measure(bearings, tilts, suspects, edit angles) }
   angles
 }
 
 simd fn Darkness.measure(self, bearings: Row, tilts: Row, suspects: Suspects, edit angles: Row) {
+  claim every k in 0..batch_size {
+    angles[k] == @clearance_among(suspects, bearings[k], tilts[k])
+  }
+
   (east, north) = (sine_batch(bearings, quarter_turn), sine_batch(bearings, 0))
   (down, outward) = (sine_batch(tilts, quarter_turn), sine_batch(tilts, 0))
   var x: [Sine; batch_size] = [0; batch_size], y: [Sine; batch_size] = [0; batch_size]
@@ -306,11 +466,23 @@ simd fn Darkness.measure(self, bearings: Row, tilts: Row, suspects: Suspects, ed
     y[k] = share(outward[k], north[k])
   }
 
+  prove every k in 0..batch_size {
+    Direction { x: x[k], y: y[k], z: -down[k] } == heading(bearings[k], tilts[k])
+  }
+
   var nearest = [@far; batch_size]
   for index, fences in @areas {
+    invariant every k in 0..batch_size {
+      nearest[k] == @nearest(suspects, heading(bearings[k], tilts[k]), index)
+    }
+
     if not is_suspect(suspects, index) { continue }
     var outside = [Margin(least_margin); batch_size]
-    for fence in fences {
+    for done, fence in fences {
+      invariant every k in 0..batch_size {
+        outside[k] == outside_of(fences[..done], heading(bearings[k], tilts[k]))
+      }
+
       for k in 0..batch_size {
         outside[k] = max(outside[k], fence.dot(Direction { x: x[k], y: y[k], z: -down[k] }))
       }
@@ -325,7 +497,11 @@ simd fn Darkness.measure(self, bearings: Row, tilts: Row, suspects: Suspects, ed
 // A pose, with the clearance of its beam.
 pub data Beam { pose: Pose, clearance: Int }
 
-pub fn Darkness.beam(self, pose: Pose) -> Beam { Beam { pose, clearance: @clearance(pose).angle } }
+pub fn Darkness.beam(self, pose: Pose) -> Beam {
+  claim result.pose == pose and result.clearance == @clearance_at(pose)
+
+  Beam { pose, clearance: @clearance(pose).angle }
+}
 
 // Whether a lit lamp can go from one beam to the other, however its motors share the move.
 pub fn is_clear_between(from: Beam, to: Beam) -> Bool {

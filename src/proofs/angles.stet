@@ -23,7 +23,8 @@ fn try_table() -> Tried {
 
     (x, y) = (Int(cosine(angle)), Int(sine(angle)))
     (across, up) = (Int(cosine(angle + 1)) - x, Int(sine(angle + 1)) - y)
-    if x * x + y * y > longest_unit * longest_unit or across * across + up * up > steepest * steepest {
+    if x * x + y * y > longest_unit * longest_unit
+        or across * across + up * up > steepest * steepest {
       return Tried { count: angle }
     }
   }
@@ -42,6 +43,7 @@ proof fn is_smooth(angle: Int) {
   claim is_smooth_at(angle)
 
   prove tried.count == full_turn
+
   in_turn = angle.floor_mod(full_turn)
   prove is_smooth_at(in_turn)
   repeats(angle, in_turn)
@@ -63,7 +65,8 @@ proof fn dot_is_bounded(u: Int, v: Int, x: Int, y: Int, one: Int, other: Int) {
   square_is_positive(y)
   square_is_positive(u * y - v * x)
   product_grows(u * u + v * v, x * x + y * y, one, other)
-  prove (u * x + v * y) * (u * x + v * y) + (u * y - v * x) * (u * y - v * x) == (u * u + v * v) * (x * x + y * y)
+  prove (u * x + v * y) * (u * x + v * y) + (u * y - v * x) * (u * y - v * x)
+    == (u * u + v * v) * (x * x + y * y)
 }
 
 proof fn root_is_bounded(n: Int, most: Int) {
