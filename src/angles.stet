@@ -131,6 +131,8 @@ pub inline fn each_lane(mask: u64, visit: fn(Int)) {
 
 // How much each lane has changed since the one before.
 pub inline fn changes(row: Row) -> [Change; batch_size] {
+  claim result[0] == 0 and every k in 1..batch_size { result[k] == row[k] - row[k - 1] }
+
   var before: Row = [0; batch_size], changed: [Change; batch_size] = [0; batch_size]
   for k in 0..batch_size { before[k] = row[max(k - 1, 0)] }
   for k in 0..batch_size { changed[k] = row[k] - before[k] }

@@ -519,6 +519,14 @@ pub fn is_clear_between(from: Beam, to: Beam) -> Bool {
   from.clearance > 0 and to.clearance > 0 and turned < from.clearance + to.clearance
 }
 
+// No pose on the way is in an area, if a clearance is never too large.
+pub proof fn a_clear_move_is_covered(darkness: Darkness, from: Pose, way: Pose, to: Pose) {
+  require darkness.is_clear_move(from, to)
+  require is_between(from.pan, way.pan, to.pan), is_between(from.tilt, way.tilt, to.tilt)
+  claim distance(from, way) < darkness.clearance_at(from)
+    or distance(to, way) < darkness.clearance_at(to)
+}
+
 spec fn is_between(one: Int, n: Int, other: Int) -> Bool { one <= n <= other or other <= n <= one }
 
 spec fn is_covered(beam: Beam, pan: Int, tilt: Int) -> Bool {

@@ -1,9 +1,11 @@
 // One lamp's motors and shutter. Every move comes from `Head.step` or `Head.glide`, which obey the
 // plan only as far as that's safe, so a mistake in the planner can cost light but can't break a
 // rule.
+part proofs/head
+
 import masks { bitmask_x32, first_set_bit }
 import ./angles { Lane, Row, batch_size, changes, magnitude }
-import ./darkness { Darkness, is_clear_between }
+import ./darkness { Darkness, distance, is_clear_between, only_suspects_matter }
 import ./poses { Pose, is_off_the_stops, is_one_step, stop_margin }
 import ./show { Axis, Lamp }
 
@@ -12,6 +14,12 @@ pub data Order { goal: Pose, subject: Size? }
 
 // Poses around one that was measured, all of which are far from every area.
 data Clearing { pan: Lane, tilt: Lane, leeway: i32 }
+
+spec fn Clearing.middle(self) -> Pose { Pose { pan: @pan, tilt: @tilt } }
+
+spec fn Clearing.is_true_of(self, darkness: Darkness) -> Bool {
+  @leeway < 0 or darkness.are_others_far(0, @middle(), @leeway)
+}
 
 pub type Head {
   pub readonly lamp: read Lamp,
@@ -24,8 +32,10 @@ pub type Head {
   // It's never past an end stop, and while it's lit, never within a degree of one.
   claim is_inside(@lamp, @pose, 0)
   claim if @subject is not none { is_inside(@lamp, @pose, 100) }
-  claim @clearing.leeway == -1
-    or @clearing.leeway == @darkness.leeway(Pose { pan: @clearing.pan, tilt: @clearing.tilt })
+
+  // While it's lit, its beam is clear of the protected areas.
+  claim if @subject is not none { @darkness.clearance_at(@pose) > 0 }
+  claim @darkness.suits(@lamp) and @clearing.is_true_of(@darkness)
 
 spec fn is_inside(lamp: Lamp, pose: Pose, margin: Int) -> Bool {
   lamp.pan.low + margin <= pose.pan <= lamp.pan.high - margin
@@ -34,6 +44,7 @@ spec fn is_inside(lamp: Lamp, pose: Pose, margin: Int) -> Bool {
 
 pub fn Head.new(lamp: Lamp, darkness: Darkness, pose: Pose) -> Head {
   require lamp.pan.low <= pose.pan <= lamp.pan.high, lamp.tilt.low <= pose.tilt <= lamp.tilt.high
+  require darkness.suits(lamp)
   claim result.subject is none
 
   Head { lamp, darkness, pose }
@@ -73,10 +84,9 @@ pub fn Head.step(edit self, order: Order) {
     @pose == old @pose and (@subject is none or old @subject is none)
   }
 
-  // An open beam is clear of the protected areas, and stays so all through a move.
-  claim if @subject is not none { @darkness.beam(@pose).clearance > 0 }
+  // An open beam stays clear of the protected areas all through a move.
   claim if @subject is not none and old @subject is not none {
-    is_clear_between(@darkness.beam(old @pose), @darkness.beam(@pose))
+    @darkness.is_clear_move(old @pose, @pose)
   }
 
   if @may_light(order) {
@@ -109,15 +119,45 @@ inline fn within_limits(axis: Axis, angles: Row) -> u32 {
 // move up to lane `count` than that move is long. A move may start a whole move farther out than it
 // ends.
 inline fn Clearing.spread(self, sweep: Sweep, count: Int) -> i32 {
+  require 0 <= count < batch_size
+  claim result >= 0
+  claim every k in 1..=count {
+    is_within(@middle(), result, sweep.pose(k - 1), sweep.pose(k))
+  }
+
   (panned, tilted, lanes) = (changes(sweep.pans), changes(sweep.tilts), i32(count))
   var spread = i32(0)
   for k in 0..batch_size {
+    invariant spread >= 0
+    invariant every i in 1..k {
+      i > count or is_within(@middle(), spread, sweep.pose(i - 1), sweep.pose(i))
+    }
+
     away = magnitude(sweep.pans[k] - @pan) + magnitude(sweep.tilts[k] - @tilt)
     turned = magnitude(panned[k]) + magnitude(tilted[k])
     spread = max(spread, if i32(k) <= lanes { away + 2 * turned } else { 0 })
   }
 
   spread
+}
+
+// Whether moves with this spread all stay in the clearing.
+inline fn Clearing.holds(self, darkness: Darkness, sweep: Sweep, count: Int, spread: i32) -> Bool {
+  proved require 0 <= count < batch_size,
+    spread >= 0,
+    darkness.longest_step > 0,
+    @is_true_of(darkness)
+  proved require every k in 1..=count {
+    is_within(@middle(), spread, sweep.pose(k - 1), sweep.pose(k))
+  }
+
+  claim every k in 1..=count {
+    if result { may_go_on(darkness, sweep.pose(k - 1), sweep.pose(k)) }
+  } by {
+    suspects_settle_it(darkness, 0, @middle(), @leeway, sweep.pose(k - 1), sweep.pose(k))
+  }
+
+  spread <= @leeway
 }
 
 // The lanes, of those up to `count`, that a lit lamp can move to from the one before. The clearing
@@ -129,7 +169,14 @@ inline fn Clearing.clear_moves(
   sweep: Sweep,
   count: Int,
 ) -> u32 {
-  if @spread(sweep, count) <= @leeway { return u32.max_value() }
+  require 0 <= count < batch_size
+  proved require darkness.suits(lamp), @is_true_of(darkness)
+  claim @is_true_of(darkness)
+  claim every k in 1..=count {
+    if has_bit(u64(result), k) { may_go_on(darkness, sweep.pose(k - 1), sweep.pose(k)) }
+  }
+
+  if @holds(darkness, sweep, count, @spread(sweep, count)) { return u32.max_value() }
   middle = sweep.pose(count / 2)
   self = Clearing {
     pan: sweep.pans[count / 2],
@@ -138,11 +185,20 @@ inline fn Clearing.clear_moves(
   }
 
   spread = @spread(sweep, count)
-  if spread <= @leeway { return u32.max_value() }
+  if @holds(darkness, sweep, count, spread) { return u32.max_value() }
 
   var bearings: Row = [0; batch_size]
   for k in 0..batch_size { bearings[k] = sweep.pans[k] + i32(lamp.facing) }
-  clearances = darkness.clearances(bearings, sweep.tilts, darkness.suspects(middle, spread))
+  suspects = darkness.suspects(middle, spread)
+  clearances = darkness.clearances(bearings, sweep.tilts, suspects)
+  prove every k in 1..=count {
+    if is_clear_of(darkness, suspects, sweep.pose(k - 1), sweep.pose(k)) {
+      may_go_on(darkness, sweep.pose(k - 1), sweep.pose(k))
+    }
+  } by {
+    suspects_settle_it(darkness, suspects, middle, spread, sweep.pose(k - 1), sweep.pose(k))
+  }
+
   (panned, tilted, cleared) = (changes(sweep.pans), changes(sweep.tilts), changes(clearances))
   bitmask_x32(k => {
     turned = magnitude(panned[k]) + magnitude(tilted[k])
@@ -162,14 +218,14 @@ pub inline fn Head.glide(edit self, sweep: Sweep, count: Int) -> Int {
       and (sweep.pose(k).tilt - sweep.pose(k - 1).tilt).abs() <= @lamp.tilt.step
   }
 
-  tested claim every k in 1..=result {
-    is_clear_between(@darkness.beam(sweep.pose(k - 1)), @darkness.beam(sweep.pose(k)))
-  }
+  claim every k in 1..=result { @darkness.is_clear_move(sweep.pose(k - 1), sweep.pose(k)) }
 
   safe = within_limits(@lamp.pan, sweep.pans)
     & within_limits(@lamp.tilt, sweep.tilts)
     & @clearing.clear_moves(@lamp, @darkness, sweep, count)
   done = min(first_set_bit(~u64(safe | 1)) - 1, count)
+  prove every k in 1..=done { has_bit(u64(safe), k) }
+  prove every k in 0..=done { @darkness.clearance_at(sweep.pose(k)) > 0 }
   @pose = sweep.pose(done)
   done
 }
