@@ -124,6 +124,10 @@ pub type Row = [Lane; batch_size]
 pub inline fn each_lane(mask: u64, visit: fn(Int)) {
   var left = mask
   while left != 0 {
+    invariant every k in 0..64 {
+      if has_bit(left, k) { has_bit(mask, k) }
+    }
+
     visit(masks.first_set_bit(left))
     left = masks.clear_first_set_bit(left)
   }

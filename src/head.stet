@@ -12,6 +12,43 @@ import ./show { Axis, Lamp }
 // Either to be lit on a route at this pose, or to make for it in the dark.
 pub data Order { goal: Pose, subject: Size? }
 
+// Where a lamp points in a frame, and the route that it lights. With none, the shutter is closed.
+pub data Stance { pose: Pose, subject: Size? }
+
+// A lamp is never past an end stop. While it's lit, it's never within a degree of one, and its beam
+// is clear of the protected areas.
+pub spec fn is_safe(lamp: Lamp, darkness: Darkness, stance: Stance) -> Bool {
+  is_inside(lamp, stance.pose, 0)
+    and if stance.subject is not none {
+      is_inside(lamp, stance.pose, 100) and darkness.clearance_at(stance.pose) > 0
+    }
+}
+
+// The rules for going from one frame to the next.
+pub spec fn is_safe_move(lamp: Lamp, darkness: Darkness, from: Stance, to: Stance) -> Bool {
+  opaque
+
+  // Neither motor beats its speed.
+  is_slow = (to.pose.pan - from.pose.pan).abs() <= lamp.pan.step
+    and (to.pose.tilt - from.pose.tilt).abs() <= lamp.tilt.step
+
+  // It stands still while its shutter opens or closes, and closes it between two routes.
+  is_still = if to.subject != from.subject {
+    to.pose == from.pose and (to.subject is none or from.subject is none)
+  }
+
+  // An open beam stays clear of the protected areas all through the move.
+  is_clear = if to.subject is not none and from.subject is not none {
+    darkness.is_clear_move(from.pose, to.pose)
+  }
+
+  is_safe(lamp, darkness, to) and is_slow and is_still and is_clear
+}
+
+pub spec fn is_safe_run(lamp: Lamp, darkness: Darkness, stances: [Stance]) -> Bool {
+  every i in 1..stances.size { is_safe_move(lamp, darkness, stances[i - 1], stances[i]) }
+}
+
 // Poses around one that was measured, all of which are far from every area.
 data Clearing { pan: Lane, tilt: Lane, leeway: i32 }
 
@@ -29,12 +66,7 @@ pub type Head {
   pub readonly subject: Size? = none,
   clearing: Clearing = Clearing { pan: 0, tilt: 0, leeway: -1 },
 }
-  // It's never past an end stop, and while it's lit, never within a degree of one.
-  claim is_inside(@lamp, @pose, 0)
-  claim if @subject is not none { is_inside(@lamp, @pose, 100) }
-
-  // While it's lit, its beam is clear of the protected areas.
-  claim if @subject is not none { @darkness.clearance_at(@pose) > 0 }
+  claim is_safe(@lamp, @darkness, Stance { pose: @pose, subject: @subject })
   claim @darkness.suits(@lamp) and @clearing.is_true_of(@darkness)
 
 spec fn is_inside(lamp: Lamp, pose: Pose, margin: Int) -> Bool {
@@ -45,10 +77,13 @@ spec fn is_inside(lamp: Lamp, pose: Pose, margin: Int) -> Bool {
 pub fn Head.new(lamp: Lamp, darkness: Darkness, pose: Pose) -> Head {
   require lamp.pan.low <= pose.pan <= lamp.pan.high, lamp.tilt.low <= pose.tilt <= lamp.tilt.high
   require darkness.suits(lamp)
-  claim result.subject is none
+  claim result.lamp == lamp and identical(result.darkness, darkness)
+  claim result.stance() == Stance { pose, subject: none }
 
   Head { lamp, darkness, pose }
 }
+
+pub inline fn Head.stance(self) -> Stance { Stance { pose: @pose, subject: @subject } }
 
 // Turns a motor for one frame. It stops at its goal, or at an end stop that's in the way.
 fn turned(axis: Axis, angle: Int, goal: Int) -> Int {
@@ -71,22 +106,17 @@ fn Head.may_light(self, order: Order) -> Bool {
 // Runs the lamp for one frame.
 pub fn Head.step(edit self, order: Order) {
   claim @lamp == old @lamp and identical(@darkness, old @darkness)
-
-  // Neither motor beats its speed.
-  claim (@pose.pan - old @pose.pan).abs() <= @lamp.pan.step
-  claim (@pose.tilt - old @pose.tilt).abs() <= @lamp.tilt.step
+  claim is_safe_move(@lamp, @darkness, (old self).stance(), @stance())
 
   // It's only lit where it was told to be, on the route that it was told to light.
   claim if @subject is not none { @subject == order.subject and @pose == order.goal }
 
-  // It stands still while its shutter opens or closes, and closes it between two routes.
-  claim if @subject != old @subject {
-    @pose == old @pose and (@subject is none or old @subject is none)
-  }
-
-  // An open beam stays clear of the protected areas all through a move.
-  claim if @subject is not none and old @subject is not none {
-    @darkness.is_clear_move(old @pose, @pose)
+  // It doesn't refuse to stay or to open where it is, if that's safe.
+  spec ordered = Stance { pose: order.goal, subject: order.subject }
+  claim if old @subject is none
+      and order.goal == old @pose
+      and is_safe(old @lamp, old @darkness, ordered) {
+    @stance() == ordered
   }
 
   if @may_light(order) {
@@ -105,6 +135,12 @@ pub fn Head.step(edit self, order: Order) {
 pub data Sweep { pans: Row, tilts: Row }
 
 pub inline fn Sweep.pose(self, lane: Int) -> Pose { Pose { pan: @pans[lane], tilt: @tilts[lane] } }
+
+pub spec fn Sweep.stance(self, lane: Int, subject: Size?) -> Stance {
+  require 0 <= lane < batch_size
+
+  Stance { pose: Pose { pan: @pans[lane], tilt: @tilts[lane] }, subject }
+}
 
 // The lanes that are off the stops, and within a step of the one before.
 inline fn within_limits(axis: Axis, angles: Row) -> u32 {
@@ -212,13 +248,9 @@ pub inline fn Head.glide(edit self, sweep: Sweep, count: Int) -> Int {
   require @subject is not none, sweep.pose(0) == @pose, 0 <= count < batch_size
   claim @lamp == old @lamp and identical(@darkness, old @darkness)
   claim @subject == old @subject and 0 <= result <= count and @pose == sweep.pose(result)
-  claim every k in 1..=result { is_inside(@lamp, sweep.pose(k), 100) }
   claim every k in 1..=result {
-    (sweep.pose(k).pan - sweep.pose(k - 1).pan).abs() <= @lamp.pan.step
-      and (sweep.pose(k).tilt - sweep.pose(k - 1).tilt).abs() <= @lamp.tilt.step
+    is_safe_move(@lamp, @darkness, sweep.stance(k - 1, @subject), sweep.stance(k, @subject))
   }
-
-  claim every k in 1..=result { @darkness.is_clear_move(sweep.pose(k - 1), sweep.pose(k)) }
 
   safe = within_limits(@lamp.pan, sweep.pans)
     & within_limits(@lamp.tilt, sweep.tilts)

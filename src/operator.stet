@@ -1,4 +1,6 @@
 // Takes one lamp through a page of frames, as its stints say.
+part proofs/operator
+
 import masks { bitmask_x32, first_set_bit }
 import ./angles {
   Offset, aim_batch, batch_moves, batch_size, changes, full_turn, half_turn, quarter_turn,
@@ -6,14 +8,25 @@ import ./angles {
 import ./darkness { Darkness }
 import ./diary { Stint }
 import ./frames { History, Setting }
-import ./head { Head, Order, Sweep }
-import ./pages { Page }
+import ./head { Head, Order, Stance, Sweep, is_safe, is_safe_move, is_safe_run }
+import ./pages { Page, lit_settings, repeated }
 import ./plan { Schedule }
 import ./poses { Pose, aim_at, anchored, follow }
 import ./show { Angle, Axis, Lamp, Route, Show, Span }
 
 // All that a lamp carries from one page to the next.
 pub data State { pose: Pose, subject: Size?, history: History }
+
+pub fn State.stance(self) -> Stance { Stance { pose: @pose, subject: @subject } }
+
+// Whether a track has just these stances, apart from the first, which is from the frame before it.
+pub spec fn is_track_of(track: [Setting], stances: [Stance]) -> Bool {
+  track.size == stances.size + 1 and every i in 1..stances.size {
+    track[i + 1].pan == stances[i].pose.pan
+      and track[i + 1].tilt == stances[i].pose.tilt
+      and track[i + 1].is_open == (stances[i].subject is not none)
+  }
+}
 
 fn setting_of(pose: Pose, subject: Size?) -> Setting {
   Setting { pan: pose.pan, tilt: pose.tilt, is_open: subject is not none }
@@ -70,17 +83,46 @@ pub fn Sample.setting(self) -> Setting { Setting { pan: @pan, tilt: @tilt, is_op
 
 // What's kept of a lamp's frames.
 pub data Trace {
-  samples: List<Sample> = [],  // At each tick that's watched, and each change of the shutter.
-  subjects: List<Size> = [],   // The route for each time that the shutter opened.
+  samples: List<Sample> = [],        // At each tick that's watched, and each change of the shutter.
+  subjects: List<Size> = [],         // The route for each time that the shutter opened.
+  stances: ProofOnly<List<Stance>>,  // The one that it started from, and then one for each tick.
 }
 
 pub type Operator {
-  lamp: Size,
-  head: Head,
-  span: Span,      // The page's ticks.
-  tick: Int,       // The next to run.
-  watched: [Int],  // From that tick on, in order.
-  pub readonly trace: Trace = Trace {},
+  pub readonly lamp: Size,
+  pub readonly head: Head,
+  pub readonly span: Span,  // The page's ticks.
+  pub readonly tick: Int,   // The next to run.
+  watched: [Int],           // From that tick on, in order.
+  pub readonly trace: Trace,
+}
+
+// Whether the head has kept every rule so far, and the page has all that it did.
+pub spec fn Operator.is_in_step(self, page: Page) -> Bool {
+  @span.first <= @tick <= @span.last + 1
+    and page.frames == @span.length() + 1
+    and @lamp < page.tracks.size
+    and @trace.stances.size == @tick - @span.first + 1
+    and @trace.stances[@tick - @span.first] == @head.stance()
+    and is_safe_run(@head.lamp, @head.darkness, @trace.stances)
+    and is_track_of(page.tracks[@lamp], @trace.stances)
+}
+
+// Whether it's still in step, and has only added to what it had done before.
+pub spec fn Operator.carries_on(self, page: Page, before: Operator, page_before: Page) -> Bool {
+  @is_in_step(page)
+    and @lamp == before.lamp
+    and @span == before.span
+    and @tick >= before.tick
+    and @head.lamp == before.head.lamp
+    and identical(@head.darkness, before.head.darkness)
+    and before.trace.stances.size > 0
+    and @trace.stances[0] == before.trace.stances[0]
+    and page.tracks.size == page_before.tracks.size
+    and (every lamp, track in page_before.tracks { lamp == @lamp or page.tracks[lamp] == track })
+    and page_before.tracks[@lamp].size >= 2
+    and page.tracks[@lamp][0] == page_before.tracks[@lamp][0]
+    and page.tracks[@lamp][1] == page_before.tracks[@lamp][1]
 }
 
 // The head decides for itself whether it may be lit in this state.
@@ -92,9 +134,23 @@ pub fn Operator.new(
   span: Span,
   watched: [Int],
 ) -> Operator {
+  claim result.lamp == lamp and result.span == span and result.tick == span.first
+  claim result.head.lamp == show.lamps[lamp] and identical(result.head.darkness, darkness[lamp])
+  claim result.trace.stances == [result.head.stance()]
+  claim if is_safe(show.lamps[lamp], darkness[lamp], state.stance()) {
+    result.head.stance() == state.stance()
+  }
+
   var head = Head(show.lamps[lamp], darkness[lamp], state.pose)
   head.step(Order { goal: state.pose, subject: state.subject })
-  Operator { lamp, head, span, tick: span.first, watched }
+  Operator {
+    trace: Trace { stances: proof_only([head.stance()]) },
+    lamp,
+    head,
+    span,
+    tick: span.first,
+    watched,
+  }
 }
 
 pub fn Operator.state(self, page: Page) -> State {
@@ -114,8 +170,12 @@ inline fn Operator.advance(edit self, next: Int, pose_at: fn(Int) -> Pose) {
 }
 
 inline fn Operator.step(edit self, order: Order, edit page: Page) {
+  proved require @is_in_step(page), @tick <= @span.last
+  claim @carries_on(page, old self, old page) and @tick == old @tick + 1
+
   before = @head.subject
   @head.step(order)
+  @trace.stances = proof_only(@trace.stances + [@head.stance()])
   pose = @head.pose
   page.set(@lamp, @tick - @span.first, setting_of(pose, @head.subject))
   if @head.subject != before {
@@ -128,10 +188,18 @@ inline fn Operator.step(edit self, order: Order, edit page: Page) {
 
 // An unlit lamp makes for its goal at once, and waits there until the tick `last`.
 fn Operator.wait_at(edit self, goal: Pose, last: Int, edit page: Page) {
+  proved require @is_in_step(page), last <= @span.last
+  claim @carries_on(page, old self, old page) and @tick > last
+
   waiting = setting_of(goal, none)
   while @tick <= last {
+    invariant @carries_on(page, old self, old page)
+
     @step(Order { goal, subject: none }, edit page)
     if page.lamps[@lamp] == History { latest: waiting, before: waiting } {
+      prove is_safe_move(@head.lamp, @head.darkness, @head.stance(), @head.stance())
+      page.stay(@lamp, @tick - @span.first, last + 1 - @tick)
+      @trace.stances = proof_only(@trace.stances + repeated(@head.stance(), last + 1 - @tick))
       @advance(last + 1, _ => goal)
     }
   }
@@ -163,30 +231,52 @@ inline fn sweep_from(lamp: Lamp, route: Route, leg: Size, tick: Int, from: Pose)
   (sweep, first_set_bit(~u64(simple)) - 1)
 }
 
+// Runs a lit lamp through up to `most` moves of a sweep, and returns how many.
+inline fn Operator.glide_through(edit self, sweep: Sweep, most: Int, edit page: Page) -> Int {
+  proved require @is_in_step(page), @span.first < @tick <= @span.last + 1 - most
+  claim @carries_on(page, old self, old page)
+
+  count = @head.glide(sweep, most)
+  if count == 0 { return 0 }
+  proof a_sweep_is_safe(@head.lamp, @head.darkness, @trace.stances, sweep, count, @head.subject)
+  proof a_sweep_is_written(page.tracks[@lamp], @trace.stances, sweep, count, @head.subject)
+  @trace.stances = proof_only(@trace.stances + swept(sweep, count, @head.subject))
+  page.set_moves(@lamp, @tick - @span.first, sweep.pans, sweep.tilts, count)
+  start = @tick - 1
+  if count < batch_moves {
+    @advance(@tick + count, tick => sweep.pose(tick - start))
+    return count
+  }
+
+  // Adding a constant lets the processor start on the next batch before this one is checked.
+  @advance(@tick + batch_moves, tick => sweep.pose(tick - start))
+  batch_moves
+}
+
 // Keeps a lit lamp on its route, a batch at a time, until the tick `last` or until it can't.
 simd fn Operator.glide(edit self, route: Route, last: Int, edit page: Page) {
+  proved require @is_in_step(page), last <= @span.last, @tick > @span.first
+  claim @carries_on(page, old self, old page)
+
   var leg = route.waypoints.partition_point(waypoint => waypoint.tick < @tick) - 1
   while @tick <= last {
+    invariant @carries_on(page, old self, old page)
+
     while route.waypoints[leg + 1].tick < @tick { leg += 1 }
     (sweep, moves) = sweep_from(@head.lamp, route, leg, @tick - 1, @head.pose)
     if moves <= 0 { return }
-    count = @head.glide(sweep, min(moves, last - @tick + 1))
-    if count == 0 { return }
-    page.set_moves(@lamp, @tick - @span.first, sweep.pans, sweep.tilts, count)
-    start = @tick - 1
-    if count < batch_moves {
-      @advance(@tick + count, tick => sweep.pose(tick - start))
-      return
-    }
-
-    // Adding a constant lets the processor start on the next batch before this one is checked.
-    @advance(@tick + batch_moves, tick => sweep.pose(tick - start))
+    if @glide_through(sweep, min(moves, last - @tick + 1), edit page) < batch_moves { return }
   }
 }
 
 fn Operator.light(edit self, show: Show, subject: Size, last: Int, edit page: Page) {
+  proved require @is_in_step(page), last <= @span.last
+  claim @carries_on(page, old self, old page)
+
   route = show.routes[subject]
   while @tick <= last {
+    invariant @carries_on(page, old self, old page)
+
     aim = aim_at(@head.lamp, route.position(@tick), route.height)
     @step(Order { goal: follow(@head.lamp, @head.pose, aim), subject }, edit page)
     if @head.subject is not none and aim.tilt > 0 { @glide(route, last, edit page) }
@@ -195,7 +285,12 @@ fn Operator.light(edit self, show: Show, subject: Size, last: Int, edit page: Pa
 
 // Fills in the lamp's part of the page. `stints` are all of the lamp's.
 pub fn Operator.run(edit self, show: Show, stints: [Stint], edit page: Page) {
+  proved require @is_in_step(page)
+  claim @carries_on(page, old self, old page) and @tick == @span.last + 1
+
   for stint in stints[stints.partition_point(stint => stint.span().last < @tick)..] {
+    invariant @carries_on(page, old self, old page)
+
     if @tick > @span.last { return }
     @wait_at(stint.first.pose(), min(stint.span().first - 1, @span.last), edit page)
     @light(show, stint.route, min(stint.span().last, @span.last), edit page)

@@ -1,30 +1,66 @@
 // Writes the frames file that src/frames.stet describes, from pages that can be filled in any
 // order.
+part proofs/pages
+
 import crc
 import leb128
 import masks { bitmask_x32, bitmask_x64 }
 import ./angles { Change, Row, batch_size, changes, each_lane }
+import ./coding { Code, code_at, code_in, history_before }
 import ./frames { Header, History, Setting, Surprise }
 import ./frames { code_closed, code_open, code_skip, longest_short_skip, small }
+import ./show { Angle }
 
 const as_predicted: u8 = small * 16 + small
 
 // Some frames in a row, with a byte for each setting. It's `code_closed` for one that needs more.
 pub type Page {
   pub readonly lamps: List<History>,
-  size: Size,
+  pub readonly frames: Size,
   codes: List<u8>,  // Padded to a multiple of 64.
   large: List<(Size, Surprise)> = [],
+  pub readonly tracks: ProofOnly<List<List<Setting>>>,  // All that each lamp has been given.
+}
+  claim @tracks.size == @lamps.size
+    and @codes.size % 64 == 0
+    and @codes.size >= @lamps.size * @frames
+  claim every lamp, track in @tracks {
+    2 <= track.size <= @frames + 2 and @lamps[lamp] == history_before(track, track.size - 2)
+  }
+
+  // What it keeps are the codes for just those settings.
+  claim every at, code in @codes { code == code_at(@tracks, at).byte() }
+  claim every item in @large { is_surprise_at(@tracks, item.0, item.1) }
+
+// Whether it's the page `before`, with these settings added for a lamp.
+pub spec fn Page.adds(self, before: Page, lamp: Int, settings: [Setting]) -> Bool {
+  0 <= lamp < before.tracks.size
+    and @frames == before.frames
+    and @tracks == before.tracks.with_item_at(lamp, before.tracks[lamp] + settings)
 }
 
-// Each lamp's settings are then given in order, apart from any for which it stays still.
+// Whether a lamp has been given the frames before this one, and there's room for `count` more.
+pub spec fn Page.is_at(self, lamp: Int, frame: Int, count: Int) -> Bool {
+  0 <= lamp < @tracks.size and @tracks[lamp].size == frame + 2 and 0 <= count <= @frames - frame
+}
+
+// Each lamp's settings are then given in order.
 pub fn Page.new(take lamps: List<History>, frames: Size) -> Page {
-  size = lamps.size * frames
-  Page { lamps, size, codes: List.filled(size.round_up(64), as_predicted) }
+  claim result.frames == frames and result.lamps == old lamps
+  claim every track in result.tracks { track.size == 2 }
+
+  codes = List.filled((lamps.size * frames).round_up(64), as_predicted)
+  Page { tracks: proof_only(lamps.map(history => first_track(history))), lamps, frames, codes }
 }
 
 pub inline fn Page.set(edit self, lamp: Size, frame: Size, setting: Setting) {
+  proved require @is_at(lamp, frame, 1)
+  claim @adds(old self, lamp, [setting])
+
   (history, at) = (@lamps[lamp], frame * @lamps.size + lamp)
+  proof index_splits(frame, lamp, @lamps.size)
+  proof adding_changes_only_its_codes(@tracks, lamp, [setting])
+  @tracks = proof_only(@tracks.with_item_at(lamp, @tracks[lamp] + [setting]))
   surprise = history.surprise(setting)
   @lamps[lamp] = history.after(setting)
   if setting.is_open == history.latest.is_open
@@ -37,7 +73,33 @@ pub inline fn Page.set(edit self, lamp: Size, frame: Size, setting: Setting) {
   }
 }
 
+// A lamp that's still needs no codes to stay so.
+pub inline fn Page.stay(edit self, lamp: Size, frame: Size, count: Int) {
+  proved require @is_at(lamp, frame, count) and @lamps[lamp].latest == @lamps[lamp].before
+  claim @adds(old self, lamp, repeated(old @lamps[lamp].latest, count))
+
+  spec settings = repeated(@lamps[lamp].latest, count)
+  proof adding_changes_only_its_codes(@tracks, lamp, settings)
+  @tracks = proof_only(@tracks.with_item_at(lamp, @tracks[lamp] + settings))
+}
+
+pub spec fn repeated<T: Exact>(item: T, count: Int) -> [T] { range_list(0, count).map(_ => item) }
+
+// The open settings at the lanes from 1 to `count`.
+pub spec fn lit_settings(pans: Row, tilts: Row, count: Int) -> [Setting] {
+  require 0 <= count < batch_size
+
+  range_list(1, count + 1).map(k => Setting {
+    pan: Angle.of(pans[k]) else 0,
+    tilt: Angle.of(tilts[k]) else 0,
+    is_open: true,
+  })
+}
+
 inline fn surprises(angles: Row, last_change: Change) -> [i32; batch_size] {
+  claim result[1] == angles[1] - angles[0] - last_change
+  claim every k in 2..batch_size { result[k] == angles[k] - 2 * angles[k - 1] + angles[k - 2] }
+
   changed = changes(angles)
   var before: [Change; batch_size] = [0; batch_size], found = [i32(0); batch_size]
   for k in 0..batch_size { before[k] = changed[max(k - 1, 0)] }
@@ -46,6 +108,14 @@ inline fn surprises(angles: Row, last_change: Change) -> [i32; batch_size] {
   }
 
   found
+}
+
+// The byte for a surprise of a lamp that stays open. A sum that wraps isn't used.
+inline fn lit_code(pan: i32, tilt: i32) -> u8 {
+  claim result == Code { surprise: Surprise { pan, tilt, is_open: true }, was_open: true }.byte()
+
+  code = (pan <<% 4) +% tilt +% i32(as_predicted)
+  u8.wrap(if max(pan.abs(), tilt.abs()) > small { i32(code_closed) } else { code })
 }
 
 // Sets `count` frames from `frame` on, to the lanes from 1 on. Lane 0 has the lamp's latest
@@ -59,27 +129,53 @@ pub inline fn Page.set_moves(
   count: Int,
 ) {
   require 0 < count < batch_size
+  proved require @is_at(lamp, frame, count)
+  proved require @lamps[lamp].latest.pan == pans[0]
+    and @lamps[lamp].latest.tilt == tilts[0]
+    and @lamps[lamp].latest.is_open
+  proved require every k in 1..=count {
+    Angle.of(pans[k]) is not none and Angle.of(tilts[k]) is not none
+  }
+
+  claim @adds(old self, lamp, lit_settings(pans, tilts, count))
 
   (history, stride) = (@lamps[lamp], @lamps.size)
   pan = surprises(pans, i32(history.latest.pan - history.before.pan))
   tilt = surprises(tilts, i32(history.latest.tilt - history.before.tilt))
-  var codes = [u8(0); batch_size]
-
-  // A code that wraps is for a large surprise, and is replaced below.
-  for k in 0..batch_size {
-    codes[k] = u8.wrap((pan[k] <<% 4) +% tilt[k] +% i32(as_predicted))
+  spec track = @tracks[lamp] + lit_settings(pans, tilts, count)
+  proof adding_changes_only_its_codes(@tracks, lamp, lit_settings(pans, tilts, count))
+  @tracks = proof_only(@tracks.with_item_at(lamp, track))
+  prove every k in 1..=count {
+    code_in(track, frame + k - 1)
+      == Code { surprise: Surprise { pan: pan[k], tilt: tilt[k], is_open: true }, was_open: true }
   }
 
+  var codes = [u8(0); batch_size]
+  for k in 0..batch_size { codes[k] = lit_code(pan[k], tilt[k]) }
   start = frame * stride + lamp
   var at = start
-  for code in codes[1..count + 1] {
+  for done, code in codes[1..count + 1] {
+    invariant at == (frame + done) * stride + lamp and @codes.size == old @codes.size
+    invariant every i, kept in @codes {
+      kept
+        == if i % stride == lamp and frame <= i / stride < frame + done {
+          code_at(@tracks, i).byte()
+        } else {
+          (old @codes)[i]
+        }
+    }
+
+    proof index_splits(frame + done, lamp, stride)
     @codes[at] = code
     at += stride
   }
 
-  is_large = bitmask_x32(k => max(pan[k].abs(), tilt[k].abs()) > small)
+  is_large = bitmask_x32(k => codes[k] == code_closed)
   each_lane(u64(is_large) & ((u64(2) << count) - 2), k => {
-    @codes[start + (k - 1) * stride] = code_closed
+    invariant every item in @large { is_surprise_at(@tracks, item.0, item.1) }
+
+    prove 1 <= k <= count
+    proof index_splits(frame + k - 1, lamp, stride)
     @large.push((start + (k - 1) * stride, Surprise { pan: pan[k], tilt: tilt[k], is_open: true }))
   })
 
@@ -132,7 +228,8 @@ inline fn pack_small(block: [u8], surprised: u64, done: Int, edit out: [u8]) -> 
 
 pub simd fn Page.pack(take self) -> Packed {
   @large.sort_by(item => item.0)
-  leading = @codes.find_where(code => code != as_predicted) else @size
+  size = @lamps.size * @frames
+  leading = @codes.find_where(code => code != as_predicted) else size
   var bytes = List<u8>(), buffer = [u8(0); 4096], buffered = 0, done = leading, large_done = 0
   for start in 0..@codes.size by 64 {
     block = @codes[start..start + 64]
@@ -168,7 +265,7 @@ pub simd fn Page.pack(take self) -> Packed {
   }
 
   bytes.extend(buffer[..buffered])
-  Packed { leading, bytes, trailing: @size - done }
+  Packed { leading, bytes, trailing: size - done }
 }
 
 fn put_large(edit out: List<u8>, surprise: Surprise) {

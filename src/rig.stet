@@ -119,7 +119,7 @@ pub fn Rig.perform<E>(self, write: nonblocking fn([u8]) fails E) -> Performance 
       lamps: @show.lamps.map(lamp => lamp.name),
     }),
     states: @expected_states(first).map(state => State { ..state, history: History() }),
-    traces: List.filled(@show.lamps.size, Trace {}),
+    traces: List.filled(@show.lamps.size, Trace { stances: proof_only([]) }),
   }
 
   // Each group of pages is written while the next is run.
