@@ -19,6 +19,9 @@ pub spec fn Code.byte(self) -> u8 {
   if @is_small() { u8((@surprise.pan + small) * 16 + @surprise.tilt + small) } else { code_closed }
 }
 
+// A track with no frames yet.
+pub spec fn track_of(history: History) -> [Setting] { [history.before, history.latest] }
+
 pub spec fn history_before(track: [Setting], frame: Int) -> History {
   require 0 <= frame <= track.size - 2
 

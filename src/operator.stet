@@ -88,6 +88,22 @@ pub data Trace {
   stances: ProofOnly<List<Stance>>,  // The one that it started from, and then one for each tick.
 }
 
+pub fn Trace.new(start: Stance) -> Trace { Trace { stances: proof_only([start]) } }
+
+// Whether a trace is made of two others, the second of which starts from where the first ends.
+pub spec fn is_joined(whole: Trace, first: Trace, second: Trace) -> Bool {
+  second.stances.size > 0 and whole.stances == first.stances + second.stances[1..]
+}
+
+pub fn Trace.append(edit self, next: Trace) {
+  proved require next.stances.size > 0
+  claim is_joined(self, old self, next)
+
+  @samples.extend(next.samples)
+  @subjects.extend(next.subjects)
+  @stances = proof_only(@stances + next.stances[1..])
+}
+
 pub type Operator {
   pub readonly lamp: Size,
   pub readonly head: Head,
@@ -125,7 +141,8 @@ pub spec fn Operator.carries_on(self, page: Page, before: Operator, page_before:
     and page.tracks[@lamp][1] == page_before.tracks[@lamp][1]
 }
 
-// The head decides for itself whether it may be lit in this state.
+// The head decides for itself whether it may be lit in this state, and takes up any that a head
+// has been in.
 pub fn Operator.new(
   show: Show,
   darkness: [Darkness],
@@ -137,20 +154,13 @@ pub fn Operator.new(
   claim result.lamp == lamp and result.span == span and result.tick == span.first
   claim result.head.lamp == show.lamps[lamp] and identical(result.head.darkness, darkness[lamp])
   claim result.trace.stances == [result.head.stance()]
-  claim if is_safe(show.lamps[lamp], darkness[lamp], state.stance()) {
+  claim if state.subject is none or is_safe(show.lamps[lamp], darkness[lamp], state.stance()) {
     result.head.stance() == state.stance()
   }
 
   var head = Head(show.lamps[lamp], darkness[lamp], state.pose)
   head.step(Order { goal: state.pose, subject: state.subject })
-  Operator {
-    trace: Trace { stances: proof_only([head.stance()]) },
-    lamp,
-    head,
-    span,
-    tick: span.first,
-    watched,
-  }
+  Operator { trace: Trace(head.stance()), lamp, head, span, tick: span.first, watched }
 }
 
 pub fn Operator.state(self, page: Page) -> State {

@@ -6,7 +6,7 @@ import crc
 import leb128
 import masks { bitmask_x32, bitmask_x64 }
 import ./angles { Change, Row, batch_size, changes, each_lane }
-import ./coding { Code, code_at, code_in, history_before }
+import ./coding { Code, code_at, code_in, history_before, track_of }
 import ./frames { Header, History, Setting, Surprise }
 import ./frames { code_closed, code_open, code_skip, longest_short_skip, small }
 import ./show { Angle }
@@ -50,7 +50,7 @@ pub fn Page.new(take lamps: List<History>, frames: Size) -> Page {
   claim every track in result.tracks { track.size == 2 }
 
   codes = List.filled((lamps.size * frames).round_up(64), as_predicted)
-  Page { tracks: proof_only(lamps.map(history => first_track(history))), lamps, frames, codes }
+  Page { tracks: proof_only(lamps.map(history => track_of(history))), lamps, frames, codes }
 }
 
 pub inline fn Page.set(edit self, lamp: Size, frame: Size, setting: Setting) {

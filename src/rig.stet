@@ -3,14 +3,19 @@
 //
 // The pages of frames are run side by side, each from the state that the plan expects. A page is
 // run again if the one before it really ended in another state.
+part proofs/rig
+
 import parallel
+import ./coding { history_before, track_of }
 import ./darkness { Darkness }
-import ./frames { Header, History }
+import ./frames { Header, History, Setting }
 import ./gaps { gaps }
-import ./operator { Operator, Sample, State, Trace, expected_state }
+import ./head { Stance, is_safe, is_safe_run }
+import ./operator { Operator, Sample, State, Trace, expected_state, is_joined, is_track_of }
 import ./pages { Packed, Page, Writer }
 import ./plan { Schedule }
-import ./show { Show, Span }
+import ./poses { Pose }
+import ./show { Lamp, Show, Span }
 
 // The frames in which a lamp's shutter was open on a route.
 pub data Spell { lamp: Size, route: Size, span: Span }
@@ -19,10 +24,20 @@ pub data Performance {
   samples: List<List<Sample>>,  // For each lamp, at each watched tick and change of its shutter.
   spells: List<Spell>,          // In order of their starts.
   gaps: List<List<Span>>,       // For each route.
+  // For each lamp, where it starts from and then what it did in each frame.
+  stances: ProofOnly<List<List<Stance>>>,
+  tracks: ProofOnly<List<List<Setting>>>,  // The same, as they were coded.
 }
 
 // A page that has been run. The lists have an item for each lamp.
-data Take { span: Span, entry: List<State>, exit: List<State>, traces: List<Trace>, codes: Packed }
+data Take {
+  span: Span,
+  entry: List<State>,
+  exit: List<State>,
+  traces: List<Trace>,
+  codes: Packed,
+  tracks: ProofOnly<List<List<Setting>>>,
+}
 
 pub data Rig {
   show: read Show,
@@ -33,10 +48,27 @@ pub data Rig {
 }
 
 fn Rig.run_page(self, span: Span, states: [State]) -> Take {
+  require states.size == @show.lamps.size, @darkness.size == @show.lamps.size, span.length() >= 0
+  claim result.span == span and @has_run(result)
+  claim every lamp, state in states {
+    if can_start(@show.lamps[lamp], @darkness[lamp], state) { result.entry[lamp] == state }
+  }
+
   watched = @watched[@watched.partition_point(tick => tick < span.first)..]
   var page = Page(states.map(state => state.history), span.length() + 1)
   var entry = List<State>(), exit = List<State>(), traces = List<Trace>()
   for lamp, state in states {
+    invariant entry.size == lamp and exit.size == lamp and traces.size == lamp
+    invariant page.frames == span.length() + 1 and page.tracks.size == states.size
+    invariant every i in lamp..states.size {
+      page.tracks[i].size == 2 and page.lamps[i] == states[i].history
+    }
+
+    invariant every i in 0..lamp {
+      is_record(@show.lamps[i], @darkness[i], span, entry[i], exit[i], traces[i], page.tracks[i])
+        and if can_start(@show.lamps[i], @darkness[i], states[i]) { entry[i] == states[i] }
+    }
+
     var operator = Operator(@show, @darkness, lamp, state, span, watched)
     entry.push(operator.state(page))
     operator.run(@show, @schedule.by_lamp[lamp], edit page)
@@ -44,26 +76,108 @@ fn Rig.run_page(self, span: Span, states: [State]) -> Take {
     traces.push(operator.trace)
   }
 
-  Take { span, entry, exit, traces, codes: page.pack() }
+  Take { span, entry, exit, traces, tracks: proof_only(page.tracks), codes: page.pack() }
 }
 
 fn Rig.expected_states(self, tick: Int) -> List<State> {
+  claim result.size == @show.lamps.size
+
   List.filled_by(@show.lamps.size, lamp => expected_state(@show, @schedule, lamp, tick))
 }
 
-// Joins the pages in order.
-type Recorder { writer: Writer, states: List<State>, traces: List<Trace> }
+// Joins the pages in order. The lists have an item for each lamp.
+type Recorder {
+  writer: Writer,
+  span: Span,  // The frames so far.
+  states: List<State>,
+  traces: List<Trace>,
+  tracks: ProofOnly<List<List<Setting>>>,
+}
 
-fn Recorder.add<E>(edit self, rig: Rig, take takes: List<Take>, write: nonblocking fn([u8]) fails E)
+// Every lamp starts closed, at the pose that the plan expects.
+fn Recorder.new(rig: Rig, header: Header) -> Recorder {
+  require rig.darkness.size == rig.show.lamps.size
+  claim result.has_recorded(rig)
+    and result.span == Span { first: header.first, last: header.first - 1 }
+
+  states = rig.expected_states(header.first)
+    .map(state => State { pose: state.pose, subject: none, history: History() })
+  Recorder {
+    writer: Writer(header),
+    span: Span { first: header.first, last: header.first - 1 },
+    traces: states.map(state => Trace(state.stance())),
+    tracks: proof_only(states.map(state => track_of(state.history))),
+    states,
+  }
+}
+
+fn Recorder.add<E>(edit self, rig: Rig, take page: Take, write: nonblocking fn([u8]) fails E)
     fails E {
-  for edit page in takes {
-    if page.entry != @states { page = rig.run_page(page.span, @states) }
-    @writer.add(page.codes, write)
-    @states = page.exit
-    for lamp, trace in page.traces {
-      @traces[lamp].samples.extend(trace.samples)
-      @traces[lamp].subjects.extend(trace.subjects)
-    }
+  proved require @has_recorded(rig), rig.has_run(page), page.span.first == @span.last + 1
+  claim if succeeds {
+    @has_recorded(rig) and @span == Span { ..old @span, last: (old page).span.last }
+  }
+
+  if page.entry != @states { page = rig.run_page(page.span, @states) }
+
+  // Each lamp starts the page as it ended the one before.
+  prove page.entry == @states
+
+  @writer.add(page.codes, write)
+  for lamp, edit trace in @traces {
+    invariant every i in 0..lamp { is_joined(@traces[i], (old @traces)[i], page.traces[i]) }
+    invariant every i in lamp..@traces.size { identical(@traces[i], (old @traces)[i]) }
+
+    trace.append(page.traces[lamp])
+  }
+
+  @tracks = proof_only(joined_tracks(@tracks, page.tracks))
+  @states = copy page.exit
+  @span.last = page.span.last
+  prove every i in 0..@traces.size {
+    is_record(
+      rig.show.lamps[i],
+      rig.darkness[i],
+      @span,
+      start_of(@traces[i]),
+      @states[i],
+      @traces[i],
+      @tracks[i],
+    )
+  } by {
+    records_join(
+      rig.show.lamps[i],
+      rig.darkness[i],
+      old @span,
+      page.span,
+      start_of((old @traces)[i]),
+      page.entry[i],
+      @states[i],
+      (old @traces)[i],
+      page.traces[i],
+      @traces[i],
+      (old @tracks)[i],
+      page.tracks[i],
+    )
+  }
+}
+
+fn Recorder.add_all<E>(
+  edit self,
+  rig: Rig,
+  take pages: List<Take>,
+  write: nonblocking fn([u8]) fails E,
+) fails E {
+  proved require @has_recorded(rig), rig.has_run_in_turn(pages, @span.last)
+  claim if succeeds {
+    @has_recorded(rig) and @span == Span { ..old @span, last: end_of(old pages, old @span.last) }
+  }
+
+  for done, page in take pages {
+    invariant @has_recorded(rig)
+      and @span == Span { ..old @span, last: end_of((old pages)[..done], old @span.last) }
+
+    @add(rig, page, write)
   }
 }
 
@@ -102,40 +216,76 @@ fn gaps_by_route(show: Show, spells: [Spell]) -> List<List<Span>> {
 
 const pages_at_once = 16
 
+// Runs the next few pages after the tick `done`, side by side.
+fn Rig.run_ahead(self, done: Int, last: Int) -> List<Take> {
+  require done < last, @page_size > 0
+  claim @has_run_in_turn(result, done) and done < end_of(result, done) <= last
+
+  length = @page_size.ceil_div(@show.lamps.size)
+  var spans = List<Span>(), first = done + 1
+  while first <= last and spans.size < pages_at_once {
+    invariant first == (spans.last()?.last else done) + 1 and first <= last + 1
+    invariant every i, span in spans {
+      done < span.first <= span.last and span.first == (spans.get(i - 1)?.last else done) + 1
+    }
+
+    spans.push(Span { first, last: min(first + length - 1, last) })
+    first = min(first + length, last + 1)
+  }
+
+  parallel.map(spans, span => @run_page(span, @expected_states(span.first)))
+}
+
 // Passes the control frames file to `write`, a piece at a time.
 pub fn Rig.perform<E>(self, write: nonblocking fn([u8]) fails E) -> Performance fails E {
+  // Every lamp keeps every rule in every frame, and those are the frames that are coded.
+  claim if succeeds {
+    result.stances.size == @show.lamps.size
+      and result.tracks.size == @show.lamps.size
+      and @darkness.size == @show.lamps.size
+      and every lamp, stances in result.stances {
+        stances.size == @show.span().length() + 4
+          and stances[0].subject is none
+          and is_safe_run(@show.lamps[lamp], @darkness[lamp], stances)
+          and is_track_of(result.tracks[lamp], stances)
+      }
+  }
+
   // The show begins and ends with a frame in which every shutter is closed.
   (first, last) = (@show.span().first - 1, @show.span().last + 1)
-  length = @page_size.ceil_div(@show.lamps.size)
-  spans = List.filled_by((last - first) / length + 1, page => {
-    Span { first: first + page * length, last: min(first + (page + 1) * length - 1, last) }
+  var recorder = Recorder(self, Header {
+    rate: @show.rate,
+    first,
+    last,
+    lamps: @show.lamps.map(lamp => lamp.name),
   })
 
-  var recorder = Recorder {
-    writer: Writer(Header {
-      rate: @show.rate,
-      first,
-      last,
-      lamps: @show.lamps.map(lamp => lamp.name),
-    }),
-    states: @expected_states(first).map(state => State { ..state, history: History() }),
-    traces: List.filled(@show.lamps.size, Trace { stances: proof_only([]) }),
-  }
-
   // Each group of pages is written while the next is run.
-  var ready = List<Take>()
-  for group in spans.chunks(pages_at_once) {
+  var ready = List<Take>(), done = first - 1
+  while done < last {
+    invariant recorder.has_recorded(self) and recorder.span.first == first and done <= last
+    invariant @has_run_in_turn(ready, recorder.span.last)
+      and done == end_of(ready, recorder.span.last)
+
     (_, ready) = parallel.both_complete(
-      () => recorder.add(self, replace(edit ready, []), write),
-      () => parallel.map(group, span => @run_page(span, @expected_states(span.first))),
+      () => recorder.add_all(self, replace(edit ready, []), write),
+      () => @run_ahead(done, last),
     )
+    done = ready[ready.size - 1].span.last
   }
 
-  recorder.add(self, ready, write)
-  Recorder { writer, traces, .. } = take recorder
+  recorder.add_all(self, ready, write)
+  Recorder { writer, traces, tracks, .. } = take recorder
   writer.finish(write)
   spells = spells_of(traces)
+  spec stances = traces.map(trace => trace.stances)
   var samples = List<List<Sample>>()
   for trace in take traces { samples.push(trace.samples) }
-  Performance { samples, gaps: gaps_by_route(@show, spells), spells }
+  Performance {
+    samples,
+    gaps: gaps_by_route(@show, spells),
+    spells,
+    stances: proof_only(stances),
+    tracks,
+  }
 }

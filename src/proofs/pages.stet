@@ -1,8 +1,6 @@
 // Lemmas about a page's codes.
 part of pages
 
-spec fn first_track(history: History) -> [Setting] { [history.before, history.latest] }
-
 // Whether a setting has been given for this position, and is off by this much.
 spec fn is_surprise_at(tracks: [List<Setting>], at: Int, surprise: Surprise) -> Bool {
   at >= 0
