@@ -3,7 +3,7 @@
 import ./show { Span }
 
 // Whether one of the spans has all the time from this tick to the next.
-spec fn covers(spans: [Span], tick: Int) -> Bool {
+pub spec fn covers(spans: [Span], tick: Int) -> Bool {
   any span in spans { span.first <= tick < span.last }
 }
 

@@ -13,6 +13,7 @@ import ./pages { Page, lit_settings, repeated }
 import ./plan { Schedule }
 import ./poses { Pose, aim_at, anchored, follow }
 import ./show { Angle, Axis, Lamp, Route, Show, Span }
+import ./spells { Switch, are_switches_of, no_switch_is_needed, one_switch_is_needed }
 
 // All that a lamp carries from one page to the next.
 pub data State { pose: Pose, subject: Size?, history: History }
@@ -83,8 +84,8 @@ pub fn Sample.setting(self) -> Setting { Setting { pan: @pan, tilt: @tilt, is_op
 
 // What's kept of a lamp's frames.
 pub data Trace {
-  samples: List<Sample> = [],        // At each tick that's watched, and each change of the shutter.
-  subjects: List<Size> = [],         // The route for each time that the shutter opened.
+  samples: List<Sample> = [],  // At each tick that's watched, and each change of the shutter.
+  switches: List<Switch> = [],
   stances: ProofOnly<List<Stance>>,  // The one that it started from, and then one for each tick.
 }
 
@@ -92,7 +93,9 @@ pub fn Trace.new(start: Stance) -> Trace { Trace { stances: proof_only([start]) 
 
 // Whether a trace is made of two others, the second of which starts from where the first ends.
 pub spec fn is_joined(whole: Trace, first: Trace, second: Trace) -> Bool {
-  second.stances.size > 0 and whole.stances == first.stances + second.stances[1..]
+  second.stances.size > 0
+    and whole.stances == first.stances + second.stances[1..]
+    and whole.switches == first.switches + second.switches
 }
 
 pub fn Trace.append(edit self, next: Trace) {
@@ -100,7 +103,7 @@ pub fn Trace.append(edit self, next: Trace) {
   claim is_joined(self, old self, next)
 
   @samples.extend(next.samples)
-  @subjects.extend(next.subjects)
+  @switches.extend(next.switches)
   @stances = proof_only(@stances + next.stances[1..])
 }
 
@@ -122,6 +125,7 @@ pub spec fn Operator.is_in_step(self, page: Page) -> Bool {
     and @trace.stances[@tick - @span.first] == @head.stance()
     and is_safe_run(@head.lamp, @head.darkness, @trace.stances)
     and is_track_of(page.tracks[@lamp], @trace.stances)
+    and are_switches_of(@trace.switches, @trace.stances, @span.first)
 }
 
 // Whether it's still in step, and has only added to what it had done before.
@@ -153,7 +157,7 @@ pub fn Operator.new(
 ) -> Operator {
   claim result.lamp == lamp and result.span == span and result.tick == span.first
   claim result.head.lamp == show.lamps[lamp] and identical(result.head.darkness, darkness[lamp])
-  claim result.trace.stances == [result.head.stance()]
+  claim result.trace.stances == [result.head.stance()] and result.trace.switches == []
   claim if state.subject is none or is_safe(show.lamps[lamp], darkness[lamp], state.stance()) {
     result.head.stance() == state.stance()
   }
@@ -185,14 +189,18 @@ inline fn Operator.step(edit self, order: Order, edit page: Page) {
 
   before = @head.subject
   @head.step(order)
-  @trace.stances = proof_only(@trace.stances + [@head.stance()])
   pose = @head.pose
   page.set(@lamp, @tick - @span.first, setting_of(pose, @head.subject))
   if @head.subject != before {
     @sample(@tick, pose)
-    if @head.subject is some(route) { @trace.subjects.push(route) }
+    switch = Switch(@tick, @head.subject)
+    proof one_switch_is_needed(@trace.switches, @trace.stances, @span.first, switch, @head.stance())
+    @trace.switches.push(switch)
+  } else {
+    proof no_switch_is_needed(@trace.switches, @trace.stances, @span.first, [@head.stance()])
   }
 
+  @trace.stances = proof_only(@trace.stances + [@head.stance()])
   @advance(@tick + 1, _ => pose)
 }
 
@@ -209,7 +217,9 @@ fn Operator.wait_at(edit self, goal: Pose, last: Int, edit page: Page) {
     if page.lamps[@lamp] == History { latest: waiting, before: waiting } {
       prove is_safe_move(@head.lamp, @head.darkness, @head.stance(), @head.stance())
       page.stay(@lamp, @tick - @span.first, last + 1 - @tick)
-      @trace.stances = proof_only(@trace.stances + repeated(@head.stance(), last + 1 - @tick))
+      spec waits = repeated(@head.stance(), last + 1 - @tick)
+      proof no_switch_is_needed(@trace.switches, @trace.stances, @span.first, waits)
+      @trace.stances = proof_only(@trace.stances + waits)
       @advance(last + 1, _ => goal)
     }
   }
@@ -250,6 +260,12 @@ inline fn Operator.glide_through(edit self, sweep: Sweep, most: Int, edit page: 
   if count == 0 { return 0 }
   proof a_sweep_is_safe(@head.lamp, @head.darkness, @trace.stances, sweep, count, @head.subject)
   proof a_sweep_is_written(page.tracks[@lamp], @trace.stances, sweep, count, @head.subject)
+  proof no_switch_is_needed(
+    @trace.switches,
+    @trace.stances,
+    @span.first,
+    swept(sweep, count, @head.subject),
+  )
   @trace.stances = proof_only(@trace.stances + swept(sweep, count, @head.subject))
   page.set_moves(@lamp, @tick - @span.first, sweep.pans, sweep.tilts, count)
   start = @tick - 1

@@ -6,8 +6,8 @@ import ./diary { Stint }
 import ./frames { Header, History, Setting, Surprise }
 import ./head { Head, Order }
 import ./poses { Pose, aim_at, follow }
-import ./rig { Spell }
 import ./show { Lamp, Show, Span }
+import ./spells { Spell }
 
 const small = 7
 const code_closed: u8 = 0xF0

@@ -5,8 +5,9 @@ import ./clock { duration_text, time_text }
 import ./darkness { Beam, Darkness, is_clear_between }
 import ./frames { Header, Setting }
 import ./poses { Pose, aim_at, each_turn, follow, is_in_reach, is_off_the_stops, is_one_step }
-import ./rig { Performance, Spell }
+import ./rig { Performance }
 import ./show { Lamp, Route, Show, Span }
+import ./spells { Spell }
 
 type Metres = Decimal(1)
 type Degrees = Decimal(2)

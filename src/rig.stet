@@ -9,16 +9,14 @@ import parallel
 import ./coding { history_before, track_of }
 import ./darkness { Darkness }
 import ./frames { Header, History, Setting }
-import ./gaps { gaps }
 import ./head { Stance, is_safe, is_safe_run }
 import ./operator { Operator, Sample, State, Trace, expected_state, is_joined, is_track_of }
 import ./pages { Packed, Page, Writer }
 import ./plan { Schedule }
 import ./poses { Pose }
 import ./show { Lamp, Show, Span }
-
-// The frames in which a lamp's shutter was open on a route.
-pub data Spell { lamp: Size, route: Size, span: Span }
+import ./spells { Spell, Switch, are_gaps_of, are_spells_of, are_switches_of }
+import ./spells { gaps_by_route, spells_of, switches_join }
 
 pub data Performance {
   samples: List<List<Sample>>,  // For each lamp, at each watched tick and change of its shutter.
@@ -181,39 +179,6 @@ fn Recorder.add_all<E>(
   }
 }
 
-fn spells_of(traces: [Trace]) -> List<Spell> {
-  var spells = List<Spell>()
-  spells.reserve(traces.sum(trace => trace.subjects.size))
-  for lamp, trace in traces {
-    var opened: Int? = none, count = 0
-    for sample in trace.samples {
-      if sample.is_open {
-        opened = opened else sample.tick
-      } else if opened.take() is some(first) {
-        spells.push(Spell {
-          lamp,
-          route: trace.subjects[count],
-          span: Span { first, last: sample.tick - 1 },
-        })
-
-        count += 1
-      }
-    }
-  }
-
-  spells.sort_by_int(spell => spell.span.first)
-  spells
-}
-
-fn gaps_by_route(show: Show, spells: [Spell]) -> List<List<Span>> {
-  var lit = List.filled(show.routes.size, List<Span>())
-  for spell in spells {
-    if spell.span.length() > 0 { lit[spell.route].push(spell.span) }
-  }
-
-  List.filled_by(show.routes.size, route => gaps(show.routes[route].span(), lit[route]))
-}
-
 const pages_at_once = 16
 
 // Runs the next few pages after the tick `done`, side by side.
@@ -251,6 +216,12 @@ pub fn Rig.perform<E>(self, write: nonblocking fn([u8]) fails E) -> Performance 
       }
   }
 
+  // The spells are just when the lamps were lit, and the gaps are just when a route wasn't.
+  claim if succeeds {
+    are_spells_of(result.spells, result.stances, @show.span().first - 1)
+      and are_gaps_of(result.gaps, @show.routes, result.stances, @show.span().first - 1)
+  }
+
   // The show begins and ends with a frame in which every shutter is closed.
   (first, last) = (@show.span().first - 1, @show.span().last + 1)
   var recorder = Recorder(self, Header {
@@ -277,15 +248,17 @@ pub fn Rig.perform<E>(self, write: nonblocking fn([u8]) fails E) -> Performance 
   recorder.add_all(self, ready, write)
   Recorder { writer, traces, tracks, .. } = take recorder
   writer.finish(write)
-  spells = spells_of(traces)
   spec stances = traces.map(trace => trace.stances)
-  var samples = List<List<Sample>>()
-  for trace in take traces { samples.push(trace.samples) }
-  Performance {
-    samples,
-    gaps: gaps_by_route(@show, spells),
-    spells,
-    stances: proof_only(stances),
-    tracks,
+  var samples = List<List<Sample>>(), switches = List<List<Switch>>()
+  for lamp, trace in take traces {
+    invariant switches.size == lamp
+      and every i in 0..lamp { are_switches_of(switches[i], stances[i], first) }
+
+    samples.push(take trace.samples)
+    switches.push(take trace.switches)
   }
+
+  spells = spells_of(switches, proof_only(stances), first)
+  gaps = gaps_by_route(@show.routes, spells, proof_only(stances), first)
+  Performance { samples, spells, gaps, stances: proof_only(stances), tracks }
 }

@@ -23,6 +23,7 @@ spec fn is_record(
     and can_start(lamp, darkness, exit)
     and is_safe_run(lamp, darkness, trace.stances)
     and is_track_of(track, trace.stances)
+    and are_switches_of(trace.switches, trace.stances, span.first)
     and history_before(track, 0) == entry.history
     and history_before(track, track.size - 2) == exit.history
 }
@@ -126,6 +127,7 @@ proof fn records_join(
     whole.stances[i] == second.stances[i - first.stances.size + 1]
   }
 
+  switches_join(first.switches, first.stances, done.first, second.switches, second.stances)
   prove is_safe_run(lamp, darkness, whole.stances)
   prove is_track_of(track + more[2..], whole.stances)
 }

@@ -1,0 +1,188 @@
+// Turns the changes of the shutters into the times that each route was lit, and its gaps.
+part proofs/spells
+
+import ./gaps { covers, gaps }
+import ./head { Stance }
+import ./show { Route, Span }
+
+// From this tick on, a lamp lights another route, or none. There are many, so the fields are
+// narrow.
+pub data Switch { tick: i32, subject: u32? }
+
+pub fn Switch.new(tick: Int, subject: Size?) -> Switch {
+  claim result.tick == tick and result.route() == subject
+
+  Switch { tick: i32(tick), subject: subject.map(route => u32(route)) }
+}
+
+pub fn Switch.route(self) -> Size? { @subject.map(route => Size(route)) }
+
+// Whom a lamp lights at a tick. Its stances begin with the one before the tick `first`.
+pub spec fn subject_at(stances: [Stance], first: Int, tick: Int) -> Size? {
+  if 0 <= tick - first + 1 < stances.size { stances[tick - first + 1].subject } else { none }
+}
+
+// Whether these are all the times that a lamp's subject changed, in order.
+pub spec fn are_switches_of(switches: [Switch], stances: [Stance], first: Int) -> Bool {
+  (every i in 1..switches.size { switches[i - 1].tick < switches[i].tick })
+    and (every switch in switches {
+      first <= switch.tick < first + stances.size - 1
+        and subject_at(stances, first, switch.tick) == switch.route()
+        and subject_at(stances, first, switch.tick - 1) != switch.route()
+    })
+    and every tick in first..first + stances.size - 1 {
+      subject_at(stances, first, tick) == subject_at(stances, first, tick - 1)
+        or any switch in switches { switch.tick == tick }
+    }
+}
+
+// The frames in which a lamp's shutter was open on a route.
+pub data Spell { lamp: Size, route: Size, span: Span }
+
+// Whether the lamp was lit on the route for all of it, and not just before or just after.
+pub spec fn Spell.is_of(self, stances: [Stance], first: Int) -> Bool {
+  @span.first <= @span.last
+    and (every tick in @span.first..=@span.last { subject_at(stances, first, tick) == @route })
+    and subject_at(stances, first, @span.first - 1) != @route
+    and subject_at(stances, first, @span.last + 1) != @route
+}
+
+spec fn has_spell(spells: [Spell], lamp: Int, tick: Int) -> Bool {
+  any spell in spells {
+    spell.lamp == lamp and spell.span.first <= tick <= spell.span.last
+  }
+}
+
+// Whether every spell is true, and every frame in which a lamp is lit is in one.
+pub spec fn are_spells_of(spells: [Spell], stances: [List<Stance>], first: Int) -> Bool {
+  (every spell in spells {
+    spell.lamp < stances.size and spell.is_of(stances[spell.lamp], first)
+  })
+    and every lamp, own in stances {
+      every tick in first..first + own.size - 1 {
+        subject_at(own, first, tick) is none or has_spell(spells, lamp, tick)
+      }
+    }
+}
+
+// Adds the spells of a lamp that starts and ends with its shutter closed.
+fn add_spells(
+  edit spells: List<Spell>,
+  lamp: Size,
+  switches: [Switch],
+  stances: ProofOnly<List<Stance>>,
+  first: Int,
+) {
+  require switches.last()?.subject is none
+  proved require are_switches_of(switches, stances, first),
+    stances.size > 0,
+    stances[0].subject is none
+  claim (old spells).is_prefix_of(spells)
+  claim every i in old spells.size..spells.size {
+    spells[i].lamp == lamp and spells[i].is_of(stances, first)
+  }
+
+  claim every tick in first..first + stances.size - 1 {
+    subject_at(stances, first, tick) is none or has_spell(spells, lamp, tick)
+  }
+
+  proof nothing_changes_between(switches, stances, first, 0)
+  for index, switch in switches {
+    invariant (old spells).is_prefix_of(spells)
+    invariant every i in old spells.size..spells.size {
+      spells[i].lamp == lamp and spells[i].is_of(stances, first)
+    }
+
+    invariant every tick in first..tick_of(switches, stances, first, index) {
+      subject_at(stances, first, tick) is none or has_spell(spells, lamp, tick)
+    }
+
+    proof nothing_changes_between(switches, stances, first, index + 1)
+    route = switch.route() else continue
+    spells.push(Spell {
+      lamp,
+      route,
+      span: Span { first: switch.tick, last: Int(switches[index + 1].tick) - 1 },
+    })
+  }
+}
+
+// Returns the spells in order of their starts. The lists have an item for each lamp.
+pub fn spells_of(
+  switches: [List<Switch>],
+  stances: ProofOnly<List<List<Stance>>>,
+  first: Int,
+) -> List<Spell> {
+  proved require switches.size == stances.size
+  proved require every lamp, own in stances {
+    own.size > 0 and own[0].subject is none and are_switches_of(switches[lamp], own, first)
+  }
+
+  claim are_spells_of(result, stances, first)
+
+  var spells = List<Spell>()
+  spells.reserve(switches.sum(own => own.size / 2))
+  for lamp, own in switches {
+    invariant are_spells_of(spells, stances[..lamp], first)
+
+    add_spells(edit spells, lamp, own, proof_only(stances[lamp]), first)
+  }
+
+  spells.sort_by_int(spell => spell.span.first)
+  spells
+}
+
+// Whether some lamp is on a route all the way from this tick to the next.
+pub spec fn is_lit(stances: [List<Stance>], first: Int, route: Int, tick: Int) -> Bool {
+  any own in stances {
+    subject_at(own, first, tick) is some(subject)
+      and subject == route
+      and subject_at(own, first, tick + 1) == subject
+  }
+}
+
+// Whether each moment of each route is either lit or in one of its gaps, and never both.
+pub spec fn are_gaps_of(
+  found: [List<Span>],
+  routes: [Route],
+  stances: [List<Stance>],
+  first: Int,
+) -> Bool {
+  found.size == routes.size and every index, route in routes {
+    (from, to) = (route.waypoints[0].tick, route.waypoints[route.waypoints.size - 1].tick)
+    (every gap in found[index] { from <= gap.first < gap.last <= to }) and every tick in from..to {
+      covers(found[index], tick) != is_lit(stances, first, index, tick)
+    }
+  }
+}
+
+pub fn gaps_by_route(
+  routes: [Route],
+  spells: [Spell],
+  stances: ProofOnly<List<List<Stance>>>,
+  first: Int,
+) -> List<List<Span>> {
+  proved require are_spells_of(spells, stances, first),
+    every own in stances { own.size > 0 and own[0].subject is none }
+  claim are_gaps_of(result, routes, stances, first)
+
+  var lit = List.filled(routes.size, List<Span>())
+  for done, spell in spells {
+    invariant lit.size == routes.size
+    invariant every route, spans in lit {
+      every tick: Int {
+        covers(spans, tick) == is_in_spell(spells[..done], route, tick)
+      }
+    }
+
+    if spell.span.length() > 0 { lit[spell.route].push(spell.span) }
+  }
+
+  prove every route, spans in lit {
+    every tick: Int { covers(spans, tick) == is_lit(stances, first, route, tick) }
+  } by {
+    spells_cover_the_light(spells, stances, first, route, tick)
+  }
+
+  List.filled_by(routes.size, route => gaps(routes[route].span(), lit[route]))
+}
