@@ -1,7 +1,9 @@
 // Says, for proofs, which codes stand for some frames. src/frames.stet describes the format.
 //
 // A lamp's track is its settings in order, after the two that the first is predicted from.
-import ./frames { History, Setting, Surprise, code_closed, small }
+import leb128
+import ./frames { History, Setting, Surprise }
+import ./frames { code_closed, code_open, code_skip, longest_short_skip, small }
 
 // What the file has to say about one setting.
 pub data Code { surprise: Surprise, was_open: Bool }
@@ -42,4 +44,105 @@ pub spec fn code_in(track: [Setting], frame: Int) -> Code {
 pub spec fn code_at(tracks: [List<Setting>], at: Int) -> Code {
   if at < 0 or tracks.size == 0 { return code_in([], 0) }
   code_in(tracks[at % tracks.size], at / tracks.size)
+}
+
+pub spec fn codes_of(tracks: [List<Setting>], frames: Int) -> [Code] {
+  opaque
+
+  require frames >= 0
+  claim result.size == frames * tracks.size
+    and every at, code in result { code == code_at(tracks, at) }
+
+  range_list(0, frames * tracks.size).map(at => code_at(tracks, at))
+}
+
+pub spec fn signed_bytes(n: Int) -> [u8] {
+  leb128.encoding(if n < 0 { -2 * n - 1 } else { 2 * n })
+}
+
+// The bytes of a code that isn't predicted.
+pub spec fn Code.bytes(self) -> [u8] {
+  if @is_small() { return [@byte()] }
+  [if @surprise.is_open { code_open } else { code_closed }]
+    + signed_bytes(@surprise.pan)
+    + signed_bytes(@surprise.tilt)
+}
+
+pub spec fn skip_bytes(count: Int) -> [u8] {
+  if count > longest_short_skip { return [code_skip] + leb128.encoding(count) }
+  if count > 0 { [u8(code_skip + count)] } else { [] }
+}
+
+// How many codes at the start are predicted.
+pub spec fn predicted_run(codes: [Code]) -> Int {
+  claim 0 <= result <= codes.size and every at in 0..result { codes[at].is_predicted() }
+  claim result == codes.size or not codes[result].is_predicted()
+
+  if codes.size > 0 and codes[0].is_predicted() { 1 + predicted_run(codes[1..]) } else { 0 }
+}
+
+pub spec fn encoded(codes: [Code]) -> [u8] {
+  opaque
+
+  decreases codes.size
+
+  if codes.size == 0 { return [] }
+  run = predicted_run(codes)
+  if run > 0 {
+    skip_bytes(run) + encoded(codes[run..])
+  } else {
+    codes[0].bytes() + encoded(codes[1..])
+  }
+}
+
+// Whether the codes from `done` up to `at` are predicted, and no skip could start before them.
+pub spec fn is_skip(codes: [Code], from: Int, done: Int, at: Int) -> Bool {
+  0 <= from <= done <= at <= codes.size
+    and (done == from or not codes[done - 1].is_predicted())
+    and every i in done..at { codes[i].is_predicted() }
+}
+
+// Codes can be cut anywhere but in the middle of a skip.
+pub proof fn encodings_join(first: [Code], second: [Code]) {
+  require first.size == 0
+    or second.size == 0
+    or not first[first.size - 1].is_predicted()
+    or not second[0].is_predicted()
+  claim encoded(first + second) == encoded(first) + encoded(second)
+  decreases first.size
+
+  if first.size == 0 {
+    prove first + second == second
+  } else if second.size == 0 {
+    prove first + second == first
+  } else {
+    (run, whole) = (predicted_run(first), predicted_run(first + second))
+    prove if run < whole { (first + second)[run].is_predicted() }
+    prove if whole < run { first[whole].is_predicted() }
+    prove whole == run
+    prove (first + second)[max(run, 1)..] == first[max(run, 1)..] + second
+    encodings_join(first[max(run, 1)..], second)
+  }
+}
+
+pub proof fn a_skip_follows(codes: [Code], from: Int, done: Int, at: Int) {
+  require is_skip(codes, from, done, at)
+  claim encoded(codes[from..at]) == encoded(codes[from..done]) + skip_bytes(at - done)
+
+  prove codes[from..at] == codes[from..done] + codes[done..at]
+
+  encodings_join(codes[from..done], codes[done..at])
+  prove predicted_run(codes[done..at]) == at - done
+  prove encoded(codes[done..at]) == skip_bytes(at - done) by { unfold encoded(codes[done..at]) 2 }
+}
+
+pub proof fn a_code_follows(codes: [Code], from: Int, done: Int, at: Int) {
+  require is_skip(codes, from, done, at), at < codes.size, not codes[at].is_predicted()
+  claim encoded(codes[from..at + 1])
+    == encoded(codes[from..done]) + skip_bytes(at - done) + codes[at].bytes()
+
+  a_skip_follows(codes, from, done, at)
+  prove codes[from..at + 1] == codes[from..at] + [codes[at]]
+  encodings_join(codes[from..at], [codes[at]])
+  prove encoded([codes[at]]) == codes[at].bytes() by { unfold encoded([codes[at]]) 2 }
 }

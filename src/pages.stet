@@ -4,9 +4,12 @@ part proofs/pages
 
 import crc
 import leb128
-import masks { bitmask_x32, bitmask_x64 }
+import masks { bitmask_x32, bitmask_x64, clear_first_set_bit, first_set_bit }
 import ./angles { Change, Row, batch_size, changes, each_lane }
 import ./coding { Code, code_at, code_in, history_before, track_of }
+import ./coding {
+  a_code_follows, codes_of, encoded, encodings_join, is_skip, signed_bytes, skip_bytes,
+}
 import ./frames { Header, History, Setting, Surprise }
 import ./frames { code_closed, code_open, code_skip, longest_short_skip, small }
 import ./show { Angle }
@@ -186,6 +189,8 @@ pub inline fn Page.set_moves(
 }
 
 fn put_skip(edit out: List<u8>, count: Int) {
+  claim out == old out + skip_bytes(count)
+
   if count > longest_short_skip {
     out.push(code_skip)
     leb128.put(edit out, u64(count))
@@ -194,81 +199,190 @@ fn put_skip(edit out: List<u8>, count: Int) {
   }
 }
 
-// The skips that take up to two bytes.
+// A skip that takes up to two bytes, the first of which is the lower.
 data Skip { bytes: u16, size: u8 }
 
-const skips: List<Skip> = List.filled_by(128, count => {
-  var out = List<u8>()
-  put_skip(edit out, count)
-  Skip { bytes: u16(out.load_le64_padded()), size: u8(out.size) }
-})
+fn Skip.new(count: Int) -> Skip {
+  require 0 <= count < 128
+  claim result.spelled() == skip_bytes(count) and result.size <= 2
+
+  if count > longest_short_skip { return Skip { bytes: u16(count * 256 + code_skip), size: 2 } }
+  Skip { bytes: u16(count + code_skip), size: u8(min(count, 1)) }
+}
+
+type Skips { by_count: List<Skip> }
+  claim every count, skip in @by_count { skip.spelled() == skip_bytes(count) and skip.size <= 2 }
+
+fn Skips.new() -> Skips { Skips { by_count: List.filled_by(128, Skip.new) } }
+
+const skips = Skips()
 
 // A page's codes, without the skips at its two ends, which join those of its neighbors.
-pub data Packed { leading: Int, bytes: List<u8>, trailing: Int }
+pub type Packed {
+  leading: Int,
+  bytes: List<u8>,
+  trailing: Int,
+  pub readonly codes: ProofOnly<List<Code>>,
+}
+  claim is_skip(@codes, 0, 0, @leading)
+    and is_skip(@codes, @leading, @codes.size - @trailing, @codes.size)
+  claim @bytes == encoded(@codes[@leading..@codes.size - @trailing])
+  claim if @bytes.is_empty() {
+    @leading == @codes.size
+  } else {
+    @leading < @codes.size and not @codes[@leading].is_predicted()
+  }
 
 // The most that 64 settings take: a skip of any length, and then a code and two numbers for each.
 const block_room = 11 + 64 * 7
 
 // Packs the settings of a block whose bits are set, none of which is large or follows a long skip.
-// `done` is how far into the block the codes have got, and the result is the size of the output.
-inline fn pack_small(block: [u8], surprised: u64, done: Int, edit out: [u8]) -> Size {
+// `done` is how far the codes have got, and the result is the size of the output.
+inline fn pack_small(
+  block: [u8],
+  start: Size,
+  surprised: u64,
+  edit done: Int,
+  edit out: [u8],
+  codes: ProofOnly<List<Code>>,
+) -> Size {
   require block.size == 64, out.size == block_room
+  proved require is_block(block, start, surprised, codes, done, done),
+    every byte in block { byte != code_closed }
+  claim result <= out.size and is_block_done(codes, start, old done, done)
+  claim out[..result] == encoded(codes[old done..done])
 
-  var size = 0, next = done
-  each_lane(surprised, k => {
-    skip = skips[k - next]
+  var size = 0, next = done - start, left = surprised
+  while left != 0 {
+    invariant is_block(block, start, left, codes, start + next, done)
+    invariant 0 <= size <= out.size and out[..size] == encoded(codes[done..start + next])
+
+    k = first_set_bit(left)
+    proof the_first_bit_is_next(block, start, left, codes, start + next, done)
+    skip = skips.by_count[k - next]
+    spec before = out[..size]
     out.store_le16(size, skip.bytes)
     size += Int(skip.size) + 1
     out[size - 1] = block[k]
-    next = k + 1
-  })
+    prove out[..size] == before + skip.spelled() + [block[k]]
+    (next, left) = (k + 1, clear_first_set_bit(left))
+  }
 
+  proof the_block_is_done(block, start, codes, start + next, done)
+  done = start + next
   size
 }
 
+// The same for any block. `large` has the surprises of the large settings from this block on.
+inline fn pack_any(
+  block: [u8],
+  start: Size,
+  surprised: u64,
+  edit done: Int,
+  edit out: List<u8>,
+  large: [(Size, Surprise)],
+  edit large_done: Int,
+  codes: ProofOnly<List<Code>>,
+) {
+  proved require is_block(block, start, surprised, codes, done, done)
+  proved require every item in large { item.0 < codes.size and codes[item.0].surprise == item.1 }
+  claim is_block_done(codes, start, old done, done)
+    and out == old out + encoded(codes[old done..done])
+
+  var left = surprised
+  while left != 0 {
+    invariant is_block(block, start, left, codes, done, old done)
+    invariant out == old out + encoded(codes[old done..done])
+
+    k = first_set_bit(left)
+    proof the_first_bit_is_next(block, start, left, codes, done, old done)
+    put_skip(edit out, start + k - done)
+    if block[k] == code_closed {
+      (at, surprise) = large[large_done]
+      if at != start + k { panic("each large setting has one surprise") }
+      put_large(edit out, surprise)
+      large_done += 1
+    } else {
+      out.push(block[k])
+    }
+
+    (done, left) = (start + k + 1, clear_first_set_bit(left))
+  }
+
+  proof the_block_is_done(block, start, codes, done, old done)
+}
+
 pub simd fn Page.pack(take self) -> Packed {
+  claim result.codes == codes_of(old @tracks, old @frames)
+
+  spec codes = codes_of(@tracks, @frames)
+  proof the_bytes_are_the_codes(self)
   @large.sort_by(item => item.0)
   size = @lamps.size * @frames
   leading = @codes.find_where(code => code != as_predicted) else size
   var bytes = List<u8>(), buffer = [u8(0); 4096], buffered = 0, done = leading, large_done = 0
-  for start in 0..@codes.size by 64 {
+  var start = 0
+  while start < @codes.size {
+    invariant start >= 0 and start % 64 == 0 and 0 <= buffered <= buffer.size
+    invariant is_skip(codes, leading, done, max(done, min(start, size)))
+      and done <= max(start, leading)
+    invariant if leading < min(start, size) { done > leading }
+    invariant bytes + buffer[..buffered] == encoded(codes[leading..done])
+
     block = @codes[start..start + 64]
     surprised = bitmask_x64(k => block[k] != as_predicted)
-    if surprised == 0 { continue }
-    is_small = start - done <= 64 and bitmask_x64(k => block[k] == code_closed) == 0
-    if not is_small or buffered + block_room > buffer.size {
-      bytes.extend(buffer[..buffered])
-      buffered = 0
-    }
-
-    if is_small {
-      buffered += pack_small(
-        block,
-        surprised,
-        done - start,
-        edit buffer[buffered..buffered + block_room],
-      )
-      done = start + surprised.bit_width()
-      continue
-    }
-
-    each_lane(surprised, k => {
-      put_skip(edit bytes, start + k - done)
-      done = start + k + 1
-      if block[k] == code_closed {
-        put_large(edit bytes, @large[large_done].1)
-        large_done += 1
-      } else {
-        bytes.push(block[k])
+    if surprised != 0 {
+      prove is_block(block, start, surprised, codes, done, done)
+      is_small = start - done <= 64 and bitmask_x64(k => block[k] == code_closed) == 0
+      if not is_small or buffered + block_room > buffer.size {
+        bytes.extend(buffer[..buffered])
+        buffered = 0
       }
-    })
+
+      spec before = done
+      spec written = bytes + buffer[..buffered]
+      if is_small {
+        buffered += pack_small(
+          block,
+          start,
+          surprised,
+          edit done,
+          edit buffer[buffered..buffered + block_room],
+          proof_only(codes),
+        )
+      } else {
+        pack_any(
+          block,
+          start,
+          surprised,
+          edit done,
+          edit bytes,
+          @large,
+          edit large_done,
+          proof_only(codes),
+        )
+      }
+
+      prove bytes + buffer[..buffered] == written + encoded(codes[before..done])
+      prove codes[leading..done] == codes[leading..before] + codes[before..done]
+      proof encodings_join(codes[leading..before], codes[before..done])
+    }
+
+    start += 64
   }
 
   bytes.extend(buffer[..buffered])
-  Packed { leading, bytes, trailing: size - done }
+  proof only_no_codes_have_no_bytes(codes[leading..done])
+  Packed { leading, bytes, trailing: size - done, codes: proof_only(codes) }
 }
 
 fn put_large(edit out: List<u8>, surprise: Surprise) {
+  claim out
+    == old out
+      + [if surprise.is_open { code_open } else { code_closed }]
+      + signed_bytes(surprise.pan)
+      + signed_bytes(surprise.tilt)
+
   out.push(if surprise.is_open { code_open } else { code_closed })
   leb128.put_zigzag(edit out, surprise.pan)
   leb128.put_zigzag(edit out, surprise.tilt)

@@ -23,3 +23,87 @@ proof fn adding_changes_only_its_codes(tracks: [List<Setting>], lamp: Int, setti
       }
   }
 }
+
+// Packing
+
+spec fn Skip.spelled(self) -> [u8] {
+  if @size == 0 { return [] }
+  if @size == 1 { [u8(@bytes % 256)] } else { [u8(@bytes % 256), u8(@bytes / 256)] }
+}
+
+proof fn the_bytes_are_the_codes(page: Page) {
+  spec codes = codes_of(page.tracks, page.frames)
+  claim every at, byte in page.codes {
+    byte == if at < codes.size { codes[at].byte() } else { as_predicted }
+  }
+
+  claim every item in page.large { item.0 < codes.size and codes[item.0].surprise == item.1 }
+
+  count = page.tracks.size
+  if count > 0 {
+    prove every at: Size { (at < page.frames * count) == (at / count < page.frames) } by {
+      if at / count < page.frames {
+        mul_monotonic(at / count + 1, page.frames, count)
+      } else {
+        mul_monotonic(page.frames, at / count, count)
+      }
+    }
+  }
+}
+
+// Whether a block has the bytes of the codes at `start`, and `left` has a bit for each of those
+// that isn't predicted and is still to be packed. Those from `from` up to `done` have been packed.
+spec fn is_block(block: [u8], start: Int, left: u64, codes: [Code], done: Int, from: Int) -> Bool {
+  block.size == 64
+    and start >= 0
+    and done <= start + 64
+    and is_skip(codes, from, done, max(done, start))
+    and (every k in 0..64 {
+      block[k] == if start + k < codes.size { codes[start + k].byte() } else { as_predicted }
+    })
+    and (every k in 0..64 {
+      has_bit(left, k) == (start + k >= done and block[k] != as_predicted)
+    })
+    and (left != 0 or done > from)
+}
+
+spec fn is_block_done(codes: [Code], start: Int, from: Int, done: Int) -> Bool {
+  from < done <= start + 64 and is_skip(codes, from, done, min(start + 64, codes.size))
+}
+
+proof fn the_first_bit_is_next(
+  block: [u8],
+  start: Int,
+  left: u64,
+  codes: [Code],
+  done: Int,
+  from: Int,
+) {
+  require is_block(block, start, left, codes, done, from), left != 0
+
+  spec k = first_set_bit(left)
+  claim done <= start + k < codes.size and codes[start + k].is_small() == (block[k] != code_closed)
+  claim block[k] == codes[start + k].byte()
+  claim encoded(codes[from..start + k + 1])
+    == encoded(codes[from..done]) + skip_bytes(start + k - done) + codes[start + k].bytes()
+  claim is_block(block, start, clear_first_set_bit(left), codes, start + k + 1, from)
+
+  prove every at in max(done, start)..start + k { codes[at].is_predicted() } by {
+    prove not has_bit(left, at - start)
+  }
+
+  a_code_follows(codes, from, done, start + k)
+}
+
+proof fn the_block_is_done(block: [u8], start: Int, codes: [Code], done: Int, from: Int) {
+  require is_block(block, start, 0, codes, done, from)
+  claim is_block_done(codes, start, from, done)
+
+  prove every at in max(done, start)..min(start + 64, codes.size) { codes[at].is_predicted() } by {
+    prove not has_bit(0, at - start) and block[at - start] == as_predicted
+  }
+}
+
+proof fn only_no_codes_have_no_bytes(codes: [Code]) {
+  claim (encoded(codes).size == 0) == (codes.size == 0) by { unfold encoded(codes) 1 }
+}
