@@ -1,9 +1,10 @@
-// Says, for proofs, which codes stand for some frames. src/frames.stet describes the format.
+// Says, for proofs, which bytes stand for some frames. src/frames.stet describes the format.
 //
 // A lamp's track is its settings in order, after the two that the first is predicted from.
+import crc
 import leb128
-import ./frames { History, Setting, Surprise }
-import ./frames { code_closed, code_open, code_skip, longest_short_skip, small }
+import ./frames { Header, History, Setting, Surprise }
+import ./frames { code_closed, code_open, code_skip, longest_short_skip, magic, small }
 
 // What the file has to say about one setting.
 pub data Code { surprise: Surprise, was_open: Bool }
@@ -145,4 +146,30 @@ pub proof fn a_code_follows(codes: [Code], from: Int, done: Int, at: Int) {
   prove codes[from..at + 1] == codes[from..at] + [codes[at]]
   encodings_join(codes[from..at], [codes[at]])
   prove encoded([codes[at]]) == codes[at].bytes() by { unfold encoded([codes[at]]) 2 }
+}
+
+pub spec fn name_bytes(name: Text) -> [u8] { leb128.encoding(name.size) + name.bytes }
+
+pub spec fn header_bytes(header: Header) -> [u8] {
+  opaque
+
+  magic.bytes
+    + [u8(header.rate)]
+    + signed_bytes(header.first)
+    + leb128.encoding(header.frames())
+    + leb128.encoding(header.lamps.size)
+    + header.lamps.flat_map(name_bytes)
+}
+
+pub spec fn sealed(body: [u8]) -> [u8] { body + crc.crc32_of(0, body).le_bytes()[..] }
+
+// Whether there's a whole track for each lamp, which starts from rest.
+pub spec fn are_tracks_for(header: Header, tracks: [List<Setting>]) -> Bool {
+  tracks.size == header.lamps.size and every track in tracks {
+    track.size == header.frames() + 2 and history_before(track, 0) == History()
+  }
+}
+
+pub spec fn file_of(header: Header, tracks: [List<Setting>]) -> [u8] {
+  sealed(header_bytes(header) + encoded(codes_of(tracks, header.frames())))
 }

@@ -20,12 +20,13 @@ import crc
 import cursor { Cursor }
 import leb128
 import ./clock { Rate, max_hours }
+import ./coding { header_bytes, name_bytes }
 import ./show { Angle }
 
 // The reader takes outside bytes, so every index and sum in this file has to be proved safe.
 must only panic explicitly
 
-const magic = "SPOT\u{1}"
+pub const magic = "SPOT\u{1}"
 pub const small = 7
 pub const code_closed: u8 = 0xF0
 pub const code_open: u8 = 0xF1
@@ -39,6 +40,8 @@ pub type Tick = Int where -1 <= it <= last_tick
 pub data Setting { pan: Angle, tilt: Angle, is_open: Bool }
 
 pub data Header { rate: Rate, first: Tick, last: Tick, lamps: List<Text> } where first <= last
+
+pub fn Header.frames(self) -> Int { @last - @first + 1 }
 
 // A lamp's last two settings.
 pub data History { latest: Setting, before: Setting }
@@ -71,12 +74,20 @@ fn History.setting(self, surprise: Surprise) -> Setting? {
 }
 
 pub fn Header.encoded(self) -> List<u8> {
+  claim result == header_bytes(self)
+
   var out = copy magic.bytes
   out.push(u8(@rate))
   leb128.put_zigzag(edit out, @first)
-  leb128.put(edit out, u64(@last - @first + 1))
+  leb128.put(edit out, u64(@frames()))
   leb128.put(edit out, u64(@lamps.size))
-  for name in @lamps { cursor.put_length_prefixed(edit out, name) }
+  spec start = out
+  for done, name in @lamps {
+    invariant out == start + @lamps[..done].flat_map(name_bytes)
+
+    cursor.put_length_prefixed(edit out, name)
+  }
+
   out
 }
 

@@ -17,7 +17,7 @@ fn encode(lamps: List<Text>, frames: [List<Setting>]) -> List<u8> {
     writer.add(page.pack(), bytes => file.extend(bytes))
   }
 
-  writer.finish(bytes => file.extend(bytes))
+  _ = writer.finish(bytes => file.extend(bytes))
   expect file == plain.finish()
   file
 }

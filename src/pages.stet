@@ -10,6 +10,7 @@ import ./coding { Code, code_at, code_in, history_before, track_of }
 import ./coding {
   a_code_follows, codes_of, encoded, encodings_join, is_skip, signed_bytes, skip_bytes,
 }
+import ./coding { a_skip_follows, header_bytes, sealed }
 import ./frames { Header, History, Setting, Surprise }
 import ./frames { code_closed, code_open, code_skip, longest_short_skip, small }
 import ./show { Angle }
@@ -389,26 +390,76 @@ fn put_large(edit out: List<u8>, surprise: Surprise) {
 }
 
 // Joins pages into a file, and passes its bytes on as it goes.
-pub type Writer { unsent: List<u8>, checksum: u32 = 0, skipped: Int = 0 }
+pub type Writer {
+  unsent: List<u8>,
+  checksum: u32 = 0,
+  skipped: Int = 0,
+  pub readonly header: ProofOnly<Header>,
+  pub readonly codes: ProofOnly<List<Code>> = proof_only([]),  // Of the pages so far.
+  sent: ProofOnly<List<u8>> = proof_only([]),                  // All that has been passed on.
+}
 
-pub fn Writer.new(header: Header) -> Writer { Writer { unsent: header.encoded() } }
+// Whether it has dealt with all that it was given, as it has unless a write failed.
+pub spec fn Writer.is_up_to_date(self) -> Bool {
+  is_skip(@codes, 0, @codes.size - @skipped, @codes.size)
+    and @sent + @unsent == header_bytes(@header) + encoded(@codes[..@codes.size - @skipped])
+    and @checksum == crc.crc32_of(0, @sent)
+}
+
+pub fn Writer.new(header: Header) -> Writer {
+  claim result.is_up_to_date() and result.header == header and result.codes == []
+
+  proof crc.crc32_of_concatenation(0, [], [])
+  Writer { unsent: header.encoded(), header: proof_only(header) }
+}
+
+// Every byte of the file goes through here.
+inline fn pass_on<E>(bytes: [u8], edit sent: ProofOnly<List<u8>>, write: fn([u8]) fails E) fails E {
+  write(bytes)
+  sent = proof_only(sent + bytes)
+}
 
 fn Writer.send<E>(edit self, bytes: [u8], write: fn([u8]) fails E) fails E {
+  proved require @checksum == crc.crc32_of(0, @sent)
+  claim if succeeds {
+    @sent == old @sent + old @unsent + skip_bytes(old @skipped) + bytes
+      and @unsent == []
+      and @checksum == crc.crc32_of(0, @sent)
+  }
+
   put_skip(edit @unsent, @skipped)
+  proof crc.crc32_of_concatenation(0, @sent, @unsent)
+  proof crc.crc32_of_concatenation(0, @sent + @unsent, bytes)
   @checksum = crc.crc32(crc.crc32(@checksum, @unsent), bytes)
-  write(@unsent)
-  write(bytes)
+  pass_on(@unsent, edit @sent, write)
+  pass_on(bytes, edit @sent, write)
   @unsent.clear()
 }
 
 pub fn Writer.add<E>(edit self, page: Packed, write: fn([u8]) fails E) fails E {
+  proved require @is_up_to_date()
+  claim if succeeds {
+    @is_up_to_date() and @header == old @header and @codes == old @codes + page.codes
+  }
+
+  proof a_page_follows(@codes, @skipped, page)
+  @codes = proof_only(@codes + page.codes)
   @skipped += page.leading
   if page.bytes.is_empty() { return }
   @send(page.bytes, write)
   @skipped = page.trailing
 }
 
-pub fn Writer.finish<E>(take self, write: fn([u8]) fails E) fails E {
+// Returns all the bytes that were passed on.
+pub fn Writer.finish<E>(take self, write: fn([u8]) fails E) -> ProofOnly<List<u8>> fails E {
+  proved require @is_up_to_date()
+  claim if succeeds {
+    result == sealed(header_bytes(old @header) + encoded(old @codes))
+  }
+
+  proof a_skip_follows(@codes, 0, @codes.size - @skipped, @codes.size)
   @send([], write)
-  write(@checksum.le_bytes())
+  prove @sent == header_bytes(@header) + encoded(@codes)
+  pass_on(@checksum.le_bytes(), edit @sent, write)
+  proof_only(@sent)
 }

@@ -6,7 +6,7 @@
 part proofs/rig
 
 import parallel
-import ./coding { history_before, track_of }
+import ./coding { are_tracks_for, code_at, code_in, codes_of, file_of, history_before, track_of }
 import ./darkness { Darkness }
 import ./frames { Header, History, Setting }
 import ./head { Stance, is_safe, is_safe_run }
@@ -25,6 +25,7 @@ pub data Performance {
   // For each lamp, where it starts from and then what it did in each frame.
   stances: ProofOnly<List<List<Stance>>>,
   tracks: ProofOnly<List<List<Setting>>>,  // The same, as they were coded.
+  file: ProofOnly<List<u8>>,               // All that was passed to `write`.
 }
 
 // A page that has been run. The lists have an item for each lamp.
@@ -43,6 +44,17 @@ pub data Rig {
   schedule: read Schedule,
   watched: [Int],            // The ticks to keep samples of, in order.
   page_size: Int = 100_000,  // In settings.
+}
+
+// The show begins and ends with a frame in which every shutter is closed.
+pub fn Rig.header(self) -> Header {
+  span = @show.span()
+  Header {
+    rate: @show.rate,
+    first: span.first - 1,
+    last: span.last + 1,
+    lamps: @show.lamps.map(lamp => lamp.name),
+  }
 }
 
 fn Rig.run_page(self, span: Span, states: [State]) -> Take {
@@ -95,6 +107,7 @@ type Recorder {
 // Every lamp starts closed, at the pose that the plan expects.
 fn Recorder.new(rig: Rig, header: Header) -> Recorder {
   require rig.darkness.size == rig.show.lamps.size
+  claim result.writer.header == header
   claim result.has_recorded(rig)
     and result.span == Span { first: header.first, last: header.first - 1 }
 
@@ -112,6 +125,7 @@ fn Recorder.new(rig: Rig, header: Header) -> Recorder {
 fn Recorder.add<E>(edit self, rig: Rig, take page: Take, write: nonblocking fn([u8]) fails E)
     fails E {
   proved require @has_recorded(rig), rig.has_run(page), page.span.first == @span.last + 1
+  claim if succeeds { @writer.header == old @writer.header }
   claim if succeeds {
     @has_recorded(rig) and @span == Span { ..old @span, last: (old page).span.last }
   }
@@ -129,6 +143,7 @@ fn Recorder.add<E>(edit self, rig: Rig, take page: Take, write: nonblocking fn([
     trace.append(page.traces[lamp])
   }
 
+  proof codes_join(@tracks, @span.length() + 1, page.tracks, page.span.length() + 1)
   @tracks = proof_only(joined_tracks(@tracks, page.tracks))
   @states = copy page.exit
   @span.last = page.span.last
@@ -167,11 +182,13 @@ fn Recorder.add_all<E>(
   write: nonblocking fn([u8]) fails E,
 ) fails E {
   proved require @has_recorded(rig), rig.has_run_in_turn(pages, @span.last)
+  claim if succeeds { @writer.header == old @writer.header }
   claim if succeeds {
     @has_recorded(rig) and @span == Span { ..old @span, last: end_of(old pages, old @span.last) }
   }
 
   for done, page in take pages {
+    invariant @writer.header == old @writer.header
     invariant @has_recorded(rig)
       and @span == Span { ..old @span, last: end_of((old pages)[..done], old @span.last) }
 
@@ -216,24 +233,25 @@ pub fn Rig.perform<E>(self, write: nonblocking fn([u8]) fails E) -> Performance 
       }
   }
 
+  // The file is the one that the format gives for those frames.
+  claim if succeeds {
+    are_tracks_for(@header(), result.tracks) and result.file == file_of(@header(), result.tracks)
+  }
+
   // The spells are just when the lamps were lit, and the gaps are just when a route wasn't.
   claim if succeeds {
     are_spells_of(result.spells, result.stances, @show.span().first - 1)
       and are_gaps_of(result.gaps, @show.routes, result.stances, @show.span().first - 1)
   }
 
-  // The show begins and ends with a frame in which every shutter is closed.
-  (first, last) = (@show.span().first - 1, @show.span().last + 1)
-  var recorder = Recorder(self, Header {
-    rate: @show.rate,
-    first,
-    last,
-    lamps: @show.lamps.map(lamp => lamp.name),
-  })
+  header = @header()
+  (first, last) = (header.first, header.last)
+  var recorder = Recorder(self, header)
 
   // Each group of pages is written while the next is run.
   var ready = List<Take>(), done = first - 1
   while done < last {
+    invariant recorder.writer.header == header
     invariant recorder.has_recorded(self) and recorder.span.first == first and done <= last
     invariant @has_run_in_turn(ready, recorder.span.last)
       and done == end_of(ready, recorder.span.last)
@@ -247,7 +265,7 @@ pub fn Rig.perform<E>(self, write: nonblocking fn([u8]) fails E) -> Performance 
 
   recorder.add_all(self, ready, write)
   Recorder { writer, traces, tracks, .. } = take recorder
-  writer.finish(write)
+  file = writer.finish(write)
   spec stances = traces.map(trace => trace.stances)
   var samples = List<List<Sample>>(), switches = List<List<Switch>>()
   for lamp, trace in take traces {
@@ -260,5 +278,5 @@ pub fn Rig.perform<E>(self, write: nonblocking fn([u8]) fails E) -> Performance 
 
   spells = spells_of(switches, proof_only(stances), first)
   gaps = gaps_by_route(@show.routes, spells, proof_only(stances), first)
-  Performance { samples, spells, gaps, stances: proof_only(stances), tracks }
+  Performance { samples, spells, gaps, stances: proof_only(stances), tracks, file }
 }

@@ -107,3 +107,27 @@ proof fn the_block_is_done(block: [u8], start: Int, codes: [Code], done: Int, fr
 proof fn only_no_codes_have_no_bytes(codes: [Code]) {
   claim (encoded(codes).size == 0) == (codes.size == 0) by { unfold encoded(codes) 1 }
 }
+
+// Joining
+
+proof fn a_page_follows(codes: [Code], skipped: Int, page: Packed) {
+  require is_skip(codes, 0, codes.size - skipped, codes.size)
+
+  spec whole = codes + page.codes
+  claim if page.bytes.size == 0 {
+    is_skip(whole, 0, codes.size - skipped, whole.size)
+      and whole[..codes.size - skipped] == codes[..codes.size - skipped]
+  } else {
+    is_skip(whole, 0, whole.size - page.trailing, whole.size)
+      and encoded(whole[..whole.size - page.trailing])
+        == encoded(codes[..codes.size - skipped]) + skip_bytes(skipped + page.leading) + page.bytes
+  }
+
+  (done, at, end) = (codes.size - skipped, codes.size + page.leading, whole.size - page.trailing)
+  prove whole[..done] == codes[..done]
+  prove whole[at..end] == page.codes[page.leading..page.codes.size - page.trailing]
+  only_no_codes_have_no_bytes(whole[at..end])
+  a_skip_follows(whole, 0, done, at)
+  prove whole[..end] == whole[..at] + whole[at..end]
+  encodings_join(whole[..at], whole[at..end])
+}

@@ -36,6 +36,7 @@ spec fn Rig.has_run(self, page: Take) -> Bool {
     and page.exit.size == count
     and page.traces.size == count
     and page.tracks.size == count
+    and page.codes.codes == codes_of(page.tracks, page.span.length() + 1)
     and every i in 0..count {
       is_record(
         @show.lamps[i],
@@ -73,6 +74,9 @@ spec fn Recorder.has_recorded(self, rig: Rig) -> Bool {
     and @states.size == count
     and @traces.size == count
     and @tracks.size == count
+    and @span.length() >= -1
+    and @writer.is_up_to_date()
+    and @writer.codes == codes_of(@tracks, @span.length() + 1)
     and every i in 0..count {
       is_record(
         rig.show.lamps[i],
@@ -130,4 +134,33 @@ proof fn records_join(
   switches_join(first.switches, first.stances, done.first, second.switches, second.stances)
   prove is_safe_run(lamp, darkness, whole.stances)
   prove is_track_of(track + more[2..], whole.stances)
+}
+
+proof fn codes_join(first: [List<Setting>], done: Int, second: [List<Setting>], more: Int) {
+  require first.size == second.size, done >= 0, more >= 0
+  require every track in first { track.size == done + 2 }
+  require every track in second { track.size == more + 2 }
+  require every i in 0..first.size {
+    history_before(first[i], done) == history_before(second[i], 0)
+  }
+
+  claim codes_of(joined_tracks(first, second), done + more)
+    == codes_of(first, done) + codes_of(second, more)
+
+  (whole, count) = (joined_tracks(first, second), first.size)
+  if count > 0 {
+    prove every at in 0..done * count { code_at(whole, at) == code_at(first, at) } by {
+      if at / count >= done { mul_monotonic(done, at / count, count) }
+    }
+
+    prove every at in done * count..(done + more) * count {
+      code_at(whole, at) == code_at(second, at - done * count)
+    } by {
+      later = at - done * count
+      index_splits(done + later / count, later % count, count)
+      prove at == (done + later / count) * count + later % count
+      prove code_in(whole[later % count], done + later / count)
+        == code_in(second[later % count], later / count)
+    }
+  }
 }
