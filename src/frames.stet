@@ -16,11 +16,14 @@
 //   F3 to FF        1 to 13 settings are as predicted
 //
 // A number is in LEB128, and a signed one is zigzag coded first.
+part proofs/frames
+
 import crc
 import cursor { Cursor }
 import leb128
 import ./clock { Rate, max_hours }
-import ./coding { header_bytes, name_bytes }
+import ./coding { Code, are_tracks_for, code_at, code_in, codes_of, encoded, file_of, header_bytes }
+import ./coding { history_before, name_bytes, predicted_run, sealed, signed_bytes, skip_bytes }
 import ./show { Angle }
 
 // The reader takes outside bytes, so every index and sum in this file has to be proved safe.
@@ -99,20 +102,91 @@ pub table Damage | message: LogLine {
 
 pub type Reader { pub readonly header: Header, codes: [u8] }
 
+// Reads what follows the magic bytes.
 fn read_header(edit input: Cursor) -> Header {
-  rate = Rate.of(input.u8()) else fail Damage.malformed
-  first = Tick.of(input.zigzag_varint()) else fail Damage.malformed
-  count = input.varint()
-  if count == 0 or count > u64(last_tick - first + 1) { fail Damage.malformed }
-  var lamps = List<Text>()
-  for _ in 0..input.varint_size() {
-    lamps.push(input.length_prefixed().utf8() else fail Damage.malformed)
+  claim every header: Header {
+    if (old input.rest).starts_with(fields_of(header)) {
+      succeeds and result == header and old input.rest == fields_of(header) + input.rest
+    }
   }
 
-  Header { rate, first, last: first + Int(count) - 1, lamps }
+  rate = Rate.of(input.u8()) else fail Damage.malformed
+  first = Tick.of(read_signed(edit input)) else fail Damage.malformed
+  count = read_number(edit input)
+  if count == 0 or count > u64(last_tick - first + 1) { fail Damage.malformed }
+  Header { rate, first, last: first + Int(count) - 1, lamps: read_names(edit input) }
+}
+
+inline fn read_number(edit input: Cursor) -> u64 {
+  claim every n: u64 {
+    if (old input.rest).starts_with(leb128.encoding(Int(n))) {
+      succeeds and result == n and old input.rest == leb128.encoding(Int(n)) + input.rest
+    }
+  }
+
+  input.varint()
+}
+
+inline fn read_signed(edit input: Cursor) -> Int {
+  claim every n: Int {
+    if (old input.rest).starts_with(signed_bytes(n)) {
+      succeeds and result == n and old input.rest == signed_bytes(n) + input.rest
+    }
+  }
+
+  prove every n: Int { signed_bytes(n) == leb128.encoding(Int(leb128.zigzag(n))) }
+  leb128.from_zigzag(read_number(edit input))
+}
+
+fn read_name(edit input: Cursor) -> Text {
+  claim every name: Text {
+    if (old input.rest).starts_with(name_bytes(name)) {
+      succeeds and result == name and old input.rest == name_bytes(name) + input.rest
+    }
+  }
+
+  input.length_prefixed().utf8() else fail Damage.malformed
+}
+
+fn read_names(edit input: Cursor) -> List<Text> {
+  claim every names: List<Text> {
+    if (old input.rest).starts_with(names_bytes(names)) {
+      succeeds and result == names and old input.rest == names_bytes(names) + input.rest
+    }
+  }
+
+  count = input.varint_size()
+  var found = List<Text>()
+  for i in 0..count {
+    invariant every names: List<Text> {
+      if (old input.rest).starts_with(names_bytes(names)) {
+        count == names.size
+          and found == names[..i]
+          and old input.rest
+            == leb128.encoding(count) + names[..i].flat_map(name_bytes) + input.rest
+      }
+    }
+
+    found.push(read_name(edit input))
+  }
+
+  found
 }
 
 pub fn Reader.new(file: [u8]) -> Reader fails Damage {
+  claim if succeeds { file.size >= 4 and file == sealed(file[..file.size - 4]) }
+  claim every header: Header, codes: List<u8> {
+    if file == sealed(header_bytes(header) + codes) {
+      succeeds and result.header == header and result.codes == codes
+    }
+  }
+
+  prove every header: Header, codes: List<u8> {
+    if file == sealed(header_bytes(header) + codes) { has_parts(file, header, codes) }
+  } by {
+    a_file_has_its_parts(file, header, codes)
+  }
+
   if not file.starts_with(magic) { fail Damage.not_frames }
   end = file.size - 4
   if end < magic.size or file.le32(end) != crc.crc32(0, file[..end]) { fail Damage.bad_checksum }
@@ -122,12 +196,24 @@ pub fn Reader.new(file: [u8]) -> Reader fails Damage {
 }
 
 // Reads the code for the next setting. `skipped` counts those that an earlier code still covers.
-fn read_surprise(edit input: Cursor, edit skipped: u64, was_open: Bool) -> Surprise {
+fn read_surprise(
+  edit input: Cursor,
+  edit skipped: u64,
+  was_open: Bool,
+  left: ProofOnly<List<Code>>,
+) -> Surprise {
+  claim if is_reading(old input.rest, old skipped, left)
+      and left.size > 0
+      and left[0].was_open == was_open {
+    succeeds and result == left[0].surprise and is_reading(input.rest, skipped, left[1..])
+  }
+
+  proof what_comes_next(input.rest, skipped, left)
   if skipped == 0 {
     code = input.u8()
     if code == code_closed or code == code_open {
-      pan = input.zigzag_varint()
-      return Surprise { pan, tilt: input.zigzag_varint(), is_open: code == code_open }
+      pan = read_signed(edit input)
+      return Surprise { pan, tilt: read_signed(edit input), is_open: code == code_open }
     }
 
     if code < code_closed {
@@ -136,7 +222,7 @@ fn read_surprise(edit input: Cursor, edit skipped: u64, was_open: Bool) -> Surpr
       return Surprise { pan, tilt, is_open: was_open }
     }
 
-    skipped = if code == code_skip { input.varint() } else { u64(code - code_skip) }
+    skipped = if code == code_skip { read_number(edit input) } else { u64(code - code_skip) }
     if skipped == 0 { fail Damage.malformed }
   }
 
@@ -144,23 +230,77 @@ fn read_surprise(edit input: Cursor, edit skipped: u64, was_open: Bool) -> Surpr
   Surprise { pan: 0, tilt: 0, is_open: was_open }
 }
 
-// Visits each frame in order, with its tick.
-pub fn Reader.play<E>(self, visit: fn(Int, [Setting]) fails E) fails E | Damage {
-  var input = cursor.new(@codes), skipped = u64(0)
-  var lamps = List.filled(@header.lamps.size, History()), frame = List<Setting>()
-  for tick in @header.first..=@header.last {
-    frame.clear()
-    for edit history in lamps {
-      surprise = read_surprise(edit input, edit skipped, history.latest.is_open) catch _ {
-        fail Damage.malformed
-      }
+// How far a file's codes have been read.
+type Playback { input: Cursor, skipped: u64 = 0, lamps: List<History> }
 
-      history = history.after(history.setting(surprise) else fail Damage.malformed)
-      frame.push(history.latest)
-    }
-
-    visit(tick, frame)
+// Reads the next frame into the lamps' histories. The tracks are what the file may have been
+// written from, which only matters to the claim.
+fn Playback.read_frame(edit self, written: ProofOnly<Written>, frame: Int) fails Damage {
+  claim if (old self).is_at(written, frame) and frame < written.header.frames() {
+    succeeds and @is_at(written, frame + 1)
   }
 
-  if skipped > 0 or not input.is_at_end() { fail Damage.malformed }
+  spec is_sound = @is_at(written, frame) and frame < written.header.frames()
+  spec codes = codes_of(written.tracks, written.header.frames())
+  spec start = frame * @lamps.size
+  for lamp in 0..@lamps.size {
+    invariant @lamps.size == old @lamps.size
+    invariant if is_sound {
+      0 <= start
+        and start + lamp <= codes.size
+        and is_reading(@input.rest, @skipped, codes[start + lamp..])
+        and every i, history in @lamps {
+          history == history_before(written.tracks[i], if i < lamp { frame + 1 } else { frame })
+        }
+    }
+
+    proof the_code_is_there(written, frame, lamp)
+    history = @lamps[lamp]
+    surprise = read_surprise(
+      edit @input,
+      edit @skipped,
+      history.latest.is_open,
+      proof_only(if is_sound { codes[start + lamp..] } else { [] }),
+    ) catch _ {
+      fail Damage.malformed
+    }
+
+    @lamps[lamp] = history.after(history.setting(surprise) else fail Damage.malformed)
+  }
+}
+
+// Plays the file, and returns the frames that it passed on. Whatever it was written from, that's
+// them.
+fn Reader.play_back<E>(
+  self,
+  written: ProofOnly<Written>,
+  visit: fn(Int, [Setting]) fails E,
+) -> ProofOnly<List<List<Setting>>> fails E | Damage {
+  claim if @holds(written) { never fails Damage }
+  claim if @holds(written) and succeeds { written.has_frames(result, written.header.frames()) }
+
+  var playback = Playback {
+    input: cursor.new(@codes),
+    lamps: List.filled(@header.lamps.size, History()),
+  }
+
+  spec var played = List<List<Setting>>()
+  for done in 0..@header.frames() {
+    invariant if @holds(written) {
+      playback.is_at(written, done) and written.has_frames(played, done)
+    }
+
+    playback.read_frame(written, done)
+    frame = playback.lamps.map(history => history.latest)
+    spec played = played + [frame]
+    visit(@header.first + done, frame)
+  }
+
+  if playback.skipped > 0 or not playback.input.is_at_end() { fail Damage.malformed }
+  proof_only(played)
+}
+
+// Visits each frame in order, with its tick.
+pub fn Reader.play<E>(self, visit: fn(Int, [Setting]) fails E) fails E | Damage {
+  _ = @play_back(proof_only(Written { header: @header, tracks: [] }), visit)
 }

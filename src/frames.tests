@@ -28,7 +28,7 @@ fn decode(file: [u8]) -> List<List<Setting>> {
   frames
 }
 
-fn sealed(body: [u8]) -> List<u8> { concat([body, crc.crc32(0, body).le_bytes()]) }
+fn with_checksum(body: [u8]) -> List<u8> { concat([body, crc.crc32(0, body).le_bytes()]) }
 
 fn sample() -> List<List<Setting>> {
   settings = [(100, 0, false), (100, 0, true), (102, -1, true), (104, -2, true), (106, -3, true)]
@@ -38,7 +38,7 @@ fn sample() -> List<List<Setting>> {
 const sample_header: List<u8> = ['S', 'P', 'O', 'T', 1, 25, 1, 5, 1, 1, 'A']
 
 test "the format, worked by hand" {
-  file = sealed(sample_header + [0xF0, 200, 1, 0, 0xF1, 199, 1, 0, 0x96, 0xF4])
+  file = with_checksum(sample_header + [0xF0, 200, 1, 0, 0xF1, 199, 1, 0, 0x96, 0xF4])
   expect encode(["A"], sample()) == file and decode(file) == sample()
   expect Reader(file).header == Header { rate: 25, first: -1, last: 3, lamps: ["A"] }
 }
@@ -88,8 +88,8 @@ test "codes that are too few, too many, unused or out of range are refused" {
     [0xF0, 0xFF, 0xFF, 3, 0, 0xF6],
   ]
   for codes in cases {
-    expect decode(sealed(sample_header + codes)) fails :malformed
+    expect decode(with_checksum(sample_header + codes)) fails :malformed
   }
 
-  expect decode(sealed(sample_header + [0xF7])).size == 5
+  expect decode(with_checksum(sample_header + [0xF7])).size == 5
 }
