@@ -2,13 +2,13 @@
 // loses light to a later one, though it may be moved to other lamps to make room.
 import parallel
 import ./darkness { Darkness }
-import ./diary { Diary, End, Stint }
-import ./poses { anchor_of, longest_travel }
+import ./diary { Diary, Stint }
+import ./handovers { blend, keeps_the_rules }
+import ./poses { anchor_of }
 import ./relay { plan_relay }
 import ./room { Newcomer, Rival }
 import ./runs { Runs, find_runs }
 import ./show { Show, Span }
-import ./timing { latest_end }
 import ./tracker { Mark }
 
 type Planner {
@@ -52,48 +52,12 @@ fn Planner.add_route(edit self, route: Size) {
   Newcomer { show: @show, runs: @runs, route }.make_room(edit @diary, rivals, shortfall)
 }
 
-// For each route, the first ticks of its stints, in order.
-fn starts_by_route(show: Show, diary: Diary) -> List<List<Int>> {
-  var starts = List.filled(show.routes.size, List<Int>())
-  for stints in diary.by_lamp {
-    for stint in stints { starts[stint.route].push(stint.span().first) }
-  }
-
-  for edit ticks in starts { ticks.sort() }
-  starts
-}
-
-// Keeps a lamp on until half a second after the next is on, as far as its run and its next booking
-// allow, so that a handover is a blend and not a cut.
-fn linger(show: Show, runs: [Runs], starts: [List<Int>], edit stints: [Stint]) {
-  for index in 0..stints.size {
-    (route, run, span) = (stints[index].route, stints[index].run, stints[index].span())
-    var last = runs[route].all[run].span().last
-    if starts[route].get(starts[route].partition_point(tick => tick <= span.first)) is some(next) {
-      last = min(last, next + show.rate.ceil_div(2))
-    }
-
-    if stints.get(index + 1) is some(booked) {
-      within = Span { first: span.last, last }
-      last = latest_end(
-        show,
-        runs[route],
-        run,
-        within,
-        booked.span().first,
-        booked.first.pose(),
-        longest_travel(show.lamps[booked.lamp]),
-      )
-    }
-
-    if last != span.last {
-      stints[index].last = End(last, runs[route].pose(show, run, last))
-    }
-  }
-}
-
 // Each lamp's stints, in order of time. With its marks, they give its pose at any tick.
-pub data Schedule { by_lamp: List<List<Stint>>, marks: List<List<Mark>> }
+pub data Schedule {
+  by_lamp: List<List<Stint>>,
+  marks: List<List<Mark>>,
+  runs: ProofOnly<List<Runs>>,
+}
 
 fn marks_of(show: Show, runs: [Runs], stints: [Stint]) -> List<Mark> {
   var marks = List<Mark>()
@@ -112,6 +76,8 @@ const routes_at_once = 64
 
 // `darkness` has an item for each lamp.
 pub fn plan(show: Show, darkness: [Darkness]) -> Schedule {
+  claim keeps_the_rules(show, result.runs, result.by_lamp)
+
   spans = show.routes.map(route => route.span())
   var planner = Planner {
     show,
@@ -134,8 +100,11 @@ pub fn plan(show: Show, darkness: [Darkness]) -> Schedule {
   }
 
   Planner { runs, diary, .. } = take planner
-  starts = starts_by_route(show, diary)
   var by_lamp = diary.by_lamp
-  by_lamp.parallel_each((_, edit stints) => linger(show, runs, starts, edit stints))
-  Schedule { marks: parallel.map(by_lamp, stints => marks_of(show, runs, stints)), by_lamp }
+  blend(show, runs, edit by_lamp)
+  Schedule {
+    marks: parallel.map(by_lamp, stints => marks_of(show, runs, stints)),
+    by_lamp,
+    runs: proof_only(runs),
+  }
 }
