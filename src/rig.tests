@@ -1,63 +1,11 @@
 // These read the frames back from the file, and judge them by floating point.
 import ./darkness { darkness_by_lamp }
-import ./frames { Reader, Setting }
-import ./helpers {
-  degrees_off_beam, every_tick, laps, no_flip, odd_show, performed, random_show, show_of,
-}
+import ./frames { Reader }
+import ./helpers { every_tick, laps, no_flip, odd_show, performed, random_show, show_of }
 import ./plain_rig { perform_by_frame }
 import ./plan { plan }
-import ./poses { Pose }
-import ./show { Lamp, Route }
-
-fn pose_of(setting: Setting) -> Pose { Pose { pan: setting.pan, tilt: setting.tilt } }
-
-fn expect_on_walker(lamp: Lamp, pose: Pose, route: Route, tick: Int) {
-  next = route.waypoints.find_where(waypoint => waypoint.tick >= tick)
-    else panic("lit after the route has ended")
-  (from, to) = (route.waypoints[max(next, 1) - 1], route.waypoints[max(next, 1)])
-  part = F64(tick - from.tick) / F64(to.tick - from.tick)
-  x = F64(from.at.x) + F64(to.at.x - from.at.x) * part
-  y = F64(from.at.y) + F64(to.at.y - from.at.y) * part
-  distance = (x - F64(lamp.at.x)).hypot(y - F64(lamp.at.y)).hypot(F64(route.height - lamp.height))
-
-  // Positions are rounded to a millimetre, and angles to a hundredth of a degree.
-  miss = degrees_off_beam(lamp, pose, x, y, F64(route.height)).to_radians() * distance
-  expect part >= 0.0 and miss <= 1.5 + distance * F64(0.01).to_radians()
-  if lamp.reach is some(reach) { expect distance <= F64(reach) + 1.5 }
-}
-
-// Tries the corners of each area, the middles of its sides and the same at its top.
-fn expect_areas_dark(show: Show, lamp: Lamp, pose: Pose) {
-  for area in show.areas {
-    for index, from in area.corners {
-      for to in area.corners[index..] {
-        for z in [0.0, F64(area.height)] {
-          (x, y) = (F64(from.x + to.x) / 2.0, F64(from.y + to.y) / 2.0)
-          if (x, y, z) == (F64(lamp.at.x), F64(lamp.at.y), F64(lamp.height)) { continue }
-          expect degrees_off_beam(lamp, pose, x, y, z) > F64(lamp.beam) / 200.0
-        }
-      }
-    }
-  }
-}
-
-fn expect_safe_move(show: Show, lamp: Lamp, before: Setting, now: Setting) {
-  expect lamp.pan.low <= now.pan <= lamp.pan.high and lamp.tilt.low <= now.tilt <= lamp.tilt.high
-  expect (now.pan - before.pan).abs() <= lamp.pan.step
-  expect (now.tilt - before.tilt).abs() <= lamp.tilt.step
-  if now.is_open != before.is_open { expect pose_of(now) == pose_of(before) }
-  if not now.is_open { return }
-
-  expect lamp.pan.low < now.pan < lamp.pan.high and lamp.tilt.low < now.tilt < lamp.tilt.high
-  for pose in [
-    pose_of(now),
-    Pose { pan: (now.pan + before.pan) / 2, tilt: (now.tilt + before.tilt) / 2 },
-    Pose { pan: now.pan, tilt: before.tilt },
-    Pose { pan: before.pan, tilt: now.tilt },
-  ] {
-    expect_areas_dark(show, lamp, pose)
-  }
-}
+import ./report { cues_csv, summary }
+import /test/judge { Fault, Saved, judge }
 
 // Returns the frames file too.
 fn Rig.recorded(self) -> (List<u8>, Performance) {
@@ -66,36 +14,18 @@ fn Rig.recorded(self) -> (List<u8>, Performance) {
   (frames, performance)
 }
 
-// Runs a show by the plan for `known`, and expects it to keep every rule.
-fn checked_performance(show: Show, known: Show) -> Performance {
+// Runs a show by the plan for `known`, and returns what would be saved too.
+fn saved_for(show: Show, known: Show, page_size: Int = 100_000) -> (Saved, Performance) {
   (darkness, schedule) = (darkness_by_lamp(show), plan(known, darkness_by_lamp(known)))
-  (frames, performance) = Rig { show, darkness, schedule, watched: [] }.recorded()
-  var played = List<(Int, List<Setting>)>()
-  Reader(frames).play((tick, frame) => played.push((tick, copy frame)))
-  expect not played[0].1.any(setting => setting.is_open)
-  expect not played[played.size - 1].1.any(setting => setting.is_open)
-  for i in 1..played.size {
-    (tick, frame) = played[i]
-    var lit = List<Size>()  // The routes that were lit all the way from the frame before.
-    for index, lamp in show.lamps {
-      (before, now) = (played[i - 1].1[index], frame[index])
-      expect_safe_move(show, lamp, before, now)
-      spells = performance.spells.filter(spell => spell.lamp == index and spell.span.has(tick))
-      expect spells.size == Int(now.is_open)
-      for spell in spells {
-        expect_on_walker(lamp, pose_of(now), show.routes[spell.route], tick)
-        expect before.is_open == spell.span.has(tick - 1)
-        if before.is_open { lit.push(spell.route) }
-      }
-    }
+  (frames, performance) = Rig { show, darkness, schedule, watched: [], page_size }.recorded()
+  report = summary(show, darkness, performance)
+  (Saved { frames, cues: cues_csv(show, performance.spells), report }, performance)
+}
 
-    for index, route in show.routes {
-      is_walking = route.span().first < tick <= route.span().last
-      reports = performance.gaps[index].count(gap => gap.first < tick <= gap.last)
-      expect reports == Int(is_walking and not lit.has(index))
-    }
-  }
-
+// The same, and expects it to keep every rule.
+fn checked_performance(show: Show, known: Show, page_size: Int = 100_000) -> Performance {
+  (saved, performance) = saved_for(show, known, page_size)
+  expect judge(show, saved) == performance.gaps.sum(gaps => gaps.sum(gap => gap.length()))
   performance
 }
 
@@ -151,4 +81,54 @@ test "pages of any size give the plain rig's frames, even for an unsafe plan" (
 
   expect performance.samples.map(kept => kept.map(sample => (Int(sample.tick), sample.setting())))
     == samples
+}
+
+// A narrow beam follows a walker past the middle of a long wall, well away from its edges.
+const past_a_wall = """
+  lamp A at 0,0 height 8 facing 0 pan -90..90 speed 90 tilt 0..120 speed 60 beam 0.5
+  route R height 5
+  0:00:00 20,3
+  0:00:02 20,4
+
+  """
+
+test "the judge notices a narrow beam on the middle of a wall, and one that jumps a post" {
+  (saved, _) = saved_for(show_of(past_a_wall), show_of(past_a_wall))
+  expect judge(show_of(past_a_wall), saved) == 0
+  walled = show_of("{past_a_wall}dark Wall height 30 corners 25,-40 26,-40 26,40 25,40")
+  expect judge(walled, saved) fails Fault { rule: "it lights a dark area", place: "A at tick 0" }
+
+  text = "rate 1\n{past_a_wall.replace("20,4", "20,23")}"
+  posted = show_of("{text}dark Post height 30 corners 30,10 30.1,10 30,10.1")
+  expect judge(posted, saved_for(show_of(text), show_of(text)).0) fails Fault {
+    rule: "it lights a dark area",
+    place: "A at tick 1",
+  }
+}
+
+test "the judge notices each other broken rule" {
+  text = "lamp A at 0,0 {no_flip}\nroute R height 0\n{laps(1)}"
+  (show, saved) = (show_of(text), saved_for(show_of(text), show_of(text)).0)
+  expect judge(show, saved) == 85
+  for (from, to, broken) in [
+    ("-270..270", "-270..269", "it's out of range"),
+    ("speed 90", "speed 89", "it's too fast"),
+    ("facing 0", "facing 0.1", "it misses its walker"),
+    ("beam 6", "beam 6 reach 12", "its walker is out of reach"),
+  ] {
+    expect judge(show_of(text.replace(from, to)), saved) fails Fault(fault) and fault.rule == broken
+  }
+
+  for (from, to) in [
+    ("14.880", "14.840"),
+    ("(3.400", "(3.440"),
+    ("unlit for 3.4", "unlit for 3.5"),
+  ] {
+    expect judge(show, Saved { ..saved, report: saved.report.replace(from, to) }) fails Fault(_)
+  }
+
+  expect judge(show, Saved { ..saved, cues: saved.cues.replace("14.880", "14.920") }) fails Fault {
+    rule: "its shutter and its cues differ",
+    ..,
+  }
 }
