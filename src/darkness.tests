@@ -1,7 +1,8 @@
 import random
-import ./helpers { degrees_off_beam, head, lamp_of, odd_show, random_show }
+import ./helpers { degrees_off_beam, head, lamp_of, odd_show, random_show, wide_show }
 import ./poses { aim_at, follow }
 import ./show { Height, Point }
+import /test/geometry { Solid }
 
 fn box(west: Int, south: Int, east: Int, north: Int, height: Height) -> Area {
   corners: List<Point> = [
@@ -111,6 +112,28 @@ test "near a house, the clearance is neither too large nor much too small" (seed
 
     // The planner works out one clearance for all of a direction's turns.
     expect darkness.beam(Pose { pan: pose.pan + 18_000, tilt: -pose.tilt }).clearance == angle
+  }
+}
+
+test "near an area of any shape, the clearance is never more than the exact one" (seed: u64) {
+  var rng = random.new(seed)
+  show = each(wide_show(seed), odd_show(seed))
+  for area in show.areas.first_items(4) {
+    lamp = show.lamps[rng.below(show.lamps.size)]
+    (darkness, solid) = (Darkness(lamp, [area]), Solid(lamp, area))
+    for corner in area.corners {
+      aimed = pose_for(lamp, corner.x, corner.y, rng.below(2) * area.height)
+      for spread in [5, 50, 500, 5000] {
+        reach = spread + lamp.beam
+        pose = Pose {
+          pan: aimed.pan + rng.below(2 * reach) - reach,
+          tilt: aimed.tilt + rng.below(2 * reach) - reach,
+        }
+
+        angle = darkness.beam(pose).clearance
+        expect angle <= 0 or F64(angle) <= solid.clearance(F64(pose.pan), F64(pose.tilt))
+      }
+    }
   }
 }
 

@@ -126,6 +126,49 @@ pub fn odd_show(seed: u64) -> Show {
   show
 }
 
+// A point within `size` metres of another, to the millimetre.
+fn fine_point(edit rng: random.Rng, x: Int, y: Int, size: Int) -> Text {
+  east = Metres.units((x - size) * 1000 + rng.below(2000 * size))
+  "{east},{Metres.units((y - size) * 1000 + rng.below(2000 * size))}"
+}
+
+type Metres = Decimal(3)
+
+// A show file with any rate, up to 12 lamps and 8 routes, and up to 20 areas of many shapes, which
+// may be higher than the lamps. A corner is often where a lamp is, so that the lamp is on its wall.
+pub fn wide_show(seed: u64) -> Show {
+  var rng = random.new(seed), places = List<Text>()
+  rate = [1 + rng.below(100), 25, 100][rng.below(3)]
+  var text = "rate {rate}\n"
+  for lamp in 0..1 + rng.below(12) {
+    places.push(fine_point(edit rng, 0, 0, 20))
+    text += "lamp L{lamp} at {places[lamp]} height {pick(edit rng, ["0", "3", "8", "9.5", "25"])} facing {rng.below(721) - 360}"
+    text += " pan {pick(edit rng, ["-270..270", "-720..720", "0..360", "-100..100"])} speed {pick(edit rng, ["7", "90", "333", "1000"])}"
+    text += " tilt {pick(edit rng, ["-125..125", "-180..180", "0..100"])} speed {pick(edit rng, ["7", "60", "1000"])}"
+    text += " beam {pick(edit rng, ["0.01", "0.5", "2", "7", "25", "179.99"])} {pick(edit rng, ["", "reach 25"])}\n"
+  }
+
+  for area in 0..[1, 3, 6, 20][rng.below(4)] {
+    (x, y, size) = (rng.below(61) - 30, rng.below(61) - 30, [1, 2, 8][rng.below(3)])
+    text += "dark D{area} height {pick(edit rng, ["0", "1", "3", "8", "30"])} corners {x},{y} {x + size},{y} {x},{y}.1"
+    for _ in 0..rng.below(5) { text += " {fine_point(edit rng, x, y, size)}" }
+    text += if rng.below(8) == 0 { " {places[rng.below(places.size)]}\n" } else { "\n" }
+  }
+
+  start = [0, 20, 47][rng.below(3)] * 3600 * rate
+  for route in 0..1 + rng.below(8) {
+    text += "route R{route} height {pick(edit rng, ["0", "1.5", "8", "12"])}\n"
+    var tick = start + rng.below(200)
+    (x, y) = (rng.below(41) - 20, rng.below(41) - 20)
+    for _ in 0..2 + rng.below(4) {
+      text += "{time_text(tick, rate)} {fine_point(edit rng, x, y, [1, 6, 20][rng.below(3)])}\n"
+      tick += 1 + rng.below(150)
+    }
+  }
+
+  show_of(text)
+}
+
 // Floats cross a square one after another, and then performers roam it, with too few lamps for all.
 pub fn procession(seed: u64) -> Show {
   var rng = random.new(seed)
@@ -144,6 +187,17 @@ pub fn procession(seed: u64) -> Show {
   }
 
   show_of(text)
+}
+
+pub type Kind = small | odd | wide | procession
+
+pub fn any_show(kind: Kind, seed: u64) -> Show {
+  match kind {
+    :small => random_show(seed)
+    :odd => odd_show(seed)
+    :wide => wide_show(seed)
+    :procession => procession(seed)
+  }
 }
 
 // The waypoints of a walker who goes anticlockwise around the origin, 10 m out, in 20 s a lap.

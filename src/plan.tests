@@ -1,5 +1,5 @@
 import ./darkness { darkness_by_lamp, is_clear_between }
-import ./helpers { head, odd_show, procession, random_show, show_of }
+import ./helpers { Kind, any_show, head, odd_show, procession, random_show, show_of }
 import ./plain_plan as plain
 import ./poses { aim_at, follow, is_in_reach, is_off_the_stops, is_one_step, travel }
 
@@ -50,7 +50,7 @@ test "an earlier route moves to another lamp if a later one has no choice" {
 }
 
 test "a lamp always has time to get from one stint to the next" (seed: u64) {
-  show = random_show(seed)
+  show = any_show(each(Kind.all), seed)
   for lamp, stints in plan(show, darkness_by_lamp(show)).by_lamp {
     for i in 1..stints.size {
       needed = travel(show.lamps[lamp], stints[i - 1].last.pose(), stints[i].first.pose())
@@ -73,7 +73,7 @@ test "the first route is lit no less for the routes below it" (seed: u64) {
 }
 
 test "a lamp goes out before the next is on only if it can't stay another frame" (seed: u64) {
-  show = random_show(seed)
+  show = any_show(each(Kind.all), seed)
   darkness = darkness_by_lamp(show)
   diary = plan(show, darkness)
   everything = diary.by_lamp.flat_map(stints => stints)

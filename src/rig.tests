@@ -1,6 +1,7 @@
 // These read the frames back from the file, and judge them by floating point.
 import ./darkness { darkness_by_lamp }
 import ./frames { Reader }
+import ./helpers { Kind, any_show, wide_show }
 import ./helpers { every_tick, laps, no_flip, odd_show, performed, random_show, show_of }
 import ./plain_rig { perform_by_frame }
 import ./plan { plan }
@@ -30,12 +31,20 @@ fn checked_performance(show: Show, known: Show, page_size: Int = 100_000) -> Per
 }
 
 test "the frames of any show keep every rule" (seed: u64) {
-  show = random_show(seed)
+  show = any_show(each(Kind.all), seed)
   _ = checked_performance(show, show)
 }
 
+test "they keep every rule in short pages too, by a plan that knows of no dark areas" (
+  seed: u64,
+  size: u8,
+) {
+  show = each(odd_show(seed), wide_show(seed))
+  _ = checked_performance(show, Show { ..show, areas: [] }, 1 + 8 * Int(size))
+}
+
 test "the lamps do all that was planned" (seed: u64) {
-  show = random_show(seed)
+  show = any_show(each(Kind.all), seed)
   planned = plan(show, darkness_by_lamp(show)).by_lamp.flat_map(stints => stints)
   expect performed(show).spells.sorted_by(spell => spell.lamp)
     == planned.map(stint => Spell { lamp: stint.lamp, route: stint.route, span: stint.span() })
