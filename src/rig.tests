@@ -141,3 +141,8 @@ test "the judge notices each other broken rule" {
     ..,
   }
 }
+
+test "a walker may pass within a millimetre of a lamp, where any aim is as good as another" {
+  show = odd_show(1804)
+  _ = checked_performance(show, show)
+}

@@ -134,5 +134,11 @@ pub fn distance_and_miss(lamp: Lamp, pan: Int, tilt: Int, route: Route, tick: In
   x = F64(from.at.x) + F64(to.at.x - from.at.x) * part
   y = F64(from.at.y) + F64(to.at.y - from.at.y) * part
   walker = seen_from(lamp, x, y, route.height)
-  (walker.length(), ray(lamp, F64(pan), F64(tilt)).angle_to(walker) * walker.length())
+  middle = ray(lamp, F64(pan), F64(tilt))
+
+  // The nearest that a beam comes to a walker who is behind it is the lamp itself.
+  (
+    walker.length(),
+    if middle.dot(walker) > 0.0 { middle.cross(walker).length() } else { walker.length() },
+  )
 }
