@@ -112,17 +112,10 @@ pub proof fn encodings_join(first: [Code], second: [Code]) {
   claim encoded(first + second) == encoded(first) + encoded(second)
   decreases first.size
 
-  if first.size == 0 {
-    prove first + second == second
-  } else if second.size == 0 {
-    prove first + second == first
-  } else {
-    (run, whole) = (predicted_run(first), predicted_run(first + second))
-    prove if run < whole { (first + second)[run].is_predicted() }
-    prove if whole < run { first[whole].is_predicted() }
-    prove whole == run
-    prove (first + second)[max(run, 1)..] == first[max(run, 1)..] + second
-    encodings_join(first[max(run, 1)..], second)
+  if first.size > 0 and second.size > 0 {
+    // Both sides start with the same skip, or the same code.
+    prove predicted_run(first + second) == predicted_run(first)
+    encodings_join(first[max(predicted_run(first), 1)..], second)
   }
 }
 
@@ -130,11 +123,7 @@ pub proof fn a_skip_follows(codes: [Code], from: Int, done: Int, at: Int) {
   require is_skip(codes, from, done, at)
   claim encoded(codes[from..at]) == encoded(codes[from..done]) + skip_bytes(at - done)
 
-  prove codes[from..at] == codes[from..done] + codes[done..at]
-
   encodings_join(codes[from..done], codes[done..at])
-  prove predicted_run(codes[done..at]) == at - done
-  prove encoded(codes[done..at]) == skip_bytes(at - done) by { unfold encoded(codes[done..at]) 2 }
 }
 
 pub proof fn a_code_follows(codes: [Code], from: Int, done: Int, at: Int) {
@@ -143,9 +132,7 @@ pub proof fn a_code_follows(codes: [Code], from: Int, done: Int, at: Int) {
     == encoded(codes[from..done]) + skip_bytes(at - done) + codes[at].bytes()
 
   a_skip_follows(codes, from, done, at)
-  prove codes[from..at + 1] == codes[from..at] + [codes[at]]
   encodings_join(codes[from..at], [codes[at]])
-  prove encoded([codes[at]]) == codes[at].bytes() by { unfold encoded([codes[at]]) 2 }
 }
 
 pub spec fn name_bytes(name: Text) -> [u8] { leb128.encoding(name.size) + name.bytes }

@@ -151,8 +151,6 @@ fn rank_of(areas: [List<Fence>], first: Size, index: Size) -> Rank {
 
   var rank = Rank { x: [0; suspect_bits], y: [0; suspect_bits], z: [0; suspect_bits] }
   for k in 0..suspect_bits {
-    invariant is_rank_of(rank, areas, first)
-
     fence = areas.get(first + k)?.get(index) else continue
     (rank.x[k], rank.y[k], rank.z[k]) =
       (fence.x >> normal_cut, fence.y >> normal_cut, fence.z >> normal_cut)
@@ -302,12 +300,6 @@ pub fn Darkness.clearance(self, pose: Pose) -> Clearance {
     invariant nearest == @nearest(all_suspects, direction, index) and nearest <= @far
 
     proof all_are_suspects(index)
-    proof far_is_clear(
-      outside_of(fences, direction),
-      @beam_edge,
-      max(angle_for(@far, @beam_edge), 0),
-    )
-    proof angle_grows(outside_of(fences, direction), @far, @beam_edge)
     if not is_suspect(suspects, index) { continue }
     var outside: Margin = least_margin
     for done, fence in fences {
@@ -359,7 +351,6 @@ inline fn Darkness.bounds(self, pose: Pose) -> [i32; suspect_bits] {
     (direction.x >> direction_cut, direction.y >> direction_cut, direction.z >> direction_cut)
   var least = [i32.max_value(); suspect_bits]
   for group, ranks in @ranks {
-    invariant every k in 0..suspect_bits { least[k] >= 0 }
     invariant every area, fences in @areas {
       if area < group * suspect_bits {
         is_coarse_bound(least[area % suspect_bits], fences, direction)
@@ -444,8 +435,6 @@ pub inline fn Darkness.clearances(self, bearings: Row, tilts: Row, suspects: Sus
 
   prove every k in 0..batch_size {
     @nearest(0, heading(bearings[k], tilts[k]), @areas.size) == @far
-  } by {
-    none_is_near(self, heading(bearings[k], tilts[k]), @areas.size)
   }
 
   var angles = [@angle_of(@far); batch_size]

@@ -134,7 +134,6 @@ inline fn read_signed(edit input: Cursor) -> Int {
     }
   }
 
-  prove every n: Int { signed_bytes(n) == leb128.encoding(Int(leb128.zigzag(n))) }
   leb128.from_zigzag(read_number(edit input))
 }
 
@@ -181,12 +180,6 @@ pub fn Reader.new(file: [u8]) -> Reader fails Damage {
     }
   }
 
-  prove every header: Header, codes: List<u8> {
-    if file == sealed(header_bytes(header) + codes) { has_parts(file, header, codes) }
-  } by {
-    a_file_has_its_parts(file, header, codes)
-  }
-
   if not file.starts_with(magic) { fail Damage.not_frames }
   end = file.size - 4
   if end < magic.size or file.le32(end) != crc.crc32(0, file[..end]) { fail Damage.bad_checksum }
@@ -208,7 +201,6 @@ fn read_surprise(
     succeeds and result == left[0].surprise and is_reading(input.rest, skipped, left[1..])
   }
 
-  proof what_comes_next(input.rest, skipped, left)
   if skipped == 0 {
     code = input.u8()
     if code == code_closed or code == code_open {
@@ -244,7 +236,6 @@ fn Playback.read_frame(edit self, written: ProofOnly<Written>, frame: Int) fails
   spec codes = codes_of(written.tracks, written.header.frames())
   spec start = frame * @lamps.size
   for lamp in 0..@lamps.size {
-    invariant @lamps.size == old @lamps.size
     invariant if is_sound {
       0 <= start
         and start + lamp <= codes.size
@@ -254,7 +245,6 @@ fn Playback.read_frame(edit self, written: ProofOnly<Written>, frame: Int) fails
         }
     }
 
-    proof the_code_is_there(written, frame, lamp)
     history = @lamps[lamp]
     surprise = read_surprise(
       edit @input,
@@ -269,8 +259,8 @@ fn Playback.read_frame(edit self, written: ProofOnly<Written>, frame: Int) fails
   }
 }
 
-// Plays the file, and returns the frames that it passed on. Whatever it was written from, that's
-// them.
+// Plays the file, and returns the frames that it passed on. `written` never reaches the code, so
+// the claims hold for whatever the file was written from.
 fn Reader.play_back<E>(
   self,
   written: ProofOnly<Written>,

@@ -70,13 +70,7 @@ fn starts_by_route(show: Show, by_lamp: [List<Stint>]) -> List<List<Int>> {
 
   var starts = List.filled(show.routes.size, List<Int>())
   for stints in by_lamp {
-    invariant are_starts(starts, by_lamp)
-
-    for stint in stints {
-      invariant are_starts(starts, by_lamp)
-
-      starts[stint.route].push(stint.span().first)
-    }
+    for stint in stints { starts[stint.route].push(stint.span().first) }
   }
 
   for edit ticks in starts { ticks.sort() }
@@ -170,8 +164,6 @@ pub fn blend(show: Show, runs: [Runs], edit by_lamp: List<List<Stint>>) {
 
   starts = starts_by_route(show, by_lamp)
   by_lamp.parallel_each((lamp, edit stints) => {
-    invariant by_lamp.size == old by_lamp.size
-    invariant every i, own in by_lamp { start_alike(own, (old by_lamp)[i]) }
     invariant every i in 0..lamp {
       has_lingered(show, runs, starts, show.lamps[i], by_lamp[i], by_lamp[i].size)
     }

@@ -165,9 +165,6 @@ inline fn Clearing.spread(self, sweep: Sweep, count: Int) -> i32 {
   var spread = i32(0)
   for k in 0..batch_size {
     invariant spread >= 0
-    invariant every i in 1..k {
-      i > count or is_within(@middle(), spread, sweep.pose(i - 1), sweep.pose(i))
-    }
 
     away = magnitude(sweep.pans[k] - @pan) + magnitude(sweep.tilts[k] - @tilt)
     turned = magnitude(panned[k]) + magnitude(tilted[k])

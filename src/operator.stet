@@ -196,8 +196,6 @@ inline fn Operator.step(edit self, order: Order, edit page: Page) {
     switch = Switch(@tick, @head.subject)
     proof one_switch_is_needed(@trace.switches, @trace.stances, @span.first, switch, @head.stance())
     @trace.switches.push(switch)
-  } else {
-    proof no_switch_is_needed(@trace.switches, @trace.stances, @span.first, [@head.stance()])
   }
 
   @trace.stances = proof_only(@trace.stances + [@head.stance()])
@@ -301,8 +299,6 @@ fn Operator.light(edit self, show: Show, subject: Size, last: Int, edit page: Pa
 
   route = show.routes[subject]
   while @tick <= last {
-    invariant @carries_on(page, old self, old page)
-
     aim = aim_at(@head.lamp, route.position(@tick), route.height)
     @step(Order { goal: follow(@head.lamp, @head.pose, aim), subject }, edit page)
     if @head.subject is not none and aim.tilt > 0 { @glide(route, last, edit page) }
@@ -315,8 +311,6 @@ pub fn Operator.run(edit self, show: Show, stints: [Stint], edit page: Page) {
   claim @carries_on(page, old self, old page) and @tick == @span.last + 1
 
   for stint in stints[stints.partition_point(stint => stint.span().last < @tick)..] {
-    invariant @carries_on(page, old self, old page)
-
     if @tick > @span.last { return }
     @wait_at(stint.first.pose(), min(stint.span().first - 1, @span.last), edit page)
     @light(show, stint.route, min(stint.span().last, @span.last), edit page)

@@ -6,11 +6,9 @@ import crc
 import leb128
 import masks { bitmask_x32, bitmask_x64, clear_first_set_bit, first_set_bit }
 import ./angles { Change, Row, batch_size, changes, each_lane }
-import ./coding { Code, code_at, code_in, history_before, track_of }
-import ./coding {
-  a_code_follows, codes_of, encoded, encodings_join, is_skip, signed_bytes, skip_bytes,
-}
-import ./coding { a_skip_follows, header_bytes, sealed }
+import ./coding { Code, code_at, code_in, codes_of, encoded, header_bytes, history_before, is_skip }
+import ./coding { sealed, signed_bytes, skip_bytes, track_of }
+import ./coding { a_code_follows, a_skip_follows, encodings_join }
 import ./frames { Header, History, Setting, Surprise }
 import ./frames { code_closed, code_open, code_skip, longest_short_skip, small }
 import ./show { Angle }
@@ -255,6 +253,7 @@ inline fn pack_small(
 
   var size = 0, next = done - start, left = surprised
   while left != 0 {
+    // The output is the encoding of the codes before the bits that are left.
     invariant is_block(block, start, left, codes, start + next, done)
     invariant 0 <= size <= out.size and out[..size] == encoded(codes[done..start + next])
 
@@ -269,12 +268,12 @@ inline fn pack_small(
     (next, left) = (k + 1, clear_first_set_bit(left))
   }
 
-  proof the_block_is_done(block, start, codes, start + next, done)
   done = start + next
   size
 }
 
-// The same for any block. `large` has the surprises of the large settings from this block on.
+// The same for any block. `large` has the page's large surprises in order, and `large_done` counts
+// those that have been packed.
 inline fn pack_any(
   block: [u8],
   start: Size,
@@ -292,9 +291,6 @@ inline fn pack_any(
 
   var left = surprised
   while left != 0 {
-    invariant is_block(block, start, left, codes, done, old done)
-    invariant out == old out + encoded(codes[old done..done])
-
     k = first_set_bit(left)
     proof the_first_bit_is_next(block, start, left, codes, done, old done)
     put_skip(edit out, start + k - done)
@@ -309,8 +305,6 @@ inline fn pack_any(
 
     (done, left) = (start + k + 1, clear_first_set_bit(left))
   }
-
-  proof the_block_is_done(block, start, codes, done, old done)
 }
 
 pub simd fn Page.pack(take self) -> Packed {
@@ -409,7 +403,6 @@ pub spec fn Writer.is_up_to_date(self) -> Bool {
 pub fn Writer.new(header: Header) -> Writer {
   claim result.is_up_to_date() and result.header == header and result.codes == []
 
-  proof crc.crc32_of_concatenation(0, [], [])
   Writer { unsent: header.encoded(), header: proof_only(header) }
 }
 
@@ -429,7 +422,6 @@ fn Writer.send<E>(edit self, bytes: [u8], write: fn([u8]) fails E) fails E {
 
   put_skip(edit @unsent, @skipped)
   proof crc.crc32_of_concatenation(0, @sent, @unsent)
-  proof crc.crc32_of_concatenation(0, @sent + @unsent, bytes)
   @checksum = crc.crc32(crc.crc32(@checksum, @unsent), bytes)
   pass_on(@unsent, edit @sent, write)
   pass_on(bytes, edit @sent, write)
@@ -459,7 +451,6 @@ pub fn Writer.finish<E>(take self, write: fn([u8]) fails E) -> ProofOnly<List<u8
 
   proof a_skip_follows(@codes, 0, @codes.size - @skipped, @codes.size)
   @send([], write)
-  prove @sent == header_bytes(@header) + encoded(@codes)
   pass_on(@checksum.le_bytes(), edit @sent, write)
   proof_only(@sent)
 }

@@ -251,7 +251,6 @@ pub fn Rig.perform<E>(self, write: nonblocking fn([u8]) fails E) -> Performance 
   // Each group of pages is written while the next is run.
   var ready = List<Take>(), done = first - 1
   while done < last {
-    invariant recorder.writer.header == header
     invariant recorder.has_recorded(self) and recorder.span.first == first and done <= last
     invariant @has_run_in_turn(ready, recorder.span.last)
       and done == end_of(ready, recorder.span.last)

@@ -86,13 +86,7 @@ fn add_spells(
     subject_at(stances, first, tick) is none or has_spell(spells, lamp, tick)
   }
 
-  proof nothing_changes_between(switches, stances, first, 0)
   for index, switch in switches {
-    invariant (old spells).is_prefix_of(spells)
-    invariant every i in old spells.size..spells.size {
-      spells[i].lamp == lamp and spells[i].is_of(stances, first)
-    }
-
     invariant every tick in first..tick_of(switches, stances, first, index) {
       subject_at(stances, first, tick) is none or has_spell(spells, lamp, tick)
     }
@@ -168,7 +162,6 @@ pub fn gaps_by_route(
 
   var lit = List.filled(routes.size, List<Span>())
   for done, spell in spells {
-    invariant lit.size == routes.size
     invariant every route, spans in lit {
       every tick: Int {
         covers(spans, tick) == is_in_spell(spells[..done], route, tick)
@@ -176,12 +169,6 @@ pub fn gaps_by_route(
     }
 
     if spell.span.length() > 0 { lit[spell.route].push(spell.span) }
-  }
-
-  prove every route, spans in lit {
-    every tick: Int { covers(spans, tick) == is_lit(stances, first, route, tick) }
-  } by {
-    spells_cover_the_light(spells, stances, first, route, tick)
   }
 
   List.filled_by(routes.size, route => gaps(routes[route].span(), lit[route]))

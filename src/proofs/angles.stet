@@ -46,6 +46,8 @@ proof fn is_smooth(angle: Int) {
 
   in_turn = angle.floor_mod(full_turn)
   prove is_smooth_at(in_turn)
+
+  // The four sines are those of the same angle in the first turn.
   repeats(angle, in_turn)
   repeats(angle + 1, in_turn + 1)
   repeats(angle + quarter_turn, in_turn + quarter_turn)
@@ -59,22 +61,12 @@ proof fn dot_is_bounded(u: Int, v: Int, x: Int, y: Int, one: Int, other: Int) {
   require u * u + v * v <= one, x * x + y * y <= other
   claim (u * x + v * y) * (u * x + v * y) <= one * other
 
-  square_is_positive(u)
-  square_is_positive(v)
-  square_is_positive(x)
-  square_is_positive(y)
   square_is_positive(u * y - v * x)
-  product_grows(u * u + v * v, x * x + y * y, one, other)
-  prove (u * x + v * y) * (u * x + v * y) + (u * y - v * x) * (u * y - v * x)
-    == (u * u + v * v) * (x * x + y * y)
 }
 
 proof fn root_is_bounded(n: Int, most: Int) {
   require most >= 0, n * n <= most * most
   claim -most <= n <= most
-
-  product_grows(most + 1, most + 1, n, n)
-  product_grows(most + 1, most + 1, -n, -n)
 }
 
 // The dot product of (u, v) and the unit vector at this angle.

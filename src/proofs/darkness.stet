@@ -14,18 +14,6 @@ proof fn none_is_near(darkness: Darkness, direction: Direction, count: Int) {
   claim darkness.nearest(0, direction, count) == darkness.far
 }
 
-proof fn angle_grows(less: Int, more: Int, beam_edge: Int) {
-  claim if less >= more { angle_for(less, beam_edge) >= angle_for(more, beam_edge) }
-  claim if less <= more { angle_for(less, beam_edge) <= angle_for(more, beam_edge) }
-}
-
-proof fn far_is_clear(margin: Int, beam_edge: Int, angle: Int) {
-  require angle >= 0
-  claim if margin >= (angle * per_angle + beam_edge + spare - 20) << normal_bits {
-    angle_for(margin, beam_edge) > angle
-  }
-}
-
 // The quick bounds
 
 spec fn is_rank_of(rank: Rank, areas: [List<Fence>], first: Int) -> Bool {
@@ -57,14 +45,6 @@ proof fn cut_loses_little(normal: Component, part: Sine) {
   claim normal * part
     >= (((normal >> normal_cut) * (part >> direction_cut)) << (normal_cut + direction_cut))
       - (100 << normal_bits)
-
-  (high, rest) =
-    (Int(normal) >> normal_cut, Int(normal) - ((Int(normal) >> normal_cut) << normal_cut))
-  (top, low) =
-    (Int(part) >> direction_cut, Int(part) - ((Int(part) >> direction_cut) << direction_cut))
-  mul_monotonic(-unit, part, rest)
-  mul_monotonic(-(1 << 14) - 1, high, low)
-  prove normal * part == high * top * (1 << 21) + high * low * (1 << 16) + part * rest
 }
 
 proof fn rank_is_bound(rank: Rank, areas: [List<Fence>], first: Int, k: Int, direction: Direction) {
@@ -78,6 +58,7 @@ proof fn rank_is_bound(rank: Rank, areas: [List<Fence>], first: Int, k: Int, dir
       is_coarse_bound(coarse_dot(rank, k, direction), areas[first + k], direction)
     }
   } by {
+    // Each of the three products loses a third of what's allowed.
     cut_loses_little(fence.x, direction.x)
     cut_loses_little(fence.y, direction.y)
     cut_loses_little(fence.z, direction.z)
@@ -93,10 +74,6 @@ spec fn unrounded(fence: Fence, bearing: Int, tilt: Int) -> Int {
 
 proof fn share_loses_little(normal: Component, product: Int) {
   claim (unit * (normal * (product / unit)) - normal * product).abs() <= unit * longest_normal
-
-  rest = product - unit * (product / unit)
-  product_grows(Int(normal).abs(), rest.abs(), longest_normal, unit)
-  prove normal * product == unit * (normal * (product / unit)) + normal * rest
 }
 
 proof fn rounding_loses_little(fence: Fence, bearing: Int, tilt: Int) {
@@ -105,17 +82,11 @@ proof fn rounding_loses_little(fence: Fence, bearing: Int, tilt: Int) {
 
   share_loses_little(fence.x, sine_of(tilt) * cosine_of(bearing))
   share_loses_little(fence.y, sine_of(tilt) * sine_of(bearing))
-  prove unrounded(fence, bearing, tilt)
-    == fence.x * (sine_of(tilt) * cosine_of(bearing))
-      + fence.y * (sine_of(tilt) * sine_of(bearing))
-      - unit * (fence.z * cosine_of(tilt))
 }
 
 proof fn panning_loses_little(fence: Fence, from: Int, to: Int, tilt: Int) {
   claim unrounded(fence, to, tilt)
     >= unrounded(fence, from, tilt) - unit * steepest * longest_normal * (to - from).abs()
-
-  prove fence.z * fence.z >= 0
 
   along_changes_slowly(fence.x, fence.y, longest_normal, from, to)
   change = along(fence.x, fence.y, to) - along(fence.x, fence.y, from)
@@ -125,15 +96,12 @@ proof fn panning_loses_little(fence: Fence, from: Int, to: Int, tilt: Int) {
     steepest * longest_normal * (to - from).abs(),
     unit,
   )
-  prove unrounded(fence, to, tilt) - unrounded(fence, from, tilt) == change * sine_of(tilt)
 }
 
 proof fn tilting_loses_little(fence: Fence, bearing: Int, from: Int, to: Int) {
   claim unrounded(fence, bearing, to)
     >= unrounded(fence, bearing, from)
       - longest_unit * steepest * longest_normal * (to - from).abs()
-
-  prove fence.z * fence.z >= 0
 
   along_is_bounded(fence.x, fence.y, bearing)
   along_changes_slowly(
@@ -223,10 +191,5 @@ pub proof fn only_suspects_matter(
   }
 
   suspects_decide(darkness, suspects, direction, darkness.areas.size, least)
-  far_is_clear(
-    darkness.nearest(all_suspects, direction, darkness.areas.size),
-    darkness.beam_edge,
-    extra,
-  )
   none_is_near(darkness, direction, darkness.areas.size)
 }

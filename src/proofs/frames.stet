@@ -55,21 +55,6 @@ spec fn fields_of(header: Header) -> [u8] {
     + names_bytes(header.lamps)
 }
 
-spec fn has_parts(file: [u8], header: Header, codes: [u8]) -> Bool {
-  file.size >= magic.size + 4
-    and file.starts_with(magic)
-    and file.le32(file.size - 4) == crc.crc32_of(0, file[..file.size - 4])
-    and file[magic.size..file.size - 4] == fields_of(header) + codes
-}
-
-proof fn a_file_has_its_parts(file: [u8], header: Header, codes: [u8]) {
-  require file == sealed(header_bytes(header) + codes)
-  claim has_parts(file, header, codes)
-
-  prove header_bytes(header) == magic.bytes + fields_of(header)
-  prove file[..file.size - 4] == header_bytes(header) + codes
-}
-
 proof fn a_change_breaks_the_seal(file: [u8], at: Int, byte: u8) {
   require 0 <= at < file.size,
     byte != file[at],
@@ -80,13 +65,7 @@ proof fn a_change_breaks_the_seal(file: [u8], at: Int, byte: u8) {
   claim damaged != sealed(damaged[..file.size - 4])
 
   end = file.size - 4
-  if at < end {
-    crc.crc32_shows_change(0, file[..end], at, byte)
-    prove damaged[..end] == file[..end].with_item_at(at, byte)
-    prove damaged.le32(end) == file.le32(end)
-  } else {
-    prove damaged[..end] == file[..end]
-  }
+  if at < end { crc.crc32_shows_change(0, file[..end], at, byte) }
 }
 
 // Whether the skip that's under way and the bytes that are left stand for these codes.
@@ -94,20 +73,6 @@ spec fn is_reading(rest: [u8], skipped: u64, codes: [Code]) -> Bool {
   skipped <= codes.size <= Int.max_value()
     and (every at in 0..Int(skipped) { codes[at].is_predicted() })
     and rest == encoded(codes[Int(skipped)..])
-}
-
-proof fn what_comes_next(rest: [u8], skipped: u64, codes: [Code]) {
-  spec run = predicted_run(codes)
-  claim if is_reading(rest, skipped, codes) and skipped == 0 and codes.size > 0 {
-    rest
-      == if run > 0 {
-        skip_bytes(run) + encoded(codes[run..])
-      } else {
-        codes[0].bytes() + encoded(codes[1..])
-      }
-  } by {
-    unfold encoded(codes) 1
-  }
 }
 
 spec fn Playback.is_at(self, written: Written, frame: Int) -> Bool {
@@ -118,18 +83,4 @@ spec fn Playback.is_at(self, written: Written, frame: Int) -> Bool {
     and 0 <= frame * @lamps.size <= codes.size
     and is_reading(@input.rest, @skipped, codes[frame * @lamps.size..])
     and every lamp, history in @lamps { history == history_before(written.tracks[lamp], frame) }
-}
-
-proof fn the_code_is_there(written: Written, frame: Int, lamp: Int) {
-  spec count = written.tracks.size
-  spec codes = codes_of(written.tracks, written.header.frames())
-  claim if 0 <= frame < written.header.frames() and 0 <= lamp < count {
-    0 <= frame * count + lamp < codes.size
-      and codes[frame * count + lamp] == code_in(written.tracks[lamp], frame)
-  }
-
-  if 0 <= frame < written.header.frames() and 0 <= lamp < count {
-    index_splits(frame, lamp, count)
-    mul_monotonic(frame + 1, written.header.frames(), count)
-  }
 }

@@ -26,18 +26,6 @@ proof fn a_sweep_is_safe(
 
   claim is_safe_run(lamp, darkness, before + swept(sweep, count, subject))
   claim every k in 1..=count { is_safe(lamp, darkness, sweep.stance(k, subject)) }
-
-  after = before + swept(sweep, count, subject)
-  prove every i in before.size - 1..after.size {
-    after[i] == sweep.stance(i - before.size + 1, subject)
-  }
-
-  prove every i in before.size..after.size {
-    is_safe_move(lamp, darkness, after[i - 1], after[i])
-  } by {
-    k = i - before.size + 1
-    prove is_safe_move(lamp, darkness, sweep.stance(k - 1, subject), sweep.stance(k, subject))
-  }
 }
 
 proof fn a_sweep_is_written(

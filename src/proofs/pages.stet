@@ -38,17 +38,6 @@ proof fn the_bytes_are_the_codes(page: Page) {
   }
 
   claim every item in page.large { item.0 < codes.size and codes[item.0].surprise == item.1 }
-
-  count = page.tracks.size
-  if count > 0 {
-    prove every at: Size { (at < page.frames * count) == (at / count < page.frames) } by {
-      if at / count < page.frames {
-        mul_monotonic(at / count + 1, page.frames, count)
-      } else {
-        mul_monotonic(page.frames, at / count, count)
-      }
-    }
-  }
 }
 
 // Whether a block has the bytes of the codes at `start`, and `left` has a bit for each of those
@@ -88,24 +77,11 @@ proof fn the_first_bit_is_next(
     == encoded(codes[from..done]) + skip_bytes(start + k - done) + codes[start + k].bytes()
   claim is_block(block, start, clear_first_set_bit(left), codes, start + k + 1, from)
 
-  prove every at in max(done, start)..start + k { codes[at].is_predicted() } by {
-    prove not has_bit(left, at - start)
-  }
-
   a_code_follows(codes, from, done, start + k)
 }
 
-proof fn the_block_is_done(block: [u8], start: Int, codes: [Code], done: Int, from: Int) {
-  require is_block(block, start, 0, codes, done, from)
-  claim is_block_done(codes, start, from, done)
-
-  prove every at in max(done, start)..min(start + 64, codes.size) { codes[at].is_predicted() } by {
-    prove not has_bit(0, at - start) and block[at - start] == as_predicted
-  }
-}
-
 proof fn only_no_codes_have_no_bytes(codes: [Code]) {
-  claim (encoded(codes).size == 0) == (codes.size == 0) by { unfold encoded(codes) 1 }
+  claim (encoded(codes).size == 0) == (codes.size == 0)
 }
 
 // Joining
@@ -124,10 +100,6 @@ proof fn a_page_follows(codes: [Code], skipped: Int, page: Packed) {
   }
 
   (done, at, end) = (codes.size - skipped, codes.size + page.leading, whole.size - page.trailing)
-  prove whole[..done] == codes[..done]
-  prove whole[at..end] == page.codes[page.leading..page.codes.size - page.trailing]
-  only_no_codes_have_no_bytes(whole[at..end])
   a_skip_follows(whole, 0, done, at)
-  prove whole[..end] == whole[..at] + whole[at..end]
   encodings_join(whole[..at], whole[at..end])
 }

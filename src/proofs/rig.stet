@@ -132,7 +132,6 @@ proof fn records_join(
   }
 
   switches_join(first.switches, first.stances, done.first, second.switches, second.stances)
-  prove is_safe_run(lamp, darkness, whole.stances)
   prove is_track_of(track + more[2..], whole.stances)
 }
 
@@ -149,18 +148,6 @@ proof fn codes_join(first: [List<Setting>], done: Int, second: [List<Setting>], 
 
   (whole, count) = (joined_tracks(first, second), first.size)
   if count > 0 {
-    prove every at in 0..done * count { code_at(whole, at) == code_at(first, at) } by {
-      if at / count >= done { mul_monotonic(done, at / count, count) }
-    }
-
-    prove every at in done * count..(done + more) * count {
-      code_at(whole, at) == code_at(second, at - done * count)
-    } by {
-      later = at - done * count
-      index_splits(done + later / count, later % count, count)
-      prove at == (done + later / count) * count + later % count
-      prove code_in(whole[later % count], done + later / count)
-        == code_in(second[later % count], later / count)
-    }
+    prove every at in 0..done * count { code_at(whole, at) == code_at(first, at) }
   }
 }
