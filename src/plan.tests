@@ -123,3 +123,13 @@ test "the example has the plain planner's plan" { expect_plain_plan(show_of(squa
 test "an odd show has the plain planner's plan" (seed: u64) { expect_plain_plan(odd_show(seed)) }
 
 test "a procession has the plain planner's plan" (seed: u64) { expect_plain_plan(procession(seed)) }
+
+test "a lamp with a narrow pan lights a performer who stands straight below it" {
+  expect bookings("""
+    lamp A at 0,0 height 8 facing 90 pan -60..60 speed 90 tilt -110..110 speed 60 beam 6
+    route Singer height 1.5
+    0:00:00 0,0
+    0:00:10 0,0
+    """)
+    == [[(0, 0, 250)]]
+}

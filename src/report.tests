@@ -94,3 +94,16 @@ test "the obstacles are those that a plain version finds" (seed: u64) {
     )
   }
 }
+
+test "a busy lamp with a narrow pan isn't out of range of a performer who's straight below it" {
+  (report, _) = texts(show_of("""
+    lamp A at 0,0 height 8 facing 0 pan -60..60 speed 90 tilt -110..110 speed 60 beam 6
+    route First height 0
+    0:00:00 5,0
+    0:00:02 5,0
+    route Singer height 0
+    0:00:00 0,0
+    0:00:02 0,0
+    """))
+  expect report.ends_with("    A: lighting First\n")
+}
