@@ -1,5 +1,5 @@
 import ./helpers { degrees_off_beam, head, lamp_of }
-import ./show { Angle }
+import ./show { Angle, Axis, Point }
 
 fn turns_for(lamp: Lamp, aim: Aim) -> List<Pose> {
   var found = List<Pose>()
@@ -51,4 +51,35 @@ test "reach is measured along the beam" {
   lamp = lamp_of("at 0,0 {head} reach 10")
   expect is_in_reach(lamp, Point { x: 6000, y: 0 }, 0)
   expect not is_in_reach(lamp, Point { x: 6001, y: 0 }, 0)
+}
+
+type Metres = Int where -1 <= it <= 1
+
+test "there's a turn for any spot that the lamp can point at" (
+  east: Metres,
+  north: Metres,
+  facing: Angle,
+  one: Angle,
+  other: Angle,
+) {
+  pan = Axis { low: min(one, other) / 4 - 100, high: max(one, other) / 4 + 100, step: 1 }
+  (lamp, spot) =
+    (Lamp { ..lamp_of("at 0,0 {head}"), facing, pan }, Point { x: 8000 * east, y: 8000 * north })
+  aim = aim_at(lamp, spot, 0)
+
+  // It tries each pan that's a little more than a degree from the stops.
+  var can_point = false
+  for angle in pan.low + 110..=pan.high - 110 by 10 {
+    for tilt in [aim.tilt, -aim.tilt] {
+      off = degrees_off_beam(lamp, Pose { pan: angle, tilt }, F64(spot.x), F64(spot.y), 0.0)
+      can_point = can_point or off < 0.05
+    }
+  }
+
+  turns = turns_for(lamp, aim)
+  expect not can_point or not turns.is_empty()
+  for pose in turns {
+    expect is_off_the_stops(lamp, pose)
+      and degrees_off_beam(lamp, pose, F64(spot.x), F64(spot.y), 0.0) < 0.01
+  }
 }
