@@ -48,14 +48,19 @@ pub fn anchored(lamp: Lamp, anchor: Int, aim: Aim) -> Pose {
   follow(lamp, Pose { pan: anchor, tilt: 0 }, aim)
 }
 
-// Visits each turn in which the lamp may be lit.
+// Visits each turn in which the lamp may be lit. Any pan will do for straight down, so there a lamp
+// that can't pan to the bearing takes the middle of its range.
 pub inline fn each_turn(lamp: Lamp, aim: Aim, visit: fn(Pose)) {
   base = turn(lamp, aim, 0).pan
-  first = (lamp.pan.low - base).ceil_div(half_turn)
-  for half_turns in first..=(lamp.pan.high - base).floor_div(half_turn) {
+  first = (lamp.pan.low + stop_margin - base).ceil_div(half_turn)
+  last = (lamp.pan.high - stop_margin - base).floor_div(half_turn)
+  for half_turns in first..=last {
     pose = turn(lamp, aim, half_turns)
     if is_off_the_stops(lamp, pose) { visit(pose) }
   }
+
+  down = Pose { pan: (lamp.pan.low + lamp.pan.high) / 2, tilt: 0 }
+  if aim.tilt == 0 and first > last and is_off_the_stops(lamp, down) { visit(down) }
 }
 
 pub fn is_off_the_stops(lamp: Lamp, pose: Pose) -> Bool {

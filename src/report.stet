@@ -28,9 +28,10 @@ fn Obstacle.text(self, show: Show) -> Text {
 
 // Returns what would stop a lamp from turning between two aims, if it had nothing else to do.
 fn obstacle_between(lamp: Lamp, darkness: Darkness, here: Aim, next: Aim) -> Obstacle? {
-  // All turns in range make the same move, so any will do.
+  // All turns in range make the same move, so any will do. A lamp that points straight down can
+  // already face the way that the walker will go.
   var move: (Pose, Pose)? = none
-  each_turn(lamp, here, from => {
+  each_turn(lamp, if here.tilt == 0 { Aim { ..next, tilt: 0 } } else { here }, from => {
     to = follow(lamp, from, next)
     if is_off_the_stops(lamp, to) { move = (from, to) }
   })

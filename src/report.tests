@@ -71,7 +71,9 @@ fn plain_obstacle(lamp: Lamp, darkness: Darkness, route: Route, tick: Int) -> Ob
 
   // All turns in range make the same move, so any will do.
   var move: (Pose, Pose)? = none
-  each_turn(lamp, aim_at(lamp, here, route.height), from => {
+  var aim = aim_at(lamp, here, route.height)
+  if aim.tilt == 0 { aim.bearing = aim_at(lamp, next, route.height).bearing }
+  each_turn(lamp, aim, from => {
     to = follow(lamp, from, aim_at(lamp, next, route.height))
     if is_off_the_stops(lamp, to) { move = (from, to) }
   })
@@ -106,4 +108,9 @@ test "a busy lamp with a narrow pan isn't out of range of a performer who's stra
     0:00:02 0,0
     """))
   expect report.ends_with("    A: lighting First\n")
+}
+
+test "a walker who sets off from straight below a lamp isn't too fast for it" {
+  show = show_of("lamp A at 0,0 {head}\nroute R height 0\n0:00:00 0,0\n0:00:05 5,0")
+  expect fixed_obstacles(show, darkness_by_lamp(show), show.routes[0], 0) == [none]
 }
