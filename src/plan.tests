@@ -59,17 +59,25 @@ test "a lamp always has time to get from one stint to the next" (seed: u64) {
   }
 }
 
-fn lit_frames(show: Show, route: Size) -> Int {
-  stints = plan(show, darkness_by_lamp(show)).by_lamp.flat_map(booked => booked)
+// Whether a route is lit from each of its ticks until the next.
+fn lit_ticks(show: Show, by_lamp: [List<Stint>], route: Size) -> List<Bool> {
   span = show.routes[route].span()
-  List.filled_by(span.length(), i => span.first + i).count(tick => {
-    stints.any(stint => stint.route == route and stint.span().first <= tick < stint.span().last)
-  })
+  var is_lit = List.filled(span.length(), false)
+  for stint in by_lamp.flat_map(stints => stints) {
+    if stint.route != route { continue }
+    is_lit[stint.span().first - span.first..stint.span().last - span.first].fill(true)
+  }
+
+  is_lit
+}
+
+fn unlit_frames(show: Show, route: Size) -> Int {
+  lit_ticks(show, plan(show, darkness_by_lamp(show)).by_lamp, route).count(is_lit => not is_lit)
 }
 
 test "the first route is lit no less for the routes below it" (seed: u64) {
   show = random_show(seed)
-  expect lit_frames(show, 0) >= lit_frames(Show { ..show, routes: [show.routes[0]] }, 0)
+  expect unlit_frames(show, 0) <= unlit_frames(Show { ..show, routes: [show.routes[0]] }, 0)
 }
 
 test "a lamp goes out before the next is on only if it can't stay another frame" (seed: u64) {
@@ -132,4 +140,39 @@ test "a lamp with a narrow pan lights a performer who stands straight below it" 
     0:00:10 0,0
     """)
     == [[(0, 0, 250)]]
+}
+
+test "a route keeps the light that was freed for it, when another is listed below" {
+  show = show_of("""
+    rate 50
+    lamp West at -19,-3 height 13 facing 180 pan -60..60 speed 20 tilt -135..135 speed 20 beam 6 reach 40
+    lamp East at 16,-1 height 14 facing 180 pan -60..60 speed 20 tilt -135..135 speed 20 beam 6 reach 40
+    route First height 1.5
+    0:00:37 8.34,4.08
+    0:01:16 -0.1,11.37
+    route Second height 3
+    0:00:50 28.2,-13.3
+    0:01:23.5 24.61,-11.29
+    route Third height 1.5
+    0:01:17.5 24.71,-1.6
+    0:01:45 31.45,-5.98
+    """)
+  expect unlit_frames(show, 0) == 0 and unlit_frames(show, 1) == 0
+}
+
+test "a free lamp bridges the gap between two others" {
+  // No lamp reaches the first 55 frames, and B can't have the next 21 as well as the end.
+  slow = "pan -180..180 speed 10 tilt 0..100 speed 90 beam 3 reach 25"
+  show = show_of("""
+    rate 30
+    lamp A at -8,3 height 12 facing 135 {slow}
+    lamp B at -23,-6 height 10 facing 90 {slow}
+    lamp C at -30,-16 height 10 facing 270 {slow}
+    route R height 1.5
+    0:00:45.395 -4.54,-23.02
+    0:00:47.973 -4.34,-19.31
+    0:00:53.919 -11.28,-14.39
+    0:01:11.653 -34.84,-22.77
+    """)
+  expect unlit_frames(show, 0) == 76
 }
