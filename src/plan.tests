@@ -75,9 +75,44 @@ fn unlit_frames(show: Show, route: Size) -> Int {
   lit_ticks(show, plan(show, darkness_by_lamp(show)).by_lamp, route).count(is_lit => not is_lit)
 }
 
-test "the first route is lit no less for the routes below it" (seed: u64) {
-  show = random_show(seed)
-  expect unlit_frames(show, 0) <= unlit_frames(Show { ..show, routes: [show.routes[0]] }, 0)
+test "no route is lit less for the routes below it" (seed: u64) {
+  show = each(random_show(seed), procession(seed))
+  by_lamp = plan(show, darkness_by_lamp(show)).by_lamp
+  for route in 0..show.routes.size - 1 {
+    expect lit_ticks(show, by_lamp, route).count(is_lit => not is_lit)
+      <= unlit_frames(Show { ..show, routes: copy show.routes[..route + 1] }, route)
+  }
+}
+
+// Whether a lamp has time to light this part of a run, as well as all its stints.
+fn is_free_for(show: Show, runs: Runs, run: Size, part: Span, stints: [Stint]) -> Bool {
+  lamp = show.lamps[runs.all[run].lamp]
+  (first, last) = (runs.pose(show, run, part.first), runs.pose(show, run, part.last))
+  stints.all(stint => {
+    stint.span().last + travel(lamp, stint.last.pose(), first) <= part.first
+      or part.last + travel(lamp, last, stint.first.pose()) <= stint.span().first
+  })
+}
+
+test "nobody is left dark while a lamp is free to follow them for half a second" (seed: u64) {
+  show = any_show(each(Kind.all), seed)
+  (darkness, half) = (darkness_by_lamp(show), show.rate.ceil_div(2))
+  by_lamp = plan(show, darkness).by_lamp
+  for route, runs in find_runs(show, darkness) {
+    (is_lit, start) = (lit_ticks(show, by_lamp, route), show.routes[route].span().first)
+    for index, run in runs.all {
+      for first in run.span().first..=run.span().last - half {
+        expect is_lit[first - start..first - start + half].has(true)
+          or not is_free_for(
+            show,
+            runs,
+            index,
+            Span { first, last: first + half },
+            by_lamp[run.lamp],
+          )
+      }
+    }
+  }
 }
 
 test "a lamp goes out before the next is on only if it can't stay another frame" (seed: u64) {
