@@ -26,6 +26,9 @@
 - A handover has no gap only if both lamps are on in the same frame.
 - A lamp isn't used where it could follow for less than half a second, so a route that's shorter
   than that is reported as unlit.
+- Nobody is left dark while a lamp is free to follow them for half a second.
+- Adding a route at the end of a show leaves no other route lit for less time, though it may move
+  that route's gaps.
 - A lamp lights one route at a time. Light that happens to fall on another walker doesn't count.
 - Waypoints are rounded to the nearest frame, and two on a route can't share one. A speed is rounded
   down to a whole number of hundredths of a degree a frame.

@@ -1,5 +1,5 @@
-// The planner as it was before it was tuned. It tries every leg, works out every pose exactly, and
-// does one thing at a time. The fast one has to book the same stints.
+// The planner with no tuning. It tries every leg, works out every pose exactly, and does one thing
+// at a time. The fast one has to book the same stints.
 import ./plain_runs { Run, plain_runs_of }
 import ./poses { Pose, longest_travel, travel }
 import ./runs { shortest_run }
@@ -339,12 +339,12 @@ fn Planner.replace_part(edit self, part: Part, new: Relay) {
 }
 
 // Lets a route choose before an earlier one for the time that they share, if that lights it more
-// and the earlier one no less.
-fn Planner.try_going_first(edit self, route: Size, earlier: Size) {
+// and the earlier one no less. Returns the span of the swap, if it makes one.
+fn Planner.try_going_first(edit self, route: Size, earlier: Size) -> Span? {
   shared = @show.routes[route].span().shared_with(@show.routes[earlier].span())
-  if shared.length() <= 0 { return }
+  if shared.length() <= 0 { return none }
   (ours, theirs) = (@part(route, shared), @part(earlier, shared))
-  if ours.relay.unlit == 0 { return }
+  if ours.relay.unlit == 0 { return none }
 
   @diary.cancel(ours.relay.stints)
   @diary.cancel(theirs.relay.stints)
@@ -356,12 +356,77 @@ fn Planner.try_going_first(edit self, route: Size, earlier: Size) {
     if moved.unlit <= theirs.relay.unlit {
       @replace_part(ours, wanted)
       @replace_part(theirs, moved)
-      return
+      return ours.span.joined_with(theirs.span)
     }
   }
 
   @diary.book(ours.relay.stints)
   @diary.book(theirs.relay.stints)
+  none
+}
+
+// The stretches of a route whose ticks are unlit, and pass a test.
+fn Planner.gaps_where(self, route: Size, is_wanted: fn(Int) -> Bool) -> List<(Size, Int, Int)> {
+  (whole, stints) = (@show.routes[route].span(), @relays[route].stints[..])
+  var found = List<(Size, Int, Int)>()
+  for next in 0..=stints.size {
+    from = stints.get(next - 1)?.span.last else whole.first
+    for tick in from..(stints.get(next)?.span.first else whole.last) {
+      if not is_wanted(tick) { continue }
+      if edit found.last() is some(gap) and gap.2 == tick {
+        gap.2 = tick + 1
+      } else {
+        found.push((route, tick, tick + 1))
+      }
+    }
+  }
+
+  found
+}
+
+// A better plan for a gap and the stints beside it, or else for the gap alone.
+fn Planner.mend_for(edit self, route: Size, first: Int, last: Int) -> (Part, Relay)? {
+  for margin in [shortest_run(@show), 0] {
+    around = Span { first: first - margin, last: last + margin }
+    part = @part(route, around.shared_with(@show.routes[route].span()))
+    @diary.cancel(part.relay.stints)
+    relay = @replan(part)
+    @diary.book(part.relay.stints)
+    if relay.unlit < part.relay.unlit { return (part, relay) }
+  }
+
+  none
+}
+
+// Mends the newest route's gaps, and then those that are near any change.
+fn Planner.mend(edit self, newest: Size, take changed: List<Span>) {
+  longest_rest = @show.lamps.map(longest_travel).max() else panic("a show has a lamp")
+  reach = longest_rest + shortest_run(@show)
+  var found = @gaps_where(newest, _ => true)
+  loop {
+    for route in 0..=newest {
+      found.append(
+        @gaps_where(
+          route,
+          tick => changed.any(span => span.first - reach <= tick < span.last + reach),
+        )
+      )
+    }
+
+    var mendable = List<(Size, Int, Int)>()
+    for gap in found.sorted() {
+      if @mend_for(gap.0, gap.1, gap.2) is not none { mendable.push_unique(gap) }
+    }
+
+    if mendable.is_empty() { return }
+    (found, changed) = ([], [])
+    for (route, first, last) in mendable {
+      (part, relay) = @mend_for(route, first, last) else continue
+      @diary.cancel(part.relay.stints)
+      @replace_part(part, relay)
+      changed.push(part.span)
+    }
+  }
 }
 
 fn Planner.add_route(edit self, route: Size) {
@@ -372,9 +437,14 @@ fn Planner.add_route(edit self, route: Size) {
 
   // No room that's made can do better than having every lamp free.
   unavoidable = plan_relay(@show, @runs[route], span, Diary(@show)).unlit
+  var swapped = List<Span>()
   for earlier in reverse 0..route {
-    if @relays[route].unlit > unavoidable { @try_going_first(route, earlier) }
+    if @relays[route].unlit > unavoidable and @try_going_first(route, earlier) is some(swap) {
+      swapped.push(swap)
+    }
   }
+
+  @mend(route, swapped)
 }
 
 // Keeps each lamp on until half a second after the next is on, as far as its run and its next

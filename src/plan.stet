@@ -4,6 +4,7 @@ import parallel
 import ./darkness { Darkness }
 import ./diary { Diary, Stint }
 import ./handovers { blend, keeps_the_rules }
+import ./mending { mend_gaps }
 import ./poses { anchor_of }
 import ./relay { plan_relay }
 import ./room { Newcomer, Rival }
@@ -45,11 +46,10 @@ fn Planner.add_route(edit self, route: Size) {
     if shared.length() > 0 { rivals.push(Rival { route: earlier, shared }) }
   }
 
-  if rivals.is_empty() { return }
-
   // No room that's made can do better than having every lamp free.
-  shortfall = relay.unlit - @unavoidable_gaps(route)
-  Newcomer { show: @show, runs: @runs, route }.make_room(edit @diary, rivals, shortfall)
+  shortfall = if rivals.is_empty() { 0 } else { relay.unlit - @unavoidable_gaps(route) }
+  swapped = Newcomer { show: @show, runs: @runs, route }.make_room(edit @diary, rivals, shortfall)
+  mend_gaps(@show, @runs[..route + 1], @spans[..route + 1], edit @diary, swapped)
 }
 
 // Each lamp's stints, in order of time. With its marks, they give its pose at any tick.

@@ -16,18 +16,18 @@ pub data Newcomer { show: read Show, runs: [Runs], route: Size }
 pub data Rival { route: Size, shared: Span }
 
 // The stints of a route that touch some span, and the span widened to hold them.
-data Part { route: Size, span: Span, stints: List<Stint> = [] }
+pub data Part { route: Size, span: Span, stints: List<Stint> = [] }
 
-fn Part.add(edit self, stint: Stint) {
+pub fn Part.add(edit self, stint: Stint) {
   @span = @span.joined_with(stint.span())
   @stints.push(stint)
 }
 
-fn Part.has(self, stint: Stint) -> Bool {
+pub fn Part.has(self, stint: Stint) -> Bool {
   stint.route == @route and stint.span().shared_with(@span).length() > 0
 }
 
-fn Part.unlit(self) -> Int { @span.length() - @stints.sum(stint => stint.span().length()) }
+pub fn Part.unlit(self) -> Int { @span.length() - @stints.sum(stint => stint.span().length()) }
 
 // It lights the newcomer for `gain` more ticks.
 data Swap { gain: Int, canceled: List<Stint>, booked: List<Stint> }
@@ -121,7 +121,13 @@ fn Changes.affect(self, attempt: Attempt) -> Bool {
 
 // Makes at least one of the attempts, and returns how many. It stops at a rehearsal that's of no
 // use.
-fn Newcomer.make_attempts(self, edit diary: Diary, rivals: [Rival], edit wanted: Int) -> Int {
+fn Newcomer.make_attempts(
+  self,
+  edit diary: Diary,
+  rivals: [Rival],
+  edit wanted: Int,
+  edit swapped: List<Span>,
+) -> Int {
   // A swap over a long time would spoil the rehearsals of many short ones, so those wait for it.
   far_shorter = rivals.find_where(rival => 32 * rival.shared.length() < rivals[0].shared.length())
   bounds = group_bounds(rivals[..(far_shorter else rivals.size)])
@@ -142,6 +148,7 @@ fn Newcomer.make_attempts(self, edit diary: Diary, rivals: [Rival], edit wanted:
       }
 
       so_far.add(attempt)
+      if attempt.swap is not none { swapped.push(attempt.span) }
       wanted -= attempt.apply(edit diary)
       done += 1
     }
@@ -151,9 +158,12 @@ fn Newcomer.make_attempts(self, edit diary: Diary, rivals: [Rival], edit wanted:
 }
 
 // Goes through the rivals in order, until the newcomer has gained `shortfall` ticks of light.
-pub fn Newcomer.make_room(self, edit diary: Diary, rivals: [Rival], shortfall: Int) {
-  var done = 0, wanted = shortfall
+// Returns the span of each swap.
+pub fn Newcomer.make_room(self, edit diary: Diary, rivals: [Rival], shortfall: Int) -> List<Span> {
+  var done = 0, wanted = shortfall, swapped = List<Span>()
   while done < rivals.size and wanted > 0 {
-    done += @make_attempts(edit diary, rivals[done..], edit wanted)
+    done += @make_attempts(edit diary, rivals[done..], edit wanted, edit swapped)
   }
+
+  swapped
 }

@@ -1,6 +1,6 @@
 #!/bin/sh
-# Plans three crowded evenings on all cores, which the other tests can't use. The checksums are of
-# what the program saved before it was tuned, when it worked out every frame in order.
+# Plans three crowded evenings on all cores, which the other tests can't use. The checksums show
+# that what's saved doesn't depend on the cores' timing, and that tuning hasn't changed it.
 set -eu
 
 expect_plan() {
@@ -12,5 +12,5 @@ expect_plan() {
 }
 
 expect_plan 24 600 4 '2979751132 12599672'
-expect_plan 16 750 5 '587511971 14526791'
-expect_plan 12 900 6 '2873640153 16011699'
+expect_plan 16 750 5 '1288540054 14525131'
+expect_plan 12 900 6 '716037617 15995235'
