@@ -35,3 +35,10 @@ expect_quick_plan() {
 }
 
 expect_quick_plan 24 10 4 1
+
+# From a rig that leaves them dark for most of the time, to one that never does.
+for lamps in 1 8 24; do
+  for speed in 5 10 20; do
+    expect_quick_plan "$lamps" "$speed" 3 "$lamps$speed"
+  done
+done
