@@ -20,6 +20,18 @@ fn solve(problem: Problem) -> List<Opening>? {
   way.parts
 }
 
+// Gives what `solve` would. The best way is mostly near the `least` rank, and a budget that's near
+// that leaves far fewer legs to try, so it starts with one and widens it.
+fn solve_in_stages(problem: Problem, least: Int) -> List<Opening>? {
+  var extra = unlit_tick
+  while least + extra < problem.budget {
+    if solve(Problem { ..problem, budget: least + extra }) is some(parts) { return parts }
+    extra *= 4
+  }
+
+  solve(problem)
+}
+
 // A search that has been run through a span.
 type Section { span: Span, search: Search, entry: Checkpoint, exit: Checkpoint }
 
@@ -106,7 +118,12 @@ pub fn plan_relay_within(
   full = Problem { show, runs, diary, span, openings, after: outlook.after, budget }
   (useful, narrow) = outlook.narrowed(openings, span)
   var parts = solve(Problem { ..full, openings: useful, after: narrow.after, budget: narrow.whole })
-    else (if is_worth_cutting(full) { solve_in_sections(full) } else { try solve(full) })
+    else (if is_worth_cutting(full) {
+      solve_in_sections(full)
+    } else {
+      try solve_in_stages(full, outlook.whole)
+    })
+
   parts.reverse()
   unlit = span.length() - parts.sum(part => part.span().length())
   if unlit > most_unlit { none } else { Relay { stints: stints_of(show, runs, parts), unlit } }
