@@ -46,3 +46,40 @@ test "any show can be drawn" (seed: u64) {
   svg = drawn(show, moments)
   expect svg.count("<g ") == moments.size and not svg.contains("NaN") and not svg.contains("inf")
 }
+
+// The points of each polygon that has this style.
+fn polygons(svg: Str, style: Str) -> List<List<Pixel>> {
+  svg.lines().filter(line => line.starts_with("<polygon") and line.contains(style)).map(line => {
+    line.split('\'').list()[1].split(' ').list().map(point => {
+      [x, y] =
+        point.split(',').list().filter_map(n => n.to_float()) else panic("{point} isn't a point")
+      Pixel { x, y }
+    })
+  })
+}
+
+// Whether a point is in a polygon, or within the rounding of its edge.
+fn covers(polygon: [Pixel], at: Pixel) -> Bool {
+  var is_inside = false
+  for index, to in polygon {
+    from = polygon[(index + 1) % polygon.size]
+    (across, down) = (to.x - from.x, to.y - from.y)
+    along = (at.x - from.x) * across + (at.y - from.y) * down
+    part = (along / max(across * across + down * down, 1e-9)).clamp(0.0, 1.0)
+    if (from.x + part * across - at.x).hypot(from.y + part * down - at.y) < 0.3 { return true }
+    if (from.y > at.y) != (to.y > at.y) and at.x < from.x + (at.y - from.y) * across / down {
+      is_inside = not is_inside
+    }
+  }
+
+  is_inside
+}
+
+const area_style = "#47202b"
+
+test "an area is drawn whole, with its dent filled in and its corners in any order" {
+  corners = each("10,10 20,10 10,20 20,20", "10,10 20,10 20,11 11,11 11,20 10,20")
+  show = show_of("{two_walks}\ndark Homes height 3 corners {corners}")
+  expect covers(polygons(drawn(show, [25]), area_style)[0], View(show)
+    .at(Point { x: 12_000, y: 15_000 }))
+}
