@@ -83,3 +83,21 @@ test "an area is drawn whole, with its dent filled in and its corners in any ord
   expect covers(polygons(drawn(show, [25]), area_style)[0], View(show)
     .at(Point { x: 12_000, y: 15_000 }))
 }
+
+test "an area is drawn as all that's between its corners" (first: [Point; 3], more: List<Point>) {
+  var show = show_of(two_walks)
+  corners = first[..] + more.first_items(6)
+  show.areas.push(Area { name: "Any", height: 0, corners })
+  (view, drawing) = (View(show), polygons(drawn(show, [25]), area_style)[0])
+  expect drawing.all(pixel => corners.any(corner => covers([pixel], view.at(corner))))
+  for a in corners {
+    for b in corners {
+      for c in corners {
+        expect covers(drawing, view.at(Point {
+          x: (a.x + b.x + c.x) / 3,
+          y: (a.y + b.y + c.y) / 3,
+        }))
+      }
+    }
+  }
+}
