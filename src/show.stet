@@ -31,6 +31,28 @@ pub data Lamp {
 // All that's within the convex hull of the corners, from the ground up to the height.
 pub data Area { name: Text, height: Height, corners: List<Point> }
 
+fn turns_left(a: Point, b: Point, c: Point) -> Bool {
+  (b.x - a.x) * (c.y - a.y) > (b.y - a.y) * (c.x - a.x)
+}
+
+// One side of the hull of some points that are in order, from the first to just before the last.
+fn side_of_hull(points: [Point]) -> List<Point> {
+  var side = List<Point>()
+  for point in points {
+    while side.last_items(2) is [a, b] and not turns_left(a, b, point) { _ = side.pop() }
+    side.push(point)
+  }
+
+  _ = side.pop()
+  side
+}
+
+// The corners of its convex hull, anticlockwise.
+pub fn Area.outline(self) -> List<Point> {
+  eastward = @corners.sorted_by(corner => (corner.x, corner.y))
+  side_of_hull(eastward) + side_of_hull(eastward.reversed())
+}
+
 pub data Waypoint { tick: Int, at: Point }
 
 // A performer or a float, which is aimed at `height` above the ground. The waypoints' ticks rise.

@@ -116,7 +116,7 @@ fn draw_beam(edit svg: Svg, view: View, lamp: Lamp, setting: Setting, color: Str
 }
 
 fn draw_area(edit svg: Svg, view: View, area: Area) {
-  corners = area.corners.map(corner => view.at(corner))
+  corners = area.outline().map(corner => view.at(corner))
   count = F64(corners.size)
   middle = Pixel { x: corners.sum(at => at.x) / count, y: corners.sum(at => at.y) / count + 4.0 }
   draw_polygon(edit svg, corners, "fill='#47202b' stroke='#8a3545'")
