@@ -1,0 +1,28 @@
+#!/bin/sh
+# Plans around a dark area with as many corners as an outline that's traced from a map.
+set -eu
+
+# Takes the number of corners, how far every other one is dented in metres, and the area's height.
+expect_quick_plan() {
+  awk -v corners="$1" -v dent="$2" -v height="$3" 'BEGIN {
+    for (i = 0; i < 24; i++) {
+      print "lamp L" i " at " 3 * i - 36 ",70 height 9 facing 0 pan -270..270 speed 90 tilt -110..110 speed 60 beam 6"
+    }
+
+    printf "dark Pond height %s corners", height
+    for (i = 0; i < corners; i++) {
+      out = 50 - i % 2 * dent
+      printf " %.3f,%.3f", out * cos(i * 6.283 / corners), out * sin(i * 6.283 / corners)
+    }
+
+    print "\nroute Past height 1.5\n20:00:00 -40,65\n20:01:00 40,65"
+    print "route Across height 1.5\n20:00:00 -20,0\n20:00:10 20,0"
+  }' > pond.show
+
+  # This takes under a second. The limit leaves room for a slow and busy machine.
+  timeout 30 "$PROGRAM" plan pond.show > report || { echo "no plan within 30 s for: $*"; exit 1; }
+  grep -q '^Past: .* lit throughout' report
+  grep -q '^Across: 0 cues' report
+}
+
+expect_quick_plan 2000 0 1
