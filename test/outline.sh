@@ -25,4 +25,9 @@ expect_quick_plan() {
   grep -q '^Across: 0 cues' report
 }
 
-expect_quick_plan 2000 0 1
+# Round or dented, and flat, low or level with the lamps.
+for dent in 0 5; do
+  for height in 0 1 9; do
+    expect_quick_plan 2000 "$dent" "$height"
+  done
+done
