@@ -11,7 +11,7 @@ import ./angles {
 }
 import ./angles { along, along_changes_slowly, along_is_bounded, cosine_of, longest_unit, sine_of }
 import ./poses { Pose }
-import ./show { Angle, Area, Lamp, Show }
+import ./show { Angle, Area, Lamp, Point, Show }
 
 data Vector { x: Int, y: Int, z: Int }
 
@@ -61,14 +61,22 @@ fn fence_for(outward: Vector, corners: [Vector]) -> Vector? {
 // Normals that nearly cancel leave a sum that's mostly their rounding errors.
 const shortest_bevel = 1 << (normal_bits - 12)
 
+// The foot and then the top of a post at each place, from the lamp.
+fn posts(lamp: Lamp, places: [Point], height: Int) -> List<Vector> {
+  var ends = List<Vector>()
+  for at in places {
+    for z in [0, height] {
+      ends.push(Vector { x: at.x - lamp.at.x, y: at.y - lamp.at.y, z: z - lamp.height })
+    }
+  }
+
+  ends
+}
+
 // An area that surrounds the lamp has no fences.
 fn fences_around(lamp: Lamp, area: Area) -> List<Vector> {
   var corners = List<Vector>()
-  for at in area.corners {
-    for z in [0, area.height] {
-      corners.push_unique(Vector { x: at.x - lamp.at.x, y: at.y - lamp.at.y, z: z - lamp.height })
-    }
-  }
+  for corner in posts(lamp, area.corners, area.height) { corners.push_unique(corner) }
 
   // One behind the lamp settles a beam that points well away, so it comes first.
   var fences = List<Vector>()
@@ -77,11 +85,14 @@ fn fences_around(lamp: Lamp, area: Area) -> List<Vector> {
     fences.push(fence)
   }
 
-  // One on each edge of the area's outline, as the lamp sees it.
-  var touching = List.filled(corners.size, List<Vector>())
-  for i, from in corners {
-    for j, to in corners {
-      fence = fence_for(from.cross(to), corners) else continue
+  // One on each edge of the area's outline, as the lamp sees it. An edge goes along a post, or to
+  // the same end of the next one on either side. Each is tested against every corner that was
+  // given.
+  ends = posts(lamp, area.outline(), area.height)
+  var touching = List.filled(ends.size, List<Vector>())
+  for i, from in ends {
+    for j in [i ^ 1, (i + 2) % ends.size, (i - 2).floor_mod(ends.size)] {
+      fence = fence_for(from.cross(ends[j]), corners) else continue
       fences.push_unique(fence)
       touching[i].push_unique(fence)
       touching[j].push_unique(fence)
