@@ -101,3 +101,26 @@ test "an area is drawn as all that's between its corners" (first: [Point; 3], mo
     }
   }
 }
+
+// Whether the still for this tick has a beam on the route's walker.
+fn is_drawn_lit(show: Show, route: Size, tick: Int) -> Bool {
+  walker = View(show).at(show.routes[route].position(tick))
+  polygons(drawn(show, [tick]), "fill-opacity").any(light => covers(light, walker))
+}
+
+test "a beam that goes on out of the picture is drawn through its walker" {
+  show = show_of("""
+    lamp A at 0,0 height 4 facing 0 pan -90..90 speed 90 tilt 0..110 speed 60 beam 6
+    route Float height 3
+    0:00:00 10,5
+    0:00:20 30,5
+    """)
+  expect is_drawn_lit(show, 0, 0)
+}
+
+test "a beam from high above a small stage is drawn as far as its walker" {
+  show = show_of(
+    "lamp A at 0,0 {head.replace("height 8", "height 20")}\nroute R height 0\n0:00:00 9,0\n0:00:05 9,5"
+  )
+  expect is_drawn_lit(show, 0, 0)
+}
