@@ -1,4 +1,4 @@
-import ./helpers { head, lamp_of, performed, random_show, show_of }
+import ./helpers { Kind, any_show, head, lamp_of, performed, random_show, show_of }
 
 fn drawn(show: Show, moments: [Int]) -> Text {
   var bytes = List<u8>()
@@ -123,4 +123,12 @@ test "a beam from high above a small stage is drawn as far as its walker" {
     "lamp A at 0,0 {head.replace("height 8", "height 20")}\nroute R height 0\n0:00:00 9,0\n0:00:05 9,5"
   )
   expect is_drawn_lit(show, 0, 0)
+}
+
+test "in any show, a walker who is lit is drawn in a beam" (seed: u64, choice: u16) {
+  show = any_show(each(Kind.all), seed)
+  spells = performed(show).spells
+  if spells.is_empty() { return }
+  spell = spells[Int(choice) % spells.size]
+  expect is_drawn_lit(show, spell.route, spell.span.first + Int(choice) % spell.span.length())
 }
