@@ -69,29 +69,27 @@ fn View.new(show: Show) -> View {
   }
 }
 
-// A beam that leaves the picture is cut off at its edge.
 fn View.place(self, x: F64, y: F64) -> Pixel {
-  Pixel {
-    x: (border + (x - @west) * @scale).clamp(0.0, still_width),
-    y: (border + (@north - y) * @scale).clamp(0.0, @height),
-  }
+  Pixel { x: border + (x - @west) * @scale, y: border + (@north - y) * @scale }
 }
 
 fn View.at(self, point: Point) -> Pixel { @place(F64(point.x), F64(point.y)) }
 
 fn radians(angle: Int) -> F64 { (F64(angle) / 100.0).to_radians() }
 
-// Where the rim of a beam meets the ground. A ray that never does is drawn a long way out.
+// Where the rim of a beam meets the ground. A ray that never does is drawn to well outside the
+// still.
 fn pool_of_light(view: View, lamp: Lamp, setting: Setting) -> List<Pixel> {
   (bearing, tilt) = (radians(setting.pan + lamp.facing), radians(setting.tilt))
   spread = radians(lamp.beam) / 2.0
-  farthest = still_width / view.scale
+  farthest = 4.0 * still_width / view.scale
   List.filled_by(24, i => {
     around = F64(i * 15).to_radians()
     (raised, sideways) = (spread.sin() * around.cos(), spread.sin() * around.sin())
     outward = spread.cos() * tilt.sin() + raised * tilt.cos()
     down = spread.cos() * tilt.cos() - raised * tilt.sin()
-    length = if down > 0.0 { min(F64(lamp.height) / down, farthest) } else { farthest }
+    longest = farthest / max(outward.hypot(sideways), 1e-9)
+    length = if down > 0.0 { min(F64(lamp.height) / down, longest) } else { longest }
     view.place(
       F64(lamp.at.x) + length * (outward * bearing.cos() - sideways * bearing.sin()),
       F64(lamp.at.y) + length * (outward * bearing.sin() + sideways * bearing.cos()),
@@ -193,8 +191,14 @@ pub fn storyboard<E>(show: Show, performance: Performance, moments: [Int], write
     svg.add("<g transform='translate(")
     svg.point(Pixel { x, y })
     svg.add(")'>\n")
+
+    // An inner svg cuts off any beam that leaves the still.
+    svg.add("<svg")
+    svg.attribute("width", still_width)
+    svg.attribute("height", view.height)
+    svg.add(">\n")
     draw_still(edit svg, show, view, performance, tick, edit paths)
-    svg.add("</g>\n")
+    svg.add("</svg></g>\n")
     svg.spill(write)
   }
 

@@ -45,6 +45,7 @@ test "any show can be drawn" (seed: u64) {
   moments = default_moments(show)
   svg = drawn(show, moments)
   expect svg.count("<g ") == moments.size and not svg.contains("NaN") and not svg.contains("inf")
+  expect svg.count("<svg ") == moments.size + 1 and svg.count("</svg>") == moments.size + 1
 }
 
 // The points of each polygon that has this style.

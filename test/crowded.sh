@@ -11,6 +11,6 @@ expect_plan() {
   [ "$sum" = "$4" ] || { echo "the plan for $1 lamps has changed: $sum"; exit 1; }
 }
 
-expect_plan 24 600 4 '2979751132 12599672'
-expect_plan 16 750 5 '1288540054 14525131'
-expect_plan 12 900 6 '716037617 15995235'
+expect_plan 24 600 4 '4143585750 12600187'
+expect_plan 16 750 5 '1689679018 14525623'
+expect_plan 12 900 6 '3577675013 15995727'
