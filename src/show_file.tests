@@ -114,3 +114,8 @@ test "the quick reader of waypoints agrees with the full one, with any byte chan
     }
   }
 }
+
+test "a name can't hold a space of another kind, or a character that would spoil the previews" {
+  expect mistake_with("Dragon", each("Red\u{a0}Dragon", "Dragon\u{ffff}"))
+    == "line 5: a name may only have letters, digits, '-' and '_'"
+}
