@@ -32,7 +32,8 @@
 - A lamp lights one route at a time. Light that happens to fall on another walker doesn't count.
 - Waypoints are rounded to the nearest frame, and two on a route can't share one. A speed is rounded
   down to a whole number of hundredths of a degree a frame.
-- Lamps, areas and routes all have different names, of letters, digits, '-' and '_'.
+- Lamps, areas and routes all have different names, of letters, digits, '-' and '_'. Beyond ASCII,
+  punctuation and symbols are taken too, but not spaces or unprintable characters.
 - A dark area has at least three corners, which aren't all in one line.
 - A lamp that's never needed stays in the middle of its range. The last frame closes every shutter.
 - frames.bin is removed first and saved last, so it's never beside another plan's report.

@@ -1,4 +1,5 @@
 // Reads a show file. README.md describes the format.
+import unicode
 import ./angles { degree, full_turn, half_turn }
 import ./clock { Rate, Time }
 import ./show { Area, Axis, Lamp, Point, Route, Show, Waypoint, step_for }
@@ -76,8 +77,7 @@ fn Line.axis(edit self, name: Str, limit: Int, rate: Rate) -> Axis {
 fn Line.name(edit self, edit taken: Set<Text>) -> Text {
   name = @word("a name")
   is_plain = name.chars.all(c => {
-    c is 'a'..='z' | 'A'..='Z' | '0'..='9' | '-' | '_'
-      or (Int(c) > 127 and not c.is_unsafe_to_print())
+    c is 'a'..='z' | 'A'..='Z' | '0'..='9' | '-' | '_' or (Int(c) > 127 and unicode.is_printable(c))
   })
 
   if not is_plain {
