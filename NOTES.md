@@ -5,6 +5,12 @@
   its full speed within one frame. If the real motors can't, give lower speeds in the show file.
 - SPEC.md doesn't say who is left dark when there are too few lamps. The route that's listed first
   gets first call on them.
+- Is a very short cue acceptable? The planner will use a lamp for as little as one frame, where that
+  saves any darkness and the lamp is then needed elsewhere. A least length for a cue would flicker
+  less, and leave more gaps.
+- Is a quicker plan worth a slightly darker one? A whole evening of walkers who dart about much faster
+  than the lamps turn can take minutes, though SPEC.md asks for seconds. A search that gave up on
+  unpromising ways sooner would be quicker, and might miss some light.
 - SPEC.md names no lighting protocol, so the control frames have a format of their own.
 
 ## Rules that must always hold
@@ -25,7 +31,9 @@
 - An old lamp stays on for half a second after the new one is on, if it can.
 - A handover has no gap only if both lamps are on in the same frame.
 - A lamp isn't used where it could follow for less than half a second, so a route that's shorter
-  than that is reported as unlit.
+  than that is reported as unlit. A cue may still be shorter.
+- A lit lamp doesn't pan while it points straight down. So a performer who waits right below one, and
+  then leaves in a new direction, needs a handover or has a gap.
 - Nobody is left dark while a lamp is free to follow them for half a second.
 - Adding a route at the end of a show leaves no other route lit for less time, though it may move
   that route's gaps.
