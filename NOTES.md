@@ -1,17 +1,11 @@
 # Notes
 
 ## Open questions
-- SPEC.md limits a lamp's range and speed, and says nothing of acceleration. A lamp is taken to reach
-  its full speed within one frame. If the real motors can't, give lower speeds in the show file.
-- SPEC.md doesn't say who is left dark when there are too few lamps. The route that's listed first
-  gets first call on them.
-- Is a very short cue acceptable? The planner will use a lamp for as little as one frame, where that
-  saves any darkness and the lamp is then needed elsewhere. A least length for a cue would flicker
-  less, and leave more gaps.
-- Is a quicker plan worth a slightly darker one? A whole evening of walkers who dart about much faster
-  than the lamps turn can take minutes, though SPEC.md asks for seconds. A search that gave up on
-  unpromising ways sooner would be quicker, and might miss some light.
-- SPEC.md names no lighting protocol, so the control frames have a format of their own.
+- May a late show turn a motor faster than its speed? Frames that are 0.9 of a frame apart would ask
+  11% too much of one at full speed, and a lamp could open before it had arrived. So rule 2 is kept:
+  `play` catches up only as far as the motors and shutters have time to spare.
+- "The old rules allow for this rounding" is taken to mean that rules 1 to 4 are about the planned
+  angles. A motor may be half a value from its angle, which is at most 0.011 degrees.
 
 ## Rules that must always hold
 1. No lamp is turned past its range, and no lit lamp touches an end stop.
@@ -21,8 +15,15 @@
 5. In a handover the old lamp stays on until the new one is on. Every moment that a performer is
    unlit is reported, and no other.
 6. The frames file holds exactly the frames that were run, and a damaged one is refused.
+7. A shutter is sent open only in a planned frame, straight after the frame before it or a whole
+   lead-in to it.
+8. However `play` ends, unless it's killed outright, it leaves every shutter closed.
+9. No two lamps share a channel, and `play` sends the values that `dmx` prints.
 
 ## Other rules
+- A lamp is taken to reach its full speed within one frame. If the real motors can't, give lower
+  speeds in the show file.
+- Light comes before planning time, and a cue may be as short as one frame if that saves darkness.
 - A dark area is protected from the whole cone of a beam, including the light that goes on past the
   performer and past the lamp's reach. A beam may pass over an area that's low enough. A lamp may
   hang on an area's wall, but one that's inside an area is never lit.
@@ -45,3 +46,17 @@
 - A dark area has at least three corners, which aren't all in one line.
 - A lamp that's never needed stays in the middle of its range. The last frame closes every shutter.
 - frames.bin is removed first and saved last, so it's never beside another plan's report.
+- A patch may stand between two waypoints, and doesn't end their route. Its address and its channels
+  are each at least 1, and it can't use one channel twice.
+- A line that's typed during the first lead-in starts the show as soon as that's over. Standard input
+  that can't be read counts as ended. Lateness before the start doesn't cause a blackout.
+- A late frame isn't followed until its motors and shutters have had their time, less 2 ms for the
+  timer's error. A lead-in isn't hurried either.
+- A blackout gives the shutters a whole frame to close, and then rejoins at the first frame that a
+  whole lead-in can reach in time. If it's over half a second late again meanwhile, it starts over.
+- A blackout is printed once, when it's over. If `play` is stopped during one, it prints the blackout
+  as far as the frame that it was holding.
+- QUIT, USR1, USR2 and the timers' signals stop `play` as an interrupt does, and it exits with 128
+  plus the signal's number. A second signal doesn't cut the ending short.
+- Output that's blocked or lost doesn't hold up or stop the show. Lost output exits 2 afterward.
+- A host that can't be found or has no route is a bad `--to`.
