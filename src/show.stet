@@ -2,6 +2,7 @@
 // Lengths are in millimetres and angles in hundredths of a degree. x runs east and y north.
 import ./angles { Offset, batch_size, degree, full_turn, max_offset }
 import ./clock { Rate }
+import ./patches { Patches }
 
 // Any two points are within `angles.max_offset` of each other along each axis.
 pub type Coordinate = Int where -1_000_000 <= it <= 1_000_000
@@ -58,7 +59,13 @@ pub data Waypoint { tick: Int, at: Point }
 // A performer or a float, which is aimed at `height` above the ground. The waypoints' ticks rise.
 pub data Route { name: Text, height: Height, waypoints: List<Waypoint> } where waypoints.size >= 2
 
-pub data Show { rate: Rate, lamps: List<Lamp>, areas: List<Area>, routes: List<Route> }
+pub data Show {
+  rate: Rate,
+  lamps: List<Lamp>,
+  areas: List<Area>,
+  routes: List<Route>,
+  patches: Patches = Patches(),
+}
 
 // The ticks from `first` to `last`, both included, and all the time between them.
 pub data Span { first: Int, last: Int }

@@ -1,7 +1,10 @@
 // Reads a show file. README.md describes the format.
+part patch_line
+
 import unicode
 import ./angles { degree, full_turn, half_turn }
 import ./clock { Rate, Time }
+import ./patches { Channel, Motor, Outlet, Role, Travel, universe_size }
 import ./show { Area, Axis, Lamp, Point, Route, Show, Waypoint, step_for }
 import ./waypoint_line { usual_waypoint }
 
@@ -61,13 +64,16 @@ fn Line.point(self, text: Str) -> Point {
 
 fn Line.height(edit self) -> Int { @number_in<Metres>(@field("height"), "height", 0, 200_000) }
 
+// Reads two angles, as in "-270..270".
+fn Line.range(self, text: Str, what: Str, limit: Int) -> (Int, Int) {
+  (from, some(to)) =
+    text.cut_text("..") else fail @mistake("expected a range such as -90..90, but found '{text}'")
+  (@number_in<Degrees>(from, what, -limit, limit), @number_in<Degrees>(to, what, -limit, limit))
+}
+
 // Reads a motor, as in "pan -270..270 speed 90".
 fn Line.axis(edit self, name: Str, limit: Int, rate: Rate) -> Axis {
-  range = @field(name)
-  (from, some(to)) =
-    range.cut_text("..") else fail @mistake("expected a range such as -90..90, but found '{range}'")
-  low = @number_in<Degrees>(from, name, -limit, limit)
-  high = @number_in<Degrees>(to, name, -limit, limit)
+  (low, high) = @range(@field(name), name, limit)
   if low >= high { fail @mistake("the {name} range must go from low to high") }
   speed = @number_in<Degrees>(@field("speed"), "speed", degree, 1000 * degree)
   Axis { low, high, step: step_for(speed, rate) }
@@ -146,18 +152,25 @@ fn line_of(text: Str, number: Int) -> Line? {
   if words.is_empty() { none } else { Line { number, words } }
 }
 
-// Returns none at a line that isn't a waypoint, and leaves that unread.
-fn Lines.waypoint(edit self, rate: Rate) -> Waypoint? {
+// Reads any patches on the way to the next waypoint. Returns none at a line that's neither, and
+// leaves that unread.
+fn Lines.waypoint(edit self, edit show: Show) -> Waypoint? {
   while @all.get(@used) is some(text) {
     @used += 1
-    if usual_waypoint(text, rate) is some(waypoint) { return waypoint }
+    if usual_waypoint(text, show.rate) is some(waypoint) { return waypoint }
     var line = line_of(text, @used) else continue
+    if line.words[0] == "patch" {
+      line.used = 1
+      line.patch(edit show)
+      continue
+    }
+
     if not line.is_waypoint() {
       @used -= 1
       break
     }
 
-    waypoint = line.waypoint(rate)
+    waypoint = line.waypoint(show.rate)
     line.finish()
     return waypoint
   }
@@ -166,10 +179,10 @@ fn Lines.waypoint(edit self, rate: Rate) -> Waypoint? {
 }
 
 // Reads the rest of a route's line, and then the waypoints below it.
-fn Line.route(edit self, name: Str, rate: Rate, edit below: Lines) -> Route {
+fn Line.route(edit self, name: Str, edit show: Show, edit below: Lines) -> Route {
   height = @height()
   var waypoints = List<Waypoint>()
-  while below.waypoint(rate) is some(waypoint) {
+  while below.waypoint(edit show) is some(waypoint) {
     if waypoints.last() is some(previous) and waypoint.tick <= previous.tick {
       fail Mistake {
         line: below.used,
@@ -199,8 +212,12 @@ pub fn parse(text: Str) -> Show fails Mistake {
       "rate" => fail line.mistake("the rate must come before everything else")
       "lamp" => show.lamps.push(line.lamp(line.name(edit names), show.rate))
       "dark" => show.areas.push(line.area(line.name(edit names)))
-      "route" => show.routes.push(line.route(line.name(edit names), show.rate, edit lines))
-      else => fail line.mistake("expected rate, lamp, dark or route, but found '{keyword}'")
+      "patch" => line.patch(edit show)
+      "route" => {
+        route = line.route(line.name(edit names), edit show, edit lines)
+        show.routes.push(route)
+      }
+      else => fail line.mistake("expected rate, lamp, patch, dark or route, but found '{keyword}'")
     }
 
     line.finish()

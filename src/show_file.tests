@@ -74,7 +74,7 @@ test "a mistake is named, with its line" {
   expect mistake_with("20,10 20,20.125", each("10,10 10,10", "11,12 12,14"))
     == "line 4: a dark area's corners can't all be in one line"
   expect mistake_with("dark", "drak")
-    == "line 4: expected rate, lamp, dark or route, but found 'drak'"
+    == "line 4: expected rate, lamp, patch, dark or route, but found 'drak'"
   expect mistake_with("Dragon", "Tower") == "line 5: the name 'Tower' is already taken"
   expect mistake_with("Dragon", "a,b")
     == "line 5: a name may only have letters, digits, '-' and '_'"
@@ -118,4 +118,77 @@ test "the quick reader of waypoints agrees with the full one, with any byte chan
 test "a name can't hold a space of another kind, or a character that would spoil the previews" {
   expect mistake_with("Dragon", each("Red\u{a0}Dragon", "Dragon\u{ffff}"))
     == "line 5: a name may only have letters, digits, '-' and '_'"
+}
+
+const tower_patch = "patch Tower universe 3 address 101 pan 1,2 -270..270 tilt 4,3 125..-125 shutter 6 closed 0 open 255 hold 7=255 412=40"
+
+fn patch_mistake_with(right: Str, wrong: Str) -> Text {
+  mistake_with("dark", "{tower_patch.replace(right, wrong)}\ndark")
+}
+
+test "a patch gives each of its channels a role" {
+  (pan, tilt) = (Travel { from: -27000, to: 27000 }, Travel { from: 12500, to: -12500 })
+  outlets = parse("{sample}\n{tower_patch}").patches.outlets
+  expect outlets.all((channel, outlet) => channel.universe == 3 and outlet.lamp == 0)
+  expect outlets.map((channel, outlet) => (Int(channel.number), outlet.role)) == [
+    (101, :coarse(:pan, pan)),
+    (102, :fine(:pan, pan)),
+    (104, :coarse(:tilt, tilt)),
+    (103, :fine(:tilt, tilt)),
+    (106, :shutter(0, 255)),
+    (107, :held(255)),
+    (512, :held(40)),
+  ]
+  expect parse("{sample}\n{tower_patch.cut_text(" hold").0}").patches.outlets.size == 5
+}
+
+test "a patch may be anywhere below its lamp, even inside a route, and changes nothing else" {
+  next = each("dark", "route", "0:00:01 ", "0:01:00.5")
+  patches = parse("{sample}\n{tower_patch}").patches
+  expect parse(sample.replace(next, "{tower_patch}\n{next}")) == Show { ..parse(sample), patches }
+}
+
+test "a mistake in a patch is named, with its line" {
+  for (right, wrong, message) in [
+    ("Tower", "Café", "there's no lamp 'Café' above this line"),
+    ("e 3", "e 32768", "the universe must be a whole number from 0 to 32767, but is '32768'"),
+    ("101", "0", "the address must be a whole number from 1 to 512, but is '0'"),
+    ("1,2", "0,2", "a channel must be a whole number from 1 to 512, but is '0'"),
+    ("412", "413", "channel 413 at address 101 is past 512"),
+    ("1,2", "1", "expected two channels such as 1,2, but found '1'"),
+    ("1,2", "1,1", "channel 3/101 is already used by Tower"),
+    ("7=", "6=", "channel 3/106 is already used by Tower"),
+    ("-270..270", "270..-269.99", "the pan travel doesn't cover the lamp's range"),
+    ("125..-125", "0..109.99", "the tilt travel doesn't cover the lamp's range"),
+    ("125..-125", "5..5", "the tilt travel doesn't cover the lamp's range"),
+    (
+      "125..",
+      "721..",
+      "tilt must be from -720 to 720, with at most 2 decimal places, but is '721'",
+    ),
+    ("closed 0", "closed 255", "'closed' and 'open' must have different values"),
+    ("=40", "=256", "a value must be a whole number from 0 to 255, but is '256'"),
+    ("=40", "", "expected a channel and value such as 7=255, but found '412'"),
+    (" 7=255 412=40", "", "expected a value for 'hold', but the line ends"),
+    ("hold ", "", "expected 'hold', but found '7=255'"),
+  ] {
+    expect patch_mistake_with(right, wrong) == "line 4: {message}"
+  }
+
+  expect mistake_with("lamp", "{tower_patch}\nlamp")
+    == "line 3: there's no lamp 'Tower' above this line"
+  expect mistake_with("0:01:00.5", "{tower_patch}\n{tower_patch.replace("e 3", "e 4")}\n0:01:00.5")
+    == "line 8: the lamp 'Tower' already has a patch"
+}
+
+test "two lamps may have the same channel only in different universes" {
+  gate = "{sample.lines()[2]}\n{tower_patch}".replace("Tower", "Gate")
+  expect mistake_with("dark", "{tower_patch}\n{gate.replace("101", "95")}\ndark")
+    == "line 6: channel 3/101 is already used by Tower"
+  expect mistake_with("dark", "{tower_patch}\n{gate.replace("e 3", "e 4")}\ndark") == "no mistake"
+}
+
+test "a damaged patch is read or refused, and never crashes" (position: u16, inserted: Text) {
+  at = Int(position) % tower_patch.size
+  _ = patch_mistake_with(tower_patch, "{tower_patch[..at]}{inserted}{tower_patch[at + 1..]}")
 }
