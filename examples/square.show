@@ -9,6 +9,13 @@ lamp Hall     at 4,22    height 14 facing 270 pan -100..100 speed 90 tilt 0..100
 lamp Market   at 20,-16  height 11 facing 90  pan -180..180 speed 60 tilt 0..100    speed 45 beam 7  reach 34
 lamp Bridge   at 36,10   height 10 facing 180 pan -270..270 speed 90 tilt -110..110 speed 60 beam 7  reach 34
 
+patch Fountain universe 0 address 1  pan 1,2 -270..270 tilt 3,4 -125..125 shutter 6 closed 0 open 255 hold 7=255
+patch Gate     universe 0 address 17 pan 1,2 -270..270 tilt 3,4 -125..125 shutter 6 closed 0 open 255 hold 7=255
+patch Library  universe 0 address 33 pan 1,2 -270..270 tilt 3,4 -125..125 shutter 6 closed 0 open 255 hold 7=255
+patch Hall     universe 1 address 1  pan 1,2 -270..270 tilt 3,4 -125..125 shutter 6 closed 0 open 255 hold 7=255
+patch Market   universe 1 address 17 pan 1,2 -270..270 tilt 3,4 -125..125 shutter 6 closed 0 open 255 hold 7=255
+patch Bridge   universe 1 address 33 pan 1,2 -270..270 tilt 3,4 -125..125 shutter 6 closed 0 open 255 hold 7=255
+
 dark Homes   height 9 corners -30,17 -8,17 -8,25 -30,25
 dark Hospice height 8 corners 16,17 32,17 32,25 16,25
 dark Stables height 4 corners -8,-25 8,-25 8,-19 -8,-19

@@ -6,6 +6,7 @@ import io
 import system
 import ./clock { Time }
 import ./darkness { darkness_by_lamp }
+import ./dmx
 import ./frames { Damage, Reader }
 import ./plan { plan }
 import ./report
@@ -19,6 +20,7 @@ import ./timeline { curve_ticks, timeline }
 type Command =
   | plan(show: cli.File, Plan)  // plan a show, and print its unlit moments
   | frames(file: cli.File)      // print a control frames file as CSV
+  | dmx(show: cli.File)         // plan a show, and print its DMX values as CSV
 
 data Plan {
   out: cli.File?,  // save the frames, the report, the cues and the previews in this folder
@@ -101,10 +103,33 @@ fn print_frames(path: Path) {
   })
 }
 
+// Plans a show as `plan` does, and returns the frames file that it would save.
+fn frames_for(show: Show) -> List<u8> {
+  darkness = darkness_by_lamp(show)
+  schedule = plan(show, darkness)
+  var file = List<u8>()
+  _ = Rig { show, darkness, schedule, watched: [] }.perform(bytes => file.extend(bytes))
+  file
+}
+
+fn read_playable(show_path: Path) -> Show {
+  show = show_file.parse(io.read_text(show_path))
+  dmx.check_playable(show)
+  show
+}
+
+fn print_dmx(show_path: Path) {
+  show = read_playable(show_path)
+  file = frames_for(show)
+  reader = Reader(file)
+  io.with_stdout(add => dmx.csv(show.patches, reader, add))
+}
+
 fn run(command: Command) {
   match command {
     :plan(show, options) => plan_show(show.path(), options)
     :frames(file) => print_frames(file.path())
+    :dmx(show) => print_dmx(show.path())
   }
 }
 

@@ -102,3 +102,93 @@ test "a reader that goes away ends the tool with 141" with scenarios {
     expect process.wait_for_exit(1m) == 141
   })
 }
+
+const one_lamp = """
+  rate 1
+  lamp Gate at 0,0 height 10 facing 0 pan -100..100 speed 270 tilt 0..100 speed 90 beam 6
+  patch Gate universe 0 address 101 pan 1,2 -270..270 tilt 3,4 -125..125 shutter 6 closed 0 open 255 hold 7=255 8=40
+  route Dragon height 0
+  20:00:00 10,0
+  20:00:01 10,0
+  20:00:02 0,10
+  """
+
+const three_lamps = """
+  rate 2
+  lamp Gate at 0,0 height 10 facing 0 pan -100..100 speed 180 tilt 0..100 speed 90 beam 6 reach 20
+  lamp Hall at 100,0 height 10 facing 0 pan 0..90 speed 180 tilt 10..50 speed 90 beam 6 reach 20
+  lamp Well at -100,0 height 10 facing 0 pan -90..0 speed 180 tilt 0..90 speed 90 beam 6 reach 20
+  route Singer height 0
+  20:00:00 0,-10
+  20:00:01 0,-10
+  patch Gate universe 10 address 508 pan 1,3 270..-270 tilt 2,4 125..-125 shutter 5 closed 255 open 32
+  patch Well universe 2 address 6 pan 1,2 0..-90 tilt 3,4 0..180 shutter 5 closed 0 open 255
+  patch Hall universe 2 address 1 pan 2,3 0..540 tilt 4,5 0..270 shutter 1 closed 7 open 8
+  """
+
+fn run_on(show: Str, arguments: Str) -> CommandResult {
+  write_file("a.show", show)
+  run_command(arguments, input: "\n")
+}
+
+test "dmx prints each frame's values, by universe and then channel" with scenarios {
+  with_tool(() => {
+    expect run_on(one_lamp, "dmx a.show") == CommandResult {
+      stdout: """
+        time,0/101,0/102,0/103,0/104,0/106,0/107,0/108
+        19:59:59.000,128,0,174,20,0,255,40
+        20:00:00.000,128,0,174,20,255,255,40
+        20:00:01.000,128,0,174,20,255,255,40
+        20:00:02.000,170,170,174,20,255,255,40
+        20:00:03.000,170,170,174,20,0,255,40
+
+        """,
+    }
+
+    expect run_on(three_lamps, "dmx a.show") == CommandResult {
+      stdout: """
+        time,2/1,2/2,2/3,2/4,2/5,2/6,2/7,2/8,2/9,2/10,10/508,10/509,10/510,10/511,10/512
+        19:59:59.500,7,21,85,28,114,128,0,64,0,0,170,81,170,235,255
+        20:00:00.000,7,21,85,28,114,128,0,64,0,0,170,81,170,235,32
+        20:00:00.500,7,21,85,28,114,128,0,64,0,0,170,81,170,235,32
+        20:00:01.000,7,21,85,28,114,128,0,64,0,0,170,81,170,235,32
+        20:00:01.500,7,21,85,28,114,128,0,64,0,0,170,81,170,235,255
+
+        """,
+    }
+  })
+}
+
+test "dmx refuses a bad patch, a lamp with none, and a rate over 44" with scenarios {
+  with_tool(() => {
+    expect run_on(one_lamp.replace("-270..270", "270..-99.99"), "dmx a.show")
+      == refusal(1, "line 3: the pan travel doesn't cover the lamp's range")
+    expect run_on(three_lamps.replace("patch Well", "#"), "dmx a.show")
+      == refusal(1, "there's no patch for Well")
+    expect run_on(three_lamps.replace("patch", "#"), "dmx a.show")
+      == refusal(1, "there's no patch for Gate, Hall, Well")
+    expect run_on(one_lamp.replace("rate 1", "rate 45"), "dmx a.show")
+      == refusal(1, "the rate is 45, but DMX allows only 44")
+    expect run_on(one_lamp.replace("rate 1", "rate 44"), "dmx a.show").exit_code == 0
+  })
+}
+
+test "plan checks the patches that there are, and they change nothing that it saves"
+    with scenarios {
+  with_tool(() => {
+    expect run_on(three_lamps.replace("address 6", "address 5"), "plan a.show")
+      == refusal(1, "line 10: channel 2/5 is already used by Well")
+
+    fast = three_lamps.replace("rate 2", "rate 50")
+    printed = CommandResult {
+      stdout: "3 lamps and 1 route, from 20:00:00.000 to 20:00:01.000\nSinger: 1 cue, lit throughout\n",
+    }
+
+    expect run_on(fast.cut_text("patch Well").0, "plan a.show -o patched") == printed
+    expect run_on(fast.cut_text("patch").0, "plan a.show -o bare") == printed
+    for name in Document.all.map(document => document.file) + [frames_name] {
+      expect read_file_bytes("patched/{name}") is some(saved)
+        and read_file_bytes("bare/{name}") == saved
+    }
+  })
+}

@@ -1,4 +1,5 @@
 // Which DMX channel carries each motor and shutter, and the value that it has in a frame.
+import ./frames { Setting }
 import ./show { Angle, Axis }
 
 pub const universe_size = 512
@@ -25,7 +26,27 @@ pub fn Travel.covers(self, axis: Axis) -> Bool {
   @has(axis.low) and @has(axis.high)
 }
 
+pub fn Travel.value(self, angle: Angle) -> u16 {
+  require @has(angle)
+
+  // The exact value is `scaled / @length()`. This is the nearest, and the higher of two that tie.
+  spec scaled = (angle - @from).abs() * 65535
+  claim (2 * result - 1) * @length() <= 2 * scaled < (2 * result + 1) * @length()
+
+  // So the motor goes to within 0.011 degrees of the angle, whichever way round it travels.
+  claim 10 * (@from * 65535 + result * (@to - @from) - angle * 65535).abs() <= 11 * 65535
+
+  u16((2 * (angle - @from).abs() * 65535 + @length()) / (2 * @length()))
+}
+
 pub type Motor = pan | tilt
+
+fn Motor.angle(self, setting: Setting) -> Angle {
+  match self {
+    :pan => setting.pan
+    :tilt => setting.tilt
+  }
+}
 
 // What a channel does for its lamp.
 pub type Role =
@@ -36,6 +57,16 @@ pub type Role =
 
 // `lamp` is a position in the show's list.
 pub data Outlet { lamp: Size, role: Role }
+
+pub fn Outlet.value_in(self, frame: [Setting]) -> u8 {
+  setting = frame[@lamp]
+  match @role {
+    :coarse(motor, travel) => u8(travel.value(motor.angle(setting)) / 256)
+    :fine(motor, travel) => u8(travel.value(motor.angle(setting)) % 256)
+    :shutter(closed, open) => if setting.is_open { open } else { closed }
+    :held(value) => value
+  }
+}
 
 pub type Patches {
   pub readonly outlets: Map<Channel, Outlet> = Map(),
