@@ -19,12 +19,12 @@ fn Line.channel(self, text: Str, address: Channel) -> Channel {
 }
 
 // Reads a motor's channels, as in "pan 1,2 -270..270".
-fn Line.motor(edit self, motor: Motor, axis: Axis, address: Channel) -> List<(Channel, Role)> {
+fn Line.motor(edit self, motor: Motor, lamp: Lamp, address: Channel) -> List<(Channel, Role)> {
   pair = @field(motor.name)
   (coarse, some(fine)) =
     pair.cut(',') else fail @mistake("expected two channels such as 1,2, but found '{pair}'")
   (from, to) = @range(@word("the {motor.name} travel"), motor.name, 2 * full_turn)
-  if from == to or not (Travel { from, to }).covers(axis) {
+  if from == to or not (Travel { from, to }).covers(motor.axis(lamp)) {
     fail @mistake("the {motor.name} travel doesn't cover the lamp's range")
   }
 
@@ -58,8 +58,8 @@ fn Line.roles(edit self, lamp: Lamp) -> List<(Channel, Role)> {
   universe = @whole_number(@field("universe"), "the universe", 0, 32767)
   number = @whole_number(@field("address"), "the address", 1, universe_size)
   address = Channel { universe, number }
-  var roles = @motor(:pan, lamp.pan, address)
-  roles.append(@motor(:tilt, lamp.tilt, address))
+  var roles = @motor(:pan, lamp, address)
+  roles.append(@motor(:tilt, lamp, address))
   roles.push(@shutter(address))
   if @is_done() { return roles }
   roles.push(@hold(@field("hold"), address))

@@ -1,6 +1,6 @@
 // Which DMX channel carries each motor and shutter, and the value that it has in a frame.
 import ./frames { Setting }
-import ./show { Angle, Axis }
+import ./show { Angle, Axis, Lamp }
 
 pub const universe_size = 512
 
@@ -40,6 +40,13 @@ pub fn Travel.value(self, angle: Angle) -> u16 {
 }
 
 pub type Motor = pan | tilt
+
+pub fn Motor.axis(self, lamp: Lamp) -> Axis {
+  match self {
+    :pan => lamp.pan
+    :tilt => lamp.tilt
+  }
+}
 
 fn Motor.angle(self, setting: Setting) -> Angle {
   match self {

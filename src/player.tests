@@ -1,0 +1,60 @@
+import ./helpers { show_of }
+
+// Plays the ticks 0 to 20, at 10 a second with a lead-in of 3. Each sending goes when it's due, but
+// for the stalls, which are by its position. A closed frame is written in brackets.
+fn played(cued_at: Int, stalls: [(Int, Duration)]) -> Text {
+  var player = Player(10, Span { first: 0, last: 20 }, 3)
+  var now = Clock.monotonic(), words = List<Text>(), count = 0
+  while not player.is_over() {
+    now = max(now, player.due() else now + 100ms)
+    if stalls.first_where(stall => stall.0 == count) is some((_, length)) { now += length }
+    (sending, news) = player.next(now, count >= cued_at)
+    if news is :ready { words.push("ready") }
+    if news is :blackout(from, to) { words.push("blackout:{from}:{to}") }
+    words.push(if sending is :planned(tick) { "{tick}" } else { "({sending.tick()})" })
+    count += 1
+  }
+
+  words.join(" ")
+}
+
+fn ticks(first: Int, last: Int) -> Text {
+  List.filled_by(last - first + 1, i => "{first + i}").join(" ")
+}
+
+test "the first frame is held for the lead-in, and then until the cue, however late that is" {
+  expect played(0, []) == "(0) (0) (0) ready {ticks(1, 20)}"
+  expect played(5, [(1, 1h), (4, 1h), (5, 1h)]) == "(0) (0) (0) ready (0) (0) {ticks(1, 20)}"
+}
+
+test "a frame that's half a second late is played, and a later one is a blackout" {
+  expect played(0, [(5, 500ms)]) == played(0, [])
+
+  // Frame 3 comes just after 8 was due. So the shutters have until 10, and the lead-in until 13.
+  expect played(0, [(5, 500ms + 1us)])
+    == "(0) (0) (0) ready 1 2 (2) (13) (13) (13) blackout:2:13 {ticks(13, 20)}"
+}
+
+test "a blackout that outlasts the show rejoins at the last frame" {
+  expect played(0, [(5, each(2s, 100h))])
+    == "(0) (0) (0) ready 1 2 (2) (20) (20) (20) blackout:2:20 20"
+}
+
+test "a stall in a blackout starts its lead-in again" {
+  expect played(0, [(4, 600ms), (7, 600ms)])
+    == "(0) (0) (0) ready 1 (1) (12) (12) (12) (20) (20) (20) blackout:1:20 20"
+}
+
+test "the lead-in is the slowest motor's whole travel, at its speed as it's rounded for the plan" {
+  text = """
+    rate 10
+    lamp A at 0,0 height 10 facing 0 pan -100..100 speed 1000 tilt 0..100 speed 300 beam 6
+    patch A universe 0 address 1 pan 1,2 -270..270 tilt 3,4 125..-125 shutter 6 closed 0 open 255
+    route R height 0
+    0:00:00 5,5
+    0:00:01 5,5
+    """
+  expect lead_in(show_of(text)) == 9
+  expect lead_in(show_of(text.replace("speed 300", "speed 250"))) == 10
+  expect lead_in(show_of(text.replace("speed 1000", "speed 1.09"))) == 5400
+}
