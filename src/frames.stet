@@ -294,3 +294,27 @@ fn Reader.play_back<E>(
 pub fn Reader.play<E>(self, visit: fn(Int, [Setting]) fails E) fails E | Damage {
   _ = @play_back(proof_only(Written { header: @header, tracks: [] }), visit)
 }
+
+// Gives a file's frames as they're asked for. It only goes forward.
+pub type Reel { header: read Header, playback: Playback, tick: Int }
+
+pub fn Reel.new(reader: Reader) -> Reel {
+  header = reader.header
+  lamps = List.filled(header.lamps.size, History())
+  Reel {
+    header,
+    playback: Playback { input: cursor.new(reader.codes), lamps },
+    tick: header.first - 1,
+  }
+}
+
+pub fn Reel.wind_to(edit self, tick: Int) -> List<Setting> fails Damage {
+  require @tick <= tick, @header.first <= tick <= @header.last
+
+  while @tick < tick {
+    @playback.read_frame(proof_only(Written { header: @header, tracks: [] }), 0)
+    @tick += 1
+  }
+
+  @playback.lamps.map(history => history.latest)
+}

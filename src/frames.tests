@@ -66,6 +66,13 @@ test "frames read back as they were written" (moves: List<(Bool, Move)>) {
   expect decode(encode(["A", "B"], frames)) == frames
 }
 
+test "a reel gives the frames that are asked for, and can stay or skip" {
+  file = encode(["A"], sample())
+  reader = Reader(file)
+  var reel = Reel(reader)
+  for tick in [-1, -1, 0, 3, 3] { expect reel.wind_to(tick) == sample()[tick + 1] }
+}
+
 test "a file that's cut short or has a flipped bit is refused" {
   file = encode(["A"], sample())
   for at in 0..file.size {

@@ -1,14 +1,18 @@
-// The command line and the files. Everything else is computed without a port.
+// The command line and the files. Everything else but src/play.stet is computed without a port.
 import cli
 import cores
 import file_changes
 import io
+import net
+import settings
 import system
+import tasks
 import ./clock { Time }
 import ./darkness { darkness_by_lamp }
 import ./dmx
 import ./frames { Damage, Reader }
 import ./plan { plan }
+import ./play { play }
 import ./report
 import ./rig { Rig }
 import ./show { Show }
@@ -21,16 +25,22 @@ type Command =
   | plan(show: cli.File, Plan)  // plan a show, and print its unlit moments
   | frames(file: cli.File)      // print a control frames file as CSV
   | dmx(show: cli.File)         // plan a show, and print its DMX values as CSV
+  | play(show: cli.File, Play)  // plan a show, and send it to the lamps over Art-Net
 
 data Plan {
   out: cli.File?,  // save the frames, the report, the cues and the previews in this folder
   at: List<Time>,  // draw this moment in the storyboard, in place of the usual twelve
 } where at.is_empty() or out is not none, "--at needs --out"
 
+data Play {
+  to: cli.Setting,  // send to this host, at port 6454 unless another is given
+}
+
 Command is cli.Cli
 Plan is cli.Cli { out as "-o --out DIR", at as "--at TIME" }
+Play is cli.Cli { to as "--to HOST[:PORT]" }
 
-type Misuse = would_overwrite(Text) | outside_show(Time)
+type Misuse = would_overwrite(Text) | outside_show(Time) | bad_host | no_route
 
 const frames_name = "frames.bin"
 
@@ -125,12 +135,30 @@ fn print_dmx(show_path: Path) {
   io.with_stdout(add => dmx.csv(show.patches, reader, add))
 }
 
-fn run(command: Command) {
+fn connect(options: Play) -> net.Socket {
+  to = options.to.setting()
+  peer = settings.parse_peer(to) else settings.parse_peer("{to}:6454") else fail Misuse.bad_host
+  :ok(socket) = Udp.connect(peer.host, peer.port) else fail Misuse.no_route
+  socket
+}
+
+// Returns the exit code.
+fn play_show(show_path: Path, options: Play) -> u8 {
+  socket = connect(options)
+  show = read_playable(show_path)
+  file = frames_for(show)
+  if play(show, Reader(file), socket) is some(signal) { signal.exit_code() } else { 0 }
+}
+
+fn run(command: Command) -> u8 {
   match command {
     :plan(show, options) => plan_show(show.path(), options)
     :frames(file) => print_frames(file.path())
     :dmx(show) => print_dmx(show.path())
+    :play(show, options) => return play_show(show.path(), options)
   }
+
+  0
 }
 
 fn stop(exit_code: u8, message: Str) -> u8 {
@@ -140,14 +168,15 @@ fn stop(exit_code: u8, message: Str) -> u8 {
 fn main() -> u8 {
   command = cli.read<Command>("spotlights") catch e { return cli.report(e) }
   run(command) catch failure {
-    return match failure {
+    match failure {
       Mistake(mistake) => stop(1, "{mistake}")
       Damage(damage) => stop(1, "{damage.message}")
       Misuse(:would_overwrite(name)) => stop(2, "the output {name} would overwrite the show file")
       Misuse(:outside_show(time)) => stop(2, "--at {time} is outside the show")
+      Misuse(:bad_host) => stop(2, "--to must be HOST or HOST:PORT")
+      Misuse(:no_route) => stop(2, "the host in --to can't be found or reached")
       io.Error(error) => stop(2, "{error}")
+      tasks.StopReport(report) => stop(101, "{report}")
     }
   }
-
-  0
 }

@@ -192,3 +192,11 @@ test "plan checks the patches that there are, and they change nothing that it sa
     }
   })
 }
+
+test "play carries on though nothing listens" with scenarios {
+  show = one_lamp.replace("rate 1", "rate 10").replace("speed 270", "speed 1000")
+  with_tool(() => {
+    expect run_on(show.replace("speed 90", "speed 300"), "play a.show --to 127.0.0.1:46454")
+      == CommandResult { stdout: "ready after 0.900 s\ndone\n" }
+  })
+}

@@ -1,0 +1,181 @@
+// Sends a show to the lamps by the clock, and leaves every shutter closed however that ends.
+import io
+import net
+import queue
+import sockets { SignalQueue }
+import tasks
+import unix { SignalKind }
+import ./artnet
+import ./clock { duration_text, time_text }
+import ./frames { Reader, Reel, Setting }
+import ./pace { Pace, part_of_frame, time_to_move }
+import ./player { News, Player, Sending, lead_in }
+import ./show { Show, Span }
+
+// The signals that would end the program with its shutters open.
+const stops: List<SignalKind> = [
+  :int,
+  :term,
+  :hup,
+  :quit,
+  :usr1,
+  :usr2,
+  :alrm,
+  :vtalrm,
+  :prof,
+  :xcpu,
+]
+
+// The latest sending.
+data Stand { tick: Int, frame: List<Setting>, sequence: u8 = 0, pace: Pace = Pace {} }
+
+// This is shared so that the ending still has it after a panic.
+type StageState { latest: Stand, has_cue: Bool = false }
+
+shared port Stage = StageState { stand, move_to, is_cued, cue }
+
+fn StageState.stand(self) -> Stand { @latest }
+
+fn StageState.move_to(edit self, take stand: Stand) { @latest = stand }
+
+fn StageState.is_cued(self) -> Bool { @has_cue }
+
+fn StageState.cue(edit self) { @has_cue = true }
+
+// Lines are printed by another task, so that a slow or missing reader can't hold up the lamps.
+shared port Lines = queue.Queue<Text> { handle }
+
+fn lines(take request: queue.Request<Text>) -> queue.Response<Text> { Lines.handle(request) }
+
+fn say(line: Str) { _ = queue.try_put(lines, "{line}\n") }
+
+// Returns the failure that lost the output, if there's one.
+fn print_lines() -> io.Error? {
+  while queue.pop(lines) is :ok(line) {
+    io.write_stdout(line) catch e { return e }
+  }
+
+  none
+}
+
+// Gives the cue when standard input has a line or ends, and then waits to be canceled.
+fn listen_for_cue() {
+  while tasks.yield_now() {
+    chunk = io.read_stdin_chunk() catch _ { break }
+    if chunk is not some(bytes) or bytes.has('\n') { break }
+  }
+
+  Stage.cue()
+  _ = tasks.sleep(forever)
+}
+
+fn sleep_until(time: MonotonicTime) { _ = Timer.sleep(max(time - Clock.monotonic(), 0s)) }
+
+fn closed(frame: [Setting]) -> List<Setting> {
+  claim result.size == frame.size and every i, setting in result {
+    setting.pan == frame[i].pan and setting.tilt == frame[i].tilt and not setting.is_open
+  }
+
+  frame.map(setting => Setting { ..setting, is_open: false })
+}
+
+data Desk { show: read Show, socket: read net.Socket }
+
+fn Desk.send(self, sending: Sending, planned: [Setting]) {
+  (before, rate) = (Stage.stand(), @show.rate)
+  (frame, work) = match sending {
+    :planned(_) => (copy planned, time_to_move(@show.lamps, rate, before.frame, planned))
+    :closed(_) => (closed(planned), part_of_frame(1, 1, rate))
+  }
+
+  sequence = artnet.next_sequence(before.sequence)
+  for packet in artnet.packets(@show.patches, sequence, frame) {
+    // A refusal is news of an earlier packet, and means that this one wasn't sent.
+    if Udp.write(@socket, packet) is :refused { _ = Udp.write(@socket, packet) }
+  }
+
+  pace = before.pace.after(Clock.monotonic(), work)
+  Stage.move_to(Stand { tick: sending.tick(), frame, sequence, pace })
+}
+
+fn Desk.tell(self, news: News?, lead_in: Int) {
+  rate = @show.rate
+  match news {
+    some(:ready) => say("ready after {duration_text(lead_in, rate)}")
+    some(:blackout(from, to)) => say("blackout {time_text(from, rate)} to {time_text(to, rate)}")
+    none => {}
+  }
+}
+
+// Plays up to the last frame, or returns the signal that came first.
+fn Desk.perform(self, frames: Reader, signals: SignalQueue) -> SignalKind? {
+  span = Span { first: frames.header.first, last: frames.header.last }
+  var playing = Player(@show.rate, span, lead_in(@show)), reel = Reel(frames)
+  while not playing.is_over() {
+    time = Stage.stand().pace.next(playing.due(), @show.rate)
+    (_, signal) = tasks.race(() => sleep_until(time), () => signals.next())
+    if signal is not none {
+      @tell(playing.blackout(), playing.lead_in)
+      return signal
+    }
+
+    (sending, news) = playing.next(Clock.monotonic(), Stage.is_cued())
+    @send(sending, reel.wind_to(sending.tick()))
+    @tell(news, playing.lead_in)
+  }
+
+  none
+}
+
+fn Desk.close_shutters(self) {
+  stand = Stage.stand()
+  @send(:closed(stand.tick), stand.frame)
+}
+
+// Repeats the closed frame for half a second, in case some of its packets are lost.
+fn Desk.linger(self) {
+  for _ in 0..@show.rate.ceil_div(2) {
+    sleep_until(Stage.stand().pace.settled)
+    @close_shutters()
+  }
+}
+
+fn Desk.stop(self) {
+  @close_shutters()
+  say("stopped at {time_text(Stage.stand().tick, @show.rate)}")
+  @linger()
+}
+
+fn Desk.run(self, frames: Reader, signals: SignalQueue) -> SignalKind? {
+  var signal = tasks.isolated(
+    () => tasks.cancel_when(() => @perform(frames, signals), listen_for_cue)
+  ) catch e {
+    @stop()
+    fail e
+  }
+
+  if signal is none {
+    @linger()
+    signal = signals.next(wait: 0s)
+  }
+
+  if signal is none { say("done") } else { @stop() }
+  signal
+}
+
+// Returns the signal that stopped it, if one did. Signals are queued, and not left to cancel the
+// work, so that none can cut a frame or the ending short.
+pub fn play(show: Show, frames: Reader, socket: net.Socket) -> SignalKind? {
+  var reel = Reel(frames)
+  first = Stand { tick: frames.header.first, frame: reel.wind_to(frames.header.first) }
+  with Stage = StageState { latest: first }, Lines = queue.Queue<Text>.new(Size.largest()) {
+    (signal, lost) = tasks.all(() => {
+      signal = sockets.receive_signals(stops, signals => Desk { show, socket }.run(frames, signals))
+      queue.close(lines)
+      signal
+    }, print_lines)
+
+    if signal is none and lost is some(error) { fail error }
+    signal
+  }
+}

@@ -1,0 +1,176 @@
+// These tests run the real main on a simulated machine, beside a node that records what it's sent.
+import sim
+import server/scenarios { CommandResult, HostProcess, main_host, run_command, start_command }
+import server/scenarios { wait, write_file }
+import ./main
+
+data Packet { at: MonotonicTime, bytes: List<u8> }
+
+type Recording { all: List<Packet> = [] }
+
+shared port Node = Recording { hear, heard }
+
+fn Recording.hear(edit self, take packet: Packet) { @all.push(packet) }
+
+fn Recording.heard(self) -> List<Packet> { @all }
+
+with Node = Recording {}
+
+fn listen() {
+  :ok(socket) = Udp.listen("127.0.0.1", 6454) else panic("the port is free")
+  loop {
+    var bytes = List<u8>()
+    if Udp.receive(socket, edit bytes, 2000) is not :ok(_, _) { return }
+    Node.hear(Packet { at: Clock.monotonic(), bytes })
+  }
+}
+
+// Ann keeps moving, so each of the frames 1 to 61 differs. The lead-in is 9 frames.
+const walk = """
+  rate 10
+  lamp Gate at 0,0 height 10 facing 0 pan -100..100 speed 1000 tilt 0..100 speed 300 beam 6
+  lamp Hall at 40,0 height 10 facing 180 pan -100..100 speed 1000 tilt 0..100 speed 300 beam 6
+  patch Gate universe 300 address 101 pan 1,2 -270..270 tilt 3,4 -125..125 shutter 6 closed 0 open 255 hold 7=40
+  patch Hall universe 2 address 508 pan 1,2 270..-270 tilt 3,4 0..100 shutter 5 closed 255 open 32
+  route Ann height 0
+  20:00:00 10,-6
+  20:00:06 10,6
+  route Bob height 0
+  20:00:00 30,-6
+  20:00:06 30,6
+  """
+
+// The frames that `dmx` prints, as the values of the universes 2 and 300, one after the other.
+fn printed_frames() -> List<List<u8>> {
+  rows = run_command("dmx a.show").stdout.lines().map(row => row.split(',').map(cell => "{cell}"))
+  rows[1..].map(row => {
+    var values = List.filled(1024, u8(0))
+    for column in 1..row.size {
+      (universe, some(number)) = rows[0][column].cut('/') else panic("it heads a channel")
+      at = (number.to_int() else panic("it's a number")) - 1 + if universe == "2" { 0 } else { 512 }
+      values[at] = u8(row[column].to_int() else panic("it's a value"))
+    }
+
+    values
+  })
+}
+
+fn shut(frame: [u8]) -> List<u8> {
+  var values = copy frame
+  (values[511], values[512 + 105]) = (255, 0)
+  values
+}
+
+// A sending, with the position of its frame. One that's closed has the first that it could be.
+data Heard { ms: Int, frame: Int, is_open: Bool }
+
+// Expects every sending to have the right headers, and the values of one of `dmx`'s frames.
+fn sendings() -> List<Heard> {
+  (frames, packets) = (printed_frames(), Node.heard())
+  expect packets.size % 2 == 0
+  List.filled_by(packets.size / 2, i => {
+    (low, high) = (packets[2 * i].bytes, packets[2 * i + 1].bytes)
+    start = concat(["Art-Net", [0, 0, 0x50, 0, 14, u8(i % 255 + 1), 0]])
+    expect low[..18] == start + [2, 0, 2, 0] and high[..18] == start + [44, 1, 2, 0]
+    values = concat([low[18..], high[18..]])
+    is_open = values != shut(values)
+    found = frames.find_where(frame => values == if is_open { frame } else { shut(frame) })
+    Heard {
+      ms: (packets[2 * i].at - packets[0].at).ms(),
+      frame: found else panic("sending {i} isn't a frame"),
+      is_open,
+    }
+  })
+}
+
+// Writes a run of open frames as 1-5, and one that's held closed for three sendings as (5)x3.
+fn story(heard: [Heard]) -> Text {
+  var words = List<Text>(), first = 0
+  for i, one in heard {
+    if heard.get(i + 1) is some(next)
+        and next.is_open == one.is_open
+        and next.frame == one.frame + Int(one.is_open) {
+      continue
+    }
+
+    words.push(
+      if one.is_open { "{heard[first].frame}-{one.frame}" } else { "({one.frame})x{i + 1 - first}" }
+    )
+    first = i + 1
+  }
+
+  words.join(" ")
+}
+
+fn with_player(show: Str, scene: fn(HostProcess)) {
+  scenarios.run(main.main, autostart: false, files: [("a.show", show)], beside: listen, () => {
+    scene(start_command("play a.show --to 127.0.0.1"))
+  })
+}
+
+fn expect_end(process: HostProcess, exit_code: Int, printed: Str) {
+  expect process.wait_for_exit(1h) == exit_code
+  expect process.stdout() == printed and process.stderr() == ""
+}
+
+test "a show is led in, played by the clock and left closed" with scenarios {
+  with_player(walk, process => {
+    if each(true, false) { process.type_text("go\n") } else { process.close_input() }
+    expect_end(process, 0, "ready after 0.900 s\ndone\n")
+    heard = sendings()
+    expect story(heard) == "(0)x9 1-61 (61)x6"
+    expect heard.map(one => one.ms) == List.filled_by(76, i => 100 * i)
+  })
+}
+
+test "it waits for a whole line, with no blackout for a stall meanwhile" with scenarios {
+  with_player(walk, process => {
+    process.type_text("go")
+    wait(850ms)
+    expect process.stdout() == ""
+    wait(100ms)
+    expect process.stdout() == "ready after 0.900 s\n"
+    main_host().pause(2s)
+    wait(32s + 50ms)
+    process.type_text("\n")
+    expect_end(process, 0, "ready after 0.900 s\ndone\n")
+    expect story(sendings()) == "(0)x311 1-61 (61)x6"
+  })
+}
+
+test "a signal closes the shutters where they stand, and more don't cut that short" with scenarios {
+  signal: SignalKind = each(:int, :term, :hup, :quit, :usr1, :usr2, :alrm, :vtalrm, :prof, :xcpu)
+  sim.set_max_delay(0ms)  // Otherwise reading the show takes 2 ms.
+  with_player(walk, process => {
+    process.close_input()
+    wait(2050ms)
+    for _ in 0..2 {
+      process.signal(signal)
+      wait(300ms)
+    }
+
+    expect_end(process, signal.exit_code(), "ready after 0.900 s\nstopped at 20:00:01.100\n")
+    heard = sendings()
+    expect story(heard) == "(0)x9 1-12 (12)x6"
+    expect heard.last_items(6).map(one => one.ms) == [2050, 2150, 2250, 2350, 2450, 2550]
+  })
+}
+
+test "it sends nothing for a bad --to, a lamp with no patch or a rate over 44" with scenarios {
+  scenarios.run(main.main, autostart: false, files: [("a.show", walk)], beside: listen, () => {
+    for to in ["", "--to", "--to :6454", "--to 127.0.0.1:", "--to 127.0.0.1:0", "--to a:65536"] {
+      expect run_command("play a.show {to}") is CommandResult { exit_code: 2, stdout: "", .. }
+    }
+
+    for (right, wrong, message) in [
+      ("rate 10", "rate 45", "the rate is 45, but DMX allows only 44"),
+      ("patch Hall", "#", "there's no patch for Hall"),
+    ] {
+      write_file("a.show", walk.replace(right, wrong))
+      expect run_command("play a.show --to 127.0.0.1:6454", input: "\n")
+        == CommandResult { exit_code: 1, stderr: "spotlights: {message}\n" }
+    }
+
+    expect Node.heard().is_empty()
+  })
+}
