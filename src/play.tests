@@ -2,7 +2,11 @@
 import sim
 import server/scenarios { CommandResult, HostProcess, main_host, run_command, start_command }
 import server/scenarios { wait, write_file }
+import ./darkness { darkness_by_lamp }
+import ./helpers { laps, no_flip, show_of }
 import ./main
+import ./plan { plan }
+import ./rig { Rig }
 
 data Packet { at: MonotonicTime, bytes: List<u8> }
 
@@ -172,5 +176,151 @@ test "it sends nothing for a bad --to, a lamp with no patch or a rate over 44" w
     }
 
     expect Node.heard().is_empty()
+  })
+}
+
+test "a short stall skips nothing, and is made up gently" with scenarios {
+  sim.set_max_delay(0ms)
+  with_player(walk, process => {
+    process.close_input()
+    wait(1950ms)
+    main_host().pause(550ms)
+    expect_end(process, 0, "ready after 0.900 s\ndone\n")
+    heard = sendings()
+    expect story(heard) == "(0)x9 1-61 (61)x6"
+    expect heard[20..].map(one => one.ms)
+      == List.filled_by(56, i => max(2500 + 90 * i, 2000 + 100 * i))
+  })
+}
+
+test "a long stall is a blackout, and the show rejoins the clock" with scenarios {
+  sim.set_max_delay(0ms)
+  with_player(walk, process => {
+    process.close_input()
+    wait(1950ms)
+    main_host().pause(600ms)
+    expect_end(process, 0, "ready after 0.900 s\nblackout 20:00:01.000 to 20:00:02.700\ndone\n")
+    heard = sendings()
+    expect story(heard) == "(0)x9 1-11 (11)x1 (28)x9 28-61 (61)x6"
+    expect heard[20].ms == 2550 and heard[21].ms == 2700
+    expect heard.all(one => not one.is_open or one.ms == 800 + 100 * one.frame)
+  })
+}
+
+test "a signal in a blackout or in the ending still stops it" with scenarios {
+  (delay, news, sent) = each(
+    (1s, "blackout 20:00:01.000 to 20:00:02.700\nstopped at 20:00:02.700", "(28)x9"),
+    (
+      5300ms,
+      "blackout 20:00:01.000 to 20:00:02.700\nstopped at 20:00:06.100",
+      "(28)x9 28-61 (61)x12",
+    ),
+  )
+  with_player(walk, process => {
+    process.close_input()
+    wait(1950ms)
+    main_host().pause(600ms)
+    wait(delay)
+    process.signal(:term)
+    expect_end(process, 143, "ready after 0.900 s\n{news}\n")
+    expect story(sendings()) == "(0)x9 1-11 (11)x1 {sent}"
+  })
+}
+
+test "a reader that goes away doesn't stop the show" with scenarios {
+  with_player(walk, process => {
+    process.close_output()
+    process.close_input()
+    expect process.wait_for_exit(1m) == 2
+    expect story(sendings()) == "(0)x9 1-61 (61)x6"
+  })
+}
+
+// Plays frames that Hall's pan travel has only the first half of, which no show file could ask for.
+fn play_wrong_frames() -> u8 {
+  show = show_of(walk.replace("180 pan -100..", "180 pan 0..").replace("270..-270", "270..0"))
+  planned = show_of(walk)
+  var file = List<u8>()
+  darkness = darkness_by_lamp(planned)
+  rig = Rig { show: planned, darkness, schedule: plan(planned, darkness), watched: [] }
+  _ = rig.perform(bytes => file.extend(bytes))
+  :ok(socket) = Udp.connect("127.0.0.1", 6454) else return 2
+  _ = play(show, Reader(file), socket) catch _ { return 101 }
+  0
+}
+
+test "a panic in the middle of the show closes the shutters too" with scenarios {
+  sim.allow_panics(1)
+  scenarios.run(play_wrong_frames, autostart: false, beside: listen, () => {
+    expect run_command("") is CommandResult { exit_code: 101, .. }
+    shutters = Node.heard().chunks(2).map(pair => (pair[0].bytes[529], pair[1].bytes[123]))
+    expect shutters
+      == List.filled(9, (u8(255), u8(0)))
+        + List.filled(31, (u8(32), u8(255)))
+        + List.filled(6, (u8(255), u8(0)))
+  })
+}
+
+test "a lamp that's unwinding at full speed isn't hurried to catch up" with scenarios {
+  patch =
+    "patch A universe 0 address 1 pan 1,2 -270..270 tilt 3,4 0..90 shutter 5 closed 0 open 255"
+  with_player("lamp A at 0,0 {no_flip}\n{patch}\nroute R height 0\n{laps(2)}", process => {
+    process.close_input()
+    wait(6s + 15s)
+    main_host().pause(450ms)
+    expect_end(process, 0, "ready after 6.000 s\ndone\n")
+
+    // A motor that makes for each value at 90 degrees a second is there when the next one comes.
+    (heard, per_value) = (Node.heard(), 540.0 / 65535.0)
+    var pan = F64(heard[0].bytes.be16(18) else panic("it's whole"))
+    for i in 1..heard.size {
+      goal = F64(heard[i - 1].bytes.be16(18) else panic("it's whole"))
+      reach = (heard[i].at - heard[i - 1].at).float_seconds() * 90.0 / per_value
+      pan += (goal - pan).clamp(-reach, reach)
+      expect (goal - pan).abs() <= 0.002 * 90.0 / per_value + 1.0
+    }
+
+    // The last frame is on time again.
+    expect heard[heard.size - 14].at - heard[0].at == 6s + 40s + 40ms
+  })
+}
+
+type Ms = Int where 0 <= it <= 1500
+type Upset = stall(Ms) | line | interrupt
+type Upsets = List<(Ms, Upset)> where it.size <= 8
+
+test "whatever happens, a shutter opens only in its turn, and ends closed" (upsets: Upsets)
+    with scenarios {
+  with_player(walk, process => {
+    wait(50ms)
+    for (delay, upset) in upsets {
+      wait(1ms * delay)
+      if process.exit_code() is not none { break }
+      match upset {
+        :stall(ms) => main_host().pause(1ms * ms)
+        :line => process.type_text("\n")
+        :interrupt => process.signal(:int)
+      }
+    }
+
+    process.close_input()
+    expect process.wait_for_exit(1m) == if process.stdout().ends_with("done\n") { 0 } else { 130 }
+    heard = sendings()
+    for i, one in heard {
+      if not one.is_open { continue }
+      before = heard[i - 1]
+      if before.is_open {
+        expect before.frame == one.frame - 1 and one.ms - before.ms >= 90
+      } else {
+        // The first frame is the second with its shutters closed.
+        held = if one.frame == 1 { 0 } else { one.frame }
+        expect heard[i - 9..i].all(other => not other.is_open and other.frame == held)
+        expect one.ms - heard[i - 9].ms >= 898
+      }
+    }
+
+    ending = heard.last_items(6)
+    expect ending.all(one => not one.is_open and one.frame == ending[0].frame)
+    expect ending[5].ms - ending[0].ms >= 500
   })
 }
