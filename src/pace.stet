@@ -46,13 +46,18 @@ pub fn time_to_move(lamps: [Lamp], rate: Rate, from: [Setting], to: [Setting]) -
 }
 
 pub data Pace {
-  sent: MonotonicTime = MonotonicTime.distant_past(),     // When the latest sending was done.
+  sent: MonotonicTime = MonotonicTime.distant_past(),     // When the latest sending went.
   settled: MonotonicTime = MonotonicTime.distant_past(),  // When the lamps will have obeyed it.
+  quickest: Duration? = none,                             // Of the sendings so far.
 }
 
-// The lamps only begin on a sending when they've finished with the one before.
-pub fn Pace.after(self, now: MonotonicTime, work: Duration) -> Pace {
-  Pace { sent: now, settled: max(@settled, now) + work }
+// `work` is the time that the lamps need, once they've finished with the sending before.
+pub fn Pace.after(self, began: MonotonicTime, ended: MonotonicTime, work: Duration) -> Pace {
+  // Hundreds of packets take a good part of a frame, so a sending is timed from its start. But if
+  // it was held up on the way, its last packets were that much later.
+  sent = max(began, ended - (@quickest else 0s))
+  took = ended - began
+  Pace { sent, settled: max(@settled, sent) + work, quickest: min(@quickest else took, took) }
 }
 
 // With nothing due, the next sending just waits for the lamps.

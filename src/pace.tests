@@ -6,10 +6,11 @@ fn lateness(step: Int) -> List<Duration> {
   (lamp, start) = (lamp_of("at 0,0 {head}"), Clock.monotonic())
   from = Setting { pan: 0, tilt: 0, is_open: false }
   work = time_to_move([lamp], 25, [from], [Setting { ..from, pan: step }])
-  var pace = Pace {}.after(start + 400ms, work), late: List<Duration> = [400ms]
+  var pace = Pace {}.after(start + 400ms, start + 400ms, work), late: List<Duration> = [400ms]
   for frame in 1..1000 {
     due = start + 40ms * frame
-    pace = pace.after(pace.next(due, 25) + 1ms, work)
+    woke = pace.next(due, 25) + 1ms
+    pace = pace.after(woke, woke, work)
     late.push(pace.sent - due)
   }
 
@@ -33,4 +34,13 @@ test "a shutter takes a frame, and the slowest lamp sets the time" {
   expect time_to_move(lamps, 25, [still, still], moved) == 20ms
   expect time_to_move(lamps, 25, [still, still], [still, Setting { ..still, is_open: true }])
     == 40ms
+}
+
+test "a sending that always takes long doesn't delay the next, and one that's held up does" {
+  start = Clock.monotonic()
+  var pace = Pace {}.after(start, start + 15ms, 0s)
+  pace = pace.after(start + 80ms, start + 95ms, 0s)
+  expect pace.next(start + 120ms, 25) == start + 120ms
+  pace = pace.after(start + 120ms, start + 335ms, 0s)
+  expect pace.next(start + 160ms, 25) == start + 320ms + 36ms
 }

@@ -82,7 +82,7 @@ fn closed(frame: [Setting]) -> List<Setting> {
 data Desk { show: read Show, socket: read net.Socket }
 
 fn Desk.send(self, sending: Sending, planned: [Setting]) {
-  (before, rate) = (Stage.stand(), @show.rate)
+  (began, before, rate) = (Clock.monotonic(), Stage.stand(), @show.rate)
   (frame, work) = match sending {
     :planned(_) => (copy planned, time_to_move(@show.lamps, rate, before.frame, planned))
     :closed(_) => (closed(planned), part_of_frame(1, 1, rate))
@@ -94,7 +94,7 @@ fn Desk.send(self, sending: Sending, planned: [Setting]) {
     if Udp.write(@socket, packet) is :refused { _ = Udp.write(@socket, packet) }
   }
 
-  pace = before.pace.after(Clock.monotonic(), work)
+  pace = before.pace.after(began, Clock.monotonic(), work)
   Stage.move_to(Stand { tick: sending.tick(), frame, sequence, pace })
 }
 
