@@ -5,5 +5,5 @@ limits src/main.stet
   may read args
   may edit $--out
   may connect to args, $--to:6454
-  only src/main, test/judged may use files
-  only src/main, src/play may use network
+  only src/main, test/judged, test/wire may use files
+  only src/main, src/play, test/wire may use network

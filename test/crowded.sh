@@ -14,3 +14,11 @@ expect_plan() {
 expect_plan 24 600 4 '4143585750 12600187'
 expect_plan 16 750 5 '1689679018 14525623'
 expect_plan 12 900 6 '3577675013 15995727'
+
+# With a universe for each lamp, the plan is the same, and dmx prints all five hours of it.
+awk '{ print } /^lamp/ {
+  print "patch", $2, "universe", 32767 - n++, "address 1 pan 1,2 -270..270 tilt 3,4 -125..125 shutter 5 closed 0 open 255"
+}' evening.show > patched.show
+"$PROGRAM" plan patched.show --out patched > report
+diff -r plan patched
+[ "$("$PROGRAM" dmx patched.show | wc -l)" -eq "$("$PROGRAM" frames plan/frames.bin | wc -l)" ]

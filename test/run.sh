@@ -28,9 +28,28 @@ expect_text plan/timeline.svg '>Fountain<'
 expect_exit 0 "$PROGRAM" frames plan/frames.bin
 [ "$(wc -l < out)" -eq 4604 ]
 
+# dmx has the same frames, and six channels for each of the six lamps.
+cut -d, -f1 out | tail -n +2 > times
+expect_exit 0 "$PROGRAM" dmx "$(dirname "$0")/../examples/square.show"
+cut -d, -f1 out | tail -n +2 | cmp - times
+[ "$(head -n 1 out | tr , '\n' | wc -l)" -eq 37 ]
+
 head -c 1000 plan/frames.bin > short.bin
 expect_exit 1 "$PROGRAM" frames short.bin
 expect_text err 'the checksum is wrong'
 
 expect_exit 2 "$PROGRAM" plan missing
 expect_text err 'no such file or folder'
+
+# The limits allow the default port. Nothing needs to listen there.
+cat > short.show <<'END'
+rate 10
+lamp Gate at 0,0 height 10 facing 0 pan -100..100 speed 1000 tilt 0..100 speed 300 beam 6
+patch Gate universe 0 address 101 pan 1,2 -270..270 tilt 3,4 -125..125 shutter 6 closed 0 open 255
+route Singer height 0
+20:00:00 0,-10
+20:00:01 0,-10
+END
+expect_exit 0 "$PROGRAM" play short.show --to 127.0.0.1 < /dev/null
+expect_text out 'ready after 0.900 s'
+expect_text out 'done'
