@@ -134,6 +134,9 @@ fn Desk.close_shutters(self) {
 
 // Repeats the closed frame for half a second, in case some of its packets are lost.
 fn Desk.linger(self) {
+  claim Desk.send called
+  claim before Desk.send(_, sending, _) { sending is :closed(_) }
+
   for _ in 0..@show.rate.ceil_div(2) {
     sleep_until(Stage.stand().pace.settled)
     @close_shutters()
@@ -147,6 +150,10 @@ fn Desk.stop(self) {
 }
 
 fn Desk.run(self, frames: Reader, signals: SignalQueue) -> SignalKind? {
+  // Whether it returns or fails, it ends with the closed frame, and doesn't play on after that.
+  claim Desk.linger called
+  claim before Desk.perform(_, _, _) { not Desk.linger called }
+
   var signal = tasks.isolated(
     () => tasks.cancel_when(() => @perform(frames, signals), listen_for_cue)
   ) catch e {

@@ -92,7 +92,7 @@ pub fn Player.next(edit self, now: MonotonicTime, is_cued: Bool) -> (Sending, Ne
 
   // A shutter is only open straight after the frame before, or after a whole lead-in.
   claim if result.0 is :planned(tick) {
-    (old @sent).last() == :planned(tick - 1)
+    ((old @sent).last() is some(:planned(before)) and before + 1 == tick)
       or has_held(old @sent, tick, @lead_in)
       or (tick == @span.first + 1 and has_held(old @sent, @span.first, @lead_in))
   }
