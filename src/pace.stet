@@ -60,11 +60,11 @@ pub fn Pace.after(self, began: MonotonicTime, ended: MonotonicTime, work: Durati
   Pace { sent, settled: max(@settled, sent) + work, quickest: min(@quickest else took, took) }
 }
 
-// With nothing due, the next sending just waits for the lamps.
+// With nothing due there's nothing to catch up, so the next sending waits for a whole frame.
 pub fn Pace.next(self, due: MonotonicTime?, rate: Rate) -> MonotonicTime {
   claim result >= @settled - 2ms
   claim if due is some(time) { result >= time and result >= @sent + 900ms / rate }
 
-  time = due else return @settled
+  time = due else return max(@settled, @sent + part_of_frame(1, 1, rate))
   max(time, max(@sent + part_of_frame(9, 10, rate), @settled - timer_error))
 }

@@ -138,7 +138,7 @@ fn Desk.linger(self) {
   claim before Desk.send(_, sending, _) { sending is :closed(_) }
 
   for _ in 0..@show.rate.ceil_div(2) {
-    sleep_until(Stage.stand().pace.settled)
+    sleep_until(Stage.stand().pace.next(none, @show.rate))
     @close_shutters()
   }
 }

@@ -227,6 +227,18 @@ test "a signal in a blackout or in the ending still stops it" with scenarios {
   })
 }
 
+test "the ending lasts half a second, even if the last frame has nothing to close" with scenarios {
+  with_player(walk, process => {
+    process.close_input()
+    wait(5050ms)
+    main_host().pause(900ms)
+    expect_end(process, 0, "ready after 0.900 s\nblackout 20:00:04.100 to 20:00:06.100\ndone\n")
+    heard = sendings()
+    expect story(heard) == "(0)x9 1-42 (42)x1 (61)x15"
+    expect heard.last_items(6).map(one => one.ms) == [7000, 7100, 7200, 7300, 7400, 7500]
+  })
+}
+
 test "a reader that goes away doesn't stop the show" with scenarios {
   with_player(walk, process => {
     process.close_output()
