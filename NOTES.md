@@ -1,11 +1,10 @@
 # Notes
 
 ## Open questions
-- May a late show turn a motor faster than its speed? Frames that are 0.9 of a frame apart would ask
-  11% too much of one at full speed, and a lamp could open before it had arrived. So rule 2 is kept:
-  `play` catches up only as far as the motors and shutters have time to spare.
-- "The old rules allow for this rounding" is taken to mean that rules 1 to 4 are about the planned
-  angles. A motor may be half a value from its angle, which is at most 0.011 degrees.
+- Should a part that starts or ends on a lit frame repeat that frame lit? It would sweep open beams
+  across the square in the lead-in, light a spot before its performer is there in the wait, and leave
+  lamps on at the end. So rules 3, 4, 7 and 8 are kept: the repeats have every shutter closed. A lit
+  first frame is played once when the cue comes, and a lit last frame is closed a frame after it's played.
 
 ## Rules that must always hold
 1. No lamp is turned past its range, and no lit lamp touches an end stop.
@@ -19,6 +18,8 @@
    lead-in to it.
 8. However `play` ends, unless it's killed outright, it leaves every shutter closed.
 9. No two lamps share a channel, and `play` sends the values that `dmx` prints.
+10. A part keeps the whole show's plan: the same lamps follow the same performers at the same times.
+11. No frame from outside the part is printed or sent.
 
 ## Other rules
 - A lamp is taken to reach its full speed within one frame. If the real motors can't, give lower
@@ -50,6 +51,8 @@
   are each at least 1, and it can't use one channel twice.
 - A line that's typed during the first lead-in starts the show as soon as that's over. Standard input
   that can't be read counts as ended. Lateness before the start doesn't cause a blackout.
+- Rules 1 to 4 are about the planned angles. A motor may be half a DMX value from its angle.
+- A late show catches up only as far as the motors and shutters have time to spare.
 - A late frame isn't followed until its motors and shutters have had their time, less 2 ms for the
   timer's error. A lead-in isn't hurried either.
 - A blackout gives the shutters a whole frame to close, and then rejoins at the first frame that a
@@ -60,3 +63,5 @@
   plus the signal's number. A second signal doesn't cut the ending short.
 - Output that's blocked or lost doesn't hold up or stop the show. Lost output exits 2 afterward.
 - A host that can't be found or has no route is a bad `--to`.
+- `--from` and `--until` take the hour 48 too, since a show's last two frames can fall in it.
+- If both are outside the show, the message names `--from`. A mistake in the show is reported first.
