@@ -2,7 +2,7 @@
 import ./clock { time_text }
 import ./frames { Reader }
 import ./patches { Patches }
-import ./show { Show }
+import ./show { Show, Span }
 import ./show_file { Mistake }
 
 // The most frames that a DMX line carries in a second.
@@ -26,11 +26,12 @@ pub fn check_playable(show: Show) fails Mistake {
   }
 }
 
-// Passes on the heading, and then a row for each frame.
-pub fn csv<E>(patches: Patches, frames: Reader, add: fn([u8]) fails E) {
+// Passes on the heading, and then a row for each frame of the part.
+pub fn csv<E>(patches: Patches, frames: Reader, part: Span, add: fn([u8]) fails E) {
   columns = patches.outlets.entry_list().sorted_by(entry => (entry.key.universe, entry.key.number))
   add("time{columns.map(column => ",{column.key}").join("")}\n")
   frames.play((tick, frame) => {
+    if not part.has(tick) { return }
     var row = time_text(tick, frames.header.rate)
     for column in columns {
       row.push(',')

@@ -7,10 +7,11 @@ import net
 import settings
 import system
 import tasks
-import ./clock { Time }
+import ./clock { FrameTime, Time }
 import ./darkness { darkness_by_lamp }
 import ./dmx
 import ./frames { Damage, Reader }
+import ./parts { BadPart, part_of }
 import ./plan { plan }
 import ./play { play }
 import ./report
@@ -24,7 +25,7 @@ import ./timeline { curve_ticks, timeline }
 type Command =
   | plan(show: cli.File, Plan)  // plan a show, and print its unlit moments
   | frames(file: cli.File)      // print a control frames file as CSV
-  | dmx(show: cli.File)         // plan a show, and print its DMX values as CSV
+  | dmx(show: cli.File, Dmx)    // plan a show, and print its DMX values as CSV
   | play(show: cli.File, Play)  // plan a show, and send it to the lamps over Art-Net
 
 data Plan {
@@ -32,12 +33,18 @@ data Plan {
   at: List<Time>,  // draw this moment in the storyboard, in place of the usual twelve
 } where at.is_empty() or out is not none, "--at needs --out"
 
+data Dmx {
+  from: FrameTime?,   // start at this frame, and not the show's first
+  until: FrameTime?,  // end at this frame, and not the show's last
+}
+
 data Play {
   to: cli.Setting,  // send to this host, at port 6454 unless another is given
 }
 
 Command is cli.Cli
 Plan is cli.Cli { out as "-o --out DIR", at as "--at TIME" }
+Dmx is cli.Cli { from as "--from TIME", until as "--until TIME" }
 Play is cli.Cli { to as "--to HOST[:PORT]" }
 
 type Misuse = would_overwrite(Text) | outside_show(Time) | bad_host | no_route
@@ -128,11 +135,12 @@ fn read_playable(show_path: Path) -> Show {
   show
 }
 
-fn print_dmx(show_path: Path) {
+fn print_dmx(show_path: Path, options: Dmx) {
   show = read_playable(show_path)
+  part = part_of(show.frames(), show.rate, options.from, options.until)
   file = frames_for(show)
   reader = Reader(file)
-  io.with_stdout(add => dmx.csv(show.patches, reader, add))
+  io.with_stdout(add => dmx.csv(show.patches, reader, part, add))
 }
 
 fn connect(options: Play) -> net.Socket {
@@ -154,7 +162,7 @@ fn run(command: Command) -> u8 {
   match command {
     :plan(show, options) => plan_show(show.path(), options)
     :frames(file) => print_frames(file.path())
-    :dmx(show) => print_dmx(show.path())
+    :dmx(show, options) => print_dmx(show.path(), options)
     :play(show, options) => return play_show(show.path(), options)
   }
 
@@ -175,6 +183,7 @@ fn main() -> u8 {
       Misuse(:outside_show(time)) => stop(2, "--at {time} is outside the show")
       Misuse(:bad_host) => stop(2, "--to must be HOST or HOST:PORT")
       Misuse(:no_route) => stop(2, "the host in --to can't be found or reached")
+      BadPart(bad) => stop(2, "{bad}")
       io.Error(error) => stop(2, "{error}")
       tasks.StopReport(report) => stop(101, "{report}")
     }

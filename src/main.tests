@@ -200,3 +200,115 @@ test "play carries on though nothing listens" with scenarios {
       == CommandResult { stdout: "ready after 0.900 s\ndone\n" }
   })
 }
+
+const three_acts = """
+  rate 2
+  lamp Gate at 0,0 height 10 facing 0 pan -100..100 speed 540 tilt 0..100 speed 250 beam 6
+  patch Gate universe 0 address 1 pan 1,2 -270..270 tilt 3,4 -125..125 shutter 5 closed 0 open 255
+  route Singer height 0
+  20:00:00 0,-10
+  20:00:01 0,-10
+  route Dragon height 0
+  20:30:00 10,0
+  20:30:01 10,0
+  route Stilts height 0
+  21:00:00 0,10
+  21:00:01 0,10
+  """
+
+test "dmx prints just the part, with the moves that the whole plan makes in it" with scenarios {
+  with_tool(() => {
+    expect run_on(three_acts, "dmx a.show --from 20:59:59") == CommandResult {
+      stdout: """
+        time,0/1,0/2,0/3,0/4,0/5
+        20:59:59.000,170,170,174,20,0
+        20:59:59.500,170,170,174,20,0
+        21:00:00.000,170,170,174,20,255
+        21:00:00.500,170,170,174,20,255
+        21:00:01.000,170,170,174,20,255
+        21:00:01.500,170,170,174,20,0
+
+        """,
+    }
+
+    expect run_on(three_acts, "dmx a.show --until 20:00:02.5") == CommandResult {
+      stdout: """
+        time,0/1,0/2,0/3,0/4,0/5
+        19:59:59.500,85,85,174,20,0
+        20:00:00.000,85,85,174,20,255
+        20:00:00.500,85,85,174,20,255
+        20:00:01.000,85,85,174,20,255
+        20:00:01.500,85,85,174,20,0
+        20:00:02.000,128,0,174,20,0
+        20:00:02.500,128,0,174,20,0
+
+        """,
+    }
+
+    expect run_on(three_acts, "dmx a.show --from 20:29:59.25 --until 20:30:02.249")
+      == CommandResult {
+        stdout: """
+          time,0/1,0/2,0/3,0/4,0/5
+          20:29:59.500,128,0,174,20,0
+          20:30:00.000,128,0,174,20,255
+          20:30:00.500,128,0,174,20,255
+          20:30:01.000,128,0,174,20,255
+          20:30:01.500,128,0,174,20,0
+          20:30:02.000,170,170,174,20,0
+
+          """,
+      }
+  })
+}
+
+test "any two times that dmx prints give the rows from the one to the other" with scenarios {
+  // The frames may start before 0:00:00, which can't be named, or go on to 48:00:01.
+  (rate, start, end) =
+    each((3, "20:00:00", "20:00:01"), (44, "0:00:00", "0:00:00.1"), (1, "47:59:57", "47:59:59.999"))
+  lamp = one_lamp.cut_text("20:00:00").0.replace("rate 1", "rate {rate}")
+  with_tool(() => {
+    whole = run_on("{lamp}{start} 10,0\n{end} 10,1", "dmx a.show").stdout
+    (heading, rows) = (whole.lines()[0], whole.lines()[1..])
+    expect rows.size >= 6
+    for last in 1..rows.size {
+      for first in 0..last {
+        (from, until) = (rows[first].cut(',').0, rows[last].cut(',').0)
+        options = if from.starts_with("-") { "" } else { "--from {from}" }
+        expect run_command("dmx a.show {options} --until {until}")
+          == CommandResult { stdout: "{heading}\n{rows[first..=last].join("\n")}\n" }
+      }
+    }
+  })
+}
+
+const unreadable = "must be the time of a frame, such as 20:00:04.100"
+const too_soon = "--until must be at least a frame after the part's first"
+
+const bad_parts: List<(Text, Text)> = [
+  ("--until 21:00:01.75", "--until 21:00:01.750 is outside the show's frames"),
+  ("--until 19:59:59.249", "--until 19:59:59.249 is outside the show's frames"),
+  ("--from 19:59:59.249 --until 20:30:00", "--from 19:59:59.249 is outside the show's frames"),
+  ("--from 48:00:00 --until 20:30:00", "--from 48:00:00.000 is outside the show's frames"),
+  ("--from 21:00:01.5", "--from must be at least a frame before the show's last"),
+  ("--from 21:00:01.5 --until 21:00:01.5", too_soon),
+  ("--from 20:10:00 --until 20:10:00.2", too_soon),
+  ("--from 20:10:00 --until 20:09:00", too_soon),
+  ("--until 19:59:59.5", too_soon),
+]
+
+test "a bad part is refused, with the option's name" with scenarios {
+  command = "dmx a.show"
+  with_tool(() => {
+    for (options, message) in bad_parts {
+      expect run_on(three_acts, "{command} {options}") == refusal(2, message)
+    }
+
+    for option in ["--from", "--until"] {
+      for time in ["soon", "20:10", "20:10:00.0001", "49:00:00", "-0:00:00.500"] {
+        result = run_on(three_acts, "{command} {option} {time}")
+        expect result is CommandResult { exit_code: 2, stdout: "", .. }
+        expect result.stderr.contains("{option} {unreadable}")
+      }
+    }
+  })
+}

@@ -46,15 +46,9 @@ pub data Rig {
   page_size: Int = 100_000,  // In settings.
 }
 
-// The show begins and ends with a frame in which every shutter is closed.
 pub fn Rig.header(self) -> Header {
-  span = @show.span()
-  Header {
-    rate: @show.rate,
-    first: span.first - 1,
-    last: span.last + 1,
-    lamps: @show.lamps.map(lamp => lamp.name),
-  }
+  Span { first, last } = @show.frames()
+  Header { rate: @show.rate, first, last, lamps: @show.lamps.map(lamp => lamp.name) }
 }
 
 fn Rig.run_page(self, span: Span, states: [State]) -> Take {

@@ -182,3 +182,9 @@ pub fn Show.span(self) -> Span {
 
   whole
 }
+
+// The show begins and ends with a frame in which every shutter is closed.
+pub fn Show.frames(self) -> Span {
+  span = @span()
+  Span { first: span.first - 1, last: span.last + 1 }
+}
