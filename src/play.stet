@@ -110,7 +110,7 @@ fn Desk.tell(self, news: News?, lead_in: Int) {
 // Plays up to the last frame, or returns the signal that came first.
 fn Desk.perform(self, frames: Reader, signals: SignalQueue) -> SignalKind? {
   span = Span { first: frames.header.first, last: frames.header.last }
-  var playing = Player(@show.rate, span, lead_in(@show)), reel = Reel(frames)
+  var playing = Player(@show.rate, span, lead_in(@show), starts_lit: false), reel = Reel(frames)
   while not playing.is_over() {
     time = Stage.stand().pace.next(playing.due(), @show.rate)
     (_, signal) = tasks.race(() => sleep_until(time), () => signals.next())

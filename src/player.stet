@@ -43,16 +43,17 @@ spec fn has_held(sent: [Sending], tick: Int, count: Int) -> Bool {
 pub type Player {
   rate: Rate,
   span: Span,
+  opening: Int,  // The frame that the cue plays.
   pub readonly lead_in: Int,
   phase: Phase = :leading_in,
   tick: Int,      // Where the lamps stand.
   held: Int = 0,  // How much of a lead-in has been sent.
-  // The show's clock reads `span.first + 1` at the start, and `slot` when the next sending is due.
+  // The show's clock reads `opening` at the start, and `slot` when the next sending is due.
   start: MonotonicTime = MonotonicTime.distant_future(),
   slot: Int,
   sent: ProofOnly<List<Sending>> = proof_only([]),
 }
-  claim @lead_in >= 1
+  claim @lead_in >= 1 and @span.first <= @opening <= @span.first + 1
   claim match @phase {
     :leading_in => @tick == @span.first and has_held(@sent, @tick, @held)
     :waiting => @tick == @span.first and has_held(@sent, @tick, @lead_in)
@@ -60,11 +61,14 @@ pub type Player {
     :dark(_, rejoin) => @sent.last() == :closed(@tick) and has_held(@sent, rejoin, @held)
   }
 
-pub fn Player.new(rate: Rate, span: Span, lead_in: Int) -> Player {
+// `starts_lit` says that the first frame has an open shutter. It's led in closed all the same, so
+// it still has to be played, or that shutter would open while its lamp moved to the second frame.
+pub fn Player.new(rate: Rate, span: Span, lead_in: Int, starts_lit: Bool) -> Player {
   require lead_in >= 1
   claim result.sent == [] and result.span == span and result.lead_in == lead_in
 
-  Player { rate, span, lead_in, tick: span.first, slot: span.first + 1 }
+  opening = if starts_lit { span.first } else { span.first + 1 }
+  Player { rate, span, opening, lead_in, tick: span.first, slot: opening }
 }
 
 pub fn Player.is_over(self) -> Bool { @phase is :playing and @tick == @span.last }
@@ -72,12 +76,12 @@ pub fn Player.is_over(self) -> Bool { @phase is :playing and @tick == @span.last
 // Returns none until the show has started.
 pub fn Player.due(self) -> MonotonicTime? {
   if @phase is :leading_in | :waiting { return none }
-  @start + 1s * (@slot - @span.first - 1) / @rate
+  @start + 1s * (@slot - @opening) / @rate
 }
 
 // The first slot that isn't due before this time.
 fn Player.slot_from(self, time: MonotonicTime) -> Int {
-  @span.first + 1 + ((time - @start).micros() * @rate).ceil_div(1_000_000)
+  @opening + ((time - @start).micros() * @rate).ceil_div(1_000_000)
 }
 
 // The blackout that's under way, as far as it has got.
@@ -111,7 +115,7 @@ pub fn Player.next(edit self, now: MonotonicTime, is_cued: Bool) -> (Sending, Ne
       if @phase is :leading_in { news = :ready }
       @phase = if is_cued { :playing } else { :waiting }
       if is_cued {
-        (sending, @start, @slot) = (:planned(@tick + 1), now, @span.first + 2)
+        (sending, @start, @slot) = (:planned(@opening), now, @opening + 1)
       }
     }
     :playing | :dark(_, _) if is_late => {

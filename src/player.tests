@@ -2,8 +2,8 @@ import ./helpers { show_of }
 
 // Plays the ticks 0 to 20, at 10 a second with a lead-in of 3. Each sending goes when it's due, but
 // for the stalls, which are by its position. A closed frame is written in brackets.
-fn played(cued_at: Int, stalls: [(Int, Duration)]) -> Text {
-  var player = Player(10, Span { first: 0, last: 20 }, 3)
+fn played(cued_at: Int, stalls: [(Int, Duration)], starts_lit: Bool = false) -> Text {
+  var player = Player(10, Span { first: 0, last: 20 }, 3, starts_lit)
   var now = Clock.monotonic(), words = List<Text>(), count = 0
   while not player.is_over() {
     now = max(now, player.due() else now + 100ms)
@@ -25,6 +25,15 @@ fn ticks(first: Int, last: Int) -> Text {
 test "the first frame is held for the lead-in, and then until the cue, however late that is" {
   expect played(0, []) == "(0) (0) (0) ready {ticks(1, 20)}"
   expect played(5, [(1, 1h), (4, 1h), (5, 1h)]) == "(0) (0) (0) ready (0) (0) {ticks(1, 20)}"
+}
+
+test "a lit first frame is held closed too, and the cue plays it and starts the clock" {
+  expect played(5, [], starts_lit: true) == "(0) (0) (0) ready (0) (0) {ticks(0, 20)}"
+  expect played(0, [(4, 500ms)], starts_lit: true) == "(0) (0) (0) ready {ticks(0, 20)}"
+
+  // Frame 1 comes just after 6 was due. So the shutters have until 8, and the lead-in until 11.
+  expect played(0, [(4, 500ms + 1us)], starts_lit: true)
+    == "(0) (0) (0) ready 0 (0) (11) (11) (11) blackout:0:11 {ticks(11, 20)}"
 }
 
 test "a frame that's half a second late is played, and a later one is a blackout" {
