@@ -39,13 +39,18 @@ data Dmx {
 }
 
 data Play {
-  to: cli.Setting,  // send to this host, at port 6454 unless another is given
+  to: cli.Setting,    // send to this host, at port 6454 unless another is given
+  from: FrameTime?,   // start at this frame, and not the show's first
+  until: FrameTime?,  // end at this frame, and not the show's last
 }
 
 Command is cli.Cli
 Plan is cli.Cli { out as "-o --out DIR", at as "--at TIME" }
 Dmx is cli.Cli { from as "--from TIME", until as "--until TIME" }
-Play is cli.Cli { to as "--to HOST[:PORT]" }
+
+Play is cli.Cli {
+  to as "--to HOST[:PORT]", from as "--from TIME", until as "--until TIME"
+}
 
 type Misuse = would_overwrite(Text) | outside_show(Time) | bad_host | no_route
 
@@ -154,8 +159,9 @@ fn connect(options: Play) -> net.Socket {
 fn play_show(show_path: Path, options: Play) -> u8 {
   socket = connect(options)
   show = read_playable(show_path)
+  part = part_of(show.frames(), show.rate, options.from, options.until)
   file = frames_for(show)
-  if play(show, Reader(file), socket) is some(signal) { signal.exit_code() } else { 0 }
+  if play(show, Reader(file), part, socket) is some(signal) { signal.exit_code() } else { 0 }
 }
 
 fn run(command: Command) -> u8 {

@@ -297,7 +297,7 @@ const bad_parts: List<(Text, Text)> = [
 ]
 
 test "a bad part is refused, with the option's name" with scenarios {
-  command = "dmx a.show"
+  command = each("dmx a.show", "play a.show --to 127.0.0.1:46454")
   with_tool(() => {
     for (options, message) in bad_parts {
       expect run_on(three_acts, "{command} {options}") == refusal(2, message)
@@ -310,5 +310,13 @@ test "a bad part is refused, with the option's name" with scenarios {
         expect result.stderr.contains("{option} {unreadable}")
       }
     }
+  })
+}
+
+test "play plays a part, with the whole show's lead-in" with scenarios {
+  options = each("--from 20:59:59", "--from 19:59:59.500 --until 20:00:02")
+  with_tool(() => {
+    expect run_on(three_acts, "play a.show --to 127.0.0.1:46454 {options}")
+      == CommandResult { stdout: "ready after 1.000 s\ndone\n" }
   })
 }

@@ -71,6 +71,14 @@ fn listen_for_cue() {
 
 fn sleep_until(time: MonotonicTime) { _ = Timer.sleep(max(time - Clock.monotonic(), 0s)) }
 
+// Returns early with a signal, if one comes.
+fn wait_until(time: MonotonicTime, signals: SignalQueue) -> SignalKind? {
+  (_, signal) = tasks.race(() => sleep_until(time), () => signals.next())
+  signal
+}
+
+fn is_lit(frame: [Setting]) -> Bool { frame.any(setting => setting.is_open) }
+
 fn closed(frame: [Setting]) -> List<Setting> {
   claim result.size == frame.size and every i, setting in result {
     setting.pan == frame[i].pan and setting.tilt == frame[i].tilt and not setting.is_open
@@ -79,7 +87,7 @@ fn closed(frame: [Setting]) -> List<Setting> {
   frame.map(setting => Setting { ..setting, is_open: false })
 }
 
-data Desk { show: read Show, socket: read net.Socket }
+data Desk { show: read Show, part: Span, socket: read net.Socket }
 
 fn Desk.send(self, sending: Sending, planned: [Setting]) {
   (began, before, rate) = (Clock.monotonic(), Stage.stand(), @show.rate)
@@ -107,14 +115,13 @@ fn Desk.tell(self, news: News?, lead_in: Int) {
   }
 }
 
-// Plays up to the last frame, or returns the signal that came first.
-fn Desk.perform(self, frames: Reader, signals: SignalQueue) -> SignalKind? {
-  span = Span { first: frames.header.first, last: frames.header.last }
-  var playing = Player(@show.rate, span, lead_in(@show), starts_lit: false), reel = Reel(frames)
+// Plays the part and leaves its last frame closed, or returns the signal that came first.
+fn Desk.perform(self, take reel: Reel, signals: SignalQueue) -> SignalKind? {
+  starts_lit = is_lit(reel.wind_to(@part.first))
+  var playing = Player(@show.rate, @part, lead_in(@show), starts_lit)
   while not playing.is_over() {
     time = Stage.stand().pace.next(playing.due(), @show.rate)
-    (_, signal) = tasks.race(() => sleep_until(time), () => signals.next())
-    if signal is not none {
+    if wait_until(time, signals) is some(signal) {
       @tell(playing.blackout(), playing.lead_in)
       return signal
     }
@@ -122,6 +129,12 @@ fn Desk.perform(self, frames: Reader, signals: SignalQueue) -> SignalKind? {
     (sending, news) = playing.next(Clock.monotonic(), Stage.is_cued())
     @send(sending, reel.wind_to(sending.tick()))
     @tell(news, playing.lead_in)
+  }
+
+  last = Stage.stand()
+  if is_lit(last.frame) {
+    if wait_until(last.pace.next(none, @show.rate), signals) is some(signal) { return signal }
+    @close_shutters()
   }
 
   none
@@ -149,13 +162,13 @@ fn Desk.stop(self) {
   @linger()
 }
 
-fn Desk.run(self, frames: Reader, signals: SignalQueue) -> SignalKind? {
+fn Desk.run(self, reel: Reel, signals: SignalQueue) -> SignalKind? {
   // Whether it returns or fails, it ends with the closed frame, and doesn't play on after that.
   claim Desk.linger called
   claim before Desk.perform(_, _, _) { not Desk.linger called }
 
   var signal = tasks.isolated(
-    () => tasks.cancel_when(() => @perform(frames, signals), listen_for_cue)
+    () => tasks.cancel_when(() => @perform(reel, signals), listen_for_cue)
   ) catch e {
     @stop()
     fail e
@@ -172,12 +185,13 @@ fn Desk.run(self, frames: Reader, signals: SignalQueue) -> SignalKind? {
 
 // Returns the signal that stopped it, if one did. Signals are queued, and not left to cancel the
 // work, so that none can cut a frame or the ending short.
-pub fn play(show: Show, frames: Reader, socket: net.Socket) -> SignalKind? {
+pub fn play(show: Show, frames: Reader, part: Span, socket: net.Socket) -> SignalKind? {
   var reel = Reel(frames)
-  first = Stand { tick: frames.header.first, frame: reel.wind_to(frames.header.first) }
+  first = Stand { tick: part.first, frame: reel.wind_to(part.first) }
   with Stage = StageState { latest: first }, Lines = queue.Queue<Text>.new(Size.largest()) {
     (signal, lost) = tasks.all(() => {
-      signal = sockets.receive_signals(stops, signals => Desk { show, socket }.run(frames, signals))
+      desk = Desk { show, part, socket }
+      signal = sockets.receive_signals(stops, signals => desk.run(reel, signals))
       queue.close(lines)
       signal
     }, print_lines)

@@ -68,13 +68,15 @@ fn shut(frame: [u8]) -> List<u8> {
 // A sending, with the position of its frame. One that's closed has the first that it could be.
 data Heard { ms: Int, frame: Int, is_open: Bool }
 
-// Expects every sending to have the right headers, and the values of one of `dmx`'s frames.
-fn sendings() -> List<Heard> {
+// Expects every sending to have the right headers, and the values of one of `dmx`'s frames. If
+// `play` was run twice, `restart` is the position of the second run's first sending.
+fn sendings(restart: Int = 0) -> List<Heard> {
   (frames, packets) = (printed_frames(), Node.heard())
   expect packets.size % 2 == 0
   List.filled_by(packets.size / 2, i => {
     (low, high) = (packets[2 * i].bytes, packets[2 * i + 1].bytes)
-    start = concat(["Art-Net", [0, 0, 0x50, 0, 14, u8(i % 255 + 1), 0]])
+    in_run = if i < restart { i } else { i - restart }
+    start = concat(["Art-Net", [0, 0, 0x50, 0, 14, u8(in_run % 255 + 1), 0]])
     expect low[..18] == start + [2, 0, 2, 0] and high[..18] == start + [44, 1, 2, 0]
     values = concat([low[18..], high[18..]])
     is_open = values != shut(values)
@@ -106,11 +108,13 @@ fn story(heard: [Heard]) -> Text {
   words.join(" ")
 }
 
-fn with_player(show: Str, scene: fn(HostProcess)) {
+fn with_part(show: Str, options: Str, scene: fn(HostProcess)) {
   scenarios.run(main.main, autostart: false, files: [("a.show", show)], beside: listen, () => {
-    scene(start_command("play a.show --to 127.0.0.1"))
+    scene(start_command("play a.show --to 127.0.0.1 {options}"))
   })
 }
+
+fn with_player(show: Str, scene: fn(HostProcess)) { with_part(show, "", scene) }
 
 fn expect_end(process: HostProcess, exit_code: Int, printed: Str) {
   expect process.wait_for_exit(1h) == exit_code
@@ -160,10 +164,16 @@ test "a signal closes the shutters where they stand, and more don't cut that sho
   })
 }
 
-test "it sends nothing for a bad --to, a lamp with no patch or a rate over 44" with scenarios {
+test "it sends nothing for a bad --to or part, a lamp with no patch or a rate over 44"
+    with scenarios {
   scenarios.run(main.main, autostart: false, files: [("a.show", walk)], beside: listen, () => {
     for to in ["", "--to", "--to :6454", "--to 127.0.0.1:", "--to 127.0.0.1:0", "--to a:65536"] {
       expect run_command("play a.show {to}") is CommandResult { exit_code: 2, stdout: "", .. }
+    }
+
+    for part in ["--from 20:00", "--until 20:00:06.15", "--from 20:00:02 --until 20:00:02"] {
+      expect run_command("play a.show --to 127.0.0.1 {part}")
+        is CommandResult { exit_code: 2, stdout: "", .. }
     }
 
     for (right, wrong, message) in [
@@ -248,6 +258,74 @@ test "a reader that goes away doesn't stop the show" with scenarios {
   })
 }
 
+// The frames 21 to 41, which are all lit.
+const middle = "--from 20:00:02 --until 20:00:04"
+
+test "a part is led in and left closed, even where it starts or ends lit" with scenarios {
+  (options, sent, count) = each(
+    (middle, "(21)x9 21-41 (41)x6", 36),
+    ("--from 20:00:05.9", "(60)x9 60-61 (61)x6", 17),
+    ("--from 20:00:00 --until 20:00:00.1", "(0)x9 1-2 (2)x6", 17),
+    ("--until 20:00:00", "(0)x9 1-1 (0)x6", 16),
+  )
+  with_part(walk, options, process => {
+    process.close_input()
+    expect_end(process, 0, "ready after 0.900 s\ndone\n")
+    heard = sendings()
+    expect story(heard) == sent
+    expect heard.map(one => one.ms) == List.filled_by(count, i => 100 * i)
+  })
+}
+
+test "a part that starts lit stays closed through the wait" with scenarios {
+  with_part(walk, middle, process => {
+    wait(2950ms)
+    expect process.stdout() == "ready after 0.900 s\n"
+    process.type_text("\n")
+    expect_end(process, 0, "ready after 0.900 s\ndone\n")
+    expect story(sendings()) == "(21)x30 21-41 (41)x6"
+  })
+}
+
+test "a blackout rejoins no later than the part's last frame" with scenarios {
+  with_part(walk, middle, process => {
+    process.close_input()
+    wait(1950ms)
+    main_host().pause(each(600ms, 30m))
+    expect_end(process, 0, "ready after 0.900 s\nblackout 20:00:03.000 to 20:00:04.000\ndone\n")
+    expect story(sendings()) == "(21)x9 21-31 (31)x1 (41)x9 41-41 (41)x6"
+  })
+}
+
+test "a signal closes a part at once, from its lead-in to its lit last frame" with scenarios {
+  (ms, printed, sent) = each(
+    (250, "stopped at 20:00:02.000", "(21)x9"),
+    (2950, "ready after 0.900 s\nstopped at 20:00:04.000", "(21)x9 21-41 (41)x6"),
+  )
+  sim.set_max_delay(0ms)
+  with_part(walk, middle, process => {
+    process.close_input()
+    wait(1ms * ms)
+    process.signal(:int)
+    expect_end(process, 130, "{printed}\n")
+    heard = sendings()
+    expect story(heard) == sent and heard.last_items(6)[0].ms == ms
+  })
+}
+
+test "a show that was stopped goes on from the time that it printed" with scenarios {
+  with_player(walk, process => {
+    process.close_input()
+    wait(2050ms)
+    process.signal(:int)
+    expect process.wait_for_exit(1m) == 130
+    time = "{process.stdout().cut_text("stopped at ").1 else panic("it was stopped")}"
+    expect run_command("play a.show --to 127.0.0.1 --from {time.trim()}")
+      == CommandResult { stdout: "ready after 0.900 s\ndone\n" }
+    expect story(sendings(restart: 27)) == "(0)x9 1-12 (12)x15 12-61 (61)x6"
+  })
+}
+
 // Plays frames that Hall's pan travel has only the first half of, which no show file could ask for.
 fn play_wrong_frames() -> u8 {
   show = show_of(walk.replace("180 pan -100..", "180 pan 0..").replace("270..-270", "270..0"))
@@ -257,7 +335,7 @@ fn play_wrong_frames() -> u8 {
   rig = Rig { show: planned, darkness, schedule: plan(planned, darkness), watched: [] }
   _ = rig.perform(bytes => file.extend(bytes))
   :ok(socket) = Udp.connect("127.0.0.1", 6454) else return 2
-  _ = play(show, Reader(file), socket) catch _ { return 101 }
+  _ = play(show, Reader(file), show.frames(), socket) catch _ { return 101 }
   0
 }
 
