@@ -60,7 +60,8 @@
 - A blackout is printed once, when it's over. If `play` is stopped during one, it prints the blackout
   as far as the frame that it was holding.
 - QUIT, USR1, USR2 and the timers' signals stop `play` as an interrupt does, and it exits with 128
-  plus the signal's number. A second signal doesn't cut the ending short.
+  plus the signal's number. A second signal doesn't cut the ending short. Once the ending is over and
+  its last line is being printed, a signal ends `play` as it would any program.
 - Output that's blocked or lost doesn't hold up or stop the show. Lost output exits 2 afterward.
 - A host that can't be found or has no route is a bad `--to`.
 - `--from` and `--until` take the hour 48 too, since a show's last two frames can fall in it.

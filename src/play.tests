@@ -249,6 +249,17 @@ test "the ending lasts half a second, even if the last frame has nothing to clos
   })
 }
 
+test "once it has said that it's done, a signal ends it as it would any program" with scenarios {
+  with_player(walk, process => {
+    process.close_input()
+    wait(7s)
+    while not process.stdout().ends_with("done\n") { wait(1ms) }
+    process.signal(:int)
+    expect_end(process, 130, "ready after 0.900 s\ndone\n")
+    expect story(sendings()) == "(0)x9 1-61 (61)x6"
+  })
+}
+
 test "a reader that goes away doesn't stop the show" with scenarios {
   with_player(walk, process => {
     process.close_output()
@@ -379,13 +390,18 @@ type Ms = Int where 0 <= it <= 1500
 type Upset = stall(Ms) | line | interrupt
 type Upsets = List<(Ms, Upset)> where it.size <= 8
 
-test "whatever happens, a shutter opens only in its turn, and ends closed" (upsets: Upsets)
-    with scenarios {
-  with_player(walk, process => {
+// `part` has the positions of the first and last frames that the options ask for.
+fn expect_safe(options: Str, part: Span, upsets: Upsets) {
+  with_part(walk, options, process => {
     wait(50ms)
+    var is_stopped_when_done = false
     for (delay, upset) in upsets {
       wait(1ms * delay)
       if process.exit_code() is not none { break }
+      if upset is :interrupt and process.stdout().ends_with("done\n") {
+        is_stopped_when_done = true
+      }
+
       match upset {
         :stall(ms) => main_host().pause(1ms * ms)
         :line => process.type_text("\n")
@@ -394,9 +410,14 @@ test "whatever happens, a shutter opens only in its turn, and ends closed" (upse
     }
 
     process.close_input()
-    expect process.wait_for_exit(1m) == if process.stdout().ends_with("done\n") { 0 } else { 130 }
+    exit_code = process.wait_for_exit(1m)
+    is_done = process.stdout().ends_with("done\n")
+    expect exit_code == if is_done and not is_stopped_when_done { 0 } else { 130 }
     heard = sendings()
     for i, one in heard {
+      // Once they're closed, the frames 0 and 1 look alike.
+      lowest = if one.is_open or 1 < part.first { part.first } else { 0 }
+      expect lowest <= one.frame <= part.last
       if not one.is_open { continue }
       before = heard[i - 1]
       if before.is_open {
@@ -413,4 +434,21 @@ test "whatever happens, a shutter opens only in its turn, and ends closed" (upse
     expect ending.all(one => not one.is_open and one.frame == ending[0].frame)
     expect ending[5].ms - ending[0].ms >= 500
   })
+}
+
+test "whatever happens, a shutter opens only in its turn, and ends closed" (upsets: Upsets)
+    with scenarios {
+  expect_safe("", Span { first: 0, last: 62 }, upsets)
+}
+
+type Position = Int where 0 <= it <= 61
+
+test "the same goes for any part, and no frame from outside it is sent" (
+  a: Position,
+  b: Position,
+  upsets: Upsets,
+) with scenarios {
+  part = Span { first: min(a, b), last: max(a, b) + 1 }
+  (from, until) = (time_text(719_999 + part.first, 10), time_text(719_999 + part.last, 10))
+  expect_safe("--from {from} --until {until}", part, upsets)
 }
