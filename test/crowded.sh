@@ -22,3 +22,8 @@ awk '{ print } /^lamp/ {
 "$PROGRAM" plan patched.show --out patched > report
 diff -r plan patched
 [ "$("$PROGRAM" dmx patched.show | wc -l)" -eq "$("$PROGRAM" frames plan/frames.bin | wc -l)" ]
+
+# A part from late in the evening has just the whole show's rows.
+"$PROGRAM" dmx patched.show --from 21:00:00.022 --until 22:30:00 > part.csv
+"$PROGRAM" dmx patched.show | sed -n '1p; /^21:00:00.022,/,/^22:30:00.000,/p' | cmp - part.csv
+[ "$(wc -l < part.csv)" -eq $((1 + 90 * 60 * 44)) ]

@@ -38,6 +38,9 @@ fn played(command: Command, socket: net.Socket, signal: SignalKind?) -> (Int, Li
   (code, rows)
 }
 
+// A lit frame's values, repeated with its shutter closed.
+fn held(frame: Str, count: Size) -> List<Text> { List.filled(count, "{frame.trim_suffix("255")}7") }
+
 fn main() {
   program = Env.get("PROGRAM") else panic("stet test names the built program")
   port = settings.port("PORT") else panic("stet test names a free port")
@@ -53,10 +56,18 @@ fn main() {
     fail Wrong { what: "the whole show differs" }
   }
 
+  // This part is the frames 11 to 21, and starts and ends lit.
+  part: Command =
+    "{program} play wire.show --to 127.0.0.1:{port.number()} --from 20:00:00.5 --until 20:00:01"
+  if played(part, socket, none)
+      != (0, held(frames[11], 11) + frames[11..=21] + held(frames[21], 11)) {
+    fail Wrong { what: "the part differs" }
+  }
+
   for signal in [SignalKind.int, SignalKind.term, SignalKind.hup] {
     (code, rows) = played(command, socket, signal)
     last = rows.count(row => row.ends_with(",255"))
-    ending = List.filled(11, "{frames[last].trim_suffix("255")}7")
+    ending = held(frames[last], 11)
     if code != signal.exit_code() or rows != copy lead_in + frames[..=last] + ending {
       fail Wrong { what: "after {signal.name}, it exited {code} and sent {rows}" }
     }
