@@ -51,7 +51,12 @@ pub FrameTime is FromText {
   fn read(text: Str) -> FrameTime? { FrameTime { ms: try read_ms(text, max_hours + 1) } }
 }
 
-pub fn FrameTime.tick(self, rate: Rate) -> Int { nearest_tick(@ms, rate) }
+pub fn FrameTime.tick(self, rate: Rate) -> Int {
+  // It's the nearest frame, and the later of two that tie.
+  claim -500 < result * 1000 - @ms * rate <= 500
+
+  nearest_tick(@ms, rate)
+}
 
 // Writes a tick as H:MM:SS.mmm. The frame before a show that starts at midnight is negative.
 pub fn time_text(tick: Int, rate: Int) -> Text {

@@ -26,6 +26,13 @@ fn tick_within(frames: Span, rate: Rate, bound: Bound, time: FrameTime) -> Int {
 // `frames` are the whole show's.
 pub fn part_of(frames: Span, rate: Rate, from: FrameTime?, until: FrameTime?) -> Span
     fails BadPart {
+  // It's just the frames that were asked for, and is refused unless they're two or more of the
+  // show's.
+  spec start = from?.tick(rate) else frames.first
+  spec end = until?.tick(rate) else frames.last
+  claim succeeds == (frames.first <= start < end <= frames.last)
+  claim if succeeds { result.first == start and result.last == end }
+
   first = if from is some(time) { tick_within(frames, rate, :from, time) } else { frames.first }
   last = if until is some(time) { tick_within(frames, rate, :until, time) } else { frames.last }
   if last <= first {

@@ -117,6 +117,11 @@ fn Desk.tell(self, news: News?, lead_in: Int) {
 
 // Plays the part and leaves its last frame closed, or returns the signal that came first.
 fn Desk.perform(self, take reel: Reel, signals: SignalQueue) -> SignalKind? {
+  require @part.first < @part.last
+
+  // It reads no frame from outside the part.
+  claim before Reel.wind_to(_, tick) { @part.first <= tick <= @part.last }
+
   starts_lit = is_lit(reel.wind_to(@part.first))
   var playing = Player(@show.rate, @part, lead_in(@show), starts_lit)
   while not playing.is_over() {

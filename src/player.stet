@@ -53,7 +53,9 @@ pub type Player {
   slot: Int,
   sent: ProofOnly<List<Sending>> = proof_only([]),
 }
-  claim @lead_in >= 1 and @span.first <= @opening <= @span.first + 1
+  claim @lead_in >= 1 and @span.first <= @opening <= @span.first + 1 <= @span.last
+  claim @span.has(@tick) and @slot >= @opening
+  claim if @phase is :dark(_, rejoin) { @span.has(rejoin) }
   claim match @phase {
     :leading_in => @tick == @span.first and has_held(@sent, @tick, @held)
     :waiting => @tick == @span.first and has_held(@sent, @tick, @lead_in)
@@ -64,7 +66,8 @@ pub type Player {
 // `starts_lit` says that the first frame has an open shutter. It's led in closed all the same, so
 // it still has to be played, or that shutter would open while its lamp moved to the second frame.
 pub fn Player.new(rate: Rate, span: Span, lead_in: Int, starts_lit: Bool) -> Player {
-  require lead_in >= 1
+  require lead_in >= 1, span.first < span.last
+  claim (result.opening == span.first) == starts_lit
   claim result.sent == [] and result.span == span and result.lead_in == lead_in
 
   opening = if starts_lit { span.first } else { span.first + 1 }
@@ -93,12 +96,17 @@ pub fn Player.blackout(self) -> News? {
 pub fn Player.next(edit self, now: MonotonicTime, is_cued: Bool) -> (Sending, News?) {
   require not @is_over()
   claim @sent == old @sent + [result.0] and @span == old @span and @lead_in == old @lead_in
+  claim @opening == old @opening
 
-  // A shutter is only open straight after the frame before, or after a whole lead-in.
+  // No frame is from outside the span.
+  claim @span.first <= result.0.tick() <= @span.last
+
+  // A shutter is only open straight after the frame before, or after a whole lead-in. The lead-in
+  // only stands for the first frame if that has no open shutter.
   claim if result.0 is :planned(tick) {
     ((old @sent).last() is some(:planned(before)) and before + 1 == tick)
       or has_held(old @sent, tick, @lead_in)
-      or (tick == @span.first + 1 and has_held(old @sent, @span.first, @lead_in))
+      or (tick == @opening and has_held(old @sent, @span.first, @lead_in))
   }
 
   // No frame is skipped unless it's over half a second late, and then the lamps close in place.
