@@ -452,3 +452,39 @@ test "the same goes for any part, and no frame from outside it is sent" (
   (from, until) = (time_text(719_999 + part.first, 10), time_text(719_999 + part.last, 10))
   expect_safe("--from {from} --until {until}", part, upsets)
 }
+
+// The walk takes a minute, and the lead-in is 12 s.
+const stroll = walk.replace("20:00:06", "20:01:00").replace("speed 1000", "speed 45")
+
+// Stalls `play` again and again until it ends, or for a few minutes.
+fn stutter(process: HostProcess, period: Duration, length: Duration) {
+  end = Clock.monotonic() + 4m
+  while process.exit_code() is none and Clock.monotonic() < end {
+    wait(period)
+    main_host().pause(length)
+  }
+}
+
+test "one long stall among short ones costs one blackout" with scenarios {
+  sim.set_max_delay(0ms)
+  with_player(stroll, process => {
+    process.close_input()
+    wait(13_950ms)
+    main_host().pause(1s)
+    stutter(process, 2s, 150ms)
+    expect process.exit_code() == 0
+    expect process.stdout() == "ready after 12.000 s\nblackout 20:00:01.900 to 20:00:15.100\ndone\n"
+  })
+}
+
+test "a blackout that keeps starting over ends with the show" with scenarios {
+  (options, end) = each(("", "20:01:00.100"), ("--until 20:00:30", "20:00:30.000"))
+  with_part(stroll, options, process => {
+    process.close_input()
+    wait(11_950ms)
+    stutter(process, 2s, 700ms)
+    expect process.exit_code() == 0
+    expect process.stdout() == "ready after 12.000 s\nblackout 20:00:01.900 to {end}\ndone\n"
+    expect sendings().find_last_where(one => one.is_open) == 139
+  })
+}
