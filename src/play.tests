@@ -488,3 +488,61 @@ test "a blackout that keeps starting over ends with the show" with scenarios {
     expect sendings().find_last_where(one => one.is_open) == 139
   })
 }
+
+type ShortMs = Int where 0 <= it < 500
+type ShortStalls = List<(ShortMs, ShortMs)> where 3 <= it.size <= 12
+
+// Each stall comes after a delay, once ordinary play has had time to make up for the one before.
+fn stall_briefly(process: HostProcess, stalls: ShortStalls) {
+  for (delay, length) in stalls {
+    wait(1ms * delay)
+    if process.exit_code() is not none { return }
+    main_host().pause(1ms * length)
+    wait(11ms * length + 200ms)
+  }
+}
+
+test "stalls that ordinary play rides out never add to a long one's blackout" (
+  long: Ms,
+  stalls: ShortStalls,
+) with scenarios {
+  sim.set_max_delay(0ms)
+  has_long_stall = each(false, true)
+  with_part(stroll, "--until 20:00:25", process => {
+    process.close_input()
+    wait(13_950ms)
+    if has_long_stall { main_host().pause(600ms + 1ms * long) }
+    wait(600ms + 1ms * long)
+    stall_briefly(process, stalls)
+    expect process.wait_for_exit(1m) == 0
+    expect process.stdout().count("blackout") == Int(has_long_stall)
+    if not has_long_stall { return }
+
+    // The lamps get a lead-in's time, and are dark for hardly any longer.
+    heard = sendings()
+    closing = heard[120..].find_where(one => not one.is_open) else panic("it blacked out")
+    dark = heard[120 + closing..]
+    opened = dark.first_where(one => one.is_open) else panic("it rejoined")
+    expect dark[1].frame == opened.frame and opened.ms - dark[1].ms >= 12_000
+    expect opened.ms - dark[0].ms <= 13_200
+  })
+}
+
+test "however it stutters, it's done within a lead-in and an ending of the last frame's time" (
+  running: Ms,
+  length: Ms,
+) with scenarios {
+  period = 100ms + 1ms * (running + length)
+  with_part(stroll, "--until 20:00:05", process => {
+    process.close_input()
+    while process.stdout().is_empty() { wait(10ms) }
+
+    start = Clock.monotonic()
+    stutter(process, period, 1ms * length)
+    expect process.exit_code() == 0 and process.stdout().ends_with("done\n")
+
+    // A stall may hold up the blackout's start, each end of its lead-in, and the ending's frames.
+    expect Clock.monotonic() - start <= 5s + 12s + 1s + period * 11
+    expect sendings().last_items(6).all(one => not one.is_open)
+  })
+}
