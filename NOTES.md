@@ -15,8 +15,9 @@
    unlit is reported, and no other.
 6. The frames file holds exactly the frames that were run, and a damaged one is refused.
 7. A shutter is sent open only in a planned frame, straight after the frame before it or a whole
-   lead-in to it.
-8. However `play` ends, unless it's killed outright, it leaves every shutter closed.
+   lead-in's time at it.
+8. `play` always comes to its end. However it ends, unless it's killed outright, it leaves every
+   shutter closed.
 9. No two lamps share a channel, and `play` sends the values that `dmx` prints.
 10. A part keeps the whole show's plan: the same lamps follow the same performers at the same times.
 11. No frame from outside the part is printed or sent.
@@ -56,7 +57,10 @@
 - A late frame isn't followed until its motors and shutters have had their time, less 2 ms for the
   timer's error. A lead-in isn't hurried either.
 - A blackout gives the shutters a whole frame to close, and then rejoins at the first frame that a
-  whole lead-in can reach in time. If it's over half a second late again meanwhile, it starts over.
+  whole lead-in can reach in time. That lead-in goes by the clock, from when its first packets went, and
+  leaves out the repeats that a stall has missed.
+- A blackout starts over only if it's over half a second late again. Once the last frame's time has
+  passed, it goes straight to the ending instead, at the last frame.
 - A blackout is printed once, when it's over. If `play` is stopped during one, it prints the blackout
   as far as the frame that it was holding.
 - QUIT, USR1, USR2 and the timers' signals stop `play` as an interrupt does, and it exits with 128

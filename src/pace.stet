@@ -6,7 +6,7 @@ import ./show { Lamp }
 
 // A timer always wakes a little late. If that were carried forward, a lamp at full speed would drag
 // the show behind the clock. So a sending may be this far ahead of the lamps, but it never adds up.
-const timer_error = 2ms
+pub const timer_error = 2ms
 
 // Rounded up.
 pub fn part_of_frame(part: Int, whole: Int, rate: Rate) -> Duration {

@@ -93,7 +93,7 @@ fn Desk.send(self, sending: Sending, planned: [Setting]) {
   (began, before, rate) = (Clock.monotonic(), Stage.stand(), @show.rate)
   (frame, work) = match sending {
     :planned(_) => (copy planned, time_to_move(@show.lamps, rate, before.frame, planned))
-    :closed(_) => (closed(planned), part_of_frame(1, 1, rate))
+    :closed(_) => (closed(planned), part_of_frame(Int(is_lit(before.frame)), 1, rate))
   }
 
   sequence = artnet.next_sequence(before.sequence)
@@ -133,6 +133,7 @@ fn Desk.perform(self, take reel: Reel, signals: SignalQueue) -> SignalKind? {
 
     (sending, news) = playing.next(Clock.monotonic(), Stage.is_cued())
     @send(sending, reel.wind_to(sending.tick()))
+    playing.note_sent(Stage.stand().pace.sent)
     @tell(news, playing.lead_in)
   }
 

@@ -425,8 +425,11 @@ fn expect_safe(options: Str, part: Span, upsets: Upsets) {
       } else {
         // The first frame is the second with its shutters closed.
         held = if one.frame == 1 { 0 } else { one.frame }
-        expect heard[i - 9..i].all(other => not other.is_open and other.frame == held)
-        expect one.ms - heard[i - 9].ms >= 898
+        other = heard[..i].find_last_where(earlier => earlier.is_open or earlier.frame != held)
+        expect one.ms - heard[(other else -1) + 1].ms >= 900
+
+        // Only a blackout leaves out any of a lead-in's repeats.
+        expect other is not none or i >= 9
       }
     }
 

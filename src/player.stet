@@ -1,5 +1,6 @@
 // Which frame to send next, and when it's due. It's told the time, and uses no port.
 import ./clock { Rate }
+import ./pace { timer_error }
 import ./show { Show, Span }
 
 // A frame that's later than this isn't played.
@@ -33,7 +34,15 @@ pub fn Sending.tick(self) -> Int {
 
 pub type News = ready | blackout(played: Int, rejoined: Int)
 
-type Phase = leading_in | waiting | playing | dark(played: Int, rejoin: Int)
+// A blackout closes the shutters after the frame `played`, and is then dark until the slot `until`.
+// It's cut off if it would have to start over when the show has no time left.
+type Phase =
+  | leading_in
+  | waiting
+  | playing
+  | closing(played: Int)
+  | dark(played: Int, until: Int)
+  | cut_off
 
 // Whether the latest `count` sendings all held this frame closed.
 spec fn has_held(sent: [Sending], tick: Int, count: Int) -> Bool {
@@ -46,21 +55,25 @@ pub type Player {
   opening: Int,  // The frame that the cue plays.
   pub readonly lead_in: Int,
   phase: Phase = :leading_in,
-  tick: Int,      // Where the lamps stand.
-  held: Int = 0,  // How much of a lead-in has been sent.
+  tick: Int,  // Where the lamps stand.
+  held: Int = 0,  // How many of a lead-in's sendings there have been.
+  held_since: MonotonicTime = MonotonicTime.distant_future(),  // When the first of them went.
   // The show's clock reads `opening` at the start, and `slot` when the next sending is due.
   start: MonotonicTime = MonotonicTime.distant_future(),
   slot: Int,
   sent: ProofOnly<List<Sending>> = proof_only([]),
+  went: ProofOnly<List<MonotonicTime>> = proof_only([]),  // When each did, once that's known.
 }
   claim @lead_in >= 1 and @span.first <= @opening <= @span.first + 1 <= @span.last
-  claim @span.has(@tick) and @slot >= @opening
-  claim if @phase is :dark(_, rejoin) { @span.has(rejoin) }
+  claim @span.has(@tick) and @slot >= @opening and @went.size == @sent.size
+  claim if @phase is :dark(_, until) { until >= @opening }
   claim match @phase {
     :leading_in => @tick == @span.first and has_held(@sent, @tick, @held)
     :waiting => @tick == @span.first and has_held(@sent, @tick, @lead_in)
     :playing => @sent.last() == :planned(@tick)
-    :dark(_, rejoin) => @sent.last() == :closed(@tick) and has_held(@sent, rejoin, @held)
+    :closing(_) | :cut_off => @sent.last() == :closed(@tick)
+    :dark(_, _) =>
+      @held >= 1 and has_held(@sent, @tick, @held) and @held_since == @went[@went.size - @held]
   }
 
 // `starts_lit` says that the first frame has an open shutter. It's led in closed all the same, so
@@ -74,12 +87,25 @@ pub fn Player.new(rate: Rate, span: Span, lead_in: Int, starts_lit: Bool) -> Pla
   Player { rate, span, opening, lead_in, tick: span.first, slot: opening }
 }
 
-pub fn Player.is_over(self) -> Bool { @phase is :playing and @tick == @span.last }
+pub fn Player.is_over(self) -> Bool {
+  @phase is :cut_off or (@phase is :playing and @tick == @span.last)
+}
+
+fn Player.time_of(self, slot: Int) -> MonotonicTime { @start + 1s * (slot - @opening) / @rate }
+
+// The lamps turn while `play` is stalled, so a blackout's lead-in goes by the clock.
+fn Player.rejoining_time(self, until: Int) -> MonotonicTime {
+  max(@time_of(until), @held_since + 1us * (@lead_in * 1_000_000).ceil_div(@rate))
+}
 
 // Returns none until the show has started.
 pub fn Player.due(self) -> MonotonicTime? {
   if @phase is :leading_in | :waiting { return none }
-  @start + 1s * (@slot - @opening) / @rate
+  if @phase is :dark(_, until) and @slot >= until {
+    @rejoining_time(until)
+  } else {
+    @time_of(@slot)
+  }
 }
 
 // The first slot that isn't due before this time.
@@ -87,14 +113,19 @@ fn Player.slot_from(self, time: MonotonicTime) -> Int {
   @opening + ((time - @start).micros() * @rate).ceil_div(1_000_000)
 }
 
+// The last frame before the blackout that's under way.
+fn Player.played(self) -> Int? {
+  if @phase is :closing(played) | :dark(played, _) { played } else { none }
+}
+
 // The blackout that's under way, as far as it has got.
 pub fn Player.blackout(self) -> News? {
-  if @phase is :dark(played, _) and @tick != played { :blackout(played, @tick) } else { none }
+  if @played() is some(played) and @tick != played { :blackout(played, @tick) } else { none }
 }
 
 // Returns what to send now, and what to tell the crew. `is_cued` says that the show may start.
 pub fn Player.next(edit self, now: MonotonicTime, is_cued: Bool) -> (Sending, News?) {
-  require not @is_over()
+  require not @is_over(), now < MonotonicTime.distant_future()
   claim @sent == old @sent + [result.0] and @span == old @span and @lead_in == old @lead_in
   claim @opening == old @opening
 
@@ -102,11 +133,25 @@ pub fn Player.next(edit self, now: MonotonicTime, is_cued: Bool) -> (Sending, Ne
   claim @span.first <= result.0.tick() <= @span.last
 
   // A shutter is only open straight after the frame before, or after a whole lead-in. The lead-in
-  // only stands for the first frame if that has no open shutter.
+  // only stands for the first frame if that has no open shutter. A blackout's lead-in is timed from
+  // when its first sending really went.
   claim if result.0 is :planned(tick) {
     ((old @sent).last() is some(:planned(before)) and before + 1 == tick)
-      or has_held(old @sent, tick, @lead_in)
       or (tick == @opening and has_held(old @sent, @span.first, @lead_in))
+      or (old @held >= 1
+        and has_held(old @sent, tick, old @held)
+        and (now - (old @went)[(old @went).size - old @held]).micros() * @rate
+          >= @lead_in * 1_000_000)
+  }
+
+  // A blackout's lead-in is only given up for a sending that's over half a second late. After the
+  // last frame's time, that ends the show.
+  claim if old @phase is :dark(_, _) and (old self).due() is some(due) {
+    if now - due <= 500ms {
+      result.0.tick() == old @tick and @held_since == old @held_since and @phase is not :closing(_)
+    } else {
+      now <= (old self).time_of(@span.last) or (result.0 == :closed(@span.last) and @is_over())
+    }
   }
 
   // No frame is skipped unless it's over half a second late, and then the lamps close in place.
@@ -115,10 +160,9 @@ pub fn Player.next(edit self, now: MonotonicTime, is_cued: Bool) -> (Sending, Ne
   }
 
   is_late = @due() is some(due) and now - due > patience
-  is_led_in = @held == @lead_in
   var sending: Sending = :closed(@tick), news: News? = none
   match @phase {
-    :leading_in if not is_led_in => @held += 1
+    :leading_in if @held < @lead_in => @held += 1
     :leading_in | :waiting => {
       if @phase is :leading_in { news = :ready }
       @phase = if is_cued { :playing } else { :waiting }
@@ -126,23 +170,44 @@ pub fn Player.next(edit self, now: MonotonicTime, is_cued: Bool) -> (Sending, Ne
         (sending, @start, @slot) = (:planned(@opening), now, @opening + 1)
       }
     }
-    :playing | :dark(_, _) if is_late => {
+    :closing(played) | :dark(played, _) if is_late and now > @time_of(@span.last) => {
+      (sending, news, @phase) = (:closed(@span.last), :blackout(played, @span.last), :cut_off)
+    }
+    :playing | :closing(_) | :dark(_, _) if is_late => {
       // The shutters get a whole frame to close before any lamp moves.
-      (@slot, @held) = (@slot_from(now) + 1, 0)
-      played = if @phase is :dark(earlier, _) { earlier } else { @tick }
-      @phase = :dark(played, min(@slot + @lead_in, @span.last))
+      (@slot, @phase) = (@slot_from(now) + 1, :closing(@played() else @tick))
     }
     :playing => (sending, @slot) = (:planned(@tick + 1), @slot + 1)
-    :dark(_, rejoin) if not is_led_in => {
-      (sending, @slot, @held) = (:closed(rejoin), @slot + 1, @held + 1)
+    :closing(played) => {
+      // If this sending is late, so is the frame that its lead-in can reach in time.
+      first = max(@slot, @slot_from(now - timer_error))
+      (@slot, @phase) = (first + 1, :dark(played, first + @lead_in))
+      (@held, @held_since) = (1, MonotonicTime.distant_future())
+      sending = :closed(min(first + @lead_in, @span.last))
     }
-    :dark(played, rejoin) => {
-      (sending, news) = (:planned(rejoin), :blackout(played, rejoin))
-      (@phase, @slot) = (:playing, @slot + 1)
+    :dark(_, until) if now < @rejoining_time(until) => {
+      // Repeats that have been missed are left out, so that delays don't add up.
+      (@slot, @held) = (max(@slot + 1, @slot_from(now)), @held + 1)
     }
+    :dark(played, until) => {
+      (sending, news) = (:planned(@tick), :blackout(played, @tick))
+      (@phase, @slot) = (:playing, until + 1)
+    }
+    :cut_off => panic("the show isn't over")
   }
 
   @tick = sending.tick()
   @sent = proof_only(@sent + [sending])
+  @went = proof_only(@went + [MonotonicTime.distant_future()])
   (sending, news)
+}
+
+// Notes when the latest sending went, which may be well after it was chosen.
+pub fn Player.note_sent(edit self, time: MonotonicTime) {
+  proved require @sent.size > 0
+  claim @went == (old @went)[..@sent.size - 1] + [time]
+  claim @sent == old @sent and @span == old @span and @lead_in == old @lead_in
+
+  if @held == 1 { @held_since = time }
+  @went = proof_only(@went[..@sent.size - 1] + [time])
 }

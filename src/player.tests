@@ -9,6 +9,7 @@ fn played(cued_at: Int, stalls: [(Int, Duration)], starts_lit: Bool = false) -> 
     now = max(now, player.due() else now + 100ms)
     if stalls.first_where(stall => stall.0 == count) is some((_, length)) { now += length }
     (sending, news) = player.next(now, count >= cued_at)
+    player.note_sent(now)
     if news is :ready { words.push("ready") }
     if news is :blackout(from, to) { words.push("blackout:{from}:{to}") }
     words.push(if sending is :planned(tick) { "{tick}" } else { "({sending.tick()})" })
@@ -52,6 +53,31 @@ test "a blackout that outlasts the show rejoins at the last frame" {
 test "a stall in a blackout starts its lead-in again" {
   expect played(0, [(4, 600ms), (7, 600ms)])
     == "(0) (0) (0) ready 1 (1) (12) (12) (12) (20) (20) (20) blackout:1:20 20"
+}
+
+test "a short stall in a blackout leaves out the repeats that it missed" {
+  expect played(0, [(4, 600ms), (6, 150ms)])
+    == "(0) (0) (0) ready 1 (1) (12) (12) blackout:1:12 {ticks(12, 20)}"
+}
+
+test "a blackout that's late to start its lead-in rejoins that much later" {
+  expect played(0, [(4, 600ms), (5, 250ms)])
+    == "(0) (0) (0) ready 1 (1) (15) (15) (15) blackout:1:15 {ticks(15, 20)}"
+}
+
+test "after the last frame's time, a blackout ends closed where it would have started over" {
+  expect played(0, [(4, 600ms), (6, 2s)]) == "(0) (0) (0) ready 1 (1) (12) blackout:1:20 (20)"
+  expect played(0, [(4, 2s), (5, 600ms)]) == "(0) (0) (0) ready 1 (1) blackout:1:20 (20)"
+}
+
+test "a blackout's lead-in is timed from when its first sending went" {
+  var player = Player(10, Span { first: 0, last: 50 }, 3, false)
+  start = Clock.monotonic()
+  for ms in [0, 100, 200, 300, 1000, 1100] { _ = player.next(start + 1ms * ms, true) }
+  player.note_sent(start + 1250ms)
+  for ms in [1340, 1430] { expect player.next(start + 1ms * ms, true).0 == :closed(12) }
+  expect player.due() == start + 1550ms
+  expect player.next(start + 1550ms, true).0 == :planned(12)
 }
 
 test "the lead-in is the slowest motor's whole travel, at its speed as it's rounded for the plan" {
