@@ -320,3 +320,32 @@ test "play plays a part, with the whole show's lead-in" with scenarios {
       == CommandResult { stdout: "ready after 1.000 s\ndone\n" }
   })
 }
+
+const high_lamp = "lamp A at 0,0 height 8 facing 0 pan -270..270 speed 90 tilt -125..125 speed 60"
+const ponies = "dark Ponies height 2 corners 8,-2 12,-2 12,2 8,2"
+const past_the_ponies = "route W height 1.5\n20:00:00 10,-1\n20:00:10 10,1\n"
+
+fn expect_report(show: Str, report: Str) {
+  expect run_on(show, "plan a.show") == CommandResult { stdout: "{report}\n" }
+}
+
+test "a lone carriage return ends a line, and a comment can't hide one that follows"
+    with scenarios {
+  with_tool(() => {
+    expect_report(
+      "{high_lamp} beam 10\n# the ponies\r{ponies}\n{past_the_ponies}",
+      """
+        1 lamp and 1 route, from 20:00:00.000 to 20:00:10.000
+        W: 0 cues, unlit for 10.000 s
+          unlit 20:00:00.000 to 20:00:10.000 (10.000 s), around 10.0,0.0
+            A: would light Ponies
+        """,
+    )
+    expect run_on("{high_lamp} beam 10\r\n# one\r# two\n\rbogus\n{past_the_ponies}", "plan a.show")
+      == refusal(1, "line 5: expected rate, lamp, patch, dark or route, but found 'bogus'")
+    expect run_on(
+      "{high_lamp} beam 10\n# the ponies\u{2028}{ponies}\n{past_the_ponies}",
+      "plan a.show",
+    ) == refusal(1, "line 2: a comment can't hold U+2028, which may look like the end of a line")
+  })
+}
