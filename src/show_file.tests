@@ -192,3 +192,56 @@ test "a damaged patch is read or refused, and never crashes" (position: u16, ins
   at = Int(position) % tower_patch.size
   _ = patch_mistake_with(tower_patch, "{tower_patch[..at]}{inserted}{tower_patch[at + 1..]}")
 }
+
+type Ending = lf | cr | cr_lf
+type Endings = List<(Ending, Bool)> where 1 <= it.size <= 8
+
+// Ends the lines with each of the endings in turn, and gives some of them a comment.
+fn rewritten(text: Str, endings: Endings) -> Text {
+  var written = ""
+  for index, line in text.lines() {
+    (ending, has_comment) = endings[index % endings.size]
+    written += if has_comment { "{line}# a remark" } else { line }
+
+    // A blank line's LF would join the CR before it.
+    if written.ends_with("\r") { written += " " }
+    written += match ending {
+      :lf => "\n"
+      :cr => "\r"
+      :cr_lf => "\r\n"
+    }
+  }
+
+  written
+}
+
+test "however its lines end, a show is the same, and so is each line's number" (endings: Endings) {
+  whole = "{sample}\n{tower_patch}"
+  expect parse(rewritten(whole, endings)) == parse(whole)
+  for index in 0..whole.lines().size {
+    var lines = whole.lines()
+    lines.insert(index, "patch Nobody")
+    expect parse(rewritten(lines.join("\n"), endings)) fails Mistake(mistake)
+      and mistake.line == index + 1
+  }
+}
+
+test "nothing that may look like the end of a line can hide the next one" {
+  (ending, remark) =
+    (each("\u{b}", "\u{c}", "\u{85}", "\u{2028}", "\u{2029}"), each("", " # a remark"))
+  lines = "{sample}\n{tower_patch}".lines()
+  for index in 1..lines.size {
+    text = "{lines[..index].join("\n")}{remark}{ending}{lines[index..].join("\n")}"
+    show = parse(text) catch mistake {
+      expect not lines[index - 1].has('#') and remark == "" or mistake.line == index
+      continue
+    }
+
+    expect remark == "" and show == parse(lines.join("\n"))
+  }
+}
+
+test "a comment may hold anything else" (remark: Text) {
+  kept = remark.chars.list().filter(c => c is not '\n'..='\r' | '\u{85}' | '\u{2028}' | '\u{2029}')
+  expect parse(sample.replace("frames a second", kept.map(c => "{c}").join(""))) == parse(sample)
+}
