@@ -21,6 +21,7 @@
 9. No two lamps share a channel, and `play` sends the values that `dmx` prints.
 10. A part keeps the whole show's plan: the same lamps follow the same performers at the same times.
 11. No frame from outside the part is printed or sent.
+12. No line of a show is silently lost.
 
 ## Other rules
 - A lamp is taken to reach its full speed within one frame. If the real motors can't, give lower

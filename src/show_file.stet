@@ -146,9 +146,35 @@ fn Line.waypoint(edit self, rate: Rate) -> Waypoint {
 // A file's lines, and how many have been read.
 type Lines { all: [Str], used: Size = 0 }
 
+// A line ends at LF, CR or CR LF.
+fn lines_of(text: Str) -> List<Str> {
+  lines = text.trim_prefix("\u{feff}").lines()
+  if not text.has('\r') { return lines }
+  var all = List<Str>()
+  for line in lines {
+    for piece in line.split('\r') { all.push(piece) }
+  }
+
+  all
+}
+
+// Some editors start a new line at these. In a comment, that line would be lost.
+fn may_look_like_an_ending(c: Char) -> Bool {
+  c is '\u{b}' | '\u{c}' | '\u{85}' | '\u{2028}' | '\u{2029}'
+}
+
 // Returns none for a line with no words.
 fn line_of(text: Str, number: Int) -> Line? {
-  words = text.cut('#').0.words().list()
+  (code, comment) = text.cut('#')
+  if comment?.chars.first_where(may_look_like_an_ending) is some(c) {
+    name = "U+{Int(c).hex(4).upper_ascii()}"
+    fail Mistake {
+      line: number,
+      message: "a comment can't hold {name}, which may look like the end of a line",
+    }
+  }
+
+  words = code.words().list()
   if words.is_empty() { none } else { Line { number, words } }
 }
 
@@ -199,7 +225,7 @@ fn Line.route(edit self, name: Str, edit show: Show, edit below: Lines) -> Route
 }
 
 pub fn parse(text: Str) -> Show fails Mistake {
-  all = text.trim_prefix("\u{feff}").lines()
+  all = lines_of(text)
   var lines = Lines { all }
   var show = Show { rate: default_rate, lamps: [], areas: [], routes: [] }
   var names = Set<Text>(), is_first = true
