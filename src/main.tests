@@ -349,3 +349,51 @@ test "a lone carriage return ends a line, and a comment can't hide one that foll
     ) == refusal(1, "line 2: a comment can't hold U+2028, which may look like the end of a line")
   })
 }
+
+test "a lamp whose reach just gets down to a walker doesn't follow them beyond it" with scenarios {
+  reach = each("reach 8", "reach 8.001")
+  with_tool(() => {
+    expect_report(
+      """
+        rate 10
+        lamp A at 0,0 height 8 facing 0 pan -60..60 speed 90 tilt -110..110 speed 20 beam 25 {reach}
+        route V height 1.5
+          20:00:48 -30,5
+          20:01:10 0,0
+        route W height 0
+          20:00:50 0,0
+          20:00:52 -4,15
+          20:01:06 1,53
+        """,
+      """
+        1 lamp and 2 routes, from 20:00:48.000 to 20:01:10.000
+        V: 1 cue, unlit for 18.700 s
+          unlit 20:00:48.000 to 20:01:06.700 (18.700 s), around -17.3,2.9
+            A: out of reach
+        W: 0 cues, unlit for 16.000 s
+          unlit 20:00:50.000 to 20:01:06.000 (16.000 s), around -1.9,31.3
+            A: out of reach
+        """,
+    )
+    expect_report(
+      """
+        lamp A at 0,0 height 8 facing 0 pan -270..270 speed 90 tilt -60..60 speed 60 beam 6 {reach}
+        lamp B at 30,20 height 8 facing 0 pan -270..270 speed 90 tilt -125..125 speed 60 beam 6
+        route W height 0
+          20:00:00 0,0
+          20:00:01 1,0
+          20:01:00 20,-40
+        """,
+      "2 lamps and 1 route, from 20:00:00.000 to 20:01:00.000\nW: 1 cue, lit throughout",
+    )
+    expect_report(
+      "{high_lamp} beam 6 {reach}\nroute W height 0\n20:00:00 0,0\n20:01:00 60,0",
+      """
+        1 lamp and 1 route, from 20:00:00.000 to 20:01:00.000
+        W: 0 cues, unlit for 60.000 s
+          unlit 20:00:00.000 to 20:01:00.000 (60.000 s), around 30.0,0.0
+            A: out of reach
+        """,
+    )
+  })
+}
