@@ -189,7 +189,21 @@ pub fn procession(seed: u64) -> Show {
   show_of(text)
 }
 
-pub type Kind = small | odd | wide | procession
+// Each lamp hangs over a waypoint, and its reach ends within a millimetre of that or another one.
+pub fn borderline_show(seed: u64) -> Show {
+  var show = random_show(seed), rng = random.new(~seed)
+  for edit lamp in show.lamps {
+    route = show.routes[rng.below(show.routes.size)]
+    lamp.at = route.waypoints[rng.below(min(route.waypoints.size, 3))].at
+    edge = [lamp.at, route.waypoints[rng.below(route.waypoints.size)].at][rng.below(2)]
+    (east, north, down) = (edge.x - lamp.at.x, edge.y - lamp.at.y, lamp.height - route.height)
+    lamp.reach = max((east * east + north * north + down * down).isqrt() + rng.below(3) - 1, 1)
+  }
+
+  show
+}
+
+pub type Kind = small | odd | wide | procession | borderline
 
 pub fn any_show(kind: Kind, seed: u64) -> Show {
   match kind {
@@ -197,6 +211,7 @@ pub fn any_show(kind: Kind, seed: u64) -> Show {
     :odd => odd_show(seed)
     :wide => wide_show(seed)
     :procession => procession(seed)
+    :borderline => borderline_show(seed)
   }
 }
 
