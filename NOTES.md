@@ -22,6 +22,7 @@
 10. A part keeps the whole show's plan: the same lamps follow the same performers at the same times.
 11. No frame from outside the part is printed or sent.
 12. No line of a show is silently lost.
+13. A lamp is lit only for someone within its reach.
 
 ## Other rules
 - A lamp is taken to reach its full speed within one frame. If the real motors can't, give lower

@@ -185,14 +185,17 @@ inline fn Surveyor.shade(
   }
 }
 
-// How near each stretch may come to the origin. It's never quite 0, so it can be divided by.
+// This stands for any distance down to 0, so that it can be divided by.
+const next_to_nothing: F32 = 0.001
+
+// How near each stretch may come to the origin.
 inline fn least_distances(from: Places, to: Places) -> Floats {
   floats<lanes>(k => {
     (east, north) = (to.x[k] - from.x[k], to.y[k] - from.y[k])
     along = -(from.x[k] * east + from.y[k] * north) / greater(east * east + north * north, 0.001)
     part = lesser(greater(along, 0.0), 1.0)
     (x, y) = (part.mul_add(east, from.x[k]), part.mul_add(north, from.y[k]))
-    greater((x * x + y * y).sqrt() - blur, 0.001)
+    greater((x * x + y * y).sqrt() - blur, next_to_nothing)
   })
 }
 
@@ -214,7 +217,7 @@ inline fn Surveyor.doubts(
   }
 
   near = least_distances(from, to)
-  live = u16((1 << stretches.count) - 1) & bitmask_x16(k => near[k] <= @reach)
+  live = u16((1 << stretches.count) - 1) & bitmask_x16(k => near[k] - next_to_nothing <= @reach)
   if live == 0 { return (0, [0; lanes]) }
 
   far = floats<lanes>(
