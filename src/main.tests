@@ -397,3 +397,16 @@ test "a lamp whose reach just gets down to a walker doesn't follow them beyond i
     )
   })
 }
+
+test "someone who walks straight under a lamp stays lit" with scenarios {
+  with_tool(() => {
+    expect_report(
+      "rate 44\n{high_lamp} beam 10\nroute W height 1.5\n20:00:00 -7,-1\n20:00:14 7,1",
+      "1 lamp and 1 route, from 20:00:00.000 to 20:00:14.000\nW: 1 cue, lit throughout",
+    )
+    expect_report(
+      "{high_lamp} beam 10\nroute W height 1.5\n20:00:00 -5,-1\n20:00:51 5,1",
+      "1 lamp and 1 route, from 20:00:00.000 to 20:00:51.000\nW: 1 cue, lit throughout",
+    )
+  })
+}
