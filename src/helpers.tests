@@ -203,7 +203,49 @@ pub fn borderline_show(seed: u64) -> Show {
   show
 }
 
-pub type Kind = small | odd | wide | procession | borderline
+// A walk in a straight line through a spot, at 0.02 to 1.5 m/s. Either it has a few waypoints that
+// are exactly on the line, or just two, which are rounded to a millimetre.
+pub fn straight_walk(edit rng: random.Rng, through: Point, rate: Int) -> List<Waypoint> {
+  (angle, pace) = (rng.float() * 6.283, [20, 300, 450, 600, 1500][rng.below(5)])
+  is_exact = rng.below(2) == 0
+  var (east, north) = (angle.cos(), angle.sin())
+  var steps: List<Int> = [-1 - rng.below(4 * pace), 1 + rng.below(4 * pace)]
+  if is_exact {
+    size = F64([2, 9, 40][rng.below(3)])
+    (east, north) = ((east * size).round(), (north * size).round())
+    steps = steps.map(step => step.sign() + step / Int(size.to_int_clamped(1, 40)))
+    for _ in 0..rng.below(4) { steps.push_unique(rng.below(9) - 4) }
+    steps.sort()
+  }
+
+  var waypoints = List<Waypoint>(), tick = rng.below(20)
+  for index, step in steps {
+    length = F64(step - (steps.get(index - 1) else step)) * (east * east + north * north).sqrt()
+    tick += 1 + length.to_int_clamped(0, 1_000_000) * rate / pace
+    (x, y) = ((east * F64(step)).round(), (north * F64(step)).round())
+    at = Point {
+      x: through.x + x.to_int_clamped(-50_000, 50_000),
+      y: through.y + y.to_int_clamped(-50_000, 50_000),
+    }
+
+    waypoints.push(Waypoint { tick, at })
+  }
+
+  waypoints
+}
+
+// Each route passes straight under one of the lamps.
+pub fn underneath_show(seed: u64) -> Show {
+  var show = Show { ..random_show(seed), rate: 25 }, rng = random.new(~seed)
+  for edit route in show.routes {
+    route.waypoints = straight_walk(edit rng, show.lamps[rng.below(show.lamps.size)].at, show.rate)
+  }
+
+  for edit lamp in show.lamps { lamp.pan.step = [1, 40, lamp.pan.step][rng.below(3)] }
+  show
+}
+
+pub type Kind = small | odd | wide | procession | borderline | underneath
 
 pub fn any_show(kind: Kind, seed: u64) -> Show {
   match kind {
@@ -212,6 +254,7 @@ pub fn any_show(kind: Kind, seed: u64) -> Show {
     :wide => wide_show(seed)
     :procession => procession(seed)
     :borderline => borderline_show(seed)
+    :underneath => underneath_show(seed)
   }
 }
 

@@ -167,6 +167,10 @@ test "an odd show has the plain planner's plan" (seed: u64) { expect_plain_plan(
 
 test "a procession has the plain planner's plan" (seed: u64) { expect_plain_plan(procession(seed)) }
 
+test "a show of walks under the lamps has the plain planner's plan" (seed: u64) {
+  expect_plain_plan(any_show(:underneath, seed))
+}
+
 test "a lamp with a narrow pan lights a performer who stands straight below it" {
   expect bookings("""
     lamp A at 0,0 height 8 facing 90 pan -60..60 speed 90 tilt -110..110 speed 60 beam 6

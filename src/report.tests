@@ -1,5 +1,5 @@
 import ./darkness { darkness_by_lamp }
-import ./helpers { head, laps, no_flip, odd_show, performed, random_show, show_of }
+import ./helpers { head, laps, no_flip, odd_show, performed, random_show, show_of, underneath_show }
 import ./poses { aim_at }
 
 // The summary and the cues.
@@ -87,7 +87,7 @@ fn plain_obstacle(lamp: Lamp, darkness: Darkness, route: Route, tick: Int) -> Ob
 }
 
 test "the obstacles are those that a plain version finds" (seed: u64) {
-  show = odd_show(seed)
+  show = each(odd_show(seed), underneath_show(seed))
   (darkness, route) = (darkness_by_lamp(show), show.routes[0])
   for tick in route.span().first..route.span().last by 5 {
     expect fixed_obstacles(show, darkness, route, tick) == List.filled_by(

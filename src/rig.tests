@@ -1,7 +1,8 @@
 // These read the frames back from the file, and judge them by floating point.
+import random
 import ./darkness { darkness_by_lamp }
 import ./frames { Reader }
-import ./helpers { Kind, any_show, wide_show }
+import ./helpers { Kind, any_show, straight_walk, wide_show }
 import ./helpers { every_tick, laps, no_flip, odd_show, performed, random_show, show_of }
 import ./plain_rig { perform_by_frame }
 import ./plan { plan }
@@ -72,7 +73,7 @@ test "pages of any size give the plain rig's frames, even for an unsafe plan" (
   size: u8,
   is_careless: Bool,
 ) {
-  show = odd_show(seed)
+  show = each(odd_show(seed), any_show(:underneath, seed))
   known = if is_careless { Show { ..show, areas: [] } } else { show }
   (schedule, darkness) = (plan(known, darkness_by_lamp(known)), darkness_by_lamp(show))
   watched = every_tick(show).filter(tick => tick % 7 == 0)
@@ -145,4 +146,33 @@ test "the judge notices each other broken rule" {
 test "a walker may pass within a millimetre of a lamp, where any aim is as good as another" {
   show = odd_show(1804)
   _ = checked_performance(show, show)
+}
+
+test "whoever passes straight under a lamp stays lit, however slow its pan" (
+  seed: u64,
+  is_narrow: Bool,
+) {
+  var rng = random.new(seed)
+  var show = show_of("""
+    rate {[10, 25, 44, 100][rng.below(4)]}
+    lamp A at {rng.below(90)},-3.217 height {6 + rng.below(20)} facing 0 pan -270..270 speed {[1, 10, 90, 1000][rng.below(4)]} tilt -125..125 speed 60 beam 10
+    route W height 1.5
+    0:00:00 0,0
+    0:00:01 0,0
+    """)
+  waypoints = straight_walk(edit rng, show.lamps[0].at, show.rate)
+  (from, to) = (waypoints[0], waypoints[waypoints.size - 1])
+  if 2 * (to.tick - from.tick) < show.rate { return }
+  show.routes[0].waypoints = waypoints
+
+  // A narrow pan has a degree to spare on each side of the walk.
+  if is_narrow {
+    bearing = F64(to.at.y - from.at.y).atan2(F64(to.at.x - from.at.x)).to_degrees()
+    edit lamp = show.lamps[0]
+    lamp.facing = (bearing * 100.0).to_int_clamped(-18_000, 18_000)
+    (lamp.pan.low, lamp.pan.high) = (-200, 200)
+  }
+
+  performance = checked_performance(show, show)
+  expect performance.gaps == [[]] and performance.spells.size == 1
 }

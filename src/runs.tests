@@ -1,5 +1,7 @@
 import ./darkness { darkness_by_lamp, is_clear_between }
-import ./helpers { borderline_show, head, laps, no_flip, odd_show, random_show, show_of }
+import ./helpers {
+  borderline_show, head, laps, no_flip, odd_show, random_show, show_of, underneath_show,
+}
 import ./plain_runs { plain_runs_of, spelled_out }
 import ./poses { each_turn, follow, is_in_reach, is_off_the_stops, is_one_step }
 import ./show { Lamp, Route }
@@ -89,8 +91,10 @@ test "skipping the uneventful ticks changes no run, nor their order" (seed: u64)
   expect spelled_out(show, find_runs(show, darkness_by_lamp(show))[0]) == plain_runs_of(show, 0)
 }
 
-test "at the very edge of a lamp's reach, its runs are still those of every tick" (seed: u64) {
-  show = borderline_show(seed)
+test "at the edge of a lamp's reach and right below it, its runs are those of every tick" (
+  seed: u64,
+) {
+  show = each(borderline_show(seed), underneath_show(seed))
   for route, runs in find_runs(show, darkness_by_lamp(show)) {
     expect spelled_out(show, runs) == plain_runs_of(show, route)
   }

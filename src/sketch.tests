@@ -1,6 +1,6 @@
 import random
 import ./darkness { darkness_by_lamp }
-import ./helpers { odd_show }
+import ./helpers { odd_show, underneath_show }
 import ./runs { find_runs }
 
 test "a rough angle is within a tenth of a unit" {
@@ -11,7 +11,7 @@ test "a rough angle is within a tenth of a unit" {
 }
 
 test "the exact poses are within a sketch's blur" (seed: u64) {
-  var show = odd_show(seed), rng = random.new(seed)
+  var show = each(odd_show(seed), underneath_show(seed)), rng = random.new(seed)
   show.routes.truncate(1)
   runs = find_runs(show, darkness_by_lamp(show))[0]
   for index, run in runs.all {
