@@ -22,7 +22,8 @@
 10. A part keeps the whole show's plan: the same lamps follow the same performers at the same times.
 11. No frame from outside the part is printed or sent.
 12. No line of a show is silently lost.
-13. A lamp is lit only for someone within its reach.
+13. A lamp is lit only for someone within its reach, and nobody is left dark while a lamp is free to
+    follow them for half a second.
 
 ## Other rules
 - A lamp is taken to reach its full speed within one frame. If the real motors can't, give lower
@@ -39,7 +40,8 @@
   than that is reported as unlit. A cue may still be shorter.
 - A lit lamp doesn't pan while it points straight down. So a performer who waits right below one, and
   then leaves in a new direction, needs a handover or has a gap.
-- Nobody is left dark while a lamp is free to follow them for half a second.
+- Someone who passes straight under a lamp is followed by its tilt alone, however slow its pan. Straight
+  under is within 0.75 mm of the spot below it, and within 0.01° as the lamp sees it.
 - Adding a route at the end of a show leaves no other route lit for less time, though it may move
   that route's gaps.
 - A lamp lights one route at a time. Light that happens to fall on another walker doesn't count.

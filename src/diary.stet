@@ -1,5 +1,7 @@
 // What each lamp has been booked for, and what it still has time to do.
+import arrays
 import parallel
+import ./aiming { steadied }
 import ./angles { Offset, aim_batch }
 import ./poses { Pose, anchored, longest_travel, shutter_frames, travel }
 import ./runs { Runs, shortest_run }
@@ -35,22 +37,30 @@ pub simd fn stints_of(show: Show, runs: Runs, parts: [Opening]) -> List<Stint> {
   var east: [Offset; 16] = [0; 16]
   var north: [Offset; 16] = [0; 16]
   var down: [Offset; 16] = [0; 16]
+  var legs: [Size; 16] = [0; 16]
+  route = show.routes[runs.route]
   stints.reserve(parts.size)
   for group in parts.chunks(8) {
     for index, part in group {
       lamp = show.lamps[runs.all[part.run].lamp]
       for end, tick in [part.span().first, part.span().last] {
-        (lane, at) = (2 * index + end, runs.position(show, tick))
+        lane = 2 * index + end
+        legs[lane] = runs.legs.find(route, tick)
+        at = route.position_on(legs[lane], tick)
         (east[lane], north[lane]) = (i32(at.x - lamp.at.x), i32(at.y - lamp.at.y))
-        down[lane] = i32(lamp.height - show.routes[runs.route].height)
+        down[lane] = i32(lamp.height - route.height)
       }
     }
 
     aims = aim_batch(east, north, down)
     for index, part in group {
       (run, span, lamp) = (part.run, part.span(), runs.all[part.run].lamp)
-      first = anchored(show.lamps[lamp], runs.anchor(run, span.first), aims.at(2 * index))
-      last = anchored(show.lamps[lamp], runs.anchor(run, span.last), aims.at(2 * index + 1))
+      [first, last] = arrays.map([0, 1], end => {
+        (lane, tick) = (2 * index + end, [span.first, span.last][end])
+        aim = steadied(aims.at(lane), show.lamps[lamp], route, legs[lane], tick)
+        anchored(show.lamps[lamp], runs.anchor(run, tick), aim)
+      })
+
       stints.push(Stint {
         lamp,
         route: u32(runs.route),

@@ -2,6 +2,7 @@
 part proofs/operator
 
 import masks { bitmask_x32, first_set_bit }
+import ./aiming { aim_along, steady_batch }
 import ./angles {
   Offset, aim_batch, batch_moves, batch_size, changes, full_turn, half_turn, quarter_turn,
 }
@@ -11,7 +12,7 @@ import ./frames { History, Setting }
 import ./head { Head, Order, Stance, Sweep, is_safe, is_safe_move, is_safe_run }
 import ./pages { Page, lit_settings, repeated }
 import ./plan { Schedule }
-import ./poses { Pose, aim_at, anchored, follow }
+import ./poses { Pose, anchored, follow }
 import ./show { Angle, Axis, Lamp, Route, Show, Span }
 import ./spells { Switch, are_switches_of, no_switch_is_needed, one_switch_is_needed }
 
@@ -54,10 +55,7 @@ fn as_planned(show: Show, schedule: Schedule, index: Size, tick: Int) -> (Pose, 
   if tick <= stint.span().last {
     (route, mark) =
       (show.routes[stint.route], marks[marks.partition_point(mark => mark.tick <= tick) - 1])
-    return (
-      anchored(lamp, mark.anchor, aim_at(lamp, route.position(tick), route.height)),
-      stint.route,
-    )
+    return (anchored(lamp, mark.anchor, aim_along(lamp, route, tick)), stint.route)
   }
 
   (goal, frames) =
@@ -227,7 +225,9 @@ fn Operator.wait_at(edit self, goal: Pose, last: Int, edit page: Page) {
 // right. Those past straight below the lamp aren't.
 inline fn sweep_from(lamp: Lamp, route: Route, leg: Size, tick: Int, from: Pose) -> (Sweep, Int) {
   offsets = route.offsets(lamp.at, leg, tick)
-  aims = aim_batch(offsets.east, offsets.north, [Offset(lamp.height - route.height); batch_size])
+  var aims =
+    aim_batch(offsets.east, offsets.north, [Offset(lamp.height - route.height); batch_size])
+  steady_batch(edit aims.bearing, lamp, route, leg, tick)
   (pan, bearing, lean) = (i32(Angle(from.pan)), aims.bearing[0], i32(from.tilt))
   var sweep = Sweep { pans: [0; batch_size], tilts: [0; batch_size] }
   for k in 0..batch_size {
@@ -299,7 +299,7 @@ fn Operator.light(edit self, show: Show, subject: Size, last: Int, edit page: Pa
 
   route = show.routes[subject]
   while @tick <= last {
-    aim = aim_at(@head.lamp, route.position(@tick), route.height)
+    aim = aim_along(@head.lamp, route, @tick)
     @step(Order { goal: follow(@head.lamp, @head.pose, aim), subject }, edit page)
     if @head.subject is not none and aim.tilt > 0 { @glide(route, last, edit page) }
   }

@@ -1,11 +1,12 @@
 // Runs and writes a show one frame at a time. The fast rig has to give the same bytes and spells.
 import crc
 import leb128
+import ./aiming { aim_along }
 import ./darkness { Darkness }
 import ./diary { Stint }
 import ./frames { Header, History, Setting, Surprise }
 import ./head { Head, Order }
-import ./poses { Pose, aim_at, follow }
+import ./poses { Pose, follow }
 import ./show { Lamp, Show, Span }
 import ./spells { Spell }
 
@@ -88,7 +89,7 @@ fn Operator.order(edit self, show: Show, tick: Int) -> Order {
   if tick < stint.span().first { return Order { goal: stint.first.pose(), subject: none } }
 
   route = show.routes[stint.route]
-  aim = aim_at(@head.lamp, route.position(tick), route.height)
+  aim = aim_along(@head.lamp, route, tick)
   Order { goal: follow(@head.lamp, @head.pose, aim), subject: stint.route }
 }
 

@@ -1,9 +1,10 @@
 // Finds the runs by looking at every tick. The fast version has to give the same, in the same
 // order.
+import ./aiming { aim_along }
 import ./angles { Aim }
 import ./darkness { Darkness, is_clear_between }
 import ./poses {
-  Pose, aim_at, distance_squared, each_turn, follow, is_in_reach, is_off_the_stops, is_one_step,
+  Pose, distance_squared, each_turn, follow, is_in_reach, is_off_the_stops, is_one_step,
 }
 import ./runs { Runs }
 import ./show { Lamp, Route, Show, Span }
@@ -11,11 +12,11 @@ import ./show { Lamp, Route, Show, Span }
 data Track { span: Span, poses: List<Pose> }
 
 fn aim_ahead(lamp: Lamp, route: Route, tick: Int) -> Aim {
-  aim = aim_at(lamp, route.position(tick), route.height)
+  aim = aim_along(lamp, route, tick)
   if aim.tilt != 0 { return aim }
   next = route.waypoints.first_where(waypoint => waypoint.tick > tick and waypoint.at != lamp.at)
   Aim {
-    bearing: next.map(waypoint => aim_at(lamp, waypoint.at, route.height).bearing) else 0,
+    bearing: next.map(waypoint => aim_along(lamp, route, waypoint.tick).bearing) else 0,
     tilt: 0,
   }
 }

@@ -1,7 +1,8 @@
+import ./aiming { aim_along }
 import ./darkness { darkness_by_lamp, is_clear_between }
 import ./helpers { Kind, any_show, head, odd_show, procession, random_show, show_of }
 import ./plain_plan as plain
-import ./poses { aim_at, follow, is_in_reach, is_off_the_stops, is_one_step, travel }
+import ./poses { follow, is_in_reach, is_off_the_stops, is_one_step, travel }
 
 // For each lamp, the route and the first and last ticks of each stint.
 fn bookings(text: Str) -> List<List<(Size, Int, Int)>> {
@@ -130,7 +131,7 @@ test "a lamp goes out before the next is on only if it can't stay another frame"
       if is_relieved or end == route.span().last { continue }
 
       at = route.position(end + 1)
-      pose = follow(lamp, stint.last.pose(), aim_at(lamp, at, route.height))
+      pose = follow(lamp, stint.last.pose(), aim_along(lamp, route, end + 1))
       could_follow = is_in_reach(lamp, at, route.height)
         and is_off_the_stops(lamp, pose)
         and is_one_step(lamp, stint.last.pose(), pose)

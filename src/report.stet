@@ -1,10 +1,11 @@
 // The text that a committee reads: the unlit moments and their causes, the cues and the frames.
 import parallel
+import ./aiming { steadied }
 import ./angles { Aim, Offset, aim_batch }
 import ./clock { duration_text, time_text }
 import ./darkness { Beam, Darkness, is_clear_between }
 import ./frames { Header, Setting }
-import ./poses { Pose, aim_at, each_turn, follow, is_in_reach, is_off_the_stops, is_one_step }
+import ./poses { Pose, each_turn, follow, is_in_reach, is_off_the_stops, is_one_step }
 import ./rig { Performance }
 import ./show { Lamp, Route, Show, Span }
 import ./spells { Spell }
@@ -61,7 +62,8 @@ simd fn fixed_obstacles(
   route: Route,
   tick: Int,
 ) -> List<Obstacle?> {
-  places = [route.position(tick), route.position(tick + 1)]
+  legs = [route.leg_at(tick), route.leg_at(tick + 1)]
+  places = [route.position_on(legs[0], tick), route.position_on(legs[1], tick + 1)]
   var found = List<Obstacle?>.filled(show.lamps.size, :out_of_reach)
   var reaching = List.filled_by(show.lamps.size, index => index)
   reaching.retain(index => places.all(at => is_in_reach(show.lamps[index], at, route.height)))
@@ -78,8 +80,8 @@ simd fn fixed_obstacles(
       found[index] = obstacle_between(
         show.lamps[index],
         darkness[index],
-        aims.at(2 * pair),
-        aims.at(2 * pair + 1),
+        steadied(aims.at(2 * pair), show.lamps[index], route, legs[0], tick),
+        steadied(aims.at(2 * pair + 1), show.lamps[index], route, legs[1], tick + 1),
       )
     }
   }

@@ -1,6 +1,6 @@
+import ./aiming { aim_along }
 import ./darkness { darkness_by_lamp }
 import ./helpers { head, laps, no_flip, odd_show, performed, random_show, show_of, underneath_show }
-import ./poses { aim_at }
 
 // The summary and the cues.
 fn texts(show: Show) -> (Text, Text) {
@@ -71,10 +71,10 @@ fn plain_obstacle(lamp: Lamp, darkness: Darkness, route: Route, tick: Int) -> Ob
 
   // All turns in range make the same move, so any will do.
   var move: (Pose, Pose)? = none
-  var aim = aim_at(lamp, here, route.height)
-  if aim.tilt == 0 { aim.bearing = aim_at(lamp, next, route.height).bearing }
+  var aim = aim_along(lamp, route, tick)
+  if aim.tilt == 0 { aim.bearing = aim_along(lamp, route, tick + 1).bearing }
   each_turn(lamp, aim, from => {
-    to = follow(lamp, from, aim_at(lamp, next, route.height))
+    to = follow(lamp, from, aim_along(lamp, route, tick + 1))
     if is_off_the_stops(lamp, to) { move = (from, to) }
   })
 

@@ -176,3 +176,15 @@ test "whoever passes straight under a lamp stays lit, however slow its pan" (
   performance = checked_performance(show, show)
   expect performance.gaps == [[]] and performance.spells.size == 1
 }
+
+test "a straight track stays lit though a rounded waypoint is just short of the lamp" {
+  show = show_of("""
+    rate 44
+    lamp A at 0,0 height 8 facing 0 pan -270..270 speed 90 tilt -125..125 speed 60 beam 10
+    route W height 1.5
+    0:00:00 -0.307,-0.044
+    0:00:01 -0.01,-0.001
+    0:00:02 0.287,0.041
+    """)
+  expect checked_performance(show, show).gaps == [[]]
+}

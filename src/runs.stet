@@ -2,8 +2,9 @@
 // with an open shutter. A run ends at an end stop, a protected area, the edge of the lamp's reach,
 // or a move that's too fast. The planner then only has to choose among runs.
 import parallel
+import ./aiming { aim_on }
 import ./darkness { Darkness }
-import ./poses { Pose, aim_at, anchored, distance_squared }
+import ./poses { Pose, anchored, distance_squared }
 import ./show { LegIndex, Point, Show, Span }
 import ./survey { Stretches, legs_of }
 import ./tracker { Mark, each_run }
@@ -43,18 +44,14 @@ pub inline fn Runs.anchor(self, index: Size, tick: Int) -> Int {
   marks.get(marks.partition_point(mark => mark.tick <= tick) - 1)?.anchor else @all[index].anchor
 }
 
-pub fn Runs.position(self, show: Show, tick: Int) -> Point {
+fn Runs.position(self, show: Show, tick: Int) -> Point {
   route = show.routes[@route]
   route.position_on(@legs.find(route, tick), tick)
 }
 
 pub fn Runs.pose(self, show: Show, index: Size, tick: Int) -> Pose {
-  lamp = show.lamps[@all[index].lamp]
-  anchored(
-    lamp,
-    @anchor(index, tick),
-    aim_at(lamp, @position(show, tick), show.routes[@route].height),
-  )
+  (lamp, route) = (show.lamps[@all[index].lamp], show.routes[@route])
+  anchored(lamp, @anchor(index, tick), aim_on(lamp, route, @legs.find(route, tick), tick))
 }
 
 // Anything shorter than half a second would only be a flash.

@@ -1,3 +1,4 @@
+import ./aiming { aim_along }
 import ./darkness { darkness_by_lamp, is_clear_between }
 import ./helpers {
   borderline_show, head, laps, no_flip, odd_show, random_show, show_of, underneath_show,
@@ -47,18 +48,18 @@ fn plain_runs(show: Show, lamp: Lamp, route: Route) -> List<List<(Int, Pose)>> {
   var found = List<List<(Int, Pose)>>(), seen = Set<(Int, Pose)>()
   for start in route.span().first..=route.span().last {
     if not is_in_reach(lamp, route.position(start), route.height) { continue }
-    var aim = aim_at(lamp, route.position(start), route.height)
+    var aim = aim_along(lamp, route, start)
     if aim.tilt == 0 {
       next =
         route.waypoints.first_where(waypoint => waypoint.tick > start and waypoint.at != lamp.at)
-      aim.bearing = next.map(waypoint => aim_at(lamp, waypoint.at, route.height).bearing) else 0
+      aim.bearing = next.map(waypoint => aim_along(lamp, route, waypoint.tick).bearing) else 0
     }
 
     each_turn(lamp, aim, first => {
       if seen.has((start, first)) { return }
       var steps: List<(Int, Pose)> = [(start, first)], pose = first
       for tick in start + 1..=route.span().last {
-        next = follow(lamp, pose, aim_at(lamp, route.position(tick), route.height))
+        next = follow(lamp, pose, aim_along(lamp, route, tick))
         if not is_in_reach(lamp, route.position(tick), route.height) { break }
         if not is_off_the_stops(lamp, next) or not is_one_step(lamp, pose, next) { break }
         if not is_clear_between(darkness.beam(pose), darkness.beam(next)) { break }

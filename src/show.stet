@@ -105,8 +105,8 @@ pub fn Route.position_on(self, leg: Size, tick: Int) -> Point {
   }
 }
 
-// A leg has the position of the waypoint that it starts from.
-fn Route.leg_at(self, tick: Int) -> Size {
+// The first leg that has the tick. A leg has the position of the waypoint that it starts from.
+pub fn Route.leg_at(self, tick: Int) -> Size {
   require @span().has(tick)
 
   max(@waypoints.partition_point(waypoint => waypoint.tick < tick), 1) - 1

@@ -1,5 +1,6 @@
 // Looks at a batch of a route's ticks from one lamp, and picks out the few where a run may change.
 import masks { bitmask_x32 }
+import ./aiming { steady_batch }
 import ./angles {
   Aims, Offset, Row, aim_batch, batch_size, changes, half_turn, magnitude, quarter_turn,
 }
@@ -59,7 +60,8 @@ pub simd fn sight(
 ) -> Sighting {
   offsets = route.offsets(lamp.at, leg, first)
   down = lamp.height - route.height
-  aims = aim_batch(offsets.east, offsets.north, [Offset(down); batch_size])
+  var aims = aim_batch(offsets.east, offsets.north, [Offset(down); batch_size])
+  steady_batch(edit aims.bearing, lamp, route, leg, first)
   clearances = darkness.clearances(aims.bearing, aims.tilt, suspects)
   (panned, tilted) = (changes(aims.bearing), changes(aims.tilt))
   (cleared, crossed) = (changes(clearances), changes(zones(lamp, aims)))

@@ -13,9 +13,9 @@ const lanes = 16
 
 type Floats = [F32; lanes]
 
-// How many millimetres an aim may be off a stretch. Rounding a place moves it by under 1.5, the
-// rotations by under 0.3, and the floats here by under 1.
-const blur: F32 = 3.0
+// How many millimetres an aim may be off a stretch. Rounding a place and steadying its bearing move
+// it by under 2, the rotations by under 0.3, and the floats here by under 1.
+const blur: F32 = 3.5
 
 // A hundredth of a degree, in radians. Rounding an angle changes it by about half of that.
 const hundredth: F32 = 0.000174533

@@ -1,7 +1,8 @@
 // Follows one route with one lamp, in all of its turns at once.
+import ./aiming { aim_along }
 import ./angles { Aim, each_lane }
 import ./darkness { Beam, Darkness, is_clear_between }
-import ./poses { aim_at, anchor_of, anchored, each_turn, follow, is_in_reach }
+import ./poses { anchor_of, anchored, each_turn, follow, is_in_reach }
 import ./poses { is_off_the_stops, is_one_step }
 import ./show { Lamp, Route }
 import ./sighting { Sighting, sight }
@@ -27,7 +28,7 @@ type Tracker {
 fn departure(lamp: Lamp, route: Route, tick: Int) -> (Int, i32) {
   later = route.waypoints[route.waypoints.partition_point(waypoint => waypoint.tick <= tick)..]
   next = later.first_where(waypoint => waypoint.at != lamp.at) else return (Int.max_value(), 0)
-  (next.tick, aim_at(lamp, next.at, route.height).bearing)
+  (next.tick, aim_along(lamp, route, next.tick).bearing)
 }
 
 // Starts a run in each turn that has none.
@@ -104,7 +105,7 @@ pub inline fn each_run(
   var tracker = Tracker { lamp, darkness, route }
   start = route.waypoints[0]
   if is_in_reach(lamp, start.at, route.height) {
-    aim = aim_at(lamp, start.at, route.height)
+    aim = aim_along(lamp, route, start.tick)
     if darkness.clearance(anchored(lamp, 0, aim)).angle > 0 { tracker.start_runs(start.tick, aim) }
   }
 
