@@ -24,11 +24,13 @@
 12. No line of a show is silently lost.
 13. A lamp is lit only for someone within its reach, and nobody is left dark while a lamp is free to
     follow them for half a second.
+14. A show gets the same plan on every run and every machine.
 
 ## Other rules
 - A lamp is taken to reach its full speed within one frame. If the real motors can't, give lower
   speeds in the show file.
-- Light comes before planning time, and a cue may be as short as one frame if that saves darkness.
+- Light comes before planning time, up to the limit that README.md gives, and a cue may be as short as
+  one frame if that saves darkness.
 - A dark area is protected from the whole cone of a beam, including the light that goes on past the
   performer and past the lamp's reach. A beam may pass over an area that's low enough. A lamp may
   hang on an area's wall, but one that's inside an area is never lit.

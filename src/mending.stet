@@ -50,7 +50,7 @@ fn windows_around(spans: [Span], reach: Int) -> List<Span> {
 data Mend { part: Part, stints: List<Stint> }
 
 // Plans a gap again with the stints on each side, which may simply last longer, or else by itself.
-fn mend_for(show: Show, runs: Runs, diary: Diary, gap: Gap) -> Mend? {
+fn mend_for(show: Show, runs: Runs, diary: Diary, gap: Gap, patience: Int) -> Mend? {
   for margin in [shortest_run(show), 0] {
     around = Span { first: gap.span.first - margin, last: gap.span.last + margin }.shared_with(
       show.routes[gap.route].span()
@@ -63,7 +63,8 @@ fn mend_for(show: Show, runs: Runs, diary: Diary, gap: Gap) -> Mend? {
     }
 
     others = diary.excerpt(part.span, stint => not part.has(stint))
-    relay = plan_relay_within(show, runs, part.span, others, part.unlit() - 1) else continue
+    relay =
+      plan_relay_within(show, runs, part.span, others, part.unlit() - 1, patience) else continue
     return Mend { part, stints: relay.stints }
   }
 
@@ -73,7 +74,14 @@ fn mend_for(show: Show, runs: Runs, diary: Diary, gap: Gap) -> Mend? {
 // Mends the last route's gaps, and any route's near the swaps, with the earlier routes first. The
 // lists have an item for each route so far. A mend may free a lamp too, so it leads to another
 // round.
-pub fn mend_gaps(show: Show, runs: [Runs], routes: [Span], edit diary: Diary, swapped: [Span]) {
+pub fn mend_gaps(
+  show: Show,
+  runs: [Runs],
+  routes: [Span],
+  edit diary: Diary,
+  swapped: [Span],
+  patience: Int,
+) {
   (newest, reach) = (routes.size - 1, diary.longest_rest() + shortest_run(show))
   var suspects = gaps_in(diary, routes, newest, routes[newest]), changed = copy swapped
   while not suspects.is_empty() or not changed.is_empty() {
@@ -83,11 +91,13 @@ pub fn mend_gaps(show: Show, runs: [Runs], routes: [Span], edit diary: Diary, sw
 
     suspects.sort_by(gap => (gap.route, gap.span.first, gap.span.last))
     suspects.dedup()
-    mendable =
-      parallel.filter(suspects, gap => mend_for(show, runs[gap.route], diary, gap) is not none)
+    mendable = parallel.filter(
+      suspects,
+      gap => mend_for(show, runs[gap.route], diary, gap, patience) is not none,
+    )
     (suspects, changed) = ([], [])
     for gap in mendable {
-      mend = mend_for(show, runs[gap.route], diary, gap) else continue
+      mend = mend_for(show, runs[gap.route], diary, gap, patience) else continue
       diary.cancel(mend.part.stints)
       diary.book(mend.stints)
       changed.push(mend.part.span)

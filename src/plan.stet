@@ -6,7 +6,7 @@ import ./diary { Diary, Stint }
 import ./handovers { blend, keeps_the_rules }
 import ./mending { mend_gaps }
 import ./poses { anchor_of }
-import ./relay { plan_relay }
+import ./relay { plan_relay, usual_patience }
 import ./room { Newcomer, Rival }
 import ./runs { Runs, find_runs }
 import ./show { Show, Span }
@@ -17,6 +17,7 @@ type Planner {
   runs: List<Runs>,
   spans: List<Span>,
   diary: Diary,
+  patience: Int,
   unavoidable: Map<Size, Int> = Map(),
 }
 
@@ -26,17 +27,17 @@ const routes_ahead = 16
 // follow it mostly do too, so theirs are found at the same time.
 fn Planner.unavoidable_gaps(edit self, route: Size) -> Int {
   if @unavoidable.get(route) is some(ticks) { return ticks }
-  (show, free) = (@show, Diary(@show))
+  (show, free, patience) = (@show, Diary(@show), @patience)
   found = parallel.map(
     @runs[route..].first_items(routes_ahead),
-    runs => plan_relay(show, runs, show.routes[runs.route].span(), free).unlit,
+    runs => plan_relay(show, runs, show.routes[runs.route].span(), free, patience).unlit,
   )
   for ahead, ticks in found { @unavoidable[route + ahead] = ticks }
   found[0]
 }
 
 fn Planner.add_route(edit self, route: Size) {
-  relay = plan_relay(@show, @runs[route], @spans[route], @diary)
+  relay = plan_relay(@show, @runs[route], @spans[route], @diary, @patience)
   @diary.book(relay.stints)
   if relay.unlit == 0 { return }
 
@@ -48,8 +49,12 @@ fn Planner.add_route(edit self, route: Size) {
 
   // No room that's made can do better than having every lamp free.
   shortfall = if rivals.is_empty() { 0 } else { relay.unlit - @unavoidable_gaps(route) }
-  swapped = Newcomer { show: @show, runs: @runs, route }.make_room(edit @diary, rivals, shortfall)
-  mend_gaps(@show, @runs[..route + 1], @spans[..route + 1], edit @diary, swapped)
+  swapped = Newcomer { show: @show, runs: @runs, route, patience: @patience }.make_room(
+    edit @diary,
+    rivals,
+    shortfall,
+  )
+  mend_gaps(@show, @runs[..route + 1], @spans[..route + 1], edit @diary, swapped, @patience)
 }
 
 // Each lamp's stints, in order of time. With its marks, they give its pose at any tick.
@@ -74,8 +79,8 @@ fn marks_of(show: Show, runs: [Runs], stints: [Stint]) -> List<Mark> {
 
 const routes_at_once = 64
 
-// `darkness` has an item for each lamp.
-pub fn plan(show: Show, darkness: [Darkness]) -> Schedule {
+// `darkness` has an item for each lamp. `patience` is the steps that each thorough search may earn.
+pub fn plan(show: Show, darkness: [Darkness], patience: Int = usual_patience) -> Schedule {
   claim keeps_the_rules(show, result.runs, result.by_lamp)
 
   spans = show.routes.map(route => route.span())
@@ -84,6 +89,7 @@ pub fn plan(show: Show, darkness: [Darkness]) -> Schedule {
     runs: find_runs(show, darkness, 0, routes_at_once),
     spans,
     diary: Diary(show),
+    patience,
   }
 
   // Planning leaves cores idle, so they find the runs of the routes that come next.

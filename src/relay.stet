@@ -3,11 +3,14 @@
 // A long route is searched in a few sections at once. Each starts early, and has mostly forgotten
 // how it began by the time that it's needed. It's only used if its state then is exactly that of
 // the search before it, which otherwise carries on.
+//
+// If a thorough search runs out of steps, the route is searched simply, among fewer openings. Steps
+// are counted and not timed, so that a show has the same plan on every machine.
 import parallel
 import ./diary { Diary, Opening, Stint, stints_of }
 import ./outlook { Outlook, unlit_tick }
 import ./runs { Runs }
-import ./search { Checkpoint, Problem, Search }
+import ./search { Checkpoint, Effort, Problem, Search }
 import ./show { Show, Span }
 
 // Returns the parts of the best way, last first, unless that's over the budget.
@@ -57,6 +60,10 @@ fn Section.new(problem: Problem, index: Size) -> Section {
     openings: problem.openings[from..],
     after: problem.after[from..],
     budget: no_budget,
+    effort: match problem.effort {
+      :thorough(at_first, per_opening) => :thorough(at_first / sections, per_opening)
+      :simple => :simple
+    },
   })
 
   search.run_until(span.first)
@@ -100,6 +107,57 @@ fn is_worth_cutting(problem: Problem) -> Bool {
   problem.openings.size >= 1000 and problem.span.length() > 64 * problem.diary.longest_rest()
 }
 
+// Returns the parts of the best way that it finds, last first. `outlook` is for the same openings.
+fn best_parts(problem: Problem, outlook: Outlook) -> List<Opening>? {
+  // The outlook can often be met, and a search for just that has few legs to try. Such a way never
+  // waits while an opening starts, so it doesn't miss the others as fillers.
+  (useful, narrow) = outlook.narrowed(problem.openings, problem.span)
+  solve(Problem { ..problem, openings: useful, after: narrow.after, budget: narrow.whole })
+    else (if is_worth_cutting(problem) {
+      solve_in_sections(problem)
+    } else {
+      try solve_in_stages(problem, outlook.whole)
+    })
+}
+
+// Keeps the openings of whichever lamp can follow until latest, of those that have begun. Each of
+// the others is inside one of these.
+fn widest(runs: Runs, openings: [Opening]) -> List<Opening> {
+  require not openings.is_empty()
+
+  var kept = List<Opening>(), leader = openings[0]
+  for opening in openings {
+    if opening.last > leader.last { leader = opening }
+    if runs.all[opening.run].lamp == runs.all[leader.run].lamp { kept.push(opening) }
+  }
+
+  kept
+}
+
+// A rig with no more lamps than this has little to choose from, and needs all of its openings.
+const few_lamps = 8
+
+fn simple_parts(problem: Problem) -> List<Opening>? {
+  is_few = problem.show.lamps.size <= few_lamps
+  openings = if is_few { copy problem.openings } else { widest(problem.runs, problem.openings) }
+  outlook = Outlook(openings, problem.span)
+  best_parts(
+    Problem { ..problem, openings, after: outlook.after, effort: :simple },
+    outlook,
+  ) catch _ {
+    panic("a simple search always finishes")
+  }
+}
+
+// The steps that a thorough search may earn in all. They take under a second on one core.
+pub const usual_patience = 128_000_000
+
+// A search that's hopeless is given up early, since it has to earn its steps as it goes. One with
+// few openings earns fewer, since a show can have thousands of those.
+fn thorough_effort(patience: Int, openings: Size) -> Effort {
+  :thorough(patience / 6, patience / max(openings, 32_000))
+}
+
 // Plans a span of a route, unless that leaves more than `most_unlit` ticks unlit.
 pub fn plan_relay_within(
   show: Show,
@@ -107,28 +165,22 @@ pub fn plan_relay_within(
   span: Span,
   diary: Diary,
   most_unlit: Int,
+  patience: Int,
 ) -> Relay? {
   openings = diary.openings(show, runs, span)
   outlook = Outlook(openings, span)
   budget = (most_unlit + 1) * unlit_tick - 1
   if outlook.whole > budget { return none }
 
-  // The outlook can often be met, and a search for just that has few legs to try. Such a way never
-  // waits while an opening starts, so it doesn't miss the others as fillers.
-  full = Problem { show, runs, diary, span, openings, after: outlook.after, budget }
-  (useful, narrow) = outlook.narrowed(openings, span)
-  var parts = solve(Problem { ..full, openings: useful, after: narrow.after, budget: narrow.whole })
-    else (if is_worth_cutting(full) {
-      solve_in_sections(full)
-    } else {
-      try solve_in_stages(full, outlook.whole)
-    })
-
+  effort = thorough_effort(patience, openings.size)
+  problem = Problem { show, runs, diary, span, openings, after: outlook.after, budget, effort }
+  var parts = try (best_parts(problem, outlook) catch _ { simple_parts(problem) })
   parts.reverse()
   unlit = span.length() - parts.sum(part => part.span().length())
   if unlit > most_unlit { none } else { Relay { stints: stints_of(show, runs, parts), unlit } }
 }
 
-pub fn plan_relay(show: Show, runs: Runs, span: Span, diary: Diary) -> Relay {
-  plan_relay_within(show, runs, span, diary, span.length()) else panic("a route can be left unlit")
+pub fn plan_relay(show: Show, runs: Runs, span: Span, diary: Diary, patience: Int) -> Relay {
+  plan_relay_within(show, runs, span, diary, span.length(), patience)
+    else panic("a route can be left unlit")
 }

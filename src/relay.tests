@@ -6,7 +6,13 @@ import ./runs { find_runs }
 import ./show { Waypoint }
 
 fn relay_of(show: Show) -> Relay {
-  plan_relay(show, find_runs(show, darkness_by_lamp(show))[0], show.routes[0].span(), Diary(show))
+  plan_relay(
+    show,
+    find_runs(show, darkness_by_lamp(show))[0],
+    show.routes[0].span(),
+    Diary(show),
+    usual_patience,
+  )
 }
 
 test "a lamp starts in the turn that lasts the whole route" {
@@ -148,6 +154,16 @@ test "a search in sections finds the same way as a whole one" (seed: u64, repeat
   openings = diary.openings(show, runs, span)
   if openings.is_empty() { return }
   after = Outlook(openings, span).after
-  problem = Problem { show, runs, diary, span, openings, after, budget: no_budget }
+  problem = Problem {
+    show,
+    runs,
+    diary,
+    span,
+    openings,
+    after,
+    budget: no_budget,
+    effort: :thorough(no_budget, 0),
+  }
+
   expect solve_in_sections(problem) == solve(problem)
 }

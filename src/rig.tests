@@ -51,6 +51,19 @@ test "the lamps do all that was planned" (seed: u64) {
     == planned.map(stint => Spell { lamp: stint.lamp, route: stint.route, span: stint.span() })
 }
 
+test "a plan from simple searches keeps every rule, and the lamps do all of it" (seed: u64) {
+  show = any_show(each(Kind.all), seed)
+  darkness = darkness_by_lamp(show)
+  schedule = plan(show, darkness, patience: 0)
+  (frames, performance) = Rig { show, darkness, schedule, watched: [] }.recorded()
+  report = summary(show, darkness, performance)
+  _ = judge(show, Saved { frames, cues: cues_csv(show, performance.spells), report })
+  expect performance.spells.sorted_by(spell => spell.lamp)
+    == schedule.by_lamp
+      .flat_map(stints => stints)
+      .map(stint => Spell { lamp: stint.lamp, route: stint.route, span: stint.span() })
+}
+
 test "a lone lamp's unwinding is reported, and a second lamp removes it" {
   alone = show_of("lamp A at 0,0 {no_flip}\nroute R height 0\n{laps(1)}")
 

@@ -10,7 +10,7 @@ import ./runs { Runs }
 import ./show { Show, Span }
 
 // `runs` has an item for each route.
-pub data Newcomer { show: read Show, runs: [Runs], route: Size }
+pub data Newcomer { show: read Show, runs: [Runs], route: Size, patience: Int }
 
 // An earlier route, and the time that it shares with the newcomer.
 pub data Rival { route: Size, shared: Span }
@@ -50,10 +50,18 @@ fn Newcomer.swap(self, diary: Diary, ours: Part, theirs: Part) -> Swap? {
     ours.span.joined_with(theirs.span),
     stint => not ours.has(stint) and not theirs.has(stint),
   )
-  wanted = try plan_relay_within(@show, @runs[ours.route], ours.span, others, ours.unlit() - 1)
+  wanted =
+    try plan_relay_within(@show, @runs[ours.route], ours.span, others, ours.unlit() - 1, @patience)
   others.book(wanted.stints)
   if others.surely_unlit(@show, @runs[theirs.route], theirs.span) > theirs.unlit() { return none }
-  moved = try plan_relay_within(@show, @runs[theirs.route], theirs.span, others, theirs.unlit())
+  moved = try plan_relay_within(
+    @show,
+    @runs[theirs.route],
+    theirs.span,
+    others,
+    theirs.unlit(),
+    @patience,
+  )
   Swap {
     gain: ours.unlit() - wanted.unlit,
     canceled: ours.stints + theirs.stints,

@@ -6,6 +6,9 @@
 //
 // A search has a budget, and drops each leg whose rank and outlook add up to more. That changes
 // nothing for the other legs, since they can neither come from such a leg nor be beaten by one.
+//
+// A thorough search can take very long, so it counts its steps and gives up when they run out. A
+// simple search keeps fewer legs and doesn't look as far ahead, and always finishes.
 import ./diary { Diary, Opening }
 import ./outlook { one_stint, unlit_tick }
 import ./poses { shutter_frames }
@@ -53,6 +56,17 @@ data Slot {
   later_bar: Int,           // Nor is one of this rank at any tick that's still to come.
 }
 
+// A thorough search may take `at_first` steps, and earns more with each opening that it gets to.
+pub type Effort = thorough(at_first: Int, per_opening: Int) | simple
+
+pub data OutOfSteps {}
+
+// A step is a look at an opening or a leg, and timing a move takes about this many.
+const steps_to_time = 30
+
+// How many of the openings after its own a leg tries, in a simple search.
+const simple_look_ahead = 32
+
 // `after` has each opening's outlook. The openings are in order of their starts.
 pub data Problem {
   show: read Show,
@@ -62,6 +76,7 @@ pub data Problem {
   openings: [Opening],
   after: [Int],
   budget: Int,
+  effort: Effort,
 }
 
 // A search drops the legs that it has no more use for whenever it has made about this many.
@@ -80,6 +95,7 @@ pub type Search {
   waiting: Heap<Int> = Heap(),  // The legs to extend, each as its start and then its position.
   best: Cost,                   // The cost of the best way found to the end of the span.
   last_leg: i32 = nothing,      // That way's.
+  steps: Int = 0,
 }
 
 // The leg starts no later than `start`.
@@ -101,14 +117,15 @@ inline fn Slot.bar(edit self, start: Int, cost: Cost, now: Int) {
 
 // A leg that's no sooner and no cheaper than another may still have left a lamp better placed. So
 // it's only beaten by one whose lamps have all rested since, by one that came the same way, or by
-// two that came from different lamps, of which at least one has left the next lamp alone.
+// two that came from different lamps, of which at least one has left the next lamp alone. A simple
+// search takes any two that came from one lamp to have come the same way.
 inline fn Search.is_beaten(edit self, leg: Leg, own_position: Int, now: Int) -> Bool {
   edit slot = @slots[leg.opening]
   var next = slot.unbeaten, found = nothing
   while next != nothing {
     (position, rival) = (next, @legs[next])
     if rival.start > leg.start { break }
-    next = rival.rival
+    (next, @steps) = (rival.rival, @steps + 1)
     if position == own_position or not is_no_worse(rival, leg.start, leg.cost) { continue }
     if rival.from.rested <= leg.start {
       slot.bar(max(rival.start, rival.from.rested), rival.cost, now)
@@ -121,6 +138,7 @@ inline fn Search.is_beaten(edit self, leg: Leg, own_position: Int, now: Int) -> 
     }
 
     if rival.from.opening == leg.from.opening { return true }
+    if @problem.effort is :simple and rival.from.lamp == leg.from.lamp { return true }
     found = position
   }
 
@@ -187,20 +205,22 @@ inline fn Search.is_hopeless(edit self, leg: Leg, now: Int) -> Bool {
 }
 
 // Adds a leg that joins the opening as soon as it can, from `soonest` on, if that's worth keeping.
-fn Search.try_joining(edit self, source: Source, opening: Size, soonest: Int) {
+// Returns false if it finds that the lamp can't get there in time.
+fn Search.try_joining(edit self, source: Source, opening: Size, soonest: Int) -> Bool {
   slot = @slots[opening]
   (last, rest, lamp) = (Int(slot.last), slot.rest, slot.lamp)
   is_same_lamp = lamp == source.handover.lamp
   is_timed = is_same_lamp and slot.relieved == source.handover.opening
   ready = if is_timed { Int(slot.relief) } else { Int(source.lit_until) + shutter_frames }
   hoped = if is_same_lamp { max(soonest, ready) } else { soonest }
-  if is_same_lamp and last - hoped < @shortest { return }
+  if is_same_lamp and last - hoped < @shortest { return false }
 
   // Most legs can be dismissed before the cost of working out any pose.
   var leg = source.joining(opening, slot, hoped)
-  if @is_hopeless(leg, source.now) { return }
+  if @is_hopeless(leg, source.now) { return true }
 
   if not is_timed and @last_lit(source, lamp, hoped) is some(left) and left.ended + rest > hoped {
+    @steps += steps_to_time
     start = @earliest_start(left, opening, hoped)
     if is_same_lamp {
       (@slots[opening].relieved, @slots[opening].relief) = (left.opening, i32(start))
@@ -209,13 +229,14 @@ fn Search.try_joining(edit self, source: Source, opening: Size, soonest: Int) {
       held_up = max(held_up, i32(opening))
     }
 
-    if start >= last { return }
+    if start >= last { return false }
     leg = source.joining(opening, @slots[opening], start)
-    if start > hoped and @is_hopeless(leg, source.now) { return }
+    if start > hoped and @is_hopeless(leg, source.now) { return true }
   }
 
   is_flash = leg.from.ended != leg.start and last - Int(leg.start) < @shortest
   if not is_flash { @keep(leg) }
+  not is_flash
 }
 
 fn Search.earliest_start(self, left: Handover, opening: Size, soonest: Int) -> Int {
@@ -241,9 +262,12 @@ inline fn Search.try_current_openings(edit self, source: Source) {
     last = Int(@slots[opening].last)
     @current[kept] = opening
     kept += Int(last > source.now)
-    if (last > start) & (rank < @slots[opening].later_bar) { @try_joining(source, opening, start) }
+    if (last > start) & (rank < @slots[opening].later_bar) {
+      _ = @try_joining(source, opening, start)
+    }
   }
 
+  @steps += @current.size
   @current.truncate(kept)
 }
 
@@ -270,7 +294,9 @@ fn Search.add_slots(edit self) {
 // and still leave time for what follows.
 fn Search.try_later_openings(edit self, source: Source, next: Size, end: Int) {
   var filler: Int? = none  // The first start that's sure to have a rested lamp.
+  var left = if @problem.effort is :simple { simple_look_ahead } else { @problem.openings.size }
   for opening in next..end {
+    @steps += 1
     if opening == @slots.size { @add_slots() }
     slot = @slots[opening]
     (start, rest) = (Int(slot.first), Int(slot.rest))
@@ -281,8 +307,10 @@ fn Search.try_later_openings(edit self, source: Source, next: Size, end: Int) {
       filler = start
     }
 
-    if source.joining(opening, slot, start).cost < slot.first_bar {
-      @try_joining(source, opening, start)
+    is_barred = source.joining(opening, slot, start).cost >= slot.first_bar
+    if is_barred or @try_joining(source, opening, start) {
+      left -= Int(start > Int(source.lit_until))
+      if left == 0 { return }
     }
   }
 }
@@ -408,6 +436,11 @@ pub fn Search.run_until(edit self, tick: Int) {
     }
 
     @extend(position)
+    if @problem.effort is :thorough(at_first, per_opening)
+        and @steps > at_first + per_opening * @begun {
+      fail OutOfSteps {}
+    }
+
     if @legs.size >= @sweep_at { @sweep(now) }
   }
 }

@@ -15,7 +15,17 @@ test "sweeping at every tick doesn't change the best way" (seed: u64, is_odd: Bo
   (diary, span) = (Diary(show), show.routes[runs.route].span())
   openings = diary.openings(show, runs, span)
   (after, budget) = (Outlook(openings, span).after, span.length() * unlit_tick)
-  problem = Problem { show, runs, diary, span, openings, after, budget }
+  problem = Problem {
+    show,
+    runs,
+    diary,
+    span,
+    openings,
+    after,
+    budget,
+    effort: each(Effort.thorough(1 << 62, 0), :simple),
+  }
+
   var swept = Search(problem), unswept = Search(problem)
   unswept.sweep_at = 1 << 30
   unswept.run_until(span.last)

@@ -19,6 +19,10 @@ walkers() {
 # The amounts are what a search with no limit gave. It never finished the first, which has instead
 # what it gave with a narrower pan.
 walkers 24 720 10 9812
+
+# Searches run out of steps at the same points on any machine, so the plan is always this one.
+[ "$(cksum < report)" = '2815092429 418935' ] || { echo "the plan has changed"; exit 1; }
+
 walkers 180 270 90 9032
 walkers 200 270 90 9010
 expect_quick_plan "$here/huddle-1.show" huddle-1 3165

@@ -1,11 +1,14 @@
-// Plans the example and three crowded evenings with the built program, on all cores, and judges
-// every frame, cue and gap that it saves. Unlike crowded.sh, this holds for any good plan.
+// Plans the example and three crowded evenings and two shows that need simple searches with the
+// built program, on all cores, and judges every frame, cue and gap that it saves. Unlike
+// crowded.sh, this holds for any good plan.
 import exec
 import io
 import /src/show_file
 import ./judge { Saved, judge }
 
 const evening: [u8] = embed "../bench/evening.awk"
+const walkers: [u8] = embed "../bench/walkers.awk"
+const huddle: [u8] = embed "huddle-1.show"
 const square: [u8] = embed "../examples/square.show"
 
 data TooDark { percent: Int }
@@ -29,6 +32,12 @@ fn expect_good_plan(text: Str, most_unlit_percent: Int) {
 
 fn main() {
   expect_good_plan(square.utf8_lossy(), 4)
+  expect_good_plan(huddle.utf8_lossy(), 91)
+  io.save("walkers.awk", walkers, durable: false)
+  expect_good_plan(
+    exec.output("awk -v lamps=24 -v pan=720 -v speed=10 -f walkers.awk", timeout: 60s),
+    7,
+  )
   io.save("evening.awk", evening, durable: false)
   for (lamps, floats, performers, percent) in [(24, 600, 4, 1), (16, 750, 5, 3), (12, 900, 6, 26)] {
     expect_good_plan(
