@@ -1,10 +1,9 @@
 # Notes
 
 ## Open questions
-- Should a part that starts or ends on a lit frame repeat that frame lit? It would sweep open beams
-  across the square in the lead-in, light a spot before its performer is there in the wait, and leave
-  lamps on at the end. So rules 3, 4, 7 and 8 are kept: the repeats have every shutter closed. A lit
-  first frame is played once when the cue comes, and a lit last frame is closed a frame after it's played.
+- How near is "straight under" a lamp? It's taken as near enough for the lamp to hold its pan and still
+  point at the walker (see below). A walk that misses by a few millimetres, as one that's rounded to
+  centimetres may, needs half a turn of pan in a moment. So it still needs a handover, or has a gap.
 
 ## Rules that must always hold
 1. No lamp is turned past its range, and no lit lamp touches an end stop.
