@@ -154,6 +154,7 @@ fn linger(show: Show, runs: [Runs], starts: [List<Int>], lamp: Lamp, edit stints
     if last != wanted {
       later = one_frame_on(show, runs, stints[index]) else panic("a stint is part of its run")
       if is_in_time(lamp, later, start) { panic("a lamp stays on for as long as it can") }
+      prove has_to_stop(show, runs, lamp, stints, index)
     }
   }
 }
