@@ -1,5 +1,4 @@
 // What each lamp has been booked for, and what it still has time to do.
-import arrays
 import parallel
 import ./aiming { steadied }
 import ./angles { Offset, aim_batch }
@@ -55,12 +54,10 @@ pub simd fn stints_of(show: Show, runs: Runs, parts: [Opening]) -> List<Stint> {
     aims = aim_batch(east, north, down)
     for index, part in group {
       (run, span, lamp) = (part.run, part.span(), runs.all[part.run].lamp)
-      [first, last] = arrays.map([0, 1], end => {
-        (lane, tick) = (2 * index + end, [span.first, span.last][end])
-        aim = steadied(aims.at(lane), show.lamps[lamp], route, legs[lane], tick)
-        anchored(show.lamps[lamp], runs.anchor(run, tick), aim)
-      })
-
+      from = steadied(aims.at(2 * index), show.lamps[lamp], route, legs[2 * index], span.first)
+      to = steadied(aims.at(2 * index + 1), show.lamps[lamp], route, legs[2 * index + 1], span.last)
+      first = anchored(show.lamps[lamp], runs.anchor(run, span.first), from)
+      last = anchored(show.lamps[lamp], runs.anchor(run, span.last), to)
       stints.push(Stint {
         lamp,
         route: u32(runs.route),

@@ -8,7 +8,8 @@
 // nothing for the other legs, since they can neither come from such a leg nor be beaten by one.
 //
 // A thorough search can take very long, so it counts its steps and gives up when they run out. A
-// simple search keeps fewer legs and doesn't look as far ahead, and always finishes.
+// simple search keeps fewer legs and doesn't look as far ahead, and always finishes. How far it
+// looks may depend on its budget.
 import ./diary { Diary, Opening }
 import ./outlook { one_stint, unlit_tick }
 import ./poses { shutter_frames }
