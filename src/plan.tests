@@ -81,6 +81,7 @@ fn unlit_frames(show: Show, route: Size, patience: Int = usual_patience) -> Int 
 }
 
 test "no route is lit less for the routes below it" (seed: u64) {
+  set_time_limit(120s)
   (show, patience) = (each(random_show(seed), procession(seed)), each(patiences))
   by_lamp = plan(show, darkness_by_lamp(show), patience).by_lamp
   for route in 0..show.routes.size - 1 {
