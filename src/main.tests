@@ -410,3 +410,127 @@ test "someone who walks straight under a lamp stays lit" with scenarios {
     )
   })
 }
+
+const past_midnight = """
+  rate 2
+  lamp West at 0,0 height 5 facing 0 pan -90..90 speed 90 tilt 0..90 speed 60 beam 6 reach 7
+  lamp East at 8,0 height 5 facing 180 pan -90..90 speed 90 tilt 0..90 speed 60 beam 6 reach 7.5
+  route Dragon height 0
+    23:59:59 1,0
+    24:00:02 7,0
+  """
+
+test "a handover after midnight is saved, with both lamps on for half a second" with scenarios {
+  with_tool(() => {
+    expect run_on(past_midnight, "plan a.show --out plan") == CommandResult {
+      stdout: "2 lamps and 1 route, from 23:59:59.000 to 24:00:02.000\nDragon: 2 cues, lit throughout\n",
+    }
+
+    expect run_command("frames plan/frames.bin") == CommandResult {
+      stdout: """
+        time,West pan,West tilt,West open,East pan,East tilt,East open
+        23:59:58.500,0.00,11.31,0,0.00,45.00,0
+        23:59:59.000,0.00,11.31,1,0.00,45.00,0
+        23:59:59.500,0.00,21.80,1,0.00,45.00,0
+        24:00:00.000,0.00,30.96,1,0.00,45.00,1
+        24:00:00.500,0.00,38.66,1,0.00,38.66,1
+        24:00:01.000,0.00,38.66,0,0.00,30.96,1
+        24:00:01.500,0.00,38.66,0,0.00,21.80,1
+        24:00:02.000,0.00,38.66,0,0.00,11.31,1
+        24:00:02.500,0.00,38.66,0,0.00,11.31,0
+
+        """,
+    }
+
+    expect run_command("frames plan/cues.csv")
+      == refusal(1, "this isn't a frames file, or it's from another version")
+    expect run_command("plan a.show --out plan --at 24:00:03")
+      == refusal(2, "--at 24:00:03.000 is outside the show")
+  })
+}
+
+test "a later route's gap includes the time to turn to an earlier one and back" with scenarios {
+  with_tool(() => {
+    expect_report(
+      """
+        rate 1
+        lamp A at 0,0 height 8 facing 0 pan -10..100 speed 45 tilt 0..90 speed 60 beam 6
+        route First height 0
+          20:00:06 8,0
+          20:00:08 8,0
+        route Second height 0
+          20:00:00 0,8
+          20:00:14 0,8
+        """,
+      """
+        1 lamp and 2 routes, from 20:00:00.000 to 20:00:14.000
+        First: 1 cue, lit throughout
+        Second: 2 cues, unlit for 10.000 s
+          unlit 20:00:02.000 to 20:00:12.000 (10.000 s), around 0.0,8.0
+            A: lighting First
+        """,
+    )
+  })
+}
+
+test "a lone lamp unwinds once for someone who goes round it nearly twice" with scenarios {
+  lap = ["10,0", "10,10", "0,10", "-10,10", "-10,0", "-10,-10", "0,-10", "10,-10"]
+  waypoints = List.filled_by(15, second => "20:00:{second.zero_pad(2)} {lap[second % 8]}")
+  with_tool(() => {
+    expect_report(
+      """
+        rate 1
+        lamp A at 0,0 height 8 facing 0 pan -10..370 speed 90 tilt 0..90 speed 60 beam 6
+        route Round height 0
+        {waypoints.join("\n")}
+        """,
+      """
+        1 lamp and 1 route, from 20:00:00.000 to 20:00:14.000
+        Round: 2 cues, unlit for 4.000 s
+          unlit 20:00:08.000 to 20:00:12.000 (4.000 s), around 0.0,10.0
+            A: repositioning, or not free for long enough
+        """,
+    )
+  })
+}
+
+test "a lamp that can't turn far enough is told from one that can't turn fast enough"
+    with scenarios {
+  with_tool(() => {
+    expect_report(
+      """
+        rate 1
+        lamp Stiff at 0,10 height 8 facing 90 pan -20..20 speed 90 tilt 0..90 speed 60 beam 6
+        lamp Slow at 0,-10 height 8 facing 90 pan -60..60 speed 1 tilt 0..90 speed 60 beam 6
+        route Runner height 0
+          20:00:00 -4,0
+          20:00:02 4,0
+        """,
+      """
+        2 lamps and 1 route, from 20:00:00.000 to 20:00:02.000
+        Runner: 0 cues, unlit for 2.000 s
+          unlit 20:00:00.000 to 20:00:02.000 (2.000 s), around 0.0,0.0
+            Stiff: outside the turning range
+            Slow: too fast to follow
+        """,
+    )
+  })
+}
+
+test "a waypoint is checked against the one before, across a comment, a patch and a blank line"
+    with scenarios {
+  show = """
+    rate 2
+    lamp A at 0,0 height 8 facing 0 pan -90..90 speed 90 tilt 0..90 speed 60 beam 6
+    route W height 0
+      20:00:00 8,0
+    # The patch doesn't end the route.
+    patch A universe 0 address 1 pan 1,2 -270..270 tilt 3,4 -125..125 shutter 5 closed 0 open 255
+
+      20:00:00.2 8,1
+    """
+  with_tool(() => {
+    expect run_on(show, "plan a.show")
+      == refusal(1, "line 8: a waypoint must be at least a frame later than the one before")
+  })
+}
