@@ -1,4 +1,4 @@
-// The planner with no tuning. It tries every leg, works out every pose exactly, and does one thing
+// The planner with no tuning. It tries every link, works out every pose exactly, and does one thing
 // at a time. The fast one has to book the same stints.
 import ./plain_runs { Run, plain_runs_of }
 import ./poses { Pose, longest_travel, travel }
@@ -113,12 +113,12 @@ data Cost { unlit: Int, stints: Int, throw: Int }
 
 Cost is Ordered
 
-// The leg before another, with the opening and the lamp that it used, and the tick that it ended.
+// The link before another, with the opening and the lamp that it used, and the tick that it ended.
 // By `rested`, every lamp that has been put out so far can be anywhere.
-data Handover { leg: Size, opening: Size, lamp: Size, ended: Int, rested: Int }
+data Handover { link: Size, opening: Size, lamp: Size, ended: Int, rested: Int }
 
 // The cost counts the unlit time before `start`.
-data Leg { opening: Size, start: Int, cost: Cost, from: Handover? }
+data Link { opening: Size, start: Int, cost: Cost, from: Handover? }
 
 type Search {
   show: read Show,
@@ -127,30 +127,30 @@ type Search {
   openings: [Opening],
   rests: List<Int>,  // For each lamp, the dark frames after which it can be anywhere.
   longest_rest: Int,
-  legs: List<Leg> = [],
-  unbeaten: List<List<Size>>,           // The legs that each opening has kept.
-  waiting: Heap<(Int, Size)> = Heap(),  // The starts and positions of legs to extend.
+  links: List<Link> = [],
+  unbeaten: List<List<Size>>,           // The links that each opening has kept.
+  waiting: Heap<(Int, Size)> = Heap(),  // The starts and positions of links to extend.
   best: Cost,                           // The cost of the best way found to the end of the span.
 }
 
 fn Search.run(self, opening: Size) -> read Run { @runs[@openings[opening].run] }
 
-fn is_no_worse(leg: Leg, than: Leg) -> Bool {
-  if leg.start == than.start { return leg.cost <= than.cost }
-  leg.start < than.start
-    and (leg.cost.unlit, leg.cost.stints) <= (than.cost.unlit, than.cost.stints)
+fn is_no_worse(link: Link, than: Link) -> Bool {
+  if link.start == than.start { return link.cost <= than.cost }
+  link.start < than.start
+    and (link.cost.unlit, link.cost.stints) <= (than.cost.unlit, than.cost.stints)
 }
 
-// A leg that's no sooner and no cheaper than another may still have left a lamp better placed. So
+// A link that's no sooner and no cheaper than another may still have left a lamp better placed. So
 // it's only beaten by one whose lamps have all rested since, by one that came the same way, or by
 // two that came from different lamps, of which at least one has left the next lamp alone.
-fn Search.is_beaten(self, leg: Leg, own_position: Size?) -> Bool {
+fn Search.is_beaten(self, link: Link, own_position: Size?) -> Bool {
   var rival_lamp: Size? = none
-  for position in @unbeaten[leg.opening] {
-    rival = @legs[position]
-    if position == own_position or not is_no_worse(rival, leg) { continue }
+  for position in @unbeaten[link.opening] {
+    rival = @links[position]
+    if position == own_position or not is_no_worse(rival, link) { continue }
     came = rival.from else return true
-    if came.rested <= leg.start or came.opening == leg.from?.opening { return true }
+    if came.rested <= link.start or came.opening == link.from?.opening { return true }
     if rival_lamp is some(lamp) and lamp != came.lamp { return true }
     rival_lamp = came.lamp
   }
@@ -162,50 +162,51 @@ fn Search.is_beaten(self, leg: Leg, own_position: Size?) -> Bool {
 fn Search.last_lit(self, latest: Handover?, lamp: Size, tick: Int) -> (Int, Pose)? {
   var handover = try latest
   while handover.lamp != lamp {
-    handover = try @legs[handover.leg].from
+    handover = try @links[handover.link].from
     if handover.rested <= tick { return none }
   }
 
   (handover.ended, @run(handover.opening).pose(handover.ended))
 }
 
-// The leg that joins an opening at `start`. The leg before it stays lit for as long as it's needed.
-fn Search.joining(self, previous: Size?, opening: Size, start: Int) -> Leg {
+// The link that joins an opening at `start`. The link before it stays lit for as long as it's
+// needed.
+fn Search.joining(self, previous: Size?, opening: Size, start: Int) -> Link {
   run = @run(opening)
   position = previous else {
     unlit = start - @span.first
-    return Leg { opening, start, cost: Cost { unlit, stints: 1, throw: run.throw }, from: none }
+    return Link { opening, start, cost: Cost { unlit, stints: 1, throw: run.throw }, from: none }
   }
 
-  leg = @legs[position]
-  (lamp, ended) = (@run(leg.opening).lamp, min(start, @openings[leg.opening].span.last))
-  rested = max(ended + @rests[lamp], leg.from?.rested else ended)
-  Leg {
+  link = @links[position]
+  (lamp, ended) = (@run(link.opening).lamp, min(start, @openings[link.opening].span.last))
+  rested = max(ended + @rests[lamp], link.from?.rested else ended)
+  Link {
     opening,
     start,
     cost: Cost {
-      unlit: leg.cost.unlit + start - ended,
-      stints: leg.cost.stints + 1,
-      throw: leg.cost.throw + run.throw,
+      unlit: link.cost.unlit + start - ended,
+      stints: link.cost.stints + 1,
+      throw: link.cost.throw + run.throw,
     },
-    from: Handover { leg: position, opening: leg.opening, lamp, ended, rested },
+    from: Handover { link: position, opening: link.opening, lamp, ended, rested },
   }
 }
 
-fn Search.is_hopeless(self, leg: Leg) -> Bool { leg.cost >= @best or @is_beaten(leg, none) }
+fn Search.is_hopeless(self, link: Link) -> Bool { link.cost >= @best or @is_beaten(link, none) }
 
-// Adds a leg that joins the opening as soon as it can, from `soonest` on, if that's worth keeping.
+// Adds a link that joins the opening as soon as it can, from `soonest` on, if that's worth keeping.
 fn Search.try_joining(edit self, previous: Size?, opening: Size, soonest: Int) {
   span = @openings[opening].span
   within = Span { first: max(span.first, soonest), last: span.last - 1 }
   if within.first > within.last { return }
 
-  // Most legs can be dismissed before the cost of working out any pose.
-  var leg = @joining(previous, opening, within.first)
-  if @is_hopeless(leg) { return }
+  // Most links can be dismissed before the cost of working out any pose.
+  var link = @joining(previous, opening, within.first)
+  if @is_hopeless(link) { return }
 
   run = @run(opening)
-  var latest = copy leg.from
+  var latest = copy link.from
   if edit latest is some(handover) and handover.lamp == run.lamp {
     // A lamp that relieves itself has to go dark, so it puts that off to the end of its opening.
     handover.ended = @openings[handover.opening].span.last
@@ -214,15 +215,15 @@ fn Search.try_joining(edit self, previous: Size?, opening: Size, soonest: Int) {
   if @last_lit(latest, run.lamp, within.first) is some((left_at, left)) {
     start = earliest_start(@show, run, within, left_at, left)
     if start > within.last { return }
-    leg = @joining(previous, opening, start)
-    if @is_hopeless(leg) { return }
+    link = @joining(previous, opening, start)
+    if @is_hopeless(link) { return }
   }
 
-  is_flash = leg.from?.ended != leg.start and span.last - leg.start < shortest_run(@show)
+  is_flash = link.from?.ended != link.start and span.last - link.start < shortest_run(@show)
   if is_flash { return }
-  @unbeaten[opening].push(@legs.size)
-  @waiting.push((leg.start, @legs.size), (a, b) => a < b)
-  @legs.push(leg)
+  @unbeaten[opening].push(@links.size)
+  @waiting.push((link.start, @links.size), (a, b) => a < b)
+  @links.push(link)
 }
 
 // Tries the openings from position `next` on, for a route that's lit until this tick. A long wait
@@ -242,22 +243,22 @@ fn Search.try_later_openings(edit self, previous: Size?, next: Size, lit_until: 
   }
 }
 
-// Returns the position of the last leg of the best way, or none if the route can't be lit at all.
+// Returns the position of the last link of the best way, or none if the route can't be lit at all.
 fn Search.solve(edit self) -> Size? {
   @try_later_openings(none, 0, @span.first)
 
   // `current` has those of the first `begun` openings that haven't ended.
-  var current = List<Size>(), begun = 0, last_leg: Size? = none
+  var current = List<Size>(), begun = 0, last_link: Size? = none
   while @waiting.pop((a, b) => a < b) is some((now, position)) {
-    leg = @legs[position]
-    if leg.cost >= @best or @is_beaten(leg, position) {
-      @unbeaten[leg.opening].retain(kept => kept != position)
+    link = @links[position]
+    if link.cost >= @best or @is_beaten(link, position) {
+      @unbeaten[link.opening].retain(kept => kept != position)
       continue
     }
 
-    lit_until = @openings[leg.opening].span.last
-    to_the_end = Cost { ..leg.cost, unlit: leg.cost.unlit + @span.last - lit_until }
-    if to_the_end < @best { (@best, last_leg) = (to_the_end, position) }
+    lit_until = @openings[link.opening].span.last
+    to_the_end = Cost { ..link.cost, unlit: link.cost.unlit + @span.last - lit_until }
+    if to_the_end < @best { (@best, last_link) = (to_the_end, position) }
 
     while @openings.get(begun) is some(opening) and opening.span.first <= now {
       current.push(begun)
@@ -269,7 +270,7 @@ fn Search.solve(edit self) -> Size? {
     @try_later_openings(position, begun, lit_until)
   }
 
-  last_leg
+  last_link
 }
 
 // A route's stints in order. Each starts as the one before it ends, or later.
@@ -290,17 +291,17 @@ fn plan_relay(show: Show, runs: [Run], span: Span, diary: Diary) -> Relay {
     best: Cost { unlit: span.length(), stints: 0, throw: 0 },
   }
 
-  last_leg = search.solve() else return Relay { stints: [], unlit: span.length() }
-  var leg = search.legs[last_leg], stints = List<Stint>()
-  var end = openings[leg.opening].span.last
+  last_link = search.solve() else return Relay { stints: [], unlit: span.length() }
+  var link = search.links[last_link], stints = List<Stint>()
+  var end = openings[link.opening].span.last
   loop {
-    stints.push(stint_of(show, runs, openings[leg.opening].run, Span {
-      first: leg.start,
+    stints.push(stint_of(show, runs, openings[link.opening].run, Span {
+      first: link.start,
       last: end,
     }))
 
-    handover = leg.from else break
-    (leg, end) = (search.legs[handover.leg], handover.ended)
+    handover = link.from else break
+    (link, end) = (search.links[handover.link], handover.ended)
   }
 
   stints.reverse()

@@ -24,7 +24,7 @@ fn solve(problem: Problem) -> List<Opening>? {
 }
 
 // Gives what `solve` would. The best way is mostly near the `least` rank, and a budget that's near
-// that leaves far fewer legs to try, so it starts with one and widens it.
+// that leaves far fewer links to try, so it starts with one and widens it.
 fn solve_in_stages(problem: Problem, least: Int) -> List<Opening>? {
   var extra = unlit_tick
   while least + extra < problem.budget {
@@ -85,14 +85,14 @@ fn solve_in_sections(problem: Problem) -> List<Opening> {
   }
 
   last =
-    joined.find_last_where(section => section.search.best_way().leg >= section.entry.legs) else 0
+    joined.find_last_where(section => section.search.best_way().link >= section.entry.links) else 0
   var way = joined[last].search.best_way()
   for index in reverse 1..=last {
     entry = joined[index].entry
-    joined[index].search.trace_back(edit way, entry.legs)
-    shared =
-      entry.positions.find(way.leg) else panic("a leg that's still to be extended is in the state")
-    way.leg = joined[index - 1].exit.positions[shared]
+    joined[index].search.trace_back(edit way, entry.links)
+    shared = entry.positions.find(way.link)
+      else panic("a link that's still to be extended is in the state")
+    way.link = joined[index - 1].exit.positions[shared]
   }
 
   joined[0].search.trace_back(edit way, 0)
@@ -109,7 +109,7 @@ fn is_worth_cutting(problem: Problem) -> Bool {
 
 // Returns the parts of the best way that it finds, last first. `outlook` is for the same openings.
 fn best_parts(problem: Problem, outlook: Outlook) -> List<Opening>? {
-  // The outlook can often be met, and a search for just that has few legs to try. Such a way never
+  // The outlook can often be met, and a search for just that has few links to try. Such a way never
   // waits while an opening starts, so it doesn't miss the others as fillers.
   (useful, narrow) = outlook.narrowed(problem.openings, problem.span)
   solve(Problem { ..problem, openings: useful, after: narrow.after, budget: narrow.whole })

@@ -1,14 +1,14 @@
 // Chooses the lamps and turns that pass one route along, by dynamic programming over its openings.
 //
-// A leg is a way of lighting the route up to some tick, and of joining an opening there. Legs are
+// A link is a way of lighting the route up to some tick, and of joining an opening there. Links are
 // extended in order of time. A handover happens as early as the new lamp can make it, which leaves
-// the old one the most time to unwind. Each opening keeps only the legs that no others beat.
+// the old one the most time to unwind. Each opening keeps only the links that no others beat.
 //
-// A search has a budget, and drops each leg whose rank and outlook add up to more. That changes
-// nothing for the other legs, since they can neither come from such a leg nor be beaten by one.
+// A search has a budget, and drops each link whose rank and outlook add up to more. That changes
+// nothing for the other links, since they can neither come from such a link nor be beaten by one.
 //
 // A thorough search can take very long, so it counts its steps and gives up when they run out. A
-// simple search keeps fewer legs and doesn't look as far ahead, and always finishes. How far it
+// simple search keeps fewer links and doesn't look as far ahead, and always finishes. How far it
 // looks may depend on its budget.
 import ./diary { Diary, Opening }
 import ./outlook { one_stint, unlit_tick }
@@ -22,23 +22,24 @@ data Cost { rank: Int, throw: Int }
 
 Cost is Ordered
 
-// Stands for no leg, opening or tick. It's below any real one.
+// Stands for no link, opening or tick. It's below any real one.
 const nothing: i32 = -1
 
-// The leg before another, with the opening and the lamp that it used, and the tick that it ended.
+// The link before another, with the opening and the lamp that it used, and the tick that it ended.
 // By `rested`, every lamp that has been put out so far can be anywhere.
-data Handover { leg: i32, opening: i32, lamp: i32, ended: i32, rested: i32 }
+data Handover { link: i32, opening: i32, lamp: i32, ended: i32, rested: i32 }
 
 const no_handover = Handover {
-  leg: nothing,
+  link: nothing,
   opening: nothing,
   lamp: nothing,
   ended: nothing,
   rested: nothing,
 }
 
-// The cost counts the unlit time before `start`. `rival` is the next leg that its opening has kept.
-data Leg { cost: Cost, opening: i32, start: i32, from: Handover, rival: i32 = nothing }
+// The cost counts the unlit time before `start`. `rival` is the next link that its opening has
+// kept.
+data Link { cost: Cost, opening: i32, start: i32, from: Handover, rival: i32 = nothing }
 
 // An opening, and what the search has learned of it.
 data Slot {
@@ -48,12 +49,12 @@ data Slot {
   rest: i32,  // The dark frames after which the lamp can be anywhere.
   run: i32,
   throw: i32,
-  unbeaten: i32 = nothing,  // The first leg that it has kept, in order of their starts.
-  offered: i32 = nothing,   // The latest of its legs that tried all the later openings.
-  held_up: i32 = nothing,   // The last of those openings whose lamp that leg had left unrested.
+  unbeaten: i32 = nothing,  // The first link that it has kept, in order of their starts.
+  offered: i32 = nothing,   // The latest of its links that tried all the later openings.
+  held_up: i32 = nothing,   // The last of those openings whose lamp that link had left unrested.
   relieved: i32 = nothing,  // The latest opening of its own lamp that it was timed from,
   relief: i32 = nothing,    // and the first tick at which it can follow that.
-  first_bar: Cost,          // A leg that costs this much is no use at its first tick.
+  first_bar: Cost,          // A link that costs this much is no use at its first tick.
   later_bar: Int,           // Nor is one of this rank at any tick that's still to come.
 }
 
@@ -62,10 +63,10 @@ pub type Effort = thorough(at_first: Int, per_opening: Int) | simple
 
 pub data OutOfSteps {}
 
-// A step is a look at an opening or a leg, and timing a move takes about this many.
+// A step is a look at an opening or a link, and timing a move takes about this many.
 const steps_to_time = 30
 
-// How many of the openings after its own a leg tries, in a simple search.
+// How many of the openings after its own a link tries, in a simple search.
 const simple_look_ahead = 32
 
 // `after` has each opening's outlook. The openings are in order of their starts.
@@ -80,7 +81,7 @@ pub data Problem {
   effort: Effort,
 }
 
-// A search drops the legs that it has no more use for whenever it has made about this many.
+// A search drops the links that it has no more use for whenever it has made about this many.
 const sweep_after = 1000
 
 pub type Search {
@@ -90,25 +91,25 @@ pub type Search {
   slots: List<Slot> = [],  // For the openings that it has looked at so far.
   begun: Size = 0,
   current: List<i32> = [],  // Those of the first `begun` openings that haven't ended.
-  legs: List<Leg> = [],
-  pinned: Size = 0,  // How many legs have to keep their positions.
+  links: List<Link> = [],
+  pinned: Size = 0,  // How many links have to keep their positions.
   sweep_at: Size = sweep_after,
-  waiting: Heap<Int> = Heap(),  // The legs to extend, each as its start and then its position.
+  waiting: Heap<Int> = Heap(),  // The links to extend, each as its start and then its position.
   best: Cost,                   // The cost of the best way found to the end of the span.
-  last_leg: i32 = nothing,      // That way's.
+  last_link: i32 = nothing,     // That way's.
   steps: Int = 0,
 }
 
-// The leg starts no later than `start`.
-inline fn is_no_worse(leg: Leg, start: Int, cost: Cost) -> Bool {
-  is_sooner = Int(leg.start) < start
-  wins_tie = is_sooner | (leg.cost.throw <= cost.throw)
-  leg.cost.rank < cost.rank + Int(wins_tie)
+// The link starts no later than `start`.
+inline fn is_no_worse(link: Link, start: Int, cost: Cost) -> Bool {
+  is_sooner = Int(link.start) < start
+  wins_tie = is_sooner | (link.cost.throw <= cost.throw)
+  link.cost.rank < cost.rank + Int(wins_tie)
 }
 
-// Notes that any leg is beaten if it's no sooner and no cheaper than this.
+// Notes that any link is beaten if it's no sooner and no cheaper than this.
 inline fn Slot.bar(edit self, start: Int, cost: Cost, now: Int) {
-  // Legs that start from now on may yet be dropped, but not before their opening has begun.
+  // Links that start from now on may yet be dropped, but not before their opening has begun.
   if start < now {
     @later_bar = min(@later_bar, cost.rank)
   } else if start == @first and cost < @first_bar {
@@ -116,41 +117,42 @@ inline fn Slot.bar(edit self, start: Int, cost: Cost, now: Int) {
   }
 }
 
-// A leg that's no sooner and no cheaper than another may still have left a lamp better placed. So
+// A link that's no sooner and no cheaper than another may still have left a lamp better placed. So
 // it's only beaten by one whose lamps have all rested since, by one that came the same way, or by
 // two that came from different lamps, of which at least one has left the next lamp alone. A simple
 // search takes any two that came from one lamp to have come the same way.
-inline fn Search.is_beaten(edit self, leg: Leg, own_position: Int, now: Int) -> Bool {
-  edit slot = @slots[leg.opening]
+inline fn Search.is_beaten(edit self, link: Link, own_position: Int, now: Int) -> Bool {
+  edit slot = @slots[link.opening]
   var next = slot.unbeaten, found = nothing
   while next != nothing {
-    (position, rival) = (next, @legs[next])
-    if rival.start > leg.start { break }
+    (position, rival) = (next, @links[next])
+    if rival.start > link.start { break }
     (next, @steps) = (rival.rival, @steps + 1)
-    if position == own_position or not is_no_worse(rival, leg.start, leg.cost) { continue }
-    if rival.from.rested <= leg.start {
+    if position == own_position or not is_no_worse(rival, link.start, link.cost) { continue }
+    if rival.from.rested <= link.start {
       slot.bar(max(rival.start, rival.from.rested), rival.cost, now)
       return true
     }
 
-    if @legs.get(found) is some(other) and other.from.lamp != rival.from.lamp {
+    if @links.get(found) is some(other) and other.from.lamp != rival.from.lamp {
       slot.bar(max(rival.start, other.start), max(rival.cost, other.cost), now)
       return true
     }
 
-    if rival.from.opening == leg.from.opening { return true }
-    if @problem.effort is :simple and rival.from.lamp == leg.from.lamp { return true }
+    if rival.from.opening == link.from.opening { return true }
+    if @problem.effort is :simple and rival.from.lamp == link.from.lamp { return true }
     found = position
   }
 
   false
 }
 
-// A leg that's being extended. The search starts from one that has lit nothing.
+// A link that's being extended. The search starts from one that has lit nothing.
 data Source { cost: Cost, now: Int, lit_until: i32, rest: i32, handover: Handover }
 
-// The leg that joins an opening at `start`. The leg before it stays lit for as long as it's needed.
-inline fn Source.joining(self, opening: Size, slot: Slot, start: Int) -> Leg {
+// The link that joins an opening at `start`. The link before it stays lit for as long as it's
+// needed.
+inline fn Source.joining(self, opening: Size, slot: Slot, start: Int) -> Link {
   ended = min(i32(start), @lit_until)
   cost = Cost {
     rank: @cost.rank + (start - Int(ended)) * unlit_tick + one_stint,
@@ -158,11 +160,11 @@ inline fn Source.joining(self, opening: Size, slot: Slot, start: Int) -> Leg {
   }
 
   from = Handover { ..@handover, ended, rested: max(ended + @rest, @handover.rested) }
-  Leg {
+  Link {
     cost,
     opening: i32(opening),
     start: i32(start),
-    from: if from.leg == nothing { no_handover } else { from },
+    from: if from.link == nothing { no_handover } else { from },
   }
 }
 
@@ -172,40 +174,40 @@ inline fn Search.last_lit(self, source: Source, lamp: i32, tick: Int) -> Handove
   var handover = Handover { ..source.handover, ended: source.lit_until }
   while handover.lamp != lamp {
     if handover.rested <= tick { return none }
-    handover = @legs[handover.leg].from
+    handover = @links[handover.link].from
   }
 
   handover
 }
 
 inline fn Search.queue(edit self, position: Int) {
-  @waiting.push((Int(@legs[position].start) << 32) + position, (a, b) => a < b)
+  @waiting.push((Int(@links[position].start) << 32) + position, (a, b) => a < b)
 }
 
-inline fn Search.keep(edit self, leg: Leg) {
-  position = i32(@legs.size)
-  var sooner = nothing, rival = @slots[leg.opening].unbeaten
-  while rival != nothing and @legs[rival].start < leg.start {
-    (sooner, rival) = (rival, @legs[rival].rival)
+inline fn Search.keep(edit self, link: Link) {
+  position = i32(@links.size)
+  var sooner = nothing, rival = @slots[link.opening].unbeaten
+  while rival != nothing and @links[rival].start < link.start {
+    (sooner, rival) = (rival, @links[rival].rival)
   }
 
   if sooner == nothing {
-    @slots[leg.opening].unbeaten = position
+    @slots[link.opening].unbeaten = position
   } else {
-    @legs[sooner].rival = position
+    @links[sooner].rival = position
   }
 
-  @legs.push(Leg { ..leg, rival })
+  @links.push(Link { ..link, rival })
   @queue(position)
 }
 
-inline fn Search.is_hopeless(edit self, leg: Leg, now: Int) -> Bool {
-  leg.cost >= @best
-    or leg.cost.rank >= @slots[leg.opening].later_bar
-    or @is_beaten(leg, nothing, now)
+inline fn Search.is_hopeless(edit self, link: Link, now: Int) -> Bool {
+  link.cost >= @best
+    or link.cost.rank >= @slots[link.opening].later_bar
+    or @is_beaten(link, nothing, now)
 }
 
-// Adds a leg that joins the opening as soon as it can, from `soonest` on, if that's worth keeping.
+// Adds a link that joins the opening as soon as it can, from `soonest` on, if that's worth keeping.
 // Returns false if it finds that the lamp can't get there in time.
 fn Search.try_joining(edit self, source: Source, opening: Size, soonest: Int) -> Bool {
   slot = @slots[opening]
@@ -216,9 +218,9 @@ fn Search.try_joining(edit self, source: Source, opening: Size, soonest: Int) ->
   hoped = if is_same_lamp { max(soonest, ready) } else { soonest }
   if is_same_lamp and last - hoped < @shortest { return false }
 
-  // Most legs can be dismissed before the cost of working out any pose.
-  var leg = source.joining(opening, slot, hoped)
-  if @is_hopeless(leg, source.now) { return true }
+  // Most links can be dismissed before the cost of working out any pose.
+  var link = source.joining(opening, slot, hoped)
+  if @is_hopeless(link, source.now) { return true }
 
   if not is_timed and @last_lit(source, lamp, hoped) is some(left) and left.ended + rest > hoped {
     @steps += steps_to_time
@@ -231,12 +233,12 @@ fn Search.try_joining(edit self, source: Source, opening: Size, soonest: Int) ->
     }
 
     if start >= last { return false }
-    leg = source.joining(opening, @slots[opening], start)
-    if start > hoped and @is_hopeless(leg, source.now) { return true }
+    link = source.joining(opening, @slots[opening], start)
+    if start > hoped and @is_hopeless(link, source.now) { return true }
   }
 
-  is_flash = leg.from.ended != leg.start and last - Int(leg.start) < @shortest
-  if not is_flash { @keep(leg) }
+  is_flash = link.from.ended != link.start and last - Int(link.start) < @shortest
+  if not is_flash { @keep(link) }
   not is_flash
 }
 
@@ -317,31 +319,31 @@ fn Search.try_later_openings(edit self, source: Source, next: Size, end: Int) {
 }
 
 inline fn Search.extend(edit self, position: i32) {
-  leg = @legs[position]
-  (opening, cost, slot) = (leg.opening, leg.cost, @slots[leg.opening])
-  handover = Handover { ..leg.from, leg: position, opening, lamp: slot.lamp }
-  source = Source { cost, now: leg.start, lit_until: slot.last, rest: slot.rest, handover }
+  link = @links[position]
+  (opening, cost, slot) = (link.opening, link.cost, @slots[link.opening])
+  handover = Handover { ..link.from, link: position, opening, lamp: slot.lamp }
+  source = Source { cost, now: link.start, lit_until: slot.last, rest: slot.rest, handover }
   to_the_end = Cost { ..cost, rank: cost.rank + (@problem.span.last - Int(slot.last)) * unlit_tick }
-  if to_the_end < @best { (@best, @last_leg) = (to_the_end, position) }
+  if to_the_end < @best { (@best, @last_link) = (to_the_end, position) }
 
-  // A leg that's no cheaper than an earlier one can only do better where that one was held up.
-  is_repeat = @legs.get(slot.offered) is some(earlier) and earlier.cost <= cost
+  // A link that's no cheaper than an earlier one can only do better where that one was held up.
+  is_repeat = @links.get(slot.offered) is some(earlier) and earlier.cost <= cost
   end = if is_repeat { Int(slot.held_up) + 1 } else { @problem.openings.size }
   if not is_repeat { @slots[opening].offered = position }
   @try_current_openings(source)
   @try_later_openings(source, @begun, end)
 }
 
-fn Search.drop_leg(edit self, position: i32) {
-  (opening, rival) = (@legs[position].opening, @legs[position].rival)
+fn Search.drop_link(edit self, position: i32) {
+  (opening, rival) = (@links[position].opening, @links[position].rival)
   var sooner = @slots[opening].unbeaten
   if sooner == position {
     @slots[opening].unbeaten = rival
     return
   }
 
-  while @legs[sooner].rival != position { sooner = @legs[sooner].rival }
-  @legs[sooner].rival = rival
+  while @links[sooner].rival != position { sooner = @links[sooner].rival }
+  @links[sooner].rival = rival
 }
 
 pub fn Search.new(problem: Problem) -> Search {
@@ -352,7 +354,7 @@ pub fn Search.new(problem: Problem) -> Search {
     best: Cost { rank: problem.span.length() * unlit_tick, throw: 0 },
   }
 
-  search.legs.reserve(min(4 * problem.openings.size, 256))
+  search.links.reserve(min(4 * problem.openings.size, 256))
   search.current.reserve(32)
   start = Source {
     cost: Cost { rank: 0, throw: 0 },
@@ -373,44 +375,44 @@ fn Search.live_openings(self, tick: Int) -> List<i32> {
   openings
 }
 
-fn Search.unbeaten_legs(self, openings: [i32]) -> List<i32> {
+fn Search.unbeaten_links(self, openings: [i32]) -> List<i32> {
   var positions = List<i32>()
   for opening in openings {
     var position = @slots[opening].unbeaten
     while position != nothing {
       positions.push(position)
-      position = @legs[position].rival
+      position = @links[position].rival
     }
   }
 
   positions
 }
 
-// Keeps only the legs that lead to a live opening or to the best way, in the same order.
+// Keeps only the links that lead to a live opening or to the best way, in the same order.
 fn Search.sweep(edit self, now: Int) {
   // These two lists start with an item for `nothing`.
-  var is_kept = List.filled(@legs.size + 1, false), moved = List.filled(@legs.size + 1, nothing)
+  var is_kept = List.filled(@links.size + 1, false), moved = List.filled(@links.size + 1, nothing)
   live = @live_openings(now)
   is_kept[..@pinned + 1].fill(true)
-  for position in @unbeaten_legs(live) + [@last_leg] { is_kept[position + 1] = true }
-  for position, leg in reverse @legs {
-    if is_kept[position + 1] { is_kept[leg.from.leg + 1] = true }
+  for position in @unbeaten_links(live) + [@last_link] { is_kept[position + 1] = true }
+  for position, link in reverse @links {
+    if is_kept[position + 1] { is_kept[link.from.link + 1] = true }
   }
 
   var count = 0
-  for position in 0..@legs.size {
+  for position in 0..@links.size {
     if not is_kept[position + 1] { continue }
-    @legs[count] = @legs[position]
+    @links[count] = @links[position]
     moved[position + 1] = i32(count)
     count += 1
   }
 
-  @legs.truncate(count)
-  for edit leg in @legs {
-    (leg.from.leg, leg.rival) = (moved[leg.from.leg + 1], moved[leg.rival + 1])
+  @links.truncate(count)
+  for edit link in @links {
+    (link.from.link, link.rival) = (moved[link.from.link + 1], moved[link.rival + 1])
   }
 
-  (@last_leg, @sweep_at) = (moved[@last_leg + 1], 2 * count + sweep_after)
+  (@last_link, @sweep_at) = (moved[@last_link + 1], 2 * count + sweep_after)
   for opening in live {
     edit slot = @slots[opening]
     (slot.unbeaten, slot.offered) = (moved[slot.unbeaten + 1], moved[slot.offered + 1])
@@ -420,14 +422,14 @@ fn Search.sweep(edit self, now: Int) {
   for key in waiting.unordered() { @queue(moved[i32.wrap(key) + 1]) }
 }
 
-// Extends each leg that starts before the tick.
+// Extends each link that starts before the tick.
 pub fn Search.run_until(edit self, tick: Int) {
   while @waiting.peek() is some(key) and (key >> 32) < tick {
     (now, position) = (key >> 32, i32.wrap(key))
     _ = @waiting.pop((a, b) => a < b)
-    leg = @legs[position]
-    if leg.cost >= @best or @is_beaten(leg, position, now) {
-      @drop_leg(position)
+    link = @links[position]
+    if link.cost >= @best or @is_beaten(link, position, now) {
+      @drop_link(position)
       continue
     }
 
@@ -442,61 +444,67 @@ pub fn Search.run_until(edit self, tick: Int) {
       fail OutOfSteps {}
     }
 
-    if @legs.size >= @sweep_at { @sweep(now) }
+    if @links.size >= @sweep_at { @sweep(now) }
   }
 }
 
 pub fn Search.is_within_budget(self) -> Bool { @best.rank <= @problem.budget }
 
-// A way that's being traced back from its end. `leg` is the next to add, which is lit until `end`.
-pub data Way { parts: List<Opening> = [], leg: i32, end: Int }
+// A way that's being traced back from its end. `link` is the next to add, which is lit until `end`.
+pub data Way { parts: List<Opening> = [], link: i32, end: Int }
 
-pub fn Search.best_way(self) -> Way { Way { leg: @last_leg, end: @problem.span.last } }
+pub fn Search.best_way(self) -> Way { Way { link: @last_link, end: @problem.span.last } }
 
-// Stops at a leg whose position is before `oldest`.
+// Stops at a link whose position is before `oldest`.
 pub fn Search.trace_back(self, edit way: Way, oldest: Size) {
-  while way.leg >= oldest {
-    leg = @legs[way.leg]
-    slot = @slots[leg.opening]
-    way.parts.push(Opening(slot.run, Span { first: leg.start, last: min(way.end, Int(slot.last)) }))
+  while way.link >= oldest {
+    link = @links[way.link]
+    slot = @slots[link.opening]
+    way.parts.push(Opening(slot.run, Span {
+      first: link.start,
+      last: min(way.end, Int(slot.last)),
+    }))
 
-    (way.leg, way.end) = (leg.from.leg, leg.from.ended)
+    (way.link, way.end) = (link.from.link, link.from.ended)
   }
 }
 
 // All that the rest of a search depends on. Costs are counted from the best so far, openings from
-// the last, and legs only by their order, so two searches that began apart can have the same state.
-pub data State { openings: List<i32> = [], legs: List<(Leg, List<Handover>)> = [] }
+// the last, and links only by their order, so two searches that began apart can have the same
+// state.
+pub data State { openings: List<i32> = [], links: List<(Link, List<Handover>)> = [] }
 
 pub data Checkpoint {
   state: State,
-  positions: List<i32>,  // Of the state's legs.
-  legs: Size,            // How many there had been in all.
+  positions: List<i32>,  // Of the state's links.
+  links: Size,           // How many there had been in all.
 }
 
-// The search has been run until this tick. Its legs so far keep their positions from now on.
+// The search has been run until this tick. Its links so far keep their positions from now on.
 pub fn Search.checkpoint(edit self, tick: Int) -> Checkpoint {
   @sweep(tick)
-  @pinned = @legs.size
+  @pinned = @links.size
   (count, live) = (i32(@problem.openings.size), @live_openings(tick))
   begun = live.filter(opening => @slots[opening].first <= tick)
   var state = State { openings: begun.map(opening => opening - count) }
-  positions = @unbeaten_legs(live).sorted()
+  positions = @unbeaten_links(live).sorted()
   for position in positions {
-    leg = @legs[position]
-    var handovers = List<Handover>(), handover = leg.from
+    link = @links[position]
+    var handovers = List<Handover>(), handover = link.from
     while handover.rested > tick {
       if not handovers.any(later => later.lamp == handover.lamp) {
-        handovers.push(Handover { ..handover, leg: nothing, opening: handover.opening - count })
+        handovers.push(Handover { ..handover, link: nothing, opening: handover.opening - count })
       }
 
-      handover = @legs[handover.leg].from
+      handover = @links[handover.link].from
     }
 
-    cost = Cost { rank: leg.cost.rank - @best.rank, throw: leg.cost.throw - @best.throw }
-    from = Handover { ..no_handover, opening: leg.from.opening - count }
-    state.legs.push((Leg { cost, opening: leg.opening - count, start: leg.start, from }, handovers))
+    cost = Cost { rank: link.cost.rank - @best.rank, throw: link.cost.throw - @best.throw }
+    from = Handover { ..no_handover, opening: link.from.opening - count }
+    state.links.push(
+      (Link { cost, opening: link.opening - count, start: link.start, from }, handovers)
+    )
   }
 
-  Checkpoint { state, positions, legs: @legs.size }
+  Checkpoint { state, positions, links: @links.size }
 }
