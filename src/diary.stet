@@ -16,12 +16,12 @@ pub fn End.new(tick: Int, pose: Pose) -> End {
 
 pub fn End.pose(self) -> Pose { Pose { pan: @pan, tilt: @tilt } }
 
-// A part of a run for which its lamp is lit. `run` is a position in the route's runs.
+// A stretch of a run for which its lamp is lit. `run` is a position in the route's runs.
 pub data Stint { lamp: u32, route: u32, run: u32, first: End, last: End }
 
 pub fn Stint.span(self) -> Span { Span { first: @first.tick, last: @last.tick } }
 
-// A part of a run that its lamp is free for, with time to get there and to get away.
+// A stretch of a run that its lamp is free for, with time to get there and to get away.
 pub data Opening { run: u32, first: i32, last: i32 }
 
 pub fn Opening.new(run: Size, span: Span) -> Opening {
@@ -31,18 +31,18 @@ pub fn Opening.new(run: Size, span: Span) -> Opening {
 pub fn Opening.span(self) -> Span { Span { first: @first, last: @last } }
 
 // Works out the poses at both ends of eight stints at a time.
-pub simd fn stints_of(show: Show, runs: Runs, parts: [Opening]) -> List<Stint> {
+pub simd fn stints_of(show: Show, runs: Runs, openings: [Opening]) -> List<Stint> {
   var stints = List<Stint>()
   var east: [Offset; 16] = [0; 16]
   var north: [Offset; 16] = [0; 16]
   var down: [Offset; 16] = [0; 16]
   var legs: [Size; 16] = [0; 16]
   route = show.routes[runs.route]
-  stints.reserve(parts.size)
-  for group in parts.chunks(8) {
-    for index, part in group {
-      lamp = show.lamps[runs.all[part.run].lamp]
-      for end, tick in [part.span().first, part.span().last] {
+  stints.reserve(openings.size)
+  for group in openings.chunks(8) {
+    for index, opening in group {
+      lamp = show.lamps[runs.all[opening.run].lamp]
+      for end, tick in [opening.span().first, opening.span().last] {
         lane = 2 * index + end
         legs[lane] = runs.legs.find(route, tick)
         at = route.position_on(legs[lane], tick)
@@ -52,8 +52,8 @@ pub simd fn stints_of(show: Show, runs: Runs, parts: [Opening]) -> List<Stint> {
     }
 
     aims = aim_batch(east, north, down)
-    for index, part in group {
-      (run, span, lamp) = (part.run, part.span(), runs.all[part.run].lamp)
+    for index, opening in group {
+      (run, span, lamp) = (opening.run, opening.span(), runs.all[opening.run].lamp)
       from = steadied(aims.at(2 * index), show.lamps[lamp], route, legs[2 * index], span.first)
       to = steadied(aims.at(2 * index + 1), show.lamps[lamp], route, legs[2 * index + 1], span.last)
       first = anchored(show.lamps[lamp], runs.anchor(run, span.first), from)
@@ -152,7 +152,8 @@ inline fn Diary.find_breaks(self, show: Show, lamp: Size, within: Span, edit bre
   }
 }
 
-// Visits each part of a run that's in a break of its lamp, with the position of the stint after it.
+// Visits each stretch of a run that's in a break of its lamp, with the position of the stint after
+// it.
 inline fn Diary.each_candidate(
   self,
   show: Show,

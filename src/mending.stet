@@ -4,13 +4,13 @@ import parallel
 import ./diary { Diary, Stint }
 import ./gaps { gaps }
 import ./relay { plan_relay_within }
-import ./room { Part }
+import ./room { Passage }
 import ./runs { Runs, shortest_run }
 import ./show { Show, Span }
 
 data Gap { route: Size, span: Span }
 
-// The unlit parts of a window, for the routes from `first` on.
+// The unlit stretches of a window, for the routes from `first` on.
 fn gaps_in(diary: Diary, routes: [Span], first: Size, window: Span) -> List<Gap> {
   var lit = Map<Size, List<Span>>(), found = List<Gap>()
   for lamp in 0..diary.by_lamp.size {
@@ -46,8 +46,8 @@ fn windows_around(spans: [Span], reach: Int) -> List<Span> {
   windows
 }
 
-// Stints that light a part of a route for longer than its own do.
-data Mend { part: Part, stints: List<Stint> }
+// Stints that light a passage for longer than its own do.
+data Mend { passage: Passage, stints: List<Stint> }
 
 // Plans a gap again with the stints on each side, which may simply last longer, or else by itself.
 fn mend_for(show: Show, runs: Runs, diary: Diary, gap: Gap, patience: Int) -> Mend? {
@@ -55,17 +55,17 @@ fn mend_for(show: Show, runs: Runs, diary: Diary, gap: Gap, patience: Int) -> Me
     around = Span { first: gap.span.first - margin, last: gap.span.last + margin }.shared_with(
       show.routes[gap.route].span()
     )
-    var part = Part { route: gap.route, span: around }
+    var passage = Passage { route: gap.route, span: around }
     for lamp in 0..show.lamps.size {
       for stint in diary.during(lamp, around) {
-        if stint.route == gap.route { part.add(stint) }
+        if stint.route == gap.route { passage.add(stint) }
       }
     }
 
-    others = diary.excerpt(part.span, stint => not part.has(stint))
-    relay =
-      plan_relay_within(show, runs, part.span, others, part.unlit() - 1, patience) else continue
-    return Mend { part, stints: relay.stints }
+    others = diary.excerpt(passage.span, stint => not passage.has(stint))
+    relay = plan_relay_within(show, runs, passage.span, others, passage.unlit() - 1, patience)
+      else continue
+    return Mend { passage, stints: relay.stints }
   }
 
   none
@@ -98,9 +98,9 @@ pub fn mend_gaps(
     (suspects, changed) = ([], [])
     for gap in mendable {
       mend = mend_for(show, runs[gap.route], diary, gap, patience) else continue
-      diary.cancel(mend.part.stints)
+      diary.cancel(mend.passage.stints)
       diary.book(mend.stints)
-      changed.push(mend.part.span)
+      changed.push(mend.passage.span)
     }
   }
 }

@@ -9,11 +9,11 @@ import ./show { Lamp }
 pub const timer_error = 2ms
 
 // Rounded up.
-pub fn part_of_frame(part: Int, whole: Int, rate: Rate) -> Duration {
-  require 0 <= part <= 1_000_000, 0 < whole <= 1_000_000
-  claim 0 <= result.micros() * rate * whole - part * 1_000_000 < rate * whole
+pub fn fraction_of_frame(share: Int, whole: Int, rate: Rate) -> Duration {
+  require 0 <= share <= 1_000_000, 0 < whole <= 1_000_000
+  claim 0 <= result.micros() * rate * whole - share * 1_000_000 < rate * whole
 
-  1us * (part * 1_000_000).ceil_div(whole * rate)
+  1us * (share * 1_000_000).ceil_div(whole * rate)
 }
 
 // Whether a lamp can get from one setting to the other in this time. A shutter takes a frame.
@@ -27,9 +27,9 @@ spec fn is_enough(time: Duration, lamp: Lamp, rate: Rate, from: Setting, to: Set
 fn time_for(lamp: Lamp, rate: Rate, from: Setting, to: Setting) -> Duration {
   claim is_enough(result, lamp, rate, from, to)
 
-  pan = part_of_frame((to.pan - from.pan).abs(), lamp.pan.step, rate)
-  tilt = part_of_frame((to.tilt - from.tilt).abs(), lamp.tilt.step, rate)
-  max(max(pan, tilt), part_of_frame(Int(to.is_open != from.is_open), 1, rate))
+  pan = fraction_of_frame((to.pan - from.pan).abs(), lamp.pan.step, rate)
+  tilt = fraction_of_frame((to.tilt - from.tilt).abs(), lamp.tilt.step, rate)
+  max(max(pan, tilt), fraction_of_frame(Int(to.is_open != from.is_open), 1, rate))
 }
 
 // How long the slowest lamp takes to get from one frame to the next.
@@ -53,7 +53,7 @@ pub data Pace {
 
 // `work` is the time that the lamps need, once they've finished with the sending before.
 pub fn Pace.after(self, began: MonotonicTime, ended: MonotonicTime, work: Duration) -> Pace {
-  // Hundreds of packets take a good part of a frame, so a sending is timed from its start. But if
+  // Hundreds of packets take a good share of a frame, so a sending is timed from its start. But if
   // it was held up on the way, its last packets were that much later.
   sent = max(began, ended - (@quickest else 0s))
   took = ended - began
@@ -65,6 +65,6 @@ pub fn Pace.next(self, due: MonotonicTime?, rate: Rate) -> MonotonicTime {
   claim result >= @settled - 2ms
   claim if due is some(time) { result >= time and result >= @sent + 900ms / rate }
 
-  time = due else return max(@settled, @sent + part_of_frame(1, 1, rate))
-  max(time, max(@sent + part_of_frame(9, 10, rate), @settled - timer_error))
+  time = due else return max(@settled, @sent + fraction_of_frame(1, 1, rate))
+  max(time, max(@sent + fraction_of_frame(9, 10, rate), @settled - timer_error))
 }

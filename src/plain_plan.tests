@@ -26,7 +26,7 @@ inline fn first_passing(low: Int, high: Int, passes: fn(Int) -> Bool) -> Int {
 
 // Along a run the pose moves by at most a step in each frame. So a lamp that can join a run at one
 // tick can join it at any later one, and likewise for leaving it earlier. That allows a search by
-// halves, and means that any part of an opening is free too.
+// halves, and means that any stretch of an opening is free too.
 
 // Returns the first tick of `within` at which a lamp can be lit on the run, if it was last lit at
 // this tick and pose. It's past the end of `within` if there's none.
@@ -54,7 +54,7 @@ fn latest_end(show: Show, run: Run, within: Span, next: Stint) -> Int {
   min(too_late - 1, within.last)
 }
 
-// A part of a run that its lamp is free for, with time to get there and to get away.
+// A stretch of a run that its lamp is free for, with time to get there and to get away.
 data Opening { run: Size, span: Span }
 
 // Each lamp's stints, in order of time.
@@ -227,7 +227,7 @@ fn Search.try_joining(edit self, previous: Size?, opening: Size, soonest: Int) {
 }
 
 // Tries the openings from position `next` on, for a route that's lit until this tick. A long wait
-// isn't tried if a rested lamp could fill part of it and still leave time for what follows.
+// isn't tried if a rested lamp could fill some of it and still leave time for what follows.
 fn Search.try_later_openings(edit self, previous: Size?, next: Size, lit_until: Int) {
   var filler: Int? = none  // The first start that's sure to have a rested lamp.
   for opening in next..@openings.size {
@@ -312,9 +312,9 @@ type Planner { show: read Show, runs: List<List<Run>>, diary: Diary, relays: Lis
 
 // The stints of a route that touch some span, which start at `position` in its relay, and the span
 // widened to hold them.
-data Part { route: Size, position: Size, span: Span, relay: Relay }
+data Passage { route: Size, position: Size, span: Span, relay: Relay }
 
-fn Planner.part(self, route: Size, around: Span) -> Part {
+fn Planner.passage(self, route: Size, around: Span) -> Passage {
   all = @relays[route].stints
   position = all.partition_point(stint => stint.span.last <= around.first)
   stints = all[position..all.partition_point(stint => stint.span.first < around.last)]
@@ -324,18 +324,18 @@ fn Planner.part(self, route: Size, around: Span) -> Part {
   }
 
   unlit = span.length() - stints.sum(stint => stint.span.length())
-  Part { route, position, span, relay: Relay { stints: copy stints, unlit } }
+  Passage { route, position, span, relay: Relay { stints: copy stints, unlit } }
 }
 
-fn Planner.replan(self, part: Part) -> Relay {
-  plan_relay(@show, @runs[part.route], part.span, @diary)
+fn Planner.replan(self, passage: Passage) -> Relay {
+  plan_relay(@show, @runs[passage.route], passage.span, @diary)
 }
 
-fn Planner.replace_part(edit self, part: Part, new: Relay) {
-  edit relay = @relays[part.route]
-  after = relay.stints[part.position + part.relay.stints.size..]
-  relay.stints = relay.stints[..part.position] + new.stints + after
-  relay.unlit += new.unlit - part.relay.unlit
+fn Planner.replace_passage(edit self, passage: Passage, new: Relay) {
+  edit relay = @relays[passage.route]
+  after = relay.stints[passage.position + passage.relay.stints.size..]
+  relay.stints = relay.stints[..passage.position] + new.stints + after
+  relay.unlit += new.unlit - passage.relay.unlit
   @diary.book(new.stints)
 }
 
@@ -344,7 +344,7 @@ fn Planner.replace_part(edit self, part: Part, new: Relay) {
 fn Planner.try_going_first(edit self, route: Size, earlier: Size) -> Span? {
   shared = @show.routes[route].span().shared_with(@show.routes[earlier].span())
   if shared.length() <= 0 { return none }
-  (ours, theirs) = (@part(route, shared), @part(earlier, shared))
+  (ours, theirs) = (@passage(route, shared), @passage(earlier, shared))
   if ours.relay.unlit == 0 { return none }
 
   @diary.cancel(ours.relay.stints)
@@ -355,8 +355,8 @@ fn Planner.try_going_first(edit self, route: Size, earlier: Size) -> Span? {
     moved = @replan(theirs)
     @diary.cancel(wanted.stints)
     if moved.unlit <= theirs.relay.unlit {
-      @replace_part(ours, wanted)
-      @replace_part(theirs, moved)
+      @replace_passage(ours, wanted)
+      @replace_passage(theirs, moved)
       return ours.span.joined_with(theirs.span)
     }
   }
@@ -386,14 +386,14 @@ fn Planner.gaps_where(self, route: Size, is_wanted: fn(Int) -> Bool) -> List<(Si
 }
 
 // A better plan for a gap and the stints beside it, or else for the gap alone.
-fn Planner.mend_for(edit self, route: Size, first: Int, last: Int) -> (Part, Relay)? {
+fn Planner.mend_for(edit self, route: Size, first: Int, last: Int) -> (Passage, Relay)? {
   for margin in [shortest_run(@show), 0] {
     around = Span { first: first - margin, last: last + margin }
-    part = @part(route, around.shared_with(@show.routes[route].span()))
-    @diary.cancel(part.relay.stints)
-    relay = @replan(part)
-    @diary.book(part.relay.stints)
-    if relay.unlit < part.relay.unlit { return (part, relay) }
+    passage = @passage(route, around.shared_with(@show.routes[route].span()))
+    @diary.cancel(passage.relay.stints)
+    relay = @replan(passage)
+    @diary.book(passage.relay.stints)
+    if relay.unlit < passage.relay.unlit { return (passage, relay) }
   }
 
   none
@@ -422,10 +422,10 @@ fn Planner.mend(edit self, newest: Size, take changed: List<Span>) {
     if mendable.is_empty() { return }
     (found, changed) = ([], [])
     for (route, first, last) in mendable {
-      (part, relay) = @mend_for(route, first, last) else continue
-      @diary.cancel(part.relay.stints)
-      @replace_part(part, relay)
-      changed.push(part.span)
+      (passage, relay) = @mend_for(route, first, last) else continue
+      @diary.cancel(passage.relay.stints)
+      @replace_passage(passage, relay)
+      changed.push(passage.span)
     }
   }
 }

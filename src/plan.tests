@@ -90,13 +90,13 @@ test "no route is lit less for the routes below it" (seed: u64) {
   }
 }
 
-// Whether a lamp has time to light this part of a run, as well as all its stints.
-fn is_free_for(show: Show, runs: Runs, run: Size, part: Span, stints: [Stint]) -> Bool {
+// Whether a lamp has time to light this stretch of a run, as well as all its stints.
+fn is_free_for(show: Show, runs: Runs, run: Size, span: Span, stints: [Stint]) -> Bool {
   lamp = show.lamps[runs.all[run].lamp]
-  (first, last) = (runs.pose(show, run, part.first), runs.pose(show, run, part.last))
+  (first, last) = (runs.pose(show, run, span.first), runs.pose(show, run, span.last))
   stints.all(stint => {
-    stint.span().last + travel(lamp, stint.last.pose(), first) <= part.first
-      or part.last + travel(lamp, last, stint.first.pose()) <= stint.span().first
+    stint.span().last + travel(lamp, stint.last.pose(), first) <= span.first
+      or span.last + travel(lamp, last, stint.first.pose()) <= stint.span().first
   })
 }
 

@@ -8,7 +8,7 @@ import unix { SignalKind }
 import ./artnet
 import ./clock { duration_text, time_text }
 import ./frames { Reader, Reel, Setting }
-import ./pace { Pace, part_of_frame, time_to_move }
+import ./pace { Pace, fraction_of_frame, time_to_move }
 import ./player { News, Player, Sending, lead_in }
 import ./show { Show, Span }
 
@@ -93,7 +93,7 @@ fn Desk.send(self, sending: Sending, planned: [Setting]) {
   (began, before, rate) = (Clock.monotonic(), Stage.stand(), @show.rate)
   (frame, work) = match sending {
     :planned(_) => (copy planned, time_to_move(@show.lamps, rate, before.frame, planned))
-    :closed(_) => (closed(planned), part_of_frame(Int(is_lit(before.frame)), 1, rate))
+    :closed(_) => (closed(planned), fraction_of_frame(Int(is_lit(before.frame)), 1, rate))
   }
 
   sequence = artnet.next_sequence(before.sequence)

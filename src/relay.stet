@@ -13,14 +13,14 @@ import ./runs { Runs }
 import ./search { Checkpoint, Effort, Problem, Search }
 import ./show { Show, Span }
 
-// Returns the parts of the best way, last first, unless that's over the budget.
+// Returns the openings of the best way, last first, unless that's over the budget.
 fn solve(problem: Problem) -> List<Opening>? {
   var search = Search(problem)
   search.run_until(problem.span.last)
   if not search.is_within_budget() { return none }
   var way = search.best_way()
   search.trace_back(edit way, 0)
-  way.parts
+  way.openings
 }
 
 // Gives what `solve` would. The best way is mostly near the `least` rank, and a budget that's near
@@ -28,7 +28,7 @@ fn solve(problem: Problem) -> List<Opening>? {
 fn solve_in_stages(problem: Problem, least: Int) -> List<Opening>? {
   var extra = unlit_tick
   while least + extra < problem.budget {
-    if solve(Problem { ..problem, budget: least + extra }) is some(parts) { return parts }
+    if solve(Problem { ..problem, budget: least + extra }) is some(used) { return used }
     extra *= 4
   }
 
@@ -96,7 +96,7 @@ fn solve_in_sections(problem: Problem) -> List<Opening> {
   }
 
   joined[0].search.trace_back(edit way, 0)
-  way.parts
+  way.openings
 }
 
 // A route's stints in order. Each starts as the one before it ends, or later.
@@ -107,8 +107,9 @@ fn is_worth_cutting(problem: Problem) -> Bool {
   problem.openings.size >= 1000 and problem.span.length() > 64 * problem.diary.longest_rest()
 }
 
-// Returns the parts of the best way that it finds, last first. `outlook` is for the same openings.
-fn best_parts(problem: Problem, outlook: Outlook) -> List<Opening>? {
+// Returns the openings of the best way that it finds, last first. `outlook` is for the same
+// openings.
+fn solve_quickly(problem: Problem, outlook: Outlook) -> List<Opening>? {
   // The outlook can often be met, and a search for just that has few links to try. Such a way never
   // waits while an opening starts, so it doesn't miss the others as fillers.
   (useful, narrow) = outlook.narrowed(problem.openings, problem.span)
@@ -137,11 +138,11 @@ fn widest(runs: Runs, openings: [Opening]) -> List<Opening> {
 // A rig with no more lamps than this has little to choose from, and needs all of its openings.
 const few_lamps = 8
 
-fn simple_parts(problem: Problem) -> List<Opening>? {
+fn solve_simply(problem: Problem) -> List<Opening>? {
   is_few = problem.show.lamps.size <= few_lamps
   openings = if is_few { copy problem.openings } else { widest(problem.runs, problem.openings) }
   outlook = Outlook(openings, problem.span)
-  best_parts(
+  solve_quickly(
     Problem { ..problem, openings, after: outlook.after, effort: :simple },
     outlook,
   ) catch _ {
@@ -174,10 +175,10 @@ pub fn plan_relay_within(
 
   effort = thorough_effort(patience, openings.size)
   problem = Problem { show, runs, diary, span, openings, after: outlook.after, budget, effort }
-  var parts = try (best_parts(problem, outlook) catch _ { simple_parts(problem) })
-  parts.reverse()
-  unlit = span.length() - parts.sum(part => part.span().length())
-  if unlit > most_unlit { none } else { Relay { stints: stints_of(show, runs, parts), unlit } }
+  var used = try (solve_quickly(problem, outlook) catch _ { solve_simply(problem) })
+  used.reverse()
+  unlit = span.length() - used.sum(opening => opening.span().length())
+  if unlit > most_unlit { none } else { Relay { stints: stints_of(show, runs, used), unlit } }
 }
 
 pub fn plan_relay(show: Show, runs: Runs, span: Span, diary: Diary, patience: Int) -> Relay {

@@ -16,18 +16,18 @@ pub data Newcomer { show: read Show, runs: [Runs], route: Size, patience: Int }
 pub data Rival { route: Size, shared: Span }
 
 // The stints of a route that touch some span, and the span widened to hold them.
-pub data Part { route: Size, span: Span, stints: List<Stint> = [] }
+pub data Passage { route: Size, span: Span, stints: List<Stint> = [] }
 
-pub fn Part.add(edit self, stint: Stint) {
+pub fn Passage.add(edit self, stint: Stint) {
   @span = @span.joined_with(stint.span())
   @stints.push(stint)
 }
 
-pub fn Part.has(self, stint: Stint) -> Bool {
+pub fn Passage.has(self, stint: Stint) -> Bool {
   stint.route == @route and stint.span().shared_with(@span).length() > 0
 }
 
-pub fn Part.unlit(self) -> Int { @span.length() - @stints.sum(stint => stint.span().length()) }
+pub fn Passage.unlit(self) -> Int { @span.length() - @stints.sum(stint => stint.span().length()) }
 
 // It lights the newcomer for `gain` more ticks.
 data Swap { gain: Int, canceled: List<Stint>, booked: List<Stint> }
@@ -43,8 +43,8 @@ fn Attempt.apply(self, edit diary: Diary) -> Int {
   swap.gain
 }
 
-// Plans our part and then theirs, if that lights ours more and theirs no less.
-fn Newcomer.swap(self, diary: Diary, ours: Part, theirs: Part) -> Swap? {
+// Plans our passage and then theirs, if that lights ours more and theirs no less.
+fn Newcomer.swap(self, diary: Diary, ours: Passage, theirs: Passage) -> Swap? {
   if ours.unlit() == 0 { return none }
   var others = diary.excerpt(
     ours.span.joined_with(theirs.span),
@@ -70,8 +70,8 @@ fn Newcomer.swap(self, diary: Diary, ours: Part, theirs: Part) -> Swap? {
 }
 
 fn Newcomer.attempt(self, diary: Diary, rival: Rival) -> Attempt {
-  var ours = Part { route: @route, span: rival.shared }
-  var theirs = Part { route: rival.route, span: rival.shared }
+  var ours = Passage { route: @route, span: rival.shared }
+  var theirs = Passage { route: rival.route, span: rival.shared }
   for lamp in 0..@show.lamps.size {
     for stint in diary.during(lamp, rival.shared) {
       if stint.route == ours.route { ours.add(stint) }

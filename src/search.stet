@@ -293,7 +293,7 @@ fn Search.add_slots(edit self) {
   }
 }
 
-// Tries the openings in `next..end`. A long wait isn't tried if a rested lamp could fill part of it
+// Tries the openings in `next..end`. A long wait isn't tried if a rested lamp could fill some of it
 // and still leave time for what follows.
 fn Search.try_later_openings(edit self, source: Source, next: Size, end: Int) {
   var filler: Int? = none  // The first start that's sure to have a rested lamp.
@@ -450,8 +450,9 @@ pub fn Search.run_until(edit self, tick: Int) {
 
 pub fn Search.is_within_budget(self) -> Bool { @best.rank <= @problem.budget }
 
-// A way that's being traced back from its end. `link` is the next to add, which is lit until `end`.
-pub data Way { parts: List<Opening> = [], link: i32, end: Int }
+// A way that's being traced back from its end. Each of its openings is cut down to the time that's
+// used. `link` is the next to add, which is lit until `end`.
+pub data Way { openings: List<Opening> = [], link: i32, end: Int }
 
 pub fn Search.best_way(self) -> Way { Way { link: @last_link, end: @problem.span.last } }
 
@@ -460,7 +461,7 @@ pub fn Search.trace_back(self, edit way: Way, oldest: Size) {
   while way.link >= oldest {
     link = @links[way.link]
     slot = @slots[link.opening]
-    way.parts.push(Opening(slot.run, Span {
+    way.openings.push(Opening(slot.run, Span {
       first: link.start,
       last: min(way.end, Int(slot.last)),
     }))

@@ -3,10 +3,10 @@ import ./helpers { odd_show, procession }
 import ./outlook { Outlook }
 import ./runs { find_runs }
 
-fn Search.parts(self) -> List<Opening> {
+fn Search.used_openings(self) -> List<Opening> {
   var way = @best_way()
   @trace_back(edit way, 0)
-  way.parts
+  way.openings
 }
 
 test "sweeping at every tick doesn't change the best way" (seed: u64, is_odd: Bool) {
@@ -34,5 +34,5 @@ test "sweeping at every tick doesn't change the best way" (seed: u64, is_odd: Bo
     swept.run_until(tick)
   }
 
-  expect swept.parts() == unswept.parts()
+  expect swept.used_openings() == unswept.used_openings()
 }

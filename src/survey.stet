@@ -193,8 +193,8 @@ inline fn least_distances(from: Places, to: Places) -> Floats {
   floats<lanes>(k => {
     (east, north) = (to.x[k] - from.x[k], to.y[k] - from.y[k])
     along = -(from.x[k] * east + from.y[k] * north) / greater(east * east + north * north, 0.001)
-    part = lesser(greater(along, 0.0), 1.0)
-    (x, y) = (part.mul_add(east, from.x[k]), part.mul_add(north, from.y[k]))
+    fraction = lesser(greater(along, 0.0), 1.0)
+    (x, y) = (fraction.mul_add(east, from.x[k]), fraction.mul_add(north, from.y[k]))
     greater((x * x + y * y).sqrt() - blur, next_to_nothing)
   })
 }

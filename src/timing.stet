@@ -2,7 +2,7 @@
 //
 // Along a run the pose moves by at most a step in each frame. So a lamp that can join a run at one
 // tick can join it at any later one, and likewise for leaving it earlier. That allows a search by
-// halves, and means that any part of an opening is free too.
+// halves, and means that any stretch of an opening is free too.
 import ./poses { Pose, shutter_frames, travel }
 import ./rows { floats, greater, lesser }
 import ./runs { Runs }
