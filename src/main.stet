@@ -80,7 +80,7 @@ fn save_outputs(show_path: Path, folder: Path, rig: Rig, moments: [Int]) -> Text
     _ = cores.map(Document.all, document => {
       io.save_with("{folder}/{document.file}", add => match document {
         :report => add(summary)
-        :cues => add(report.cues_csv(rig.show, performance.spells))
+        :cues => add(report.cues_csv(rig.show, performance.cues))
         :storyboard => storyboard(rig.show, performance, moments, add)
         :timeline => timeline(rig.show, performance, add)
       })

@@ -14,7 +14,7 @@ import ./pages { Page, lit_settings, repeated }
 import ./plan { Schedule }
 import ./poses { Pose, anchored, follow }
 import ./show { Angle, Axis, Lamp, Route, Show, Span }
-import ./spells { Switch, are_switches_of, no_switch_is_needed, one_switch_is_needed }
+import ./cues { Switch, are_switches_of, no_switch_is_needed, one_switch_is_needed }
 
 // All that a lamp carries from one page to the next.
 pub data State { pose: Pose, subject: Size?, history: History }

@@ -1,4 +1,4 @@
-// Runs and writes a show one frame at a time. The fast rig has to give the same bytes and spells.
+// Runs and writes a show one frame at a time. The fast rig has to give the same bytes and cues.
 import crc
 import leb128
 import ./aiming { aim_along }
@@ -8,7 +8,7 @@ import ./frames { Header, History, Setting, Surprise }
 import ./head { Head, Order }
 import ./poses { Pose, follow }
 import ./show { Lamp, Show, Span }
-import ./spells { Spell }
+import ./cues { Cue }
 
 const small = 7
 const code_closed: u8 = 0xF0
@@ -68,7 +68,7 @@ pub fn PlainWriter.finish(take self) -> List<u8> {
 }
 
 // A lamp, and how far it has got through its stints.
-type Operator { head: Head, stints: [Stint], done: Size = 0, spell: Size? = none }
+type Operator { head: Head, stints: [Stint], done: Size = 0, cue: Size? = none }
 
 // A lamp starts where it's first needed, or else in the middle of its range.
 fn Operator.new(lamp: Lamp, darkness: Darkness, stints: [Stint]) -> Operator {
@@ -93,17 +93,17 @@ fn Operator.order(edit self, show: Show, tick: Int) -> Order {
   Order { goal: follow(@head.lamp, @head.pose, aim), subject: stint.route }
 }
 
-fn Operator.record(edit self, lamp: Size, tick: Int, edit spells: List<Spell>) {
+fn Operator.record(edit self, lamp: Size, tick: Int, edit cues: List<Cue>) {
   route = @head.subject else {
-    @spell = none
+    @cue = none
     return
   }
 
-  if @spell is some(current) {
-    spells[current].span.last = tick
+  if @cue is some(current) {
+    cues[current].span.last = tick
   } else {
-    @spell = spells.size
-    spells.push(Spell { lamp, route, span: Span { first: tick, last: tick } })
+    @cue = cues.size
+    cues.push(Cue { lamp, route, span: Span { first: tick, last: tick } })
   }
 }
 
@@ -111,7 +111,7 @@ pub fn perform_by_frame(
   show: Show,
   darkness: [Darkness],
   by_lamp: [List<Stint>],
-) -> (List<u8>, List<Spell>) {
+) -> (List<u8>, List<Cue>) {
   var operators = List.filled_by(show.lamps.size, lamp => {
     Operator(show.lamps[lamp], darkness[lamp], by_lamp[lamp])
   })
@@ -120,13 +120,13 @@ pub fn perform_by_frame(
   (first, last) = (show.span().first - 1, show.span().last + 1)
   var writer =
     PlainWriter(Header { rate: show.rate, first, last, lamps: show.lamps.map(lamp => lamp.name) })
-  var frame = List<Setting>(), spells = List<Spell>()
+  var frame = List<Setting>(), cues = List<Cue>()
   for tick in first..=last {
     frame.clear()
     for lamp, edit operator in operators {
       order = operator.order(show, tick)
       operator.head.step(order)
-      operator.record(lamp, tick, edit spells)
+      operator.record(lamp, tick, edit cues)
       pose = operator.head.pose
       frame.push(Setting {
         pan: pose.pan,
@@ -138,5 +138,5 @@ pub fn perform_by_frame(
     writer.add(frame)
   }
 
-  (writer.finish(), spells)
+  (writer.finish(), cues)
 }

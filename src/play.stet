@@ -30,17 +30,17 @@ const stops: List<SignalKind> = [
 data Stand { tick: Int, frame: List<Setting>, sequence: u8 = 0, pace: Pace = Pace {} }
 
 // This is shared so that the ending still has it after a panic.
-type StageState { latest: Stand, has_cue: Bool = false }
+type StageState { latest: Stand, has_go: Bool = false }
 
-shared port Stage = StageState { stand, move_to, is_cued, cue }
+shared port Stage = StageState { stand, move_to, may_start, give_go }
 
 fn StageState.stand(self) -> Stand { @latest }
 
 fn StageState.move_to(edit self, take stand: Stand) { @latest = stand }
 
-fn StageState.is_cued(self) -> Bool { @has_cue }
+fn StageState.may_start(self) -> Bool { @has_go }
 
-fn StageState.cue(edit self) { @has_cue = true }
+fn StageState.give_go(edit self) { @has_go = true }
 
 // Lines are printed by another task, so that a slow or missing reader can't hold up the lamps.
 shared port Lines = queue.Queue<Text> { handle }
@@ -58,14 +58,14 @@ fn print_lines() -> io.Error? {
   none
 }
 
-// Gives the cue when standard input has a line or ends, and then waits to be canceled.
-fn listen_for_cue() {
+// Gives the go when standard input has a line or ends, and then waits to be canceled.
+fn listen_for_go() {
   while tasks.yield_now() {
     chunk = io.read_stdin_chunk() catch _ { break }
     if chunk is not some(bytes) or bytes.has('\n') { break }
   }
 
-  Stage.cue()
+  Stage.give_go()
   _ = tasks.sleep(forever)
 }
 
@@ -131,7 +131,7 @@ fn Desk.perform(self, take reel: Reel, signals: SignalQueue) -> SignalKind? {
       return signal
     }
 
-    (sending, news) = playing.next(Clock.monotonic(), Stage.is_cued())
+    (sending, news) = playing.next(Clock.monotonic(), Stage.may_start())
     @send(sending, reel.wind_to(sending.tick()))
     playing.note_sent(Stage.stand().pace.sent)
     @tell(news, playing.lead_in)
@@ -174,7 +174,7 @@ fn Desk.run(self, reel: Reel, signals: SignalQueue) -> SignalKind? {
   claim before Desk.perform(_, _, _) { not Desk.linger called }
 
   var signal = tasks.isolated(
-    () => tasks.cancel_when(() => @perform(reel, signals), listen_for_cue)
+    () => tasks.cancel_when(() => @perform(reel, signals), listen_for_go)
   ) catch e {
     @stop()
     fail e

@@ -52,7 +52,7 @@ spec fn has_held(sent: [Sending], tick: Int, count: Int) -> Bool {
 pub type Player {
   rate: Rate,
   span: Span,
-  opening: Int,  // The frame that the cue plays.
+  opening: Int,  // The frame that the go plays.
   pub readonly lead_in: Int,
   phase: Phase = :leading_in,
   tick: Int,  // Where the lamps stand.
@@ -123,8 +123,8 @@ pub fn Player.blackout(self) -> News? {
   if @played() is some(played) and @tick != played { :blackout(played, @tick) } else { none }
 }
 
-// Returns what to send now, and what to tell the crew. `is_cued` says that the show may start.
-pub fn Player.next(edit self, now: MonotonicTime, is_cued: Bool) -> (Sending, News?) {
+// Returns what to send now, and what to tell the crew. The show may start once they give the go.
+pub fn Player.next(edit self, now: MonotonicTime, may_start: Bool) -> (Sending, News?) {
   require not @is_over(), now < MonotonicTime.distant_future()
   claim @sent == old @sent + [result.0] and @span == old @span and @lead_in == old @lead_in
   claim @opening == old @opening
@@ -165,8 +165,8 @@ pub fn Player.next(edit self, now: MonotonicTime, is_cued: Bool) -> (Sending, Ne
     :leading_in if @held < @lead_in => @held += 1
     :leading_in | :waiting => {
       if @phase is :leading_in { news = :ready }
-      @phase = if is_cued { :playing } else { :waiting }
-      if is_cued {
+      @phase = if may_start { :playing } else { :waiting }
+      if may_start {
         (sending, @start, @slot) = (:planned(@opening), now, @opening + 1)
       }
     }

@@ -2,13 +2,13 @@ import ./helpers { show_of }
 
 // Plays the ticks 0 to 20, at 10 a second with a lead-in of 3. Each sending goes when it's due, but
 // for the stalls, which are by its position. A closed frame is written in brackets.
-fn played(cued_at: Int, stalls: [(Int, Duration)], starts_lit: Bool = false) -> Text {
+fn played(go_at: Int, stalls: [(Int, Duration)], starts_lit: Bool = false) -> Text {
   var player = Player(10, Span { first: 0, last: 20 }, 3, starts_lit)
   var now = Clock.monotonic(), words = List<Text>(), count = 0
   while not player.is_over() {
     now = max(now, player.due() else now + 100ms)
     if stalls.first_where(stall => stall.0 == count) is some((_, length)) { now += length }
-    (sending, news) = player.next(now, count >= cued_at)
+    (sending, news) = player.next(now, count >= go_at)
     player.note_sent(now)
     if news is :ready { words.push("ready") }
     if news is :blackout(from, to) { words.push("blackout:{from}:{to}") }
@@ -23,12 +23,12 @@ fn ticks(first: Int, last: Int) -> Text {
   List.filled_by(last - first + 1, i => "{first + i}").join(" ")
 }
 
-test "the first frame is held for the lead-in, and then until the cue, however late that is" {
+test "the first frame is held for the lead-in, and then until the go, however late that is" {
   expect played(0, []) == "(0) (0) (0) ready {ticks(1, 20)}"
   expect played(5, [(1, 1h), (4, 1h), (5, 1h)]) == "(0) (0) (0) ready (0) (0) {ticks(1, 20)}"
 }
 
-test "a lit first frame is held closed too, and the cue plays it and starts the clock" {
+test "a lit first frame is held closed too, and the go plays it and starts the clock" {
   expect played(5, [], starts_lit: true) == "(0) (0) (0) ready (0) (0) {ticks(0, 20)}"
   expect played(0, [(4, 500ms)], starts_lit: true) == "(0) (0) (0) ready {ticks(0, 20)}"
 

@@ -8,7 +8,7 @@ import ./frames { Header, Setting }
 import ./poses { Pose, each_turn, follow, is_in_reach, is_off_the_stops, is_one_step }
 import ./rig { Performance }
 import ./show { Lamp, Route, Show, Span }
-import ./spells { Spell }
+import ./cues as cues { Cue }
 
 type Metres = Decimal(1)
 type Degrees = Decimal(2)
@@ -89,10 +89,10 @@ simd fn fixed_obstacles(
   found
 }
 
-// `spells` are one lamp's.
-fn booking_at(spells: [Spell], tick: Int) -> Obstacle {
-  latest = spells.get(spells.partition_point(spell => spell.span.first <= tick) - 1)
-  if latest is some(spell) and tick < spell.span.last { :busy(spell.route) } else { :no_time }
+// `cues` are one lamp's.
+fn booking_at(cues: [Cue], tick: Int) -> Obstacle {
+  latest = cues.get(cues.partition_point(cue => cue.span.first <= tick) - 1)
+  if latest is some(cue) and tick < cue.span.last { :busy(cue.route) } else { :no_time }
 }
 
 fn metres(millimetres: Int) -> Metres { Metres.units((millimetres + 50).floor_div(100)) }
@@ -102,14 +102,14 @@ fn describe_gap(
   edit text: Text,
   show: Show,
   darkness: [Darkness],
-  spells_by_lamp: [List<Spell>],
+  cues_by_lamp: [List<Cue>],
   route: Route,
   gap: Span,
 ) {
   middle = (gap.first + gap.last) / 2
   var obstacles = fixed_obstacles(show, darkness, route, middle)
   for index, edit obstacle in obstacles {
-    obstacle = obstacle else booking_at(spells_by_lamp[index], middle)
+    obstacle = obstacle else booking_at(cues_by_lamp[index], middle)
   }
 
   at = route.position(middle)
@@ -130,11 +130,11 @@ fn describe_gap(
 
 // `darkness` has an item for each lamp.
 pub fn summary(show: Show, darkness: [Darkness], performance: Performance) -> Text {
-  var spells_by_lamp = List.filled(show.lamps.size, List<Spell>())
+  var cues_by_lamp = List.filled(show.lamps.size, List<Cue>())
   var cue_counts = List.filled(show.routes.size, 0)
-  for spell in performance.spells {
-    spells_by_lamp[spell.lamp].push(spell)
-    cue_counts[spell.route] += 1
+  for cue in performance.cues {
+    cues_by_lamp[cue.lamp].push(cue)
+    cue_counts[cue.route] += 1
   }
 
   by_route = parallel.filled_by(show.routes.size, index => {
@@ -147,7 +147,7 @@ pub fn summary(show: Show, darkness: [Darkness], performance: Performance) -> Te
     pieces.append(parallel.map(gaps.chunks(32).list(), group => {
       var piece = ""
       for gap in group {
-        describe_gap(edit piece, show, darkness, spells_by_lamp, route, gap)
+        describe_gap(edit piece, show, darkness, cues_by_lamp, route, gap)
       }
 
       piece
@@ -168,11 +168,11 @@ pub fn summary(show: Show, darkness: [Darkness], performance: Performance) -> Te
 }
 
 // A row for each time that a lamp is lit.
-pub fn cues_csv(show: Show, spells: [Spell]) -> Text {
+pub fn cues_csv(show: Show, cues: [Cue]) -> Text {
   var text = "on,off,lamp,route\n"
-  for spell in spells {
-    text += "{time_text(spell.span.first, show.rate)},{time_text(spell.span.last, show.rate)}"
-    text += ",{show.lamps[spell.lamp].name},{show.routes[spell.route].name}\n"
+  for cue in cues {
+    text += "{time_text(cue.span.first, show.rate)},{time_text(cue.span.last, show.rate)}"
+    text += ",{show.lamps[cue.lamp].name},{show.routes[cue.route].name}\n"
   }
 
   text

@@ -6,7 +6,7 @@ import ./helpers { head, laps, no_flip, odd_show, performed, random_show, show_o
 fn texts(show: Show) -> (Text, Text) {
   darkness = darkness_by_lamp(show)
   performance = performed(show)
-  (summary(show, darkness, performance), cues_csv(show, performance.spells))
+  (summary(show, darkness, performance), cues_csv(show, performance.cues))
 }
 
 test "a gap is given with its times, its place and its cause" {

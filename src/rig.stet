@@ -15,12 +15,12 @@ import ./pages { Packed, Page, Writer }
 import ./plan { Schedule }
 import ./poses { Pose }
 import ./show { Lamp, Show, Span }
-import ./spells { Spell, Switch, are_gaps_of, are_spells_of, are_switches_of }
-import ./spells { gaps_by_route, spells_of, switches_join }
+import ./cues { Cue, Switch, are_gaps_of, are_cues_of, are_switches_of }
+import ./cues { gaps_by_route, cues_of, switches_join }
 
 pub data Performance {
   samples: List<List<Sample>>,  // For each lamp, at each watched tick and change of its shutter.
-  spells: List<Spell>,          // In order of their starts.
+  cues: List<Cue>,              // In order of their starts.
   gaps: List<List<Span>>,       // For each route.
   // For each lamp, where it starts from and then what it did in each frame.
   stances: ProofOnly<List<List<Stance>>>,
@@ -232,9 +232,9 @@ pub fn Rig.perform<E>(self, write: nonblocking fn([u8]) fails E) -> Performance 
     are_tracks_for(@header(), result.tracks) and result.file == file_of(@header(), result.tracks)
   }
 
-  // The spells are just when the lamps were lit, and the gaps are just when a route wasn't.
+  // The cues are just when the lamps were lit, and the gaps are just when a route wasn't.
   claim if succeeds {
-    are_spells_of(result.spells, result.stances, @show.span().first - 1)
+    are_cues_of(result.cues, result.stances, @show.span().first - 1)
       and are_gaps_of(result.gaps, @show.routes, result.stances, @show.span().first - 1)
   }
 
@@ -269,7 +269,7 @@ pub fn Rig.perform<E>(self, write: nonblocking fn([u8]) fails E) -> Performance 
     switches.push(take trace.switches)
   }
 
-  spells = spells_of(switches, proof_only(stances), first)
-  gaps = gaps_by_route(@show.routes, spells, proof_only(stances), first)
-  Performance { samples, spells, gaps, stances: proof_only(stances), tracks, file }
+  cues = cues_of(switches, proof_only(stances), first)
+  gaps = gaps_by_route(@show.routes, cues, proof_only(stances), first)
+  Performance { samples, cues, gaps, stances: proof_only(stances), tracks, file }
 }

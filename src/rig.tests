@@ -21,7 +21,7 @@ fn saved_for(show: Show, known: Show, page_size: Int = 100_000) -> (Saved, Perfo
   (darkness, schedule) = (darkness_by_lamp(show), plan(known, darkness_by_lamp(known)))
   (frames, performance) = Rig { show, darkness, schedule, watched: [], page_size }.recorded()
   report = summary(show, darkness, performance)
-  (Saved { frames, cues: cues_csv(show, performance.spells), report }, performance)
+  (Saved { frames, cues: cues_csv(show, performance.cues), report }, performance)
 }
 
 // The same, and expects it to keep every rule.
@@ -47,8 +47,8 @@ test "they keep every rule in short pages too, by a plan that knows of no dark a
 test "the lamps do all that was planned" (seed: u64) {
   show = any_show(each(Kind.all), seed)
   planned = plan(show, darkness_by_lamp(show)).by_lamp.flat_map(stints => stints)
-  expect performed(show).spells.sorted_by(spell => spell.lamp)
-    == planned.map(stint => Spell { lamp: stint.lamp, route: stint.route, span: stint.span() })
+  expect performed(show).cues.sorted_by(cue => cue.lamp)
+    == planned.map(stint => Cue { lamp: stint.lamp, route: stint.route, span: stint.span() })
 }
 
 test "a plan from simple searches keeps every rule, and the lamps do all of it" (seed: u64) {
@@ -57,11 +57,11 @@ test "a plan from simple searches keeps every rule, and the lamps do all of it" 
   schedule = plan(show, darkness, patience: 0)
   (frames, performance) = Rig { show, darkness, schedule, watched: [] }.recorded()
   report = summary(show, darkness, performance)
-  _ = judge(show, Saved { frames, cues: cues_csv(show, performance.spells), report })
-  expect performance.spells.sorted_by(spell => spell.lamp)
+  _ = judge(show, Saved { frames, cues: cues_csv(show, performance.cues), report })
+  expect performance.cues.sorted_by(cue => cue.lamp)
     == schedule.by_lamp
       .flat_map(stints => stints)
-      .map(stint => Spell { lamp: stint.lamp, route: stint.route, span: stint.span() })
+      .map(stint => Cue { lamp: stint.lamp, route: stint.route, span: stint.span() })
 }
 
 test "a lone lamp's unwinding is reported, and a second lamp removes it" {
@@ -92,7 +92,7 @@ test "pages of any size give the plain rig's frames, even for an unsafe plan" (
   watched = every_tick(show).filter(tick => tick % 7 == 0)
   (frames, performance) =
     Rig { show, darkness, schedule, watched, page_size: 1 + 8 * Int(size) }.recorded()
-  expect (frames, performance.spells) == perform_by_frame(show, darkness, schedule.by_lamp)
+  expect (frames, performance.cues) == perform_by_frame(show, darkness, schedule.by_lamp)
 
   var samples = List.filled(show.lamps.size, List<(Int, Setting)>())
   Reader(frames).play((tick, frame) => {
@@ -187,7 +187,7 @@ test "whoever passes straight under a lamp stays lit, however slow its pan" (
   }
 
   performance = checked_performance(show, show)
-  expect performance.gaps == [[]] and performance.spells.size == 1
+  expect performance.gaps == [[]] and performance.cues.size == 1
 }
 
 test "a straight track stays lit though a rounded waypoint is just short of the lamp" {

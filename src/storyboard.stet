@@ -166,10 +166,10 @@ fn draw_still(
     )
   }
 
-  lit = performance.spells.filter(spell => spell.span.has(tick))
+  lit = performance.cues.filter(cue => cue.span.has(tick))
   for index, route in show.routes {
     if not route.span().has(tick) { continue }
-    is_unlit = not lit.any(spell => spell.route == index)
+    is_unlit = not lit.any(cue => cue.route == index)
     color = if is_unlit { alarm } else { "#ffffff" }
     name = if is_unlit { "{route.name} (unlit)" } else { route.name }
     draw_marker(edit svg, view.at(route.position(tick)), color, color, name, 16.0)

@@ -128,8 +128,8 @@ test "a beam from high above a small stage is drawn as far as its walker" {
 
 test "in any show, a walker who is lit is drawn in a beam" (seed: u64, choice: u16) {
   show = any_show(each(Kind.all), seed)
-  spells = performed(show).spells
-  if spells.is_empty() { return }
-  spell = spells[Int(choice) % spells.size]
-  expect is_drawn_lit(show, spell.route, spell.span.first + Int(choice) % spell.span.length())
+  cues = performed(show).cues
+  if cues.is_empty() { return }
+  cue = cues[Int(choice) % cues.size]
+  expect is_drawn_lit(show, cue.route, cue.span.first + Int(choice) % cue.span.length())
 }

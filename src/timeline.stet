@@ -40,9 +40,9 @@ fn draw_time_marks(edit svg: Svg, show: Show) {
 fn draw_route_rows<E>(edit svg: Svg, show: Show, performance: Performance, write: fn([u8]) fails E)
     fails E {
   whole = show.span()
-  for spell in performance.spells {
-    y = top + F64(spell.route) * route_row
-    draw_bar(edit svg, whole, spell.span, y + 3.0, route_row - gutter - 6.0, lamp_color(spell.lamp))
+  for cue in performance.cues {
+    y = top + F64(cue.route) * route_row
+    draw_bar(edit svg, whole, cue.span, y + 3.0, route_row - gutter - 6.0, lamp_color(cue.lamp))
     svg.spill(write)
   }
 

@@ -1,5 +1,5 @@
-// Lemmas about switches and spells.
-part of spells
+// Lemmas about switches and cues.
+part of cues
 
 // The tick of a switch, or the one after the last stance if there are no more.
 spec fn tick_of(switches: [Switch], stances: [Stance], first: Int, index: Int) -> Int {
@@ -24,9 +24,9 @@ proof fn nothing_changes_between(switches: [Switch], stances: [Stance], first: I
   }
 }
 
-spec fn is_in_spell(spells: [Spell], route: Int, tick: Int) -> Bool {
-  any spell in spells {
-    spell.route == route and spell.span.first <= tick < spell.span.last
+spec fn is_in_cue(cues: [Cue], route: Int, tick: Int) -> Bool {
+  any cue in cues {
+    cue.route == route and cue.span.first <= tick < cue.span.last
   }
 }
 

@@ -1,5 +1,5 @@
 // Turns the changes of the shutters into the times that each route was lit, and its gaps.
-part proofs/spells
+part proofs/cues
 
 import ./gaps { covers, gaps }
 import ./head { Stance }
@@ -37,37 +37,35 @@ pub spec fn are_switches_of(switches: [Switch], stances: [Stance], first: Int) -
 }
 
 // The frames in which a lamp's shutter was open on a route.
-pub data Spell { lamp: Size, route: Size, span: Span }
+pub data Cue { lamp: Size, route: Size, span: Span }
 
 // Whether the lamp was lit on the route for all of it, and not just before or just after.
-pub spec fn Spell.is_of(self, stances: [Stance], first: Int) -> Bool {
+pub spec fn Cue.is_of(self, stances: [Stance], first: Int) -> Bool {
   @span.first <= @span.last
     and (every tick in @span.first..=@span.last { subject_at(stances, first, tick) == @route })
     and subject_at(stances, first, @span.first - 1) != @route
     and subject_at(stances, first, @span.last + 1) != @route
 }
 
-spec fn has_spell(spells: [Spell], lamp: Int, tick: Int) -> Bool {
-  any spell in spells {
-    spell.lamp == lamp and spell.span.first <= tick <= spell.span.last
-  }
+spec fn has_cue(cues: [Cue], lamp: Int, tick: Int) -> Bool {
+  any cue in cues { cue.lamp == lamp and cue.span.first <= tick <= cue.span.last }
 }
 
-// Whether every spell is true, and every frame in which a lamp is lit is in one.
-pub spec fn are_spells_of(spells: [Spell], stances: [List<Stance>], first: Int) -> Bool {
-  (every spell in spells {
-    spell.lamp < stances.size and spell.is_of(stances[spell.lamp], first)
+// Whether every cue is true, and every frame in which a lamp is lit is in one.
+pub spec fn are_cues_of(cues: [Cue], stances: [List<Stance>], first: Int) -> Bool {
+  (every cue in cues {
+    cue.lamp < stances.size and cue.is_of(stances[cue.lamp], first)
   })
     and every lamp, own in stances {
       every tick in first..first + own.size - 1 {
-        subject_at(own, first, tick) is none or has_spell(spells, lamp, tick)
+        subject_at(own, first, tick) is none or has_cue(cues, lamp, tick)
       }
     }
 }
 
-// Adds the spells of a lamp that starts and ends with its shutter closed.
-fn add_spells(
-  edit spells: List<Spell>,
+// Adds the cues of a lamp that starts and ends with its shutter closed.
+fn add_cues(
+  edit cues: List<Cue>,
   lamp: Size,
   switches: [Switch],
   stances: ProofOnly<List<Stance>>,
@@ -77,23 +75,23 @@ fn add_spells(
   proved require are_switches_of(switches, stances, first),
     stances.size > 0,
     stances[0].subject is none
-  claim (old spells).is_prefix_of(spells)
-  claim every i in old spells.size..spells.size {
-    spells[i].lamp == lamp and spells[i].is_of(stances, first)
+  claim (old cues).is_prefix_of(cues)
+  claim every i in old cues.size..cues.size {
+    cues[i].lamp == lamp and cues[i].is_of(stances, first)
   }
 
   claim every tick in first..first + stances.size - 1 {
-    subject_at(stances, first, tick) is none or has_spell(spells, lamp, tick)
+    subject_at(stances, first, tick) is none or has_cue(cues, lamp, tick)
   }
 
   for index, switch in switches {
     invariant every tick in first..tick_of(switches, stances, first, index) {
-      subject_at(stances, first, tick) is none or has_spell(spells, lamp, tick)
+      subject_at(stances, first, tick) is none or has_cue(cues, lamp, tick)
     }
 
     proof nothing_changes_between(switches, stances, first, index + 1)
     route = switch.route() else continue
-    spells.push(Spell {
+    cues.push(Cue {
       lamp,
       route,
       span: Span { first: switch.tick, last: Int(switches[index + 1].tick) - 1 },
@@ -101,29 +99,29 @@ fn add_spells(
   }
 }
 
-// Returns the spells in order of their starts. The lists have an item for each lamp.
-pub fn spells_of(
+// Returns the cues in order of their starts. The lists have an item for each lamp.
+pub fn cues_of(
   switches: [List<Switch>],
   stances: ProofOnly<List<List<Stance>>>,
   first: Int,
-) -> List<Spell> {
+) -> List<Cue> {
   proved require switches.size == stances.size
   proved require every lamp, own in stances {
     own.size > 0 and own[0].subject is none and are_switches_of(switches[lamp], own, first)
   }
 
-  claim are_spells_of(result, stances, first)
+  claim are_cues_of(result, stances, first)
 
-  var spells = List<Spell>()
-  spells.reserve(switches.sum(own => own.size / 2))
+  var cues = List<Cue>()
+  cues.reserve(switches.sum(own => own.size / 2))
   for lamp, own in switches {
-    invariant are_spells_of(spells, stances[..lamp], first)
+    invariant are_cues_of(cues, stances[..lamp], first)
 
-    add_spells(edit spells, lamp, own, proof_only(stances[lamp]), first)
+    add_cues(edit cues, lamp, own, proof_only(stances[lamp]), first)
   }
 
-  spells.sort_by_int(spell => spell.span.first)
-  spells
+  cues.sort_by_int(cue => cue.span.first)
+  cues
 }
 
 // Whether some lamp is on a route all the way from this tick to the next.
@@ -152,23 +150,21 @@ pub spec fn are_gaps_of(
 
 pub fn gaps_by_route(
   routes: [Route],
-  spells: [Spell],
+  cues: [Cue],
   stances: ProofOnly<List<List<Stance>>>,
   first: Int,
 ) -> List<List<Span>> {
-  proved require are_spells_of(spells, stances, first),
+  proved require are_cues_of(cues, stances, first),
     every own in stances { own.size > 0 and own[0].subject is none }
   claim are_gaps_of(result, routes, stances, first)
 
   var lit = List.filled(routes.size, List<Span>())
-  for done, spell in spells {
+  for done, cue in cues {
     invariant every route, spans in lit {
-      every tick: Int {
-        covers(spans, tick) == is_in_spell(spells[..done], route, tick)
-      }
+      every tick: Int { covers(spans, tick) == is_in_cue(cues[..done], route, tick) }
     }
 
-    if spell.span.length() > 0 { lit[spell.route].push(spell.span) }
+    if cue.span.length() > 0 { lit[cue.route].push(cue.span) }
   }
 
   List.filled_by(routes.size, route => gaps(routes[route].span(), lit[route]))
