@@ -9,7 +9,7 @@ import ./show { Lamp, Point, Route }
 // How far a leg may miss the spot below a lamp and still pass straight under it, in micrometres.
 // Rounding the ends of a true line to a millimetre moves it by less than this. Under a low lamp,
 // it's only what a hundredth of a degree comes to.
-fn leeway(drop: Int) -> Int { min(750, drop.abs() * 174 / 1000) }
+fn allowed_miss(drop: Int) -> Int { min(750, drop.abs() * 174 / 1000) }
 
 type Bearing = i32 where -full_turn <= it <= full_turn
 
@@ -40,7 +40,12 @@ fn exact_line_of(lamp: Lamp, route: Route, leg: Size) -> Line? {
   length = (square * 1_000_000).isqrt()  // In micrometres.
 
   // A leg that stays over a metre from the lamp has to be exactly in line.
-  allowed = if -length < along < square + length { leeway(lamp.height - route.height) } else { 0 }
+  allowed = if -length < along < square + length {
+    allowed_miss(lamp.height - route.height)
+  } else {
+    0
+  }
+
   if across(lamp, from.at, to.at) * 1_000_000 > allowed * length { return none }
 
   // The rotations are rough on a short leg, so it's stretched.

@@ -53,7 +53,7 @@ pub data Pace {
 
 // `work` is the time that the lamps need, once they've finished with the sending before.
 pub fn Pace.after(self, began: MonotonicTime, ended: MonotonicTime, work: Duration) -> Pace {
-  // Hundreds of packets take a good share of a frame, so a sending is timed from its start. But if
+  // Hundreds of packets take a good part of a frame, so a sending is timed from its start. But if
   // it was held up on the way, its last packets were that much later.
   sent = max(began, ended - (@quickest else 0s))
   took = ended - began

@@ -152,7 +152,7 @@ fn Desk.close_shutters(self) {
 }
 
 // Repeats the closed frame for half a second, in case some of its packets are lost.
-fn Desk.linger(self) {
+fn Desk.send_ending(self) {
   claim Desk.send called
   claim before Desk.send(_, sending, _) { sending is :closed(_) }
 
@@ -165,13 +165,13 @@ fn Desk.linger(self) {
 fn Desk.stop(self) {
   @close_shutters()
   say("stopped at {time_text(Stage.stand().tick, @show.rate)}")
-  @linger()
+  @send_ending()
 }
 
 fn Desk.run(self, reel: Reel, signals: SignalQueue) -> SignalKind? {
   // Whether it returns or fails, it ends with the closed frame, and doesn't play on after that.
-  claim Desk.linger called
-  claim before Desk.perform(_, _, _) { not Desk.linger called }
+  claim Desk.send_ending called
+  claim before Desk.perform(_, _, _) { not Desk.send_ending called }
 
   var signal = tasks.isolated(
     () => tasks.cancel_when(() => @perform(reel, signals), listen_for_go)
@@ -181,7 +181,7 @@ fn Desk.run(self, reel: Reel, signals: SignalQueue) -> SignalKind? {
   }
 
   if signal is none {
-    @linger()
+    @send_ending()
     signal = signals.next(wait: 0s)
   }
 

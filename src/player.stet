@@ -4,7 +4,7 @@ import ./pace { timer_error }
 import ./show { Show, Span }
 
 // A frame that's later than this isn't played.
-const patience = 500ms
+const max_lateness = 500ms
 
 // As many frames as any motor needs to cross its whole travel.
 pub fn lead_in(show: Show) -> Int {
@@ -52,21 +52,21 @@ spec fn has_held(sent: [Sending], tick: Int, count: Int) -> Bool {
 pub type Player {
   rate: Rate,
   span: Span,
-  opening: Int,  // The frame that the go plays.
+  first_played: Int,  // The frame that the go plays.
   pub readonly lead_in: Int,
   phase: Phase = :leading_in,
   tick: Int,  // Where the lamps stand.
   held: Int = 0,  // How many of a lead-in's sendings there have been.
   held_since: MonotonicTime = MonotonicTime.distant_future(),  // When the first of them went.
-  // The show's clock reads `opening` at the start, and `slot` when the next sending is due.
+  // The show's clock reads `first_played` at the start, and `slot` when the next sending is due.
   start: MonotonicTime = MonotonicTime.distant_future(),
   slot: Int,
   sent: ProofOnly<List<Sending>> = proof_only([]),
   went: ProofOnly<List<MonotonicTime>> = proof_only([]),  // When each did, once that's known.
 }
-  claim @lead_in >= 1 and @span.first <= @opening <= @span.first + 1 <= @span.last
-  claim @span.has(@tick) and @slot >= @opening and @went.size == @sent.size
-  claim if @phase is :dark(_, until) { until >= @opening }
+  claim @lead_in >= 1 and @span.first <= @first_played <= @span.first + 1 <= @span.last
+  claim @span.has(@tick) and @slot >= @first_played and @went.size == @sent.size
+  claim if @phase is :dark(_, until) { until >= @first_played }
   claim match @phase {
     :leading_in => @tick == @span.first and has_held(@sent, @tick, @held)
     :waiting => @tick == @span.first and has_held(@sent, @tick, @lead_in)
@@ -80,18 +80,18 @@ pub type Player {
 // it still has to be played, or that shutter would open while its lamp moved to the second frame.
 pub fn Player.new(rate: Rate, span: Span, lead_in: Int, starts_lit: Bool) -> Player {
   require lead_in >= 1, span.first < span.last
-  claim (result.opening == span.first) == starts_lit
+  claim (result.first_played == span.first) == starts_lit
   claim result.sent == [] and result.span == span and result.lead_in == lead_in
 
-  opening = if starts_lit { span.first } else { span.first + 1 }
-  Player { rate, span, opening, lead_in, tick: span.first, slot: opening }
+  first_played = if starts_lit { span.first } else { span.first + 1 }
+  Player { rate, span, first_played, lead_in, tick: span.first, slot: first_played }
 }
 
 pub fn Player.is_over(self) -> Bool {
   @phase is :cut_off or (@phase is :playing and @tick == @span.last)
 }
 
-fn Player.time_of(self, slot: Int) -> MonotonicTime { @start + 1s * (slot - @opening) / @rate }
+fn Player.time_of(self, slot: Int) -> MonotonicTime { @start + 1s * (slot - @first_played) / @rate }
 
 // The lamps turn while `play` is stalled, so a blackout's lead-in goes by the clock.
 fn Player.rejoining_time(self, until: Int) -> MonotonicTime {
@@ -110,7 +110,7 @@ pub fn Player.due(self) -> MonotonicTime? {
 
 // The first slot that isn't due before this time.
 fn Player.slot_from(self, time: MonotonicTime) -> Int {
-  @opening + ((time - @start).micros() * @rate).ceil_div(1_000_000)
+  @first_played + ((time - @start).micros() * @rate).ceil_div(1_000_000)
 }
 
 // The last frame before the blackout that's under way.
@@ -127,7 +127,7 @@ pub fn Player.blackout(self) -> News? {
 pub fn Player.next(edit self, now: MonotonicTime, may_start: Bool) -> (Sending, News?) {
   require not @is_over(), now < MonotonicTime.distant_future()
   claim @sent == old @sent + [result.0] and @span == old @span and @lead_in == old @lead_in
-  claim @opening == old @opening
+  claim @first_played == old @first_played
 
   // No frame is from outside the span.
   claim @span.first <= result.0.tick() <= @span.last
@@ -137,7 +137,7 @@ pub fn Player.next(edit self, now: MonotonicTime, may_start: Bool) -> (Sending, 
   // when its first sending really went.
   claim if result.0 is :planned(tick) {
     ((old @sent).last() is some(:planned(before)) and before + 1 == tick)
-      or (tick == @opening and has_held(old @sent, @span.first, @lead_in))
+      or (tick == @first_played and has_held(old @sent, @span.first, @lead_in))
       or (old @held >= 1
         and has_held(old @sent, tick, old @held)
         and (now - (old @went)[(old @went).size - old @held]).micros() * @rate
@@ -159,7 +159,7 @@ pub fn Player.next(edit self, now: MonotonicTime, may_start: Bool) -> (Sending, 
     result.0 == if now - due > 500ms { :closed(tick) } else { :planned(tick + 1) }
   }
 
-  is_late = @due() is some(due) and now - due > patience
+  is_late = @due() is some(due) and now - due > max_lateness
   var sending: Sending = :closed(@tick), news: News? = none
   match @phase {
     :leading_in if @held < @lead_in => @held += 1
@@ -167,7 +167,7 @@ pub fn Player.next(edit self, now: MonotonicTime, may_start: Bool) -> (Sending, 
       if @phase is :leading_in { news = :ready }
       @phase = if may_start { :playing } else { :waiting }
       if may_start {
-        (sending, @start, @slot) = (:planned(@opening), now, @opening + 1)
+        (sending, @start, @slot) = (:planned(@first_played), now, @first_played + 1)
       }
     }
     :closing(played) | :dark(played, _) if is_late and now > @time_of(@span.last) => {
