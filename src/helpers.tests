@@ -2,6 +2,7 @@
 import random
 import ./clock { time_text }
 import ./darkness { darkness_by_lamp }
+import ./effort { StepLimit }
 import ./plan { plan }
 import ./poses { Pose }
 import ./rig { Performance, Rig }
@@ -13,6 +14,9 @@ pub const head = "height 8 facing 0 pan -270..270 speed 90 tilt -110..110 speed 
 
 // The same, but its tilt stops at straight down.
 pub const no_flip = "height 8 facing 0 pan -270..270 speed 90 tilt 0..90 speed 60 beam 6"
+
+// With this, every search is a simple one.
+pub const no_steps = StepLimit { at_first: 0, per_opening: 0, in_all: 0 }
 
 pub fn show_of(text: Str) -> Show {
   show_file.parse(text) catch e { panic("{e}") }

@@ -3,10 +3,10 @@
 import parallel
 import ./diary { Diary, Stint }
 import ./gaps { gaps }
-import ./relay { plan_relay_within }
+import ./relay { RelayPlanner }
 import ./room { Passage }
-import ./runs { Runs, shortest_run }
-import ./show { Show, Span }
+import ./runs { shortest_run }
+import ./show { Span }
 
 data Gap { route: Size, span: Span }
 
@@ -50,7 +50,8 @@ fn windows_around(spans: [Span], reach: Int) -> List<Span> {
 data Mend { passage: Passage, stints: List<Stint> }
 
 // Plans a gap again with the stints on each side, which may simply last longer, or else by itself.
-fn mend_for(show: Show, runs: Runs, diary: Diary, gap: Gap, patience: Int) -> Mend? {
+fn mend_for(relays: RelayPlanner, diary: Diary, gap: Gap) -> Mend? {
+  show = relays.show
   for margin in [shortest_run(show), 0] {
     around = Span { first: gap.span.first - margin, last: gap.span.last + margin }.shared_with(
       show.routes[gap.route].span()
@@ -63,26 +64,18 @@ fn mend_for(show: Show, runs: Runs, diary: Diary, gap: Gap, patience: Int) -> Me
     }
 
     others = diary.excerpt(passage.span, stint => not passage.has(stint))
-    relay = plan_relay_within(show, runs, passage.span, others, passage.unlit() - 1, patience)
-      else continue
+    relay = relays.plan_within(gap.route, passage.span, others, passage.unlit() - 1) else continue
     return Mend { passage, stints: relay.stints }
   }
 
   none
 }
 
-// Mends the last route's gaps, and any route's near the swaps, with the earlier routes first. The
-// lists have an item for each route so far. A mend may free a lamp too, so it leads to another
+// Mends the last route's gaps, and any route's near the swaps, with the earlier routes first.
+// `routes` has the span of each route so far. A mend may free a lamp too, so it leads to another
 // round.
-pub fn mend_gaps(
-  show: Show,
-  runs: [Runs],
-  routes: [Span],
-  edit diary: Diary,
-  swapped: [Span],
-  patience: Int,
-) {
-  (newest, reach) = (routes.size - 1, diary.longest_rest() + shortest_run(show))
+pub fn mend_gaps(relays: RelayPlanner, routes: [Span], edit diary: Diary, swapped: [Span]) {
+  (newest, reach) = (routes.size - 1, diary.longest_rest() + shortest_run(relays.show))
   var suspects = gaps_in(diary, routes, newest, routes[newest]), changed = copy swapped
   while not suspects.is_empty() or not changed.is_empty() {
     for window in windows_around(changed, reach) {
@@ -91,13 +84,10 @@ pub fn mend_gaps(
 
     suspects.sort_by(gap => (gap.route, gap.span.first, gap.span.last))
     suspects.dedup()
-    mendable = parallel.filter(
-      suspects,
-      gap => mend_for(show, runs[gap.route], diary, gap, patience) is not none,
-    )
+    mendable = parallel.filter(suspects, gap => mend_for(relays, diary, gap) is not none)
     (suspects, changed) = ([], [])
     for gap in mendable {
-      mend = mend_for(show, runs[gap.route], diary, gap, patience) else continue
+      mend = mend_for(relays, diary, gap) else continue
       diary.cancel(mend.passage.stints)
       diary.book(mend.stints)
       changed.push(mend.passage.span)

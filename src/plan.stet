@@ -3,21 +3,20 @@
 import parallel
 import ./darkness { Darkness }
 import ./diary { Diary, Stint }
+import ./effort { StepLimit, usual_limit }
 import ./handovers { blend, keeps_the_rules }
 import ./mending { mend_gaps }
 import ./poses { anchor_of }
-import ./relay { plan_relay, usual_patience }
+import ./relay { RelayPlanner }
 import ./room { Newcomer, Rival }
 import ./runs { Runs, find_runs }
 import ./show { Show, Span }
 import ./tracker { Mark }
 
 type Planner {
-  show: read Show,
-  runs: List<Runs>,
+  relays: RelayPlanner,
   spans: List<Span>,
   diary: Diary,
-  patience: Int,
   unavoidable: Map<Size, Int> = Map(),
 }
 
@@ -27,17 +26,17 @@ const routes_ahead = 16
 // follow it mostly do too, so theirs are found at the same time.
 fn Planner.unavoidable_gaps(edit self, route: Size) -> Int {
   if @unavoidable.get(route) is some(ticks) { return ticks }
-  (show, free, patience) = (@show, Diary(@show), @patience)
+  (relays, free) = (@relays, Diary(@relays.show))
   found = parallel.map(
-    @runs[route..].first_items(routes_ahead),
-    runs => plan_relay(show, runs, show.routes[runs.route].span(), free, patience).unlit,
+    relays.runs[route..].first_items(routes_ahead),
+    runs => relays.plan(runs.route, free).unlit,
   )
   for ahead, ticks in found { @unavoidable[route + ahead] = ticks }
   found[0]
 }
 
 fn Planner.add_route(edit self, route: Size) {
-  relay = plan_relay(@show, @runs[route], @spans[route], @diary, @patience)
+  relay = @relays.plan(route, @diary)
   @diary.book(relay.stints)
   if relay.unlit == 0 { return }
 
@@ -49,12 +48,8 @@ fn Planner.add_route(edit self, route: Size) {
 
   // No room that's made can do better than having every lamp free.
   shortfall = if rivals.is_empty() { 0 } else { relay.unlit - @unavoidable_gaps(route) }
-  swapped = Newcomer { show: @show, runs: @runs, route, patience: @patience }.make_room(
-    edit @diary,
-    rivals,
-    shortfall,
-  )
-  mend_gaps(@show, @runs[..route + 1], @spans[..route + 1], edit @diary, swapped, @patience)
+  swapped = Newcomer { relays: @relays, route }.make_room(edit @diary, rivals, shortfall)
+  mend_gaps(@relays, @spans[..route + 1], edit @diary, swapped)
 }
 
 // Each lamp's stints, in order of time. With its marks, they give its pose at any tick.
@@ -79,22 +74,20 @@ fn marks_of(show: Show, runs: [Runs], stints: [Stint]) -> List<Mark> {
 
 const routes_at_once = 64
 
-// `darkness` has an item for each lamp. `patience` is the steps that each thorough search may earn.
-pub fn plan(show: Show, darkness: [Darkness], patience: Int = usual_patience) -> Schedule {
+// `darkness` has an item for each lamp. `limit` is for each thorough search.
+pub fn plan(show: Show, darkness: [Darkness], limit: StepLimit = usual_limit) -> Schedule {
   claim keeps_the_rules(show, result.runs, result.by_lamp)
 
   spans = show.routes.map(route => route.span())
   var planner = Planner {
-    show,
-    runs: find_runs(show, darkness, 0, routes_at_once),
+    relays: RelayPlanner { show, runs: find_runs(show, darkness, 0, routes_at_once), limit },
     spans,
     diary: Diary(show),
-    patience,
   }
 
   // Planning leaves cores idle, so they find the runs of the routes that come next.
   for first in 0..show.routes.size by routes_at_once {
-    end = planner.runs.size
+    end = planner.relays.runs.size
     (_, next) = parallel.both_complete(
       () => {
         for route in first..end { planner.add_route(route) }
@@ -102,10 +95,11 @@ pub fn plan(show: Show, darkness: [Darkness], patience: Int = usual_patience) ->
       () => find_runs(show, darkness, end, routes_at_once),
     )
 
-    planner.runs.append(next)
+    planner.relays.runs.append(next)
   }
 
-  Planner { runs, diary, .. } = take planner
+  Planner { relays, diary, .. } = take planner
+  runs = take relays.runs
   var by_lamp = diary.by_lamp
   blend(show, runs, edit by_lamp)
   Schedule {

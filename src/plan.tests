@@ -1,6 +1,6 @@
 import ./aiming { aim_along }
 import ./darkness { darkness_by_lamp, is_clear_between }
-import ./helpers { Kind, any_show, head, odd_show, procession, random_show, show_of }
+import ./helpers { Kind, any_show, head, no_steps, odd_show, procession, random_show, show_of }
 import ./plain_plan as plain
 import ./poses { follow, is_in_reach, is_off_the_stops, is_one_step, travel }
 
@@ -51,11 +51,11 @@ test "an earlier route moves to another lamp if a later one has no choice" {
 }
 
 // With the second, the harder searches are simple, and with the last they all are.
-const patiences = [usual_patience, 1000, 0]
+const limits = [usual_limit, StepLimit { at_first: 166, per_opening: 0, in_all: 0 }, no_steps]
 
 test "a lamp always has time to get from one stint to the next" (seed: u64) {
   show = any_show(each(Kind.all), seed)
-  for lamp, stints in plan(show, darkness_by_lamp(show), each(patiences)).by_lamp {
+  for lamp, stints in plan(show, darkness_by_lamp(show), each(limits)).by_lamp {
     for i in 1..stints.size {
       needed = travel(show.lamps[lamp], stints[i - 1].last.pose(), stints[i].first.pose())
       expect stints[i - 1].span().last + needed <= stints[i].span().first
@@ -75,18 +75,18 @@ fn lit_ticks(show: Show, by_lamp: [List<Stint>], route: Size) -> List<Bool> {
   is_lit
 }
 
-fn unlit_frames(show: Show, route: Size, patience: Int = usual_patience) -> Int {
-  lit_ticks(show, plan(show, darkness_by_lamp(show), patience).by_lamp, route)
+fn unlit_frames(show: Show, route: Size, limit: StepLimit = usual_limit) -> Int {
+  lit_ticks(show, plan(show, darkness_by_lamp(show), limit).by_lamp, route)
     .count(is_lit => not is_lit)
 }
 
 test "no route is lit less for the routes below it" (seed: u64) {
   set_time_limit(120s)
-  (show, patience) = (each(random_show(seed), procession(seed)), each(patiences))
-  by_lamp = plan(show, darkness_by_lamp(show), patience).by_lamp
+  (show, limit) = (each(random_show(seed), procession(seed)), each(limits))
+  by_lamp = plan(show, darkness_by_lamp(show), limit).by_lamp
   for route in 0..show.routes.size - 1 {
     expect lit_ticks(show, by_lamp, route).count(is_lit => not is_lit)
-      <= unlit_frames(Show { ..show, routes: copy show.routes[..route + 1] }, route, patience)
+      <= unlit_frames(Show { ..show, routes: copy show.routes[..route + 1] }, route, limit)
   }
 }
 
@@ -103,7 +103,7 @@ fn is_free_for(show: Show, runs: Runs, run: Size, span: Span, stints: [Stint]) -
 test "nobody is left dark while a lamp is free to follow them for half a second" (seed: u64) {
   show = any_show(each(Kind.all), seed)
   (darkness, half) = (darkness_by_lamp(show), show.rate.ceil_div(2))
-  by_lamp = plan(show, darkness, each(patiences)).by_lamp
+  by_lamp = plan(show, darkness, each(limits)).by_lamp
   for route, runs in find_runs(show, darkness) {
     (is_lit, start) = (lit_ticks(show, by_lamp, route), show.routes[route].span().first)
     for index, run in runs.all {
@@ -124,7 +124,7 @@ test "nobody is left dark while a lamp is free to follow them for half a second"
 test "a lamp goes out before the next is on only if it can't stay another frame" (seed: u64) {
   show = any_show(each(Kind.all), seed)
   darkness = darkness_by_lamp(show)
-  diary = plan(show, darkness, each(patiences))
+  diary = plan(show, darkness, each(limits))
   everything = diary.by_lamp.flat_map(stints => stints)
   for index, stints in diary.by_lamp {
     lamp = show.lamps[index]
@@ -148,9 +148,9 @@ test "a lamp goes out before the next is on only if it can't stay another frame"
   }
 }
 
-fn expect_plain_plan(show: Show, patience: Int = usual_patience) {
+fn expect_plain_plan(show: Show, limit: StepLimit = usual_limit) {
   expected = plain.plain_plan(show)
-  for lamp, stints in plan(show, darkness_by_lamp(show), patience).by_lamp {
+  for lamp, stints in plan(show, darkness_by_lamp(show), limit).by_lamp {
     expect expected[lamp] == stints.map(stint => {
       (first, last) = (stint.first.pose(), stint.last.pose())
       plain.Stint {
@@ -170,7 +170,7 @@ const square: [u8] = embed "../examples/square.show"
 test "the example has the plain planner's plan" { expect_plain_plan(show_of(square.utf8_lossy())) }
 
 test "an odd show has the plain planner's plan, if no search runs out of steps" (seed: u64) {
-  expect_plain_plan(odd_show(seed), patience: 1 << 60)
+  expect_plain_plan(odd_show(seed), StepLimit { at_first: 1 << 60, per_opening: 0, in_all: 0 })
 }
 
 test "a procession has the plain planner's plan" (seed: u64) { expect_plain_plan(procession(seed)) }

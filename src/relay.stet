@@ -4,13 +4,13 @@
 // how it began by the time that it's needed. It's only used if its state then is exactly that of
 // the search before it, which otherwise carries on.
 //
-// If a thorough search runs out of steps, the route is searched simply, among fewer openings. Steps
-// are counted and not timed, so that a show has the same plan on every machine.
+// If a thorough search runs out of steps, the route is searched simply, as src/effort.stet says.
 import parallel
 import ./diary { Diary, Opening, Stint, stints_of }
+import ./effort { StepLimit, openings_for_simple_search }
 import ./outlook { Outlook, unlit_tick }
 import ./runs { Runs }
-import ./search { Checkpoint, Effort, Problem, Search }
+import ./search { Checkpoint, Problem, Search }
 import ./show { Show, Span }
 
 // Returns the openings of the best way, last first, unless that's over the budget.
@@ -60,10 +60,7 @@ fn Section.new(problem: Problem, index: Size) -> Section {
     openings: problem.openings[from..],
     after: problem.after[from..],
     budget: no_budget,
-    effort: match problem.effort {
-      :thorough(at_first, per_opening) => :thorough(at_first / sections, per_opening)
-      :simple => :simple
-    },
+    effort: problem.effort.shared_among(sections),
   })
 
   search.run_until(span.first)
@@ -121,26 +118,8 @@ fn solve_quickly(problem: Problem, outlook: Outlook) -> List<Opening>? {
     })
 }
 
-// Keeps the openings of whichever lamp can follow until latest, of those that have begun. Each of
-// the others is inside one of these.
-fn widest(runs: Runs, openings: [Opening]) -> List<Opening> {
-  require not openings.is_empty()
-
-  var kept = List<Opening>(), leader = openings[0]
-  for opening in openings {
-    if opening.last > leader.last { leader = opening }
-    if runs.all[opening.run].lamp == runs.all[leader.run].lamp { kept.push(opening) }
-  }
-
-  kept
-}
-
-// A rig with no more lamps than this has little to choose from, and needs all of its openings.
-const few_lamps = 8
-
 fn solve_simply(problem: Problem) -> List<Opening>? {
-  is_few = problem.show.lamps.size <= few_lamps
-  openings = if is_few { copy problem.openings } else { widest(problem.runs, problem.openings) }
+  openings = openings_for_simple_search(problem.show, problem.runs, problem.openings)
   outlook = Outlook(openings, problem.span)
   solve_quickly(
     Problem { ..problem, openings, after: outlook.after, effort: :simple },
@@ -150,30 +129,25 @@ fn solve_simply(problem: Problem) -> List<Opening>? {
   }
 }
 
-// The steps that a thorough search may earn in all. They take under a second on one core.
-pub const usual_patience = 128_000_000
-
-// A search that's hopeless is given up early, since it has to earn its steps as it goes. One with
-// few openings earns fewer, since a show can have thousands of those.
-fn thorough_effort(patience: Int, openings: Size) -> Effort {
-  :thorough(patience / 6, patience / max(openings, 32_000))
-}
+// All that's needed to plan a route, apart from the diary. `runs` has an item for each route whose
+// runs have been found.
+pub data RelayPlanner { show: read Show, runs: List<Runs>, limit: StepLimit }
 
 // Plans a span of a route, unless that leaves more than `most_unlit` ticks unlit.
-pub fn plan_relay_within(
-  show: Show,
-  runs: Runs,
+pub fn RelayPlanner.plan_within(
+  self,
+  route: Size,
   span: Span,
   diary: Diary,
   most_unlit: Int,
-  patience: Int,
 ) -> Relay? {
+  (show, runs) = (@show, @runs[route])
   openings = diary.openings(show, runs, span)
   outlook = Outlook(openings, span)
   budget = (most_unlit + 1) * unlit_tick - 1
   if outlook.whole > budget { return none }
 
-  effort = thorough_effort(patience, openings.size)
+  effort = @limit.effort(openings.size)
   problem = Problem { show, runs, diary, span, openings, after: outlook.after, budget, effort }
   var used = try (solve_quickly(problem, outlook) catch _ { solve_simply(problem) })
   used.reverse()
@@ -181,7 +155,8 @@ pub fn plan_relay_within(
   if unlit > most_unlit { none } else { Relay { stints: stints_of(show, runs, used), unlit } }
 }
 
-pub fn plan_relay(show: Show, runs: Runs, span: Span, diary: Diary, patience: Int) -> Relay {
-  plan_relay_within(show, runs, span, diary, span.length(), patience)
-    else panic("a route can be left unlit")
+// Plans the whole of a route.
+pub fn RelayPlanner.plan(self, route: Size, diary: Diary) -> Relay {
+  span = @show.routes[route].span()
+  @plan_within(route, span, diary, span.length()) else panic("a route can be left unlit")
 }

@@ -1,4 +1,5 @@
 import ./darkness { darkness_by_lamp }
+import ./effort { usual_limit }
 import ./helpers { head, laps, no_flip, procession, random_show, show_of }
 import ./plain_runs { Run, spelled_out }
 import ./poses { travel }
@@ -6,13 +7,8 @@ import ./runs { find_runs }
 import ./show { Waypoint }
 
 fn relay_of(show: Show) -> Relay {
-  plan_relay(
-    show,
-    find_runs(show, darkness_by_lamp(show))[0],
-    show.routes[0].span(),
-    Diary(show),
-    usual_patience,
-  )
+  relays = RelayPlanner { show, runs: find_runs(show, darkness_by_lamp(show)), limit: usual_limit }
+  relays.plan(0, Diary(show))
 }
 
 test "a lamp starts in the turn that lasts the whole route" {

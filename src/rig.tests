@@ -3,7 +3,7 @@ import random
 import ./darkness { darkness_by_lamp }
 import ./frames { Reader }
 import ./helpers { Kind, any_show, straight_walk, wide_show }
-import ./helpers { every_tick, laps, no_flip, odd_show, performed, random_show, show_of }
+import ./helpers { every_tick, laps, no_flip, no_steps, odd_show, performed, random_show, show_of }
 import ./plain_rig { perform_by_frame }
 import ./plan { plan }
 import ./report { cues_csv, summary }
@@ -54,7 +54,7 @@ test "the lamps do all that was planned" (seed: u64) {
 test "a plan from simple searches keeps every rule, and the lamps do all of it" (seed: u64) {
   show = any_show(each(Kind.all), seed)
   darkness = darkness_by_lamp(show)
-  schedule = plan(show, darkness, patience: 0)
+  schedule = plan(show, darkness, no_steps)
   (frames, performance) = Rig { show, darkness, schedule, watched: [] }.recorded()
   report = summary(show, darkness, performance)
   _ = judge(show, Saved { frames, cues: cues_csv(show, performance.cues), report })

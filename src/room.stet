@@ -5,12 +5,10 @@
 // near it. So the result is that of making them one at a time.
 import parallel
 import ./diary { Diary, Stint }
-import ./relay { plan_relay_within }
-import ./runs { Runs }
-import ./show { Show, Span }
+import ./relay { RelayPlanner }
+import ./show { Span }
 
-// `runs` has an item for each route.
-pub data Newcomer { show: read Show, runs: [Runs], route: Size, patience: Int }
+pub data Newcomer { relays: read RelayPlanner, route: Size }
 
 // An earlier route, and the time that it shares with the newcomer.
 pub data Rival { route: Size, shared: Span }
@@ -50,18 +48,11 @@ fn Newcomer.swap(self, diary: Diary, ours: Passage, theirs: Passage) -> Swap? {
     ours.span.joined_with(theirs.span),
     stint => not ours.has(stint) and not theirs.has(stint),
   )
-  wanted =
-    try plan_relay_within(@show, @runs[ours.route], ours.span, others, ours.unlit() - 1, @patience)
+  wanted = try @relays.plan_within(ours.route, ours.span, others, ours.unlit() - 1)
   others.book(wanted.stints)
-  if others.surely_unlit(@show, @runs[theirs.route], theirs.span) > theirs.unlit() { return none }
-  moved = try plan_relay_within(
-    @show,
-    @runs[theirs.route],
-    theirs.span,
-    others,
-    theirs.unlit(),
-    @patience,
-  )
+  at_least = others.surely_unlit(@relays.show, @relays.runs[theirs.route], theirs.span)
+  if at_least > theirs.unlit() { return none }
+  moved = try @relays.plan_within(theirs.route, theirs.span, others, theirs.unlit())
   Swap {
     gain: ours.unlit() - wanted.unlit,
     canceled: ours.stints + theirs.stints,
@@ -72,7 +63,7 @@ fn Newcomer.swap(self, diary: Diary, ours: Passage, theirs: Passage) -> Swap? {
 fn Newcomer.attempt(self, diary: Diary, rival: Rival) -> Attempt {
   var ours = Passage { route: @route, span: rival.shared }
   var theirs = Passage { route: rival.route, span: rival.shared }
-  for lamp in 0..@show.lamps.size {
+  for lamp in 0..diary.by_lamp.size {
     for stint in diary.during(lamp, rival.shared) {
       if stint.route == ours.route { ours.add(stint) }
       if stint.route == theirs.route { theirs.add(stint) }
@@ -88,7 +79,7 @@ fn Newcomer.rehearse(self, diary: Diary, rivals: [Rival], wanted: Int) -> List<A
   var shared = rivals[0].shared
   for rival in rivals { shared = shared.joined_with(rival.shared) }
   var reach = shared
-  for lamp in 0..@show.lamps.size {
+  for lamp in 0..diary.by_lamp.size {
     for stint in diary.during(lamp, shared) { reach = reach.joined_with(stint.span()) }
   }
 

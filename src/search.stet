@@ -7,10 +7,9 @@
 // A search has a budget, and drops each link whose rank and outlook add up to more. That changes
 // nothing for the other links, since they can neither come from such a link nor be beaten by one.
 //
-// A thorough search can take very long, so it counts its steps and gives up when they run out. A
-// simple search keeps fewer links and doesn't look as far ahead, and always finishes. How far it
-// looks may depend on its budget.
+// It counts its steps, and its effort says when to give up and what to leave out.
 import ./diary { Diary, Opening }
+import ./effort { Effort, steps_to_time }
 import ./outlook { one_stint, unlit_tick }
 import ./poses { shutter_frames }
 import ./runs { Runs, shortest_run }
@@ -58,16 +57,7 @@ data Slot {
   later_bar: Int,           // Nor is one of this rank at any tick that's still to come.
 }
 
-// A thorough search may take `at_first` steps, and earns more with each opening that it gets to.
-pub type Effort = thorough(at_first: Int, per_opening: Int) | simple
-
 pub data OutOfSteps {}
-
-// A step is a look at an opening or a link, and timing a move takes about this many.
-const steps_to_time = 30
-
-// How many of the openings after its own a link tries, in a simple search.
-const simple_look_ahead = 32
 
 // `after` has each opening's outlook. The openings are in order of their starts.
 pub data Problem {
@@ -119,8 +109,7 @@ inline fn Slot.bar(edit self, start: Int, cost: Cost, now: Int) {
 
 // A link that's no sooner and no cheaper than another may still have left a lamp better placed. So
 // it's only beaten by one whose lamps have all rested since, by one that came the same way, or by
-// two that came from different lamps, of which at least one has left the next lamp alone. A simple
-// search takes any two that came from one lamp to have come the same way.
+// two that came from different lamps, of which at least one has left the next lamp alone.
 inline fn Search.is_beaten(edit self, link: Link, own_position: Int, now: Int) -> Bool {
   edit slot = @slots[link.opening]
   var next = slot.unbeaten, found = nothing
@@ -140,7 +129,7 @@ inline fn Search.is_beaten(edit self, link: Link, own_position: Int, now: Int) -
     }
 
     if rival.from.opening == link.from.opening { return true }
-    if @problem.effort is :simple and rival.from.lamp == link.from.lamp { return true }
+    if @problem.effort.remembers_only_lamps() and rival.from.lamp == link.from.lamp { return true }
     found = position
   }
 
@@ -297,7 +286,7 @@ fn Search.add_slots(edit self) {
 // and still leave time for what follows.
 fn Search.try_later_openings(edit self, source: Source, next: Size, end: Int) {
   var filler: Int? = none  // The first start that's sure to have a rested lamp.
-  var left = if @problem.effort is :simple { simple_look_ahead } else { @problem.openings.size }
+  var left = @problem.effort.look_ahead()
   for opening in next..end {
     @steps += 1
     if opening == @slots.size { @add_slots() }
@@ -439,11 +428,7 @@ pub fn Search.run_until(edit self, tick: Int) {
     }
 
     @extend(position)
-    if @problem.effort is :thorough(at_first, per_opening)
-        and @steps > at_first + per_opening * @begun {
-      fail OutOfSteps {}
-    }
-
+    if @problem.effort.is_spent(@steps, @begun) { fail OutOfSteps {} }
     if @links.size >= @sweep_at { @sweep(now) }
   }
 }
