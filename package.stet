@@ -7,3 +7,5 @@ limits src/main.stet
   may connect to args, $--to:6454
   only src/main, test/judged, test/wire may use files
   only src/main, src/play, test/wire may use network
+  // An aim that hasn't been steadied would make a lamp blink when someone passes under it.
+  only src/aiming, src/angles may use src/angles.aim, src/angles.aim_batch

@@ -1,6 +1,6 @@
 import random
-import ./helpers { degrees_off_beam, head, lamp_of, odd_show, random_show, wide_show }
-import ./poses { aim_at, follow }
+import ./helpers { aim_at, degrees_off_beam, head, lamp_of, odd_show, random_show, wide_show }
+import ./poses { follow }
 import ./show { Height, Point }
 import /test/geometry { Solid }
 

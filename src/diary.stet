@@ -1,7 +1,6 @@
 // What each lamp has been booked for, and what it still has time to do.
 import parallel
-import ./aiming { steadied }
-import ./angles { Offset, aim_batch }
+import ./aiming { Pair, Spot, aim_pairs }
 import ./poses { Pose, anchored, longest_travel, shutter_frames, travel }
 import ./runs { Runs, shortest_run }
 import ./show { Lamp, Show, Span }
@@ -30,32 +29,22 @@ pub fn Opening.new(run: Size, span: Span) -> Opening {
 
 pub fn Opening.span(self) -> Span { Span { first: @first, last: @last } }
 
-// Works out the poses at both ends of eight stints at a time.
+// Makes a stint of the whole of each opening.
 pub simd fn stints_of(show: Show, runs: Runs, openings: [Opening]) -> List<Stint> {
-  var stints = List<Stint>()
-  var east: [Offset; 16] = [0; 16]
-  var north: [Offset; 16] = [0; 16]
-  var down: [Offset; 16] = [0; 16]
-  var legs: [Size; 16] = [0; 16]
   route = show.routes[runs.route]
+  var stints = List<Stint>()
   stints.reserve(openings.size)
-  for group in openings.chunks(8) {
-    for index, opening in group {
-      lamp = show.lamps[runs.all[opening.run].lamp]
-      for end, tick in [opening.span().first, opening.span().last] {
-        lane = 2 * index + end
-        legs[lane] = runs.legs.find(route, tick)
-        at = route.position_on(legs[lane], tick)
-        (east[lane], north[lane]) = (i32(at.x - lamp.at.x), i32(at.y - lamp.at.y))
-        down[lane] = i32(lamp.height - route.height)
-      }
-    }
-
-    aims = aim_batch(east, north, down)
-    for index, opening in group {
+  aim_pairs(
+    show.lamps,
+    route,
+    openings,
+    opening => Pair {
+      lamp: runs.all[opening.run].lamp,
+      from: Spot(route, runs.legs.find(route, opening.first), opening.first),
+      to: Spot(route, runs.legs.find(route, opening.last), opening.last),
+    },
+    (opening, from, to) => {
       (run, span, lamp) = (opening.run, opening.span(), runs.all[opening.run].lamp)
-      from = steadied(aims.at(2 * index), show.lamps[lamp], route, legs[2 * index], span.first)
-      to = steadied(aims.at(2 * index + 1), show.lamps[lamp], route, legs[2 * index + 1], span.last)
       first = anchored(show.lamps[lamp], runs.anchor(run, span.first), from)
       last = anchored(show.lamps[lamp], runs.anchor(run, span.last), to)
       stints.push(Stint {
@@ -65,8 +54,8 @@ pub simd fn stints_of(show: Show, runs: Runs, openings: [Opening]) -> List<Stint
         first: End(span.first, first),
         last: End(span.last, last),
       })
-    }
-  }
+    },
+  )
 
   stints
 }

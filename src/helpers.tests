@@ -1,12 +1,14 @@
 // What the tests share. The geometry is in floating point, and calls none of the program's.
 import random
+import ./aiming { aim_along }
+import ./angles { Aim }
 import ./clock { time_text }
 import ./darkness { darkness_by_lamp }
 import ./effort { StepLimit }
 import ./plan { plan }
 import ./poses { Pose }
 import ./rig { Performance, Rig }
-import ./show { Area, Lamp, Point, Route, Show, Waypoint }
+import ./show { Area, Height, Lamp, Point, Route, Show, Waypoint }
 import ./show_file
 
 // An ordinary moving head, 8 m up, to follow a lamp's name and place in a show file.
@@ -36,6 +38,12 @@ pub fn performed(show: Show) -> Performance {
 // Reads one lamp from all that follows its name.
 pub fn lamp_of(text: Str) -> Lamp {
   show_of("lamp L {text}\nroute R height 0\n0:00:00 0,0\n0:00:01 0,0").lamps[0]
+}
+
+// The aim at a walker who stands still.
+pub fn aim_at(lamp: Lamp, at: Point, height: Height) -> Aim {
+  waypoints: List<Waypoint> = [Waypoint { tick: 0, at }, Waypoint { tick: 1, at }]
+  aim_along(lamp, Route { name: "R", height, waypoints }, 0)
 }
 
 // The degrees between the middle of a lamp's beam and a point, which is in millimetres.

@@ -2,10 +2,8 @@
 part proofs/operator
 
 import masks { bitmask_x32, first_set_bit }
-import ./aiming { aim_along, steady_batch }
-import ./angles {
-  Offset, aim_batch, batch_moves, batch_size, changes, full_turn, half_turn, quarter_turn,
-}
+import ./aiming { aim_along, aim_ticks }
+import ./angles { batch_moves, batch_size, changes, full_turn, half_turn, quarter_turn }
 import ./darkness { Darkness }
 import ./diary { Stint }
 import ./frames { History, Setting }
@@ -224,10 +222,7 @@ fn Operator.wait_at(edit self, goal: Pose, last: Int, edit page: Page) {
 // Returns the poses that follow a route on from a pose at this tick, and how many of the moves are
 // right. Those past straight below the lamp aren't.
 inline fn sweep_from(lamp: Lamp, route: Route, leg: Size, tick: Int, from: Pose) -> (Sweep, Int) {
-  offsets = route.offsets(lamp.at, leg, tick)
-  var aims =
-    aim_batch(offsets.east, offsets.north, [Offset(lamp.height - route.height); batch_size])
-  steady_batch(edit aims.bearing, lamp, route, leg, tick)
+  (aims, _) = aim_ticks(lamp, route, leg, tick)
   (pan, bearing, lean) = (i32(Angle(from.pan)), aims.bearing[0], i32(from.tilt))
   var sweep = Sweep { pans: [0; batch_size], tilts: [0; batch_size] }
   for k in 0..batch_size {

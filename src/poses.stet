@@ -10,10 +10,6 @@ pub data Pose { pan: Int, tilt: Int }
 // How far a lit lamp stays from its end stops.
 pub const stop_margin = degree
 
-pub fn aim_at(lamp: Lamp, target: Point, height: Height) -> Aim {
-  angles.aim(i32(target.x - lamp.at.x), i32(target.y - lamp.at.y), i32(lamp.height - height))
-}
-
 pub fn is_in_reach(lamp: Lamp, target: Point, height: Height) -> Bool {
   reach = lamp.reach else return true
   distance_squared(lamp, target, height) <= reach * reach

@@ -1,4 +1,4 @@
-import ./helpers { degrees_off_beam, head, lamp_of }
+import ./helpers { aim_at, degrees_off_beam, head, lamp_of }
 import ./show { Angle, Axis, Point }
 
 fn turns_for(lamp: Lamp, aim: Aim) -> List<Pose> {

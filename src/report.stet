@@ -1,7 +1,7 @@
 // The text that a committee reads: the unlit moments and their causes, the cues and the frames.
 import parallel
-import ./aiming { steadied }
-import ./angles { Aim, Offset, aim_batch }
+import ./aiming { Pair, Spot, aim_pairs }
+import ./angles { Aim }
 import ./clock { duration_text, time_text }
 import ./darkness { Beam, Darkness, is_clear_between }
 import ./frames { Header, Setting }
@@ -55,36 +55,29 @@ fn obstacle_between(lamp: Lamp, darkness: Darkness, here: Aim, next: Aim) -> Obs
   :protected(nearer.area else panic("a beam that isn't clear has an area near it"))
 }
 
-// Returns each lamp's obstacle from this tick to the next. It aims eight lamps at a time.
+// Returns each lamp's obstacle from this tick to the next.
 simd fn fixed_obstacles(
   show: Show,
   darkness: [Darkness],
   route: Route,
   tick: Int,
 ) -> List<Obstacle?> {
-  legs = [route.leg_at(tick), route.leg_at(tick + 1)]
-  places = [route.position_on(legs[0], tick), route.position_on(legs[1], tick + 1)]
+  (from, to) =
+    (Spot(route, route.leg_at(tick), tick), Spot(route, route.leg_at(tick + 1), tick + 1))
   var found = List<Obstacle?>.filled(show.lamps.size, :out_of_reach)
-  var reaching = List.filled_by(show.lamps.size, index => index)
-  reaching.retain(index => places.all(at => is_in_reach(show.lamps[index], at, route.height)))
-  var east: [Offset; 16] = [0; 16], north: [Offset; 16] = [0; 16], down: [Offset; 16] = [0; 16]
-  for group in reaching.chunks(8) {
-    for lane in 0..2 * group.size {
-      (lamp, at) = (show.lamps[group[lane / 2]], places[lane % 2])
-      (east[lane], north[lane]) = (i32(at.x - lamp.at.x), i32(at.y - lamp.at.y))
-      down[lane] = i32(lamp.height - route.height)
-    }
-
-    aims = aim_batch(east, north, down)
-    for pair, index in group {
-      found[index] = obstacle_between(
-        show.lamps[index],
-        darkness[index],
-        steadied(aims.at(2 * pair), show.lamps[index], route, legs[0], tick),
-        steadied(aims.at(2 * pair + 1), show.lamps[index], route, legs[1], tick + 1),
-      )
-    }
-  }
+  var reaching = List.filled_by(show.lamps.size, lamp => lamp)
+  reaching.retain(
+    lamp => [from.at, to.at].all(at => is_in_reach(show.lamps[lamp], at, route.height))
+  )
+  aim_pairs(
+    show.lamps,
+    route,
+    reaching,
+    lamp => Pair { lamp, from, to },
+    (lamp, here, next) => {
+      found[lamp] = obstacle_between(show.lamps[lamp], darkness[lamp], here, next)
+    },
+  )
 
   found
 }

@@ -1,9 +1,7 @@
 // Looks at a batch of a route's ticks from one lamp, and picks out the few where a run may change.
 import masks { bitmask_x32 }
-import ./aiming { steady_batch }
-import ./angles {
-  Aims, Offset, Row, aim_batch, batch_size, changes, half_turn, magnitude, quarter_turn,
-}
+import ./aiming { aim_ticks }
+import ./angles { Aims, Row, batch_size, changes, half_turn, magnitude, quarter_turn }
 import ./darkness { Darkness, Suspects }
 import ./poses { stop_margin }
 import ./show { Lamp, Offsets, Route }
@@ -58,10 +56,7 @@ pub simd fn sight(
   first: Int,
   suspects: Suspects,
 ) -> Sighting {
-  offsets = route.offsets(lamp.at, leg, first)
-  down = lamp.height - route.height
-  var aims = aim_batch(offsets.east, offsets.north, [Offset(down); batch_size])
-  steady_batch(edit aims.bearing, lamp, route, leg, first)
+  (aims, offsets) = aim_ticks(lamp, route, leg, first)
   clearances = darkness.clearances(aims.bearing, aims.tilt, suspects)
   (panned, tilted) = (changes(aims.bearing), changes(aims.tilt))
   (cleared, crossed) = (changes(clearances), changes(zones(lamp, aims)))
@@ -78,7 +73,7 @@ pub simd fn sight(
   })
 
   broken = simple & ~allowed
-  lit = reachable(lamp, offsets, down) & bitmask_x32(k => clearances[k] > 0)
+  lit = reachable(lamp, offsets, lamp.height - route.height) & bitmask_x32(k => clearances[k] > 0)
   usable = lit & ~(broken & (broken >> 1))
   steady = usable & (usable <<% 1) & simple & allowed & bitmask_x32(k => crossed[k] == 0)
   Sighting { aims, clearances, usable, eventful: (usable | (usable <<% 1)) & ~steady }
