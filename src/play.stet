@@ -125,15 +125,15 @@ fn Desk.perform(self, take reel: Reel, signals: SignalQueue) -> SignalKind? {
   starts_lit = is_lit(reel.wind_to(@part.first))
   var playing = Player(@show.rate, @part, lead_in(@show), starts_lit)
   while not playing.is_over() {
-    time = Stage.stand().pace.next(playing.due(), @show.rate)
+    pace = Stage.stand().pace
+    time = pace.next(playing.due(pace.sent), @show.rate)
     if wait_until(time, signals) is some(signal) {
       @tell(playing.blackout(), playing.lead_in)
       return signal
     }
 
-    (sending, news) = playing.next(Clock.monotonic(), Stage.may_start())
+    (sending, news) = playing.next(Clock.monotonic(), pace.sent, Stage.may_start())
     @send(sending, reel.wind_to(sending.tick()))
-    playing.note_sent(Stage.stand().pace.sent)
     @tell(news, playing.lead_in)
   }
 

@@ -6,10 +6,10 @@ fn played(go_at: Int, stalls: [(Int, Duration)], starts_lit: Bool = false) -> Te
   var player = Player(10, Span { first: 0, last: 20 }, 3, starts_lit)
   var now = Clock.monotonic(), words = List<Text>(), count = 0
   while not player.is_over() {
-    now = max(now, player.due() else now + 100ms)
+    last_sent = now
+    now = max(now, player.due(last_sent) else now + 100ms)
     if stalls.first_where(stall => stall.0 == count) is some((_, length)) { now += length }
-    (sending, news) = player.next(now, count >= go_at)
-    player.note_sent(now)
+    (sending, news) = player.next(now, last_sent, count >= go_at)
     if news is :ready { words.push("ready") }
     if news is :blackout(from, to) { words.push("blackout:{from}:{to}") }
     words.push(if sending is :planned(tick) { "{tick}" } else { "({sending.tick()})" })
@@ -73,11 +73,21 @@ test "after the last frame's time, a blackout ends closed where it would have st
 test "a blackout's lead-in is timed from when its first sending went" {
   var player = Player(10, Span { first: 0, last: 50 }, 3, false)
   start = Clock.monotonic()
-  for ms in [0, 100, 200, 300, 1000, 1100] { _ = player.next(start + 1ms * ms, true) }
-  player.note_sent(start + 1250ms)
-  for ms in [1340, 1430] { expect player.next(start + 1ms * ms, true).0 == :closed(12) }
-  expect player.due() == start + 1550ms
-  expect player.next(start + 1550ms, true).0 == :planned(12)
+  var last_sent = start
+  for ms in [0, 100, 200, 300, 1000, 1100] {
+    _ = player.next(start + 1ms * ms, last_sent, true)
+    last_sent = start + 1ms * ms
+  }
+
+  // The last of those began the lead-in, and was held up on its way.
+  last_sent = start + 1250ms
+  for ms in [1340, 1430] {
+    expect player.next(start + 1ms * ms, last_sent, true).0 == :closed(12)
+    last_sent = start + 1ms * ms
+  }
+
+  expect player.due(last_sent) == start + 1550ms
+  expect player.next(start + 1550ms, last_sent, true).0 == :planned(12)
 }
 
 test "the lead-in is the slowest motor's whole travel, at its speed as it's rounded for the plan" {
