@@ -2,9 +2,10 @@
 # Plans half an hour of dancers who dart about faster than the lamps can turn, so that there are
 # many short runs to choose among.
 set -eu
+. "$(dirname "$0")/quick_plan.sh"
 
 # Takes the number of lamps, their degrees a second, the dancers' metres a second and a seed.
-expect_quick_plan() {
+plan_dance() {
   awk -v lamps="$1" -v speed="$2" -v pace="$3" -v seed="$4" '
   function step(at, limit) {
     seed = seed * 16807 % 2147483647
@@ -29,16 +30,15 @@ expect_quick_plan() {
     }
   }' > dance.show
 
-  # Each takes a few seconds at most. The limit leaves room for a slow and busy machine.
-  timeout 60 "$PROGRAM" plan dance.show > report || { echo "no plan within a minute for: $*"; exit 1; }
+  expect_quick_plan 60 dance.show "the dance $*"
   [ "$(grep -c '^Dancer.: [1-9]' report)" -eq 2 ]
 }
 
-expect_quick_plan 24 10 4 1
+plan_dance 24 10 4 1
 
 # From a rig that leaves them dark for most of the time, to one that never does.
 for lamps in 1 8 24; do
   for speed in 5 10 20; do
-    expect_quick_plan "$lamps" "$speed" 3 "$lamps$speed"
+    plan_dance "$lamps" "$speed" 3 "$lamps$speed"
   done
 done

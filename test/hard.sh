@@ -2,18 +2,18 @@
 # Plans shows that have very many ways to hand over, and expects good plans in good time.
 set -eu
 here=$(dirname "$0")
+. "$here/quick_plan.sh"
 
 # Takes a show, its name, and the most seconds that its routes may be unlit for in all.
-expect_quick_plan() {
-  # Each takes a few seconds at most. The limit leaves room for a slow and busy machine.
-  timeout 30 "$PROGRAM" plan "$1" > report || { echo "no plan within 30 s for $2"; exit 1; }
+expect_good_plan() {
+  expect_quick_plan 30 "$1" "$2"
   unlit=$(awk '/, unlit for / { total += $6 } END { print int(total) }' report)
   [ "$unlit" -le "$3" ] || { echo "$2 is unlit for $unlit s"; exit 1; }
 }
 
 walkers() {
   awk -v lamps="$1" -v pan="$2" -v speed="$3" -f "$here/../bench/walkers.awk" > walkers.show
-  expect_quick_plan walkers.show "the walkers under $1 lamps of speed $3" "$4"
+  expect_good_plan walkers.show "the walkers under $1 lamps of speed $3" "$4"
 }
 
 # The amounts are what a search with no limit gave. It never finished the first, which has instead
@@ -25,5 +25,5 @@ walkers 24 720 10 9812
 
 walkers 180 270 90 9032
 walkers 200 270 90 9010
-expect_quick_plan "$here/huddle-1.show" huddle-1 3165
-expect_quick_plan "$here/huddle-2.show" huddle-2 500
+expect_good_plan "$here/huddle-1.show" huddle-1 3165
+expect_good_plan "$here/huddle-2.show" huddle-2 500

@@ -1,9 +1,10 @@
 #!/bin/sh
 # Plans around a dark area with as many corners as an outline that's traced from a map.
 set -eu
+. "$(dirname "$0")/quick_plan.sh"
 
 # Takes the number of corners, how far every other one is dented in metres, and the area's height.
-expect_quick_plan() {
+plan_pond() {
   awk -v corners="$1" -v dent="$2" -v height="$3" 'BEGIN {
     for (i = 0; i < 24; i++) {
       print "lamp L" i " at " 3 * i - 36 ",70 height 9 facing 0 pan -270..270 speed 90 tilt -110..110 speed 60 beam 6"
@@ -19,8 +20,7 @@ expect_quick_plan() {
     print "route Across height 1.5\n20:00:00 -20,0\n20:00:10 20,0"
   }' > pond.show
 
-  # This takes under a second. The limit leaves room for a slow and busy machine.
-  timeout 30 "$PROGRAM" plan pond.show > report || { echo "no plan within 30 s for: $*"; exit 1; }
+  expect_quick_plan 30 pond.show "the pond $*"
   grep -q '^Past: .* lit throughout' report
   grep -q '^Across: 0 cues' report
 }
@@ -28,6 +28,6 @@ expect_quick_plan() {
 # Round or dented, and flat, low or level with the lamps.
 for dent in 0 5; do
   for height in 0 1 9; do
-    expect_quick_plan 2000 "$dent" "$height"
+    plan_pond 2000 "$dent" "$height"
   done
 done
