@@ -1,4 +1,4 @@
-import ./helpers { odd_show, underneath_show }
+import ./drawn_shows { odd_show, underneath_show }
 
 test "aims are the same one at a time, in pairs and in batches, even under a lamp" (seed: u64) {
   show = each(odd_show(seed), underneath_show(seed))

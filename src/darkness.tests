@@ -1,5 +1,6 @@
 import random
-import ./helpers { aim_at, degrees_off_beam, head, lamp_of, odd_show, random_show, wide_show }
+import ./drawn_shows { odd_show, random_show, wide_show }
+import ./helpers { aim_at, degrees_off_beam, head, lamp_of }
 import ./poses { follow }
 import ./show { Height, Point }
 import /test/geometry { Solid }

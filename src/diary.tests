@@ -1,5 +1,6 @@
 import ./darkness { darkness_by_lamp }
-import ./helpers { random_show, show_of }
+import ./drawn_shows { random_show }
+import ./helpers { show_of }
 import ./plain_runs { spelled_out }
 import ./poses { travel }
 import ./runs { find_runs }

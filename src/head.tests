@@ -1,5 +1,6 @@
 import random
-import ./helpers { head, odd_show, show_of }
+import ./drawn_shows { odd_show }
+import ./helpers { head, show_of }
 import ./poses { travel }
 
 // The wall's foot is at a tilt of 68.2 degrees, to the east.

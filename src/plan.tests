@@ -1,6 +1,7 @@
 import ./aiming { aim_along }
 import ./darkness { darkness_by_lamp, is_clear_between }
-import ./helpers { Kind, any_show, head, no_steps, odd_show, procession, random_show, show_of }
+import ./drawn_shows { Kind, any_show, odd_show, procession, random_show }
+import ./helpers { head, no_steps, show_of }
 import ./plain_plan as plain
 import ./poses { follow, is_in_reach, is_off_the_stops, is_one_step, travel }
 

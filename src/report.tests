@@ -1,6 +1,7 @@
 import ./aiming { aim_along }
 import ./darkness { darkness_by_lamp }
-import ./helpers { head, laps, no_flip, odd_show, performed, random_show, show_of, underneath_show }
+import ./drawn_shows { odd_show, random_show, underneath_show }
+import ./helpers { head, laps, no_flip, performed, show_of }
 
 // The summary and the cues.
 fn texts(show: Show) -> (Text, Text) {

@@ -1,9 +1,9 @@
 // These read the frames back from the file, and judge them by floating point.
 import random
 import ./darkness { darkness_by_lamp }
+import ./drawn_shows { Kind, any_show, odd_show, random_show, straight_walk, wide_show }
 import ./frames { Reader }
-import ./helpers { Kind, any_show, straight_walk, wide_show }
-import ./helpers { every_tick, laps, no_flip, no_steps, odd_show, performed, random_show, show_of }
+import ./helpers { every_tick, laps, no_flip, no_steps, performed, show_of }
 import ./plain_rig { perform_by_frame }
 import ./plan { plan }
 import ./report { cues_csv, summary }

@@ -1,8 +1,7 @@
 import ./aiming { aim_along }
 import ./darkness { darkness_by_lamp, is_clear_between }
-import ./helpers {
-  borderline_show, head, laps, no_flip, odd_show, random_show, show_of, underneath_show,
-}
+import ./drawn_shows { borderline_show, odd_show, random_show, underneath_show }
+import ./helpers { head, laps, no_flip, show_of }
 import ./plain_runs { plain_runs_of, spelled_out }
 import ./poses { each_turn, follow, is_in_reach, is_off_the_stops, is_one_step }
 import ./show { Lamp, Route }

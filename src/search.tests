@@ -1,5 +1,5 @@
 import ./darkness { darkness_by_lamp }
-import ./helpers { odd_show, procession }
+import ./drawn_shows { odd_show, procession }
 import ./outlook { Outlook }
 import ./runs { find_runs }
 

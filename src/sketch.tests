@@ -1,6 +1,6 @@
 import random
 import ./darkness { darkness_by_lamp }
-import ./helpers { odd_show, underneath_show }
+import ./drawn_shows { odd_show, underneath_show }
 import ./runs { find_runs }
 
 test "a rough angle is within a tenth of a unit" {

@@ -1,4 +1,5 @@
-import ./helpers { Kind, any_show, head, lamp_of, performed, random_show, show_of }
+import ./drawn_shows { Kind, any_show, random_show }
+import ./helpers { head, lamp_of, performed, show_of }
 
 fn drawn(show: Show, moments: [Int]) -> Text {
   var bytes = List<u8>()

@@ -1,4 +1,5 @@
-import ./helpers { laps, no_flip, performed, random_show, show_of }
+import ./drawn_shows { random_show }
+import ./helpers { laps, no_flip, performed, show_of }
 
 fn drawn(show: Show, performance: Performance) -> Text {
   var bytes = List<u8>()
