@@ -1,9 +1,9 @@
-import ./helpers { head, show_of }
+import ./helpers { ordinary, show_of }
 
 test "a frame has a packet for each patched universe, lowest first" {
   show = show_of("""
-    lamp A at 0,0 {head}
-    lamp B at 5,0 {head}
+    lamp A at 0,0 {ordinary}
+    lamp B at 5,0 {ordinary}
     patch A universe 32767 address 507 pan 1,2 -270..270 tilt 3,4 -125..125 shutter 5 closed 1 open 2 hold 6=9
     patch B universe 258 address 1 pan 2,1 270..-270 tilt 3,5 -110..110 shutter 6 closed 3 open 4
     route R height 0

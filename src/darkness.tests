@@ -1,6 +1,6 @@
 import random
 import ./drawn_shows { odd_show, random_show, wide_show }
-import ./helpers { aim_at, degrees_off_beam, head, lamp_of }
+import ./helpers { aim_at, degrees_off_beam, ordinary, lamp_of }
 import ./poses { follow }
 import ./show { Height, Point }
 import /test/geometry { Solid }
@@ -43,7 +43,7 @@ fn sampled_clearance(lamp: Lamp, area: Area, pose: Pose) -> F64 {
 }
 
 test "the beam's edge counts, and so does the light that goes on past a performer" {
-  lamp = lamp_of("at 0,0 {head}")
+  lamp = lamp_of("at 0,0 {ordinary}")
   darkness = Darkness(lamp, [box(20_000, -5000, 30_000, 5000, 6000)])
 
   // The foot of the wall is at a tilt of 68.2 degrees, and the beam is 6 wide.
@@ -54,25 +54,25 @@ test "the beam's edge counts, and so does the light that goes on past a performe
 }
 
 test "a beam that points straight away from a small area is clear" {
-  lamp = lamp_of("at 0,0 {head}")
+  lamp = lamp_of("at 0,0 {ordinary}")
   darkness = Darkness(lamp, [box(100_000, -100, 100_200, 100, 9000)])
   expect darkness.clearance(Pose { pan: 18_000, tilt: 9000 }).area is none
 }
 
 test "a lamp that's inside an area is never clear" (pan: i16, tilt: i16) {
-  darkness = Darkness(lamp_of("at 0,0 {head}"), [box(-1000, -1000, 1000, 1000, 9000)])
+  darkness = Darkness(lamp_of("at 0,0 {ordinary}"), [box(-1000, -1000, 1000, 1000, 9000)])
   expect darkness.beam(Pose { pan, tilt }).clearance < 0
 }
 
 test "a lamp on an area's wall may shine outward, and not inward" {
-  darkness = Darkness(lamp_of("at 0,0 {head}"), [box(-5000, -5000, 0, 5000, 9000)])
+  darkness = Darkness(lamp_of("at 0,0 {ordinary}"), [box(-5000, -5000, 0, 5000, 9000)])
   expect darkness.beam(Pose { pan: 0, tilt: 400 }).clearance > 0
   expect darkness.beam(Pose { pan: 0, tilt: 200 }).clearance < 0
   expect darkness.beam(Pose { pan: 18_000, tilt: 4500 }).clearance < 0
 }
 
 test "a narrow beam may not jump a thin area between two frames" {
-  lamp = Lamp { ..lamp_of("at 0,0 {head}"), beam: 50 }
+  lamp = Lamp { ..lamp_of("at 0,0 {ordinary}"), beam: 50 }
   darkness = Darkness(lamp, [box(19_000, -20, 21_000, 20, 2000)])
   (left, right) = (pose_for(lamp, 20_000, 500, 0), pose_for(lamp, 20_000, -500, 0))
   expect darkness.beam(left).clearance > 0 and darkness.beam(right).clearance > 0
@@ -87,7 +87,7 @@ test "the clearance is never too large, for any area" (
   pan: i16,
   tilt: i16,
 ) {
-  lamp = Lamp { ..lamp_of("at 0,0 {head}"), at, height }
+  lamp = Lamp { ..lamp_of("at 0,0 {ordinary}"), at, height }
   area = Area { name: "Any", height: top, corners: copy corners[..] }
   darkness = Darkness(lamp, [area])
   for pose in [Pose { pan, tilt }, pose_for(lamp, corners[0].x, corners[0].y, top)] {
@@ -100,7 +100,12 @@ test "the clearance is never too large, for any area" (
 
 test "near a house, the clearance is neither too large nor much too small" (seed: u64) {
   var rng = random.new(seed)
-  lamp = Lamp { ..lamp_of("at 0,0 {head}"), facing: rng.below(36_000), beam: 100 + rng.below(1500) }
+  lamp = Lamp {
+    ..lamp_of("at 0,0 {ordinary}"),
+    facing: rng.below(36_000),
+    beam: 100 + rng.below(1500),
+  }
+
   (x, y) = (10_000 + rng.below(30_000), rng.below(40_000) - 20_000)
   area = box(x, y, x + 6000, y + 4000, rng.below(3) * 5000)
   darkness = Darkness(lamp, [area])

@@ -1,7 +1,7 @@
 // Shows that are drawn from a seed, for the tests that hold for any show.
 import random
 import ./clock { time_text }
-import ./helpers { head, no_flip, show_of }
+import ./helpers { ordinary, no_flip, show_of }
 import ./show { Area, Point, Route, Show, Waypoint }
 
 fn pick(edit rng: random.Rng, choices: [Str]) -> Text { choices[rng.below(choices.size)] }
@@ -134,7 +134,7 @@ pub fn procession(seed: u64) -> Show {
   var rng = random.new(seed)
   var text = "rate 2\ndark Homes height 9 corners -9,16 9,16 0,20\n"
   for lamp in 0..3 + rng.below(4) {
-    text += "lamp L{lamp} at {random_point(edit rng)} {pick(edit rng, [head, no_flip])} reach 17\n"
+    text += "lamp L{lamp} at {random_point(edit rng)} {pick(edit rng, [ordinary, no_flip])} reach 17\n"
   }
 
   floats = 4 + rng.below(20)

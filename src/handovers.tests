@@ -1,10 +1,10 @@
 import ./darkness { darkness_by_lamp }
-import ./helpers { head, lamp_of, show_of }
+import ./helpers { ordinary, lamp_of, show_of }
 import ./runs { find_runs }
 
 // Blends one lamp's stints on a walker who stands still, and returns where each then ends.
 fn blended(spans: [(Int, Int)]) -> List<Int> {
-  show = show_of("lamp A at 0,0 {head}\nroute R height 0\n0:00:00 8,0\n0:00:10 8,0")
+  show = show_of("lamp A at 0,0 {ordinary}\nroute R height 0\n0:00:00 8,0\n0:00:10 8,0")
   runs = find_runs(show, darkness_by_lamp(show))
   pose = runs[0].pose(show, 0, 0)
   var by_lamp: List<List<Stint>> = [
@@ -26,7 +26,7 @@ test "a stint lasts until its lamp is needed, or its run ends" {
 }
 
 test "a lamp has time only if it can stop twice for its shutter, and both motors can get there" {
-  lamp = lamp_of("at 0,0 {head}")
+  lamp = lamp_of("at 0,0 {ordinary}")
   from = End { tick: 10, pan: 0, tilt: 0 }
   expect is_in_time(lamp, from, End { tick: 12, pan: 0, tilt: 0 })
   expect not is_in_time(lamp, from, End { tick: 11, pan: 0, tilt: 0 })

@@ -1,11 +1,11 @@
 import random
 import ./drawn_shows { odd_show }
-import ./helpers { head, show_of }
+import ./helpers { ordinary, show_of }
 import ./poses { travel }
 
 // The wall's foot is at a tilt of 68.2 degrees, to the east.
 const walled = show_of("""
-  lamp A at 0,0 {head}
+  lamp A at 0,0 {ordinary}
   dark Wall height 9 corners 20,-5 21,-5 21,5 20,5
   route R height 0
   0:00:00 0,0
@@ -94,7 +94,7 @@ fn Head.glide_through(edit self, poses: [Pose]) -> Int {
 test "a glide refuses a move that starts near one area and ends near another, as a step does" {
   // The far edge of the pond is at a tilt of 59.7 degrees.
   pond = show_of("""
-    lamp A at 0,0 {head}
+    lamp A at 0,0 {ordinary}
     dark Pond height 0 corners 10,-5 13.69,-5 13.69,5 10,5
     route R height 0
     0:00:00 0,0

@@ -11,7 +11,7 @@ import ./show { Height, Lamp, Point, Route, Show, Waypoint }
 import ./show_file
 
 // An ordinary moving head, 8 m up, to follow a lamp's name and place in a show file.
-pub const head = "height 8 facing 0 pan -270..270 speed 90 tilt -110..110 speed 60 beam 6"
+pub const ordinary = "height 8 facing 0 pan -270..270 speed 90 tilt -110..110 speed 60 beam 6"
 
 // The same, but its tilt stops at straight down.
 pub const no_flip = "height 8 facing 0 pan -270..270 speed 90 tilt 0..90 speed 60 beam 6"

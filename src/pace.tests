@@ -1,9 +1,9 @@
-import ./helpers { head, lamp_of }
+import ./helpers { ordinary, lamp_of }
 
 // How late each of 1,000 frames is, at 25 a second, if the first is 400 ms late and the timer
 // always wakes 1 ms late. The lamp pans this far in each, where its full speed is 360.
 fn lateness(step: Int) -> List<Duration> {
-  (lamp, start) = (lamp_of("at 0,0 {head}"), Clock.monotonic())
+  (lamp, start) = (lamp_of("at 0,0 {ordinary}"), Clock.monotonic())
   from = Setting { pan: 0, tilt: 0, is_open: false }
   work = time_to_move([lamp], 25, [from], [Setting { ..from, pan: step }])
   var pace = Pace {}.after(start + 400ms, start + 400ms, work), late: List<Duration> = [400ms]
@@ -28,7 +28,7 @@ test "a motor that's near its full speed isn't hurried, and doesn't fall further
 }
 
 test "a shutter takes a frame, and the slowest lamp sets the time" {
-  lamps = [lamp_of("at 0,0 {head}"), lamp_of("at 0,0 {head}")]
+  lamps = [lamp_of("at 0,0 {ordinary}"), lamp_of("at 0,0 {ordinary}")]
   still = Setting { pan: 0, tilt: 0, is_open: false }
   moved = [Setting { ..still, pan: -90 }, Setting { ..still, tilt: -120 }]
   expect time_to_move(lamps, 25, [still, still], moved) == 20ms

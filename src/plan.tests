@@ -1,7 +1,7 @@
 import ./aiming { aim_along }
 import ./darkness { darkness_by_lamp, is_clear_between }
 import ./drawn_shows { Kind, any_show, odd_show, procession, random_show }
-import ./helpers { head, no_steps, show_of }
+import ./helpers { ordinary, no_steps, show_of }
 import ./plain_plan as plain
 import ./poses { follow, is_in_reach, is_off_the_stops, is_one_step, travel }
 
@@ -15,8 +15,8 @@ fn bookings(text: Str) -> List<List<(Size, Int, Int)>> {
 test "the old lamp stays on for half a second after the new one is on" {
   // East comes into reach at x = -2, which is tick 100.
   expect bookings("""
-    lamp West at -8,0 {head} reach 14
-    lamp East at 4,0 {head} reach 10
+    lamp West at -8,0 {ordinary} reach 14
+    lamp East at 4,0 {ordinary} reach 10
     route R height 0
     0:00:00 -10,0
     0:00:10 10,0
@@ -26,7 +26,7 @@ test "the old lamp stays on for half a second after the new one is on" {
 
 test "the first route has first call on a lamp, which is then free for the second" {
   expect bookings("""
-    lamp A at 0,0 {head}
+    lamp A at 0,0 {ordinary}
     route First height 0
     0:00:04 10,0
     0:00:06 10,0
@@ -39,8 +39,8 @@ test "the first route has first call on a lamp, which is then free for the secon
 
 test "an earlier route moves to another lamp if a later one has no choice" {
   expect bookings("""
-    lamp Near at 0,0 {head}
-    lamp Far at 30,0 {head} reach 30
+    lamp Near at 0,0 {ordinary}
+    lamp Far at 30,0 {ordinary} reach 30
     route First height 0
     0:00:00 5,0
     0:00:10 5,0

@@ -1,4 +1,4 @@
-import ./helpers { aim_at, degrees_off_beam, head, lamp_of }
+import ./helpers { aim_at, degrees_off_beam, ordinary, lamp_of }
 import ./show { Angle, Axis, Point }
 
 fn turns_for(lamp: Lamp, aim: Aim) -> List<Pose> {
@@ -8,7 +8,7 @@ fn turns_for(lamp: Lamp, aim: Aim) -> List<Pose> {
 }
 
 test "a direction has a turn for each half turn of pan that's off the stops" {
-  lamp = lamp_of("at 0,0 {head}")
+  lamp = lamp_of("at 0,0 {ordinary}")
   expect turns_for(lamp, Aim { bearing: 3000, tilt: 4500 }) == [
     Pose { pan: -15000, tilt: -4500 },
     Pose { pan: 3000, tilt: 4500 },
@@ -20,7 +20,7 @@ test "a direction has a turn for each half turn of pan that's off the stops" {
 }
 
 test "every turn points at the target" (target: Point, facing: Angle, pan: Angle) {
-  lamp = Lamp { ..lamp_of("at 3,-4 {head}"), facing }
+  lamp = Lamp { ..lamp_of("at 3,-4 {ordinary}"), facing }
   aim = aim_at(lamp, target, 1500)
   followed = follow(lamp, Pose { pan, tilt: 0 }, aim)
   expect (followed.pan - pan).abs() <= quarter_turn
@@ -30,7 +30,7 @@ test "every turn points at the target" (target: Point, facing: Angle, pan: Angle
 }
 
 test "a walker who passes straight below is followed by the tilt alone" {
-  lamp = lamp_of("at 0,0 {head}")
+  lamp = lamp_of("at 0,0 {ordinary}")
   var pose = Pose { pan: 9000, tilt: 100 }
   for y in [50, 0, -50] {
     pose = follow(lamp, pose, aim_at(lamp, Point { x: 0, y }, 0))
@@ -39,7 +39,7 @@ test "a walker who passes straight below is followed by the tilt alone" {
 }
 
 test "travel takes as long as the slower motor, and a frame for the shutter at each end" {
-  lamp = lamp_of("at 0,0 {head}")
+  lamp = lamp_of("at 0,0 {ordinary}")
   start = Pose { pan: 0, tilt: 0 }
   expect travel(lamp, start, start) == 2
   expect travel(lamp, start, Pose { pan: -361, tilt: 240 }) == 4
@@ -48,7 +48,7 @@ test "travel takes as long as the slower motor, and a frame for the shutter at e
 }
 
 test "reach is measured along the beam" {
-  lamp = lamp_of("at 0,0 {head} reach 10")
+  lamp = lamp_of("at 0,0 {ordinary} reach 10")
   expect is_in_reach(lamp, Point { x: 6000, y: 0 }, 0)
   expect not is_in_reach(lamp, Point { x: 6001, y: 0 }, 0)
 }
@@ -63,8 +63,10 @@ test "there's a turn for any spot that the lamp can point at" (
   other: Angle,
 ) {
   pan = Axis { low: min(one, other) / 4 - 100, high: max(one, other) / 4 + 100, step: 1 }
-  (lamp, spot) =
-    (Lamp { ..lamp_of("at 0,0 {head}"), facing, pan }, Point { x: 8000 * east, y: 8000 * north })
+  (lamp, spot) = (
+    Lamp { ..lamp_of("at 0,0 {ordinary}"), facing, pan },
+    Point { x: 8000 * east, y: 8000 * north },
+  )
   aim = aim_at(lamp, spot, 0)
 
   // It tries each pan that's a little more than a degree from the stops.

@@ -1,7 +1,7 @@
 import ./darkness { darkness_by_lamp }
 import ./drawn_shows { procession, random_show }
 import ./effort { usual_limit }
-import ./helpers { head, laps, no_flip, show_of }
+import ./helpers { ordinary, laps, no_flip, show_of }
 import ./plain_runs { Run, spelled_out }
 import ./poses { travel }
 import ./runs { find_runs }
@@ -48,7 +48,7 @@ test "a lamp unwinds early, while a lamp with a short reach can cover for it" {
   // B only reaches the north-west of the lap, and A's end stop is due south.
   relay = relay_of(show_of("""
     lamp A at 0,0 {no_flip}
-    lamp B at -9,9 {head} reach 12
+    lamp B at -9,9 {ordinary} reach 12
     route R height 0
     {laps(1)}
     """))
@@ -57,8 +57,8 @@ test "a lamp unwinds early, while a lamp with a short reach can cover for it" {
 
 test "of two lamps that would do, the nearer is used" {
   relay = relay_of(show_of("""
-    lamp Far at 0,30 {head}
-    lamp Near at 0,5 {head}
+    lamp Far at 0,30 {ordinary}
+    lamp Near at 0,5 {ordinary}
     route R height 0
     0:00:00 -5,0
     0:00:10 5,0

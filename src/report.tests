@@ -1,7 +1,7 @@
 import ./aiming { aim_along }
 import ./darkness { darkness_by_lamp }
 import ./drawn_shows { odd_show, random_show, underneath_show }
-import ./helpers { head, laps, no_flip, performed, show_of }
+import ./helpers { ordinary, laps, no_flip, performed, show_of }
 
 // The summary and the cues.
 fn texts(show: Show) -> (Text, Text) {
@@ -24,12 +24,12 @@ test "a gap is given with its times, its place and its cause" {
 
 test "each lamp's obstacle is named" {
   show = show_of("""
-    lamp Far at 90,0 {head} reach 20
-    lamp Farther at 99,0 {head} reach 20
+    lamp Far at 90,0 {ordinary} reach 20
+    lamp Farther at 99,0 {ordinary} reach 20
     lamp Stiff at 0,9 height 8 facing 90 pan -20..20 speed 90 tilt 0..90 speed 60 beam 6
     lamp Slow at 0,-9 height 8 facing 90 pan -30..30 speed 1 tilt 0..90 speed 60 beam 6
-    lamp Blocked at -20,0 {head} reach 25
-    lamp Busy at 20,0 {head}
+    lamp Blocked at -20,0 {ordinary} reach 25
+    lamp Busy at 20,0 {ordinary}
     dark Homes height 9 corners -12,-5 -10,-5 -10,5 -12,5
     route First height 0
     0:00:00 40,0
@@ -112,6 +112,6 @@ test "a busy lamp with a narrow pan isn't out of range of a performer who's stra
 }
 
 test "a walker who sets off from straight below a lamp isn't too fast for it" {
-  show = show_of("lamp A at 0,0 {head}\nroute R height 0\n0:00:00 0,0\n0:00:05 5,0")
+  show = show_of("lamp A at 0,0 {ordinary}\nroute R height 0\n0:00:00 0,0\n0:00:05 5,0")
   expect fixed_obstacles(show, darkness_by_lamp(show), show.routes[0], 0) == [none]
 }

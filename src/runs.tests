@@ -1,7 +1,7 @@
 import ./aiming { aim_along }
 import ./darkness { darkness_by_lamp, is_clear_between }
 import ./drawn_shows { borderline_show, odd_show, random_show, underneath_show }
-import ./helpers { head, laps, no_flip, show_of }
+import ./helpers { ordinary, laps, no_flip, show_of }
 import ./plain_runs { plain_runs_of, spelled_out }
 import ./poses { each_turn, follow, is_in_reach, is_off_the_stops, is_one_step }
 import ./show { Lamp, Route }
@@ -32,13 +32,13 @@ test "a run breaks at a protected area" {
 test "a run breaks where the pan can't keep up, but not straight below a lamp that can flip" {
   expect spans_of("lamp A at 0,0 {no_flip}\nroute R height 0\n0:00:00 0.1,-5\n0:00:10 0.1,5")
     == [(0, 119), (131, 250)]
-  expect spans_of("lamp A at 0,0 {head}\nroute R height 0\n0:00:00 -5,0\n0:00:10 5,0")
+  expect spans_of("lamp A at 0,0 {ordinary}\nroute R height 0\n0:00:00 -5,0\n0:00:10 5,0")
     == [(0, 250), (0, 250), (0, 250)]
 }
 
 test "a walker who waits straight below a lamp and then leaves is followed without a break" {
   route = "route R height 0\n0:00:00 0,0\n0:00:02 0,0\n0:00:04 0,0\n0:00:10 3,-5"
-  expect spans_of("lamp A at 0,0 {head}\n{route}") == [(0, 250), (0, 250), (0, 250)]
+  expect spans_of("lamp A at 0,0 {ordinary}\n{route}") == [(0, 250), (0, 250), (0, 250)]
 }
 
 // Starts from every turn at every tick, and follows it one aim at a time for as long as it can.

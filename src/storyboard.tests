@@ -1,5 +1,5 @@
 import ./drawn_shows { Kind, any_show, random_show }
-import ./helpers { head, lamp_of, performed, show_of }
+import ./helpers { ordinary, lamp_of, performed, show_of }
 
 fn drawn(show: Show, moments: [Int]) -> Text {
   var bytes = List<u8>()
@@ -8,7 +8,7 @@ fn drawn(show: Show, moments: [Int]) -> Text {
 }
 
 const two_walks = """
-  lamp A at 0,0 {head} reach 15
+  lamp A at 0,0 {ordinary} reach 15
   route Near height 0
   0:00:00 5,0
   0:00:03 5,5
@@ -34,7 +34,7 @@ test "a still has the open beams, and names who is unlit" {
 test "a pool of light is where the beam meets the ground" {
   // A pixel is 100 mm. From 8 m up, tilts of 42 and 48 degrees land 7.2 m and 8.9 m away.
   view = View { west: 0.0, north: 10_000.0, scale: 0.01, height: 300.0 }
-  lamp = Lamp { ..lamp_of("at 0,0 {head}"), facing: 9000 }
+  lamp = Lamp { ..lamp_of("at 0,0 {ordinary}"), facing: 9000 }
   pool = pool_of_light(view, lamp, Setting { pan: 0, tilt: 4500, is_open: true })
   var svg = Svg()
   svg.points([pool[0], pool[12]])
@@ -122,7 +122,7 @@ test "a beam that goes on out of the picture is drawn through its walker" {
 
 test "a beam from high above a small stage is drawn as far as its walker" {
   show = show_of(
-    "lamp A at 0,0 {head.replace("height 8", "height 20")}\nroute R height 0\n0:00:00 9,0\n0:00:05 9,5"
+    "lamp A at 0,0 {ordinary.replace("height 8", "height 20")}\nroute R height 0\n0:00:00 9,0\n0:00:05 9,5"
   )
   expect is_drawn_lit(show, 0, 0)
 }
