@@ -3,10 +3,10 @@ import ./aiming { aim_along }
 import ./angles { Aim }
 import ./clock { time_text }
 import ./darkness { darkness_by_lamp }
-import ./effort { StepLimit }
-import ./plan { plan }
+import ./effort { StepLimit, usual_limit }
+import ./plan { Schedule, plan }
 import ./poses { Pose }
-import ./rig { Performance, Rig }
+import ./rig { Performance, Rig, usual_page_size }
 import ./show { Height, Lamp, Point, Route, Show, Waypoint }
 import ./show_file
 
@@ -28,11 +28,26 @@ pub fn every_tick(show: Show) -> List<Int> {
   List.filled_by(span.length() + 1, i => span.first + i)
 }
 
-pub fn performed(show: Show) -> Performance {
-  (darkness, watched) = (darkness_by_lamp(show), every_tick(show))
-  schedule = plan(show, darkness)
-  Rig { show, darkness, schedule, watched }.perform(_ => {})
+pub fn planned(show: Show, limit: StepLimit = usual_limit) -> Schedule {
+  plan(show, darkness_by_lamp(show), limit)
 }
+
+// Returns the frames file and what the rig did. The schedule may be for another show.
+pub fn run_rig(
+  show: Show,
+  schedule: Schedule,
+  watched: [Int] = [],
+  page_size: Int = usual_page_size,
+) -> (List<u8>, Performance) {
+  darkness = darkness_by_lamp(show)
+  var frames = List<u8>()
+  performance =
+    Rig { show, darkness, schedule, watched, page_size }.perform(bytes => frames.extend(bytes))
+  (frames, performance)
+}
+
+// Plans and runs a show, with a sample at every tick.
+pub fn performed(show: Show) -> Performance { run_rig(show, planned(show), every_tick(show)).1 }
 
 // Reads one lamp from all that follows its name.
 pub fn lamp_of(text: Str) -> Lamp {

@@ -1,14 +1,14 @@
 import ./aiming { aim_along }
 import ./darkness { darkness_by_lamp, is_clear_between }
 import ./drawn_shows { Kind, any_show, odd_show, procession, random_show }
-import ./helpers { ordinary, no_steps, show_of }
+import ./helpers { ordinary, planned, no_steps, show_of }
 import ./plain_plan as plain
 import ./poses { follow, is_in_reach, is_off_the_stops, is_one_step, travel }
 
 // For each lamp, the route and the first and last ticks of each stint.
 fn bookings(text: Str) -> List<List<(Size, Int, Int)>> {
   show = show_of(text)
-  plan(show, darkness_by_lamp(show)).by_lamp
+  planned(show).by_lamp
     .map(stints => stints.map(stint => (Size(stint.route), stint.span().first, stint.span().last)))
 }
 
@@ -56,7 +56,7 @@ const limits = [usual_limit, StepLimit { at_first: 166, per_opening: 0, in_all: 
 
 test "a lamp always has time to get from one stint to the next" (seed: u64) {
   show = any_show(each(Kind.all), seed)
-  for lamp, stints in plan(show, darkness_by_lamp(show), each(limits)).by_lamp {
+  for lamp, stints in planned(show, each(limits)).by_lamp {
     for i in 1..stints.size {
       needed = travel(show.lamps[lamp], stints[i - 1].last.pose(), stints[i].first.pose())
       expect stints[i - 1].span().last + needed <= stints[i].span().first
@@ -77,14 +77,13 @@ fn lit_ticks(show: Show, by_lamp: [List<Stint>], route: Size) -> List<Bool> {
 }
 
 fn unlit_frames(show: Show, route: Size, limit: StepLimit = usual_limit) -> Int {
-  lit_ticks(show, plan(show, darkness_by_lamp(show), limit).by_lamp, route)
-    .count(is_lit => not is_lit)
+  lit_ticks(show, planned(show, limit).by_lamp, route).count(is_lit => not is_lit)
 }
 
 test "no route is lit less for the routes below it" (seed: u64) {
   set_time_limit(120s)
   (show, limit) = (each(random_show(seed), procession(seed)), each(limits))
-  by_lamp = plan(show, darkness_by_lamp(show), limit).by_lamp
+  by_lamp = planned(show, limit).by_lamp
   for route in 0..show.routes.size - 1 {
     expect lit_ticks(show, by_lamp, route).count(is_lit => not is_lit)
       <= unlit_frames(Show { ..show, routes: copy show.routes[..route + 1] }, route, limit)
@@ -151,7 +150,7 @@ test "a lamp goes out before the next is on only if it can't stay another frame"
 
 fn expect_plain_plan(show: Show, limit: StepLimit = usual_limit) {
   expected = plain.plain_plan(show)
-  for lamp, stints in plan(show, darkness_by_lamp(show), limit).by_lamp {
+  for lamp, stints in planned(show, limit).by_lamp {
     expect expected[lamp] == stints.map(stint => {
       (first, last) = (stint.first.pose(), stint.last.pose())
       plain.Stint {

@@ -2,11 +2,8 @@
 import sim
 import server/scenarios { CommandResult, HostProcess, main_host, run_command, start_command }
 import server/scenarios { wait, write_file }
-import ./darkness { darkness_by_lamp }
-import ./helpers { laps, no_flip, show_of }
+import ./helpers { laps, no_flip, planned, run_rig, show_of }
 import ./main
-import ./plan { plan }
-import ./rig { Rig }
 
 data Packet { at: MonotonicTime, bytes: List<u8> }
 
@@ -340,11 +337,7 @@ test "a show that was stopped goes on from the time that it printed" with scenar
 // Plays frames that Hall's pan travel has only the first half of, which no show file could ask for.
 fn play_wrong_frames() -> u8 {
   show = show_of(walk.replace("180 pan -100..", "180 pan 0..").replace("270..-270", "270..0"))
-  planned = show_of(walk)
-  var file = List<u8>()
-  darkness = darkness_by_lamp(planned)
-  rig = Rig { show: planned, darkness, schedule: plan(planned, darkness), watched: [] }
-  _ = rig.perform(bytes => file.extend(bytes))
+  (file, _) = run_rig(show_of(walk), planned(show_of(walk)))
   :ok(socket) = Udp.connect("127.0.0.1", 6454) else return 2
   _ = play(show, Reader(file), show.frames(), socket) catch _ { return 101 }
   0

@@ -38,12 +38,14 @@ data Take {
   tracks: ProofOnly<List<List<Setting>>>,
 }
 
+pub const usual_page_size = 100_000
+
 pub data Rig {
   show: read Show,
   darkness: [Darkness],  // For each lamp.
   schedule: read Schedule,
-  watched: [Int],            // The ticks to keep samples of, in order.
-  page_size: Int = 100_000,  // In settings.
+  watched: [Int],                    // The ticks to keep samples of, in order.
+  page_size: Int = usual_page_size,  // In settings.
 }
 
 pub fn Rig.header(self) -> Header {

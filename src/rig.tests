@@ -3,37 +3,43 @@ import random
 import ./darkness { darkness_by_lamp }
 import ./drawn_shows { Kind, any_show, odd_show, random_show, straight_walk, wide_show }
 import ./frames { Reader }
-import ./helpers { every_tick, laps, no_flip, no_steps, performed, show_of }
+import ./helpers { every_tick, laps, no_flip, no_steps, performed, planned, run_rig, show_of }
 import ./plain_rig { perform_by_frame }
-import ./plan { plan }
 import ./report { cues_csv, summary }
 import /test/judge { Fault, Saved, judge }
 
-// Returns the frames file too.
-fn Rig.recorded(self) -> (List<u8>, Performance) {
-  var frames = List<u8>()
-  performance = @perform(bytes => frames.extend(bytes))
-  (frames, performance)
-}
-
-// Runs a show by the plan for `known`, and returns what would be saved too.
-fn saved_for(show: Show, known: Show, page_size: Int = 100_000) -> (Saved, Performance) {
-  (darkness, schedule) = (darkness_by_lamp(show), plan(known, darkness_by_lamp(known)))
-  (frames, performance) = Rig { show, darkness, schedule, watched: [], page_size }.recorded()
-  report = summary(show, darkness, performance)
+// Runs a show by a schedule, and returns what would be saved too.
+fn saved_for(
+  show: Show,
+  schedule: Schedule,
+  page_size: Int = usual_page_size,
+) -> (Saved, Performance) {
+  (frames, performance) = run_rig(show, schedule, [], page_size)
+  report = summary(show, darkness_by_lamp(show), performance)
   (Saved { frames, cues: cues_csv(show, performance.cues), report }, performance)
 }
 
 // The same, and expects it to keep every rule.
-fn checked_performance(show: Show, known: Show, page_size: Int = 100_000) -> Performance {
-  (saved, performance) = saved_for(show, known, page_size)
+fn checked_performance(
+  show: Show,
+  schedule: Schedule,
+  page_size: Int = usual_page_size,
+) -> Performance {
+  (saved, performance) = saved_for(show, schedule, page_size)
   expect judge(show, saved) == performance.gaps.sum(gaps => gaps.sum(gap => gap.length()))
   performance
 }
 
+// A cue for each stint, in order of their lamps.
+fn cues_for(schedule: Schedule) -> List<Cue> {
+  schedule.by_lamp
+    .flat_map(stints => stints)
+    .map(stint => Cue { lamp: stint.lamp, route: stint.route, span: stint.span() })
+}
+
 test "the frames of any show keep every rule" (seed: u64) {
   show = any_show(each(Kind.all), seed)
-  _ = checked_performance(show, show)
+  _ = checked_performance(show, planned(show))
 }
 
 test "they keep every rule in short pages too, by a plan that knows of no dark areas" (
@@ -41,27 +47,18 @@ test "they keep every rule in short pages too, by a plan that knows of no dark a
   size: u8,
 ) {
   show = each(odd_show(seed), wide_show(seed))
-  _ = checked_performance(show, Show { ..show, areas: [] }, 1 + 8 * Int(size))
+  _ = checked_performance(show, planned(Show { ..show, areas: [] }), 1 + 8 * Int(size))
 }
 
 test "the lamps do all that was planned" (seed: u64) {
   show = any_show(each(Kind.all), seed)
-  planned = plan(show, darkness_by_lamp(show)).by_lamp.flat_map(stints => stints)
-  expect performed(show).cues.sorted_by(cue => cue.lamp)
-    == planned.map(stint => Cue { lamp: stint.lamp, route: stint.route, span: stint.span() })
+  expect performed(show).cues.sorted_by(cue => cue.lamp) == cues_for(planned(show))
 }
 
 test "a plan from simple searches keeps every rule, and the lamps do all of it" (seed: u64) {
   show = any_show(each(Kind.all), seed)
-  darkness = darkness_by_lamp(show)
-  schedule = plan(show, darkness, no_steps)
-  (frames, performance) = Rig { show, darkness, schedule, watched: [] }.recorded()
-  report = summary(show, darkness, performance)
-  _ = judge(show, Saved { frames, cues: cues_csv(show, performance.cues), report })
-  expect performance.cues.sorted_by(cue => cue.lamp)
-    == schedule.by_lamp
-      .flat_map(stints => stints)
-      .map(stint => Cue { lamp: stint.lamp, route: stint.route, span: stint.span() })
+  schedule = planned(show, no_steps)
+  expect checked_performance(show, schedule).cues.sorted_by(cue => cue.lamp) == cues_for(schedule)
 }
 
 test "a lone lamp's unwinding is reported, and a second lamp removes it" {
@@ -71,14 +68,14 @@ test "a lone lamp's unwinding is reported, and a second lamp removes it" {
   expect performed(alone).gaps == [[Span { first: 372, last: 457 }]]
 
   pair = show_of("lamp A at 0,0 {no_flip}\nlamp B at 1,1 {no_flip}\nroute R height 0\n{laps(2)}")
-  expect checked_performance(pair, pair).gaps == [[]]
+  expect checked_performance(pair, planned(pair)).gaps == [[]]
 }
 
 test "a plan that was made without a protected area still can't light it" {
   text = "lamp A at 0,0 {no_flip}\nroute R height 0\n0:00:00 20,-10\n0:00:10 20,10"
   careless = show_of(text)
   show = show_of("{text}\ndark D height 0 corners 19,-1 21,-1 21,1 19,1")
-  expect checked_performance(show, careless).gaps[0][0].first == 98
+  expect checked_performance(show, planned(careless)).gaps[0][0].first == 98
 }
 
 test "pages of any size give the plain rig's frames, even for an unsafe plan" (
@@ -88,11 +85,11 @@ test "pages of any size give the plain rig's frames, even for an unsafe plan" (
 ) {
   show = each(odd_show(seed), any_show(:underneath, seed))
   known = if is_careless { Show { ..show, areas: [] } } else { show }
-  (schedule, darkness) = (plan(known, darkness_by_lamp(known)), darkness_by_lamp(show))
+  schedule = planned(known)
   watched = every_tick(show).filter(tick => tick % 7 == 0)
-  (frames, performance) =
-    Rig { show, darkness, schedule, watched, page_size: 1 + 8 * Int(size) }.recorded()
-  expect (frames, performance.cues) == perform_by_frame(show, darkness, schedule.by_lamp)
+  (frames, performance) = run_rig(show, schedule, watched, 1 + 8 * Int(size))
+  expect (frames, performance.cues)
+    == perform_by_frame(show, darkness_by_lamp(show), schedule.by_lamp)
 
   var samples = List.filled(show.lamps.size, List<(Int, Setting)>())
   Reader(frames).play((tick, frame) => {
@@ -116,14 +113,14 @@ const past_a_wall = """
   """
 
 test "the judge notices a narrow beam on the middle of a wall, and one that jumps a post" {
-  (saved, _) = saved_for(show_of(past_a_wall), show_of(past_a_wall))
+  (saved, _) = saved_for(show_of(past_a_wall), planned(show_of(past_a_wall)))
   expect judge(show_of(past_a_wall), saved) == 0
   walled = show_of("{past_a_wall}dark Wall height 30 corners 25,-40 26,-40 26,40 25,40")
   expect judge(walled, saved) fails Fault { rule: "it lights a dark area", place: "A at tick 0" }
 
   text = "rate 1\n{past_a_wall.replace("20,4", "20,23")}"
   posted = show_of("{text}dark Post height 30 corners 30,10 30.1,10 30,10.1")
-  expect judge(posted, saved_for(show_of(text), show_of(text)).0) fails Fault {
+  expect judge(posted, saved_for(show_of(text), planned(show_of(text))).0) fails Fault {
     rule: "it lights a dark area",
     place: "A at tick 1",
   }
@@ -131,7 +128,7 @@ test "the judge notices a narrow beam on the middle of a wall, and one that jump
 
 test "the judge notices each other broken rule" {
   text = "lamp A at 0,0 {no_flip}\nroute R height 0\n{laps(1)}"
-  (show, saved) = (show_of(text), saved_for(show_of(text), show_of(text)).0)
+  (show, saved) = (show_of(text), saved_for(show_of(text), planned(show_of(text))).0)
   expect judge(show, saved) == 85
   for (from, to, broken) in [
     ("-270..270", "-270..269", "it's out of range"),
@@ -158,7 +155,7 @@ test "the judge notices each other broken rule" {
 
 test "a walker may pass within a millimetre of a lamp, where any aim is as good as another" {
   show = odd_show(1804)
-  _ = checked_performance(show, show)
+  _ = checked_performance(show, planned(show))
 }
 
 test "whoever passes straight under a lamp stays lit, however slow its pan" (
@@ -186,7 +183,7 @@ test "whoever passes straight under a lamp stays lit, however slow its pan" (
     (lamp.pan.low, lamp.pan.high) = (-200, 200)
   }
 
-  performance = checked_performance(show, show)
+  performance = checked_performance(show, planned(show))
   expect performance.gaps == [[]] and performance.cues.size == 1
 }
 
@@ -199,5 +196,5 @@ test "a straight track stays lit though a rounded waypoint is just short of the 
     0:00:01 -0.01,-0.001
     0:00:02 0.287,0.041
     """)
-  expect checked_performance(show, show).gaps == [[]]
+  expect checked_performance(show, planned(show)).gaps == [[]]
 }
