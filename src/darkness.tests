@@ -1,6 +1,6 @@
 import random
 import ./drawn_shows { odd_show, random_show, wide_show }
-import ./helpers { aim_at, degrees_off_beam, ordinary, lamp_of }
+import ./helpers { aim_at, degrees_off_beam, lamp_of, ordinary }
 import ./poses { follow }
 import ./show { Height, Point }
 import /test/geometry { Solid }

@@ -1,7 +1,7 @@
 // Shows that are drawn from a seed, for the tests that hold for any show.
 import random
 import ./clock { time_text }
-import ./helpers { ordinary, no_flip, show_of }
+import ./helpers { no_flip, ordinary, show_of }
 import ./show { Area, Point, Route, Show, Waypoint }
 
 fn pick(edit rng: random.Rng, choices: [Str]) -> Text { choices[rng.below(choices.size)] }

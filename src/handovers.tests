@@ -1,5 +1,5 @@
 import ./darkness { darkness_by_lamp }
-import ./helpers { ordinary, lamp_of, show_of }
+import ./helpers { lamp_of, ordinary, show_of }
 import ./runs { find_runs }
 
 // Blends one lamp's stints on a walker who stands still, and returns where each then ends.

@@ -1,4 +1,4 @@
-import ./helpers { ordinary, lamp_of }
+import ./helpers { lamp_of, ordinary }
 
 // How late each of 1,000 frames is, at 25 a second, if the first is 400 ms late and the timer
 // always wakes 1 ms late. The lamp pans this far in each, where its full speed is 360.

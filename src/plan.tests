@@ -1,7 +1,7 @@
 import ./aiming { aim_along }
 import ./darkness { darkness_by_lamp, is_clear_between }
 import ./drawn_shows { Kind, any_show, odd_show, procession, random_show }
-import ./helpers { ordinary, planned, no_steps, show_of }
+import ./helpers { no_steps, ordinary, planned, show_of }
 import ./plain_plan as plain
 import ./poses { follow, is_in_reach, is_off_the_stops, is_one_step, travel }
 

@@ -1,4 +1,4 @@
-import ./helpers { aim_at, degrees_off_beam, ordinary, lamp_of }
+import ./helpers { aim_at, degrees_off_beam, lamp_of, ordinary }
 import ./show { Angle, Axis, Point }
 
 fn turns_for(lamp: Lamp, aim: Aim) -> List<Pose> {

@@ -1,7 +1,7 @@
 import ./darkness { darkness_by_lamp }
 import ./drawn_shows { procession, random_show }
 import ./effort { usual_limit }
-import ./helpers { ordinary, laps, no_flip, show_of }
+import ./helpers { laps, no_flip, ordinary, show_of }
 import ./plain_runs { Run, spelled_out }
 import ./poses { travel }
 import ./runs { find_runs }

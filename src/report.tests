@@ -1,7 +1,7 @@
 import ./aiming { aim_along }
 import ./darkness { darkness_by_lamp }
 import ./drawn_shows { odd_show, random_show, underneath_show }
-import ./helpers { ordinary, laps, no_flip, performed, show_of }
+import ./helpers { laps, no_flip, ordinary, performed, show_of }
 
 // The summary and the cues.
 fn texts(show: Show) -> (Text, Text) {

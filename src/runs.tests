@@ -1,7 +1,7 @@
 import ./aiming { aim_along }
 import ./darkness { darkness_by_lamp, is_clear_between }
 import ./drawn_shows { borderline_show, odd_show, random_show, underneath_show }
-import ./helpers { ordinary, laps, no_flip, show_of }
+import ./helpers { laps, no_flip, ordinary, show_of }
 import ./plain_runs { plain_runs_of, spelled_out }
 import ./poses { each_turn, follow, is_in_reach, is_off_the_stops, is_one_step }
 import ./show { Lamp, Route }

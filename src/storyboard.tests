@@ -1,5 +1,5 @@
 import ./drawn_shows { Kind, any_show, random_show }
-import ./helpers { ordinary, lamp_of, performed, show_of }
+import ./helpers { lamp_of, ordinary, performed, show_of }
 
 fn drawn(show: Show, moments: [Int]) -> Text {
   var bytes = List<u8>()
