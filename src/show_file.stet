@@ -143,9 +143,6 @@ fn Line.waypoint(edit self, rate: Rate) -> Waypoint {
   Waypoint { tick: time.tick(rate), at: @point(@word("a point")) }
 }
 
-// A file's lines, and how many have been read.
-type Lines { all: [Str], used: Size = 0 }
-
 // A line ends at LF, CR or CR LF.
 fn lines_of(text: Str) -> List<Str> {
   lines = text.trim_prefix("\u{feff}").lines()
@@ -178,78 +175,87 @@ fn line_of(text: Str, number: Int) -> Line? {
   if words.is_empty() { none } else { Line { number, words } }
 }
 
-// Reads any patches on the way to the next waypoint. Returns none at a line that's neither, and
-// leaves that unread.
-fn Lines.waypoint(edit self, edit show: Show) -> Waypoint? {
-  while @all.get(@used) is some(text) {
-    @used += 1
-    if usual_waypoint(text, show.rate) is some(waypoint) { return waypoint }
-    var line = line_of(text, @used) else continue
-    if line.words[0] == "patch" {
-      line.used = 1
-      line.patch(edit show)
-      continue
-    }
+// A route whose waypoints are still being read. `line` is its own, which has been read as far as
+// its height.
+type OpenRoute { line: Line, name: Text, height: Int, waypoints: List<Waypoint> = [] }
 
-    if not line.is_waypoint() {
-      @used -= 1
-      break
+inline fn OpenRoute.add(edit self, waypoint: Waypoint, line_number: Int) {
+  if @waypoints.last() is some(previous) and waypoint.tick <= previous.tick {
+    fail Mistake {
+      line: line_number,
+      message: "a waypoint must be at least a frame later than the one before",
     }
-
-    waypoint = line.waypoint(show.rate)
-    line.finish()
-    return waypoint
   }
 
-  none
+  @waypoints.push(waypoint)
 }
 
-// Reads the rest of a route's line, and then the waypoints below it.
-fn Line.route(edit self, name: Str, edit show: Show, edit below: Lines) -> Route {
-  height = @height()
-  var waypoints = List<Waypoint>()
-  while below.waypoint(edit show) is some(waypoint) {
-    if waypoints.last() is some(previous) and waypoint.tick <= previous.tick {
-      fail Mistake {
-        line: below.used,
-        message: "a waypoint must be at least a frame later than the one before",
-      }
-    }
+// A mistake in its waypoints is reported before a stray word on its own line.
+fn OpenRoute.finish(take self) -> Route {
+  if @waypoints.size < 2 { fail @line.mistake("a route needs at least two waypoints") }
+  @line.finish()
+  @waypoints.shrink_to_fit()
+  Route { name: @name, height: @height, waypoints: @waypoints }
+}
 
-    waypoints.push(waypoint)
+// A show, as far as it has been read.
+type Draft {
+  show: Show = Show { rate: default_rate, lamps: [], areas: [], routes: [] },
+  names: Set<Text> = Set(),
+  route: OpenRoute? = none,
+  is_first: Bool = true,  // Whether no line so far has had a word.
+}
+
+fn Draft.end_route(edit self) {
+  if @route.take() is some(route) { @show.routes.push(route.finish()) }
+}
+
+// Reads a line that ends any route above it.
+fn Draft.read_definition(edit self, keyword: Str, take line: Line) {
+  @end_route()
+  match keyword {
+    "rate" if @is_first => @show.rate = line.rate()
+    "rate" => fail line.mistake("the rate must come before everything else")
+    "lamp" => @show.lamps.push(line.lamp(line.name(edit @names), @show.rate))
+    "dark" => @show.areas.push(line.area(line.name(edit @names)))
+    "route" => {
+      (name, height) = (line.name(edit @names), line.height())
+      @route = OpenRoute { line, name, height }
+      return
+    }
+    else => fail line.mistake("expected rate, lamp, patch, dark or route, but found '{keyword}'")
   }
 
-  if waypoints.size < 2 { fail @mistake("a route needs at least two waypoints") }
-  waypoints.shrink_to_fit()
-  Route { name, height, waypoints }
+  line.finish()
+}
+
+fn Draft.read(edit self, take line: Line) {
+  if edit @route is some(route) and line.is_waypoint() {
+    waypoint = line.waypoint(@show.rate)
+    line.finish()
+    route.add(waypoint, line.number)
+    return
+  }
+
+  keyword = line.word("a keyword")
+  if keyword == "patch" { line.patch(edit @show) } else { @read_definition(keyword, line) }
+  @is_first = false
 }
 
 pub fn parse(text: Str) -> Show fails Mistake {
-  all = lines_of(text)
-  var lines = Lines { all }
-  var show = Show { rate: default_rate, lamps: [], areas: [], routes: [] }
-  var names = Set<Text>(), is_first = true
-  while all.get(lines.used) is some(next) {
-    lines.used += 1
-    var line = line_of(next, lines.used) else continue
-    keyword = line.word("a keyword")
-    match keyword {
-      "rate" if is_first => show.rate = line.rate()
-      "rate" => fail line.mistake("the rate must come before everything else")
-      "lamp" => show.lamps.push(line.lamp(line.name(edit names), show.rate))
-      "dark" => show.areas.push(line.area(line.name(edit names)))
-      "patch" => line.patch(edit show)
-      "route" => {
-        route = line.route(line.name(edit names), edit show, edit lines)
-        show.routes.push(route)
-      }
-      else => fail line.mistake("expected rate, lamp, patch, dark or route, but found '{keyword}'")
+  lines = lines_of(text)
+  var draft = Draft {}
+  for index, written in lines {
+    if edit draft.route is some(route)
+        and usual_waypoint(written, draft.show.rate) is some(waypoint) {
+      route.add(waypoint, index + 1)
+    } else if line_of(written, index + 1) is some(line) {
+      draft.read(line)
     }
-
-    line.finish()
-    is_first = false
   }
 
+  draft.end_route()
+  show = take draft.show
   if show.lamps.is_empty() {
     fail Mistake { line: none, message: "the show has no lamps" }
   }

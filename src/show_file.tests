@@ -89,6 +89,22 @@ test "a mistake is named, with its line" {
   expect parse(sample.cut_text("route").0) fails Mistake { line: none, .. }
 }
 
+test "a waypoint needs a route above it, with nothing but patches between them" {
+  expect mistake_with("route Dragon", "0:00:00 0,0\nroute Dragon")
+    == "line 5: expected rate, lamp, patch, dark or route, but found '0:00:00'"
+  expect parse("{sample}\ndark Pond height 0 corners 0,0 1,0 0,1\n0:02:00 0,0") fails Mistake {
+    line: some(9),
+    ..,
+  }
+}
+
+test "a mistake in a route's waypoints comes before a stray word on its line" {
+  stray = sample.replace("height 1.5", "height 1.5 m")
+  expect parse(stray) fails Mistake { line: some(5), message: "didn't expect 'm'" }
+  expect parse("{stray}\nbogus") fails Mistake { line: some(5), .. }
+  expect parse(stray.replace("0:01:00.5", "60")) fails Mistake { line: some(7), .. }
+}
+
 test "a damaged file is read or refused, and never crashes" (position: u16, inserted: Text) {
   var bytes = copy sample.bytes[..Int(position) % sample.size]
   rest = sample.bytes[bytes.size + 1..]
