@@ -175,11 +175,7 @@ inline fn pace_out(
 // From the first waypoint of any route to the last.
 pub fn Show.span(self) -> Span {
   var whole = @routes[0].span()
-  for route in @routes {
-    span = route.span()
-    whole = Span { first: min(whole.first, span.first), last: max(whole.last, span.last) }
-  }
-
+  for route in @routes { whole = whole.joined_with(route.span()) }
   whole
 }
 
