@@ -80,6 +80,35 @@ pub fn Diary.during(self, lamp: Size, span: Span) -> [Stint] {
   ]
 }
 
+// The stints of a route that touch some span, and the span widened to hold them.
+pub data Passage { route: Size, span: Span, stints: List<Stint> = [] }
+
+fn Passage.add(edit self, stint: Stint) {
+  @span = @span.joined_with(stint.span())
+  @stints.push(stint)
+}
+
+pub fn Passage.has(self, stint: Stint) -> Bool {
+  stint.route == @route and stint.span().shared_with(@span).length() > 0
+}
+
+pub fn Passage.unlit(self) -> Int { @span.length() - @stints.sum(stint => stint.span().length()) }
+
+// Returns the passage of each of the routes. Gathering them together saves looking twice.
+pub inline fn Diary.passages<n>(self, routes: [Size; n], around: Span) -> [Passage; n] {
+  var passages = [Passage { route: 0, span: around }; n]
+  for index, route in routes { passages[index].route = route }
+  for lamp in 0..@by_lamp.size {
+    for stint in @during(lamp, around) {
+      for edit passage in passages {
+        if stint.route == passage.route { passage.add(stint) }
+      }
+    }
+  }
+
+  passages
+}
+
 // Copies the stints that could affect the openings in a span, and that pass a test.
 pub inline fn Diary.excerpt(self, span: Span, keep: fn(Stint) -> Bool) -> Diary {
   by_lamp = List.filled_by(@by_lamp.size, lamp => {

@@ -1,10 +1,9 @@
 // Goes back over the gaps once a route has been added. Its search may have overlooked a free lamp,
 // and each swap may have freed one. That light is given out before a later route can take it.
 import parallel
-import ./diary { Diary, Stint }
+import ./diary { Diary, Passage, Stint }
 import ./gaps { gaps }
 import ./relay { RelayPlanner }
-import ./room { Passage }
 import ./runs { shortest_run }
 import ./show { Span }
 
@@ -56,13 +55,7 @@ fn mend_for(relays: RelayPlanner, diary: Diary, gap: Gap) -> Mend? {
     around = Span { first: gap.span.first - margin, last: gap.span.last + margin }.shared_with(
       show.routes[gap.route].span()
     )
-    var passage = Passage { route: gap.route, span: around }
-    for lamp in 0..show.lamps.size {
-      for stint in diary.during(lamp, around) {
-        if stint.route == gap.route { passage.add(stint) }
-      }
-    }
-
+    [passage] = diary.passages([gap.route], around)
     others = diary.excerpt(passage.span, stint => not passage.has(stint))
     relay = relays.plan_within(gap.route, passage.span, others, passage.unlit() - 1) else continue
     return Mend { passage, stints: relay.stints }

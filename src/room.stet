@@ -4,7 +4,7 @@
 // diary. Their attempts are then taken in order, and one is made again if the diary really differs
 // near it. So the result is that of making them one at a time.
 import parallel
-import ./diary { Diary, Stint }
+import ./diary { Diary, Passage, Stint }
 import ./relay { RelayPlanner }
 import ./show { Span }
 
@@ -12,20 +12,6 @@ pub data Newcomer { relays: read RelayPlanner, route: Size }
 
 // An earlier route, and the time that it shares with the newcomer.
 pub data Rival { route: Size, shared: Span }
-
-// The stints of a route that touch some span, and the span widened to hold them.
-pub data Passage { route: Size, span: Span, stints: List<Stint> = [] }
-
-pub fn Passage.add(edit self, stint: Stint) {
-  @span = @span.joined_with(stint.span())
-  @stints.push(stint)
-}
-
-pub fn Passage.has(self, stint: Stint) -> Bool {
-  stint.route == @route and stint.span().shared_with(@span).length() > 0
-}
-
-pub fn Passage.unlit(self) -> Int { @span.length() - @stints.sum(stint => stint.span().length()) }
 
 // It lights the newcomer for `gain` more ticks.
 data Swap { gain: Int, canceled: List<Stint>, booked: List<Stint> }
@@ -61,15 +47,7 @@ fn Newcomer.swap(self, diary: Diary, ours: Passage, theirs: Passage) -> Swap? {
 }
 
 fn Newcomer.attempt(self, diary: Diary, rival: Rival) -> Attempt {
-  var ours = Passage { route: @route, span: rival.shared }
-  var theirs = Passage { route: rival.route, span: rival.shared }
-  for lamp in 0..diary.by_lamp.size {
-    for stint in diary.during(lamp, rival.shared) {
-      if stint.route == ours.route { ours.add(stint) }
-      if stint.route == theirs.route { theirs.add(stint) }
-    }
-  }
-
+  [ours, theirs] = diary.passages([@route, rival.route], rival.shared)
   Attempt { span: ours.span.joined_with(theirs.span), swap: @swap(diary, ours, theirs) }
 }
 
