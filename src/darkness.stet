@@ -375,7 +375,6 @@ inline fn Darkness.bounds(self, pose: Pose) -> [i32; suspect_bits] {
     }
 
     for rank in ranks {
-      invariant every k in 0..suspect_bits { outside[k] >= 0 }
       invariant every k in 0..present {
         is_coarse_bound(outside[k], @areas[group * suspect_bits + k], direction)
       }

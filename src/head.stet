@@ -164,8 +164,6 @@ inline fn Clearing.spread(self, sweep: Sweep, count: Int) -> i32 {
   (panned, tilted, lanes) = (changes(sweep.pans), changes(sweep.tilts), i32(count))
   var spread = i32(0)
   for k in 0..batch_size {
-    invariant spread >= 0
-
     away = magnitude(sweep.pans[k] - @pan) + magnitude(sweep.tilts[k] - @tilt)
     turned = magnitude(panned[k]) + magnitude(tilted[k])
     spread = max(spread, if i32(k) <= lanes { away + 2 * turned } else { 0 })

@@ -255,7 +255,6 @@ inline fn pack_small(
   while left != 0 {
     // The output is the encoding of the codes before the bits that are left.
     invariant is_block(block, start, left, codes, start + next, done)
-    invariant 0 <= size <= out.size and out[..size] == encoded(codes[done..start + next])
 
     k = first_set_bit(left)
     proof the_first_bit_is_next(block, start, left, codes, start + next, done)

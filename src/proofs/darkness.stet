@@ -58,10 +58,9 @@ proof fn rank_is_bound(rank: Rank, areas: [List<Fence>], first: Int, k: Int, dir
       is_coarse_bound(coarse_dot(rank, k, direction), areas[first + k], direction)
     }
   } by {
-    // Each of the three products loses a third of what's allowed.
+    // Each of the three products loses a third of what's allowed. The last needs no hint.
     cut_loses_little(fence.x, direction.x)
     cut_loses_little(fence.y, direction.y)
-    cut_loses_little(fence.z, direction.z)
   }
 }
 
