@@ -534,3 +534,20 @@ test "a waypoint is checked against the one before, across a comment, a patch an
       == refusal(1, "line 8: a waypoint must be at least a frame later than the one before")
   })
 }
+
+const readme: [u8] = embed "../README.md"
+const first_show: [u8] = embed "../examples/first.show"
+
+fn indented(text: Str) -> Text {
+  text.lines().map(line => if line.is_empty() { "\n" } else { "    {line}\n" }).join("")
+}
+
+test "README.md shows the first example as it is, and all that it prints" with scenarios {
+  with_tool(() => {
+    result = run_on(first_show.utf8_lossy(), "plan a.show --out first")
+    expect result.exit_code == 0
+    for text in [first_show.utf8_lossy(), result.stdout] {
+      expect readme.contains("\n\n{indented(text)}\n")
+    }
+  })
+}
