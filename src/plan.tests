@@ -170,6 +170,7 @@ const square: [u8] = embed "../examples/square.show"
 test "the example has the plain planner's plan" { expect_plain_plan(show_of(square.utf8_lossy())) }
 
 test "an odd show has the plain planner's plan, if no search runs out of steps" (seed: u64) {
+  set_time_limit(120s)  // With no limit on searching, a rare show takes 20 s.
   expect_plain_plan(odd_show(seed), StepLimit { at_first: 1 << 60, per_opening: 0, in_all: 0 })
 }
 
